@@ -1,0 +1,22 @@
+# Notes
+
+## Open questions
+SPEC.md leaves these open. Each has the answer that the package gives today.
+- **What is a "fully detailed survey", and how is the distance measured?** The camera doesn't move,
+  so distance is time. A file is one if it's marked as a survey (the default), was given optional
+  layers, and still has them all. The further a file is from the nearest other one, the more its
+  detail is worth, since nothing else shows that stretch of time.
+- **How do age, storms and distance weigh against each other?** They add up, as amounts of time, and
+  the caller can set the weights.
+- **Does a write "fit" if only some of its layers do?** For `write`, no. `write_what_fits` leaves
+  out the layers that couldn't fit whatever was shed, so that the camera keeps recording. Neither
+  counts the new file in choosing what to shed, since it isn't on the card yet.
+
+## Rules that must always hold
+1. I never lose an essential layer, or any layer of a pinned file, unless I remove the file.
+2. What's left of a file is its first layers, with no gap, and with the bytes that I wrote.
+3. The lowest-valued layer that may go is the one that goes, and shedding stops once there's room.
+4. A write that can't fit costs me nothing: no layer is shed, and the card isn't touched.
+5. The camera keeps recording until essential layers and pinned files leave no room.
+6. Freeing space never moves or rewrites the contents of a file.
+7. A power cut never undoes a call that had returned, and never leaves half a file.
