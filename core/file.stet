@@ -1,0 +1,77 @@
+// A file's layers, and the only way that it can lose one.
+
+import ./space { Extent }
+
+// What the caller says about a file.
+pub data Tags {
+  // When the picture was taken. A file's age counts from here.
+  taken: Moment,
+
+  // How much the storm in it matters, from 0 for calm weather. The default policy suits 0 to 10.
+  storm: u8 = 0,
+
+  // A pinned file keeps all its layers.
+  is_pinned: Bool = false,
+
+  // Set this to false for a file, such as a log, whose detail is no substitute for its neighbors'.
+  is_survey: Bool = true,
+}
+
+// A layer starts on a block of its own, so it can be freed without touching any other.
+pub data Layer { size: Size, checksum: u32, extents: List<Extent> }
+
+pub fn Layer.blocks(self) -> Int { @extents.sum(extent => Int(extent.count)) }
+
+pub type File {
+  pub readonly name: Text,
+  pub tags: Tags,
+
+  // How many layers the caller gave, including any that have gone since.
+  pub readonly layers_given: Size,
+
+  // The essential layer, and then the optional ones from coarsest to finest.
+  pub readonly layers: List<Layer>,
+} where 1 <= layers.size <= layers_given
+
+pub fn File.new(take name: Text, tags: Tags, layers_given: Size, take layers: List<Layer>) -> File {
+  require 1 <= layers.size <= layers_given
+
+  File { name, tags, layers_given, layers }
+}
+
+pub fn File.can_shed(self) -> Bool { not @tags.is_pinned and @layers.size > 1 }
+
+// A file that never had optional layers has no detail to stand in for a neighbor's.
+pub fn File.is_full_survey(self) -> Bool {
+  @tags.is_survey and @layers_given > 1 and @layers.size == @layers_given
+}
+
+// The blocks that shedding could free.
+pub fn File.sheddable_blocks(self) -> Int {
+  if @tags.is_pinned { 0 } else { @layers[1..].sum(layer => layer.blocks()) }
+}
+
+// Removes and returns the finest layer, unless it's essential or the file is pinned.
+pub fn File.shed(edit self) -> Layer? {
+  claim (result is none) == (old @tags.is_pinned or old @layers.size == 1)
+  claim if result is some(layer) {
+    old @layers == @layers + [layer]
+  } else {
+    @layers == old @layers
+  }
+
+  claim @is_thinned_from(old self)
+
+  if not @can_shed() { return none }
+  @layers.pop()
+}
+
+// Whether this is `before` with nothing lost but optional layers from its end, and none if pinned.
+pub spec fn File.is_thinned_from(self, before: File) -> Bool {
+  @name == before.name
+    and @tags == before.tags
+    and @layers_given == before.layers_given
+    and 1 <= @layers.size <= before.layers.size
+    and @layers == before.layers[..@layers.size]
+    and (not before.tags.is_pinned or @layers.size == before.layers.size)
+}
