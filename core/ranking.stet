@@ -116,12 +116,7 @@ fn plus(candidate: Candidate?, amount: Int) -> Candidate? {
   candidate.map(found => Candidate { ..found, value: found.value + amount })
 }
 
-// An AVL tree of this height would have more nodes than fit in memory.
-const max_height = 96
-
 fn put(edit tree: Tree, key: Key, own: Summary) {
-  max_depth max_height
-
   edit node = tree else {
     tree = Box.of(Node { key, own, subtree: own })
     return
@@ -139,8 +134,6 @@ fn put(edit tree: Tree, key: Key, own: Summary) {
 }
 
 fn remove_key(edit tree: Tree, key: Key) {
-  max_depth max_height
-
   edit node = tree else return
   if key < node.key {
     remove_key(edit node.left, key)
@@ -159,8 +152,6 @@ fn remove_key(edit tree: Tree, key: Key) {
 }
 
 fn pop_first(edit tree: Tree) -> Tree {
-  max_depth max_height
-
   edit node = tree else return none
   if node.left is none {
     rest = node.right.take()
