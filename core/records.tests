@@ -1,0 +1,53 @@
+import ./file { File, Layer, Tags }
+import ./layout { Layout, catalog_bytes_per_block }
+import ./problem { Problem }
+import ./space { Extent }
+
+const small = Layout { block_size: 512, block_count: 40 }
+
+fn sample(name: Str, tags: Tags = Tags { taken: Moment.epoch() }) -> File {
+  scattered = [Extent { start: 9, count: 2 }, Extent { start: 4, count: 1 }]
+  File.new(name, tags, 3, [
+    Layer { size: 0, checksum: 0, extents: [Extent { start: 0, count: 1 }] },
+    Layer { size: 1025, checksum: 0xdead_beef, extents: scattered },
+  ])
+}
+
+fn added(files: [File]) -> List<u8> {
+  var out = List<u8>()
+  for file in files { put_add(edit out, file) }
+  out
+}
+
+test "files read back as they were added" (tags: Tags) {
+  files = [sample("côte", tags), sample("")]
+  expect replay(added(files), small) == files
+}
+
+test "the bytes of a record stay the same, so that old cards can be read" {
+  expect added([sample("a", Tags { taken: Moment.epoch() + 1us, storm: 7 })])
+    == [1, 1, 'a', 2, 7, 2, 3, 2, 0, 0, 0, 0, 0, 0, 1, 0x81, 8, 0xef, 0xbe, 0xad, 0xde, 9, 2, 4, 1]
+}
+
+test "a shed record drops the finest layer, but never an essential one" {
+  var bytes = added([sample("a"), sample("b")])
+  put_shed(edit bytes, "b")
+  expect replay(bytes, small).map(file => file.layers.size) == [2, 1]
+  put_shed(edit bytes, each("b", "missing"))
+  expect replay(bytes, small) fails Problem.damaged_catalog
+}
+
+test "records that make no sense are refused" {
+  bytes = added([sample("a")])
+  expect replay(bytes[..each(1..bytes.size)], small) fails Problem.damaged_catalog
+  expect replay(bytes + bytes, small) fails Problem.damaged_catalog
+  expect replay(added([sample("a".repeat(65))]), small) fails Problem.damaged_catalog
+}
+
+test "the largest records fit in their blocks' share of the catalog" {
+  layer = Layer { size: 1 << 32, checksum: 0, extents: [Extent { start: 0xffff_ffff, count: 1 }] }
+  tags = Tags { taken: Moment.epoch() + (1 << 40) * 1h }
+  blocks = each(1, 2, 200)
+  file = File.new("a".repeat(max_name_size), tags, 1 << 56, List.filled(blocks, layer))
+  expect added([file]).size <= blocks * catalog_bytes_per_block
+}
