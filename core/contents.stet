@@ -1,0 +1,36 @@
+// Moves a layer's bytes to and from its extents, with one transfer for each.
+
+import crc { crc32c }
+import ./file { Layer }
+import ./layout { Layout }
+import ./problem { Problem }
+import ./sectors
+import ./space { Extent }
+
+pub fn write(layout: Layout, bytes: [u8], take extents: List<Extent>) -> Layer {
+  var rest = bytes
+  for extent in extents {
+    size = min(extent.count * layout.block_size, rest.size)
+    sectors.write(layout.block_start(extent.start), rest[..size])
+    rest = rest[size..]
+  }
+
+  if not rest.is_empty() { panic("the extents hold the whole layer") }
+  Layer { size: bytes.size, checksum: crc32c(0, bytes), extents }
+}
+
+pub fn read(layout: Layout, layer: Layer) -> List<u8> {
+  claim if succeeds {
+    result.size == layer.size and crc32c(0, result) == layer.checksum
+  }
+
+  var bytes = List.filled(layer.size, u8(0)), at = 0
+  for extent in layer.extents {
+    size = min(extent.count * layout.block_size, bytes.size - at)
+    sectors.read_into(layout.block_start(extent.start), edit bytes[at..at + size])
+    at += size
+  }
+
+  if crc32c(0, bytes) != layer.checksum { fail Problem.damaged_layer }
+  bytes
+}

@@ -1,0 +1,87 @@
+import thinfs { FileInfo, Problem, Shed, Shortfall, Tags, Usage, Volume }
+import thinfs/card { Card }
+import thinfs/simulated { SimulatedCard }
+import ./helpers { block, blocks_of, card_of, layers_of, on_day }
+
+with Card = card_of(20)
+
+test "a file reads back, before and after a mount" {
+  var volume = Volume.format(each(512, 1536))
+  layers = layers_of(1, [0, 1, 512, 1537])
+  expect volume.write("côte", layers, on_day(3)).is_empty()
+  if each(false, true) { volume = Volume.mount() }
+  expect volume.read("côte") == layers and volume.read_layer("côte", 3) == layers[3]
+
+  info = FileInfo { name: "côte", tags: on_day(3), layer_sizes: [0, 1, 512, 1537], layers_given: 4 }
+  expect volume.info("côte") == info and volume.files() == [info]
+  expect volume.info("other") is none
+  expect volume.read("other") fails Problem.no_such_file
+  expect volume.read_layer("côte", each(-1, 4)) fails Problem.no_such_layer
+}
+
+test "a full card sheds old detail for a new file" {
+  var volume = Volume.format(block)
+  volume.write("old", blocks_of(1, [1, 2, 4]), on_day(0))
+  volume.write("newer", blocks_of(2, [1, 2, 4]), on_day(30))
+  expect volume.write("new", blocks_of(3, [1, 2, 4]), on_day(60))
+    == [Shed { name: "old", layer: 2 }]
+  if each(false, true) { volume = Volume.mount() }
+  expect volume.read("old") == blocks_of(1, [1, 2])
+  expect volume.read("new") == blocks_of(3, [1, 2, 4])
+  expect volume.usage() == Usage { block_size: block, total: 20, free: 3, sheddable: 14 }
+}
+
+test "a write that's one block too large sheds nothing, and one that just fits sheds everything" {
+  var volume = Volume.format(block)
+  volume.write("pinned", blocks_of(1, [1, 2]), Tags { ..on_day(0), is_pinned: true })
+  volume.write("plain", blocks_of(2, [1, 2, 4]), on_day(1))
+  before = copy Card.bytes
+  expect volume.write(
+    "big",
+    layers_of(3, [block, 15 * block + 1]),
+    on_day(2),
+  ) fails Problem.no_room(Shortfall { needed: 17, available: 16 })
+
+  expect Card.bytes == before and volume.read("plain").size == 3
+  expect volume.write("big", blocks_of(3, [1, 15]), on_day(2)).size == 2
+  expect volume.read("pinned") == blocks_of(1, [1, 2]) and volume.read("plain") == blocks_of(2, [1])
+}
+
+test "a bad name or an empty list of layers is refused before anything is shed" {
+  var volume = Volume.format(block)
+  volume.write("a", blocks_of(1, [1, 19]), on_day(0))
+  expect volume.write("a", blocks_of(2, [1]), on_day(1)) fails Problem.name_taken
+  expect volume.write("b".repeat(65), blocks_of(2, [1]), on_day(1)) fails Problem.name_too_long
+  expect volume.write("b", [], on_day(1)) fails Problem.no_layers
+  expect volume.read("a").size == 2
+}
+
+test "every block can be a file with the longest name" with Card = card_of(300) {
+  var volume = Volume.format(block)
+  for i in 0..300 {
+    volume.write(i.zero_pad(64), layers_of(i, [9]), on_day(-1 << 40))
+  }
+
+  expect Volume.mount().files().size == 300 and volume.usage().free == 0
+}
+
+test "a damaged layer is reported, and the others can still be read" {
+  var volume = Volume.format(block)
+  layers = blocks_of(1, [1, 2])
+  volume.write("a", layers, on_day(0))
+  Card.damage(Card.bytes.find_bytes(layers[1]) else panic("the layer is on the card"))
+  expect volume.read("a") fails Problem.damaged_layer
+  expect volume.read_layer("a", 0) == layers[0]
+}
+
+test "a blank card doesn't mount, and formatting empties a used one" {
+  expect Volume.mount() fails Problem.not_formatted
+  var volume = Volume.format(block)
+  volume.write("a", blocks_of(1, [1]), on_day(0))
+  expect Volume.format(block).files().is_empty() and Volume.mount().files().is_empty()
+}
+
+test "a card with no sectors is refused" with Card = SimulatedCard.new(0) {
+  expect Volume.format() fails Problem.card_too_small
+  expect Volume.mount() fails Problem.not_formatted
+}
