@@ -16,13 +16,12 @@ import ./core/policy
 import ./core/problem
 import ./core/records
 
-pub type Span = policy.Span
-
 pub type BlockSize = layout.BlockSize
 pub type Policy = policy.Policy
 pub type Problem = problem.Problem
 pub type Shed = catalog.Shed
 pub type Shortfall = problem.Shortfall
+pub type Span = policy.Span
 pub type Tags = file.Tags
 
 // In bytes.
@@ -38,6 +37,9 @@ pub data FileInfo {
   // How many layers the file was given.
   layers_given: Size,
 }
+
+// What a write did. `shed` has the layers that other files lost, in the order that they went.
+pub data Receipt { layers_stored: Size, shed: List<Shed> }
 
 // Counts of blocks. Those that are neither free nor sheddable are essential or pinned.
 pub data Usage { block_size: BlockSize, total: Int, free: Int, sheddable: Int }
@@ -56,7 +58,7 @@ pub unique type Volume {
 // Makes an empty volume, discarding whatever the card held. Each layer takes whole blocks, and the
 // catalog takes 256 bytes of the card for each block.
 pub fn Volume.format(block_size: BlockSize = 32 * 1024, policy: Policy = Policy {}) -> Volume
-    fails Problem uses card.Card {
+    fails Problem uses Card {
   plan = Layout.plan(Card.sector_count(), block_size)
   layout.erase_label()
   _ = Journal.create(plan)
@@ -65,7 +67,7 @@ pub fn Volume.format(block_size: BlockSize = 32 * 1024, policy: Policy = Policy 
 }
 
 // Opens the volume on the card. The policy isn't saved, and can differ from one mount to the next.
-pub fn Volume.mount(policy: Policy = Policy {}) -> Volume fails Problem uses card.Card {
+pub fn Volume.mount(policy: Policy = Policy {}) -> Volume fails Problem uses Card {
   found = Layout.read_label()
   (opened, bytes) = Journal.open(found)
   loaded = Catalog.of(records.replay(bytes, found), found.block_count, policy)
@@ -74,49 +76,34 @@ pub fn Volume.mount(policy: Policy = Policy {}) -> Volume fails Problem uses car
   Volume { layout: found, catalog: loaded, journal: opened }
 }
 
-// Stores a new file with all its layers, of which the first is the essential one. Returns the
-// layers of other files that were shed to make room, in the order that they went.
-pub fn Volume.write(edit self, name: Str, layers: [List<u8>], tags: Tags) -> ignorable List<Shed>
-    fails Problem uses card.Card {
-  @check_mounted()
-  if layers.is_empty() { fail Problem.no_layers }
-  if name.size > max_name_size { fail Problem.name_too_long }
-  if @catalog.find(name) is not none { fail Problem.name_taken }
+// Stores a new file with all its layers, of which the first is the essential one. If the card is
+// full, other files shed layers to make room. If that couldn't make enough, nothing changes.
+pub fn Volume.write(edit self, name: Str, layers: [List<u8>], tags: Tags) -> ignorable Receipt
+    fails Problem uses Card {
+  @check_new_file(name, layers)
+  @store(name, layers, layers.size, tags)
+}
 
-  needed = layers.sum(layer => @layout.blocks_for(layer.size))
-  available = @catalog.available_blocks()
-  if needed > available { fail Problem.no_room(Shortfall { needed, available }) }
-
-  @is_unsaved = true
-  shed = @catalog.make_room(needed)
-
-  // The card has to forget those layers before their blocks are reused.
-  var change = List<u8>()
-  for each in shed { records.put_shed(edit change, each.name) }
-  if not shed.is_empty() { @commit(change) }
-
-  var stored = List<Layer>()
-  for bytes in layers {
-    extents = @catalog.allocate(@layout.blocks_for(bytes.size))
-    stored.push(contents.write(@layout, bytes, extents))
-  }
-
-  added = File.new(name, tags, layers.size, stored)
-  change.clear()
-  records.put_add(edit change, added)
-  @catalog.add(added)
-  @commit(change)
-  @is_unsaved = false
-  shed
+// Like `write`, but leaves out the optional layers that couldn't fit whatever was shed, so a camera
+// can go on until there's no room for an essential layer. A pinned file is still all or nothing.
+pub fn Volume.write_what_fits(
+  edit self,
+  name: Str,
+  layers: [List<u8>],
+  tags: Tags,
+) -> ignorable Receipt fails Problem uses Card {
+  @check_new_file(name, layers)
+  count = if tags.is_pinned { layers.size } else { max(@count_that_fit(layers), 1) }
+  @store(name, layers[..count], layers.size, tags)
 }
 
 // Returns every layer that a file has left, starting with the essential one.
-pub fn Volume.read(self, name: Str) -> List<List<u8>> fails Problem uses card.Card {
+pub fn Volume.read(self, name: Str) -> List<List<u8>> fails Problem uses Card {
   @file_named(name).layers.map(layer => contents.read(@layout, layer))
 }
 
 // Returns one layer, even if another is damaged. The essential layer is number 0.
-pub fn Volume.read_layer(self, name: Str, number: Int) -> List<u8> fails Problem uses card.Card {
+pub fn Volume.read_layer(self, name: Str, number: Int) -> List<u8> fails Problem uses Card {
   layer = @file_named(name).layers.get(number) else fail Problem.no_such_layer
   contents.read(@layout, layer)
 }
@@ -149,6 +136,52 @@ fn Volume.check_mounted(self) {
 fn Volume.file_named(self, name: Str) -> read File {
   @check_mounted()
   @catalog.find(name) else fail Problem.no_such_file
+}
+
+fn Volume.check_new_file(self, name: Str, layers: [List<u8>]) {
+  @check_mounted()
+  if layers.is_empty() { fail Problem.no_layers }
+  if name.size > max_name_size { fail Problem.name_too_long }
+  if @catalog.find(name) is not none { fail Problem.name_taken }
+}
+
+// How many of the first layers would fit, if everything that may be shed were.
+fn Volume.count_that_fit(self, layers: [List<u8>]) -> Size {
+  var room = @catalog.available_blocks()
+  for number, layer in layers {
+    room -= @layout.blocks_for(layer.size)
+    if room < 0 { return number }
+  }
+
+  layers.size
+}
+
+fn Volume.store(edit self, name: Str, layers: [List<u8>], given: Size, tags: Tags) -> Receipt {
+  needed = layers.sum(layer => @layout.blocks_for(layer.size))
+  available = @catalog.available_blocks()
+  if needed > available { fail Problem.no_room(Shortfall { needed, available }) }
+
+  @is_unsaved = true
+  shed = @catalog.make_room(needed)
+
+  // The card has to forget those layers before their blocks are reused.
+  var change = List<u8>()
+  for each in shed { records.put_shed(edit change, each.name) }
+  if not shed.is_empty() { @commit(change) }
+
+  var stored = List<Layer>()
+  for bytes in layers {
+    extents = @catalog.allocate(@layout.blocks_for(bytes.size))
+    stored.push(contents.write(@layout, bytes, extents))
+  }
+
+  added = File.new(name, tags, given, stored)
+  change.clear()
+  records.put_add(edit change, added)
+  @catalog.add(added)
+  @commit(change)
+  @is_unsaved = false
+  Receipt { layers_stored: layers.size, shed }
 }
 
 // Saves a change that the catalog in memory already has.

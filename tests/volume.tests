@@ -8,7 +8,7 @@ with Card = card_of(20)
 test "a file reads back, before and after a mount" {
   var volume = Volume.format(each(512, 1536))
   layers = layers_of(1, [0, 1, 512, 1537])
-  expect volume.write("côte", layers, on_day(3)).is_empty()
+  expect volume.write("côte", layers, on_day(3)).shed.is_empty()
   if each(false, true) { volume = Volume.mount() }
   expect volume.read("côte") == layers and volume.read_layer("côte", 3) == layers[3]
 
@@ -23,7 +23,7 @@ test "a full card sheds old detail for a new file" {
   var volume = Volume.format(block)
   volume.write("old", blocks_of(1, [1, 2, 4]), on_day(0))
   volume.write("newer", blocks_of(2, [1, 2, 4]), on_day(30))
-  expect volume.write("new", blocks_of(3, [1, 2, 4]), on_day(60))
+  expect volume.write("new", blocks_of(3, [1, 2, 4]), on_day(60)).shed
     == [Shed { name: "old", layer: 2 }]
   if each(false, true) { volume = Volume.mount() }
   expect volume.read("old") == blocks_of(1, [1, 2])
@@ -43,7 +43,7 @@ test "a write that's one block too large sheds nothing, and one that just fits s
   ) fails Problem.no_room(Shortfall { needed: 17, available: 16 })
 
   expect Card.bytes == before and volume.read("plain").size == 3
-  expect volume.write("big", blocks_of(3, [1, 15]), on_day(2)).size == 2
+  expect volume.write("big", blocks_of(3, [1, 15]), on_day(2)).shed.size == 2
   expect volume.read("pinned") == blocks_of(1, [1, 2]) and volume.read("plain") == blocks_of(2, [1])
 }
 
@@ -84,4 +84,35 @@ test "a blank card doesn't mount, and formatting empties a used one" {
 test "a card with no sectors is refused" with Card = SimulatedCard.new(0) {
   expect Volume.format() fails Problem.card_too_small
   expect Volume.mount() fails Problem.not_formatted
+}
+
+test "the camera keeps recording until essential layers fill the card" {
+  var volume = Volume.format(block), stored = List<Int>()
+  for day in 0..10 {
+    stored.push(
+      volume.write_what_fits("{day}", blocks_of(day, [2, 3, 5]), on_day(day)).layers_stored
+    )
+  }
+
+  expect stored == [3, 3, 3, 3, 3, 3, 2, 2, 1, 1]
+  expect volume.write_what_fits("10", blocks_of(10, [2, 3, 5]), on_day(10)) fails Problem.no_room(
+    Shortfall { needed: 2, available: 0 }
+  )
+
+  volume = Volume.mount()
+  for day in 0..10 { expect volume.read("{day}") == blocks_of(day, [2]) }
+  expect volume.info("9")?.layers_given == 3
+}
+
+test "nothing is shed for a layer that could never fit, and a pinned file isn't cut down" {
+  var volume = Volume.format(block)
+  volume.write("a", blocks_of(1, [1, 9]), on_day(0))
+  layers = blocks_of(2, [1, 2, 30, 1])
+  expect volume.write_what_fits("b", layers, Tags {
+    ..on_day(1),
+    is_pinned: true,
+  }) fails Problem.no_room(Shortfall { needed: 34, available: 19 })
+
+  expect volume.write_what_fits("b", layers, on_day(1)).shed.is_empty()
+  expect volume.read("b") == layers[..2]
 }
