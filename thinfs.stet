@@ -97,6 +97,26 @@ pub fn Volume.write_what_fits(
   @store(name, layers[..count], layers.size, tags)
 }
 
+// Pinning protects the layers that a file still has. It can't bring any back.
+pub fn Volume.set_pinned(edit self, name: Str, is_pinned: Bool) fails Problem uses Card {
+  @mark(name, Tags { ..@file_named(name).tags, is_pinned })
+}
+
+// A storm's importance is often only known once it has passed.
+pub fn Volume.set_storm(edit self, name: Str, storm: u8) fails Problem uses Card {
+  @mark(name, Tags { ..@file_named(name).tags, storm })
+}
+
+// Removes a whole file, even a pinned one, as after a visit has copied it.
+pub fn Volume.remove(edit self, name: Str) fails Problem uses Card {
+  var change = List<u8>()
+  records.put_remove(edit change, @file_named(name).name)
+  @is_unsaved = true
+  @catalog.remove(name)
+  @commit(change)
+  @is_unsaved = false
+}
+
 // Returns every layer that a file has left, starting with the essential one.
 pub fn Volume.read(self, name: Str) -> List<List<u8>> fails Problem uses Card {
   @file_named(name).layers.map(layer => contents.read(@layout, layer))
@@ -182,6 +202,15 @@ fn Volume.store(edit self, name: Str, layers: [List<u8>], given: Size, tags: Tag
   @commit(change)
   @is_unsaved = false
   Receipt { layers_stored: layers.size, shed }
+}
+
+fn Volume.mark(edit self, name: Str, tags: Tags) {
+  var change = List<u8>()
+  records.put_mark(edit change, name, tags)
+  @is_unsaved = true
+  @catalog.mark(name, tags)
+  @commit(change)
+  @is_unsaved = false
 }
 
 // Saves a change that the catalog in memory already has.

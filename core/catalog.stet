@@ -1,6 +1,6 @@
 // Every file, with the free space and the ranking that follow from them. It never touches the card.
 
-import ./file { File }
+import ./file { File, Tags }
 import ./policy { Policy }
 import ./ranking { FileId, Ranking }
 import ./space { Extent, FreeSpace }
@@ -88,6 +88,28 @@ pub fn Catalog.add(edit self, take file: File) {
   @sheddable_blocks += file.sheddable_blocks()
   @ranking.update(id, file)
   @files[id] = file
+}
+
+// Changes the tags of a file that's here, apart from `taken`.
+pub fn Catalog.mark(edit self, name: Str, tags: Tags) {
+  id = @ids[name]
+  edit file = @files[id]
+  if tags.taken != file.tags.taken { panic("a file keeps its place in time") }
+  @sheddable_blocks -= file.sheddable_blocks()
+  file.tags = tags
+  @sheddable_blocks += file.sheddable_blocks()
+  @ranking.update(id, file)
+}
+
+// Removes a file that's here, and frees its blocks.
+pub fn Catalog.remove(edit self, name: Str) {
+  id = @ids.swap_remove(name) else panic("the caller found the file")
+  file = @files.swap_remove(id) else panic("every name's id has a file")
+  @sheddable_blocks -= file.sheddable_blocks()
+  @ranking.remove(id, file)
+  for layer in file.layers {
+    for extent in layer.extents { @space.release(extent) }
+  }
 }
 
 // Whether every file of `before` is still here, having lost only what File.shed may take.

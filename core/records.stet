@@ -1,9 +1,11 @@
 // The bytes of the catalog. A change is a series of records, and so is a snapshot, which just adds
 // every file. A record is a kind, a file's name with its size in front, and then:
 //
-//     add    taken (microseconds, zigzag), storm (1 byte), flags (1 byte), layers given, layers kept,
-//            and for each layer its size, its CRC-32C (4 bytes) and enough (start, count) extents
-//     shed   nothing
+//     add     taken (microseconds, zigzag), marks, layers given, layers kept, and for each layer
+//             its size, its CRC-32C (4 bytes) and as many (start, count) extents as it needs
+//     shed    nothing
+//     mark    marks, which are a byte for the storm and a byte of flags
+//     remove  nothing
 //
 // Numbers with no size here are LEB128.
 
@@ -14,13 +16,14 @@ import ./layout { Layout }
 import ./problem { Problem }
 import ./space { Extent }
 
-// With a name this long, a file of one block takes at most 102 bytes, and each further block at
-// most
-// 16. Both have to stay within layout.catalog_bytes_per_block.
+// With a name this long, a file takes at most 102 bytes for its first block and 16 for each other.
+// Both have to stay within layout.catalog_bytes_per_block.
 pub const max_name_size = 64
 
 const add_kind: u8 = 1
 const shed_kind: u8 = 2
+const mark_kind: u8 = 3
+const remove_kind: u8 = 4
 
 const pinned_flag: u8 = 1
 const survey_flag: u8 = 2
@@ -43,6 +46,13 @@ pub fn put_add(edit out: List<u8>, file: File) {
 
 pub fn put_shed(edit out: List<u8>, name: Str) { put_start(edit out, shed_kind, name) }
 
+pub fn put_mark(edit out: List<u8>, name: Str, tags: Tags) {
+  put_start(edit out, mark_kind, name)
+  put_marks(edit out, tags)
+}
+
+pub fn put_remove(edit out: List<u8>, name: Str) { put_start(edit out, remove_kind, name) }
+
 fn put_start(edit out: List<u8>, kind: u8, name: Str) {
   out.push(kind)
   cursor.put_length_prefixed(edit out, name)
@@ -51,33 +61,50 @@ fn put_start(edit out: List<u8>, kind: u8, name: Str) {
 // The tags other than `taken`.
 fn put_marks(edit out: List<u8>, tags: Tags) {
   out.push(tags.storm)
-  out.push(
-    (if tags.is_pinned { pinned_flag } else { 0 }) | (if tags.is_survey { survey_flag } else { 0 })
-  )
+  var flags: u8 = 0
+  if tags.is_pinned { flags |= pinned_flag }
+  if tags.is_survey { flags |= survey_flag }
+  out.push(flags)
 }
+
+// The files so far, in the order that they were added, with a gap for each that was removed.
+type Replay { files: List<File?> = [], positions: Map<Text, Size> = Map() }
 
 // Returns the files that a series of records leaves, in the order that they were added.
 pub fn replay(bytes: [u8], layout: Layout) -> List<File> {
-  var input = cursor.new(bytes), files = List<File>(), positions = Map<Text, Size>()
+  var input = cursor.new(bytes), state = Replay {}
   while not input.is_at_end() {
-    {
-      kind = input.u8()
-      name = input.length_prefixed().utf8() else fail Problem.damaged_catalog
-      if kind == add_kind {
-        if positions.put(name, files.size) is not none { fail Problem.damaged_catalog }
-        files.push(read_file(edit input, name, layout))
-      } else if kind == shed_kind {
-        at = positions.get(name) else fail Problem.damaged_catalog
-        if files[at].shed() is none { fail Problem.damaged_catalog }
-      } else {
-        fail Problem.damaged_catalog
-      }
-    } catch cursor.Error(_) {
-      fail Problem.damaged_catalog
-    }
+    state.apply_next(edit input, layout) catch cursor.Error(_) { fail Problem.damaged_catalog }
+  }
+
+  var files = List<File>()
+  for edit slot in state.files {
+    if slot.take() is some(file) { files.push(file) }
   }
 
   files
+}
+
+fn Replay.apply_next(edit self, edit input: Cursor, layout: Layout) {
+  kind = input.u8()
+  name = input.length_prefixed().utf8() else fail Problem.damaged_catalog
+  if kind == add_kind {
+    if @positions.put(name, @files.size) is not none { fail Problem.damaged_catalog }
+    @files.push(read_file(edit input, name, layout))
+    return
+  }
+
+  at = @positions.get(name) else fail Problem.damaged_catalog
+  edit file = @files[at] else panic("a removed file has no position")
+  match kind {
+    records.shed_kind => if file.shed() is none { fail Problem.damaged_catalog }
+    records.mark_kind => file.tags = read_marks(edit input, file.tags.taken)
+    records.remove_kind => {
+      @files[at] = none
+      _ = @positions.swap_remove(name)
+    }
+    else => fail Problem.damaged_catalog
+  }
 }
 
 fn read_file(edit input: Cursor, name: Str, layout: Layout) -> File {

@@ -51,3 +51,12 @@ test "the largest records fit in their blocks' share of the catalog" {
   file = File.new("a".repeat(max_name_size), tags, 1 << 56, List.filled(blocks, layer))
   expect added([file]).size <= blocks * catalog_bytes_per_block
 }
+
+test "marks and removals are replayed, and a name that's used again goes last" {
+  stormy = Tags { taken: Moment.epoch(), storm: 9, is_pinned: true }
+  var bytes = added([sample("a"), sample("b")])
+  put_mark(edit bytes, "b", stormy)
+  put_remove(edit bytes, "a")
+  put_add(edit bytes, sample("a"))
+  expect replay(bytes, small) == [sample("b", stormy), sample("a")]
+}

@@ -116,3 +116,36 @@ test "nothing is shed for a layer that could never fit, and a pinned file isn't 
   expect volume.write_what_fits("b", layers, on_day(1)).shed.is_empty()
   expect volume.read("b") == layers[..2]
 }
+
+test "pinning protects what a file has left, and unpinning lets it thin again" {
+  var volume = Volume.format(block)
+  volume.write("a", blocks_of(1, [1, 4, 15]), on_day(0))
+  volume.write("b", blocks_of(2, [1]), on_day(1))
+  volume.set_pinned("a", true)
+  if each(false, true) { volume = Volume.mount() }
+  expect volume.write("c", blocks_of(3, [15]), on_day(2)) fails Problem.no_room(_)
+  volume.set_pinned("a", false)
+  expect volume.write("c", blocks_of(3, [15]), on_day(2)).shed == [Shed { name: "a", layer: 1 }]
+}
+
+test "a storm that's rated afterward is kept over newer calm weather" {
+  var volume = Volume.format(block)
+  volume.write("storm", blocks_of(1, [1, 9]), on_day(0))
+  volume.write("calm", blocks_of(2, [1, 9]), on_day(30))
+  volume.set_storm("storm", 5)
+  if each(false, true) { volume = Volume.mount() }
+  expect volume.write("new", blocks_of(3, [1]), on_day(31)).shed
+    == [Shed { name: "calm", layer: 1 }]
+}
+
+test "removing a file frees its blocks and its name" {
+  var volume = Volume.format(block)
+  volume.write("a", blocks_of(1, [1, 19]), Tags { ..on_day(0), is_pinned: each(false, true) })
+  volume.remove("a")
+  expect volume.usage() == Usage { block_size: block, total: 20, free: 20, sheddable: 0 }
+  expect volume.remove("a") fails Problem.no_such_file
+  expect volume.set_pinned("a", true) fails Problem.no_such_file
+  expect volume.set_storm("a", 1) fails Problem.no_such_file
+  volume.write("a", blocks_of(2, [20]), on_day(1))
+  expect Volume.mount().read("a") == blocks_of(2, [20])
+}
