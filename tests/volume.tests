@@ -149,3 +149,17 @@ test "removing a file frees its blocks and its name" {
   volume.write("a", blocks_of(2, [20]), on_day(1))
   expect Volume.mount().read("a") == blocks_of(2, [20])
 }
+
+test "making room writes nothing to the blocks but the new file's own bytes" {
+  var volume = Volume.format(block), shed = 0
+  first_block = Card.sector_count() - 20
+  for day in 0..12 {
+    layers = blocks_of(day, [1, 1 + day % 3, 4])
+    earlier = Card.write.calls.size
+    shed += volume.write("{day}", layers, on_day(day)).shed.size
+    in_blocks = Card.write.calls[earlier..].filter(call => call.args.first_sector >= first_block)
+    expect in_blocks.flat_map(call => copy call.args.bytes) == layers.flat_map(layer => copy layer)
+  }
+
+  expect shed > 15
+}

@@ -1,0 +1,54 @@
+// A slow and plain volume, written from SPEC.md and NOTES.md. It calls nothing of the package's.
+
+import thinfs { Policy, Shed, Tags }
+
+pub data ModelFile { name: Text, tags: Tags, layers_given: Size, layers: List<List<u8>> }
+
+pub data Model { block_size: Size, block_count: Size, policy: Policy, files: List<ModelFile> = [] }
+
+pub fn Model.find(self, name: Str) -> Int? { @files.find_where(file => file.name == name) }
+
+pub fn Model.free_blocks(self) -> Int { @block_count - @files.sum(file => @blocks_in(file.layers)) }
+
+// Whether these layers would fit beside the essential layers and the pinned files.
+pub fn Model.could_fit(self, layers: [List<u8>]) -> Bool {
+  protected = @files.sum(file => {
+    @blocks_in(if file.tags.is_pinned { file.layers[..] } else { file.layers[..1] })
+  })
+
+  protected + @blocks_in(layers) <= @block_count
+}
+
+pub fn Model.make_room(edit self, layers: [List<u8>], now: Moment) -> List<Shed> {
+  var shed = List<Shed>()
+  while @free_blocks() < @blocks_in(layers) {
+    eligible = @files.filter(file => not file.tags.is_pinned and file.layers.size > 1)
+    name = copy (eligible.min_by(file => @value(file, now)) else panic("they could fit")).name
+    edit file = @files[@find(name) else panic("it's one of the files")]
+    _ = file.layers.pop()
+    shed.push(Shed { name, layer: file.layers.size })
+  }
+
+  shed
+}
+
+// The value of a file's finest layer.
+fn Model.value(self, file: ModelFile, now: Moment) -> Duration {
+  var distance: Duration = @policy.max_distance
+  for other in @files {
+    is_full = other.layers.size == other.layers_given and other.layers_given > 1
+    if other.name != file.name and other.tags.is_survey and is_full {
+      distance = min(distance, (other.tags.taken - file.tags.taken).abs())
+    }
+  }
+
+  age = now - file.tags.taken
+  @policy.storm_credit * Int(file.tags.storm)
+    + distance * Int(@policy.distance_weight)
+    - @policy.layer_penalty * (file.layers.size - 1)
+    - age
+}
+
+fn Model.blocks_in(self, layers: [List<u8>]) -> Int {
+  layers.sum(layer => if layer.is_empty() { 1 } else { layer.size.ceil_div(@block_size) })
+}

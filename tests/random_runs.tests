@@ -1,0 +1,151 @@
+// Long runs of random calls on a small card, which has to agree with the model after each one.
+
+import random { Rng }
+import thinfs { Policy, Problem, Tags, Volume }
+import thinfs/card { Card }
+import ./helpers { block, card_of, layers_of }
+import ./model { Model, ModelFile }
+
+const block_count = 48
+
+with Card = card_of(block_count)
+
+type Step =
+  | write(ModelFile)
+  | write_what_fits(ModelFile)
+  | set_pinned(Text, Bool)
+  | set_storm(Text, u8)
+  | remove(Text)
+
+fn random_policy(edit rng: Rng) -> Policy {
+  Policy {
+    storm_credit: rng.below(30) * 1h,
+    distance_weight: u16(rng.below(5)),
+    max_distance: rng.below(60) * 1h,
+    layer_penalty: rng.below(20) * 1h,
+  }
+}
+
+// Times come in any order and often tie. Names are long, so that many frames span sectors.
+fn random_step(edit rng: Rng) -> Step {
+  name = rng.below(30).zero_pad(60)
+  tags = Tags {
+    taken: Moment.epoch() + (rng.below(80) - 40) * 1h,
+    storm: u8(rng.below(3)),
+    is_pinned: rng.below(10) == 0,
+    is_survey: rng.below(5) > 0,
+  }
+
+  largest = if rng.below(6) == 0 { 14 * block } else { 2 * block }
+  sizes: List<Size> = List.filled_by(1 + rng.below(5), _ => max(rng.below(largest) - 50, 0))
+  file = ModelFile {
+    name,
+    tags,
+    layers_given: sizes.size,
+    layers: layers_of(rng.below(9999), sizes),
+  }
+
+  match rng.below(12) {
+    0..=3 => :write(file)
+    4..=6 => :write_what_fits(file)
+    7 => :set_pinned(name, tags.storm == 0)
+    8 => :set_storm(name, tags.storm)
+    else => :remove(name)
+  }
+}
+
+// What a step should do. `midway` is the files once it has shed layers, and before it adds a file.
+type Outcome { refusal: Text? = none, shed: List<thinfs.Shed> = [], midway: List<ModelFile> }
+
+fn predict(edit model: Model, step: Step, now: Moment) -> Outcome {
+  match step {
+    :write(file) => predict_write(edit model, file, now)
+    :write_what_fits(file) => {
+      var cut = copy file
+      while not file.tags.is_pinned and cut.layers.size > 1 and not model.could_fit(cut.layers) {
+        _ = cut.layers.pop()
+      }
+
+      predict_write(edit model, cut, now)
+    }
+    :set_pinned(name, _) | :set_storm(name, _) | :remove(name) => {
+      outcome = Outcome { midway: model.files }
+      at = model.find(name) else return Outcome { ..outcome, refusal: "no_such_file" }
+      if step is :set_pinned(_, is_pinned) { model.files[at].tags.is_pinned = is_pinned }
+      if step is :set_storm(_, storm) { model.files[at].tags.storm = storm }
+      if step is :remove(_) { _ = model.files.remove(at) }
+      outcome
+    }
+  }
+}
+
+fn predict_write(edit model: Model, file: ModelFile, now: Moment) -> Outcome {
+  if model.find(file.name) is not none {
+    return Outcome { refusal: "name_taken", midway: model.files }
+  }
+
+  if not model.could_fit(file.layers) { return Outcome { refusal: "no_room", midway: model.files } }
+  shed = model.make_room(file.layers, now)
+  outcome = Outcome { shed, midway: model.files }
+  model.files.push(file)
+  outcome
+}
+
+fn perform(edit volume: Volume, step: Step) -> List<thinfs.Shed> {
+  match step {
+    :write(file) => return volume.write(file.name, file.layers, file.tags).shed
+    :write_what_fits(file) => return volume.write_what_fits(file.name, file.layers, file.tags).shed
+    :set_pinned(name, is_pinned) => volume.set_pinned(name, is_pinned)
+    :set_storm(name, storm) => volume.set_storm(name, storm)
+    :remove(name) => volume.remove(name)
+  }
+
+  []
+}
+
+fn refusal_of(problem: Problem) -> Text {
+  match problem {
+    :no_room(_) => "no_room"
+    :name_taken => "name_taken"
+    :no_such_file => "no_such_file"
+    else => "{problem}"
+  }
+}
+
+fn read_all(volume: Volume) -> List<ModelFile> {
+  volume.files().map(info => {
+    ModelFile {
+      name: info.name,
+      tags: info.tags,
+      layers_given: info.layers_given,
+      layers: volume.read(info.name),
+    }
+  })
+}
+
+test "a volume agrees with the model" (seed: u64) {
+  set_time_limit(120s)
+  var rng = random.new(seed)
+  var model = Model { block_size: block, block_count, policy: random_policy(edit rng) }
+  var volume = Volume.format(block, model.policy)
+  for hour in 0..120 {
+    step = random_step(edit rng)
+    expected = predict(edit model, step, Moment.epoch() + hour * 1h)
+    written = Card.sectors_written
+    var refusal: Text? = none
+    shed = perform(edit volume, step) catch e {
+      refusal = refusal_of(e)
+      []
+    }
+
+    expect refusal == expected.refusal and shed == expected.shed
+    expect refusal is none or Card.sectors_written == written
+    if rng.below(8) == 0 {
+      model.policy = random_policy(edit rng)
+      volume = Volume.mount(model.policy)
+    }
+
+    expect read_all(volume) == model.files
+    expect volume.usage().free == model.free_blocks()
+  }
+}
