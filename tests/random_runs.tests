@@ -149,3 +149,42 @@ test "a volume agrees with the model" (seed: u64) {
     expect volume.usage().free == model.free_blocks()
   }
 }
+
+test "a power cut loses no finished call, and leaves no half of a file" (seed: u64) {
+  set_time_limit(120s)
+  var rng = random.new(seed)
+  var model = Model { block_size: block, block_count, policy: random_policy(edit rng) }
+  var volume = Volume.format(block, model.policy), cuts = 0
+  Card.cut_power_after(rng.below(30))
+  for _ in 0..120 {
+    step = random_step(edit rng)
+    before = copy model.files
+    expected = predict(edit model, step, Moment.epoch())
+    var was_cut = false
+    _ = perform(edit volume, step) catch e {
+      was_cut = e is :card_failed
+      expect was_cut or refusal_of(e) == expected.refusal
+      []
+    }
+
+    if not was_cut { continue }
+    cuts += 1
+    expect volume.files() fails Problem.needs_mount
+
+    // The power may fail again during the first mount.
+    Card.restart(u64(rng.below(1 << 32)))
+    Card.cut_power_after(rng.below(3))
+    { _ = Volume.mount(model.policy) } catch e { expect e is :card_failed }
+    Card.restart(u64(rng.below(1 << 32)))
+    volume = Volume.mount(model.policy)
+
+    // A write that was cut short may have shed its layers already.
+    found = read_all(volume)
+    expect found == before or found == expected.midway or found == model.files
+    model.files = found
+    expect volume.usage().free == model.free_blocks()
+    Card.cut_power_after(rng.below(30))
+  }
+
+  expect cuts > 0
+}

@@ -1,0 +1,75 @@
+import thinfs { Problem, Volume }
+import thinfs/card { Card, sector_size }
+import ./helpers { block, blocks_of, card_of, on_day }
+
+with Card = card_of(20)
+
+test "after the card fails in a change, every call needs a new mount" {
+  var volume = Volume.format(block)
+  volume.write("a", blocks_of(1, [1, 19]), on_day(0))
+  Card.write.answer_next(each(:failed, :canceled, :malformed))
+  expect volume.write("b", blocks_of(2, [1]), on_day(1)) fails Problem.card_failed
+  expect volume.write("b", blocks_of(2, [1]), on_day(1)) fails Problem.needs_mount
+  expect volume.write_what_fits("b", blocks_of(2, [1]), on_day(1)) fails Problem.needs_mount
+  expect volume.set_pinned("a", true) fails Problem.needs_mount
+  expect volume.set_storm("a", 1) fails Problem.needs_mount
+  expect volume.remove("a") fails Problem.needs_mount
+  expect volume.read("a") fails Problem.needs_mount
+  expect volume.info("a") fails Problem.needs_mount
+  expect volume.usage() fails Problem.needs_mount
+  expect Volume.mount().read("a") == blocks_of(1, [1, 19])
+}
+
+test "a failed read can be tried again" {
+  var volume = Volume.format(block)
+  volume.write("a", blocks_of(1, [1]), on_day(0))
+  Card.read.answer_next(:failed)
+  expect volume.read("a") fails Problem.card_failed
+  expect volume.read("a") == blocks_of(1, [1])
+}
+
+test "what a mount finds after a failed flush survives a later power cut" {
+  var volume = Volume.format(block)
+  volume.write("a", blocks_of(1, [1]), on_day(0))
+  Card.flush.answer_next(:done)
+  Card.flush.answer_next(:failed)
+  expect volume.remove("a") fails Problem.card_failed
+  expect Volume.mount().files().is_empty()
+  Card.restart(u64(each(0..6)))
+  expect Volume.mount().files().is_empty()
+}
+
+test "a format that's cut short leaves the old volume, no volume or an empty one" {
+  var volume = Volume.format(block)
+  for day in 0..9 { volume.write("{day}", blocks_of(day, [1, 1]), on_day(day)) }
+  Card.cut_power_after(each(0..15))  // Formatting takes 15 writes and flushes.
+  expect Volume.format(2 * block) fails Problem.card_failed
+  Card.restart(u64(each(0..4)))
+  found = Volume.mount() catch e {
+    expect e is :not_formatted
+    return
+  }
+
+  expect (found.files().size, found.usage().block_size) is (9, 512) | (0, 1024)
+}
+
+// Damage to the newest change's head looks just like a power cut, so it undoes that one change.
+test "a bad sector anywhere is harmless or reported, or undoes the last change" {
+  var volume = Volume.format(block)
+  for day in 0..9 { volume.write("{day}", blocks_of(day, [1, 1]), on_day(day)) }
+  Card.damage(each(0..Card.sector_count()) * sector_size + 40)
+  found = Volume.mount() catch e {
+    expect e is :damaged_catalog
+    return
+  }
+
+  expect found.files().size >= 8
+  for day in 0..found.files().size {
+    layers = found.read("{day}") catch e {
+      expect e is :damaged_layer
+      continue
+    }
+
+    expect layers == blocks_of(day, [1, 1])
+  }
+}
