@@ -82,9 +82,11 @@ pub fn Catalog.allocate(edit self, blocks: Size) -> List<Extent> {
 
 // Adds a file whose blocks have been allocated.
 pub fn Catalog.add(edit self, take file: File) {
+  require not @ids.has(file.name)
+
   id = FileId(@next_id)
   @next_id += 1
-  if @ids.put(copy file.name, id) is not none { panic("a new file has a new name") }
+  @ids[file.name] = id
   @sheddable_blocks += file.sheddable_blocks()
   @ranking.update(id, file)
   @files[id] = file

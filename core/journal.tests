@@ -1,5 +1,6 @@
 import ../card { Card, sector_size }
 import ../simulated { SimulatedCard }
+import ./frame
 import ./layout { Layout }
 import ./problem { Problem }
 
@@ -61,5 +62,18 @@ test "damage to the snapshot or an earlier change is reported, and not skipped" 
   journal = journal_with(14)
   expect journal.generation == 1 and journal.next == small.area_start(1) + 4
   Card.damage((small.area_start(1) + each(0..3)) * sector_size + 33)
+  expect Journal.open(small) fails Problem.damaged_catalog
+}
+
+test "a mount retires the old snapshot, if a power cut left both" {
+  _ = journal_with(3)
+  frame.write(small.area_start(1), 1, "newer")
+  expect Journal.open(small).1 == "newer".bytes
+  Card.damage(small.area_start(1) * sector_size)
+  expect Journal.open(small) fails Problem.damaged_catalog
+}
+
+test "a snapshot that says it's larger than its area is refused" {
+  frame.write(small.area_start(0), 0, List.filled(11 * sector_size, u8(1)))
   expect Journal.open(small) fails Problem.damaged_catalog
 }

@@ -3,8 +3,6 @@
 import ../card { Card, sector_size }
 import ./problem { Problem }
 
-pub fn count_for(size: Size) -> Size { size.ceil_div(sector_size) }
-
 // Whole sectors go straight into `into`. Only a last, partial one is copied.
 pub fn read_into(first: Size, edit into: [u8]) {
   whole = into.size - into.size % sector_size

@@ -1,5 +1,6 @@
 import thinfs { Problem, Volume }
 import thinfs/card { Card, sector_size }
+import thinfs/simulated { SimulatedCard }
 import ./helpers { block, blocks_of, card_of, on_day }
 
 with Card = card_of(20)
@@ -71,5 +72,14 @@ test "a bad sector anywhere is harmless or reported, or undoes the last change" 
     }
 
     expect layers == blocks_of(day, [1, 1])
+  }
+}
+
+test "an image of a card mounts as the card does" {
+  var volume = Volume.format(block)
+  volume.write("a", blocks_of(1, [1, 2]), on_day(0))
+  image = copy Card.bytes
+  with Card = SimulatedCard.of_image(image) {
+    expect Volume.mount().read("a") == blocks_of(1, [1, 2])
   }
 }
