@@ -4,8 +4,11 @@
 SPEC.md leaves these open. Each has the answer that the package gives today.
 - **What is a "fully detailed survey", and how is the distance measured?** The camera doesn't move,
   so distance is time. A file is one if it's marked as a survey (the default), was given optional
-  layers, and still has them all. The further a file is from the nearest other one, the more its
-  detail is worth, since nothing else shows that stretch of time.
+  layers, and still has them all. The further a file is from the nearest one, the more its detail is
+  worth, since nothing else shows that stretch of time.
+- **What is the distance of a file that's a fully detailed survey itself?** It's the gap that its
+  loss would leave between the full surveys on either side, and the first and last get the most that
+  distance can give. Measuring to its nearest neighbor left months with no full survey at all.
 - **How do age, storms and distance weigh against each other?** They add up, as amounts of time, and
   the caller can set the weights.
 - **Does a write "fit" if only some of its layers do?** For `write`, no. `write_what_fits` leaves

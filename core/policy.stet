@@ -2,6 +2,10 @@
 //
 //     value = storm * storm_credit + distance * distance_weight - layer * layer_penalty - age
 //
+// The distance is the time to the nearest fully detailed survey. For such a survey itself, it's the
+// gap that its loss would leave between the ones on either side. Its nearest neighbor wouldn't do:
+// the oldest of an even series is always close to the next, so they would all go, one by one.
+//
 // Every file ages at the same rate, so the order of two layers never depends on today's date. The
 // code leaves it out, and adds the time that a file was taken in place of subtracting its age. So a
 // volume needs no clock, and time passing never forces it to sort anything again.
@@ -17,11 +21,11 @@ pub data Policy {
   // Each point of storm importance makes a file count as this much younger.
   storm_credit: Span = 14 * day,
 
-  // Each hour from the nearest other full survey makes a file count as this many hours younger. So
-  // the gaps between full surveys grow steadily with age, by about 1 part in this many.
-  distance_weight: u16 = 24,
+  // Each hour of distance makes a file count as this many hours younger. So the gaps between full
+  // surveys grow steadily with age, and a higher weight keeps them shorter.
+  distance_weight: u16 = 10,
 
-  // Any further than this earns no more. It's also the distance if there's no other full survey.
+  // Any further than this earns no more. It's also the distance if there's no survey to measure to.
   max_distance: Span = 365 * day,
 
   // Each layer counts as this much older than the one before it, so fine detail goes first.

@@ -6,9 +6,10 @@
 //
 //     min(base + w*t - w*p,  base - w*t + w*q,  base + w*max_distance)
 //
-// and `base + w*t` and `base - w*t` don't depend on the surveys. So files are kept in an AVL tree
-// by time, and each subtree remembers the least of those among its files that still lack a p or a
-// q. They're finished at the node where they meet a survey.
+// and a full survey there has `min(base + w*q - w*p, base + w*max_distance)`. Each is a sum of
+// terms that depend on one file. So files are kept in an AVL tree by time, and each subtree
+// remembers the least partial sums among its files that still lack a p or a q. They're finished at
+// the node where they meet a survey.
 
 import ./file { File }
 import ./policy { Policy }
@@ -27,11 +28,11 @@ type Summary {
   // The lowest finished value.
   lowest: Candidate? = none,
 
-  // The least `base + w*t` among files with no full survey before them in this stretch.
+  // The least partial sums that still lack a `- w*p`, a `+ w*q`, or both. Only a stretch's one and
+  // only full survey can lack both.
   needs_earlier: Candidate? = none,
-
-  // The least `base - w*t` among files with no full survey after them in this stretch.
   needs_later: Candidate? = none,
+  needs_both: Candidate? = none,
 }
 
 type Key = (Moment, FileId)
@@ -74,8 +75,12 @@ fn summary_of(id: FileId, file: File, policy: Policy) -> Summary {
   if file.can_shed() {
     base = policy.base_value(file.tags, file.layers.size - 1)
     summary.lowest = Candidate { value: base + policy.max_distance_credit(), id }
-    summary.needs_earlier = Candidate { value: base + time, id }
-    summary.needs_later = Candidate { value: base - time, id }
+    if file.is_full_survey() {
+      summary.needs_both = Candidate { value: base, id }
+    } else {
+      summary.needs_earlier = Candidate { value: base + time, id }
+      summary.needs_later = Candidate { value: base - time, id }
+    }
   }
 
   summary
@@ -92,15 +97,19 @@ fn join(early: Summary, late: Summary) -> Summary {
 
   if early.surveys is some((first, last)) {
     both.lowest = lower(both.lowest, plus(late.needs_earlier, -last))
+    both.needs_later = lower(both.needs_later, plus(late.needs_both, -last))
     if late.surveys is some((_, very_last)) { both.surveys = (first, very_last) }
   } else {
-    both.needs_earlier = lower(early.needs_earlier, late.needs_earlier)
+    both.needs_both = late.needs_both
+    both.needs_earlier = lower(both.needs_earlier, late.needs_earlier)
   }
 
   if late.surveys is some((first, _)) {
     both.lowest = lower(both.lowest, plus(early.needs_later, first))
+    both.needs_earlier = lower(both.needs_earlier, plus(early.needs_both, first))
   } else {
-    both.needs_later = lower(early.needs_later, late.needs_later)
+    both.needs_both = early.needs_both
+    both.needs_later = lower(both.needs_later, early.needs_later)
   }
 
   both

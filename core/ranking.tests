@@ -16,6 +16,13 @@ fn first_to_shed(files: [File], policy: Policy = Policy {}) -> Int? {
   ranking.lowest().map(id => Int(id))
 }
 
+// Puts full surveys before and after the files, which then keep their positions.
+fn between_surveys(files: [File], first: Int, last: Int) -> List<File> {
+  files + [first, last].map(hour => file_of(Tags { ..at_hour(hour), is_pinned: true }, 2))
+}
+
+fn plain_at_hour(hour: Int) -> File { file_of(Tags { ..at_hour(hour), is_survey: false }, 2) }
+
 test "other things being equal, the older file sheds first" {
   expect first_to_shed([file_of(at_hour(5), 2), file_of(at_hour(4), 2)]) == 1
 }
@@ -24,15 +31,15 @@ test "a storm outlasts calm weather that's newer" {
   expect first_to_shed([file_of(Tags { ..at_hour(0), storm: 1 }, 2), file_of(at_hour(99), 2)]) == 1
 }
 
-test "a survey that stands alone outlasts newer ones that are close together" {
-  expect first_to_shed([0, 100, 101].map(hour => file_of(at_hour(hour), 2))) == 1
+test "a file near a full survey goes before an older one that's far from any" {
+  files = [plain_at_hour(50), plain_at_hour(99)]
+  expect first_to_shed(files) == 0
+  expect first_to_shed(between_surveys(files, 0, 100)) == 1
 }
 
-test "a pinned survey makes its neighbor worth less, and a log doesn't" {
-  lone = [file_of(at_hour(0), 2), file_of(at_hour(100), 2)]
-  pinned = Tags { ..at_hour(101), is_pinned: true }
-  expect first_to_shed(lone + [file_of(pinned, 2)]) == 1
-  expect first_to_shed(lone + [file_of(Tags { ..pinned, is_survey: false }, 2)]) == 0
+test "a survey goes first if its loss leaves the smallest gap, however close its neighbor is" {
+  surveys = [100, 101, 110].map(hour => file_of(at_hour(hour), 2))
+  expect first_to_shed(between_surveys(surveys, 0, 130)) == 1
 }
 
 test "a finer layer goes before a coarser one that's a little older" {
@@ -40,7 +47,7 @@ test "a finer layer goes before a coarser one that's a little older" {
 }
 
 test "a tie goes against the file that was written first" {
-  expect first_to_shed(List.filled(5, file_of(at_hour(0), 2))) == 0
+  expect first_to_shed(List.filled(5, plain_at_hour(0))) == 0
 }
 
 test "essential layers and pinned files are never chosen" {
@@ -68,13 +75,18 @@ fn lowest_by_scanning(files: Map<Int, File>, policy: Policy) -> Int? {
   var values = List<(Int, Int)>()
   for id, file in files {
     if file.tags.is_pinned or file.layers.size == 1 { continue }
-    var distance = policy.max_distance.seconds()
+
+    // The time back to the full survey before, and on to the one after.
+    var back = policy.max_distance.seconds(), on = back
     for other_id, other in files {
-      if other_id != id and other.is_full_survey() {
-        distance = min(distance, (other.tags.taken - file.tags.taken).abs().seconds())
-      }
+      if other_id == id or not other.is_full_survey() { continue }
+      apart = (other.tags.taken - file.tags.taken).abs().seconds()
+      is_earlier = (other.tags.taken, other_id) < (file.tags.taken, id)
+      if is_earlier { back = min(back, apart) } else { on = min(on, apart) }
     }
 
+    gap = min(back + on, policy.max_distance.seconds())
+    distance = if file.is_full_survey() { gap } else { min(back, on) }
     base = policy.base_value(file.tags, file.layers.size - 1)
     values.push((base + policy.distance_weight * distance, id))
   }

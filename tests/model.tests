@@ -34,19 +34,26 @@ pub fn Model.make_room(edit self, layers: [List<u8>], now: Moment) -> List<Shed>
 
 // The value of a file's finest layer.
 fn Model.value(self, file: ModelFile, now: Moment) -> Duration {
-  var distance: Duration = @policy.max_distance
-  for other in @files {
-    is_full = other.layers.size == other.layers_given and other.layers_given > 1
-    if other.name != file.name and other.tags.is_survey and is_full {
-      distance = min(distance, (other.tags.taken - file.tags.taken).abs())
-    }
-  }
-
+  distance = min(@distance(file), @policy.max_distance)
   age = now - file.tags.taken
   @policy.storm_credit * Int(file.tags.storm)
     + distance * Int(@policy.distance_weight)
     - @policy.layer_penalty * (file.layers.size - 1)
     - age
+}
+
+fn is_full_survey(file: ModelFile) -> Bool {
+  file.tags.is_survey and file.layers_given > 1 and file.layers.size == file.layers_given
+}
+
+fn Model.distance(self, file: ModelFile) -> Duration {
+  surveys = @files.filter(is_full_survey).sorted_by(survey => survey.tags.taken)
+  times = surveys.map(survey => survey.tags.taken)
+  at = surveys.find_where(survey => survey.name == file.name) else {
+    return times.map(time => (time - file.tags.taken).abs()).min() else @policy.max_distance
+  }
+
+  if 0 < at < times.size - 1 { times[at + 1] - times[at - 1] } else { @policy.max_distance }
 }
 
 fn Model.blocks_in(self, layers: [List<u8>]) -> Int {
