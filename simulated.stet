@@ -10,6 +10,7 @@ type Overwritten { at: Size, bytes: List<u8> }
 
 pub type SimulatedCard {
   pub readonly bytes: List<u8>,
+  pub readonly writes: Int = 0,
   pub readonly sectors_written: Int = 0,
   unflushed: List<Overwritten> = [],
 
@@ -93,6 +94,7 @@ pub SimulatedCard is Card {
     if not @has_power { return :failed }
     @unflushed.push(Overwritten { at, bytes: copy @bytes[at..at + bytes.size] })
     @bytes[at..at + bytes.size].copy_from(bytes)
+    @writes += 1
     @sectors_written += bytes.size / sector_size
     if @survives_step() { :done } else { :failed }
   }

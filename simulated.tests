@@ -8,7 +8,7 @@ test "a sector reads back as it was written" with Card = SimulatedCard.new(4 * s
   var read_back = sectors_of(1, 4)
   expect Card.read(0, edit read_back) is :done
   expect read_back == sectors_of(0, 1) + sectors_of(9, 2) + sectors_of(0, 1)
-  expect Card.sectors_written == 2
+  expect Card.writes == 1 and Card.sectors_written == 2
 }
 
 test "a restart keeps what was flushed, and may keep, lose or tear the rest" {
