@@ -80,6 +80,11 @@ pub fn Volume.mount(policy: Policy = Policy {}) -> Volume fails Problem uses Car
 // full, other files shed layers to make room. If that couldn't make enough, nothing changes.
 pub fn Volume.write(edit self, name: Str, layers: [List<u8>], tags: Tags) -> ignorable Receipt
     fails Problem uses Card {
+  claim @catalog.is_thinned_from(old @catalog)
+  claim if fails :no_room(_) {
+    Card.write never called and identical(@catalog, old @catalog)
+  }
+
   @check_new_file(name, layers)
   @store(name, layers, layers.size, tags)
 }
@@ -92,6 +97,11 @@ pub fn Volume.write_what_fits(
   layers: [List<u8>],
   tags: Tags,
 ) -> ignorable Receipt fails Problem uses Card {
+  claim @catalog.is_thinned_from(old @catalog)
+  claim if fails :no_room(_) {
+    Card.write never called and identical(@catalog, old @catalog)
+  }
+
   @check_new_file(name, layers)
   count = if tags.is_pinned { layers.size } else { max(@count_that_fit(layers), 1) }
   @store(name, layers[..count], layers.size, tags)
@@ -99,11 +109,15 @@ pub fn Volume.write_what_fits(
 
 // Pinning protects the layers that a file still has. It can't bring any back.
 pub fn Volume.set_pinned(edit self, name: Str, is_pinned: Bool) fails Problem uses Card {
+  claim @catalog.keeps_layers_of(old @catalog)
+
   @mark(name, Tags { ..@file_named(name).tags, is_pinned })
 }
 
 // A storm's importance is often only known once it has passed.
 pub fn Volume.set_storm(edit self, name: Str, storm: u8) fails Problem uses Card {
+  claim @catalog.keeps_layers_of(old @catalog)
+
   @mark(name, Tags { ..@file_named(name).tags, storm })
 }
 
@@ -177,6 +191,11 @@ fn Volume.count_that_fit(self, layers: [List<u8>]) -> Size {
 }
 
 fn Volume.store(edit self, name: Str, layers: [List<u8>], given: Size, tags: Tags) -> Receipt {
+  claim @catalog.is_thinned_from(old @catalog)
+  claim if fails :no_room(_) {
+    Card.write never called and identical(@catalog, old @catalog)
+  }
+
   needed = layers.sum(layer => @layout.blocks_for(layer.size))
   available = @catalog.available_blocks()
   if needed > available { fail Problem.no_room(Shortfall { needed, available }) }

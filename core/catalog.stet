@@ -16,6 +16,8 @@ pub type Catalog {
   ranking: Ranking,
   pub readonly sheddable_blocks: Int = 0,
 }
+  // So a new file never takes the place of another.
+  claim every id, _ in @files { Int(id) < @next_id }
 
 // Takes files with different names, in the order that they were written. Returns none if they share
 // a block, or use one that isn't there.
@@ -83,6 +85,7 @@ pub fn Catalog.allocate(edit self, blocks: Size) -> List<Extent> {
 // Adds a file whose blocks have been allocated.
 pub fn Catalog.add(edit self, take file: File) {
   require not @ids.has(file.name)
+  claim every id, kept in old @files { @files.get(id) == kept }
 
   id = FileId(@next_id)
   @next_id += 1
@@ -117,4 +120,9 @@ pub fn Catalog.remove(edit self, name: Str) {
 // Whether every file of `before` is still here, having lost only what File.shed may take.
 pub spec fn Catalog.is_thinned_from(self, before: Catalog) -> Bool {
   every id, file in before.files { @files.get(id) is some(now) and now.is_thinned_from(file) }
+}
+
+// Whether every file of `before` is still here, with all the layers that it had.
+pub spec fn Catalog.keeps_layers_of(self, before: Catalog) -> Bool {
+  every id, file in before.files { @files.get(id) is some(now) and now.layers == file.layers }
 }
