@@ -53,12 +53,7 @@ pub fn Catalog.make_room(edit self, blocks: Int) -> List<Shed> {
   claim @is_thinned_from(old self)
 
   var shed = List<Shed>()
-  while @space.blocks < blocks {
-    invariant @is_thinned_from(old self)
-    invariant if old @space.blocks >= blocks { shed.is_empty() and identical(self, old self) }
-
-    shed.push(@shed_lowest())
-  }
+  while @space.blocks < blocks { shed.push(@shed_lowest()) }
 
   shed
 }
