@@ -23,3 +23,15 @@ SPEC.md leaves these open. Each has the answer that the package gives today.
 5. The camera keeps recording until essential layers and pinned files leave no room.
 6. Freeing space never moves or rewrites the contents of a file.
 7. A power cut never undoes a call that had returned, and never leaves half a file.
+
+## Other rules
+- If two layers have the same value, the file that was written first loses its layer first.
+- Values count whole seconds. The caller gives each file's time, in any order. A file dated far in
+  the future counts as new until then, and one dated far in the past as old.
+- A file can't be changed or replaced. Writing to a name that's in use fails.
+- Pinning keeps the layers that a file has left. `remove` removes even a pinned file.
+- `write_what_fits` stores a pinned file whole or not at all.
+- A file that `write_what_fits` cut down isn't a fully detailed survey.
+- A layer may be empty. Every layer takes at least one block.
+- A card has fewer than 2^32 blocks, and a block is a multiple of 512 bytes.
+- The policy isn't saved on the card. Each mount gives its own.
