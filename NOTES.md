@@ -26,8 +26,9 @@ SPEC.md leaves these open. Each has the answer that the package gives today.
 
 ## Other rules
 - If two layers have the same value, the file that was written first loses its layer first.
-- Values count whole seconds. The caller gives each file's time, in any order. A file dated far in
-  the future counts as new until then, and one dated far in the past as old.
+- Values count whole seconds: each file's time and each span of the policy is rounded down first.
+- The caller gives each file's time, in any order. A file dated far in the future counts as new
+  until then, and one dated far in the past as old.
 - A file can't be changed or replaced. Writing to a name that's in use fails.
 - Pinning keeps the layers that a file has left. `remove` removes even a pinned file.
 - `write_what_fits` stores a pinned file whole or not at all.

@@ -32,13 +32,13 @@ pub fn Model.make_room(edit self, layers: [List<u8>], now: Moment) -> List<Shed>
   shed
 }
 
-// The value of a file's finest layer.
-fn Model.value(self, file: ModelFile, now: Moment) -> Duration {
-  distance = min(@distance(file), @policy.max_distance)
-  age = now - file.tags.taken
-  @policy.storm_credit * Int(file.tags.storm)
-    + distance * Int(@policy.distance_weight)
-    - @policy.layer_penalty * (file.layers.size - 1)
+// The value of a file's finest layer, in whole seconds.
+fn Model.value(self, file: ModelFile, now: Moment) -> Int {
+  distance = min(@distance(file), @policy.max_distance.seconds())
+  age = now.seconds() - file.tags.taken.seconds()
+  @policy.storm_credit.seconds() * file.tags.storm
+    + distance * @policy.distance_weight
+    - @policy.layer_penalty.seconds() * (file.layers.size - 1)
     - age
 }
 
@@ -46,14 +46,15 @@ fn is_full_survey(file: ModelFile) -> Bool {
   file.tags.is_survey and file.layers_given > 1 and file.layers.size == file.layers_given
 }
 
-fn Model.distance(self, file: ModelFile) -> Duration {
+fn Model.distance(self, file: ModelFile) -> Int {
+  furthest = @policy.max_distance.seconds()
   surveys = @files.filter(is_full_survey).sorted_by(survey => survey.tags.taken)
-  times = surveys.map(survey => survey.tags.taken)
+  times = surveys.map(survey => survey.tags.taken.seconds())
   at = surveys.find_where(survey => survey.name == file.name) else {
-    return times.map(time => (time - file.tags.taken).abs()).min() else @policy.max_distance
+    return times.map(time => (time - file.tags.taken.seconds()).abs()).min() else furthest
   }
 
-  if 0 < at < times.size - 1 { times[at + 1] - times[at - 1] } else { @policy.max_distance }
+  if 0 < at < times.size - 1 { times[at + 1] - times[at - 1] } else { furthest }
 }
 
 fn Model.blocks_in(self, layers: [List<u8>]) -> Int {

@@ -1,7 +1,7 @@
 // Long runs of random calls on a small card, which has to agree with the model after each one.
 
 import random { Rng }
-import thinfs { Policy, Problem, Tags, Volume }
+import thinfs { Policy, Problem, Span, Tags, Volume }
 import thinfs/card { Card }
 import ./helpers { block, card_of, layers_of }
 import ./model { Model, ModelFile }
@@ -17,21 +17,42 @@ type Step =
   | set_storm(Text, u8)
   | remove(Text)
 
-fn random_policy(edit rng: Rng) -> Policy {
+const century = 36_525 * 24h
+
+// The times of a run are multiples of `tick`, on either side of `middle`.
+type Timeline { middle: Moment, tick: Duration }
+
+// Some ticks put many pictures in one second. Some runs reach the first or last moment there is.
+fn random_timeline(edit rng: Rng) -> Timeline {
+  ticks = [1us, 70ms, 999_999us, 1s, 1500ms, 1h, 9 * 24h + 1us, century]
+  middles = [0s, -20s, 500_000 * 1h, 200 * century, -200 * century]
+  Timeline {
+    middle: Moment.epoch() + middles[rng.below(middles.size)],
+    tick: ticks[rng.below(ticks.size)],
+  }
+}
+
+// Mostly a few ticks, so that no term of a value drowns the others.
+fn random_span(edit rng: Rng, tick: Duration, most_ticks: Size) -> Span {
+  if rng.below(10) == 0 { century } else { Span(min(rng.below(most_ticks) * tick, century)) }
+}
+
+fn random_policy(edit rng: Rng, timeline: Timeline) -> Policy {
+  if rng.below(10) == 0 { return Policy {} }
   Policy {
-    storm_credit: rng.below(30) * 1h,
-    distance_weight: u16(rng.below(5)),
-    max_distance: rng.below(60) * 1h,
-    layer_penalty: rng.below(20) * 1h,
+    storm_credit: random_span(edit rng, timeline.tick, 30),
+    distance_weight: if rng.below(10) == 0 { 0xffff } else { u16(rng.below(5)) },
+    max_distance: random_span(edit rng, timeline.tick, 60),
+    layer_penalty: random_span(edit rng, timeline.tick, 20),
   }
 }
 
 // Times come in any order and often tie. Names are long, so that many frames span sectors.
-fn random_step(edit rng: Rng) -> Step {
+fn random_step(edit rng: Rng, timeline: Timeline) -> Step {
   name = rng.below(30).zero_pad(60)
   tags = Tags {
-    taken: Moment.epoch() + (rng.below(80) - 40) * 1h,
-    storm: u8(rng.below(3)),
+    taken: timeline.middle + (rng.below(80) - 40) * timeline.tick,
+    storm: if rng.below(20) == 0 { 255 } else { u8(rng.below(3)) },
     is_pinned: rng.below(10) == 0,
     is_survey: rng.below(5) > 0,
   }
@@ -126,10 +147,11 @@ fn read_all(volume: Volume) -> List<ModelFile> {
 test "a volume agrees with the model" (seed: u64) {
   set_time_limit(120s)
   var rng = random.new(seed)
-  var model = Model { block_size: block, block_count, policy: random_policy(edit rng) }
+  timeline = random_timeline(edit rng)
+  var model = Model { block_size: block, block_count, policy: random_policy(edit rng, timeline) }
   var volume = Volume.format(block, model.policy)
   for hour in 0..120 {
-    step = random_step(edit rng)
+    step = random_step(edit rng, timeline)
     expected = predict(edit model, step, Moment.epoch() + hour * 1h)
     written = Card.sectors_written
     var refusal: Text? = none
@@ -141,7 +163,7 @@ test "a volume agrees with the model" (seed: u64) {
     expect refusal == expected.refusal and shed == expected.shed
     expect refusal is none or Card.sectors_written == written
     if rng.below(8) == 0 {
-      model.policy = random_policy(edit rng)
+      model.policy = random_policy(edit rng, timeline)
       volume = Volume.mount(model.policy)
     }
 
@@ -153,11 +175,12 @@ test "a volume agrees with the model" (seed: u64) {
 test "a power cut loses no finished call, and leaves no half of a file" (seed: u64) {
   set_time_limit(120s)
   var rng = random.new(seed)
-  var model = Model { block_size: block, block_count, policy: random_policy(edit rng) }
+  timeline = random_timeline(edit rng)
+  var model = Model { block_size: block, block_count, policy: random_policy(edit rng, timeline) }
   var volume = Volume.format(block, model.policy), cuts = 0
   Card.cut_power_after(rng.below(30))
   for _ in 0..120 {
-    step = random_step(edit rng)
+    step = random_step(edit rng, timeline)
     before = copy model.files
     expected = predict(edit model, step, Moment.epoch())
     var was_cut = false

@@ -1,4 +1,4 @@
-import thinfs { FileInfo, Problem, Shed, Shortfall, Tags, Usage, Volume }
+import thinfs { FileInfo, Policy, Problem, Shed, Shortfall, Tags, Usage, Volume }
 import thinfs/card { Card }
 import thinfs/simulated { SimulatedCard }
 import ./helpers { block, blocks_of, card_of, layers_of, on_day }
@@ -162,4 +162,26 @@ test "making room writes nothing to the blocks but the new file's own bytes" {
   }
 
   expect shed > 15
+}
+
+// Writes two files that aren't surveys, and returns the one that sheds first.
+fn first_to_shed(a: Tags, b: Tags, policy: Policy = Policy {}) -> Text {
+  var volume = Volume.format(block, policy)
+  volume.write("a", blocks_of(1, [1, 9]), Tags { ..a, is_survey: false })
+  volume.write("b", blocks_of(2, [1, 9]), Tags { ..b, is_survey: false })
+  volume.write("c", blocks_of(3, [1]), on_day(1)).shed[0].name
+}
+
+fn at(time: Duration) -> Tags { Tags { taken: Moment.epoch() + time } }
+
+test "times in the same second tie, even before 1970, and those in different seconds don't" {
+  second = each(-1s, 0s, 1s)
+  expect first_to_shed(at(second + 999_999us), at(second)) == "a"
+  expect first_to_shed(at(second), at(second - 1us)) == "b"
+}
+
+test "a policy's fraction of a second counts for nothing" {
+  stormy = Tags { ..at(0s), storm: 255 }
+  expect first_to_shed(stormy, at(0s), Policy { storm_credit: 999_999us }) == "a"
+  expect first_to_shed(stormy, at(0s), Policy { storm_credit: 1s }) == "b"
 }
