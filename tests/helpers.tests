@@ -1,12 +1,14 @@
 import random
 import thinfs { Tags }
+import thinfs/card { sector_size }
 import thinfs/simulated { SimulatedCard }
 
 pub const block = 512
 
-// A card that has exactly `count` blocks of 512 bytes, after its labels and two journal areas.
-pub fn card_of(count: Size) -> SimulatedCard {
-  SimulatedCard.new((2 + 2 * (32 + 128 * count).ceil_div(block) + count) * block)
+// A card that has exactly `count` blocks, after its labels and two journal areas.
+pub fn card_of(count: Size, block_size: Size = block) -> SimulatedCard {
+  catalog_size = (2 + 2 * (32 + 128 * count).ceil_div(sector_size)) * sector_size
+  SimulatedCard.new(catalog_size.round_up(block_size) + count * block_size)
 }
 
 pub fn on_day(day: Int) -> Tags { Tags { taken: Moment.epoch() + day * 24h } }

@@ -10,13 +10,15 @@ pub fn Model.find(self, name: Str) -> Int? { @files.find_where(file => file.name
 
 pub fn Model.free_blocks(self) -> Int { @block_count - @files.sum(file => @blocks_in(file.layers)) }
 
-// Whether these layers would fit beside the essential layers and the pinned files.
-pub fn Model.could_fit(self, layers: [List<u8>]) -> Bool {
-  protected = @files.sum(file => {
+// The blocks that essential layers and pinned files leave.
+pub fn Model.available_blocks(self) -> Int {
+  @block_count - @files.sum(file => {
     @blocks_in(if file.tags.is_pinned { file.layers[..] } else { file.layers[..1] })
   })
+}
 
-  protected + @blocks_in(layers) <= @block_count
+pub fn Model.could_fit(self, layers: [List<u8>]) -> Bool {
+  @blocks_in(layers) <= @available_blocks()
 }
 
 pub fn Model.make_room(edit self, layers: [List<u8>], now: Moment) -> List<Shed> {
@@ -57,6 +59,6 @@ fn Model.distance(self, file: ModelFile) -> Int {
   if 0 < at < times.size - 1 { times[at + 1] - times[at - 1] } else { furthest }
 }
 
-fn Model.blocks_in(self, layers: [List<u8>]) -> Int {
+pub fn Model.blocks_in(self, layers: [List<u8>]) -> Int {
   layers.sum(layer => if layer.is_empty() { 1 } else { layer.size.ceil_div(@block_size) })
 }

@@ -1,10 +1,11 @@
 // Long runs of random calls on a small card, which has to agree with the model after each one.
 
 import random { Rng }
-import thinfs { Policy, Problem, Span, Tags, Volume }
+import thinfs { BlockSize, Policy, Problem, Span, Tags, Usage, Volume }
 import thinfs/card { Card }
 import ./helpers { block, card_of, layers_of }
 import ./model { Model, ModelFile }
+import ./sector_watch { SectorWatch }
 
 const block_count = 48
 
@@ -48,7 +49,7 @@ fn random_policy(edit rng: Rng, timeline: Timeline) -> Policy {
 }
 
 // Times come in any order and often tie. Names are long, so that many frames span sectors.
-fn random_step(edit rng: Rng, timeline: Timeline) -> Step {
+fn random_step(edit rng: Rng, timeline: Timeline, block_size: Size) -> Step {
   name = rng.below(30).zero_pad(60)
   tags = Tags {
     taken: timeline.middle + (rng.below(80) - 40) * timeline.tick,
@@ -57,7 +58,7 @@ fn random_step(edit rng: Rng, timeline: Timeline) -> Step {
     is_survey: rng.below(5) > 0,
   }
 
-  largest = if rng.below(6) == 0 { 14 * block } else { 2 * block }
+  largest = if rng.below(6) == 0 { 14 * block_size } else { 2 * block_size }
   sizes: List<Size> = List.filled_by(1 + rng.below(5), _ => max(rng.below(largest) - 50, 0))
   file = ModelFile {
     name,
@@ -76,7 +77,12 @@ fn random_step(edit rng: Rng, timeline: Timeline) -> Step {
 }
 
 // What a step should do. `midway` is the files once it has shed layers, and before it adds a file.
-type Outcome { refusal: Text? = none, shed: List<thinfs.Shed> = [], midway: List<ModelFile> }
+type Outcome {
+  refusal: Text? = none,
+  shed: List<thinfs.Shed> = [],
+  midway: List<ModelFile>,
+  added: ModelFile? = none,
+}
 
 fn predict(edit model: Model, step: Step, now: Moment) -> Outcome {
   match step {
@@ -105,9 +111,13 @@ fn predict_write(edit model: Model, file: ModelFile, now: Moment) -> Outcome {
     return Outcome { refusal: "name_taken", midway: model.files }
   }
 
-  if not model.could_fit(file.layers) { return Outcome { refusal: "no_room", midway: model.files } }
+  if not model.could_fit(file.layers) {
+    refusal = "no_room: {model.blocks_in(file.layers)} > {model.available_blocks()}"
+    return Outcome { refusal, midway: model.files }
+  }
+
   shed = model.make_room(file.layers, now)
-  outcome = Outcome { shed, midway: model.files }
+  outcome = Outcome { shed, midway: model.files, added: file }
   model.files.push(file)
   outcome
 }
@@ -126,7 +136,7 @@ fn perform(edit volume: Volume, step: Step) -> List<thinfs.Shed> {
 
 fn refusal_of(problem: Problem) -> Text {
   match problem {
-    :no_room(_) => "no_room"
+    :no_room(short) => "no_room: {short.needed} > {short.available}"
     :name_taken => "name_taken"
     :no_such_file => "no_such_file"
     else => "{problem}"
@@ -144,14 +154,22 @@ fn read_all(volume: Volume) -> List<ModelFile> {
   })
 }
 
-test "a volume agrees with the model" (seed: u64) {
-  set_time_limit(120s)
-  var rng = random.new(seed)
+fn usage_of(model: Model) -> Usage {
+  free = model.free_blocks()
+  Usage {
+    block_size: model.block_size,
+    total: model.block_count,
+    free,
+    sheddable: model.available_blocks() - free,
+  }
+}
+
+fn run_beside_model(edit rng: Rng, block_size: BlockSize) {
   timeline = random_timeline(edit rng)
-  var model = Model { block_size: block, block_count, policy: random_policy(edit rng, timeline) }
-  var volume = Volume.format(block, model.policy)
+  var model = Model { block_size, block_count, policy: random_policy(edit rng, timeline) }
+  var volume = Volume.format(block_size, model.policy), watch = SectorWatch.new(model)
   for hour in 0..120 {
-    step = random_step(edit rng, timeline)
+    step = random_step(edit rng, timeline, block_size)
     expected = predict(edit model, step, Moment.epoch() + hour * 1h)
     written = Card.sectors_written
     var refusal: Text? = none
@@ -167,9 +185,17 @@ test "a volume agrees with the model" (seed: u64) {
       volume = Volume.mount(model.policy)
     }
 
+    watch.look(model, expected.added)
     expect read_all(volume) == model.files
-    expect volume.usage().free == model.free_blocks()
+    expect volume.usage() == usage_of(model)
   }
+}
+
+test "a volume agrees with the model, and never writes over a layer that's kept" (seed: u64) {
+  set_time_limit(120s)
+  var rng = random.new(seed)
+  block_size = (1 + rng.below(3)) * block
+  with Card = card_of(block_count, block_size) { run_beside_model(edit rng, block_size) }
 }
 
 test "a power cut loses no finished call, and leaves no half of a file" (seed: u64) {
@@ -180,7 +206,7 @@ test "a power cut loses no finished call, and leaves no half of a file" (seed: u
   var volume = Volume.format(block, model.policy), cuts = 0
   Card.cut_power_after(rng.below(30))
   for _ in 0..120 {
-    step = random_step(edit rng, timeline)
+    step = random_step(edit rng, timeline, block)
     before = copy model.files
     expected = predict(edit model, step, Moment.epoch())
     var was_cut = false
@@ -205,7 +231,7 @@ test "a power cut loses no finished call, and leaves no half of a file" (seed: u
     found = read_all(volume)
     expect found == before or found == expected.midway or found == model.files
     model.files = found
-    expect volume.usage().free == model.free_blocks()
+    expect volume.usage() == usage_of(model)
     Card.cut_power_after(rng.below(30))
   }
 

@@ -1,0 +1,57 @@
+// Follows which layer each sector of the blocks holds, knowing only what the card was asked to
+// write.
+
+import thinfs/card { Card, sector_size }
+import ./model { Model, ModelFile }
+
+type Owner { name: Text, layer: Size }
+
+pub type SectorWatch {
+  first_block_sector: Size,
+  owners: Map<Size, Owner> = Map(),
+  calls_seen: Size,
+}
+
+// The blocks are at the end of the card.
+pub fn SectorWatch.new(model: Model) -> SectorWatch {
+  SectorWatch {
+    first_block_sector: Card.sector_count() - model.block_count * model.block_size / sector_size,
+    calls_seen: Card.write.calls.size,
+  }
+}
+
+// Expects that the writes since the last look put just the `added` file in the blocks, once, and on
+// no sector of a layer that `model` still has.
+pub fn SectorWatch.look(edit self, model: Model, added: ModelFile?) {
+  @owners.retain((_, owner) => {
+    model.find(owner.name) is some(at) and owner.layer < model.files[at].layers.size
+  })
+
+  var due = List<(Owner, List<u8>)>()
+  if added is some(file) {
+    for layer, bytes in file.layers {
+      for part in bytes.chunks(sector_size) {
+        padding = List.filled(sector_size - part.size, u8(0))
+        due.push((Owner { name: file.name, layer }, part + padding))
+      }
+    }
+  }
+
+  written = @new_block_writes()
+  expect written.map(write => write.1) == due.map(part => part.1)
+  for i, write in written { expect @owners.put(write.0, due[i].0) is none }
+}
+
+// Returns the number and the bytes of each sector, in the order that they were written.
+fn SectorWatch.new_block_writes(edit self) -> List<(Size, List<u8>)> {
+  var written = List<(Size, List<u8>)>()
+  for call in Card.write.calls[@calls_seen..] {
+    for offset, bytes in call.args.bytes.chunks(sector_size) {
+      sector = call.args.first_sector + offset
+      if sector >= @first_block_sector { written.push((sector, copy bytes)) }
+    }
+  }
+
+  @calls_seen = Card.write.calls.size
+  written
+}
