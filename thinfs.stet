@@ -9,7 +9,7 @@ pub module
 import ./card { Card }
 import ./core/catalog { Catalog }
 import ./core/contents
-import ./core/file { File, Layer }
+import ./core/file { File, Layer, extents_of }
 import ./core/journal { Journal }
 import ./core/layout { Layout }
 import ./core/policy
@@ -54,6 +54,9 @@ pub unique type Volume {
   // True from the start of a change until it's saved, so it stays true if the card fails.
   is_unsaved: Bool = false,
 }
+  claim @catalog.block_count == @layout.block_count
+  // No block is lost between one call and the next.
+  claim @is_unsaved or @catalog.reserved.is_empty()
 
 // Makes an empty volume, discarding whatever the card held. Each layer takes whole blocks, and the
 // catalog takes 256 bytes of the card for each block.
@@ -191,6 +194,7 @@ fn Volume.count_that_fit(self, layers: [List<u8>]) -> Size {
 }
 
 fn Volume.store(edit self, name: Str, layers: [List<u8>], given: Size, tags: Tags) -> Receipt {
+  proved require not @is_unsaved
   claim @catalog.is_thinned_from(old @catalog)
   claim if fails :no_room(_) {
     Card.write never called and identical(@catalog, old @catalog)
@@ -210,6 +214,8 @@ fn Volume.store(edit self, name: Str, layers: [List<u8>], given: Size, tags: Tag
 
   var stored = List<Layer>()
   for bytes in layers {
+    invariant @catalog.reserved == extents_of(stored)
+
     extents = @catalog.allocate(@layout.blocks_for(bytes.size))
     stored.push(contents.write(@layout, bytes, extents))
   }
@@ -224,6 +230,8 @@ fn Volume.store(edit self, name: Str, layers: [List<u8>], given: Size, tags: Tag
 }
 
 fn Volume.mark(edit self, name: Str, tags: Tags) {
+  proved require not @is_unsaved
+
   var change = List<u8>()
   records.put_mark(edit change, name, tags)
   @is_unsaved = true

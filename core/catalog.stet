@@ -1,9 +1,9 @@
 // Every file, with the free space and the ranking that follow from them. It never touches the card.
 
-import ./file { File, Tags }
+import ./file { File, Tags, extents_of }
 import ./policy { Policy }
 import ./ranking { FileId, Ranking }
-import ./space { Extent, FreeSpace }
+import ./space { Extent, FreeSpace, blocks_in, times_covered }
 
 // A layer that was dropped to make room. The essential layer would be number 0.
 pub data Shed { name: Text, layer: Size }
@@ -15,21 +15,69 @@ pub type Catalog {
   pub readonly space: FreeSpace,
   ranking: Ranking,
   pub readonly sheddable_blocks: Int = 0,
+  pub readonly block_count: ProofOnly<u32>,
+
+  // What has been allocated for files that are still to be added.
+  pub readonly reserved: ProofOnly<List<Extent>>,
 }
   // So a new file never takes the place of another.
   claim every id, _ in @files { Int(id) < @next_id }
+  // A name finds its own file, and no other.
+  claim every id, file in @files { @ids.get(file.name) == id }
+  claim every name, id in @ids { @files.get(id) is some(file) and file.name == name }
+  // Each block of the card is in exactly one place: a layer, the free space or the reserve.
+  claim every block: Int {
+    times_held(@files, block) + @space.times_free(block) + times_covered(@reserved, block)
+      == Int(0 <= block < @block_count)
+  }
+  // The running counts agree with the files.
+  claim @space.blocks + total_blocks(@files) + blocks_in(@reserved) == @block_count
+  claim @sheddable_blocks == total_blocks(@files) - protected_blocks(@files)
+
+pub spec fn times_held(files: Map<FileId, File>, block: Int) -> Int {
+  claim result >= 0
+  claim every _, file in files { times_covered(extents_of(file.layers), block) <= result }
+
+  files.values().sum(file => times_covered(extents_of(file.layers), block))
+}
+
+spec fn total_blocks(files: Map<FileId, File>) -> Int {
+  files.values().sum(file => file.total_blocks())
+}
+
+pub spec fn protected_blocks(files: Map<FileId, File>) -> Int {
+  files.values().sum(file => file.protected_blocks())
+}
 
 // Takes files with different names, in the order that they were written. Returns none if they share
 // a block, or use one that isn't there.
 pub fn Catalog.of(take files: List<File>, block_count: u32, policy: Policy) -> Catalog? {
+  claim if result is some(catalog) {
+    catalog.block_count == block_count and catalog.reserved.is_empty()
+  }
+
   var used = List<Extent>()
-  for file in files {
+  for done, file in files {
+    invariant used == files[..done].flat_map(each => extents_of(each.layers))
+
     for layer in file.layers { used.extend(layer.extents) }
   }
 
   space = try FreeSpace.around(used, block_count)
-  var catalog = Catalog { space, ranking: Ranking.new(policy) }
-  for file in take files { catalog.add(file) }
+  var catalog = Catalog {
+    space,
+    ranking: Ranking.new(policy),
+    block_count: proof_only(block_count),
+    reserved: proof_only(files.flat_map(file => extents_of(file.layers))),
+  }
+
+  for done, file in take files {
+    invariant catalog.block_count == block_count
+    invariant catalog.reserved == (old files)[done..].flat_map(each => extents_of(each.layers))
+
+    catalog.add(file)
+  }
+
   catalog
 }
 
@@ -66,20 +114,30 @@ fn Catalog.shed_lowest(edit self) -> Shed {
   layer = file.shed() else panic("the ranking only offers a file that can shed")
   @ranking.update(id, file)
   @sheddable_blocks -= layer.blocks()
-  for extent in layer.extents { @space.release(extent) }
+  prove extents_of((old @files)[id].layers) == extents_of(file.layers) + layer.extents
+  prove every block: Int {
+    times_covered(layer.extents, block) <= times_held(old @files, block)
+  }
+
+  @space.release_all(layer.extents)
   Shed { name: file.name, layer: file.layers.size }
 }
 
 // Takes free blocks for a layer of a file that's about to be added.
 pub fn Catalog.allocate(edit self, blocks: Size) -> List<Extent> {
   require blocks <= @space.blocks
+  claim blocks_in(result) == blocks and @reserved == old @reserved + result
 
-  @space.allocate(blocks)
+  extents = @space.allocate(blocks)
+  @reserved = proof_only(@reserved + extents)
+  extents
 }
 
 // Adds a file whose blocks have been allocated.
 pub fn Catalog.add(edit self, take file: File) {
   require not @ids.has(file.name)
+  proved require extents_of(file.layers).is_prefix_of(@reserved)
+  claim old @reserved == extents_of(file.layers) + @reserved
   claim every id, kept in old @files { @files.get(id) == kept }
 
   id = FileId(@next_id)
@@ -87,6 +145,7 @@ pub fn Catalog.add(edit self, take file: File) {
   @ids[file.name] = id
   @sheddable_blocks += file.sheddable_blocks()
   @ranking.update(id, file)
+  @reserved = proof_only(@reserved[extents_of(file.layers).size..])
   @files[id] = file
 }
 
@@ -107,8 +166,20 @@ pub fn Catalog.remove(edit self, name: Str) {
   file = @files.swap_remove(id) else panic("every name's id has a file")
   @sheddable_blocks -= file.sheddable_blocks()
   @ranking.remove(id, file)
-  for layer in file.layers {
-    for extent in layer.extents { @space.release(extent) }
+  prove every block: Int {
+    @space.times_free(block) + times_covered(extents_of(file.layers), block) <= 1
+  }
+
+  for done, layer in file.layers {
+    invariant @space.blocks == old @space.blocks + blocks_in(extents_of(file.layers[..done]))
+    invariant every block: Int {
+      @space.times_free(block)
+        == (old @space).times_free(block) + times_covered(extents_of(file.layers[..done]), block)
+    }
+
+    prove extents_of(file.layers)
+      == extents_of(file.layers[..done]) + layer.extents + extents_of(file.layers[done + 1..])
+    @space.release_all(layer.extents)
   }
 }
 

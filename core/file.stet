@@ -1,6 +1,6 @@
 // A file's layers, and the only way that it can lose one.
 
-import ./space { Extent }
+import ./space { Extent, blocks_in }
 
 // What the caller says about a file.
 pub data Tags {
@@ -20,7 +20,13 @@ pub data Tags {
 // A layer starts on a block of its own, so it can be freed without touching any other.
 pub data Layer { size: Size, checksum: u32, extents: List<Extent> }
 
-pub fn Layer.blocks(self) -> Int { @extents.sum(extent => Int(extent.count)) }
+pub fn Layer.blocks(self) -> Int {
+  claim result == blocks_in(@extents)
+
+  @extents.sum(extent => Int(extent.count))
+}
+
+pub spec fn extents_of(layers: [Layer]) -> [Extent] { layers.flat_map(layer => layer.extents) }
 
 pub type File {
   pub readonly name: Text,
@@ -48,7 +54,16 @@ pub fn File.is_full_survey(self) -> Bool {
 
 // The blocks that shedding could free.
 pub fn File.sheddable_blocks(self) -> Int {
+  claim result == @total_blocks() - @protected_blocks()
+
   if @tags.is_pinned { 0 } else { @layers[1..].sum(layer => layer.blocks()) }
+}
+
+pub spec fn File.total_blocks(self) -> Int { blocks_in(extents_of(@layers)) }
+
+// The blocks of the essential layer, or of every layer if the file is pinned.
+pub spec fn File.protected_blocks(self) -> Int {
+  if @tags.is_pinned { @total_blocks() } else { blocks_in(@layers[0].extents) }
 }
 
 // Removes and returns the finest layer, unless it's essential or the file is pinned.

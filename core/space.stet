@@ -1,22 +1,57 @@
 // Keeps track of the free blocks, as runs that never touch each other.
 
-import sorted { SortedMap, SortedSet }
+import sorted { SortedMap }
 
 // A run of neighboring blocks.
-pub data Extent { start: u32, count: u32 }
+pub data Extent { start: u32, count: u32 } where count > 0
+
+pub spec fn Extent.covers(self, block: Int) -> Bool { @start <= block < @start + @count }
+
+pub spec fn times_covered(extents: [Extent], block: Int) -> Int {
+  claim result >= 0
+
+  extents.count(extent => extent.covers(block))
+}
+
+pub spec fn blocks_in(extents: [Extent]) -> Int {
+  claim result >= extents.size
+
+  extents.sum(extent => Int(extent.count))
+}
 
 pub type FreeSpace {
   // The same runs twice: by start to join neighbors, and by (count, start) to find the best fit.
   by_start: SortedMap<u32, u32> = SortedMap.new(),
-  by_count: SortedSet<(u32, u32)> = SortedSet.new(),
+  by_count: SortedMap<(u32, u32), ()> = SortedMap.new(),
   pub readonly blocks: Size = 0,
+}
+  claim @by_start.is_valid() and @by_count.is_valid()
+  claim every run in @by_start.entries() { run.value > 0 and @by_count.has((run.value, run.key)) }
+  claim every run in @by_count.entries() { @by_start.get(run.key.1) == run.key.0 }
+  claim @blocks == @by_start.entries().sum(run => Int(run.value))
+  claim every block: Int { @times_free(block) <= 1 }
+
+// The number of runs that have this block.
+pub spec fn FreeSpace.times_free(self, block: Int) -> Int {
+  @by_start.entries().count(run => run.key <= block < run.key + run.value)
 }
 
 // Returns the space that `used` leaves, or none if its extents overlap or run off the end.
 pub fn FreeSpace.around(take used: List<Extent>, block_count: u32) -> FreeSpace? {
+  claim if result is some(space) {
+    space.blocks + blocks_in(used) == block_count and every block: Int {
+      space.times_free(block) + times_covered(used, block) == Int(0 <= block < block_count)
+    }
+  }
+
   var space = FreeSpace {}, next: u32 = 0
   used.sort_by_int(extent => Int(extent.start))
-  for extent in used {
+  for done, extent in used {
+    invariant next <= block_count and space.blocks + blocks_in(used[..done]) == next
+    invariant every block: Int {
+      space.times_free(block) + times_covered(used[..done], block) == Int(0 <= block < next)
+    }
+
     if extent.start < next or Int(extent.start) + extent.count > block_count { return none }
     if extent.start > next { space.add_run(next, extent.start - next) }
     next = extent.start + extent.count
@@ -30,10 +65,18 @@ pub fn FreeSpace.around(take used: List<Extent>, block_count: u32) -> FreeSpace?
 // too fragmented for a write, and nothing has to be moved.
 pub fn FreeSpace.allocate(edit self, count: Size) -> List<Extent> {
   require count <= @blocks
+  claim blocks_in(result) == count and @blocks == old @blocks - count
+  claim every block: Int {
+    @times_free(block) + times_covered(result, block) == (old self).times_free(block)
+  }
 
   var extents = List<Extent>(), left = u32(count)
   while left > 0 {
     decreases left
+    invariant blocks_in(extents) + left == count and @blocks == old @blocks - blocks_in(extents)
+    invariant every block: Int {
+      @times_free(block) + times_covered(extents, block) == (old self).times_free(block)
+    }
 
     (run, start) = @best_run(left)
     used = min(run, left)
@@ -46,8 +89,34 @@ pub fn FreeSpace.allocate(edit self, count: Size) -> List<Extent> {
   extents
 }
 
-// Gives back an extent that was in use.
-pub fn FreeSpace.release(edit self, extent: Extent) {
+// Gives back extents that were in use.
+pub fn FreeSpace.release_all(edit self, extents: [Extent]) {
+  proved require every block: Int { @times_free(block) + times_covered(extents, block) <= 1 }
+  claim @blocks == old @blocks + blocks_in(extents)
+  claim every block: Int {
+    @times_free(block) == (old self).times_free(block) + times_covered(extents, block)
+  }
+
+  for done, extent in extents {
+    invariant @blocks == old @blocks + blocks_in(extents[..done])
+    invariant every block: Int {
+      @times_free(block) == (old self).times_free(block) + times_covered(extents[..done], block)
+    }
+
+    @release(extent)
+  }
+}
+
+fn FreeSpace.release(edit self, extent: Extent) {
+  proved require every block: Int {
+    if extent.covers(block) { @times_free(block) == 0 }
+  }
+
+  claim @blocks == old @blocks + extent.count
+  claim every block: Int {
+    @times_free(block) == (old self).times_free(block) + Int(extent.covers(block))
+  }
+
   var start = extent.start, end = extent.start + extent.count
   if @run_before(end) is some(before) {
     before_end = before.start + before.count
@@ -68,26 +137,49 @@ pub fn FreeSpace.release(edit self, extent: Extent) {
 
 // Returns the (count, start) of the shortest run that has `wanted` blocks, or else of the longest.
 fn FreeSpace.best_run(self, wanted: u32) -> (u32, u32) {
+  proved require @blocks > 0
+  claim result.0 > 0 and @by_start.get(result.1) == result.0
+
   var long_enough = @by_count.iter().at_least((wanted, 0))
   run = long_enough.next() else @by_count.last() else panic("free blocks are in some run")
-  if run.0 == 0 { panic("no run is empty") }
-  run
+  if run.key.0 == 0 { panic("no run is empty") }
+  run.key
 }
 
 // Returns the last run that starts before `block`.
 fn FreeSpace.run_before(self, block: u32) -> Extent? {
+  claim if result is some(run) { run.start < block and @by_start.get(run.start) == run.count }
+
   var earlier = @by_start.iter().less_than(block).descending()
   run = try earlier.next()
   Extent { start: run.key, count: run.value }
 }
 
 fn FreeSpace.add_run(edit self, start: u32, count: u32) {
+  proved require count > 0
+  proved require every block: Int {
+    if start <= block < start + count { @times_free(block) == 0 }
+  }
+
+  claim @blocks == old @blocks + count
+  claim every block: Int {
+    @times_free(block) == (old self).times_free(block) + Int(start <= block < start + count)
+  }
+
+  prove @times_free(start) == 0
+  prove not @by_start.has(start)
   _ = @by_start.put(start, count)
-  _ = @by_count.add((count, start))
+  _ = @by_count.put((count, start), ())
   @blocks += count
 }
 
 fn FreeSpace.remove_run(edit self, start: u32, count: u32) {
+  proved require @by_start.get(start) == count
+  claim @blocks == old @blocks - count
+  claim every block: Int {
+    @times_free(block) == (old self).times_free(block) - Int(start <= block < start + count)
+  }
+
   _ = @by_start.remove(start)
   _ = @by_count.remove((count, start))
   @blocks -= count
