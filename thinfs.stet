@@ -6,6 +6,7 @@
 
 pub module
 
+import crc { crc32c }
 import ./card { Card }
 import ./core/catalog { Catalog }
 import ./core/contents
@@ -15,6 +16,7 @@ import ./core/layout { Layout }
 import ./core/policy
 import ./core/problem
 import ./core/records
+import ./core/space { blocks_in }
 
 pub type BlockSize = layout.BlockSize
 pub type Policy = policy.Policy
@@ -84,8 +86,18 @@ pub fn Volume.mount(policy: Policy = Policy {}) -> Volume fails Problem uses Car
 pub fn Volume.write(edit self, name: Str, layers: [List<u8>], tags: Tags) -> ignorable Receipt
     fails Problem uses Card {
   claim @catalog.is_thinned_from(old @catalog)
-  claim if fails :no_room(_) {
-    Card.write never called and identical(@catalog, old @catalog)
+  claim if fails and not fails :card_failed {
+    Card.write never called and identical(self, old self)
+  }
+
+  claim if (old self).takes_new_file(name, layers) {
+    if (old self).could_fit(layers) { succeeds or has_card_failed() } else { fails :no_room(_) }
+  } else {
+    fails
+  }
+
+  claim if succeeds {
+    result.layers_stored == layers.size and @holds(name, layers, layers.size, tags)
   }
 
   @check_new_file(name, layers)
@@ -101,8 +113,23 @@ pub fn Volume.write_what_fits(
   tags: Tags,
 ) -> ignorable Receipt fails Problem uses Card {
   claim @catalog.is_thinned_from(old @catalog)
-  claim if fails :no_room(_) {
-    Card.write never called and identical(@catalog, old @catalog)
+  claim if fails and not fails :card_failed {
+    Card.write never called and identical(self, old self)
+  }
+
+  claim if (old self).takes_new_file(name, layers) {
+    least = if tags.is_pinned { layers } else { layers[..1] }
+    if (old self).could_fit(least) { succeeds or has_card_failed() } else { fails :no_room(_) }
+  } else {
+    fails
+  }
+
+  claim if succeeds {
+    count = result.layers_stored
+    count <= layers.size
+      and @holds(name, layers[..count], layers.size, tags)
+      and (count == layers.size
+        or (not tags.is_pinned and not (old self).could_fit(layers[..count + 1])))
   }
 
   @check_new_file(name, layers)
@@ -184,8 +211,15 @@ fn Volume.check_new_file(self, name: Str, layers: [List<u8>]) {
 
 // How many of the first layers would fit, if everything that may be shed were.
 fn Volume.count_that_fit(self, layers: [List<u8>]) -> Size {
+  proved require not @is_unsaved
+  claim result <= layers.size and @could_fit(layers[..result])
+  claim result == layers.size or not @could_fit(layers[..result + 1])
+
   var room = @catalog.available_blocks()
   for number, layer in layers {
+    invariant room >= 0
+      and room == @catalog.available_blocks() - @layout.blocks_needed(layers[..number])
+
     room -= @layout.blocks_for(layer.size)
     if room < 0 { return number }
   }
@@ -196,8 +230,13 @@ fn Volume.count_that_fit(self, layers: [List<u8>]) -> Size {
 fn Volume.store(edit self, name: Str, layers: [List<u8>], given: Size, tags: Tags) -> Receipt {
   proved require not @is_unsaved
   claim @catalog.is_thinned_from(old @catalog)
-  claim if fails :no_room(_) {
-    Card.write never called and identical(@catalog, old @catalog)
+  claim if fails and not fails :card_failed {
+    Card.write never called and identical(self, old self)
+  }
+
+  claim if (old self).could_fit(layers) { succeeds or has_card_failed() } else { fails :no_room(_) }
+  claim if succeeds {
+    result.layers_stored == layers.size and @holds(name, layers, given, tags)
   }
 
   needed = layers.sum(layer => @layout.blocks_for(layer.size))
@@ -213,8 +252,10 @@ fn Volume.store(edit self, name: Str, layers: [List<u8>], given: Size, tags: Tag
   if not shed.is_empty() { @commit(change) }
 
   var stored = List<Layer>()
-  for bytes in layers {
+  for done, bytes in layers {
     invariant @catalog.reserved == extents_of(stored)
+    invariant stored.size == done
+      and every i in 0..done { is_layer_of(@layout, stored[i], layers[i]) }
 
     extents = @catalog.allocate(@layout.blocks_for(bytes.size))
     stored.push(contents.write(@layout, bytes, extents))
@@ -256,4 +297,39 @@ fn info_of(found: File) -> FileInfo {
     layer_sizes: found.layers.map(layer => layer.size),
     layers_given: found.layers_given,
   }
+}
+
+// ## The terms that the claims use
+
+spec fn Volume.takes_new_file(self, name: Str, layers: [List<u8>]) -> Bool {
+  not @is_unsaved
+    and layers.size > 0
+    and name.size <= 64
+    and every _, other in @catalog.files { other.name != name }
+}
+
+// Whether these layers have room beside the essential layers and the pinned files.
+spec fn Volume.could_fit(self, layers: [List<u8>]) -> Bool {
+  catalog.protected_blocks(@catalog.files) + @layout.blocks_needed(layers) <= @layout.block_count
+}
+
+// Whether the file with this name has these layers and tags.
+spec fn Volume.holds(self, name: Str, layers: [List<u8>], given: Int, tags: Tags) -> Bool {
+  not @is_unsaved
+    and @catalog.find(name) is some(found)
+    and found.tags == tags
+    and found.layers_given == given
+    and found.layers.size == layers.size
+    and every i in 0..layers.size { is_layer_of(@layout, found.layers[i], layers[i]) }
+}
+
+spec fn is_layer_of(plan: Layout, layer: Layer, bytes: [u8]) -> Bool {
+  layer.size == bytes.size
+    and layer.checksum == crc32c(0, bytes)
+    and blocks_in(layer.extents) == plan.blocks_for(bytes.size)
+}
+
+spec fn has_card_failed() -> Bool {
+  (any Card.write returned answer { answer is not :done })
+    or (any Card.flush returned answer { answer is not :done })
 }

@@ -46,6 +46,8 @@ spec fn total_blocks(files: Map<FileId, File>) -> Int {
 }
 
 pub spec fn protected_blocks(files: Map<FileId, File>) -> Int {
+  claim 0 <= result <= total_blocks(files)
+
   files.values().sum(file => file.protected_blocks())
 }
 
@@ -91,7 +93,11 @@ pub fn Catalog.ids_in_order(self) -> List<FileId> {
 }
 
 // The blocks that would be free if everything that may be shed were.
-pub fn Catalog.available_blocks(self) -> Int { @space.blocks + @sheddable_blocks }
+pub fn Catalog.available_blocks(self) -> Int {
+  claim result == @block_count - protected_blocks(@files) - blocks_in(@reserved)
+
+  @space.blocks + @sheddable_blocks
+}
 
 // Sheds the lowest-valued layer until `blocks` are free, and returns what went, in order.
 pub fn Catalog.make_room(edit self, blocks: Int) -> List<Shed> {
@@ -139,6 +145,7 @@ pub fn Catalog.add(edit self, take file: File) {
   proved require extents_of(file.layers).is_prefix_of(@reserved)
   claim old @reserved == extents_of(file.layers) + @reserved
   claim every id, kept in old @files { @files.get(id) == kept }
+  claim @find(file.name) == file
 
   id = FileId(@next_id)
   @next_id += 1

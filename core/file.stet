@@ -63,6 +63,10 @@ pub spec fn File.total_blocks(self) -> Int { blocks_in(extents_of(@layers)) }
 
 // The blocks of the essential layer, or of every layer if the file is pinned.
 pub spec fn File.protected_blocks(self) -> Int {
+  claim 0 <= result <= @total_blocks()
+
+  prove extents_of(@layers) == @layers[0].extents + extents_of(@layers[1..])
+
   if @tags.is_pinned { @total_blocks() } else { blocks_in(@layers[0].extents) }
 }
 

@@ -47,6 +47,10 @@ fn Layout.end(self) -> Size { @block_start(@block_count) }
 // Even an empty layer takes a block, which pays for its place in the catalog.
 pub fn Layout.blocks_for(self, size: Size) -> Size { max(size.ceil_div(@block_size), 1) }
 
+pub spec fn Layout.blocks_needed(self, layers: [List<u8>]) -> Int {
+  layers.sum(layer => max(layer.size.ceil_div(@block_size), 1))
+}
+
 // The label makes a card a volume. A card without one invites formatting, so there are two copies,
 // and one bad sector can't make a full card look blank.
 pub fn Layout.write_label(self) {
