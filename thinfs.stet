@@ -6,7 +6,6 @@
 
 pub module
 
-import crc { crc32c }
 import ./card { Card }
 import ./core/catalog { Catalog }
 import ./core/contents
@@ -59,6 +58,12 @@ pub unique type Volume {
   claim @catalog.block_count == @layout.block_count
   // No block is lost between one call and the next.
   claim @is_unsaved or @catalog.reserved.is_empty()
+  // This covers any call that's added later, too.
+  claim every pub method except [remove] { @catalog.keeps_protected_layers_of(old @catalog) }
+  // A call that's refused changes nothing.
+  claim every pub method {
+    if fails and not fails :card_failed { Card.write never called and identical(self, old self) }
+  }
 
 // Makes an empty volume, discarding whatever the card held. Each layer takes whole blocks, and the
 // catalog takes 256 bytes of the card for each block.
@@ -86,10 +91,6 @@ pub fn Volume.mount(policy: Policy = Policy {}) -> Volume fails Problem uses Car
 pub fn Volume.write(edit self, name: Str, layers: [List<u8>], tags: Tags) -> ignorable Receipt
     fails Problem uses Card {
   claim @catalog.is_thinned_from(old @catalog)
-  claim if fails and not fails :card_failed {
-    Card.write never called and identical(self, old self)
-  }
-
   claim if (old self).takes_new_file(name, layers) {
     if (old self).could_fit(layers) { succeeds or has_card_failed() } else { fails :no_room(_) }
   } else {
@@ -113,10 +114,6 @@ pub fn Volume.write_what_fits(
   tags: Tags,
 ) -> ignorable Receipt fails Problem uses Card {
   claim @catalog.is_thinned_from(old @catalog)
-  claim if fails and not fails :card_failed {
-    Card.write never called and identical(self, old self)
-  }
-
   claim if (old self).takes_new_file(name, layers) {
     least = if tags.is_pinned { layers } else { layers[..1] }
     if (old self).could_fit(least) { succeeds or has_card_failed() } else { fails :no_room(_) }
@@ -140,6 +137,12 @@ pub fn Volume.write_what_fits(
 // Pinning protects the layers that a file still has. It can't bring any back.
 pub fn Volume.set_pinned(edit self, name: Str, is_pinned: Bool) fails Problem uses Card {
   claim @catalog.keeps_layers_of(old @catalog)
+  claim @catalog.differs_only_in(name, old @catalog)
+  claim if (old self).can_change(name) { succeeds or has_card_failed() }
+  claim if succeeds {
+    (old @catalog).find(name) is some(was)
+      and @catalog.find(name)?.tags == Tags { ..was.tags, is_pinned }
+  }
 
   @mark(name, Tags { ..@file_named(name).tags, is_pinned })
 }
@@ -147,12 +150,22 @@ pub fn Volume.set_pinned(edit self, name: Str, is_pinned: Bool) fails Problem us
 // A storm's importance is often only known once it has passed.
 pub fn Volume.set_storm(edit self, name: Str, storm: u8) fails Problem uses Card {
   claim @catalog.keeps_layers_of(old @catalog)
+  claim @catalog.differs_only_in(name, old @catalog)
+  claim if (old self).can_change(name) { succeeds or has_card_failed() }
+  claim if succeeds {
+    (old @catalog).find(name) is some(was)
+      and @catalog.find(name)?.tags == Tags { ..was.tags, storm }
+  }
 
   @mark(name, Tags { ..@file_named(name).tags, storm })
 }
 
 // Removes a whole file, even a pinned one, as after a visit has copied it.
 pub fn Volume.remove(edit self, name: Str) fails Problem uses Card {
+  claim @catalog.differs_only_in(name, old @catalog)
+  claim if (old self).can_change(name) { succeeds or has_card_failed() }
+  claim if succeeds { @catalog.find(name) is none }
+
   var change = List<u8>()
   records.put_remove(edit change, @file_named(name).name)
   @is_unsaved = true
@@ -163,11 +176,23 @@ pub fn Volume.remove(edit self, name: Str) fails Problem uses Card {
 
 // Returns every layer that a file has left, starting with the essential one.
 pub fn Volume.read(self, name: Str) -> List<List<u8>> fails Problem uses Card {
+  claim if succeeds {
+    @catalog.find(name) is some(found)
+      and result.size == found.layers.size
+      and every i in 0..result.size { found.layers[i].matches(result[i]) }
+  }
+
   @file_named(name).layers.map(layer => contents.read(@layout, layer))
 }
 
 // Returns one layer, even if another is damaged. The essential layer is number 0.
 pub fn Volume.read_layer(self, name: Str, number: Int) -> List<u8> fails Problem uses Card {
+  claim if succeeds {
+    @catalog.find(name) is some(found)
+      and found.layers.get(number) is some(kept)
+      and kept.matches(result)
+  }
+
   layer = @file_named(name).layers.get(number) else fail Problem.no_such_layer
   contents.read(@layout, layer)
 }
@@ -308,6 +333,10 @@ spec fn Volume.takes_new_file(self, name: Str, layers: [List<u8>]) -> Bool {
     and every _, other in @catalog.files { other.name != name }
 }
 
+spec fn Volume.can_change(self, name: Str) -> Bool {
+  not @is_unsaved and any _, found in @catalog.files { found.name == name }
+}
+
 // Whether these layers have room beside the essential layers and the pinned files.
 spec fn Volume.could_fit(self, layers: [List<u8>]) -> Bool {
   catalog.protected_blocks(@catalog.files) + @layout.blocks_needed(layers) <= @layout.block_count
@@ -324,9 +353,7 @@ spec fn Volume.holds(self, name: Str, layers: [List<u8>], given: Int, tags: Tags
 }
 
 spec fn is_layer_of(plan: Layout, layer: Layer, bytes: [u8]) -> Bool {
-  layer.size == bytes.size
-    and layer.checksum == crc32c(0, bytes)
-    and blocks_in(layer.extents) == plan.blocks_for(bytes.size)
+  layer.matches(bytes) and blocks_in(layer.extents) == plan.blocks_for(bytes.size)
 }
 
 spec fn has_card_failed() -> Bool {

@@ -158,6 +158,9 @@ pub fn Catalog.add(edit self, take file: File) {
 
 // Changes the tags of a file that's here, apart from `taken`.
 pub fn Catalog.mark(edit self, name: Str, tags: Tags) {
+  claim @differs_only_in(name, old self) and @keeps_layers_of(old self)
+  claim @find(name)?.tags == tags
+
   id = @ids[name]
   edit file = @files[id]
   if tags.taken != file.tags.taken { panic("a file keeps its place in time") }
@@ -169,6 +172,8 @@ pub fn Catalog.mark(edit self, name: Str, tags: Tags) {
 
 // Removes a file that's here, and frees its blocks.
 pub fn Catalog.remove(edit self, name: Str) {
+  claim @differs_only_in(name, old self) and @find(name) is none
+
   id = @ids.swap_remove(name) else panic("the caller found the file")
   file = @files.swap_remove(id) else panic("every name's id has a file")
   @sheddable_blocks -= file.sheddable_blocks()
@@ -198,4 +203,18 @@ pub spec fn Catalog.is_thinned_from(self, before: Catalog) -> Bool {
 // Whether every file of `before` is still here, with all the layers that it had.
 pub spec fn Catalog.keeps_layers_of(self, before: Catalog) -> Bool {
   every id, file in before.files { @files.get(id) is some(now) and now.layers == file.layers }
+}
+
+// Whether every file of `before` still has its essential layer, and a pinned one all of its layers.
+pub spec fn Catalog.keeps_protected_layers_of(self, before: Catalog) -> Bool {
+  every _, file in before.files {
+    @find(file.name) is some(now)
+      and now.layers[0] == file.layers[0]
+      and (not file.tags.is_pinned or now.layers == file.layers)
+  }
+}
+
+// Whether every other name has the same file as before, or still has none.
+pub spec fn Catalog.differs_only_in(self, name: Str, before: Catalog) -> Bool {
+  every other: Text { other == name or @find(other) == before.find(other) }
 }

@@ -1,5 +1,6 @@
 // A file's layers, and the only way that it can lose one.
 
+import crc { crc32c }
 import ./space { Extent, blocks_in }
 
 // What the caller says about a file.
@@ -24,6 +25,10 @@ pub fn Layer.blocks(self) -> Int {
   claim result == blocks_in(@extents)
 
   @extents.sum(extent => Int(extent.count))
+}
+
+pub spec fn Layer.matches(self, bytes: [u8]) -> Bool {
+  @size == bytes.size and @checksum == crc32c(0, bytes)
 }
 
 pub spec fn extents_of(layers: [Layer]) -> [Extent] { layers.flat_map(layer => layer.extents) }
