@@ -1,8 +1,8 @@
 // Every file, with the free space and the ranking that follow from them. It never touches the card.
 
-import ./file { File, Tags, extents_of }
+import ./file { File, FileId, Tags, extents_of }
 import ./policy { Policy }
-import ./ranking { FileId, Ranking }
+import ./ranking { Ranking }
 import ./space { Extent, FreeSpace, blocks_in, times_covered }
 
 // A layer that was dropped to make room. The essential layer would be number 0.

@@ -3,6 +3,9 @@
 import crc { crc32c }
 import ./space { Extent, blocks_in }
 
+// Files are numbered in the order that they were written.
+pub type FileId = distinct Int
+
 // What the caller says about a file.
 pub data Tags {
   // When the picture was taken. A file's age counts from here.

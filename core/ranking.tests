@@ -1,5 +1,5 @@
 import random
-import ./file { File, Layer, Tags }
+import ./file { File, FileId, Layer, Tags }
 import ./policy { Policy }
 
 fn file_of(tags: Tags, layer_count: Size) -> File {

@@ -1,0 +1,91 @@
+// Sums up the files in a stretch of time, so that two stretches can be joined in constant time.
+//
+// When one survey loses a layer, any number of files get further from their nearest full survey, so
+// a queue of finished values would need that many updates. But with weight w, a file at time t
+// between full surveys at p and q has the value
+//
+//     min(base + w*t - w*p,  base - w*t + w*q,  base + w*max_distance)
+//
+// and a full survey there has `min(base + w*q - w*p, base + w*max_distance)`. Each is a sum of
+// terms that depend on one file. So a summary remembers the least partial sums among its files that
+// still lack a p or a q. They're finished when it's joined to a summary that has a survey.
+
+import ./file { File, FileId }
+import ./policy { Policy }
+
+// A file's finest layer. If two have the same value, the file that was written first loses it.
+type Candidate { value: Int, id: FileId }
+
+// What the rest of the tree needs to know about the files in a stretch of time.
+pub type Summary {
+  // The times of its first and last full surveys, multiplied by w.
+  surveys: (Int, Int)? = none,
+
+  // The lowest finished value.
+  lowest: Candidate? = none,
+
+  // The least partial sums that still lack a `- w*p`, a `+ w*q`, or both. Only a stretch's one and
+  // only full survey can lack both.
+  needs_earlier: Candidate? = none,
+  needs_later: Candidate? = none,
+  needs_both: Candidate? = none,
+}
+
+pub fn Summary.lowest_id(self) -> FileId? { @lowest?.id }
+
+pub fn summary_of(id: FileId, file: File, policy: Policy) -> Summary {
+  time = policy.distance_weight * file.tags.taken.seconds()
+  var summary = Summary {}
+  if file.is_full_survey() { summary.surveys = (time, time) }
+  if file.can_shed() {
+    base = policy.base_value(file.tags, file.layers.size - 1)
+    summary.lowest = Candidate { value: base + policy.max_distance_credit(), id }
+    if file.is_full_survey() {
+      summary.needs_both = Candidate { value: base, id }
+    } else {
+      summary.needs_earlier = Candidate { value: base + time, id }
+      summary.needs_later = Candidate { value: base - time, id }
+    }
+  }
+
+  summary
+}
+
+// Sums up two stretches of time, one after the other.
+pub fn join(early: Summary, late: Summary) -> Summary {
+  var both = Summary {
+    surveys: early.surveys else late.surveys,
+    lowest: lower(early.lowest, late.lowest),
+    needs_earlier: early.needs_earlier,
+    needs_later: late.needs_later,
+  }
+
+  if early.surveys is some((first, last)) {
+    both.lowest = lower(both.lowest, plus(late.needs_earlier, -last))
+    both.needs_later = lower(both.needs_later, plus(late.needs_both, -last))
+    if late.surveys is some((_, very_last)) { both.surveys = (first, very_last) }
+  } else {
+    both.needs_both = late.needs_both
+    both.needs_earlier = lower(both.needs_earlier, late.needs_earlier)
+  }
+
+  if late.surveys is some((first, _)) {
+    both.lowest = lower(both.lowest, plus(early.needs_later, first))
+    both.needs_earlier = lower(both.needs_earlier, plus(early.needs_both, first))
+  } else {
+    both.needs_both = early.needs_both
+    both.needs_later = lower(both.needs_later, early.needs_later)
+  }
+
+  both
+}
+
+fn lower(a: Candidate?, b: Candidate?) -> Candidate? {
+  x = a else return b
+  y = b else return a
+  if (x.value, x.id) < (y.value, y.id) { x } else { y }
+}
+
+fn plus(candidate: Candidate?, amount: Int) -> Candidate? {
+  candidate.map(found => Candidate { ..found, value: found.value + amount })
+}
