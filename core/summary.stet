@@ -11,6 +11,7 @@
 // still lack a p or a q. They're finished when it's joined to a summary that has a survey.
 
 import ./file { File, FileId }
+import ./lineup { Place, Score, first_survey, last_survey, least, least_score, place_of }
 import ./policy { Policy }
 
 // A file's finest layer. If two have the same value, the file that was written first loses it.
@@ -29,13 +30,46 @@ pub type Summary {
   needs_earlier: Candidate? = none,
   needs_later: Candidate? = none,
   needs_both: Candidate? = none,
+
+  // The files that it sums up.
+  pub readonly places: ProofOnly<List<Place>>,
+}
+  claim @surveys?.0 == first_survey(@places) and @surveys?.1 == last_survey(@places)
+  claim @surveys is not none or @needs_both is none
+  // Whatever surveys come before and after, it gives the same answer as a look at every file.
+  claim every earlier: Int? {
+    every later: Int? {
+      @finished(earlier, later) == least_score(@places, earlier, later)
+    }
+  }
+
+// The least of its sums, once they're finished with the times of the surveys on either side.
+spec fn Summary.finished(self, earlier: Int?, later: Int?) -> Score? {
+  opaque
+
+  least(
+    least(score(@lowest, 0, 0), score(@needs_earlier, earlier, 0)),
+    least(score(@needs_later, 0, later), score(@needs_both, earlier, later)),
+  )
 }
 
-pub fn Summary.lowest_id(self) -> FileId? { @lowest?.id }
+spec fn score(candidate: Candidate?, earlier: Int?, later: Int?) -> Score? {
+  found = try candidate
+  Score { value: found.value - (try earlier) + (try later), id: found.id }
+}
+
+pub fn Summary.lowest_id(self) -> FileId? {
+  claim result == least_score(@places, none, none)?.id
+
+  prove @finished(none, none) == score(@lowest, 0, 0)
+  @lowest?.id
+}
 
 pub fn summary_of(id: FileId, file: File, policy: Policy) -> Summary {
+  claim result.places == [place_of(id, file, policy)]
+
   time = policy.distance_weight * file.tags.taken.seconds()
-  var summary = Summary {}
+  var summary = Summary { places: proof_only([place_of(id, file, policy)]) }
   if file.is_full_survey() { summary.surveys = (time, time) }
   if file.can_shed() {
     base = policy.base_value(file.tags, file.layers.size - 1)
@@ -53,11 +87,14 @@ pub fn summary_of(id: FileId, file: File, policy: Policy) -> Summary {
 
 // Sums up two stretches of time, one after the other.
 pub fn join(early: Summary, late: Summary) -> Summary {
+  claim result.places == early.places + late.places
+
   var both = Summary {
     surveys: early.surveys else late.surveys,
     lowest: lower(early.lowest, late.lowest),
     needs_earlier: early.needs_earlier,
     needs_later: late.needs_later,
+    places: proof_only(early.places + late.places),
   }
 
   if early.surveys is some((first, last)) {
@@ -75,6 +112,19 @@ pub fn join(early: Summary, late: Summary) -> Summary {
   } else {
     both.needs_both = early.needs_both
     both.needs_later = lower(both.needs_later, early.needs_later)
+  }
+
+  proof lineup.surveys_join(early.places, late.places)
+  prove every earlier: Int? {
+    every later: Int? {
+      both.finished(earlier, later) == least_score(both.places, earlier, later)
+    }
+  } by {
+    prove both.finished(earlier, later) == least(
+      early.finished(earlier, late.surveys?.0 else later),
+      late.finished(early.surveys?.1 else earlier, later),
+    )
+    lineup.scores_join(early.places, late.places, earlier, later)
   }
 
   both
