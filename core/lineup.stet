@@ -99,3 +99,59 @@ pub proof fn scores_join(a: [Place], b: [Place], earlier: Int?, later: Int?) {
     scores_join(a[1..], b, a[0].survey() else earlier, later)
   }
 }
+
+pub spec fn Place.key(self) -> (Moment, FileId) { (@taken, @id) }
+
+pub spec fn is_in_order(places: [Place]) -> Bool {
+  every j in 0..places.size {
+    every i in 0..j { places[i].key() < places[j].key() }
+  }
+}
+
+pub spec fn before(places: [Place], key: (Moment, FileId)) -> [Place] {
+  places.filter(place => place.key() < key)
+}
+
+pub spec fn after(places: [Place], key: (Moment, FileId)) -> [Place] {
+  places.filter(place => place.key() > key)
+}
+
+// Where a key falls, in a lineup that's split around one place.
+pub proof fn splits(left: [Place], middle: Place, right: [Place], key: (Moment, FileId)) {
+  require is_in_order(left + [middle] + right)
+
+  spec all = left + [middle] + right
+  claim is_in_order(left) and is_in_order(right)
+  claim if key < middle.key() {
+    before(all, key) == before(left, key) and after(all, key) == after(left, key) + [middle] + right
+  }
+
+  claim if key > middle.key() {
+    before(all, key) == left + [middle] + before(right, key)
+      and after(all, key) == after(right, key)
+  }
+
+  claim if key == middle.key() { before(all, key) == left and after(all, key) == right }
+
+  prove all[left.size] == middle
+  prove every i in 0..left.size { all[i] == left[i] }
+  prove every i in 0..right.size { all[left.size + 1 + i] == right[i] }
+  prove every place in left { place.key() < middle.key() }
+  prove every place in right { place.key() > middle.key() }
+}
+
+pub proof fn filter_keeps_order(places: [Place], keep: fn(Place) -> Bool) {
+  require is_in_order(places)
+  claim is_in_order(places.filter(keep))
+
+  if places.last() is some(last) { filter_keeps_order(places[..places.size - 1], keep) }
+}
+
+// Putting at most one place where its key belongs keeps a lineup in order.
+pub proof fn stays_in_order(places: [Place], key: (Moment, FileId), added: [Place]) {
+  require is_in_order(places), added.size <= 1, every place in added { place.key() == key }
+  claim is_in_order(before(places, key) + added + after(places, key))
+
+  filter_keeps_order(places, place => place.key() < key)
+  filter_keeps_order(places, place => place.key() > key)
+}

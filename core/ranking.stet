@@ -3,6 +3,7 @@
 // Files are kept in an AVL tree by time, and each node has a summary of the files below it.
 
 import ./file { File, FileId }
+import ./lineup { Place, after, before, is_in_order, place_of }
 import ./policy { Policy }
 import ./summary { Summary, join, summary_of }
 
@@ -18,8 +19,38 @@ type Node {
   right: Tree = none,
 }
 
+spec fn places_in(tree: Tree) -> [Place] {
+  node = tree else return []
+  places_in(node.left) + node.own.places + places_in(node.right)
+}
+
+// Whether each node has one file, under its own key, and a summary that's up to date.
+spec fn is_sound(tree: Tree) -> Bool {
+  node = tree else return true
+  is_sound(node.left)
+    and is_sound(node.right)
+    and is_one_file(node.own, node.key)
+    and node.subtree.places == places_in(tree)
+}
+
+spec fn is_one_file(own: Summary, key: Key) -> Bool {
+  own.places.size == 1 and own.places[0].key() == key
+}
+
+// Whether the node is sound, apart from its own `subtree`.
+spec fn Node.has_sound_parts(self) -> Bool {
+  is_sound(@left) and is_sound(@right) and is_one_file(@own, @key)
+}
+
+spec fn Node.places(self) -> [Place] { places_in(@left) + @own.places + places_in(@right) }
+
+spec fn Node.is_sound_with(self, places: [Place]) -> Bool {
+  @has_sound_parts() and @places() == places and @subtree.places == places
+}
+
 // It only holds the files that can shed or are full surveys.
 pub type Ranking { policy: Policy, root: Tree = none }
+  claim is_sound(@root) and is_in_order(places_in(@root))
 
 pub fn Ranking.new(policy: Policy) -> Ranking { Ranking { policy } }
 
@@ -29,6 +60,9 @@ pub fn Ranking.lowest(self) -> FileId? { @root?.subtree.lowest_id() }
 // Adds a file, or takes note of a change to it. Its `taken` mustn't have changed.
 pub fn Ranking.update(edit self, id: FileId, file: File) {
   if file.can_shed() or file.is_full_survey() {
+    proof lineup.stays_in_order(places_in(@root), (file.tags.taken, id), [
+      place_of(id, file, @policy),
+    ])
     put(edit @root, (file.tags.taken, id), summary_of(id, file, @policy))
   } else {
     @remove(id, file)
@@ -36,15 +70,22 @@ pub fn Ranking.update(edit self, id: FileId, file: File) {
 }
 
 pub fn Ranking.remove(edit self, id: FileId, file: File) {
+  proof lineup.stays_in_order(places_in(@root), (file.tags.taken, id), [])
   remove_key(edit @root, (file.tags.taken, id))
 }
 
 fn put(edit tree: Tree, key: Key, own: Summary) {
+  proved require is_sound(tree) and is_in_order(places_in(tree)) and is_one_file(own, key)
+  spec was = places_in(old tree)
+  claim is_sound(tree) and places_in(tree) == before(was, key) + own.places + after(was, key)
+
   edit node = tree else {
     tree = Box.of(Node { key, own, subtree: own })
     return
   }
 
+  prove node.own.places == [node.own.places[0]]
+  proof lineup.splits(places_in(node.left), node.own.places[0], places_in(node.right), key)
   if key < node.key {
     put(edit node.left, key, own)
   } else if key > node.key {
@@ -57,7 +98,13 @@ fn put(edit tree: Tree, key: Key, own: Summary) {
 }
 
 fn remove_key(edit tree: Tree, key: Key) {
+  proved require is_sound(tree) and is_in_order(places_in(tree))
+  spec was = places_in(old tree)
+  claim is_sound(tree) and places_in(tree) == before(was, key) + after(was, key)
+
   edit node = tree else return
+  prove node.own.places == [node.own.places[0]]
+  proof lineup.splits(places_in(node.left), node.own.places[0], places_in(node.right), key)
   if key < node.key {
     remove_key(edit node.left, key)
   } else if key > node.key {
@@ -75,6 +122,14 @@ fn remove_key(edit tree: Tree, key: Key) {
 }
 
 fn pop_first(edit tree: Tree) -> Tree {
+  proved require is_sound(tree)
+  claim is_sound(tree)
+  claim if result is some(first) {
+    is_one_file(first.own, first.key) and places_in(old tree) == first.own.places + places_in(tree)
+  } else {
+    old tree is none and tree is none
+  }
+
   edit node = tree else return none
   if node.left is none {
     rest = node.right.take()
@@ -93,6 +148,9 @@ fn Node.lean(self) -> Int { height(@left) - height(@right) }
 
 // Works out the height and the summary again, after a change at or below this node.
 fn Node.refresh(edit self) {
+  proved require @has_sound_parts()
+  claim @is_sound_with((old self).places())
+
   @height = 1 + max(height(@left), height(@right))
   var summary = @own
   if @left is some(left) { summary = join(left.subtree, summary) }
@@ -101,6 +159,9 @@ fn Node.refresh(edit self) {
 }
 
 fn rebalance(edit node: Box<Node>) {
+  proved require node.has_sound_parts()
+  claim node.is_sound_with((old node).places())
+
   lean = node.lean()
   if lean > 1 {
     if edit node.left is some(left) and left.lean() < 0 { rotate_left(edit left) }
@@ -114,6 +175,9 @@ fn rebalance(edit node: Box<Node>) {
 }
 
 fn rotate_left(edit top: Box<Node>) {
+  proved require top.has_sound_parts()
+  claim top.is_sound_with((old top).places())
+
   risen = top.right.take() else panic("the taller side has a node")
   var sunk = replace(edit top, risen)
   sunk.right = top.left.take()
@@ -123,6 +187,9 @@ fn rotate_left(edit top: Box<Node>) {
 }
 
 fn rotate_right(edit top: Box<Node>) {
+  proved require top.has_sound_parts()
+  claim top.is_sound_with((old top).places())
+
   risen = top.left.take() else panic("the taller side has a node")
   var sunk = replace(edit top, risen)
   sunk.left = top.right.take()
