@@ -2,6 +2,7 @@
 
 import ./file { File, FileId }
 import ./policy { Policy }
+import ./value { Files, goes_first, is_eligible, time_to_survey }
 
 // What the ranking knows of a file. Its times are in seconds, multiplied by the distance weight.
 pub spec data Place {
@@ -154,4 +155,182 @@ pub proof fn stays_in_order(places: [Place], key: (Moment, FileId), added: [Plac
 
   filter_keeps_order(places, place => place.key() < key)
   filter_keeps_order(places, place => place.key() > key)
+}
+
+// ## The least score is the lowest value
+
+// Whether these are the places of just the files that can shed or are full surveys.
+pub spec fn lines_up(places: [Place], files: Files, policy: Policy) -> Bool {
+  (every place in places {
+    files.get(place.id) is some(file)
+      and matters(file)
+      and place == place_of(place.id, file, policy)
+  })
+    and every id, file in files {
+      if matters(file) { places.has(place_of(id, file, policy)) }
+    }
+}
+
+pub spec fn matters(file: File) -> Bool { file.can_shed() or file.is_full_survey() }
+
+pub proof fn least_score_goes_first(places: [Place], files: Files, policy: Policy) {
+  require is_in_order(places), lines_up(places, files, policy)
+  claim if least_score(places, none, none) is some(lowest) {
+    goes_first(files, lowest.id, policy)
+  } else {
+    every _, file in files { not is_eligible(file) }
+  }
+
+  least_from(places, 0)
+  prove every at in 0..places.size {
+    score_at(places, at) == true_score(files, places[at].id, policy)
+  } by {
+    score_is_value(places, at, files, policy)
+  }
+}
+
+spec fn true_score(files: Files, id: FileId, policy: Policy) -> Score? {
+  file = try files.get(id)
+  if is_eligible(file) { Score { value: value.value(files, id, file, policy), id } } else { none }
+}
+
+spec fn score_at(places: [Place], at: Int) -> Score? {
+  opaque
+
+  require 0 <= at < places.size
+
+  places[at].score(last_survey(places[..at]), first_survey(places[at + 1..]))
+}
+
+proof fn least_from(places: [Place], from: Int) {
+  require 0 <= from <= places.size
+  decreases places.size - from
+
+  spec found = least_score(places[from..], last_survey(places[..from]), none)
+  claim every at in from..places.size {
+    if score_at(places, at) is some(score) { found is some(lowest) and lowest.is_at_most(score) }
+  }
+
+  claim found is none or any at in from..places.size { score_at(places, at) == found }
+
+  if from < places.size {
+    least_from(places, from + 1)
+    prove places[..from + 1] == places[..from] + [places[from]]
+    surveys_join(places[..from], [places[from]])
+    prove found == least(
+      score_at(places, from),
+      least_score(places[from + 1..], last_survey(places[..from + 1]), none),
+    )
+  }
+}
+
+proof fn score_is_value(places: [Place], at: Int, files: Files, policy: Policy) {
+  require is_in_order(places), lines_up(places, files, policy), 0 <= at < places.size
+  claim score_at(places, at) == true_score(files, places[at].id, policy)
+
+  place = places[at]
+  if files.get(place.id) is some(file) {
+    weight = Int(policy.distance_weight)
+    most = policy.max_distance.seconds()
+    back = time_to_survey(files, place.id, file, :earlier, most)
+    on = time_to_survey(files, place.id, file, :later, most)
+    earlier_survey(places, at, files, file, policy)
+    later_survey(places, at, files, file, policy)
+    scaling_keeps_order(back + on, most, weight)
+    scaling_keeps_order(most, back + on, weight)
+    scaling_keeps_order(back, on, weight)
+    scaling_keeps_order(on, back, weight)
+    unfold score_at(places, at)
+    unfold value.value(files, place.id, file, policy)
+  }
+}
+
+proof fn earlier_survey(places: [Place], at: Int, files: Files, file: File, policy: Policy) {
+  require is_in_order(places), lines_up(places, files, policy), 0 <= at < places.size
+  require files.get(places[at].id) == file
+
+  spec place = places[at]
+  spec most = policy.max_distance.seconds()
+  spec back = time_to_survey(files, place.id, file, :earlier, most)
+  claim back >= 0
+  claim if last_survey(places[..at]) is some(time) {
+    time <= place.time and policy.distance_weight * back == min(place.time - time, place.max_credit)
+  } else {
+    back == most
+  }
+
+  last_survey_is_last(places[..at])
+  if places[..at].find_last_where(each => each.is_full_survey) is some(found) {
+    if files.get(places[found].id) is some(survey) {
+      apart = file.tags.taken.seconds() - survey.tags.taken.seconds()
+      prove value.is_survey_on(:earlier, place.id, file, places[found].id, survey)
+      prove apart >= 0
+      prove every other_id, other in files {
+        if value.is_survey_on(:earlier, place.id, file, other_id, other) {
+          other.tags.taken <= survey.tags.taken
+        }
+      }
+
+      prove back == min(apart, most)
+      scaling_keeps_order(0, apart, policy.distance_weight)
+      scaling_keeps_order(apart, most, policy.distance_weight)
+      scaling_keeps_order(most, apart, policy.distance_weight)
+    }
+  }
+}
+
+proof fn later_survey(places: [Place], at: Int, files: Files, file: File, policy: Policy) {
+  require is_in_order(places), lines_up(places, files, policy), 0 <= at < places.size
+  require files.get(places[at].id) == file
+
+  spec place = places[at]
+  spec most = policy.max_distance.seconds()
+  spec on = time_to_survey(files, place.id, file, :later, most)
+  claim on >= 0
+  claim if first_survey(places[at + 1..]) is some(time) {
+    time >= place.time and policy.distance_weight * on == min(time - place.time, place.max_credit)
+  } else {
+    on == most
+  }
+
+  first_survey_is_first(places[at + 1..])
+  if places[at + 1..].find_where(each => each.is_full_survey) is some(offset) {
+    found = at + 1 + offset
+    if files.get(places[found].id) is some(survey) {
+      apart = survey.tags.taken.seconds() - file.tags.taken.seconds()
+      prove value.is_survey_on(:later, place.id, file, places[found].id, survey)
+      prove apart >= 0
+      prove every i in at + 1..found { not places[i].is_full_survey }
+      prove every other_id, other in files {
+        if value.is_survey_on(:later, place.id, file, other_id, other) {
+          other.tags.taken >= survey.tags.taken
+        }
+      }
+
+      prove on == min(apart, most)
+      scaling_keeps_order(0, apart, policy.distance_weight)
+      scaling_keeps_order(apart, most, policy.distance_weight)
+      scaling_keeps_order(most, apart, policy.distance_weight)
+    }
+  }
+}
+
+proof fn first_survey_is_first(places: [Place]) {
+  claim if places.find_where(place => place.is_full_survey) is some(at) {
+    first_survey(places) == places[at].time
+  } else {
+    first_survey(places) is none
+  }
+
+  if not places.is_empty() { first_survey_is_first(places[1..]) }
+}
+
+proof fn last_survey_is_last(places: [Place]) {
+  claim if places.find_last_where(place => place.is_full_survey) is some(at) {
+    last_survey(places) == places[at].time
+  } else {
+    last_survey(places) is none
+  }
+
+  if not places.is_empty() { last_survey_is_last(places[1..]) }
 }
