@@ -60,6 +60,7 @@ pub unique type Volume {
   claim @is_unsaved or @catalog.reserved.is_empty()
   // This covers any call that's added later, too.
   claim every pub method except [remove] { @catalog.keeps_protected_layers_of(old @catalog) }
+  claim every pub method { @catalog.policy() == (old @catalog).policy() }
   // A call that's refused changes nothing.
   claim every pub method {
     if fails and not fails :card_failed { Card.write never called and identical(self, old self) }
@@ -69,6 +70,8 @@ pub unique type Volume {
 // catalog takes 256 bytes of the card for each block.
 pub fn Volume.format(block_size: BlockSize = 32 * 1024, policy: Policy = Policy {}) -> Volume
     fails Problem uses Card {
+  claim if succeeds { result.catalog.policy() == policy and not result.is_unsaved }
+
   plan = Layout.plan(Card.sector_count(), block_size)
   layout.erase_label()
   _ = Journal.create(plan)
@@ -78,6 +81,8 @@ pub fn Volume.format(block_size: BlockSize = 32 * 1024, policy: Policy = Policy 
 
 // Opens the volume on the card. The policy isn't saved, and can differ from one mount to the next.
 pub fn Volume.mount(policy: Policy = Policy {}) -> Volume fails Problem uses Card {
+  claim if succeeds { result.catalog.policy() == policy and not result.is_unsaved }
+
   found = Layout.read_label()
   (opened, bytes) = Journal.open(found)
   loaded = Catalog.of(records.replay(bytes, found), found.block_count, policy)
@@ -100,6 +105,8 @@ pub fn Volume.write(edit self, name: Str, layers: [List<u8>], tags: Tags) -> ign
   claim if succeeds {
     result.layers_stored == layers.size and @holds(name, layers, layers.size, tags)
   }
+
+  claim if succeeds { @shed_for(name, layers, old self, result.shed) }
 
   @check_new_file(name, layers)
   @store(name, layers, layers.size, tags)
@@ -127,6 +134,10 @@ pub fn Volume.write_what_fits(
       and @holds(name, layers[..count], layers.size, tags)
       and (count == layers.size
         or (not tags.is_pinned and not (old self).could_fit(layers[..count + 1])))
+  }
+
+  claim if succeeds {
+    @shed_for(name, layers[..result.layers_stored], old self, result.shed)
   }
 
   @check_new_file(name, layers)
@@ -264,12 +275,15 @@ fn Volume.store(edit self, name: Str, layers: [List<u8>], given: Size, tags: Tag
     result.layers_stored == layers.size and @holds(name, layers, given, tags)
   }
 
+  claim if succeeds { @shed_for(name, layers, old self, result.shed) }
+
   needed = layers.sum(layer => @layout.blocks_for(layer.size))
   available = @catalog.available_blocks()
   if needed > available { fail Problem.no_room(Shortfall { needed, available }) }
 
   @is_unsaved = true
   shed = @catalog.make_room(needed)
+  spec thinned = @catalog
 
   // The card has to forget those layers before their blocks are reused.
   var change = List<u8>()
@@ -292,6 +306,8 @@ fn Volume.store(edit self, name: Str, layers: [List<u8>], given: Size, tags: Tag
   @catalog.add(added)
   @commit(change)
   @is_unsaved = false
+  prove thinned.made_room(@layout.blocks_needed(layers), old @catalog, shed)
+    and @catalog.differs_only_in(name, thinned)
   Receipt { layers_stored: layers.size, shed }
 }
 
@@ -350,6 +366,15 @@ spec fn Volume.holds(self, name: Str, layers: [List<u8>], given: Int, tags: Tags
     and found.layers_given == given
     and found.layers.size == layers.size
     and every i in 0..layers.size { is_layer_of(@layout, found.layers[i], layers[i]) }
+}
+
+// Whether all that happened to other files is that `shed` went, lowest value first, and only until
+// these layers had room.
+spec fn Volume.shed_for(self, name: Str, layers: [List<u8>], before: Volume, shed: [Shed]) -> Bool {
+  any thinned: Catalog {
+    thinned.made_room(@layout.blocks_needed(layers), before.catalog, shed)
+      and @catalog.differs_only_in(name, thinned)
+  }
 }
 
 spec fn is_layer_of(plan: Layout, layer: Layer, bytes: [u8]) -> Bool {

@@ -4,6 +4,7 @@ import ./file { File, FileId, Tags, extents_of }
 import ./policy { Policy }
 import ./ranking { Ranking }
 import ./space { Extent, FreeSpace, blocks_in, times_covered }
+import ./value { goes_first }
 
 // A layer that was dropped to make room. The essential layer would be number 0.
 pub data Shed { name: Text, layer: Size }
@@ -33,6 +34,12 @@ pub type Catalog {
   // The running counts agree with the files.
   claim @space.blocks + total_blocks(@files) + blocks_in(@reserved) == @block_count
   claim @sheddable_blocks == total_blocks(@files) - protected_blocks(@files)
+  claim @ranking.ranks(@files)
+  claim every method {
+    @policy() == (old self).policy() and @block_count == old @block_count
+  }
+
+pub spec fn Catalog.policy(self) -> Policy { @ranking.policy }
 
 pub spec fn times_held(files: Map<FileId, File>, block: Int) -> Int {
   claim result >= 0
@@ -55,7 +62,9 @@ pub spec fn protected_blocks(files: Map<FileId, File>) -> Int {
 // a block, or use one that isn't there.
 pub fn Catalog.of(take files: List<File>, block_count: u32, policy: Policy) -> Catalog? {
   claim if result is some(catalog) {
-    catalog.block_count == block_count and catalog.reserved.is_empty()
+    catalog.block_count == block_count
+      and catalog.reserved.is_empty()
+      and catalog.policy() == policy
   }
 
   var used = List<Extent>()
@@ -74,7 +83,7 @@ pub fn Catalog.of(take files: List<File>, block_count: u32, policy: Policy) -> C
   }
 
   for done, file in take files {
-    invariant catalog.block_count == block_count
+    invariant catalog.block_count == block_count and catalog.policy() == policy
     invariant catalog.reserved == (old files)[done..].flat_map(each => extents_of(each.layers))
 
     catalog.add(file)
@@ -105,15 +114,24 @@ pub fn Catalog.make_room(edit self, blocks: Int) -> List<Shed> {
   claim @space.blocks >= blocks
   claim if old @space.blocks >= blocks { result.is_empty() and identical(self, old self) }
   claim @is_thinned_from(old self)
+  claim @made_room(blocks, old self, result)
 
   var shed = List<Shed>()
-  while @space.blocks < blocks { shed.push(@shed_lowest()) }
+  spec var stages = Stages { all: [self] }
+  while @space.blocks < blocks {
+    invariant stages.lead(old self, self, shed, blocks)
 
+    shed.push(@shed_lowest())
+    spec stages = Stages { all: stages.all + [self] }
+  }
+
+  prove stages.lead(old self, self, shed, blocks)
   shed
 }
 
 fn Catalog.shed_lowest(edit self) -> Shed {
   claim @is_thinned_from(old self)
+  claim @shed_one(old self, result)
 
   id = @ranking.lowest() else panic("a sheddable block is in some ranked layer")
   edit file = @files[id]
@@ -126,6 +144,7 @@ fn Catalog.shed_lowest(edit self) -> Shed {
   }
 
   @space.release_all(layer.extents)
+  proof @ranking.keeps_up(old @ranking, old @files, @files, id, file.tags.taken)
   Shed { name: file.name, layer: file.layers.size }
 }
 
@@ -153,7 +172,9 @@ pub fn Catalog.add(edit self, take file: File) {
   @sheddable_blocks += file.sheddable_blocks()
   @ranking.update(id, file)
   @reserved = proof_only(@reserved[extents_of(file.layers).size..])
+  spec taken = file.tags.taken
   @files[id] = file
+  proof @ranking.keeps_up(old @ranking, old @files, @files, id, taken)
 }
 
 // Changes the tags of a file that's here, apart from `taken`.
@@ -168,6 +189,7 @@ pub fn Catalog.mark(edit self, name: Str, tags: Tags) {
   file.tags = tags
   @sheddable_blocks += file.sheddable_blocks()
   @ranking.update(id, file)
+  proof @ranking.keeps_up(old @ranking, old @files, @files, id, tags.taken)
 }
 
 // Removes a file that's here, and frees its blocks.
@@ -178,6 +200,7 @@ pub fn Catalog.remove(edit self, name: Str) {
   file = @files.swap_remove(id) else panic("every name's id has a file")
   @sheddable_blocks -= file.sheddable_blocks()
   @ranking.remove(id, file)
+  proof @ranking.keeps_up(old @ranking, old @files, @files, id, file.tags.taken)
   prove every block: Int {
     @space.times_free(block) + times_covered(extents_of(file.layers), block) <= 1
   }
@@ -193,6 +216,43 @@ pub fn Catalog.remove(edit self, name: Str) {
       == extents_of(file.layers[..done]) + layer.extents + extents_of(file.layers[done + 1..])
     @space.release_all(layer.extents)
   }
+}
+
+// Whether this is what `before` becomes by losing the layers in `shed`, in order. Each was the
+// first to go at the time, and went while fewer than `blocks` were free.
+pub spec fn Catalog.made_room(self, blocks: Int, before: Catalog, shed: [Shed]) -> Bool {
+  opaque
+
+  any stages: Stages { stages.lead(before, self, shed, blocks) }
+}
+
+// A catalog before it sheds anything, and after each layer.
+spec data Stages { all: List<Catalog> }
+
+spec fn Stages.lead(self, from: Catalog, to: Catalog, shed: [Shed], blocks: Int) -> Bool {
+  @all.size == shed.size + 1
+    and identical(@all[0], from)
+    and identical(@all[shed.size], to)
+    and every i in 0..shed.size {
+      @all[i].space.blocks < blocks and @all[i + 1].shed_one(@all[i], shed[i])
+    }
+}
+
+// Whether this is `before` without one layer, which is `gone` and was the first to go.
+pub spec fn Catalog.shed_one(self, before: Catalog, gone: Shed) -> Bool {
+  opaque
+
+  before.ids.get(gone.name) is some(id)
+    and goes_first(before.files, id, before.policy())
+    and before.files.get(id) is some(was)
+    and @files.get(id) is some(now)
+    and now.is_thinned_from(was)
+    and now.layers.size == gone.layer == was.layers.size - 1
+    and @differs_only_in(gone.name, before)
+    and @ids == before.ids
+    and @reserved == before.reserved
+    and @block_count == before.block_count
+    and @policy() == before.policy()
 }
 
 // Whether every file of `before` is still here, having lost only what File.shed may take.

@@ -3,9 +3,10 @@
 // Files are kept in an AVL tree by time, and each node has a summary of the files below it.
 
 import ./file { File, FileId }
-import ./lineup { Place, after, before, is_in_order, place_of }
+import ./lineup { Place, after, before, is_in_order, lines_up, matters, place_of }
 import ./policy { Policy }
 import ./summary { Summary, join, summary_of }
+import ./value { Files, goes_first, is_eligible }
 
 type Key = (Moment, FileId)
 type Tree = Box<Node>?
@@ -49,16 +50,53 @@ spec fn Node.is_sound_with(self, places: [Place]) -> Bool {
 }
 
 // It only holds the files that can shed or are full surveys.
-pub type Ranking { policy: Policy, root: Tree = none }
+pub type Ranking { pub readonly policy: Policy, root: Tree = none }
   claim is_sound(@root) and is_in_order(places_in(@root))
 
-pub fn Ranking.new(policy: Policy) -> Ranking { Ranking { policy } }
+pub spec fn Ranking.places(self) -> [Place] {
+  claim is_in_order(result)
+
+  places_in(@root)
+}
+
+// Whether it's up to date with these files.
+pub spec fn Ranking.ranks(self, files: Files) -> Bool {
+  opaque
+
+  lines_up(@places(), files, @policy)
+}
+
+pub fn Ranking.new(policy: Policy) -> Ranking {
+  claim result.policy == policy
+  claim every files: Files {
+    if files.is_empty() { result.ranks(files) }
+  }
+
+  Ranking { policy }
+}
 
 // Returns the file whose finest layer has the lowest value, among those that can shed.
-pub fn Ranking.lowest(self) -> FileId? { @root?.subtree.lowest_id() }
+pub fn Ranking.lowest(self) -> FileId? {
+  claim every files: Files {
+    if @ranks(files) {
+      if result is some(id) {
+        goes_first(files, id, @policy)
+      } else {
+        every _, file in files { not is_eligible(file) }
+      }
+    }
+  } by {
+    lineup.least_score_goes_first(@places(), files, @policy)
+  }
+
+  @root?.subtree.lowest_id()
+}
 
 // Adds a file, or takes note of a change to it. Its `taken` mustn't have changed.
 pub fn Ranking.update(edit self, id: FileId, file: File) {
+  claim @policy == old @policy
+  claim @follows(old self, id, file.tags.taken, file)
+
   if file.can_shed() or file.is_full_survey() {
     proof lineup.stays_in_order(places_in(@root), (file.tags.taken, id), [
       place_of(id, file, @policy),
@@ -70,8 +108,47 @@ pub fn Ranking.update(edit self, id: FileId, file: File) {
 }
 
 pub fn Ranking.remove(edit self, id: FileId, file: File) {
+  claim @policy == old @policy
+  claim @follows(old self, id, file.tags.taken, none)
+
   proof lineup.stays_in_order(places_in(@root), (file.tags.taken, id), [])
   remove_key(edit @root, (file.tags.taken, id))
+}
+
+// Whether this is `was`, with the file that has this id and time now being `now`.
+pub spec fn Ranking.follows(self, was: Ranking, id: FileId, taken: Moment, now: File?) -> Bool {
+  opaque
+
+  added: [Place] = if now is some(file) and matters(file) {
+    [place_of(id, file, @policy)]
+  } else {
+    []
+  }
+
+  @policy == was.policy
+    and (if now is some(file) { file.tags.taken == taken })
+    and @places() == before(was.places(), (taken, id)) + added + after(was.places(), (taken, id))
+}
+
+// A ranking that follows a change to one file stays up to date.
+pub proof fn Ranking.keeps_up(
+  self,
+  was: Ranking,
+  files: Files,
+  changed: Files,
+  id: FileId,
+  taken: Moment,
+) {
+  require was.ranks(files), @follows(was, id, taken, changed.get(id))
+  require if files.get(id) is some(file) { file.tags.taken == taken }
+  require every other: FileId { other == id or changed.get(other) == files.get(other) }
+  claim @ranks(changed)
+
+  unfold was.ranks(files)
+  unfold @follows(was, id, taken, changed.get(id))
+  prove every place in @places() { place.id == id or was.places().has(place) }
+  prove every place in was.places() { place.id == id or @places().has(place) }
+  prove lines_up(@places(), changed, @policy)
 }
 
 fn put(edit tree: Tree, key: Key, own: Summary) {
