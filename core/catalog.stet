@@ -48,6 +48,12 @@ pub spec fn times_held(files: Map<FileId, File>, block: Int) -> Int {
   files.values().sum(file => times_covered(extents_of(file.layers), block))
 }
 
+spec fn layer_count(files: Map<FileId, File>) -> Int {
+  claim result >= 0
+
+  files.values().sum(file => file.layers.size)
+}
+
 spec fn total_blocks(files: Map<FileId, File>) -> Int {
   files.values().sum(file => file.total_blocks())
 }
@@ -115,11 +121,14 @@ pub fn Catalog.make_room(edit self, blocks: Int) -> List<Shed> {
   claim if old @space.blocks >= blocks { result.is_empty() and identical(self, old self) }
   claim @is_thinned_from(old self)
   claim @made_room(blocks, old self, result)
+  claim terminates
 
   var shed = List<Shed>()
   spec var stages = Stages { all: [self] }
   while @space.blocks < blocks {
     invariant stages.lead(old self, self, shed, blocks)
+    invariant blocks <= @available_blocks()
+    decreases layer_count(@files)
 
     shed.push(@shed_lowest())
     spec stages = Stages { all: stages.all + [self] }
@@ -131,7 +140,19 @@ pub fn Catalog.make_room(edit self, blocks: Int) -> List<Shed> {
 
 fn Catalog.shed_lowest(edit self) -> Shed {
   claim @is_thinned_from(old self)
+  proved require @sheddable_blocks > 0
   claim @shed_one(old self, result)
+  claim layer_count(@files) < layer_count(old @files)
+    and @available_blocks() == (old self).available_blocks()
+
+  // Neither panic can be reached, which would turn away a write that fits.
+  prove @ranking.lowest() is some(lowest)
+      and @files.get(lowest) is some(found)
+      and found.can_shed() by {
+    if every _, each in @files { not each.can_shed() } {
+      sum_same(@files.values(), each => each.total_blocks(), each => each.protected_blocks())
+    }
+  }
 
   id = @ranking.lowest() else panic("a sheddable block is in some ranked layer")
   edit file = @files[id]
@@ -151,6 +172,7 @@ fn Catalog.shed_lowest(edit self) -> Shed {
 // Takes free blocks for a layer of a file that's about to be added.
 pub fn Catalog.allocate(edit self, blocks: Size) -> List<Extent> {
   require blocks <= @space.blocks
+  claim terminates
   claim blocks_in(result) == blocks and @reserved == old @reserved + result
 
   extents = @space.allocate(blocks)

@@ -120,6 +120,9 @@ fn FreeSpace.release(edit self, extent: Extent) {
   var start = extent.start, end = extent.start + extent.count
   if @run_before(end) is some(before) {
     before_end = before.start + before.count
+
+    // The panic can't be reached.
+    prove before_end <= start by { prove @times_free(max(start, before.start)) == 0 }
     if before_end > start { panic("a block was freed twice") }
     if before_end == start {
       @remove_run(before.start, before.count)
@@ -141,6 +144,13 @@ fn FreeSpace.best_run(self, wanted: u32) -> (u32, u32) {
   claim result.0 > 0 and @by_start.get(result.1) == result.0
 
   var long_enough = @by_count.iter().at_least((wanted, 0))
+
+  // Neither panic can be reached.
+  prove @by_count.last() is not none by {
+    prove @by_count.has((@by_start.entries()[0].value, @by_start.entries()[0].key))
+  }
+
+  prove every each in @by_count.entries() { each.key.0 > 0 }
   run = long_enough.next() else @by_count.last() else panic("free blocks are in some run")
   if run.key.0 == 0 { panic("no run is empty") }
   run.key
