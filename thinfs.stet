@@ -7,7 +7,7 @@
 pub module
 
 import ./card { Card }
-import ./core/catalog { Catalog }
+import ./core/catalog { Catalog, times_held }
 import ./core/contents
 import ./core/file { File, Layer, extents_of }
 import ./core/journal { Journal }
@@ -15,7 +15,8 @@ import ./core/layout { Layout }
 import ./core/policy
 import ./core/problem
 import ./core/records
-import ./core/space { blocks_in }
+import ./core/sectors { has_card_failed }
+import ./core/space { blocks_in, times_covered }
 
 pub type BlockSize = layout.BlockSize
 pub type Policy = policy.Policy
@@ -55,12 +56,17 @@ pub unique type Volume {
   // True from the start of a change until it's saved, so it stays true if the card fails.
   is_unsaved: Bool = false,
 }
-  claim @catalog.block_count == @layout.block_count
+  claim @catalog.block_count == @layout.block_count and @journal.layout == @layout
   // No block is lost between one call and the next.
   claim @is_unsaved or @catalog.reserved.is_empty()
   // This covers any call that's added later, too.
   claim every pub method except [remove] { @catalog.keeps_protected_layers_of(old @catalog) }
   claim every pub method { @catalog.policy() == (old @catalog).policy() }
+  // No call writes over the layers that a file keeps, even if the card fails partway through it.
+  claim every pub method { @spared_files_of(old self) }
+  claim every pub method {
+    if succeeds { not @is_unsaved }
+  }
   // A call that's refused changes nothing.
   claim every pub method {
     if fails and not fails :card_failed { Card.write never called and identical(self, old self) }
@@ -82,6 +88,9 @@ pub fn Volume.format(block_size: BlockSize = 32 * 1024, policy: Policy = Policy 
 // Opens the volume on the card. The policy isn't saved, and can differ from one mount to the next.
 pub fn Volume.mount(policy: Policy = Policy {}) -> Volume fails Problem uses Card {
   claim if succeeds { result.catalog.policy() == policy and not result.is_unsaved }
+  claim if succeeds {
+    every block: u32 { result.layout.has_spared(block) }
+  }
 
   found = Layout.read_label()
   (opened, bytes) = Journal.open(found)
@@ -276,6 +285,7 @@ fn Volume.store(edit self, name: Str, layers: [List<u8>], given: Size, tags: Tag
   }
 
   claim if succeeds { @shed_for(name, layers, old self, result.shed) }
+  claim @spared_files_of(old self)
 
   needed = layers.sum(layer => @layout.blocks_for(layer.size))
   available = @catalog.available_blocks()
@@ -290,25 +300,58 @@ fn Volume.store(edit self, name: Str, layers: [List<u8>], given: Size, tags: Tag
   for each in shed { records.put_shed(edit change, each.name) }
   if not shed.is_empty() { @commit(change) }
 
+  @add_file(name, layers, given, tags)
+  @is_unsaved = false
+  prove thinned.made_room(@layout.blocks_needed(layers), old @catalog, shed)
+    and @catalog.differs_only_in(name, thinned)
+
+  Receipt { layers_stored: layers.size, shed }
+}
+
+// Writes a file to blocks that are free already.
+fn Volume.add_file(edit self, name: Str, layers: [List<u8>], given: Size, tags: Tags) {
+  proved require @is_unsaved and @catalog.reserved.is_empty()
+  claim @layout == old @layout and @is_unsaved and @catalog.policy() == (old @catalog).policy()
+  claim every id, kept in old @catalog.files { @catalog.files.get(id) == kept }
+  claim @catalog.differs_only_in(name, old @catalog)
+  claim @spared_files_of(old self)
+  claim if succeeds {
+    @catalog.reserved.is_empty() and @holds(name, layers, given, tags)
+  }
+
+  claim if fails { fails :card_failed and has_card_failed() }
+
+  prove every block: u32 {
+    times_held(@catalog.files, block) > 0 or not @catalog.still_holds(block, @catalog)
+  }
+
   var stored = List<Layer>()
   for done, bytes in layers {
     invariant @catalog.reserved == extents_of(stored)
+    invariant every block: u32 {
+      times_held(old @catalog.files, block) == 0 or @layout.has_spared(block)
+    }
+
     invariant stored.size == done
       and every i in 0..done { is_layer_of(@layout, stored[i], layers[i]) }
 
     extents = @catalog.allocate(@layout.blocks_for(bytes.size))
+    prove every block: u32 {
+      times_held(old @catalog.files, block) == 0 or times_covered(extents, block) == 0
+    }
+
     stored.push(contents.write(@layout, bytes, extents))
   }
 
   added = File.new(name, tags, given, stored)
-  change.clear()
+  var change = List<u8>()
   records.put_add(edit change, added)
   @catalog.add(added)
+  prove every block: u32 {
+    times_held(old @catalog.files, block) > 0 or not @catalog.still_holds(block, old @catalog)
+  }
+
   @commit(change)
-  @is_unsaved = false
-  prove thinned.made_room(@layout.blocks_needed(layers), old @catalog, shed)
-    and @catalog.differs_only_in(name, thinned)
-  Receipt { layers_stored: layers.size, shed }
 }
 
 fn Volume.mark(edit self, name: Str, tags: Tags) {
@@ -323,7 +366,12 @@ fn Volume.mark(edit self, name: Str, tags: Tags) {
 }
 
 // Saves a change that the catalog in memory already has.
-fn Volume.commit(edit self, change: [u8]) { @journal.commit(change, () => snapshot_of(@catalog)) }
+fn Volume.commit(edit self, change: [u8]) {
+  claim every block: u32 { @layout.has_spared(block) }
+  claim if fails { fails :card_failed and has_card_failed() }
+
+  @journal.commit(change, () => snapshot_of(@catalog))
+}
 
 fn snapshot_of(saved: Catalog) -> List<u8> {
   var out = List<u8>()
@@ -360,8 +408,7 @@ spec fn Volume.could_fit(self, layers: [List<u8>]) -> Bool {
 
 // Whether the file with this name has these layers and tags.
 spec fn Volume.holds(self, name: Str, layers: [List<u8>], given: Int, tags: Tags) -> Bool {
-  not @is_unsaved
-    and @catalog.find(name) is some(found)
+  @catalog.find(name) is some(found)
     and found.tags == tags
     and found.layers_given == given
     and found.layers.size == layers.size
@@ -377,11 +424,13 @@ spec fn Volume.shed_for(self, name: Str, layers: [List<u8>], before: Volume, she
   }
 }
 
-spec fn is_layer_of(plan: Layout, layer: Layer, bytes: [u8]) -> Bool {
-  layer.matches(bytes) and blocks_in(layer.extents) == plan.blocks_for(bytes.size)
+// Whether no write so far has touched a layer that was there before, and still is.
+spec fn Volume.spared_files_of(self, before: Volume) -> Bool {
+  every block: u32 {
+    before.layout.has_spared(block) or not @catalog.still_holds(block, before.catalog)
+  }
 }
 
-spec fn has_card_failed() -> Bool {
-  (any Card.write returned answer { answer is not :done })
-    or (any Card.flush returned answer { answer is not :done })
+spec fn is_layer_of(plan: Layout, layer: Layer, bytes: [u8]) -> Bool {
+  layer.matches(bytes) and blocks_in(layer.extents) == plan.blocks_for(bytes.size)
 }

@@ -300,3 +300,10 @@ pub spec fn Catalog.keeps_protected_layers_of(self, before: Catalog) -> Bool {
 pub spec fn Catalog.differs_only_in(self, name: Str, before: Catalog) -> Bool {
   every other: Text { other == name or @find(other) == before.find(other) }
 }
+
+// Whether this block is in a layer of a file that `before` had too.
+pub spec fn Catalog.still_holds(self, block: Int, before: Catalog) -> Bool {
+  any id, file in @files {
+    before.files.has(id) and times_covered(extents_of(file.layers), block) > 0
+  }
+}

@@ -5,11 +5,21 @@ import ./file { Layer }
 import ./layout { Layout }
 import ./problem { Problem }
 import ./sectors
-import ./space { Extent }
+import ./space { Extent, times_covered }
 
 pub fn write(layout: Layout, bytes: [u8], take extents: List<Extent>) -> Layer {
+  claim every block: u32 {
+    times_covered(extents, block) > 0 or layout.has_spared(block)
+  }
+
+  claim if succeeds { result.matches(bytes) and result.extents == extents }
+
   var rest = bytes
   for extent in extents {
+    invariant every block: u32 {
+      times_covered(extents, block) > 0 or layout.has_spared(block)
+    }
+
     size = min(extent.count * layout.block_size, rest.size)
     sectors.write(layout.block_start(extent.start), rest[..size])
     rest = rest[size..]

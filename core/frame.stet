@@ -24,6 +24,8 @@ pub fn sectors_for(body_size: Size) -> Size { (header_size + body_size).ceil_div
 
 // Returns once the frame, and everything that was written before it, would survive a power cut.
 pub fn write(at: Size, generation: Size, body: [u8]) {
+  claim sectors.wrote_only_between(at, at + sectors_for(body.size))
+
   in_head = min(body.size, sector_size - header_size)
   var head = [u8(0); sector_size]
   head[4..12].copy_from(magic)

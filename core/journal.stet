@@ -15,7 +15,7 @@ import ./sectors
 const min_window_sectors = 256
 
 pub type Journal {
-  layout: Layout,
+  pub readonly layout: Layout,
 
   // Counts the snapshots. Even ones go in area 0, and odd ones in area 1.
   generation: Size,
@@ -24,12 +24,21 @@ pub type Journal {
   next: Size,
   end: Size,
 }
+  claim @end <= @layout.area_start(2)
+
+// Whether every write to the card so far has stayed in front of the blocks.
+spec fn spared_blocks(layout: Layout) -> Bool {
+  sectors.wrote_only_between(0, layout.area_start(2))
+}
 
 // Starts an empty journal, whatever the card held before.
 pub fn Journal.create(layout: Layout) -> Journal { write_snapshot(layout, 0, []) }
 
 // Returns the journal, and its snapshot joined with each change since.
 pub fn Journal.open(layout: Layout) -> (Journal, List<u8>) {
+  claim spared_blocks(layout)
+  claim if succeeds { result.0.layout == layout }
+
   // If a call failed without a power cut, its writes mustn't be read now and then lost.
   sectors.flush()
 
@@ -59,6 +68,8 @@ pub fn Journal.open(layout: Layout) -> (Journal, List<u8>) {
 
 // Saves a change. If the window is full, it saves `snapshot()`, which has to include the change.
 pub fn Journal.commit(edit self, change: [u8], snapshot: fn() -> List<u8>) {
+  claim @layout == old @layout and spared_blocks(@layout)
+
   needed = frame.sectors_for(change.size)
   if needed <= @end - @next {
     frame.write(@next, @generation, change)
@@ -85,6 +96,9 @@ fn after_snapshot(layout: Layout, generation: Size, size: Size) -> Journal? {
 }
 
 fn write_snapshot(layout: Layout, generation: Size, snapshot: [u8]) -> Journal {
+  claim spared_blocks(layout)
+  claim if succeeds { result.layout == layout }
+
   journal = after_snapshot(layout, generation, snapshot.size)
     else panic("an area holds the largest catalog")
 

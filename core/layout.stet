@@ -42,6 +42,14 @@ pub fn Layout.block_start(self, block: u32) -> Size {
   @area_start(2).round_up(per_block) + per_block * block
 }
 
+// Whether no write to the card so far has touched any sector of this block.
+pub spec fn Layout.has_spared(self, block: u32) -> Bool {
+  every Card.write(first, bytes) returned _ {
+    first + bytes.size.ceil_div(sector_size) <= @block_start(block)
+      or first >= @block_start(block) + @block_size / sector_size
+  }
+}
+
 fn Layout.end(self) -> Size { @block_start(@block_count) }
 
 // Even an empty layer takes a block, which pays for its place in the catalog.

@@ -20,8 +20,17 @@ pub fn read(first: Size, count: Size) -> List<u8> {
   bytes
 }
 
+// Whether every write to the card so far lies in the sectors `from..to`.
+pub spec fn wrote_only_between(from: Int, to: Int) -> Bool {
+  every Card.write(first, bytes) returned _ {
+    bytes.size > 0 and from <= first and first + bytes.size.ceil_div(sector_size) <= to
+  }
+}
+
 // Pads the last sector with zeros.
 pub fn write(first: Size, bytes: [u8]) {
+  claim wrote_only_between(first, first + bytes.size.ceil_div(sector_size))
+
   whole = bytes.size - bytes.size % sector_size
   if whole > 0 and Card.write(first, bytes[..whole]) is not :done { fail Problem.card_failed }
   if whole < bytes.size {
@@ -31,8 +40,17 @@ pub fn write(first: Size, bytes: [u8]) {
   }
 }
 
-pub fn erase(first: Size, count: Size) { write(first, List.filled(count * sector_size, u8(0))) }
+pub fn erase(first: Size, count: Size) {
+  claim wrote_only_between(first, first + count)
+
+  write(first, List.filled(count * sector_size, u8(0)))
+}
 
 pub fn flush() {
   if Card.flush() is not :done { fail Problem.card_failed }
+}
+
+pub spec fn has_card_failed() -> Bool {
+  (any Card.write returned answer { answer is not :done })
+    or (any Card.flush returned answer { answer is not :done })
 }
