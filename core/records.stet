@@ -12,9 +12,13 @@
 import cursor { Cursor }
 import leb128
 import ./file { File, Layer, Tags }
+import ./history {
+  Record, can_save, can_save_layer, extent_bytes, file_bytes, file_head_bytes, layer_bytes,
+  layer_head_bytes, marks_bytes, name_bytes,
+}
 import ./layout { Layout }
 import ./problem { Problem }
-import ./space { Extent }
+import ./space { Extent, blocks_in }
 
 // With a name this long, a file takes at most 102 bytes for its first block and 16 for each other.
 // Both have to stay within layout.catalog_bytes_per_block.
@@ -29,42 +33,70 @@ const pinned_flag: u8 = 1
 const survey_flag: u8 = 2
 
 pub fn put_add(edit out: List<u8>, file: File) {
+  claim out == old out + Record.add(file).bytes()
+
   put_start(edit out, add_kind, file.name)
   leb128.put_zigzag(edit out, file.tags.taken.micros())
   put_marks(edit out, file.tags)
   leb128.put(edit out, u64(file.layers_given))
   leb128.put(edit out, u64(file.layers.size))
-  for layer in file.layers {
-    leb128.put(edit out, u64(layer.size))
-    out.put_le32(layer.checksum)
-    for extent in layer.extents {
-      leb128.put(edit out, extent.start)
-      leb128.put(edit out, extent.count)
-    }
+  spec head = out
+  for done, layer in file.layers {
+    invariant out == head + file.layers[..done].flat_map(layer_bytes)
+
+    put_layer(edit out, layer)
   }
 }
 
-pub fn put_shed(edit out: List<u8>, name: Str) { put_start(edit out, shed_kind, name) }
+pub fn put_shed(edit out: List<u8>, name: Str) {
+  claim out == old out + Record.shed(name).bytes()
+
+  put_start(edit out, shed_kind, name)
+}
 
 pub fn put_mark(edit out: List<u8>, name: Str, tags: Tags) {
+  claim out == old out + Record.mark(name, tags).bytes()
+
   put_start(edit out, mark_kind, name)
   put_marks(edit out, tags)
 }
 
-pub fn put_remove(edit out: List<u8>, name: Str) { put_start(edit out, remove_kind, name) }
+pub fn put_remove(edit out: List<u8>, name: Str) {
+  claim out == old out + Record.remove(name).bytes()
+
+  put_start(edit out, remove_kind, name)
+}
 
 fn put_start(edit out: List<u8>, kind: u8, name: Str) {
+  claim out == old out + [kind] + name_bytes(name)
+
   out.push(kind)
   cursor.put_length_prefixed(edit out, name)
 }
 
 // The tags other than `taken`.
 fn put_marks(edit out: List<u8>, tags: Tags) {
+  claim out == old out + marks_bytes(tags)
+
   out.push(tags.storm)
   var flags: u8 = 0
   if tags.is_pinned { flags |= pinned_flag }
   if tags.is_survey { flags |= survey_flag }
   out.push(flags)
+}
+
+fn put_layer(edit out: List<u8>, layer: Layer) {
+  claim out == old out + layer_bytes(layer)
+
+  leb128.put(edit out, u64(layer.size))
+  out.put_le32(layer.checksum)
+  for done, extent in layer.extents {
+    invariant out
+      == old out + layer_head_bytes(layer) + layer.extents[..done].flat_map(extent_bytes)
+
+    leb128.put(edit out, extent.start)
+    leb128.put(edit out, extent.count)
+  }
 }
 
 // The files so far, in the order that they were added, with a gap for each that was removed.
@@ -108,6 +140,14 @@ fn Replay.apply_next(edit self, edit input: Cursor, layout: Layout) {
 }
 
 fn read_file(edit input: Cursor, name: Str, layout: Layout) -> File {
+  claim every file: File {
+    if file.name == name
+        and can_save(file, layout)
+        and (old input.rest).starts_with(file_bytes(file)) {
+      succeeds and result == file and old input.rest == file_bytes(file) + input.rest
+    }
+  }
+
   taken = Moment.checked_from_micros(input.zigzag_varint()) else fail Problem.damaged_catalog
   tags = read_marks(edit input, taken)
   given = input.varint_size()
@@ -115,11 +155,31 @@ fn read_file(edit input: Cursor, name: Str, layout: Layout) -> File {
   if name.size > max_name_size or not (1 <= kept <= given) { fail Problem.damaged_catalog }
 
   var layers = List<Layer>()
-  for _ in 0..kept { layers.push(read_layer(edit input, layout)) }
+  for done in 0..kept {
+    invariant every file: File {
+      if can_save(file, layout) and (old input.rest).starts_with(file_bytes(file)) {
+        kept == file.layers.size
+          and layers == file.layers[..done]
+          and old input.rest
+            == file_head_bytes(file) + file.layers[..done].flat_map(layer_bytes) + input.rest
+      }
+    }
+
+    layers.push(read_layer(edit input, layout))
+  }
+
   File.new(name, tags, given, layers)
 }
 
 fn read_marks(edit input: Cursor, taken: Moment) -> Tags {
+  claim every tags: Tags {
+    if (old input.rest).starts_with(marks_bytes(tags)) {
+      succeeds
+        and result == Tags { ..tags, taken }
+        and old input.rest == marks_bytes(tags) + input.rest
+    }
+  }
+
   storm = input.u8()
   flags = input.u8()
   if flags > (pinned_flag | survey_flag) { fail Problem.damaged_catalog }
@@ -132,18 +192,54 @@ fn read_marks(edit input: Cursor, taken: Moment) -> Tags {
 }
 
 fn read_layer(edit input: Cursor, layout: Layout) -> Layer {
-  size = input.varint_size()
-  checksum = input.le32()
-  var extents = List<Extent>(), left = layout.blocks_for(size)
-  while left > 0 {
-    decreases left
-
-    start = u32.of(input.varint()) else fail Problem.damaged_catalog
-    count = u32.of(input.varint()) else fail Problem.damaged_catalog
-    if not (1 <= count <= left) { fail Problem.damaged_catalog }
-    extents.push(Extent { start, count })
-    left -= count
+  claim every layer: Layer {
+    if can_save_layer(layer, layout) and (old input.rest).starts_with(layer_bytes(layer)) {
+      succeeds and result == layer and old input.rest == layer_bytes(layer) + input.rest
+    }
   }
 
-  Layer { size, checksum, extents }
+  size = input.varint_size()
+  checksum = input.le32()
+  Layer { size, checksum, extents: read_extents(edit input, layout.blocks_for(size)) }
+}
+
+fn read_extents(edit input: Cursor, blocks: Size) -> List<Extent> {
+  claim every all: List<Extent> {
+    if blocks_in(all) == blocks and (old input.rest).starts_with(all.flat_map(extent_bytes)) {
+      succeeds and result == all and old input.rest == all.flat_map(extent_bytes) + input.rest
+    }
+  }
+
+  var extents = List<Extent>(), left = blocks
+  while left > 0 {
+    decreases left
+    invariant every all: List<Extent> {
+      if blocks_in(all) == blocks and (old input.rest).starts_with(all.flat_map(extent_bytes)) {
+        extents.size <= all.size
+          and extents == all[..extents.size]
+          and left == blocks_in(all[extents.size..])
+          and old input.rest == all[..extents.size].flat_map(extent_bytes) + input.rest
+      }
+    }
+
+    extent = read_extent(edit input)
+    if extent.count > left { fail Problem.damaged_catalog }
+    extents.push(extent)
+    left -= extent.count
+  }
+
+  extents
+}
+
+fn read_extent(edit input: Cursor) -> Extent {
+  claim every extent: Extent {
+    if (old input.rest).starts_with(extent_bytes(extent)) {
+      succeeds and result == extent and old input.rest == extent_bytes(extent) + input.rest
+    }
+  }
+
+  start = u32.of(input.varint()) else fail Problem.damaged_catalog
+  count = u32.of(input.varint()) else fail Problem.damaged_catalog
+  if count == 0 { fail Problem.damaged_catalog }
+  Extent { start, count }
 }

@@ -1,0 +1,55 @@
+// For proofs: the records that a catalog is saved as, their bytes, and the files that they leave.
+
+import leb128
+import ./file { File, Layer, Tags }
+import ./layout { Layout }
+import ./space { Extent, blocks_in }
+
+pub spec type Record = add(File) | shed(Text) | mark(Text, Tags) | remove(Text)
+
+pub spec fn Record.bytes(self) -> [u8] {
+  match self {
+    :add(file) => [1] + name_bytes(file.name) + file_bytes(file)
+    :shed(name) => [2] + name_bytes(name)
+    :mark(name, tags) => [3] + name_bytes(name) + marks_bytes(tags)
+    :remove(name) => [4] + name_bytes(name)
+  }
+}
+
+pub spec fn name_bytes(name: Str) -> [u8] { leb128.encoding(name.size) + name.bytes }
+
+pub spec fn file_bytes(file: File) -> [u8] {
+  file_head_bytes(file) + file.layers.flat_map(layer_bytes)
+}
+
+pub spec fn file_head_bytes(file: File) -> [u8] {
+  leb128.encoding(leb128.zigzag(file.tags.taken.micros()))
+    + marks_bytes(file.tags)
+    + leb128.encoding(file.layers_given)
+    + leb128.encoding(file.layers.size)
+}
+
+pub spec fn marks_bytes(tags: Tags) -> [u8] {
+  [tags.storm, u8(Int(tags.is_pinned) + 2 * Int(tags.is_survey))]
+}
+
+pub spec fn layer_bytes(layer: Layer) -> [u8] {
+  layer_head_bytes(layer) + layer.extents.flat_map(extent_bytes)
+}
+
+pub spec fn layer_head_bytes(layer: Layer) -> [u8] {
+  leb128.encoding(layer.size) + layer.checksum.le_bytes()
+}
+
+pub spec fn extent_bytes(extent: Extent) -> [u8] {
+  leb128.encoding(extent.start) + leb128.encoding(extent.count)
+}
+
+// A record has no count of extents, so a layer has to have just the blocks that its size needs.
+pub spec fn can_save_layer(layer: Layer, layout: Layout) -> Bool {
+  blocks_in(layer.extents) == max(layer.size.ceil_div(layout.block_size), 1)
+}
+
+pub spec fn can_save(file: File, layout: Layout) -> Bool {
+  file.name.size <= 64 and every layer in file.layers { can_save_layer(layer, layout) }
+}
