@@ -93,6 +93,15 @@ pub fn File.shed(edit self) -> Layer? {
   @layers.pop()
 }
 
+pub spec fn File.without_finest_layer(self) -> File {
+  if @layers.size == 1 { self } else { File { ..self, layers: @layers[..@layers.size - 1] } }
+}
+
+// The file with these tags, apart from `taken`.
+pub spec fn File.with_marks(self, tags: Tags) -> File {
+  File { ..self, tags: Tags { ..tags, taken: @tags.taken } }
+}
+
 // Whether this is `before` with nothing lost but optional layers from its end, and none if pinned.
 pub spec fn File.is_thinned_from(self, before: File) -> Bool {
   @name == before.name

@@ -53,3 +53,54 @@ pub spec fn can_save_layer(layer: Layer, layout: Layout) -> Bool {
 pub spec fn can_save(file: File, layout: Layout) -> Bool {
   file.name.size <= 64 and every layer in file.layers { can_save_layer(layer, layout) }
 }
+
+pub spec fn Record.name(self) -> Text {
+  match self {
+    :add(file) => file.name
+    :shed(name) | :mark(name, _) | :remove(name) => name
+  }
+}
+
+// Whether the record makes sense, if the file with its name is `was`.
+pub spec fn Record.can_follow(self, was: File?, layout: Layout) -> Bool {
+  match self {
+    :add(file) => was is none and can_save(file, layout)
+    :shed(_) => was is some(file) and not file.tags.is_pinned and file.layers.size > 1
+    :mark(_, _) | :remove(_) => was is not none
+  }
+}
+
+// What the record makes of the file with its name.
+pub spec fn Record.applied_to(self, was: File?) -> File? {
+  match self {
+    :add(file) => file
+    :shed(_) => (try was).without_finest_layer()
+    :mark(_, tags) => (try was).with_marks(tags)
+    :remove(_) => none
+  }
+}
+
+// Records, in the order that they were saved.
+pub spec data History { records: List<Record> }
+
+pub spec fn bytes_of(records: [Record]) -> [u8] { records.flat_map(record => record.bytes()) }
+
+pub spec fn file_after(records: [Record], name: Str) -> File? {
+  last = records.last() else return none
+  was = file_after(records[..records.size - 1], name)
+  if last.name() == name { last.applied_to(was) } else { was }
+}
+
+// Whether these are the history's bytes, and each of its records makes sense where it stands.
+pub spec fn History.is_saved_as(self, bytes: [u8], layout: Layout) -> Bool {
+  bytes == bytes_of(@records) and every i, record in @records {
+    record.can_follow(file_after(@records[..i], record.name()), layout)
+  }
+}
+
+// Whether `files` has each file that the history leaves, and no other.
+pub spec fn History.leaves(self, files: [File]) -> Bool {
+  (every file in files { file_after(@records, file.name) == file }) and every name: Text {
+    if file_after(@records, name) is some(file) { files.has(file) }
+  }
+}

@@ -13,8 +13,8 @@ import cursor { Cursor }
 import leb128
 import ./file { File, Layer, Tags }
 import ./history {
-  Record, can_save, can_save_layer, extent_bytes, file_bytes, file_head_bytes, layer_bytes,
-  layer_head_bytes, marks_bytes, name_bytes,
+  History, Record, bytes_of, file_after, can_save, can_save_layer, extent_bytes, file_bytes,
+  file_head_bytes, layer_bytes, layer_head_bytes, marks_bytes, name_bytes,
 }
 import ./layout { Layout }
 import ./problem { Problem }
@@ -101,28 +101,100 @@ fn put_layer(edit out: List<u8>, layer: Layer) {
 
 // The files so far, in the order that they were added, with a gap for each that was removed.
 type Replay { files: List<File?> = [], positions: Map<Text, Size> = Map() }
+  claim every name, at in @positions { @files.get(at) is some(some(file)) and file.name == name }
+  claim every at, slot in @files {
+    if slot is some(file) { @positions.get(file.name) == at }
+  }
+
+spec fn Replay.find(self, name: Str) -> File? { try @files.get(try @positions.get(name)) }
+
+// Whether these are the files that the first `done` records leave.
+spec fn Replay.has_followed(self, saved: History, done: Int) -> Bool {
+  0 <= done <= saved.records.size
+    and every name: Text { @find(name) == file_after(saved.records[..done], name) }
+}
 
 // Returns the files that a series of records leaves, in the order that they were added.
 pub fn replay(bytes: [u8], layout: Layout) -> List<File> {
-  var input = cursor.new(bytes), state = Replay {}
-  while not input.is_at_end() {
-    state.apply_next(edit input, layout) catch cursor.Error(_) { fail Problem.damaged_catalog }
+  claim every saved: History {
+    if saved.is_saved_as(bytes, layout) { succeeds and saved.leaves(result) }
   }
 
+  claim if succeeds { result.all_distinct(file => file.name) }
+
+  var input = cursor.new(bytes), state = Replay {}
+  spec var done = 0
+  while not input.is_at_end() {
+    invariant every saved: History {
+      if saved.is_saved_as(bytes, layout) {
+        state.has_followed(saved, done) and input.rest == bytes_of(saved.records[done..])
+      }
+    }
+
+    prove every saved: History {
+      if saved.is_saved_as(bytes, layout) {
+        done < saved.records.size
+          and input.rest == saved.records[done].bytes() + bytes_of(saved.records[done + 1..])
+          and saved.records[done].can_follow(state.find(saved.records[done].name()), layout)
+      }
+    }
+
+    state.apply_next(edit input, layout) catch cursor.Error(_) { fail Problem.damaged_catalog }
+    spec done += 1
+  }
+
+  prove every saved: History {
+    if saved.is_saved_as(bytes, layout) { done == saved.records.size }
+  }
+
+  state.into_files()
+}
+
+fn Replay.into_files(take self) -> List<File> {
+  claim every file in result { @find(file.name) == file }
+  claim every name: Text {
+    if @find(name) is some(file) { result.has(file) }
+  }
+
+  claim result.all_distinct(file => file.name)
+
   var files = List<File>()
-  for edit slot in state.files {
-    if slot.take() is some(file) { files.push(file) }
+  spec was = self
+  for at, slot in take @files {
+    invariant every file in files {
+      was.positions.get(file.name) is some(found) and found < at and was.files[found] == file
+    }
+
+    invariant every i in 0..at {
+      if was.files[i] is some(file) { files.has(file) }
+    }
+
+    invariant files.all_distinct(file => file.name)
+
+    if take slot is some(file) { files.push(file) }
   }
 
   files
 }
 
 fn Replay.apply_next(edit self, edit input: Cursor, layout: Layout) {
+  claim every record: Record {
+    was = (old self).find(record.name())
+    if (old input.rest).starts_with(record.bytes()) and record.can_follow(was, layout) {
+      succeeds and old input.rest == record.bytes() + input.rest and every name: Text {
+        @find(name)
+          == if name == record.name() { record.applied_to(was) } else { (old self).find(name) }
+      }
+    }
+  }
+
   kind = input.u8()
   name = input.length_prefixed().utf8() else fail Problem.damaged_catalog
   if kind == add_kind {
-    if @positions.put(name, @files.size) is not none { fail Problem.damaged_catalog }
-    @files.push(read_file(edit input, name, layout))
+    added = read_file(edit input, name, layout)
+    if @positions.has(name) { fail Problem.damaged_catalog }
+    @positions[name] = @files.size
+    @files.push(added)
     return
   }
 
@@ -140,6 +212,7 @@ fn Replay.apply_next(edit self, edit input: Cursor, layout: Layout) {
 }
 
 fn read_file(edit input: Cursor, name: Str, layout: Layout) -> File {
+  claim if succeeds { result.name == name }
   claim every file: File {
     if file.name == name
         and can_save(file, layout)
