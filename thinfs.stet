@@ -15,6 +15,7 @@ import ./core/layout { Layout }
 import ./core/policy
 import ./core/problem
 import ./core/records
+import ./core/saved
 import ./core/sectors { has_card_failed }
 import ./core/space { blocks_in, times_covered }
 
@@ -94,9 +95,7 @@ pub fn Volume.mount(policy: Policy = Policy {}) -> Volume fails Problem uses Car
 
   found = Layout.read_label()
   (opened, bytes) = Journal.open(found)
-  loaded = Catalog.of(records.replay(bytes, found), found.block_count, policy)
-    else fail Problem.damaged_catalog
-
+  loaded = saved.load(bytes, found, policy)
   Volume { layout: found, catalog: loaded, journal: opened }
 }
 
@@ -370,13 +369,7 @@ fn Volume.commit(edit self, change: [u8]) {
   claim every block: u32 { @layout.has_spared(block) }
   claim if fails { fails :card_failed and has_card_failed() }
 
-  @journal.commit(change, () => snapshot_of(@catalog))
-}
-
-fn snapshot_of(saved: Catalog) -> List<u8> {
-  var out = List<u8>()
-  for id in saved.ids_in_order() { records.put_add(edit out, saved.files[id]) }
-  out
+  @journal.commit(change, () => saved.snapshot_of(@catalog))
 }
 
 fn info_of(found: File) -> FileInfo {

@@ -73,6 +73,8 @@ pub fn Catalog.of(take files: List<File>, block_count: u32, policy: Policy) -> C
       and catalog.policy() == policy
   }
 
+  claim if result is some(catalog) { catalog.has_just(files) }
+
   var used = List<Extent>()
   for done, file in files {
     invariant used == files[..done].flat_map(each => extents_of(each.layers))
@@ -90,6 +92,7 @@ pub fn Catalog.of(take files: List<File>, block_count: u32, policy: Policy) -> C
 
   for done, file in take files {
     invariant catalog.block_count == block_count and catalog.policy() == policy
+    invariant catalog.has_just((old files)[..done])
     invariant catalog.reserved == (old files)[done..].flat_map(each => extents_of(each.layers))
 
     catalog.add(file)
@@ -100,8 +103,13 @@ pub fn Catalog.of(take files: List<File>, block_count: u32, policy: Policy) -> C
 
 pub fn Catalog.find(self, name: Str) -> read File? { @files.get(try @ids.get(name)) }
 
+pub spec fn Catalog.id_of(self, name: Str) -> FileId? { @ids.get(name) }
+
 // The files' ids, in the order that they were written.
 pub fn Catalog.ids_in_order(self) -> List<FileId> {
+  claim every id: FileId { result.has(id) == @files.has(id) }
+  claim result.all_distinct(id => id)
+
   var ids = @files.keys()
   ids.sort_by_int(id => Int(id))
   ids
@@ -186,7 +194,8 @@ pub fn Catalog.add(edit self, take file: File) {
   proved require extents_of(file.layers).is_prefix_of(@reserved)
   claim old @reserved == extents_of(file.layers) + @reserved
   claim every id, kept in old @files { @files.get(id) == kept }
-  claim @find(file.name) == file
+  claim @find(file.name) == file and (old self).find(file.name) is none
+  claim @differs_only_in(file.name, old self)
 
   id = FileId(@next_id)
   @next_id += 1
@@ -202,6 +211,7 @@ pub fn Catalog.add(edit self, take file: File) {
 // Changes the tags of a file that's here, apart from `taken`.
 pub fn Catalog.mark(edit self, name: Str, tags: Tags) {
   claim @differs_only_in(name, old self) and @keeps_layers_of(old self)
+  claim (old self).find(name) is some(was) and @find(name) == was.with_marks(tags)
   claim @find(name)?.tags == tags
 
   id = @ids[name]
@@ -217,6 +227,7 @@ pub fn Catalog.mark(edit self, name: Str, tags: Tags) {
 // Removes a file that's here, and frees its blocks.
 pub fn Catalog.remove(edit self, name: Str) {
   claim @differs_only_in(name, old self) and @find(name) is none
+  claim (old self).find(name) is not none
 
   id = @ids.swap_remove(name) else panic("the caller found the file")
   file = @files.swap_remove(id) else panic("every name's id has a file")
@@ -249,9 +260,9 @@ pub spec fn Catalog.made_room(self, blocks: Int, before: Catalog, shed: [Shed]) 
 }
 
 // A catalog before it sheds anything, and after each layer.
-spec data Stages { all: List<Catalog> }
+pub spec data Stages { all: List<Catalog> }
 
-spec fn Stages.lead(self, from: Catalog, to: Catalog, shed: [Shed], blocks: Int) -> Bool {
+pub spec fn Stages.lead(self, from: Catalog, to: Catalog, shed: [Shed], blocks: Int) -> Bool {
   @all.size == shed.size + 1
     and identical(@all[0], from)
     and identical(@all[shed.size], to)
@@ -305,5 +316,16 @@ pub spec fn Catalog.differs_only_in(self, name: Str, before: Catalog) -> Bool {
 pub spec fn Catalog.still_holds(self, block: Int, before: Catalog) -> Bool {
   any id, file in @files {
     before.files.has(id) and times_covered(extents_of(file.layers), block) > 0
+  }
+}
+
+pub spec fn Catalog.has_same_files_as(self, other: Catalog) -> Bool {
+  every name: Text { @find(name) == other.find(name) }
+}
+
+// Whether it has each of these files, and no other.
+pub spec fn Catalog.has_just(self, files: [File]) -> Bool {
+  (every file in files { @find(file.name) == file }) and every name: Text {
+    if @find(name) is some(file) { files.has(file) }
   }
 }

@@ -86,6 +86,8 @@ pub spec data History { records: List<Record> }
 pub spec fn bytes_of(records: [Record]) -> [u8] { records.flat_map(record => record.bytes()) }
 
 pub spec fn file_after(records: [Record], name: Str) -> File? {
+  claim if result is some(file) { file.name == name }
+
   last = records.last() else return none
   was = file_after(records[..records.size - 1], name)
   if last.name() == name { last.applied_to(was) } else { was }
@@ -102,5 +104,34 @@ pub spec fn History.is_saved_as(self, bytes: [u8], layout: Layout) -> Bool {
 pub spec fn History.leaves(self, files: [File]) -> Bool {
   (every file in files { file_after(@records, file.name) == file }) and every name: Text {
     if file_after(@records, name) is some(file) { files.has(file) }
+  }
+}
+
+pub spec fn History.then(self, record: Record) -> History {
+  History { records: @records + [record] }
+}
+
+pub proof fn History.grows(self, record: Record, bytes: [u8], layout: Layout) {
+  require @is_saved_as(bytes, layout),
+    record.can_follow(file_after(@records, record.name()), layout)
+  claim @then(record).is_saved_as(bytes + record.bytes(), layout)
+
+  prove every i in 0..@records.size + 1 { (@records + [record])[..i] == @records[..i] }
+}
+
+pub proof fn History.leaves_files_that_can_be_saved(
+  self,
+  done: Int,
+  name: Str,
+  bytes: [u8],
+  layout: Layout,
+) {
+  require @is_saved_as(bytes, layout), 0 <= done <= @records.size
+  decreases done
+  claim if file_after(@records[..done], name) is some(file) { can_save(file, layout) }
+
+  if done > 0 {
+    @leaves_files_that_can_be_saved(done - 1, name, bytes, layout)
+    prove @records[..done][..done - 1] == @records[..done - 1]
   }
 }

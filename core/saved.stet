@@ -1,0 +1,171 @@
+// Turns a whole catalog into records and back, and says when some bytes are a catalog's records.
+
+import ./catalog { Catalog, Shed, Stages }
+import ./file { File }
+import ./history { History, Record, bytes_of, can_save, file_after }
+import ./layout { Layout }
+import ./policy { Policy }
+import ./problem { Problem }
+import ./records
+
+// Whether these bytes are records that leave just the catalog's files.
+pub spec fn is_saved_in(catalog: Catalog, bytes: [u8], layout: Layout) -> Bool {
+  opaque
+
+  any past: History {
+    past.is_saved_as(bytes, layout) and has_files_of(catalog, past)
+  }
+}
+
+spec fn has_files_of(catalog: Catalog, past: History) -> Bool {
+  every name: Text { catalog.find(name) == file_after(past.records, name) }
+}
+
+pub spec fn can_save_all(catalog: Catalog, layout: Layout) -> Bool {
+  every _, file in catalog.files { can_save(file, layout) }
+}
+
+pub fn snapshot_of(catalog: Catalog) -> List<u8> {
+  claim every layout: Layout {
+    if can_save_all(catalog, layout) { is_saved_in(catalog, result, layout) }
+  }
+
+  var out = List<u8>()
+  ids = catalog.ids_in_order()
+  spec var past = History { records: [] }
+  for done, id in ids {
+    invariant out == bytes_of(past.records)
+    invariant every layout: Layout {
+      if can_save_all(catalog, layout) { past.is_saved_as(out, layout) }
+    }
+
+    invariant every name: Text {
+      is_done = catalog.id_of(name) is some(found) and ids[..done].has(found)
+      file_after(past.records, name) == if is_done { catalog.find(name) } else { none }
+    }
+
+    spec record = Record.add(catalog.files[id])
+    prove file_after(past.records, record.name()) is none
+    prove every layout: Layout {
+      if can_save_all(catalog, layout) {
+        past.then(record).is_saved_as(out + record.bytes(), layout)
+      }
+    } by {
+      past.grows(record, out, layout)
+    }
+
+    records.put_add(edit out, catalog.files[id])
+    spec past = past.then(record)
+  }
+
+  prove has_files_of(catalog, past)
+  out
+}
+
+// Rebuilds a catalog from a snapshot and the changes since.
+pub fn load(bytes: [u8], layout: Layout, policy: Policy) -> Catalog {
+  claim every earlier: Catalog {
+    if succeeds and is_saved_in(earlier, bytes, layout) {
+      result.has_same_files_as(earlier) and is_saved_in(result, bytes, layout)
+    }
+  }
+
+  claim if succeeds {
+    result.block_count == layout.block_count
+      and result.reserved.is_empty()
+      and result.policy() == policy
+  }
+
+  files = records.replay(bytes, layout)
+  spec replayed = files
+  catalog = Catalog.of(files, layout.block_count, policy) else fail Problem.damaged_catalog
+  prove every past: History {
+    if past.is_saved_as(bytes, layout) { has_files_of(catalog, past) }
+  } by {
+    has_what_is_left(catalog, past, replayed)
+  }
+
+  catalog
+}
+
+proof fn has_what_is_left(catalog: Catalog, past: History, files: [File]) {
+  require past.leaves(files), catalog.has_just(files)
+  claim has_files_of(catalog, past)
+
+  prove every name: Text { catalog.find(name) == file_after(past.records, name) } by {
+    if catalog.find(name) is some(file) { prove file.name == name and files.has(file) }
+    if file_after(past.records, name) is some(file) { prove file.name == name and files.has(file) }
+  }
+}
+
+// Adding the record of a change keeps the bytes in step with the catalog.
+pub proof fn stays_saved(was: Catalog, now: Catalog, record: Record, bytes: [u8], layout: Layout) {
+  require record.can_follow(was.find(record.name()), layout)
+  require now.find(record.name()) == record.applied_to(was.find(record.name()))
+  require now.differs_only_in(record.name(), was)
+  claim if is_saved_in(was, bytes, layout) { is_saved_in(now, bytes + record.bytes(), layout) }
+
+  prove every past: History {
+    if past.is_saved_as(bytes, layout) and has_files_of(was, past) {
+      is_saved_in(now, bytes + record.bytes(), layout)
+    }
+  } by {
+    past.grows(record, bytes, layout)
+    prove has_files_of(now, past.then(record))
+  }
+}
+
+pub spec fn shed_bytes(shed: [Shed]) -> [u8] {
+  shed.flat_map(gone => Record.shed(gone.name).bytes())
+}
+
+pub proof fn shedding_stays_saved(
+  was: Catalog,
+  now: Catalog,
+  blocks: Int,
+  shed: [Shed],
+  bytes: [u8],
+  layout: Layout,
+) {
+  require now.made_room(blocks, was, shed)
+  claim if is_saved_in(was, bytes, layout) { is_saved_in(now, bytes + shed_bytes(shed), layout) }
+
+  if is_saved_in(was, bytes, layout) {
+    prove every stages: Stages {
+      if stages.lead(was, now, shed, blocks) { is_saved_in(now, bytes + shed_bytes(shed), layout) }
+    } by {
+      stage_is_saved(stages, shed.size, shed, bytes, layout)
+    }
+  }
+}
+
+proof fn stage_is_saved(stages: Stages, at: Int, shed: [Shed], bytes: [u8], layout: Layout) {
+  require 0 <= at <= shed.size and stages.all.size == shed.size + 1
+  require every i in 0..shed.size { stages.all[i + 1].shed_one(stages.all[i], shed[i]) }
+  require is_saved_in(stages.all[0], bytes, layout)
+  decreases at
+  claim is_saved_in(stages.all[at], bytes + shed_bytes(shed[..at]), layout)
+
+  if at > 0 {
+    record = Record.shed(shed[at - 1].name)
+    earlier = bytes + shed_bytes(shed[..at - 1])
+    stage_is_saved(stages, at - 1, shed, bytes, layout)
+    unfold stages.all[at].shed_one(stages.all[at - 1], shed[at - 1])
+    stays_saved(stages.all[at - 1], stages.all[at], record, earlier, layout)
+    prove bytes + shed_bytes(shed[..at]) == earlier + record.bytes()
+  }
+}
+
+pub proof fn saved_files_can_be_saved_again(catalog: Catalog, bytes: [u8], layout: Layout) {
+  claim if is_saved_in(catalog, bytes, layout) { can_save_all(catalog, layout) }
+
+  prove every past: History {
+    if past.is_saved_as(bytes, layout) and has_files_of(catalog, past) {
+      can_save_all(catalog, layout)
+    }
+  } by {
+    prove every _, file in catalog.files { can_save(file, layout) } by {
+      past.leaves_files_that_can_be_saved(past.records.size, file.name, bytes, layout)
+    }
+  }
+}
