@@ -10,12 +10,13 @@ import ./card { Card }
 import ./core/catalog { Catalog, times_held }
 import ./core/contents
 import ./core/file { File, Layer, extents_of }
+import ./core/history { Record }
 import ./core/journal { Journal }
 import ./core/layout { Layout }
 import ./core/policy
 import ./core/problem
 import ./core/records
-import ./core/saved
+import ./core/saved { is_saved_in }
 import ./core/sectors { has_card_failed }
 import ./core/space { blocks_in, times_covered }
 
@@ -68,6 +69,10 @@ pub unique type Volume {
   claim every pub method {
     if succeeds { not @is_unsaved }
   }
+  // The journal is given records that describe just the files in memory.
+  claim every pub method {
+    if succeeds and (old self).is_in_step() { @is_in_step() }
+  }
   // A call that's refused changes nothing.
   claim every pub method {
     if fails and not fails :card_failed { Card.write never called and identical(self, old self) }
@@ -91,6 +96,13 @@ pub fn Volume.mount(policy: Policy = Policy {}) -> Volume fails Problem uses Car
   claim if succeeds { result.catalog.policy() == policy and not result.is_unsaved }
   claim if succeeds {
     every block: u32 { result.layout.has_spared(block) }
+  }
+
+  // If the journal has the records of an earlier volume, this one has just the same files.
+  claim every earlier: Catalog {
+    if succeeds and is_saved_in(earlier, result.journal.contents, result.layout) {
+      result.catalog.has_same_files_as(earlier) and result.is_in_step()
+    }
   }
 
   found = Layout.read_label()
@@ -189,6 +201,7 @@ pub fn Volume.remove(edit self, name: Str) fails Problem uses Card {
   records.put_remove(edit change, @file_named(name).name)
   @is_unsaved = true
   @catalog.remove(name)
+  proof saved.stays_saved(old @catalog, @catalog, :remove(name), @journal.contents, @layout)
   @commit(change)
   @is_unsaved = false
 }
@@ -272,7 +285,7 @@ fn Volume.count_that_fit(self, layers: [List<u8>]) -> Size {
 }
 
 fn Volume.store(edit self, name: Str, layers: [List<u8>], given: Size, tags: Tags) -> Receipt {
-  proved require not @is_unsaved
+  proved require not @is_unsaved and name.size <= max_name_size
   claim @catalog.is_thinned_from(old @catalog)
   claim if fails and not fails :card_failed {
     Card.write never called and identical(self, old self)
@@ -285,6 +298,12 @@ fn Volume.store(edit self, name: Str, layers: [List<u8>], given: Size, tags: Tag
 
   claim if succeeds { @shed_for(name, layers, old self, result.shed) }
   claim @spared_files_of(old self)
+  claim if succeeds and (old self).is_in_step() { @is_in_step() }
+
+  // The card has to forget the shed layers before their blocks are reused.
+  claim before Volume.add_file(volume, _, _, _, _) {
+    if (old self).is_in_step() { volume.is_in_step() }
+  }
 
   needed = layers.sum(layer => @layout.blocks_for(layer.size))
   available = @catalog.available_blocks()
@@ -293,10 +312,15 @@ fn Volume.store(edit self, name: Str, layers: [List<u8>], given: Size, tags: Tag
   @is_unsaved = true
   shed = @catalog.make_room(needed)
   spec thinned = @catalog
+  proof saved.shedding_stays_saved(old @catalog, thinned, needed, shed, @journal.contents, @layout)
 
-  // The card has to forget those layers before their blocks are reused.
   var change = List<u8>()
-  for each in shed { records.put_shed(edit change, each.name) }
+  for done, each in shed {
+    invariant change == saved.shed_bytes(shed[..done])
+
+    records.put_shed(edit change, each.name)
+  }
+
   if not shed.is_empty() { @commit(change) }
 
   @add_file(name, layers, given, tags)
@@ -309,7 +333,8 @@ fn Volume.store(edit self, name: Str, layers: [List<u8>], given: Size, tags: Tag
 
 // Writes a file to blocks that are free already.
 fn Volume.add_file(edit self, name: Str, layers: [List<u8>], given: Size, tags: Tags) {
-  proved require @is_unsaved and @catalog.reserved.is_empty()
+  proved require @is_unsaved and @catalog.reserved.is_empty() and name.size <= max_name_size
+  claim if succeeds and (old self).is_in_step() { @is_in_step() }
   claim @layout == old @layout and @is_unsaved and @catalog.policy() == (old @catalog).policy()
   claim every id, kept in old @catalog.files { @catalog.files.get(id) == kept }
   claim @catalog.differs_only_in(name, old @catalog)
@@ -345,7 +370,9 @@ fn Volume.add_file(edit self, name: Str, layers: [List<u8>], given: Size, tags: 
   added = File.new(name, tags, given, stored)
   var change = List<u8>()
   records.put_add(edit change, added)
+  spec record = Record.add(added)
   @catalog.add(added)
+  proof saved.stays_saved(old @catalog, @catalog, record, @journal.contents, @layout)
   prove every block: u32 {
     times_held(old @catalog.files, block) > 0 or not @catalog.still_holds(block, old @catalog)
   }
@@ -355,11 +382,13 @@ fn Volume.add_file(edit self, name: Str, layers: [List<u8>], given: Size, tags: 
 
 fn Volume.mark(edit self, name: Str, tags: Tags) {
   proved require not @is_unsaved
+  claim if succeeds and (old self).is_in_step() { @is_in_step() }
 
   var change = List<u8>()
   records.put_mark(edit change, name, tags)
   @is_unsaved = true
   @catalog.mark(name, tags)
+  proof saved.stays_saved(old @catalog, @catalog, :mark(name, tags), @journal.contents, @layout)
   @commit(change)
   @is_unsaved = false
 }
@@ -368,7 +397,11 @@ fn Volume.mark(edit self, name: Str, tags: Tags) {
 fn Volume.commit(edit self, change: [u8]) {
   claim every block: u32 { @layout.has_spared(block) }
   claim if fails { fails :card_failed and has_card_failed() }
+  claim if succeeds and is_saved_in(@catalog, old @journal.contents + change, @layout) {
+    @is_in_step()
+  }
 
+  proof saved.saved_files_can_be_saved_again(@catalog, @journal.contents + change, @layout)
   @journal.commit(change, () => saved.snapshot_of(@catalog))
 }
 
@@ -389,6 +422,8 @@ spec fn Volume.takes_new_file(self, name: Str, layers: [List<u8>]) -> Bool {
     and name.size <= 64
     and every _, other in @catalog.files { other.name != name }
 }
+
+spec fn Volume.is_in_step(self) -> Bool { is_saved_in(@catalog, @journal.contents, @layout) }
 
 spec fn Volume.can_change(self, name: Str) -> Bool {
   not @is_unsaved and any _, found in @catalog.files { found.name == name }

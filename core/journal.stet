@@ -23,6 +23,9 @@ pub type Journal {
   // The part of the window that's still free.
   next: Size,
   end: Size,
+
+  // The snapshot and each change since. That `open` finds these bytes again is only tested.
+  pub readonly contents: ProofOnly<List<u8>>,
 }
   claim @end <= @layout.area_start(2)
 
@@ -37,7 +40,7 @@ pub fn Journal.create(layout: Layout) -> Journal { write_snapshot(layout, 0, [])
 // Returns the journal, and its snapshot joined with each change since.
 pub fn Journal.open(layout: Layout) -> (Journal, List<u8>) {
   claim spared_blocks(layout)
-  claim if succeeds { result.0.layout == layout }
+  claim if succeeds { result.0.layout == layout and result.0.contents == result.1 }
 
   // If a call failed without a power cut, its writes mustn't be read now and then lost.
   sectors.flush()
@@ -63,17 +66,22 @@ pub fn Journal.open(layout: Layout) -> (Journal, List<u8>) {
   }
 
   if heads.all(found => found is not none) { retire_other_area(layout, head.generation) }
+  journal.contents = proof_only(contents)
   (journal, contents)
 }
 
 // Saves a change. If the window is full, it saves `snapshot()`, which has to include the change.
 pub fn Journal.commit(edit self, change: [u8], snapshot: fn() -> List<u8>) {
   claim @layout == old @layout and spared_blocks(@layout)
+  claim if succeeds {
+    @contents == old @contents + change or @contents == snapshot()
+  }
 
   needed = frame.sectors_for(change.size)
   if needed <= @end - @next {
     frame.write(@next, @generation, change)
     @next += needed
+    @contents = proof_only(@contents + change)
   } else {
     self = write_snapshot(@layout, @generation + 1, snapshot())
   }
@@ -92,12 +100,12 @@ fn after_snapshot(layout: Layout, generation: Size, size: Size) -> Journal? {
   if used > layout.area_sectors() { return none }
   next = area_start(layout, generation) + used
   window = min(max(used, min_window_sectors), layout.area_sectors() - used)
-  Journal { layout, generation, next, end: next + window }
+  Journal { layout, generation, next, end: next + window, contents: proof_only([]) }
 }
 
 fn write_snapshot(layout: Layout, generation: Size, snapshot: [u8]) -> Journal {
   claim spared_blocks(layout)
-  claim if succeeds { result.layout == layout }
+  claim if succeeds { result.layout == layout and result.contents == snapshot }
 
   journal = after_snapshot(layout, generation, snapshot.size)
     else panic("an area holds the largest catalog")
@@ -105,7 +113,7 @@ fn write_snapshot(layout: Layout, generation: Size, snapshot: [u8]) -> Journal {
   sectors.erase(journal.next, journal.end - journal.next)
   frame.write(area_start(layout, generation), generation, snapshot)
   retire_other_area(layout, generation)
-  journal
+  Journal { ..journal, contents: proof_only(snapshot) }
 }
 
 // If the old snapshot stayed, damage to the new one would silently take the card back in time.

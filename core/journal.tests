@@ -16,6 +16,9 @@ fn Journal.append(edit self, edit contents: List<u8>, size: Size) {
   @commit(change, () => copy contents)
 }
 
+// All of a journal but its proof-only field, which a test can't compare.
+fn Journal.state(self) -> (Layout, Size, Size, Size) { (@layout, @generation, @next, @end) }
+
 fn journal_with(changes: Size) -> Journal {
   var journal = Journal.create(small), contents = List<u8>()
   for _ in 0..changes { journal.append(edit contents, 10) }
@@ -26,7 +29,8 @@ test "changes read back in order, across many snapshots" {
   var journal = Journal.create(small), contents = List<u8>()
   for i in 0..40 {
     journal.append(edit contents, if i % 9 == 0 { 700 } else { 7 })
-    expect Journal.open(small) == (journal, contents)
+    (opened, found) = Journal.open(small)
+    expect opened.state() == journal.state() and found == contents
   }
 
   expect journal.generation > 4
@@ -35,7 +39,8 @@ test "changes read back in order, across many snapshots" {
 test "a new journal has nothing of the one before" {
   _ = journal_with(each(3, 13, 25))
   journal = Journal.create(small)
-  expect Journal.open(small) == (journal, [])
+  (opened, found) = Journal.open(small)
+  expect opened.state() == journal.state() and found.is_empty()
 }
 
 test "a power cut keeps every finished change, and all or none of the last" {
