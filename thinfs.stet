@@ -105,6 +105,10 @@ pub fn Volume.mount(policy: Policy = Policy {}) -> Volume fails Problem uses Car
     }
   }
 
+  claim if succeeds and result.journal.contents.is_empty() {
+    result.catalog.files.is_empty() and result.is_in_step()
+  }
+
   found = Layout.read_label()
   (opened, bytes) = Journal.open(found)
   loaded = saved.load(bytes, found, policy)

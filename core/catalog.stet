@@ -3,7 +3,7 @@
 import ./file { File, FileId, Tags, extents_of }
 import ./policy { Policy }
 import ./ranking { Ranking }
-import ./space { Extent, FreeSpace, blocks_in, times_covered }
+import ./space { Extent, FreeSpace, are_apart_within, blocks_in, times_covered }
 import ./value { goes_first }
 
 // A layer that was dropped to make room. The essential layer would be number 0.
@@ -74,6 +74,9 @@ pub fn Catalog.of(take files: List<File>, block_count: u32, policy: Policy) -> C
   }
 
   claim if result is some(catalog) { catalog.has_just(files) }
+  claim if are_apart_within(files.flat_map(file => extents_of(file.layers)), block_count) {
+    result is not none
+  }
 
   var used = List<Extent>()
   for done, file in files {

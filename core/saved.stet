@@ -1,12 +1,13 @@
 // Turns a whole catalog into records and back, and says when some bytes are a catalog's records.
 
-import ./catalog { Catalog, Shed, Stages }
-import ./file { File }
+import ./catalog { Catalog, Shed, Stages, times_held }
+import ./file { File, extents_of }
 import ./history { History, Record, bytes_of, can_save, file_after }
 import ./layout { Layout }
 import ./policy { Policy }
 import ./problem { Problem }
 import ./records
+import ./space { are_apart_within, times_covered }
 
 // Whether these bytes are records that leave just the catalog's files.
 pub spec fn is_saved_in(catalog: Catalog, bytes: [u8], layout: Layout) -> Bool {
@@ -70,14 +71,34 @@ pub fn load(bytes: [u8], layout: Layout, policy: Policy) -> Catalog {
     }
   }
 
+  claim every earlier: Catalog {
+    if is_saved_in(earlier, bytes, layout) and earlier.block_count == layout.block_count {
+      succeeds
+    }
+  }
+
+  claim if bytes.is_empty() {
+    succeeds and result.files.is_empty() and is_saved_in(result, bytes, layout)
+  }
+
   claim if succeeds {
     result.block_count == layout.block_count
       and result.reserved.is_empty()
       and result.policy() == policy
   }
 
+  prove if bytes.is_empty() { History { records: [] }.is_saved_as(bytes, layout) }
   files = records.replay(bytes, layout)
   spec replayed = files
+  prove every earlier: Catalog {
+    if is_saved_in(earlier, bytes, layout) {
+      are_apart_within(files.flat_map(file => extents_of(file.layers)), earlier.block_count)
+    }
+  } by {
+    prove every file in files { earlier.find(file.name) == file }
+    some_files_are_apart(earlier, files)
+  }
+
   catalog = Catalog.of(files, layout.block_count, policy) else fail Problem.damaged_catalog
   prove every past: History {
     if past.is_saved_as(bytes, layout) { has_files_of(catalog, past) }
@@ -86,6 +107,37 @@ pub fn load(bytes: [u8], layout: Layout, policy: Policy) -> Catalog {
   }
 
   catalog
+}
+
+// Any of a catalog's files have blocks that are apart, as all of them do.
+proof fn some_files_are_apart(whole: Catalog, files: [File]) {
+  require files.all_distinct(file => file.name),
+    every file in files { whole.find(file.name) == file }
+
+  spec extents = files.flat_map(file => extents_of(file.layers))
+  claim are_apart_within(extents, whole.block_count)
+
+  prove every file in files { whole.files.values().has(file) }
+  prove every block: Int {
+    times_covered(extents, block) <= times_held(whole.files, block)
+  } by {
+    some_files_hold_less(files, whole.files.values(), block)
+  }
+}
+
+proof fn some_files_hold_less(files: [File], all: [File], block: Int) {
+  require files.all_distinct(file => file.name), every file in files { all.has(file) }
+  decreases files.size
+  claim times_covered(files.flat_map(file => extents_of(file.layers)), block)
+    <= all.sum(file => times_covered(extents_of(file.layers), block))
+
+  if files.last() is some(last) and all.find(last) is some(at) {
+    rest = files[..files.size - 1]
+    prove every file in rest { file.name != last.name and all.without(at).has(file) }
+    some_files_hold_less(rest, all.without(at), block)
+    prove files == rest + [last]
+    sum_without(all, at, file => times_covered(extents_of(file.layers), block))
+  }
 }
 
 proof fn has_what_is_left(catalog: Catalog, past: History, files: [File]) {

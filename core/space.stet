@@ -19,6 +19,12 @@ pub spec fn blocks_in(extents: [Extent]) -> Int {
   extents.sum(extent => Int(extent.count))
 }
 
+pub spec fn are_apart_within(extents: [Extent], block_count: Int) -> Bool {
+  every block: Int {
+    times_covered(extents, block) <= Int(0 <= block < block_count)
+  }
+}
+
 pub type FreeSpace {
   // The same runs twice: by start to join neighbors, and by (count, start) to find the best fit.
   by_start: SortedMap<u32, u32> = SortedMap.new(),
@@ -44,12 +50,27 @@ pub fn FreeSpace.around(take used: List<Extent>, block_count: u32) -> FreeSpace?
     }
   }
 
+  claim if are_apart_within(used, block_count) { result is not none }
+
   var space = FreeSpace {}, next: u32 = 0
   used.sort_by_int(extent => Int(extent.start))
   for done, extent in used {
     invariant next <= block_count and space.blocks + blocks_in(used[..done]) == next
+    invariant next == if done == 0 { 0 } else { used[done - 1].start + used[done - 1].count }
     invariant every block: Int {
       space.times_free(block) + times_covered(used[..done], block) == Int(0 <= block < next)
+    }
+
+    prove if are_apart_within(old used, block_count) {
+      extent.start >= next and extent.start + extent.count <= block_count
+    } by {
+      prove used == used[..done] + [extent] + used[done + 1..]
+      prove times_covered(used, extent.start + extent.count - 1)
+        == times_covered(old used, extent.start + extent.count - 1)
+        > 0
+      prove times_covered(used, extent.start) == times_covered(old used, extent.start)
+      prove times_covered(used[..done], extent.start) == 0
+      prove done == 0 or not used[done - 1].covers(extent.start)
     }
 
     if extent.start < next or Int(extent.start) + extent.count > block_count { return none }
