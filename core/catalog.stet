@@ -229,6 +229,7 @@ pub fn Catalog.mark(edit self, name: Str, tags: Tags) {
 
 // Removes a file that's here, and frees its blocks.
 pub fn Catalog.remove(edit self, name: Str) {
+  require @ids.has(name)
   claim @differs_only_in(name, old self) and @find(name) is none
   claim (old self).find(name) is not none
 

@@ -60,3 +60,25 @@ test "marks and removals are replayed, and a name that's used again goes last" {
   put_add(edit bytes, sample("a"))
   expect replay(bytes, small) == [sample("b", stormy), sample("a")]
 }
+
+test "a record with one bad field is refused" {
+  var bytes = added([sample("a")])
+  (at, byte) = each(
+    (0, u8(5)),  // An unknown kind.
+    (2, 0xff),   // A name that isn't UTF-8.
+    (5, 4),      // An unknown flag.
+    (6, 1),      // Fewer layers given than kept.
+    (7, 0),      // No layers.
+    (14, 0),     // An extent with no blocks.
+    (14, 2),     // An extent with more blocks than its layer.
+  )
+
+  bytes[at] = byte
+  expect replay(bytes, small) fails Problem.damaged_catalog
+}
+
+test "a change to a file is refused if it's unknown, or sheds a pinned layer" {
+  var bytes = added([sample("a", Tags { taken: Moment.epoch(), is_pinned: true })])
+  bytes.extend([each(shed_kind, 0, 5), 1, 'a'])
+  expect replay(bytes, small) fails Problem.damaged_catalog
+}
