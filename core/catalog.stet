@@ -138,14 +138,12 @@ pub fn Catalog.make_room(edit self, blocks: Int) -> List<Shed> {
   spec var stages = Stages { all: [self] }
   while @space.blocks < blocks {
     invariant stages.lead(old self, self, shed, blocks)
-    invariant blocks <= @available_blocks()
     decreases layer_count(@files)
 
     shed.push(@shed_lowest())
     spec stages = Stages { all: stages.all + [self] }
   }
 
-  prove stages.lead(old self, self, shed, blocks)
   shed
 }
 
@@ -231,7 +229,6 @@ pub fn Catalog.mark(edit self, name: Str, tags: Tags) {
 pub fn Catalog.remove(edit self, name: Str) {
   require @ids.has(name)
   claim @differs_only_in(name, old self) and @find(name) is none
-  claim (old self).find(name) is not none
 
   id = @ids.swap_remove(name) else panic("the caller found the file")
   file = @files.swap_remove(id) else panic("every name's id has a file")

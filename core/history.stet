@@ -115,8 +115,6 @@ pub proof fn History.grows(self, record: Record, bytes: [u8], layout: Layout) {
   require @is_saved_as(bytes, layout),
     record.can_follow(file_after(@records, record.name()), layout)
   claim @then(record).is_saved_as(bytes + record.bytes(), layout)
-
-  prove every i in 0..@records.size + 1 { (@records + [record])[..i] == @records[..i] }
 }
 
 pub proof fn History.leaves_files_that_can_be_saved(
@@ -132,6 +130,5 @@ pub proof fn History.leaves_files_that_can_be_saved(
 
   if done > 0 {
     @leaves_files_that_can_be_saved(done - 1, name, bytes, layout)
-    prove @records[..done][..done - 1] == @records[..done - 1]
   }
 }

@@ -82,10 +82,7 @@ pub proof fn surveys_join(a: [Place], b: [Place]) {
   claim first_survey(a + b) == (first_survey(a) else first_survey(b))
   claim last_survey(a + b) == (last_survey(b) else last_survey(a))
 
-  if not a.is_empty() {
-    prove (a + b)[1..] == a[1..] + b
-    surveys_join(a[1..], b)
-  }
+  if not a.is_empty() { surveys_join(a[1..], b) }
 }
 
 pub proof fn scores_join(a: [Place], b: [Place], earlier: Int?, later: Int?) {
@@ -95,7 +92,6 @@ pub proof fn scores_join(a: [Place], b: [Place], earlier: Int?, later: Int?) {
   )
 
   if not a.is_empty() {
-    prove (a + b)[1..] == a[1..] + b
     surveys_join(a[1..], b)
     scores_join(a[1..], b, a[0].survey() else earlier, later)
   }
@@ -154,6 +150,8 @@ pub proof fn stays_in_order(places: [Place], key: (Moment, FileId), added: [Plac
   claim is_in_order(before(places, key) + added + after(places, key))
 
   filter_keeps_order(places, place => place.key() < key)
+
+  // The later half is in order for the same reason.
   filter_keeps_order(places, place => place.key() > key)
 }
 
@@ -215,12 +213,7 @@ proof fn least_from(places: [Place], from: Int) {
 
   if from < places.size {
     least_from(places, from + 1)
-    prove places[..from + 1] == places[..from] + [places[from]]
     surveys_join(places[..from], [places[from]])
-    prove found == least(
-      score_at(places, from),
-      least_score(places[from + 1..], last_survey(places[..from + 1]), none),
-    )
   }
 }
 
@@ -237,11 +230,7 @@ proof fn score_is_value(places: [Place], at: Int, files: Files, policy: Policy) 
     earlier_survey(places, at, files, file, policy)
     later_survey(places, at, files, file, policy)
     scaling_keeps_order(back + on, most, weight)
-    scaling_keeps_order(most, back + on, weight)
-    scaling_keeps_order(back, on, weight)
     scaling_keeps_order(on, back, weight)
-    unfold score_at(places, at)
-    unfold value.value(files, place.id, file, policy)
   }
 }
 
@@ -300,7 +289,6 @@ proof fn later_survey(places: [Place], at: Int, files: Files, file: File, policy
       apart = survey.tags.taken.seconds() - file.tags.taken.seconds()
       prove value.is_survey_on(:later, place.id, file, places[found].id, survey)
       prove apart >= 0
-      prove every i in at + 1..found { not places[i].is_full_survey }
       prove every other_id, other in files {
         if value.is_survey_on(:later, place.id, file, other_id, other) {
           other.tags.taken >= survey.tags.taken

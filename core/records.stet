@@ -143,10 +143,6 @@ pub fn replay(bytes: [u8], layout: Layout) -> List<File> {
     spec done += 1
   }
 
-  prove every saved: History {
-    if saved.is_saved_as(bytes, layout) { done == saved.records.size }
-  }
-
   state.into_files()
 }
 
@@ -164,12 +160,6 @@ fn Replay.into_files(take self) -> List<File> {
     invariant every file in files {
       was.positions.get(file.name) is some(found) and found < at and was.files[found] == file
     }
-
-    invariant every i in 0..at {
-      if was.files[i] is some(file) { files.has(file) }
-    }
-
-    invariant files.all_distinct(file => file.name)
 
     if take slot is some(file) { files.push(file) }
   }

@@ -117,7 +117,6 @@ proof fn some_files_are_apart(whole: Catalog, files: [File]) {
   spec extents = files.flat_map(file => extents_of(file.layers))
   claim are_apart_within(extents, whole.block_count)
 
-  prove every file in files { whole.files.values().has(file) }
   prove every block: Int {
     times_covered(extents, block) <= times_held(whole.files, block)
   } by {
@@ -133,21 +132,13 @@ proof fn some_files_hold_less(files: [File], all: [File], block: Int) {
 
   if files.last() is some(last) and all.find(last) is some(at) {
     rest = files[..files.size - 1]
-    prove every file in rest { file.name != last.name and all.without(at).has(file) }
     some_files_hold_less(rest, all.without(at), block)
-    prove files == rest + [last]
-    sum_without(all, at, file => times_covered(extents_of(file.layers), block))
   }
 }
 
 proof fn has_what_is_left(catalog: Catalog, past: History, files: [File]) {
   require past.leaves(files), catalog.has_just(files)
   claim has_files_of(catalog, past)
-
-  prove every name: Text { catalog.find(name) == file_after(past.records, name) } by {
-    if catalog.find(name) is some(file) { prove file.name == name and files.has(file) }
-    if file_after(past.records, name) is some(file) { prove file.name == name and files.has(file) }
-  }
 }
 
 // Adding the record of a change keeps the bytes in step with the catalog.

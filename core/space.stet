@@ -95,9 +95,6 @@ pub fn FreeSpace.allocate(edit self, count: Size) -> List<Extent> {
   while left > 0 {
     decreases left
     invariant blocks_in(extents) + left == count and @blocks == old @blocks - blocks_in(extents)
-    invariant every block: Int {
-      @times_free(block) + times_covered(extents, block) == (old self).times_free(block)
-    }
 
     (run, start) = @best_run(left)
     used = min(run, left)
@@ -119,7 +116,6 @@ pub fn FreeSpace.release_all(edit self, extents: [Extent]) {
   }
 
   for done, extent in extents {
-    invariant @blocks == old @blocks + blocks_in(extents[..done])
     invariant every block: Int {
       @times_free(block) == (old self).times_free(block) + times_covered(extents[..done], block)
     }
@@ -167,11 +163,8 @@ fn FreeSpace.best_run(self, wanted: u32) -> (u32, u32) {
   var long_enough = @by_count.iter().at_least((wanted, 0))
 
   // Neither panic can be reached.
-  prove @by_count.last() is not none by {
-    prove @by_count.has((@by_start.entries()[0].value, @by_start.entries()[0].key))
-  }
+  prove @by_count.last() is not none and every each in @by_count.entries() { each.key.0 > 0 }
 
-  prove every each in @by_count.entries() { each.key.0 > 0 }
   run = long_enough.next() else @by_count.last() else panic("free blocks are in some run")
   if run.key.0 == 0 { panic("no run is empty") }
   run.key

@@ -61,7 +61,6 @@ spec fn score(candidate: Candidate?, earlier: Int?, later: Int?) -> Score? {
 pub fn Summary.lowest_id(self) -> FileId? {
   claim result == least_score(@places, none, none)?.id
 
-  prove @finished(none, none) == score(@lowest, 0, 0)
   @lowest?.id
 }
 
