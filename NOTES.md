@@ -22,7 +22,8 @@ SPEC.md leaves these open. Each has the answer that the package gives today.
 4. A write that can't fit costs me nothing: no layer is shed, and the card isn't touched.
 5. The camera keeps recording until essential layers and pinned files leave no room.
 6. Freeing space never moves or rewrites the contents of a file.
-7. A power cut never undoes a call that had returned, and never leaves half a file.
+7. No block belongs to two layers, or to a layer and the free space.
+8. A power cut never undoes a call that had returned, and never leaves half a file.
 
 ## Other rules
 - If two layers have the same value, the file that was written first loses its layer first.

@@ -61,14 +61,16 @@ pub unique type Volume {
   claim @catalog.block_count == @layout.block_count and @journal.layout == @layout
   // No block is lost between one call and the next.
   claim @is_unsaved or @catalog.reserved.is_empty()
-  // This covers any call that's added later, too.
+  // No call but `remove` costs a file its essential layer, or a pinned file any layer. Like the
+  // claims below, this covers each call that changes a volume, including any that's added later.
   claim every pub method except [remove] { @catalog.keeps_protected_layers_of(old @catalog) }
-  claim every pub method { @catalog.policy() == (old @catalog).policy() }
   // No call writes over the layers that a file keeps, even if the card fails partway through it.
   claim every pub method { @spared_files_of(old self) }
+  // A call that succeeds leaves the volume ready for the next, with the policy that it had.
   claim every pub method {
     if succeeds { not @is_unsaved }
   }
+  claim every pub method { @catalog.policy() == (old @catalog).policy() }
   // The journal is given records that describe just the files in memory.
   claim every pub method {
     if succeeds and (old self).is_in_step() { @is_in_step() }
@@ -105,6 +107,7 @@ pub fn Volume.mount(policy: Policy = Policy {}) -> Volume fails Problem uses Car
     }
   }
 
+  // If it has none, as after a format, there are no files.
   claim if succeeds and result.journal.contents.is_empty() {
     result.catalog.files.is_empty() and result.is_in_step()
   }
@@ -120,6 +123,8 @@ pub fn Volume.mount(policy: Policy = Policy {}) -> Volume fails Problem uses Car
 pub fn Volume.write(edit self, name: Str, layers: [List<u8>], tags: Tags) -> ignorable Receipt
     fails Problem uses Card {
   claim @catalog.is_thinned_from(old @catalog)
+
+  // A write that can fit is accepted, unless the card fails. One that can't is refused.
   claim if (old self).takes_new_file(name, layers) {
     if (old self).could_fit(layers) { succeeds or has_card_failed() } else { fails :no_room(_) }
   } else {
@@ -152,6 +157,7 @@ pub fn Volume.write_what_fits(
     fails
   }
 
+  // It stores as many layers as could fit.
   claim if succeeds {
     count = result.layers_stored
     count <= layers.size
@@ -326,7 +332,6 @@ fn Volume.store(edit self, name: Str, layers: [List<u8>], given: Size, tags: Tag
   }
 
   if not shed.is_empty() { @commit(change) }
-
   @add_file(name, layers, given, tags)
   @is_unsaved = false
   prove thinned.made_room(@layout.blocks_needed(layers), old @catalog, shed)
@@ -427,6 +432,7 @@ spec fn Volume.takes_new_file(self, name: Str, layers: [List<u8>]) -> Bool {
     and every _, other in @catalog.files { other.name != name }
 }
 
+// Whether the records that the journal was given leave just the files in memory.
 spec fn Volume.is_in_step(self) -> Bool { is_saved_in(@catalog, @journal.contents, @layout) }
 
 spec fn Volume.can_change(self, name: Str) -> Bool {

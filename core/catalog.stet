@@ -34,6 +34,7 @@ pub type Catalog {
   // The running counts agree with the files.
   claim @space.blocks + total_blocks(@files) + blocks_in(@reserved) == @block_count
   claim @sheddable_blocks == total_blocks(@files) - protected_blocks(@files)
+  // The ranking is never out of date.
   claim @ranking.ranks(@files)
   claim every method {
     @policy() == (old self).policy() and @block_count == old @block_count
@@ -41,6 +42,7 @@ pub type Catalog {
 
 pub spec fn Catalog.policy(self) -> Policy { @ranking.policy }
 
+// The number of extents, in all the files, that have this block.
 pub spec fn times_held(files: Map<FileId, File>, block: Int) -> Int {
   claim result >= 0
   claim every _, file in files { times_covered(extents_of(file.layers), block) <= result }
@@ -148,8 +150,8 @@ pub fn Catalog.make_room(edit self, blocks: Int) -> List<Shed> {
 }
 
 fn Catalog.shed_lowest(edit self) -> Shed {
-  claim @is_thinned_from(old self)
   proved require @sheddable_blocks > 0
+  claim @is_thinned_from(old self)
   claim @shed_one(old self, result)
   claim layer_count(@files) < layer_count(old @files)
     and @available_blocks() == (old self).available_blocks()
