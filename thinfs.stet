@@ -218,6 +218,7 @@ pub fn Volume.remove(edit self, name: Str) fails Problem uses Card {
 
 // Returns every layer that a file has left, starting with the essential one.
 pub fn Volume.read(self, name: Str) -> List<List<u8>> fails Problem uses Card {
+  claim Card.write never called
   claim if succeeds {
     @catalog.find(name) is some(found)
       and result.size == found.layers.size
@@ -229,6 +230,7 @@ pub fn Volume.read(self, name: Str) -> List<List<u8>> fails Problem uses Card {
 
 // Returns one layer, even if another is damaged. The essential layer is number 0.
 pub fn Volume.read_layer(self, name: Str, number: Int) -> List<u8> fails Problem uses Card {
+  claim Card.write never called
   claim if succeeds {
     @catalog.find(name) is some(found)
       and found.layers.get(number) is some(kept)
