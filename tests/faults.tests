@@ -54,6 +54,36 @@ test "a format that's cut short leaves the old volume, no volume or an empty one
   expect (found.files().size, found.usage().block_size) is (9, 512) | (0, 1024)
 }
 
+// The sector that finished the latest change.
+fn last_sector_written() -> Size {
+  (Card.write.calls.last() else panic("something was written")).args.first_sector
+}
+
+test "a bad sector doesn't undo the newest write" {
+  var volume = Volume.format(block)
+  volume.write("a", blocks_of(1, [1, 2]), on_day(0))
+  Card.damage(last_sector_written() * sector_size)
+  expect Volume.mount().read("a") == blocks_of(1, [1, 2])
+}
+
+test "a bad sector doesn't unpin a file" {
+  var volume = Volume.format(block)
+  volume.write("a", blocks_of(1, [1, 19]), on_day(0))
+  volume.set_pinned("a", true)
+  Card.damage(last_sector_written() * sector_size)
+  volume = Volume.mount()
+  expect volume.write("b", blocks_of(2, [1]), on_day(1)) fails Problem.no_room(_)
+}
+
+test "a bad sector in an earlier change doesn't cost every file" {
+  var volume = Volume.format(block)
+  volume.write("a", blocks_of(1, [1]), on_day(0))
+  sector = last_sector_written()
+  volume.write("b", blocks_of(2, [1]), on_day(1))
+  Card.damage(sector * sector_size)
+  expect Volume.mount().files().map(file => file.name) == ["a", "b"]
+}
+
 // Damage to the newest change's head looks just like a power cut, so it undoes that one change.
 test "a bad sector anywhere is harmless or reported, or undoes the last change" {
   var volume = Volume.format(block)
