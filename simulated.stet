@@ -13,6 +13,7 @@ pub type SimulatedCard {
   pub readonly writes: Int = 0,
   pub readonly sectors_written: Int = 0,
   unflushed: List<Overwritten> = [],
+  unreadable: List<Size> = [],
 
   // How many more writes and flushes will succeed, if a power cut is due.
   steps_left: Size? = none,
@@ -60,6 +61,13 @@ pub fn SimulatedCard.damage(edit self, at: Size) {
   @bytes[at] = ~@bytes[at]
 }
 
+// Makes each read of this sector fail, until the sector is written again.
+pub fn SimulatedCard.make_unreadable(edit self, sector: Size) {
+  require sector < @bytes.size / sector_size
+
+  @unreadable.push(sector)
+}
+
 // Counts a write or a flush, and returns whether the power lasted through it.
 fn SimulatedCard.survives_step(edit self) -> Bool {
   if @steps_left is some(left) {
@@ -79,12 +87,17 @@ fn SimulatedCard.start_of(self, first_sector: Size, size: Size) -> Size {
   first_sector * sector_size
 }
 
+fn is_in_transfer(sector: Size, first_sector: Size, size: Size) -> Bool {
+  0 <= sector - first_sector < size / sector_size
+}
+
 pub SimulatedCard is Card {
   fn sector_count(self) -> Size { @bytes.size / sector_size }
 
   fn read(self, first_sector: Size, edit into: [u8]) -> Card.read {
     at = @start_of(first_sector, into.size)
     if not @has_power { return :failed }
+    if @unreadable.any(sector => is_in_transfer(sector, first_sector, into.size)) { return :failed }
     into.copy_from(@bytes[at..at + into.size])
     :done
   }
@@ -94,6 +107,7 @@ pub SimulatedCard is Card {
     if not @has_power { return :failed }
     @unflushed.push(Overwritten { at, bytes: copy @bytes[at..at + bytes.size] })
     @bytes[at..at + bytes.size].copy_from(bytes)
+    @unreadable.retain(sector => not is_in_transfer(sector, first_sector, bytes.size))
     @writes += 1
     @sectors_written += bytes.size / sector_size
     if @survives_step() { :done } else { :failed }

@@ -37,3 +37,12 @@ test "after a power cut, nothing works until a restart" with Card = SimulatedCar
   Card.restart(0)
   expect Card.read(0, edit sector) is :done
 }
+
+test "a sector can be unreadable until it's written"
+    with Card = SimulatedCard.new(3 * sector_size) {
+  var one = sectors_of(1, 1), all = sectors_of(1, 3)
+  Card.make_unreadable(1)
+  expect Card.read(1, edit one) is :failed and Card.read(0, edit all) is :failed
+  expect Card.read(0, edit one) is :done and Card.read(2, edit one) is :done
+  expect Card.write(1, one) is :done and Card.read(0, edit all) is :done
+}

@@ -84,24 +84,22 @@ test "a bad sector in an earlier change doesn't cost every file" {
   expect Volume.mount().files().map(file => file.name) == ["a", "b"]
 }
 
-// Damage to the newest change's head looks just like a power cut, so it undoes that one change.
-test "a bad sector anywhere is harmless or reported, or undoes the last change" {
+test "a bad sector anywhere costs at most the layer that it's in, and that's reported" {
   var volume = Volume.format(block)
   for day in 0..9 { volume.write("{day}", blocks_of(day, [1, 1]), on_day(day)) }
-  Card.damage(each(0..Card.sector_count()) * sector_size + 40)
-  found = Volume.mount() catch e {
-    expect e is :damaged_catalog
-    return
-  }
-
-  expect found.files().size >= 8
-  for day in 0..found.files().size {
-    layers = found.read("{day}") catch e {
-      expect e is :damaged_layer
-      continue
+  sector = each(0..Card.sector_count())
+  held = copy Card.bytes[sector * sector_size..][..sector_size]
+  Card.damage(sector * sector_size + 40)
+  found = Volume.mount()
+  expect found.files() == volume.files()
+  for day in 0..9 {
+    for number, layer in blocks_of(day, [1, 1]) {
+      if layer == held {
+        expect found.read_layer("{day}", number) fails Problem.damaged_layer
+      } else {
+        expect found.read_layer("{day}", number) == layer
+      }
     }
-
-    expect layers == blocks_of(day, [1, 1])
   }
 }
 

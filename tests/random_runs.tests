@@ -2,7 +2,7 @@
 
 import random { Rng }
 import thinfs { BlockSize, Policy, Problem, Span, Tags, Usage, Volume }
-import thinfs/card { Card }
+import thinfs/card { Card, sector_size }
 import ./helpers { block, card_of, layers_of }
 import ./model { Model, ModelFile }
 import ./sector_watch { SectorWatch }
@@ -198,8 +198,9 @@ test "a volume agrees with the model, and never writes over a layer that's kept"
   with Card = card_of(block_count, block_size) { run_beside_model(edit rng, block_size) }
 }
 
-test "a power cut loses no finished call, and leaves no half of a file" (seed: u64) {
+test "power cuts and bad sectors lose no finished call, and leave no half of a file" (seed: u64) {
   set_time_limit(120s)
+  has_bad_sectors = each(false, true)
   var rng = random.new(seed)
   timeline = random_timeline(edit rng)
   var model = Model { block_size: block, block_count, policy: random_policy(edit rng, timeline) }
@@ -214,6 +215,21 @@ test "a power cut loses no finished call, and leaves no half of a file" (seed: u
       was_cut = e is :card_failed
       expect was_cut or refusal_of(e) == expected.refusal
       []
+    }
+
+    // After any change, a sector of the catalog may go bad. The label has the first two.
+    if has_bad_sectors and not was_cut and expected.refusal is none and rng.below(3) == 0 {
+      Card.restart(0)
+      sector = 2 + rng.below(Card.sector_count() - block_count - 2)
+      if rng.below(2) == 0 {
+        Card.damage(sector * sector_size + rng.below(sector_size))
+      } else {
+        Card.make_unreadable(sector)
+      }
+
+      volume = Volume.mount(model.policy)
+      expect read_all(volume) == model.files
+      Card.cut_power_after(rng.below(30))
     }
 
     if not was_cut { continue }
