@@ -24,6 +24,7 @@ SPEC.md leaves these open. Each has the answer that the package gives today.
 6. Freeing space never moves or rewrites the contents of a file.
 7. No block belongs to two layers, or to a layer and the free space.
 8. A power cut never undoes a call that had returned, and never leaves half a file.
+9. One bad sector costs me at most the layer that it's in, and reading that layer tells me so.
 
 ## Other rules
 - If two layers have the same value, the file that was written first loses its layer first.

@@ -312,9 +312,9 @@ fn Volume.store(edit self, name: Str, layers: [List<u8>], given: Size, tags: Tag
   claim @spared_files_of(old self)
   claim if succeeds and (old self).is_in_step() { @is_in_step() }
 
-  // The card has to forget the shed layers before their blocks are reused.
+  // Both copies of the journal have to forget a layer before its blocks are reused.
   claim before Volume.add_file(volume, _, _, _, _) {
-    if (old self).is_in_step() { volume.is_in_step() }
+    volume.journal.has_both_copies() and if (old self).is_in_step() { volume.is_in_step() }
   }
 
   needed = layers.sum(layer => @layout.blocks_for(layer.size))
@@ -333,7 +333,8 @@ fn Volume.store(edit self, name: Str, layers: [List<u8>], given: Size, tags: Tag
     records.put_shed(edit change, each.name)
   }
 
-  if not shed.is_empty() { @commit(change) }
+  // A stale copy of the journal may still give the free blocks to some file.
+  if not shed.is_empty() or not @journal.has_both_copies() { @commit(change) }
   @add_file(name, layers, given, tags)
   @is_unsaved = false
   prove thinned.made_room(@layout.blocks_needed(layers), old @catalog, shed)
@@ -407,7 +408,7 @@ fn Volume.mark(edit self, name: Str, tags: Tags) {
 // Saves a change that the catalog in memory already has.
 fn Volume.commit(edit self, change: [u8]) {
   claim every block: u32 { @layout.has_spared(block) }
-  claim if fails { fails :card_failed and has_card_failed() }
+  claim if fails { fails :card_failed and has_card_failed() } else { @journal.has_both_copies() }
   claim if succeeds and is_saved_in(@catalog, old @journal.contents + change, @layout) {
     @is_in_step()
   }

@@ -3,6 +3,7 @@ import ../simulated { SimulatedCard }
 import ./frame
 import ./layout { Layout }
 import ./problem { Problem }
+import ./sectors
 
 // Each area has 11 sectors.
 const small = Layout { block_size: 512, block_count: 40 }
@@ -17,7 +18,9 @@ fn Journal.append(edit self, edit contents: List<u8>, size: Size) {
 }
 
 // All of a journal but its proof-only field, which a test can't compare.
-fn Journal.state(self) -> (Layout, Size, Size, Size) { (@layout, @generation, @next, @end) }
+fn Journal.state(self) -> (Layout, Size, Size, Size, Area?) {
+  (@layout, @generation, @next, @end, @stale_area)
+}
 
 fn journal_with(changes: Size) -> Journal {
   var journal = Journal.create(small), contents = List<u8>()
@@ -45,7 +48,7 @@ test "a new journal has nothing of the one before" {
 
 test "a power cut keeps every finished change, and all or none of the last" {
   var journal = Journal.create(small), contents = List<u8>(), finished = 0
-  Card.cut_power_after(each(0..40))
+  Card.cut_power_after(each(0..80))
   for _ in 0..9 {
     journal.append(edit contents, 500) catch _ { break }
     finished = contents.size
@@ -63,19 +66,63 @@ test "a power cut keeps every finished change, and all or none of the last" {
   expect Journal.open(small).1 == contents
 }
 
-test "damage to the snapshot or an earlier change is reported, and not skipped" {
+test "a copy with any run of bad sectors is passed over, and the next change replaces it" {
+  _ = journal_with(14)
+  var contents = Journal.open(small).1
+  area = each(0, 1)
+  from = each(0..4)
+  for at in from..each(from + 1..=11) { Card.damage((small.area_start(area) + at) * sector_size) }
+  (opened, found) = Journal.open(small)
+  expect found == contents and opened.stale_area == area
+
+  var journal = copy opened
+  journal.append(edit contents, 3)
+  Card.damage(small.area_start(1 - area) * sector_size)
+  expect Journal.open(small).1 == contents
+}
+
+test "damage to the snapshot or an earlier change in both copies is reported, and not skipped" {
   journal = journal_with(14)
-  expect journal.generation == 1 and journal.next == small.area_start(1) + 4
+  expect journal.position() == (1, 4)
+  Card.damage((small.area_start(0) + each(0..3)) * sector_size + 33)
   Card.damage((small.area_start(1) + each(0..3)) * sector_size + 33)
   expect Journal.open(small) fails Problem.damaged_catalog
 }
 
-test "a mount retires the old snapshot, if a power cut left both" {
+test "if the only good copy can't be read, that's a failure of the card" {
   _ = journal_with(3)
-  frame.write(small.area_start(1), 1, "newer")
-  expect Journal.open(small).1 == "newer".bytes
-  Card.damage(small.area_start(1) * sector_size)
-  expect Journal.open(small) fails Problem.damaged_catalog
+  area = each(0, 1)
+  Card.damage(small.area_start(area) * sector_size)
+  Card.make_unreadable(small.area_start(1 - area))
+  expect Journal.open(small) fails Problem.card_failed
+}
+
+test "the newer snapshot is used, if a power cut left two, and the older one is then replaced" {
+  _ = journal_with(3)
+  area = each(0, 1)
+  sectors.erase(small.area_start(area), 11)
+  frame.write(small.area_start(area), 1, "newer")
+  (opened, found) = Journal.open(small)
+  expect found == "newer".bytes
+
+  var journal = copy opened, contents = found
+  journal.append(edit contents, 3)
+  Card.damage(small.area_start(area) * sector_size)
+  expect Journal.open(small).1 == contents
+}
+
+test "a snapshot that's cut short never passes for a copy with fewer changes" {
+  var journal = journal_with(10), contents = Journal.open(small).1
+  finished = contents.size
+  Card.cut_power_after(each(0..12))
+  expect journal.append(edit contents, 10) fails Problem.card_failed
+  Card.restart(u64(each(0..8)))
+  found = read_copy(small, each(0, 1)) catch e {
+    expect e is :damaged_catalog
+    return
+  }
+
+  expect found.1 == contents or found.1 == contents[..finished]
 }
 
 test "a snapshot that says it's larger than its area is refused" {

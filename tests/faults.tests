@@ -43,7 +43,7 @@ test "what a mount finds after a failed flush survives a later power cut" {
 test "a format that's cut short leaves the old volume, no volume or an empty one" {
   var volume = Volume.format(block)
   for day in 0..9 { volume.write("{day}", blocks_of(day, [1, 1]), on_day(day)) }
-  Card.cut_power_after(each(0..15))  // Formatting takes 15 writes and flushes.
+  Card.cut_power_after(each(0..21))  // Formatting takes 21 writes and flushes.
   expect Volume.format(2 * block) fails Problem.card_failed
   Card.restart(u64(each(0..4)))
   found = Volume.mount() catch e {
@@ -101,6 +101,39 @@ test "a bad sector anywhere costs at most the layer that it's in, and that's rep
       }
     }
   }
+}
+
+test "blocks aren't reused while one copy of the catalog still gives them to a file" {
+  var volume = Volume.format(block)
+  volume.write("a", blocks_of(1, [20]), on_day(0))
+  Card.cut_power_after(3)  // The removal reaches only the first copy.
+  expect volume.remove("a") fails Problem.card_failed
+  Card.restart(0)
+  volume = Volume.mount()
+  expect volume.files().is_empty()
+
+  // The power fails once the blocks have been written, and then the first copy goes bad.
+  layers = blocks_of(2, [20])
+  Card.cut_power_after(each(0..20))
+  _ = volume.write("b", layers, on_day(1)) catch _ {}
+  if Card.write.calls.any(call => call.args.bytes == layers[0]) {
+    Card.restart(0)
+    Card.damage(2 * sector_size)
+    expect Volume.mount().info("a") is none
+  }
+}
+
+test "a card with one copy of its catalog mounts without a write, and then gains the other" {
+  var volume = Volume.format(block)
+  volume.write("a", blocks_of(1, [1]), on_day(0))
+  (lost, kept) = each((2, 8), (8, 2))  // The first sectors of the two copies.
+  expect Card.write(lost, [u8(0); sector_size]) is :done
+  writes = Card.writes
+  volume = Volume.mount()
+  expect Card.writes == writes
+  volume.set_storm("a", 1)
+  Card.damage(kept * sector_size)
+  expect Volume.mount().files() == volume.files()
 }
 
 test "an image of a card mounts as the card does" {
