@@ -136,6 +136,23 @@ test "a card with one copy of its catalog mounts without a write, and then gains
   expect Volume.mount().files() == volume.files()
 }
 
+test "a card mounts if the first copy of its label can't be read" {
+  var volume = Volume.format(block)
+  volume.write("a", blocks_of(1, [1]), on_day(0))
+  Card.make_unreadable(0)
+  expect Volume.mount().files() == volume.files()
+}
+
+test "one bad sector doesn't make a card look blank, even if its format was cut short" {
+  Card.cut_power_after(17)  // This is between the two copies of the label.
+  expect Volume.format(block) fails Problem.card_failed
+  Card.restart(0)
+  var volume = Volume.mount()
+  volume.write("a", blocks_of(1, [1]), on_day(0))
+  Card.damage(0)
+  expect Volume.mount().files() == volume.files()
+}
+
 test "an image of a card mounts as the card does" {
   var volume = Volume.format(block)
   volume.write("a", blocks_of(1, [1, 2]), on_day(0))
