@@ -52,6 +52,10 @@ test "a format that's cut short leaves the old volume, no volume or an empty one
   }
 
   expect (found.files().size, found.usage().block_size) is (9, 512) | (0, 1024)
+
+  // Whichever it is, it's as safe as any other volume.
+  Card.damage(each(0, 1) * sector_size)
+  expect Volume.mount().files() == found.files()
 }
 
 // The sector that finished the latest change.

@@ -217,10 +217,10 @@ test "power cuts and bad sectors lose no finished call, and leave no half of a f
       []
     }
 
-    // After any change, a sector of the catalog may go bad. The label has the first two.
+    // After any change, a sector of the label or the catalog may go bad.
     if has_bad_sectors and not was_cut and expected.refusal is none and rng.below(3) == 0 {
       Card.restart(0)
-      sector = 2 + rng.below(Card.sector_count() - block_count - 2)
+      sector = rng.below(Card.sector_count() - block_count)
       if rng.below(2) == 0 {
         Card.damage(sector * sector_size + rng.below(sector_size))
       } else {
