@@ -112,7 +112,7 @@ pub fn Volume.mount(policy: Policy = Policy {}) -> Volume fails Problem uses Car
     result.catalog.files.is_empty() and result.is_in_step()
   }
 
-  found = Layout.read_label()
+  found = Layout.open_label()
   (opened, bytes) = Journal.open(found)
   loaded = saved.load(bytes, found, policy)
   Volume { layout: found, catalog: loaded, journal: opened }

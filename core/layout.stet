@@ -62,10 +62,14 @@ pub spec fn Layout.blocks_needed(self, layers: [List<u8>]) -> Int {
 // The label makes a card a volume. A card without one invites formatting, so there are two copies,
 // and one bad sector can't make a full card look blank.
 pub fn Layout.write_label(self) {
+  for at in 0..label_copies { @write_label_copy(at) }
+}
+
+fn Layout.write_label_copy(self, at: Size) {
   var body = List<u8>()
   body.put_le32(u32(@block_size))
   body.put_le32(@block_count)
-  for at in 0..label_copies { frame.write(at, 0, body) }
+  frame.write(at, 0, body)
 }
 
 pub fn erase_label() {
@@ -73,17 +77,33 @@ pub fn erase_label() {
   sectors.flush()
 }
 
-pub fn Layout.read_label() -> Layout {
-  sector_count = Card.sector_count()
-  for at in 0..min(label_copies, sector_count) {
-    sector = sectors.read(at, 1)
-    head = frame.Head.parse(at, sector) else continue
-    layout = parse_label(head.body(sector)) else fail Problem.damaged_catalog
-    if layout.end() > sector_count { fail Problem.damaged_catalog }
-    return layout
+// Reads the label, and writes a copy that's been lost again. That write may fail, since a card that
+// has stopped taking writes can still be read.
+pub fn Layout.open_label() -> Layout {
+  claim sectors.wrote_only_between(0, label_copies)
+
+  first = read_label_copy(0) catch problem {
+    // A card is only blank if both copies say so.
+    second = read_label_copy(1) catch :not_formatted { fail problem }
+    second.write_label_copy(0) catch _ {}
+    return second
   }
 
-  fail Problem.not_formatted
+  _ = read_label_copy(1) catch _ {
+    first.write_label_copy(1) catch _ {}
+  }
+
+  first
+}
+
+fn read_label_copy(at: Size) -> Layout {
+  sector_count = Card.sector_count()
+  if at >= sector_count { fail Problem.not_formatted }
+  sector = sectors.read(at, 1)
+  head = frame.Head.parse(at, sector) else fail Problem.not_formatted
+  layout = parse_label(head.body(sector)) else fail Problem.damaged_catalog
+  if layout.end() > sector_count { fail Problem.damaged_catalog }
+  layout
 }
 
 fn parse_label(body: [u8]) -> Layout? {

@@ -19,13 +19,33 @@ test "a card can be too small or too large for its block size" {
 }
 
 test "either copy of the label is enough" with Card = SimulatedCard.new(64 * sector_size) {
-  expect Layout.read_label() fails Problem.not_formatted
+  expect Layout.open_label() fails Problem.not_formatted
   layout = Layout.plan(64, 1024)
   layout.write_label()
   Card.damage(each(5, sector_size + 5))
-  expect Layout.read_label() == layout
+  expect Layout.open_label() == layout
   erase_label()
-  expect Layout.read_label() fails Problem.not_formatted
+  expect Layout.open_label() fails Problem.not_formatted
+}
+
+test "a label that can't be read doesn't pass for a blank one" {
+  with Card = SimulatedCard.new(64 * sector_size) {
+    Layout.plan(64, 1024).write_label()
+    at = each(0, 1)
+    Card.make_unreadable(at)
+    Card.damage((1 - at) * sector_size)
+    expect Layout.open_label() fails Problem.card_failed
+  }
+}
+
+test "a lost label that can't be written again is no obstacle" {
+  with Card = SimulatedCard.new(64 * sector_size) {
+    layout = Layout.plan(64, 1024)
+    layout.write_label()
+    Card.damage(each(0, 1) * sector_size)
+    Card.write.answer_next(:failed)
+    expect Layout.open_label() == layout
+  }
 }
 
 test "a label for a larger card is refused" with Card = SimulatedCard.new(64 * sector_size) {
@@ -34,5 +54,5 @@ test "a label for a larger card is refused" with Card = SimulatedCard.new(64 * s
     block_count: each(u32(64), 0xffff_ffff),
   }.write_label()
 
-  expect Layout.read_label() fails Problem.damaged_catalog
+  expect Layout.open_label() fails Problem.damaged_catalog
 }
