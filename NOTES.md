@@ -14,6 +14,19 @@ SPEC.md leaves these open. Each has the answer that the package gives today.
 - **Does a write "fit" if only some of its layers do?** For `write`, no. `write_what_fits` leaves
   out the layers that couldn't fit whatever was shed, so that the camera keeps recording. Neither
   counts the new file in choosing what to shed, since it isn't on the card yet.
+- **Should a volume notice that its card was swapped, or mounted twice?** It doesn't. Its next write
+  succeeds and silently overwrites other files, so the caller has to mount again after a swap.
+  Noticing would take an id in the label, and a read before each change.
+- **Should the camera record around a sector that can't be written?** It doesn't, and leaves that to
+  the card. Each write that reaches the sector fails, even after a mount, so recording can stop for
+  good. What's on the card can still be read. Going around would take a saved list of bad blocks.
+- **Should the label survive the loss of the card's first two sectors?** It doesn't, and one bad
+  flash page can take both. The mount then says `not_formatted`, so a camera that formats such cards
+  would erase its pictures. A copy at the end of the card would help, and would change the layout.
+- **Should essential layers have a second copy?** They have one, so a bad sector there loses that
+  layer. A second would halve the time until essential layers fill the card.
+- **May a write that the card or the power interrupts have shed layers?** Yes, since it needs their
+  blocks before it can store anything. Avoiding that would take a reserve of one file's size.
 
 ## Rules that must always hold
 1. I never lose an essential layer, or any layer of a pinned file, unless I remove the file.
@@ -24,7 +37,8 @@ SPEC.md leaves these open. Each has the answer that the package gives today.
 6. Freeing space never moves or rewrites the contents of a file.
 7. No block belongs to two layers, or to a layer and the free space.
 8. A power cut never undoes a call that had returned, and never leaves half a file.
-9. One bad sector costs me at most the layer that it's in, and reading that layer tells me so.
+9. One garbled or unreadable sector costs me at most the layer that it's in, and I'm told when I
+   read that layer.
 
 ## Other rules
 - If two layers have the same value, the file that was written first loses its layer first.
