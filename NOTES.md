@@ -1,19 +1,7 @@
 # Notes
 
 ## Open questions
-SPEC.md leaves these open. Each has the answer that the package gives today.
-- **What is a "fully detailed survey", and how is the distance measured?** The camera doesn't move,
-  so distance is time. A file is one if it's marked as a survey (the default), was given optional
-  layers, and still has them all. The further a file is from the nearest one, the more its detail is
-  worth, since nothing else shows that stretch of time.
-- **What is the distance of a file that's a fully detailed survey itself?** It's the gap that its
-  loss would leave between the full surveys on either side, and the first and last get the most that
-  distance can give. Measuring to its nearest neighbor left months with no full survey at all.
-- **How do age, storms and distance weigh against each other?** They add up, as amounts of time, and
-  the caller can set the weights.
-- **Does a write "fit" if only some of its layers do?** For `write`, no. `write_what_fits` leaves
-  out the layers that couldn't fit whatever was shed, so that the camera keeps recording. Neither
-  counts the new file in choosing what to shed, since it isn't on the card yet.
+The owner has settled these three in TICKET.md. Each has the answer that the package gives today.
 - **Should a volume notice that its card was swapped, or mounted twice?** It doesn't. Its next write
   succeeds and silently overwrites other files, so the caller has to mount again after a swap.
   Noticing would take an id in the label, and a read before each change.
@@ -23,10 +11,6 @@ SPEC.md leaves these open. Each has the answer that the package gives today.
 - **Should the label survive the loss of the card's first two sectors?** It doesn't, and one bad
   flash page can take both. The mount then says `not_formatted`, so a camera that formats such cards
   would erase its pictures. A copy at the end of the card would help, and would change the layout.
-- **Should essential layers have a second copy?** They have one, so a bad sector there loses that
-  layer. A second would halve the time until essential layers fill the card.
-- **May a write that the card or the power interrupts have shed layers?** Yes, since it needs their
-  blocks before it can store anything. Avoiding that would take a reserve of one file's size.
 
 ## Rules that must always hold
 1. I never lose an essential layer, or any layer of a pinned file, unless I remove the file.
@@ -41,6 +25,16 @@ SPEC.md leaves these open. Each has the answer that the package gives today.
    read that layer.
 
 ## Other rules
+- A file is a fully detailed survey if it's marked as a survey (the default), was given optional
+  layers, and still has them all. Distance is time: the further a file is from the nearest such
+  survey, the more its detail is worth.
+- A fully detailed survey is valued by the gap that its loss would leave between those on either
+  side. The first and last get the most that distance can give.
+- Age, storms and distance add up, as amounts of time, and the caller sets the weights.
+- `write` is all or nothing. `write_what_fits` leaves out the layers that couldn't fit whatever was
+  shed. Neither counts the new file in choosing what to shed.
+- An essential layer has one copy, so a bad sector there loses that layer.
+- A write that the card or the power interrupts may have shed layers.
 - If two layers have the same value, the file that was written first loses its layer first.
 - Values count whole seconds: each file's time and each span of the policy is rounded down first.
 - The caller gives each file's time, in any order. A file dated far in the future counts as new
