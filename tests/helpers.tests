@@ -1,6 +1,6 @@
 import random
-import thinfs { Tags }
-import thinfs/card { sector_size }
+import thinfs { Tags, Volume }
+import thinfs/card { Card, sector_size }
 import thinfs/simulated { SimulatedCard }
 
 pub const block = 512
@@ -23,3 +23,28 @@ pub fn layers_of(seed: Size, sizes: [Size]) -> List<List<u8>> {
 pub fn blocks_of(seed: Size, counts: [Size]) -> List<List<u8>> {
   layers_of(seed, counts.map(count => count * block))
 }
+
+// A station's card has 459 blocks of this size, and a picture takes 21 of them.
+pub const station_block = 4096
+
+pub fn station_card() -> SimulatedCard { SimulatedCard.new(2_000_000) }
+
+pub fn picture(number: Size) -> List<List<u8>> {
+  [4_000, 16_000, 64_000].map(size => {
+    var layer = List.filled(size, u8.wrap(number))
+    layer.store_le32(0, u32(number + size))
+    layer
+  })
+}
+
+// Formats a station's card, and takes a picture on each of `count` days.
+pub fn take_pictures(prefix: Str, count: Size) -> Volume uses Card {
+  var volume = Volume.format(station_block)
+  for day in 0..count { volume.write("{prefix}{day}", picture(day), on_day(day)) }
+  volume
+}
+
+// Two cards that were written by the earlier version. Each has 20 blocks, which reach its last
+// sector, and the files "0" to "7". They differ only in the bytes of the first file.
+pub const old_card_a: [u8] = embed "old_cards/a.img"
+pub const old_card_b: [u8] = embed "old_cards/b.img"

@@ -1,0 +1,102 @@
+// A volume whose card was swapped, formatted or changed through another mount.
+
+import thinfs { Problem, Tags, Volume }
+import thinfs/card { Card }
+import thinfs/simulated { SimulatedCard }
+import ./helpers {
+  blocks_of, old_card_a, old_card_b, on_day, picture, station_block, station_card, take_pictures,
+}
+
+with Card = station_card()
+
+type Change = write | write_what_fits | set_pinned | set_storm | remove
+
+// Adds a small file, or changes the one with this name.
+fn make(change: Change, edit volume: Volume, name: Str) {
+  match change {
+    :write => _ = volume.write("new", blocks_of(1, [1, 1]), on_day(99))
+    :write_what_fits => _ = volume.write_what_fits("new", blocks_of(1, [1, 1]), on_day(99))
+    :set_pinned => volume.set_pinned(name, true)
+    :set_storm => volume.set_storm(name, 9)
+    :remove => volume.remove(name)
+  }
+}
+
+test "each change is refused after a swap, and a mount then carries on with the new card" {
+  var volume = with Card = station_card() { take_pictures("a", 5) }
+  _ = take_pictures("b", 10)
+  before = copy Card.bytes
+  expect make(each(Change.all), edit volume, each("a0", "b0")) fails Problem.needs_mount
+  expect Card.bytes == before
+
+  volume = Volume.mount()
+  volume.write("b10", picture(10), on_day(10))
+  for day in 0..=10 { expect volume.read("b{day}") == picture(day) }
+}
+
+test "a swap is noticed if only the bytes of the first picture differ" {
+  var volume = with Card = station_card() { take_pictures("a", 5) }
+  var other = Volume.format(station_block)
+  for day in 0..5 {
+    other.write("a{day}", picture(if day == 0 { 99 } else { day }), on_day(day))
+  }
+
+  expect other.files() == volume.files()
+  expect volume.write("a5", picture(5), on_day(5)) fails Problem.needs_mount
+}
+
+test "a write through a second mount puts the first out of date" {
+  var first = take_pictures("a", 5), second = Volume.mount()
+  second.write("x", picture(5), on_day(5))
+  expect first.write("y", picture(6), on_day(6)) fails Problem.needs_mount
+  found = Volume.mount()
+  expect found.read("x") == picture(5) and found.info("y") is none
+}
+
+test "a second mount that only reads doesn't" {
+  var first = take_pictures("a", 5)
+  expect Volume.mount().read("a0") == picture(0)
+  first.write("y", picture(6), on_day(6))
+  expect Volume.mount().read("y") == picture(6)
+}
+
+test "a full station doesn't say no_room to an empty card, or to a blank one" {
+  var volume = Volume.format(station_block)
+  for day in 0..21 {
+    volume.write("{day}", picture(day), Tags { ..on_day(day), is_pinned: true })
+  }
+
+  expect volume.write("21", picture(21), on_day(21)) fails Problem.no_room(_)
+  with Card = station_card() {
+    if each(false, true) { _ = Volume.format(station_block) }
+    before = copy Card.bytes
+    expect volume.write("21", picture(21), on_day(21)) fails Problem.needs_mount
+    expect Card.bytes == before
+  }
+}
+
+test "a swap of cards from the earlier version is noticed, before and after their first change" {
+  var a = SimulatedCard.of_image(copy old_card_a), b = SimulatedCard.of_image(copy old_card_b)
+  var volume = with Card = edit a { Volume.mount() }
+  for storm in 0..each(0..8) {
+    with Card = edit a { volume.set_storm("1", u8(storm)) }
+    with Card = edit b {
+      var other = Volume.mount()
+      other.set_storm("1", u8(storm))
+    }
+  }
+
+  with Card = edit b { expect volume.remove("7") fails Problem.needs_mount }
+  with Card = edit a { volume.remove("7") }
+}
+
+test "a card from the earlier version mounts with every file" {
+  with Card = SimulatedCard.of_image(copy old_card_a) {
+    volume = Volume.mount()
+    expect volume.files().map(file => file.layer_sizes.size) == [2, 1, 2, 1, 2, 2, 2, 2]
+    expect volume.info("7")?.tags.storm == 3
+    for day in 0..8 {
+      expect volume.read("{day}")[0] == List.filled(512, u8(day + 1))
+    }
+  }
+}
