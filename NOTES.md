@@ -1,10 +1,7 @@
 # Notes
 
 ## Open questions
-The owner has settled these three in TICKET.md. Each has the answer that the package gives today.
-- **Should a volume notice that its card was swapped, or mounted twice?** It doesn't. Its next write
-  succeeds and silently overwrites other files, so the caller has to mount again after a swap.
-  Noticing would take an id in the label, and a read before each change.
+The owner has settled these two in TICKET.md. Each has the answer that the package gives today.
 - **Should the camera record around a sector that can't be written?** It doesn't, and leaves that to
   the card. Each write that reaches the sector fails, even after a mount, so recording can stop for
   good. What's on the card can still be read. Going around would take a saved list of bad blocks.
@@ -23,6 +20,7 @@ The owner has settled these three in TICKET.md. Each has the answer that the pac
 8. A power cut never undoes a call that had returned, and never leaves half a file.
 9. One garbled or unreadable sector costs me at most the layer that it's in, and I'm told when I
    read that layer.
+10. No change through a volume that's out of date ever touches the card.
 
 ## Other rules
 - A file is a fully detailed survey if it's marked as a survey (the default), was given optional
@@ -35,6 +33,9 @@ The owner has settled these three in TICKET.md. Each has the answer that the pac
   shed. Neither counts the new file in choosing what to shed.
 - An essential layer has one copy, so a bad sector there loses that layer.
 - A write that the card or the power interrupts may have shed layers.
+- A card that has the very same catalog as the volume's own isn't a swap, as with an exact copy, or
+  two empty cards that were formatted alike.
+- A change that can't read enough of the card to check it fails with `card_failed`.
 - If two layers have the same value, the file that was written first loses its layer first.
 - Values count whole seconds: each file's time and each span of the policy is rounded down first.
 - The caller gives each file's time, in any order. A file dated far in the future counts as new

@@ -2,7 +2,8 @@
 // finer detail, and a full card makes room by dropping the optional layers that are worth least.
 //
 // Each call works on the nearest provider of `card.Card`, which has to be the card that the volume
-// was mounted from. A call that returns has been saved, whenever the power fails afterward.
+// was mounted from. A change checks that first. A call that returns has been saved, whenever the
+// power fails afterward.
 
 pub module
 
@@ -11,7 +12,7 @@ import ./core/catalog { Catalog, times_held }
 import ./core/contents
 import ./core/file { File, Layer, extents_of }
 import ./core/history { Record }
-import ./core/journal { Journal }
+import ./core/journal { Area, Journal }
 import ./core/layout { Layout }
 import ./core/policy
 import ./core/problem
@@ -79,6 +80,12 @@ pub unique type Volume {
   claim every pub method {
     if fails and not fails :card_failed { Card.write never called and identical(self, old self) }
   }
+  // Nothing is written until the card is found to be the one that the volume knows.
+  claim every pub method {
+    before Card.write { knows_the_card() }
+  }
+  // Until then, nothing is refused for any other reason.
+  claim every pub method { knows_the_card() or fails :needs_mount or fails :card_failed }
 
 // Makes an empty volume, discarding whatever the card held. Each layer takes whole blocks, and the
 // catalog takes 256 bytes of the card for each block.
@@ -125,11 +132,12 @@ pub fn Volume.write(edit self, name: Str, layers: [List<u8>], tags: Tags) -> ign
   claim @catalog.is_thinned_from(old @catalog)
 
   // A write that can fit is accepted, unless the card fails. One that can't is refused.
-  claim if (old self).takes_new_file(name, layers) {
-    if (old self).could_fit(layers) { succeeds or has_card_failed() } else { fails :no_room(_) }
-  } else {
-    fails
-  }
+  claim not knows_the_card()
+    or if (old self).takes_new_file(name, layers) {
+      if (old self).could_fit(layers) { succeeds or has_card_failed() } else { fails :no_room(_) }
+    } else {
+      fails
+    }
 
   claim if succeeds {
     result.layers_stored == layers.size and @holds(name, layers, layers.size, tags)
@@ -137,8 +145,9 @@ pub fn Volume.write(edit self, name: Str, layers: [List<u8>], tags: Tags) -> ign
 
   claim if succeeds { @shed_for(name, layers, old self, result.shed) }
 
+  stale_area = @check_card()
   @check_new_file(name, layers)
-  @store(name, layers, layers.size, tags)
+  @store(name, layers, layers.size, tags, stale_area)
 }
 
 // Like `write`, but leaves out the optional layers that couldn't fit whatever was shed, so a camera
@@ -150,12 +159,13 @@ pub fn Volume.write_what_fits(
   tags: Tags,
 ) -> ignorable Receipt fails Problem uses Card {
   claim @catalog.is_thinned_from(old @catalog)
-  claim if (old self).takes_new_file(name, layers) {
-    least = if tags.is_pinned { layers } else { layers[..1] }
-    if (old self).could_fit(least) { succeeds or has_card_failed() } else { fails :no_room(_) }
-  } else {
-    fails
-  }
+  claim not knows_the_card()
+    or if (old self).takes_new_file(name, layers) {
+      least = if tags.is_pinned { layers } else { layers[..1] }
+      if (old self).could_fit(least) { succeeds or has_card_failed() } else { fails :no_room(_) }
+    } else {
+      fails
+    }
 
   // It stores as many layers as could fit.
   claim if succeeds {
@@ -170,46 +180,50 @@ pub fn Volume.write_what_fits(
     @shed_for(name, layers[..result.layers_stored], old self, result.shed)
   }
 
+  stale_area = @check_card()
   @check_new_file(name, layers)
   count = if tags.is_pinned { layers.size } else { max(@count_that_fit(layers), 1) }
-  @store(name, layers[..count], layers.size, tags)
+  @store(name, layers[..count], layers.size, tags, stale_area)
 }
 
 // Pinning protects the layers that a file still has. It can't bring any back.
 pub fn Volume.set_pinned(edit self, name: Str, is_pinned: Bool) fails Problem uses Card {
   claim @catalog.keeps_layers_of(old @catalog)
   claim @catalog.differs_only_in(name, old @catalog)
-  claim if (old self).can_change(name) { succeeds or has_card_failed() }
+  claim if (old self).can_change(name) { succeeds or has_card_failed() or not knows_the_card() }
   claim if succeeds {
     (old @catalog).find(name) is some(was)
       and @catalog.find(name)?.tags == Tags { ..was.tags, is_pinned }
   }
 
-  @mark(name, Tags { ..@file_named(name).tags, is_pinned })
+  stale_area = @check_card()
+  @mark(name, Tags { ..@file_named(name).tags, is_pinned }, stale_area)
 }
 
 // A storm's importance is often only known once it has passed.
 pub fn Volume.set_storm(edit self, name: Str, storm: u8) fails Problem uses Card {
   claim @catalog.keeps_layers_of(old @catalog)
   claim @catalog.differs_only_in(name, old @catalog)
-  claim if (old self).can_change(name) { succeeds or has_card_failed() }
+  claim if (old self).can_change(name) { succeeds or has_card_failed() or not knows_the_card() }
   claim if succeeds {
     (old @catalog).find(name) is some(was)
       and @catalog.find(name)?.tags == Tags { ..was.tags, storm }
   }
 
-  @mark(name, Tags { ..@file_named(name).tags, storm })
+  stale_area = @check_card()
+  @mark(name, Tags { ..@file_named(name).tags, storm }, stale_area)
 }
 
 // Removes a whole file, even a pinned one, as after a visit has copied it.
 pub fn Volume.remove(edit self, name: Str) fails Problem uses Card {
   claim @catalog.differs_only_in(name, old @catalog)
-  claim if (old self).can_change(name) { succeeds or has_card_failed() }
+  claim if (old self).can_change(name) { succeeds or has_card_failed() or not knows_the_card() }
   claim if succeeds { @catalog.find(name) is none }
 
+  stale_area = @check_card()
   var change = List<u8>()
   records.put_remove(edit change, @file_named(name).name)
-  @is_unsaved = true
+  @begin_change(stale_area)
   @catalog.remove(name)
   proof saved.stays_saved(old @catalog, @catalog, :remove(name), @journal.contents, @layout)
   @commit(change)
@@ -266,13 +280,41 @@ fn Volume.check_mounted(self) {
   if @is_unsaved { fail Problem.needs_mount }
 }
 
+// Fails unless a mount would find what this volume knows. Returns the copy of the journal that
+// needs replacing, if one does, which is left for `begin_change` since the call may still be
+// refused.
+fn Volume.check_card(edit self) -> Area? {
+  claim Card.write never called
+  claim if fails :card_failed {
+    identical(self, Volume { ..old self, is_unsaved: true })
+  } else {
+    identical(self, old self)
+  }
+
+  claim if fails { fails :needs_mount or fails :card_failed } else { not @is_unsaved }
+
+  @check_mounted()
+  {
+    if Layout.read_label() != @layout { fail Problem.needs_mount }
+    @journal.check()
+  } catch problem {
+    if problem is not :card_failed { fail Problem.needs_mount }
+    @is_unsaved = true
+    fail problem
+  }
+}
+
+fn Volume.begin_change(edit self, stale_area: Area?) {
+  @is_unsaved = true
+  @journal.stale_area = stale_area
+}
+
 fn Volume.file_named(self, name: Str) -> read File {
   @check_mounted()
   @catalog.find(name) else fail Problem.no_such_file
 }
 
 fn Volume.check_new_file(self, name: Str, layers: [List<u8>]) {
-  @check_mounted()
   if layers.is_empty() { fail Problem.no_layers }
   if name.size > max_name_size { fail Problem.name_too_long }
   if @catalog.find(name) is not none { fail Problem.name_taken }
@@ -296,7 +338,14 @@ fn Volume.count_that_fit(self, layers: [List<u8>]) -> Size {
   layers.size
 }
 
-fn Volume.store(edit self, name: Str, layers: [List<u8>], given: Size, tags: Tags) -> Receipt {
+fn Volume.store(
+  edit self,
+  name: Str,
+  layers: [List<u8>],
+  given: Size,
+  tags: Tags,
+  stale_area: Area?,
+) -> Receipt {
   proved require not @is_unsaved and name.size <= max_name_size
   claim @catalog.is_thinned_from(old @catalog)
   claim if fails and not fails :card_failed {
@@ -321,7 +370,7 @@ fn Volume.store(edit self, name: Str, layers: [List<u8>], given: Size, tags: Tag
   available = @catalog.available_blocks()
   if needed > available { fail Problem.no_room(Shortfall { needed, available }) }
 
-  @is_unsaved = true
+  @begin_change(stale_area)
   shed = @catalog.make_room(needed)
   spec thinned = @catalog
   proof saved.shedding_stays_saved(old @catalog, thinned, needed, shed, @journal.contents, @layout)
@@ -392,13 +441,13 @@ fn Volume.add_file(edit self, name: Str, layers: [List<u8>], given: Size, tags: 
   @commit(change)
 }
 
-fn Volume.mark(edit self, name: Str, tags: Tags) {
+fn Volume.mark(edit self, name: Str, tags: Tags, stale_area: Area?) {
   proved require not @is_unsaved
   claim if succeeds and (old self).is_in_step() { @is_in_step() }
 
   var change = List<u8>()
   records.put_mark(edit change, name, tags)
-  @is_unsaved = true
+  @begin_change(stale_area)
   @catalog.mark(name, tags)
   proof saved.stays_saved(old @catalog, @catalog, :mark(name, tags), @journal.contents, @layout)
   @commit(change)
@@ -427,6 +476,9 @@ fn info_of(found: File) -> FileInfo {
 }
 
 // ## The terms that the claims use
+
+// Whether the call's check of the card has passed.
+spec fn knows_the_card() -> Bool { Volume.check_card returned _ }
 
 spec fn Volume.takes_new_file(self, name: Str, layers: [List<u8>]) -> Bool {
   not @is_unsaved

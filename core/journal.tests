@@ -1,6 +1,6 @@
 import ../card { Card, sector_size }
 import ../simulated { SimulatedCard }
-import ./frame
+import ./frame { Head }
 import ./layout { Layout }
 import ./problem { Problem }
 import ./sectors
@@ -18,8 +18,8 @@ fn Journal.append(edit self, edit contents: List<u8>, size: Size) {
 }
 
 // All of a journal but its proof-only field, which a test can't compare.
-fn Journal.state(self) -> (Layout, Size, Size, Size, Area?) {
-  (@layout, @generation, @next, @end, @stale_area)
+fn Journal.state(self) -> (Layout, (Head, Head, Size, u64), Size, Area?) {
+  (@layout, @identity(), @end, @stale_area)
 }
 
 fn journal_with(changes: Size) -> Journal {
@@ -36,7 +36,7 @@ test "changes read back in order, across many snapshots" {
     expect opened.state() == journal.state() and found == contents
   }
 
-  expect journal.generation > 4
+  expect journal.generation() > 4
 }
 
 test "a new journal has nothing of the one before" {

@@ -82,18 +82,23 @@ pub fn erase_label() {
 pub fn Layout.open_label() -> Layout {
   claim sectors.wrote_only_between(0, label_copies)
 
-  first = read_label_copy(0) catch problem {
+  layout = Layout.read_label()
+  for at in 0..label_copies {
+    _ = read_label_copy(at) catch _ {
+      layout.write_label_copy(at) catch _ {}
+    }
+  }
+
+  layout
+}
+
+pub fn Layout.read_label() -> Layout {
+  claim Card.write never called
+
+  read_label_copy(0) catch problem {
     // A card is only blank if both copies say so.
-    second = read_label_copy(1) catch :not_formatted { fail problem }
-    second.write_label_copy(0) catch _ {}
-    return second
+    read_label_copy(1) catch :not_formatted { fail problem }
   }
-
-  _ = read_label_copy(1) catch _ {
-    first.write_label_copy(1) catch _ {}
-  }
-
-  first
 }
 
 fn read_label_copy(at: Size) -> Layout {

@@ -14,7 +14,8 @@ pub type Problem =
   | damaged_layer
 
   // A change that the card failed in may or may not have been saved. Until the card is mounted
-  // again, every later call fails with `needs_mount`.
+  // again, every later call fails with `needs_mount`. So does a change, having written nothing,
+  // while the card holds other files than the volume knows of.
   | card_failed
   | needs_mount
 
@@ -36,7 +37,7 @@ Problem is Shown {
       :no_such_layer => "the file doesn't have that layer"
       :damaged_layer => "the layer's bytes aren't the ones that were written"
       :card_failed => "the card failed, or didn't answer"
-      :needs_mount => "the card failed during a change, and has to be mounted again"
+      :needs_mount => "the card failed, or was swapped or changed, and has to be mounted again"
       :card_too_small => "the card has no room for a single block"
       :card_too_large => "the card would have 2^32 blocks or more, so it needs a larger block size"
       :not_formatted => "the card has no thinfs volume"

@@ -1,10 +1,11 @@
 // A volume whose card was swapped, formatted or changed through another mount.
 
 import thinfs { Problem, Tags, Volume }
-import thinfs/card { Card }
+import thinfs/card { Card, sector_size }
 import thinfs/simulated { SimulatedCard }
 import ./helpers {
-  blocks_of, old_card_a, old_card_b, on_day, picture, station_block, station_card, take_pictures,
+  block, blocks_of, card_of, old_card_a, old_card_b, on_day, picture, station_block, station_card,
+  take_pictures,
 }
 
 with Card = station_card()
@@ -97,6 +98,65 @@ test "a card from the earlier version mounts with every file" {
     expect volume.info("7")?.tags.storm == 3
     for day in 0..8 {
       expect volume.read("{day}")[0] == List.filled(512, u8(day + 1))
+    }
+  }
+}
+
+test "a card that's put back carries on, even after a refusal while it was out" {
+  var volume = take_pictures("a", 5)
+  with Card = SimulatedCard.new(each(0, 512, 2_000_000)) {
+    expect volume.remove("a0") fails Problem.needs_mount
+  }
+
+  make(each(Change.all), edit volume, "a0")
+  expect Volume.mount().files() == volume.files()
+}
+
+test "a card that can't be read fails the change, and isn't written to" {
+  var volume = take_pictures("a", 5)
+  writes = Card.writes
+  for sector in each([0, 1, 3905], [2, 117, 3905]) { Card.make_unreadable(sector) }
+  expect make(each(Change.all), edit volume, "a0") fails Problem.card_failed
+  expect Card.writes == writes
+  expect volume.files() fails Problem.needs_mount
+}
+
+test "a copy of the catalog that the check finds damaged is replaced" with Card = card_of(20) {
+  var volume = Volume.format(block)
+  volume.write("a", blocks_of(1, [1]), on_day(0))
+  (lost, kept) = each((2, 8), (8, 2))  // The first sectors of the two copies.
+  if each(false, true) { Card.damage(lost * sector_size) } else { Card.make_unreadable(lost) }
+  make(each(Change.all), edit volume, "a")
+  Card.damage(kept * sector_size)
+  expect Volume.mount().files() == volume.files()
+}
+
+// Counts the sectors that are read. One of them may be unreadable, however often it's written.
+type MeteredCard { sectors_read: Int = 0, dead_sector: Size? }
+
+MeteredCard is Card {
+  forward sector_count, write, flush
+
+  fn read(edit self, first_sector: Size, edit into: [u8]) -> Card.read {
+    count = into.size / sector_size
+    @sectors_read += count
+    if @dead_sector is some(dead) and 0 <= dead - first_sector < count { return :failed }
+    if Card.read(first_sector, edit into) is :done { :done } else { :failed }
+  }
+}
+
+test "in steady use, a change or a refusal reads just a few sectors" {
+  is_old = each(false, true)
+  with Card = if is_old { SimulatedCard.of_image(copy old_card_a) } else { card_of(300) } {
+    if not is_old { _ = Volume.format(block) }
+    with Card = MeteredCard { dead_sector: each(none, 0, 2) } {
+      var volume = Volume.mount()
+      volume.write("first", blocks_of(0, [1]), on_day(0))
+      for day in 0..400 {
+        before = Card.sectors_read
+        _ = volume.write(day.zero_pad(64), blocks_of(day, [1]), on_day(day)) catch :no_room(_) {}
+        expect Card.sectors_read - before <= 20
+      }
     }
   }
 }
