@@ -14,6 +14,7 @@ pub type SimulatedCard {
   pub readonly sectors_written: Int = 0,
   unflushed: List<Overwritten> = [],
   unreadable: List<Size> = [],
+  unwritable: List<Size> = [],
 
   // How many more writes and flushes will succeed, if a power cut is due.
   steps_left: Size? = none,
@@ -68,6 +69,13 @@ pub fn SimulatedCard.make_unreadable(edit self, sector: Size) {
   @unreadable.push(sector)
 }
 
+// Makes each write that includes this sector fail from now on, and change nothing.
+pub fn SimulatedCard.make_unwritable(edit self, sector: Size) {
+  require sector < @bytes.size / sector_size
+
+  @unwritable.push(sector)
+}
+
 // Counts a write or a flush, and returns whether the power lasted through it.
 fn SimulatedCard.survives_step(edit self) -> Bool {
   if @steps_left is some(left) {
@@ -105,6 +113,10 @@ pub SimulatedCard is Card {
   fn write(edit self, first_sector: Size, bytes: [u8]) -> Card.write {
     at = @start_of(first_sector, bytes.size)
     if not @has_power { return :failed }
+    if @unwritable.any(sector => is_in_transfer(sector, first_sector, bytes.size)) {
+      return :failed
+    }
+
     @unflushed.push(Overwritten { at, bytes: copy @bytes[at..at + bytes.size] })
     @bytes[at..at + bytes.size].copy_from(bytes)
     @unreadable.retain(sector => not is_in_transfer(sector, first_sector, bytes.size))

@@ -46,3 +46,12 @@ test "a sector can be unreadable until it's written"
   expect Card.read(0, edit one) is :done and Card.read(2, edit one) is :done
   expect Card.write(1, one) is :done and Card.read(0, edit all) is :done
 }
+
+test "a sector can refuse every write that includes it"
+    with Card = SimulatedCard.new(3 * sector_size) {
+  Card.make_unwritable(1)
+  expect Card.write(1, sectors_of(1, 1)) is :failed and Card.write(0, sectors_of(1, 3)) is :failed
+  Card.restart(0)
+  expect Card.write(1, sectors_of(1, 1)) is :failed and Card.write(2, sectors_of(2, 1)) is :done
+  expect Card.bytes == sectors_of(0, 2) + sectors_of(2, 1)
+}
