@@ -4,15 +4,17 @@ import thinfs { Policy, Shed, Tags }
 
 pub data ModelFile { name: Text, tags: Tags, layers_given: Size, layers: List<List<u8>> }
 
-pub data Model { block_size: Size, block_count: Size, policy: Policy, files: List<ModelFile> = [] }
+pub data Model { block_size: Size, block_count: Size, policy: Policy, files: List<ModelFile> = [], bad_blocks: Int = 0 }
 
 pub fn Model.find(self, name: Str) -> Int? { @files.find_where(file => file.name == name) }
 
-pub fn Model.free_blocks(self) -> Int { @block_count - @files.sum(file => @blocks_in(file.layers)) }
+pub fn Model.free_blocks(self) -> Int {
+  @block_count - @bad_blocks - @files.sum(file => @blocks_in(file.layers))
+}
 
-// The blocks that essential layers and pinned files leave.
+// The blocks that essential layers, pinned files and retired blocks leave.
 pub fn Model.available_blocks(self) -> Int {
-  @block_count - @files.sum(file => {
+  @block_count - @bad_blocks - @files.sum(file => {
     @blocks_in(if file.tags.is_pinned { file.layers[..] } else { file.layers[..1] })
   })
 }

@@ -3,7 +3,7 @@
 import random { Rng }
 import thinfs { BlockSize, Policy, Problem, Span, Tags, Usage, Volume }
 import thinfs/card { Card, sector_size }
-import ./helpers { block, card_of, layers_of }
+import ./helpers { block, card_of, layers_of, on_day }
 import ./model { Model, ModelFile }
 import ./sector_watch { SectorWatch }
 
@@ -252,4 +252,66 @@ test "power cuts and bad sectors lose no finished call, and leave no half of a f
   }
 
   expect cuts > 0
+}
+
+test "worn blocks cost only their own room, and each fails one call at most" (seed: u64) {
+  set_time_limit(120s)
+  has_power_cuts = each(false, true)
+  var rng = random.new(seed)
+  per_block = 1 + rng.below(3)
+  block_size = per_block * block
+  timeline = random_timeline(edit rng)
+  with Card = card_of(block_count, block_size) {
+    var model = Model { block_size, block_count, policy: random_policy(edit rng, timeline) }
+    var volume = Volume.format(block_size, model.policy), worn = Set<Int>()
+    first_block_sector = SectorWatch.new(model).first_block_sector
+    for _ in 0..120 {
+      if rng.below(8) == 0 {
+        offset = rng.below(block_count * per_block)
+        Card.make_unwritable(first_block_sector + offset)
+        worn.add(offset / per_block)
+      }
+
+      step = random_step(edit rng, timeline, block_size)
+      before = copy model.files
+      expected = predict(edit model, step, Moment.epoch())
+      may_be_cut = has_power_cuts and rng.below(2) == 0
+      if may_be_cut { Card.cut_power_after(rng.below(50)) }
+      var refusal: Text? = none, has_failed = false
+      shed = perform(edit volume, step) catch e {
+        has_failed = e is :card_failed
+        refusal = refusal_of(e)
+        []
+      }
+
+      Card.restart(u64(rng.below(1 << 32)))
+      if has_failed or rng.below(8) == 0 { volume = Volume.mount(model.policy) }
+      found = read_all(volume)
+      if has_failed {
+        expect found == expected.midway
+          or (may_be_cut and (found == before or found == model.files))
+        model.files = copy found
+        retired = model.free_blocks() - volume.usage().free
+        expect retired > 0 or (may_be_cut and retired == 0)
+        model.bad_blocks += retired
+      } else {
+        expect refusal == expected.refusal and shed == expected.shed
+      }
+
+      expect found == model.files and volume.usage() == usage_of(model)
+      expect model.bad_blocks <= worn.size
+    }
+
+    // Filling the card finds every worn block, and shows that no sound one was lost.
+    for file in model.files { volume.remove(file.name) }
+    for number in 0..block_count {
+      _ = volume.write("{number}", layers_of(number, [block_size]), on_day(0)) catch :card_failed {
+        volume = Volume.mount()
+      }
+
+      if volume.usage().free == 0 { break }
+    }
+
+    expect volume.files().size == block_count - worn.size and volume.usage().free == 0
+  }
 }

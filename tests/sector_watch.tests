@@ -7,7 +7,7 @@ import ./model { Model, ModelFile }
 type Owner { name: Text, layer: Size }
 
 pub type SectorWatch {
-  first_block_sector: Size,
+  pub readonly first_block_sector: Size,
   owners: Map<Size, Owner> = Map(),
   calls_seen: Size,
 }
