@@ -1,10 +1,7 @@
 # Notes
 
 ## Open questions
-The owner has settled these two in TICKET.md. Each has the answer that the package gives today.
-- **Should the camera record around a sector that can't be written?** It doesn't, and leaves that to
-  the card. Each write that reaches the sector fails, even after a mount, so recording can stop for
-  good. What's on the card can still be read. Going around would take a saved list of bad blocks.
+The owner has settled this one in TICKET.md. It has the answer that the package gives today.
 - **Should the label survive the loss of the card's first two sectors?** It doesn't, and one bad
   flash page can take both. The mount then says `not_formatted`, so a camera that formats such cards
   would erase its pictures. A copy at the end of the card would help, and would change the layout.
@@ -14,7 +11,8 @@ The owner has settled these two in TICKET.md. Each has the answer that the packa
 2. What's left of a file is its first layers, with no gap, and with the bytes that I wrote.
 3. The lowest-valued layer that may go is the one that goes, and shedding stops once there's room.
 4. A write that can't fit costs me nothing: no layer is shed, and the card isn't touched.
-5. The camera keeps recording until essential layers and pinned files leave no room.
+5. Bad blocks cost me only their own room. The camera keeps recording until essential layers, pinned
+   files and retired blocks fill the card.
 6. Freeing space never moves or rewrites the contents of a file.
 7. No block belongs to two layers, or to a layer and the free space.
 8. A power cut never undoes a call that had returned, and never leaves half a file.
@@ -36,6 +34,8 @@ The owner has settled these two in TICKET.md. Each has the answer that the packa
 - A card that has the very same catalog as the volume's own isn't a swap, as with an exact copy, or
   two empty cards that were formatted alike.
 - A change that can't read enough of the card to check it fails with `card_failed`.
+- A block is retired when it refuses a write, the card then takes one elsewhere, and the block
+  refuses again. Only a write finds a bad block, so `bad` doesn't count one that none has reached.
 - If two layers have the same value, the file that was written first loses its layer first.
 - Values count whole seconds: each file's time and each span of the policy is rounded down first.
 - The caller gives each file's time, in any order. A file dated far in the future counts as new

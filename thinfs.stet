@@ -19,7 +19,7 @@ import ./core/problem
 import ./core/records
 import ./core/saved { is_saved_in }
 import ./core/sectors { has_card_failed }
-import ./core/space { blocks_in, times_covered }
+import ./core/space { Extent, blocks_in, times_covered }
 
 pub type BlockSize = layout.BlockSize
 pub type Policy = policy.Policy
@@ -46,8 +46,9 @@ pub data FileInfo {
 // What a write did. `shed` has the layers that other files lost, in the order that they went.
 pub data Receipt { layers_stored: Size, shed: List<Shed> }
 
-// Counts of blocks. Those that are neither free nor sheddable are essential or pinned.
-pub data Usage { block_size: BlockSize, total: Int, free: Int, sheddable: Int }
+// Counts of blocks. The bad ones were retired for refusing writes. The rest, if they're neither
+// free nor sheddable, are essential or pinned.
+pub data Usage { block_size: BlockSize, total: Int, free: Int, sheddable: Int, bad: Int = 0 }
 
 // A mounted card. It can't be copied, since two would give out the same blocks. It needs no
 // closing.
@@ -67,6 +68,12 @@ pub unique type Volume {
   claim every pub method except [remove] { @catalog.keeps_protected_layers_of(old @catalog) }
   // No call writes over the layers that a file keeps, even if the card fails partway through it.
   claim every pub method { @spared_files_of(old self) }
+  // A retired block stays so, and is never written again. Only a failure of the card retires one.
+  claim every pub method { (old @catalog.retired).is_prefix_of(@catalog.retired) }
+  claim every pub method { (old self).spared_retired_blocks() }
+  claim every pub method {
+    @catalog.retired == old @catalog.retired or has_card_failed()
+  }
   // A call that succeeds leaves the volume ready for the next, with the policy that it had.
   claim every pub method {
     if succeeds { not @is_unsaved }
@@ -107,16 +114,19 @@ pub fn Volume.mount(policy: Policy = Policy {}) -> Volume fails Problem uses Car
     every block: u32 { result.layout.has_spared(block) }
   }
 
-  // If the journal has the records of an earlier volume, this one has just the same files.
+  // If the journal has the records of an earlier volume, this one has just the same files and
+  // retired blocks.
   claim every earlier: Catalog {
     if succeeds and is_saved_in(earlier, result.journal.contents, result.layout) {
-      result.catalog.has_same_files_as(earlier) and result.is_in_step()
+      result.catalog.has_same_files_as(earlier)
+        and result.catalog.retired == earlier.retired
+        and result.is_in_step()
     }
   }
 
-  // If it has none, as after a format, there are no files.
+  // If it has none, as after a format, there are neither.
   claim if succeeds and result.journal.contents.is_empty() {
-    result.catalog.files.is_empty() and result.is_in_step()
+    result.catalog.files.is_empty() and result.catalog.retired.is_empty() and result.is_in_step()
   }
 
   found = Layout.open_label()
@@ -273,6 +283,7 @@ pub fn Volume.usage(self) -> Usage fails Problem {
     total: @layout.block_count,
     free: @catalog.space.blocks,
     sheddable: @catalog.sheddable_blocks,
+    bad: @catalog.retired.sum(extent => Int(extent.count)),
   }
 }
 
@@ -358,7 +369,9 @@ fn Volume.store(
   }
 
   claim if succeeds { @shed_for(name, layers, old self, result.shed) }
-  claim @spared_files_of(old self)
+  claim @spared_files_of(old self) and (old self).spared_retired_blocks()
+  claim (old @catalog.retired).is_prefix_of(@catalog.retired)
+  claim @catalog.retired == old @catalog.retired or has_card_failed()
   claim if succeeds and (old self).is_in_step() { @is_in_step() }
 
   // Both copies of the journal have to forget a layer before its blocks are reused.
@@ -399,7 +412,9 @@ fn Volume.add_file(edit self, name: Str, layers: [List<u8>], given: Size, tags: 
   claim @layout == old @layout and @is_unsaved and @catalog.policy() == (old @catalog).policy()
   claim every id, kept in old @catalog.files { @catalog.files.get(id) == kept }
   claim @catalog.differs_only_in(name, old @catalog)
-  claim @spared_files_of(old self)
+  claim @spared_files_of(old self) and (old self).spared_retired_blocks()
+  claim (old @catalog.retired).is_prefix_of(@catalog.retired)
+  claim fails or @catalog.retired == old @catalog.retired
   claim if succeeds {
     @catalog.reserved.is_empty() and @holds(name, layers, given, tags)
   }
@@ -417,6 +432,8 @@ fn Volume.add_file(edit self, name: Str, layers: [List<u8>], given: Size, tags: 
       times_held(old @catalog.files, block) == 0 or @layout.has_spared(block)
     }
 
+    invariant @catalog.retired == old @catalog.retired and (old self).spared_retired_blocks()
+
     invariant stored.size == done
       and every i in 0..done { is_layer_of(@layout, stored[i], layers[i]) }
 
@@ -425,7 +442,12 @@ fn Volume.add_file(edit self, name: Str, layers: [List<u8>], given: Size, tags: 
       times_held(old @catalog.files, block) == 0 or times_covered(extents, block) == 0
     }
 
-    stored.push(contents.write(@layout, bytes, extents))
+    layer = contents.write(@layout, bytes, extents) catch problem {
+      @retire_worn_blocks(bytes, extents)
+      fail problem
+    }
+
+    stored.push(layer)
   }
 
   added = File.new(name, tags, given, stored)
@@ -438,6 +460,79 @@ fn Volume.add_file(edit self, name: Str, layers: [List<u8>], given: Size, tags: 
     times_held(old @catalog.files, block) > 0 or not @catalog.still_holds(block, old @catalog)
   }
 
+  @commit(change)
+}
+
+// After the card has refused a layer, tries its blocks one by one, and retires those at fault.
+fn Volume.retire_worn_blocks(edit self, bytes: [u8], extents: [Extent]) {
+  proved require @is_unsaved
+  proved require every block: Int {
+    times_covered(extents, block) <= times_covered(@catalog.reserved, block)
+  }
+
+  claim @has_only_retired_since(old self)
+  claim every block: u32 {
+    times_covered(extents, block) > 0 or (old @layout).has_spared(block)
+  }
+
+  claim if fails { fails :card_failed }
+  claim if succeeds and (old self).is_in_step() { @is_in_step() }
+
+  var rest = bytes
+  for done, extent in extents {
+    invariant @has_only_retired_since(old self)
+    invariant if (old self).is_in_step() { @is_in_step() }
+    invariant every other: Int {
+      times_covered(extents[done..], other) <= times_covered(@catalog.reserved, other)
+    }
+
+    invariant every other: u32 {
+      times_covered(extents, other) > 0 or @layout.has_spared(other)
+    }
+
+    prove extents[done..] == [extent] + extents[done + 1..]
+    for block in extent.start..extent.start + extent.count {
+      invariant @has_only_retired_since(old self)
+      invariant if (old self).is_in_step() { @is_in_step() }
+      invariant every other: Int {
+        times_covered(extents[done + 1..], other) + Int(other >= block and extent.covers(other))
+          <= times_covered(@catalog.reserved, other)
+      }
+
+      invariant every other: u32 {
+        times_covered(extents, other) > 0 or @layout.has_spared(other)
+      }
+
+      part = rest.first_items(@layout.block_size)
+      rest = rest[part.size..]
+      prove times_covered(extents, block) > 0 and times_covered(@catalog.reserved, block) == 1
+      @retire_if_worn(block, part)
+    }
+  }
+}
+
+// A block is only at fault if the card takes another write between two that the block refuses. That
+// one is an empty change, which fails the call if it's the power or the whole card that has gone.
+fn Volume.retire_if_worn(edit self, block: u32, bytes: [u8]) {
+  proved require @is_unsaved and times_covered(@catalog.reserved, block) > 0
+  claim @has_only_retired_since(old self)
+  claim every other: Int {
+    other == block
+      or times_covered(@catalog.reserved, other) == times_covered(old @catalog.reserved, other)
+  }
+
+  claim every other: u32 { other == block or (old @layout).has_spared(other) }
+  claim if fails { fails :card_failed }
+  claim if succeeds and (old self).is_in_step() { @is_in_step() }
+
+  if contents.retry(@layout, block, bytes) { return }
+  @commit([])
+  if contents.retry(@layout, block, bytes) { return }
+
+  extent = @catalog.retire(block)
+  var change = List<u8>()
+  records.put_retire(edit change, extent)
+  proof saved.stays_saved(old @catalog, @catalog, :retire(extent), @journal.contents, @layout)
   @commit(change)
 }
 
@@ -456,7 +551,7 @@ fn Volume.mark(edit self, name: Str, tags: Tags, stale_area: Area?) {
 
 // Saves a change that the catalog in memory already has.
 fn Volume.commit(edit self, change: [u8]) {
-  claim every block: u32 { @layout.has_spared(block) }
+  claim every block: u32 { (old @layout).has_spared(block) }
   claim if fails { fails :card_failed and has_card_failed() } else { @journal.has_both_copies() }
   claim if succeeds and is_saved_in(@catalog, old @journal.contents + change, @layout) {
     @is_in_step()
@@ -494,9 +589,12 @@ spec fn Volume.can_change(self, name: Str) -> Bool {
   not @is_unsaved and any _, found in @catalog.files { found.name == name }
 }
 
-// Whether these layers have room beside the essential layers and the pinned files.
+// Whether these layers have room beside the essential layers, pinned files and retired blocks.
 spec fn Volume.could_fit(self, layers: [List<u8>]) -> Bool {
-  catalog.protected_blocks(@catalog.files) + @layout.blocks_needed(layers) <= @layout.block_count
+  catalog.protected_blocks(@catalog.files)
+      + blocks_in(@catalog.retired)
+      + @layout.blocks_needed(layers)
+    <= @layout.block_count
 }
 
 // Whether the file with this name has these layers and tags.
@@ -521,6 +619,22 @@ spec fn Volume.shed_for(self, name: Str, layers: [List<u8>], before: Volume, she
 spec fn Volume.spared_files_of(self, before: Volume) -> Bool {
   every block: u32 {
     before.layout.has_spared(block) or not @catalog.still_holds(block, before.catalog)
+  }
+}
+
+// Whether a change is still under way, and has done nothing since `before` but retire blocks.
+spec fn Volume.has_only_retired_since(self, before: Volume) -> Bool {
+  @is_unsaved
+    and @layout == before.layout
+    and @catalog.policy() == before.catalog.policy()
+    and identical(@catalog.files, before.catalog.files)
+    and @catalog.has_same_files_as(before.catalog)
+    and before.catalog.retired.is_prefix_of(@catalog.retired)
+}
+
+spec fn Volume.spared_retired_blocks(self) -> Bool {
+  every block: u32 {
+    times_covered(@catalog.retired, block) == 0 or @layout.has_spared(block)
   }
 }
 

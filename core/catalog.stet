@@ -3,7 +3,7 @@
 import ./file { File, FileId, Tags, extents_of }
 import ./policy { Policy }
 import ./ranking { Ranking }
-import ./space { Extent, FreeSpace, are_apart_within, blocks_in, times_covered }
+import ./space { Extent, FreeSpace, are_apart_within, blocks_in, times_covered, without_block }
 import ./value { goes_first }
 
 // A layer that was dropped to make room. The essential layer would be number 0.
@@ -16,6 +16,9 @@ pub type Catalog {
   pub readonly space: FreeSpace,
   ranking: Ranking,
   pub readonly sheddable_blocks: Int = 0,
+
+  // Blocks that refuse writes, and are never used again.
+  pub readonly retired: List<Extent>,
   pub readonly block_count: ProofOnly<u32>,
 
   // What has been allocated for files that are still to be added.
@@ -26,19 +29,25 @@ pub type Catalog {
   // A name finds its own file, and no other.
   claim every id, file in @files { @ids.get(file.name) == id }
   claim every name, id in @ids { @files.get(id) is some(file) and file.name == name }
-  // Each block of the card is in exactly one place: a layer, the free space or the reserve.
+  // Each block of the card is in exactly one place: a layer, the free space, the reserve or the
+  // retired blocks.
   claim every block: Int {
-    times_held(@files, block) + @space.times_free(block) + times_covered(@reserved, block)
+    times_held(@files, block)
+        + @space.times_free(block)
+        + times_covered(@reserved, block)
+        + times_covered(@retired, block)
       == Int(0 <= block < @block_count)
   }
   // The running counts agree with the files.
-  claim @space.blocks + total_blocks(@files) + blocks_in(@reserved) == @block_count
+  claim @space.blocks + total_blocks(@files) + blocks_in(@reserved) + blocks_in(@retired)
+    == @block_count
   claim @sheddable_blocks == total_blocks(@files) - protected_blocks(@files)
   // The ranking is never out of date.
   claim @ranking.ranks(@files)
   claim every method {
     @policy() == (old self).policy() and @block_count == old @block_count
   }
+  claim every method except [retire] { @retired == old @retired }
 
 pub spec fn Catalog.policy(self) -> Policy { @ranking.policy }
 
@@ -67,22 +76,31 @@ pub spec fn protected_blocks(files: Map<FileId, File>) -> Int {
 }
 
 // Takes files with different names, in the order that they were written. Returns none if they share
-// a block, or use one that isn't there.
-pub fn Catalog.of(take files: List<File>, block_count: u32, policy: Policy) -> Catalog? {
+// a block, or use one that's retired or isn't there.
+pub fn Catalog.of(
+  take files: List<File>,
+  retired: [Extent],
+  block_count: u32,
+  policy: Policy,
+) -> Catalog? {
   claim if result is some(catalog) {
     catalog.block_count == block_count
       and catalog.reserved.is_empty()
+      and catalog.retired == retired
       and catalog.policy() == policy
   }
 
   claim if result is some(catalog) { catalog.has_just(files) }
-  claim if are_apart_within(files.flat_map(file => extents_of(file.layers)), block_count) {
+  claim if are_apart_within(
+    retired + files.flat_map(file => extents_of(file.layers)),
+    block_count,
+  ) {
     result is not none
   }
 
-  var used = List<Extent>()
+  var used = copy retired
   for done, file in files {
-    invariant used == files[..done].flat_map(each => extents_of(each.layers))
+    invariant used == retired + files[..done].flat_map(each => extents_of(each.layers))
 
     for layer in file.layers { used.extend(layer.extents) }
   }
@@ -91,12 +109,15 @@ pub fn Catalog.of(take files: List<File>, block_count: u32, policy: Policy) -> C
   var catalog = Catalog {
     space,
     ranking: Ranking.new(policy),
+    retired,
     block_count: proof_only(block_count),
     reserved: proof_only(files.flat_map(file => extents_of(file.layers))),
   }
 
   for done, file in take files {
-    invariant catalog.block_count == block_count and catalog.policy() == policy
+    invariant catalog.block_count == block_count
+      and catalog.policy() == policy
+      and catalog.retired == retired
     invariant catalog.has_just((old files)[..done])
     invariant catalog.reserved == (old files)[done..].flat_map(each => extents_of(each.layers))
 
@@ -122,7 +143,8 @@ pub fn Catalog.ids_in_order(self) -> List<FileId> {
 
 // The blocks that would be free if everything that may be shed were.
 pub fn Catalog.available_blocks(self) -> Int {
-  claim result == @block_count - protected_blocks(@files) - blocks_in(@reserved)
+  claim result
+    == @block_count - protected_blocks(@files) - blocks_in(@reserved) - blocks_in(@retired)
 
   @space.blocks + @sheddable_blocks
 }
@@ -189,6 +211,20 @@ pub fn Catalog.allocate(edit self, blocks: Size) -> List<Extent> {
   extents = @space.allocate(blocks)
   @reserved = proof_only(@reserved + extents)
   extents
+}
+
+// Gives up a block that was allocated, for good.
+pub fn Catalog.retire(edit self, block: u32) -> Extent {
+  proved require times_covered(@reserved, block) > 0
+  claim result == Extent { start: block, count: 1 } and @retired == old @retired + [result]
+  claim every other: Int {
+    other == block or times_covered(@reserved, other) == times_covered(old @reserved, other)
+  }
+
+  extent = Extent { start: block, count: 1 }
+  @retired.push(extent)
+  @reserved = proof_only(without_block(@reserved, block))
+  extent
 }
 
 // Adds a file whose blocks have been allocated.
@@ -287,6 +323,7 @@ pub spec fn Catalog.shed_one(self, before: Catalog, gone: Shed) -> Bool {
     and @differs_only_in(gone.name, before)
     and @ids == before.ids
     and @reserved == before.reserved
+    and @retired == before.retired
     and @block_count == before.block_count
     and @policy() == before.policy()
 }

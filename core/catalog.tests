@@ -2,7 +2,7 @@ import ./file { File, Layer, Tags }
 import ./policy { Policy }
 
 fn empty_catalog(block_count: u32) -> Catalog {
-  Catalog.of([], block_count, Policy {}) else panic("no files can clash")
+  Catalog.of([], [], block_count, Policy {}) else panic("no files can clash")
 }
 
 // Adds a file whose layers have these numbers of blocks.
@@ -40,7 +40,8 @@ test "a catalog is rebuilt from its files, unless they clash or don't fit" {
   var catalog = empty_catalog(20)
   catalog.add_blocks("a", on_day(0), [1, 2])
   files = catalog.files.values()
-  expect Catalog.of(files, 20, Policy {})?.available_blocks() == 19
-  expect Catalog.of(files, 2, Policy {}) is none
-  expect Catalog.of(files + [File.new("b", on_day(0), 2, files[0].layers)], 20, Policy {}) is none
+  expect Catalog.of(files, [], 20, Policy {})?.available_blocks() == 19
+  expect Catalog.of(files, [], 2, Policy {}) is none
+  expect Catalog.of(files + [File.new("b", on_day(0), 2, files[0].layers)], [], 20, Policy {})
+    is none
 }

@@ -29,6 +29,15 @@ pub fn write(layout: Layout, bytes: [u8], take extents: List<Extent>) -> Layer {
   Layer { size: bytes.size, checksum: crc32c(0, bytes), extents }
 }
 
+// Writes one block of a layer again, and returns whether the card took it.
+pub fn retry(layout: Layout, block: u32, bytes: [u8]) -> Bool {
+  require bytes.size <= layout.block_size
+  claim every other: u32 { other == block or layout.has_spared(other) }
+
+  sectors.write(layout.block_start(block), bytes) catch _ { return false }
+  true
+}
+
 pub fn read(layout: Layout, layer: Layer) -> List<u8> {
   claim if succeeds {
     result.size == layer.size and crc32c(0, result) == layer.checksum

@@ -5,7 +5,7 @@ import ./file { File, Layer, Tags }
 import ./layout { Layout }
 import ./space { Extent, blocks_in }
 
-pub spec type Record = add(File) | shed(Text) | mark(Text, Tags) | remove(Text)
+pub spec type Record = add(File) | shed(Text) | mark(Text, Tags) | remove(Text) | retire(Extent)
 
 pub spec fn Record.bytes(self) -> [u8] {
   match self {
@@ -13,6 +13,7 @@ pub spec fn Record.bytes(self) -> [u8] {
     :shed(name) => [2] + name_bytes(name)
     :mark(name, tags) => [3] + name_bytes(name) + marks_bytes(tags)
     :remove(name) => [4] + name_bytes(name)
+    :retire(extent) => [5] + name_bytes("") + extent_bytes(extent)
   }
 }
 
@@ -58,6 +59,7 @@ pub spec fn Record.name(self) -> Text {
   match self {
     :add(file) => file.name
     :shed(name) | :mark(name, _) | :remove(name) => name
+    :retire(_) => ""
   }
 }
 
@@ -67,6 +69,7 @@ pub spec fn Record.can_follow(self, was: File?, layout: Layout) -> Bool {
     :add(file) => was is none and can_save(file, layout)
     :shed(_) => was is some(file) and not file.tags.is_pinned and file.layers.size > 1
     :mark(_, _) | :remove(_) => was is not none
+    :retire(_) => true
   }
 }
 
@@ -77,7 +80,16 @@ pub spec fn Record.applied_to(self, was: File?) -> File? {
     :shed(_) => (try was).without_finest_layer()
     :mark(_, tags) => (try was).with_marks(tags)
     :remove(_) => none
+    :retire(_) => was
   }
+}
+
+pub spec fn Record.retired(self) -> [Extent] {
+  if self is :retire(extent) { [extent] } else { [] }
+}
+
+pub spec fn retired_by(records: [Record]) -> [Extent] {
+  records.flat_map(record => record.retired())
 }
 
 // Records, in the order that they were saved.

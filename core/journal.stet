@@ -83,7 +83,7 @@ pub fn Journal.has_both_copies(self) -> Bool { @stale_area is none }
 // Saves a change. If the window is full or a copy is stale, it saves `snapshot()`, which has to
 // include the change.
 pub fn Journal.commit(edit self, change: [u8], snapshot: fn() -> List<u8>) {
-  claim @layout == old @layout and spared_blocks(@layout)
+  claim @layout == old @layout and spared_blocks(old @layout)
   claim if succeeds {
     @has_both_copies() and (@contents == old @contents + change or @contents == snapshot())
   }

@@ -1,11 +1,13 @@
 // The bytes of the catalog. A change is a series of records, and so is a snapshot, which just adds
-// every file. A record is a kind, a file's name with its size in front, and then:
+// every file and retires every bad block. A record is a kind, a file's name with its size in front,
+// and then:
 //
 //     add     taken (microseconds, zigzag), marks, layers given, layers kept, and for each layer
 //             its size, its CRC-32C (4 bytes) and as many (start, count) extents as it needs
 //     shed    nothing
 //     mark    marks, which are a byte for the storm and a byte of flags
 //     remove  nothing
+//     retire  an extent. This is about no file, so its name is empty
 //
 // Numbers with no size here are LEB128.
 
@@ -14,20 +16,21 @@ import leb128
 import ./file { File, Layer, Tags }
 import ./history {
   History, Record, bytes_of, file_after, can_save, can_save_layer, extent_bytes, file_bytes,
-  file_head_bytes, layer_bytes, layer_head_bytes, marks_bytes, name_bytes,
+  file_head_bytes, layer_bytes, layer_head_bytes, marks_bytes, name_bytes, retired_by,
 }
 import ./layout { Layout }
 import ./problem { Problem }
 import ./space { Extent, blocks_in }
 
 // With a name this long, a file takes at most 102 bytes for its first block and 16 for each other.
-// Both have to stay within layout.catalog_bytes_per_block.
+// A retired block takes 12. Each has to stay within layout.catalog_bytes_per_block.
 pub const max_name_size = 64
 
 const add_kind: u8 = 1
 const shed_kind: u8 = 2
 const mark_kind: u8 = 3
 const remove_kind: u8 = 4
+const retire_kind: u8 = 5
 
 const pinned_flag: u8 = 1
 const survey_flag: u8 = 2
@@ -67,6 +70,13 @@ pub fn put_remove(edit out: List<u8>, name: Str) {
   put_start(edit out, remove_kind, name)
 }
 
+pub fn put_retire(edit out: List<u8>, extent: Extent) {
+  claim out == old out + Record.retire(extent).bytes()
+
+  put_start(edit out, retire_kind, "")
+  put_extent(edit out, extent)
+}
+
 fn put_start(edit out: List<u8>, kind: u8, name: Str) {
   claim out == old out + [kind] + name_bytes(name)
 
@@ -94,13 +104,23 @@ fn put_layer(edit out: List<u8>, layer: Layer) {
     invariant out
       == old out + layer_head_bytes(layer) + layer.extents[..done].flat_map(extent_bytes)
 
-    leb128.put(edit out, extent.start)
-    leb128.put(edit out, extent.count)
+    put_extent(edit out, extent)
   }
 }
 
+fn put_extent(edit out: List<u8>, extent: Extent) {
+  claim out == old out + extent_bytes(extent)
+
+  leb128.put(edit out, extent.start)
+  leb128.put(edit out, extent.count)
+}
+
 // The files so far, in the order that they were added, with a gap for each that was removed.
-type Replay { files: List<File?> = [], positions: Map<Text, Size> = Map() }
+type Replay {
+  files: List<File?> = [],
+  positions: Map<Text, Size> = Map(),
+  retired: List<Extent> = [],
+}
   claim every name, at in @positions { @files.get(at) is some(some(file)) and file.name == name }
   claim every at, slot in @files {
     if slot is some(file) { @positions.get(file.name) == at }
@@ -108,19 +128,24 @@ type Replay { files: List<File?> = [], positions: Map<Text, Size> = Map() }
 
 spec fn Replay.find(self, name: Str) -> File? { try @files.get(try @positions.get(name)) }
 
-// Whether these are the files that the first `done` records leave.
+// Whether these are the files and the retired blocks that the first `done` records leave.
 spec fn Replay.has_followed(self, saved: History, done: Int) -> Bool {
   0 <= done <= saved.records.size
+    and @retired == retired_by(saved.records[..done])
     and every name: Text { @find(name) == file_after(saved.records[..done], name) }
 }
 
-// Returns the files that a series of records leaves, in the order that they were added.
-pub fn replay(bytes: [u8], layout: Layout) -> List<File> {
+// What a series of records leaves. The files are in the order that they were added.
+pub data Replayed { files: List<File>, retired: List<Extent> }
+
+pub fn replay(bytes: [u8], layout: Layout) -> Replayed {
   claim every saved: History {
-    if saved.is_saved_as(bytes, layout) { succeeds and saved.leaves(result) }
+    if saved.is_saved_as(bytes, layout) {
+      succeeds and saved.leaves(result.files) and result.retired == retired_by(saved.records)
+    }
   }
 
-  claim if succeeds { result.all_distinct(file => file.name) }
+  claim if succeeds { result.files.all_distinct(file => file.name) }
 
   var input = cursor.new(bytes), state = Replay {}
   spec var done = 0
@@ -143,7 +168,7 @@ pub fn replay(bytes: [u8], layout: Layout) -> List<File> {
     spec done += 1
   }
 
-  state.into_files()
+  Replayed { retired: state.retired, files: state.into_files() }
 }
 
 fn Replay.into_files(take self) -> List<File> {
@@ -171,15 +196,23 @@ fn Replay.apply_next(edit self, edit input: Cursor, layout: Layout) {
   claim every record: Record {
     was = (old self).find(record.name())
     if (old input.rest).starts_with(record.bytes()) and record.can_follow(was, layout) {
-      succeeds and old input.rest == record.bytes() + input.rest and every name: Text {
-        @find(name)
-          == if name == record.name() { record.applied_to(was) } else { (old self).find(name) }
-      }
+      succeeds
+        and old input.rest == record.bytes() + input.rest
+        and @retired == old @retired + record.retired()
+        and every name: Text {
+          @find(name)
+            == if name == record.name() { record.applied_to(was) } else { (old self).find(name) }
+        }
     }
   }
 
   kind = input.u8()
   name = input.length_prefixed().utf8() else fail Problem.damaged_catalog
+  if kind == retire_kind and name.is_empty() {
+    @retired.push(read_extent(edit input))
+    return
+  }
+
   if kind == add_kind {
     added = read_file(edit input, name, layout)
     if @positions.has(name) { fail Problem.damaged_catalog }

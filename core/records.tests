@@ -21,7 +21,7 @@ fn added(files: [File]) -> List<u8> {
 
 test "files read back as they were added" (tags: Tags) {
   files = [sample("côte", tags), sample("")]
-  expect replay(added(files), small) == files
+  expect replay(added(files), small).files == files
 }
 
 test "the bytes of a record stay the same, so that old cards can be read" {
@@ -32,7 +32,7 @@ test "the bytes of a record stay the same, so that old cards can be read" {
 test "a shed record drops the finest layer, but never an essential one" {
   var bytes = added([sample("a"), sample("b")])
   put_shed(edit bytes, "b")
-  expect replay(bytes, small).map(file => file.layers.size) == [2, 1]
+  expect replay(bytes, small).files.map(file => file.layers.size) == [2, 1]
   put_shed(edit bytes, each("b", "missing"))
   expect replay(bytes, small) fails Problem.damaged_catalog
 }
@@ -58,13 +58,13 @@ test "marks and removals are replayed, and a name that's used again goes last" {
   put_mark(edit bytes, "b", stormy)
   put_remove(edit bytes, "a")
   put_add(edit bytes, sample("a"))
-  expect replay(bytes, small) == [sample("b", stormy), sample("a")]
+  expect replay(bytes, small).files == [sample("b", stormy), sample("a")]
 }
 
 test "a record with one bad field is refused" {
   var bytes = added([sample("a")])
   (at, byte) = each(
-    (0, u8(5)),  // An unknown kind.
+    (0, u8(6)),  // An unknown kind.
     (2, 0xff),   // A name that isn't UTF-8.
     (5, 4),      // An unknown flag.
     (6, 1),      // Fewer layers given than kept.
@@ -79,6 +79,15 @@ test "a record with one bad field is refused" {
 
 test "a change to a file is refused if it's unknown, or sheds a pinned layer" {
   var bytes = added([sample("a", Tags { taken: Moment.epoch(), is_pinned: true })])
-  bytes.extend([each(shed_kind, 0, 5), 1, 'a'])
+  bytes.extend([each(shed_kind, retire_kind, 0, 6), 1, 'a'])
   expect replay(bytes, small) fails Problem.damaged_catalog
+}
+
+test "retired blocks are replayed, and leave a file with an empty name alone" {
+  extent = Extent { start: 300, count: 1 }
+  var bytes = added([sample("")])
+  size = bytes.size
+  put_retire(edit bytes, extent)
+  expect bytes[size..] == [5, 0, 0xac, 2, 1]
+  expect replay(bytes, small) == Replayed { files: [sample("")], retired: [extent] }
 }

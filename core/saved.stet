@@ -2,24 +2,25 @@
 
 import ./catalog { Catalog, Shed, Stages, times_held }
 import ./file { File, extents_of }
-import ./history { History, Record, bytes_of, can_save, file_after }
+import ./history { History, Record, bytes_of, can_save, file_after, retired_by }
 import ./layout { Layout }
 import ./policy { Policy }
 import ./problem { Problem }
 import ./records
 import ./space { are_apart_within, times_covered }
 
-// Whether these bytes are records that leave just the catalog's files.
+// Whether these bytes are records that leave just the catalog's files and retired blocks.
 pub spec fn is_saved_in(catalog: Catalog, bytes: [u8], layout: Layout) -> Bool {
   opaque
 
   any past: History {
-    past.is_saved_as(bytes, layout) and has_files_of(catalog, past)
+    past.is_saved_as(bytes, layout) and is_left_by(catalog, past)
   }
 }
 
-spec fn has_files_of(catalog: Catalog, past: History) -> Bool {
-  every name: Text { catalog.find(name) == file_after(past.records, name) }
+spec fn is_left_by(catalog: Catalog, past: History) -> Bool {
+  catalog.retired == retired_by(past.records)
+    and every name: Text { catalog.find(name) == file_after(past.records, name) }
 }
 
 pub spec fn can_save_all(catalog: Catalog, layout: Layout) -> Bool {
@@ -35,7 +36,7 @@ pub fn snapshot_of(catalog: Catalog) -> List<u8> {
   ids = catalog.ids_in_order()
   spec var past = History { records: [] }
   for done, id in ids {
-    invariant out == bytes_of(past.records)
+    invariant out == bytes_of(past.records) and retired_by(past.records).is_empty()
     invariant every layout: Layout {
       if can_save_all(catalog, layout) { past.is_saved_as(out, layout) }
     }
@@ -59,7 +60,28 @@ pub fn snapshot_of(catalog: Catalog) -> List<u8> {
     spec past = past.then(record)
   }
 
-  prove has_files_of(catalog, past)
+  for done, extent in catalog.retired {
+    invariant out == bytes_of(past.records) and retired_by(past.records) == catalog.retired[..done]
+    invariant every layout: Layout {
+      if can_save_all(catalog, layout) { past.is_saved_as(out, layout) }
+    }
+
+    invariant every name: Text { file_after(past.records, name) == catalog.find(name) }
+
+    spec record = Record.retire(extent)
+    prove every layout: Layout {
+      if can_save_all(catalog, layout) {
+        past.then(record).is_saved_as(out + record.bytes(), layout)
+      }
+    } by {
+      past.grows(record, out, layout)
+    }
+
+    records.put_retire(edit out, extent)
+    spec past = past.then(record)
+  }
+
+  prove is_left_by(catalog, past)
   out
 }
 
@@ -67,7 +89,9 @@ pub fn snapshot_of(catalog: Catalog) -> List<u8> {
 pub fn load(bytes: [u8], layout: Layout, policy: Policy) -> Catalog {
   claim every earlier: Catalog {
     if succeeds and is_saved_in(earlier, bytes, layout) {
-      result.has_same_files_as(earlier) and is_saved_in(result, bytes, layout)
+      result.has_same_files_as(earlier)
+        and result.retired == earlier.retired
+        and is_saved_in(result, bytes, layout)
     }
   }
 
@@ -78,7 +102,10 @@ pub fn load(bytes: [u8], layout: Layout, policy: Policy) -> Catalog {
   }
 
   claim if bytes.is_empty() {
-    succeeds and result.files.is_empty() and is_saved_in(result, bytes, layout)
+    succeeds
+      and result.files.is_empty()
+      and result.retired.is_empty()
+      and is_saved_in(result, bytes, layout)
   }
 
   claim if succeeds {
@@ -88,20 +115,23 @@ pub fn load(bytes: [u8], layout: Layout, policy: Policy) -> Catalog {
   }
 
   prove if bytes.is_empty() { History { records: [] }.is_saved_as(bytes, layout) }
-  files = records.replay(bytes, layout)
+  records.Replayed { files, retired } = take records.replay(bytes, layout)
   spec replayed = files
   prove every earlier: Catalog {
     if is_saved_in(earlier, bytes, layout) {
-      are_apart_within(files.flat_map(file => extents_of(file.layers)), earlier.block_count)
+      are_apart_within(
+        retired + files.flat_map(file => extents_of(file.layers)),
+        earlier.block_count,
+      )
     }
   } by {
     prove every file in files { earlier.find(file.name) == file }
     some_files_are_apart(earlier, files)
   }
 
-  catalog = Catalog.of(files, layout.block_count, policy) else fail Problem.damaged_catalog
+  catalog = Catalog.of(files, retired, layout.block_count, policy) else fail Problem.damaged_catalog
   prove every past: History {
-    if past.is_saved_as(bytes, layout) { has_files_of(catalog, past) }
+    if past.is_saved_as(bytes, layout) { is_left_by(catalog, past) }
   } by {
     has_what_is_left(catalog, past, replayed)
   }
@@ -109,13 +139,13 @@ pub fn load(bytes: [u8], layout: Layout, policy: Policy) -> Catalog {
   catalog
 }
 
-// Any of a catalog's files have blocks that are apart, as all of them do.
+// Any of a catalog's files have blocks that are apart, and aren't retired, as all of them do.
 proof fn some_files_are_apart(whole: Catalog, files: [File]) {
   require files.all_distinct(file => file.name),
     every file in files { whole.find(file.name) == file }
 
   spec extents = files.flat_map(file => extents_of(file.layers))
-  claim are_apart_within(extents, whole.block_count)
+  claim are_apart_within(whole.retired + extents, whole.block_count)
 
   prove every block: Int {
     times_covered(extents, block) <= times_held(whole.files, block)
@@ -137,24 +167,24 @@ proof fn some_files_hold_less(files: [File], all: [File], block: Int) {
 }
 
 proof fn has_what_is_left(catalog: Catalog, past: History, files: [File]) {
-  require past.leaves(files), catalog.has_just(files)
-  claim has_files_of(catalog, past)
+  require past.leaves(files), catalog.has_just(files), catalog.retired == retired_by(past.records)
+  claim is_left_by(catalog, past)
 }
 
 // Adding the record of a change keeps the bytes in step with the catalog.
 pub proof fn stays_saved(was: Catalog, now: Catalog, record: Record, bytes: [u8], layout: Layout) {
   require record.can_follow(was.find(record.name()), layout)
   require now.find(record.name()) == record.applied_to(was.find(record.name()))
-  require now.differs_only_in(record.name(), was)
+  require now.differs_only_in(record.name(), was), now.retired == was.retired + record.retired()
   claim if is_saved_in(was, bytes, layout) { is_saved_in(now, bytes + record.bytes(), layout) }
 
   prove every past: History {
-    if past.is_saved_as(bytes, layout) and has_files_of(was, past) {
+    if past.is_saved_as(bytes, layout) and is_left_by(was, past) {
       is_saved_in(now, bytes + record.bytes(), layout)
     }
   } by {
     past.grows(record, bytes, layout)
-    prove has_files_of(now, past.then(record))
+    prove is_left_by(now, past.then(record))
   }
 }
 
@@ -203,7 +233,7 @@ pub proof fn saved_files_can_be_saved_again(catalog: Catalog, bytes: [u8], layou
   claim if is_saved_in(catalog, bytes, layout) { can_save_all(catalog, layout) }
 
   prove every past: History {
-    if past.is_saved_as(bytes, layout) and has_files_of(catalog, past) {
+    if past.is_saved_as(bytes, layout) and is_left_by(catalog, past) {
       can_save_all(catalog, layout)
     }
   } by {

@@ -56,3 +56,12 @@ test "records with any byte changed are refused, or load as a catalog that works
   expect loaded.sheddable_blocks == 0
   expect load(snapshot_of(loaded), small, Policy {}).files.values() == loaded.files.values()
 }
+
+test "a retired block that's in a file, past the end or retired already doesn't load" {
+  var bytes = record_of("a", [0, 1])
+  for start in [u32(2), each(1, 2, 8)] {
+    records.put_retire(edit bytes, Extent { start, count: 1 })
+  }
+
+  expect load(bytes, small, Policy {}) fails Problem.damaged_catalog
+}

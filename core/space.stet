@@ -19,6 +19,29 @@ pub spec fn blocks_in(extents: [Extent]) -> Int {
   extents.sum(extent => Int(extent.count))
 }
 
+// The same blocks, apart from this one.
+pub spec fn without_block(extents: [Extent], block: u32) -> [Extent] {
+  require block < u32.max_value()
+  claim every other: Int {
+    times_covered(result, other) == if other == block { 0 } else { times_covered(extents, other) }
+  }
+
+  claim blocks_in(result) == blocks_in(extents) - times_covered(extents, block)
+
+  last = extents.last() else return []
+  without_block(extents[..extents.size - 1], block) + last.without(block)
+}
+
+spec fn Extent.without(self, block: u32) -> [Extent] {
+  require block < u32.max_value()
+
+  if not @covers(block) { return [self] }
+  before = block - @start
+  after = @count - before - 1
+  (if before > 0 { [Extent { start: @start, count: before }] } else { [] })
+    + (if after > 0 { [Extent { start: block + 1, count: after }] } else { [] })
+}
+
 pub spec fn are_apart_within(extents: [Extent], block_count: Int) -> Bool {
   every block: Int {
     times_covered(extents, block) <= Int(0 <= block < block_count)

@@ -4,7 +4,13 @@ import thinfs { Policy, Shed, Tags }
 
 pub data ModelFile { name: Text, tags: Tags, layers_given: Size, layers: List<List<u8>> }
 
-pub data Model { block_size: Size, block_count: Size, policy: Policy, files: List<ModelFile> = [], bad_blocks: Int = 0 }
+pub data Model {
+  block_size: Size,
+  block_count: Size,
+  policy: Policy,
+  files: List<ModelFile> = [],
+  bad_blocks: Int = 0,
+}
 
 pub fn Model.find(self, name: Str) -> Int? { @files.find_where(file => file.name == name) }
 

@@ -161,6 +161,7 @@ fn usage_of(model: Model) -> Usage {
     total: model.block_count,
     free,
     sheddable: model.available_blocks() - free,
+    bad: model.bad_blocks,
   }
 }
 

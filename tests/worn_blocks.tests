@@ -1,8 +1,12 @@
 // Cards with sectors that refuse writes.
 
-import thinfs { Problem, Shortfall, Volume }
+import thinfs { Problem, Shortfall, Usage, Volume }
 import thinfs/card { Card }
-import ./helpers { on_day, picture, station_block, station_card }
+import thinfs/simulated { SimulatedCard }
+import ./helpers {
+  block, blocks_of, card_of, old_card_a, on_day, picture, station_block, station_card,
+  take_pictures,
+}
 
 with Card = station_card()
 
@@ -25,7 +29,7 @@ test "the camera records around a sector that can't be written" {
   Card.make_unwritable(1000)
   record_season(edit volume)
   if each(false, true) { volume = Volume.mount() }
-  expect volume.files().size == 100
+  expect volume.files().size == 100 and volume.usage().bad == 1
   for day in 0..100 {
     layers = volume.read("{day}")
     expect layers == picture(day)[..layers.size]
@@ -47,4 +51,61 @@ test "a worn block costs just its own room" {
   expect Card.writes == writes
   volume.write("all", [copy layer[station_block..]], on_day(100))
   expect Volume.mount().read("all") == [copy layer[station_block..]]
+}
+
+test "a power cut retires nothing" {
+  _ = take_pictures("", 30)
+  var has_finished = false, steps = 0
+  while not has_finished {
+    with Card = SimulatedCard.of_image(copy Card.bytes) {
+      var volume = Volume.mount()
+      Card.cut_power_after(steps)
+      has_finished = true
+      _ = volume.write("new", picture(30), on_day(30)) catch :card_failed { has_finished = false }
+      Card.restart(u64(steps))
+      expect Volume.mount().usage().bad == 0
+    }
+
+    steps += 1
+  }
+
+  expect steps > 15
+}
+
+test "nor does a card that refuses every write for a while" with Card = card_of(20) {
+  var volume = Volume.format(block)
+  for _ in 0..each(1..=3) { Card.write.answer_next(:failed) }
+  expect volume.write("a", blocks_of(1, [20]), on_day(0)) fails Problem.card_failed
+  volume = Volume.mount()
+  expect volume.usage().bad == 0
+  volume.write("a", blocks_of(1, [20]), on_day(0))
+}
+
+test "a sound block that fails once isn't retired with its worn neighbor" with Card = card_of(20) {
+  var volume = Volume.format(block)
+  Card.make_unwritable(Card.sector_count() - 1)
+  for _ in 0..2 { Card.write.answer_next(:failed) }  // The whole layer, and then its first block.
+  expect volume.write("a", blocks_of(1, [20]), on_day(0)) fails Problem.card_failed
+  expect Volume.mount().usage().bad == 1
+}
+
+test "every block can be retired, and a format gives them back" with Card = card_of(20) {
+  var volume = Volume.format(block)
+  for sector in 14..34 { Card.make_unwritable(sector) }
+  expect volume.write("a", blocks_of(1, [20]), on_day(0)) fails Problem.card_failed
+  volume = Volume.mount()
+  expect volume.usage() == Usage { block_size: block, total: 20, free: 0, sheddable: 0, bad: 20 }
+  expect volume.write_what_fits("a", blocks_of(1, [1]), on_day(0)) fails Problem.no_room(_)
+  expect Volume.format(block).usage().bad == 0
+}
+
+test "a card from the earlier version retires a block too"
+    with Card = SimulatedCard.of_image(copy old_card_a) {
+  var volume = Volume.mount()
+  volume.remove("0")
+  Card.make_unwritable(14)  // This was the first block of that file.
+  expect volume.write("a", blocks_of(1, [3]), on_day(8)) fails Problem.card_failed
+  volume = Volume.mount()
+  volume.write("a", blocks_of(1, [3]), on_day(8))
+  expect volume.usage().bad == 1 and volume.read("a") == blocks_of(1, [3])
 }
