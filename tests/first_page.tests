@@ -1,9 +1,10 @@
 // Cards that lose their first 4 kB, which is one page of flash.
 
+import random
 import thinfs { Problem, Volume }
 import thinfs/card { Card, sector_size }
 import thinfs/simulated { SimulatedCard }
-import ./helpers { on_day, picture, station_card, take_pictures }
+import ./helpers { layers_of, on_day, picture, station_card, take_pictures }
 
 const page_size = 4096
 
@@ -56,4 +57,70 @@ test "after one more write, any sector outside the blocks can go bad" {
 test "a card that's all zeros is still blank" with Card = station_card() {
   expect Volume.mount() fails Problem.not_formatted
   expect Card.writes == 0
+}
+
+// The card may lose the page while it's mounted, so that only a change can repair it.
+test "a large card survives each loss, and the next change repairs it" (seed: u64) {
+  set_time_limit(120s)
+  var rng = random.new(seed)
+  block_size = [512, 32 * 1024, (1 + rng.below(64)) * sector_size][rng.below(3)]
+  var card = SimulatedCard.new([1_000_000, 1 << 20, 1_000_000 + rng.below(200_000)][rng.below(3)])
+  last_sector = card.bytes.size / sector_size - 1
+  var volume = with Card = edit card { Volume.format(block_size) }
+  for day in 0..20 {
+    files = volume.files()
+    loss = Loss.all[rng.below(3)]
+    if rng.below(3) > 0 {
+      lose_first_page(edit card, loss)
+    } else {
+      lose(edit card, loss, last_sector)
+    }
+
+    if rng.below(2) == 0 { volume = mount(edit card) }
+    expect volume.files() == files
+
+    with Card = edit card {
+      match if files.is_empty() { 0 } else { rng.below(5) } {
+        0 => _ = volume.write("{day}", layers_of(day, [10, 600]), on_day(day))
+        1 => _ = volume.write_what_fits("{day}", layers_of(day, [10, 600]), on_day(day))
+        2 => volume.set_pinned(files[0].name, true)
+        3 => volume.set_storm(files[0].name, u8(day))
+        else => volume.remove(files[0].name)
+      }
+    }
+
+    // Only a full repair lets the card go without a sector that the last mount relied on.
+    var damaged = copy card
+    second_area = 2 + (32 + 128 * volume.usage().total).ceil_div(sector_size)
+    for sector in [rng.below(2), second_area, last_sector] { lose(edit damaged, loss, sector) }
+    with Card = edit damaged {
+      found = Volume.mount()
+      expect found.files() == volume.files()
+      for file in found.files() {
+        number = file.name.to_int() else panic("a name is a day")
+        expect found.read(file.name) == layers_of(number, [10, 600])
+      }
+    }
+  }
+}
+
+test "no card that's larger than a page looks blank, or loses files unnoticed" (seed: u64) {
+  var rng = random.new(seed)
+  per_block = 1 + rng.below([2, 8, 256][rng.below(3)])
+  sector_count = max(9, 2 * per_block + 5) + rng.below([2, 40, 3000][rng.below(3)])
+  var card = SimulatedCard.new(sector_count * sector_size)
+  files = with Card = edit card {
+    var volume = Volume.format(per_block * sector_size)
+    layer = List.filled(volume.usage().total * per_block * sector_size, u8(1))
+    volume.write("all", [layer], on_day(0))
+    volume.files()
+  }
+
+  lose_first_page(edit card, Loss.all[rng.below(3)])
+  found = mount(edit card) catch problem {
+    expect problem is :damaged_catalog | :card_failed
+    return
+  }
+
+  expect found.files() == files
 }
