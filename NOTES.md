@@ -1,10 +1,7 @@
 # Notes
 
 ## Open questions
-The owner has settled this one in TICKET.md. It has the answer that the package gives today.
-- **Should the label survive the loss of the card's first two sectors?** It doesn't, and one bad
-  flash page can take both. The mount then says `not_formatted`, so a camera that formats such cards
-  would erase its pictures. A copy at the end of the card would help, and would change the layout.
+None.
 
 ## Rules that must always hold
 1. I never lose an essential layer, or any layer of a pinned file, unless I remove the file.
@@ -19,6 +16,8 @@ The owner has settled this one in TICKET.md. It has the answer that the package 
 9. One garbled or unreadable sector costs me at most the layer that it's in, and I'm told when I
    read that layer.
 10. No change through a volume that's out of date ever touches the card.
+11. Losing its first 4 kB never makes a larger card look blank. README.md says which cards from the
+    earlier version this leaves out.
 
 ## Other rules
 - A file is a fully detailed survey if it's marked as a survey (the default), was given optional
@@ -36,6 +35,8 @@ The owner has settled this one in TICKET.md. It has the answer that the package 
 - A change that can't read enough of the card to check it fails with `card_failed`.
 - A block is retired when it refuses a write, the card then takes one elsewhere, and the block
   refuses again. Only a write finds a bad block, so `bad` doesn't count one that none has reached.
+- A mount only says `not_formatted` if it can read all three places for the label. A blank card with
+  one of them unreadable gives `card_failed`.
 - If two layers have the same value, the file that was written first loses its layer first.
 - Values count whole seconds: each file's time and each span of the policy is rounded down first.
 - The caller gives each file's time, in any order. A file dated far in the future counts as new

@@ -101,7 +101,7 @@ pub fn Volume.format(block_size: BlockSize = 32 * 1024, policy: Policy = Policy 
   claim if succeeds { result.catalog.policy() == policy and not result.is_unsaved }
 
   plan = Layout.plan(Card.sector_count(), block_size)
-  layout.erase_label()
+  plan.erase_old_label()
   _ = Journal.create(plan)
   plan.write_label()
   Volume.mount(policy)
@@ -110,9 +110,7 @@ pub fn Volume.format(block_size: BlockSize = 32 * 1024, policy: Policy = Policy 
 // Opens the volume on the card. The policy isn't saved, and can differ from one mount to the next.
 pub fn Volume.mount(policy: Policy = Policy {}) -> Volume fails Problem uses Card {
   claim if succeeds { result.catalog.policy() == policy and not result.is_unsaved }
-  claim if succeeds {
-    every block: u32 { result.layout.has_spared(block) }
-  }
+  claim if succeeds { result.layout.has_spared_every_block() } else { Card.write never called }
 
   // If the journal has the records of an earlier volume, this one has just the same files and
   // retired blocks.
@@ -129,9 +127,12 @@ pub fn Volume.mount(policy: Policy = Policy {}) -> Volume fails Problem uses Car
     result.catalog.files.is_empty() and result.catalog.retired.is_empty() and result.is_in_step()
   }
 
-  found = Layout.open_label()
+  found = Layout.read_label()
   (opened, bytes) = Journal.open(found)
   loaded = saved.load(bytes, found, policy)
+
+  // This comes last, since a card that now has another file system may still end with our label.
+  found.repair_label()
   Volume { layout: found, catalog: loaded, journal: opened }
 }
 
@@ -192,6 +193,7 @@ pub fn Volume.write_what_fits(
 
   stale_area = @check_card()
   @check_new_file(name, layers)
+  prove not @is_unsaved
   count = if tags.is_pinned { layers.size } else { max(@count_that_fit(layers), 1) }
   @store(name, layers[..count], layers.size, tags, stale_area)
 }
@@ -316,6 +318,7 @@ fn Volume.check_card(edit self) -> Area? {
 }
 
 fn Volume.begin_change(edit self, stale_area: Area?) {
+  @layout.repair_label()
   @is_unsaved = true
   @journal.stale_area = stale_area
 }

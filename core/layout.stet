@@ -1,6 +1,8 @@
 // Where things are on the card:
 //
-//     two copies of the label | journal area 0 | journal area 1 | blocks of file contents
+//     two copies of the label | journal area 0 | journal area 1 | blocks of file contents | label
+//
+// The label's last copy is in the card's last sector, where it can be found without the others.
 //
 // Each journal area can hold the largest catalog that the blocks allow. So blocks are the only
 // thing that can run out, and whether a write fits is known before anything is shed.
@@ -16,7 +18,10 @@ pub type BlockSize = Int where sector_size <= it < 1 << 32 and it % sector_size 
 // The catalog is at its largest when each block is a whole file with the longest name.
 pub const catalog_bytes_per_block = 128
 
-const label_copies = 2
+const front_labels = 2
+
+// The first 4 kB, which a card may lose all at once.
+const first_page_sectors = 8
 
 pub data Layout { block_size: BlockSize, block_count: u32 }
 
@@ -25,7 +30,10 @@ pub fn Layout.plan(sector_count: Size, block_size: BlockSize) -> Layout {
   // This leaves out the labels and the rounding, so it's a few blocks too high at most.
   most = i128(sector_count) * sector_size / (block_size + 2 * catalog_bytes_per_block)
   var layout = Layout { block_size, block_count: u32.of(most) else fail Problem.card_too_large }
-  while layout.block_count > 0 and layout.end() > sector_count { layout.block_count -= 1 }
+
+  // The last sector is kept for the label, unless it would be lost with the first page anyway.
+  room = if sector_count > first_page_sectors { sector_count - 1 } else { sector_count }
+  while layout.block_count > 0 and layout.end() > room { layout.block_count -= 1 }
   if layout.block_count == 0 { fail Problem.card_too_small }
   layout
 }
@@ -34,7 +42,7 @@ pub fn Layout.area_sectors(self) -> Size {
   frame.sectors_for(Int(@block_count) * catalog_bytes_per_block)
 }
 
-pub fn Layout.area_start(self, area: Size) -> Size { label_copies + area * @area_sectors() }
+pub fn Layout.area_start(self, area: Size) -> Size { front_labels + area * @area_sectors() }
 
 // Blocks are aligned to their size, which flash memory prefers.
 pub fn Layout.block_start(self, block: u32) -> Size {
@@ -50,6 +58,10 @@ pub spec fn Layout.has_spared(self, block: u32) -> Bool {
   }
 }
 
+pub spec fn Layout.has_spared_every_block(self) -> Bool {
+  every block: u32 { block >= @block_count or @has_spared(block) }
+}
+
 fn Layout.end(self) -> Size { @block_start(@block_count) }
 
 // Even an empty layer takes a block, which pays for its place in the catalog.
@@ -59,10 +71,13 @@ pub spec fn Layout.blocks_needed(self, layers: [List<u8>]) -> Int {
   layers.sum(layer => max(layer.size.ceil_div(@block_size), 1))
 }
 
-// The label makes a card a volume. A card without one invites formatting, so there are two copies,
-// and one bad sector can't make a full card look blank.
+// The label makes a card a volume. A card without one invites formatting, so it has copies at both
+// ends, and neither a bad sector nor a lost first page can make a full card look blank.
 pub fn Layout.write_label(self) {
-  for at in 0..label_copies { @write_label_copy(at) }
+  for at in 0..front_labels { @write_label_copy(at) }
+
+  // This adds the last copy, so that a worn last sector doesn't cost the whole card.
+  @repair_label()
 }
 
 fn Layout.write_label_copy(self, at: Size) {
@@ -72,33 +87,59 @@ fn Layout.write_label_copy(self, at: Size) {
   frame.write(at, 0, body)
 }
 
-pub fn erase_label() {
-  sectors.erase(0, label_copies)
+// Erases whatever label the card has, to make way for this one.
+pub fn Layout.erase_old_label(self) {
+  // The front goes first, since the earlier version may have put a file in the last sector.
+  sectors.erase(0, front_labels)
+  sectors.flush()
+
+  // A worn last sector does no harm, unless it's stuck with the label of another layout.
+  last = Card.sector_count() - 1
+  sectors.erase(last, 1) catch problem {
+    is_misleading = (read_label_copy(last) != self) catch _ { false }
+    if is_misleading { fail problem }
+  }
+
   sectors.flush()
 }
 
-// Reads the label, and writes a copy that's been lost again. That write may fail, since a card that
-// has stopped taking writes can still be read.
-pub fn Layout.open_label() -> Layout {
-  claim sectors.wrote_only_between(0, label_copies)
+// Writes each copy of the label that's missing. That may fail, since a card that has stopped taking
+// writes can still be read, and one with a worn copy can still be changed.
+pub fn Layout.repair_label(self) {
+  claim @has_spared_every_block()
 
-  layout = Layout.read_label()
-  for at in 0..label_copies {
-    _ = read_label_copy(at) catch _ {
-      layout.write_label_copy(at) catch _ {}
-    }
+  for at in 0..front_labels { @repair_label_copy(at) }
+
+  // The earlier version's blocks may reach the end of the card.
+  sector_count = Card.sector_count()
+  if @end() < sector_count { @repair_label_copy(sector_count - 1) }
+}
+
+fn Layout.repair_label_copy(self, at: Size) {
+  claim sectors.wrote_only_between(at, at + 1)
+
+  is_sound = (read_label_copy(at) == self) catch _ { false }
+  if not is_sound {
+    @write_label_copy(at) catch _ {}
   }
-
-  layout
 }
 
 pub fn Layout.read_label() -> Layout {
   claim Card.write never called
 
-  read_label_copy(0) catch problem {
-    // A card is only blank if both copies say so.
-    read_label_copy(1) catch :not_formatted { fail problem }
+  sector_count = Card.sector_count()
+  if sector_count == 0 { fail Problem.not_formatted }
+
+  // A card is only blank if every copy says so.
+  var verdict = Problem.not_formatted
+  for at in [0, 1, sector_count - 1] {
+    return read_label_copy(at) catch problem {
+      if problem is not :not_formatted { verdict = problem }
+      continue
+    }
   }
+
+  fail verdict
 }
 
 fn read_label_copy(at: Size) -> Layout {

@@ -6,8 +6,9 @@ test "a plan fits the card, and one more block wouldn't" (extra: u16, per_block:
   block_size = (1 + Int(per_block)) * sector_size
   sector_count = 6 + 2 * block_size / sector_size + extra
   layout = Layout.plan(sector_count, block_size)
-  expect layout.end() <= sector_count
-  expect Layout { ..layout, block_count: layout.block_count + 1 }.end() > sector_count
+  room = sector_count - Int(sector_count * sector_size > 4096)  // This leaves out the last label.
+  expect layout.end() <= room
+  expect Layout { ..layout, block_count: layout.block_count + 1 }.end() > room
   expect layout.block_start(0) >= layout.area_start(1) + layout.area_sectors()
 }
 
@@ -18,23 +19,25 @@ test "a card can be too small or too large for its block size" {
   expect Layout.plan(1 << 33, 32 * 1024).block_count > 133_000_000
 }
 
-test "either copy of the label is enough" with Card = SimulatedCard.new(64 * sector_size) {
-  expect Layout.open_label() fails Problem.not_formatted
+test "any copy of the label is enough" with Card = SimulatedCard.new(64 * sector_size) {
+  expect Layout.read_label() fails Problem.not_formatted
   layout = Layout.plan(64, 1024)
   layout.write_label()
-  Card.damage(each(5, sector_size + 5))
-  expect Layout.open_label() == layout
-  erase_label()
-  expect Layout.open_label() fails Problem.not_formatted
+  for at in each([0, 1], [0, 63], [1, 63]) { Card.damage(at * sector_size + 5) }
+  expect Layout.read_label() == layout
+  layout.erase_old_label()
+  expect Layout.read_label() fails Problem.not_formatted
 }
 
 test "a label that can't be read doesn't pass for a blank one" {
   with Card = SimulatedCard.new(64 * sector_size) {
     Layout.plan(64, 1024).write_label()
-    at = each(0, 1)
-    Card.make_unreadable(at)
-    Card.damage((1 - at) * sector_size)
-    expect Layout.open_label() fails Problem.card_failed
+    unreadable = each(0, 1, 63)
+    for at in [0, 1, 63] {
+      if at == unreadable { Card.make_unreadable(at) } else { Card.damage(at * sector_size) }
+    }
+
+    expect Layout.read_label() fails Problem.card_failed
   }
 }
 
@@ -42,9 +45,10 @@ test "a lost label that can't be written again is no obstacle" {
   with Card = SimulatedCard.new(64 * sector_size) {
     layout = Layout.plan(64, 1024)
     layout.write_label()
-    Card.damage(each(0, 1) * sector_size)
+    Card.damage(each(0, 1, 63) * sector_size)
     Card.write.answer_next(:failed)
-    expect Layout.open_label() == layout
+    layout.repair_label()
+    expect Layout.read_label() == layout
   }
 }
 
@@ -54,5 +58,5 @@ test "a label for a larger card is refused" with Card = SimulatedCard.new(64 * s
     block_count: each(u32(64), 0xffff_ffff),
   }.write_label()
 
-  expect Layout.open_label() fails Problem.damaged_catalog
+  expect Layout.read_label() fails Problem.damaged_catalog
 }

@@ -4,7 +4,10 @@ import random
 import thinfs { Problem, Volume }
 import thinfs/card { Card, sector_size }
 import thinfs/simulated { SimulatedCard }
-import ./helpers { layers_of, on_day, picture, station_card, take_pictures }
+import ./helpers {
+  block, blocks_of, card_of, layers_of, old_card_a, old_card_c, on_day, picture, station_card,
+  take_pictures,
+}
 
 const page_size = 4096
 
@@ -123,4 +126,49 @@ test "no card that's larger than a page looks blank, or loses files unnoticed" (
   }
 
   expect found.files() == files
+}
+
+test "a worn copy of the label stops no change" with Card = card_of(20) {
+  var volume = Volume.format(block)
+  sector = each(0, 1, Card.sector_count() - 1)
+  Card.damage(sector * sector_size)
+  Card.make_unwritable(sector)
+  volume.write("a", blocks_of(1, [20]), on_day(0))
+  expect Volume.mount().read("a") == blocks_of(1, [20]) and volume.usage().bad == 0
+}
+
+test "a worn last sector only stops a format that its label would contradict"
+    with Card = card_of(20) {
+  var volume = Volume.format(block)
+  volume.write("a", blocks_of(1, [20]), on_day(0))
+  last = Card.sector_count() - 1
+  Card.make_unwritable(last)
+  expect Volume.format(2 * block) fails Problem.card_failed
+  expect Volume.mount().read("a") == blocks_of(1, [20])
+  expect Volume.format(block).files().is_empty()
+  Card.damage(last * sector_size)
+  expect Volume.format(2 * block).usage().block_size == 2 * block
+}
+
+test "a card from the earlier version keeps a file that's in its last sector"
+    with Card = SimulatedCard.of_image(copy old_card_a) {
+  var volume = Volume.mount()
+  for file in volume.files() { volume.remove(file.name) }
+  volume.write("all", blocks_of(1, [20]), on_day(0))
+  volume.set_storm("all", 1)
+  expect Volume.mount().read("all") == blocks_of(1, [20])
+
+  // So it does if a format is cut short and leaves the volume.
+  Card.cut_power_after(each(0..4))
+  expect Volume.format(block) fails Problem.card_failed
+  Card.restart(u64(each(0..8)))
+  found = Volume.mount() catch :not_formatted { return }
+  expect found.read("all") == blocks_of(1, [20])
+}
+
+test "a mount protects a card from the earlier version, if it has a sector to spare" {
+  var card = SimulatedCard.of_image(copy old_card_c)
+  files = mount(edit card).files()
+  lose_first_page(edit card, each(Loss.all))
+  expect files.size == 8 and mount(edit card).files() == files
 }

@@ -5,10 +5,10 @@ import thinfs/simulated { SimulatedCard }
 
 pub const block = 512
 
-// A card that has exactly `count` blocks, after its labels and two journal areas.
+// A card that has exactly `count` blocks, beside its labels and two journal areas.
 pub fn card_of(count: Size, block_size: Size = block) -> SimulatedCard {
   catalog_size = (2 + 2 * (32 + 128 * count).ceil_div(sector_size)) * sector_size
-  SimulatedCard.new(catalog_size.round_up(block_size) + count * block_size)
+  SimulatedCard.new(catalog_size.round_up(block_size) + count * block_size + sector_size)
 }
 
 pub fn on_day(day: Int) -> Tags { Tags { taken: Moment.epoch() + day * 24h } }
@@ -48,3 +48,6 @@ pub fn take_pictures(prefix: Str, count: Size) -> Volume uses Card {
 // sector, and the files "0" to "7". They differ only in the bytes of the first file.
 pub const old_card_a: [u8] = embed "old_cards/a.img"
 pub const old_card_b: [u8] = embed "old_cards/b.img"
+
+// Another with 20 blocks and eight files, which has one sector after its blocks.
+pub const old_card_c: [u8] = embed "old_cards/c.img"

@@ -221,7 +221,9 @@ test "power cuts and bad sectors lose no finished call, and leave no half of a f
     // After any change, a sector of the label or the catalog may go bad.
     if has_bad_sectors and not was_cut and expected.refusal is none and rng.below(3) == 0 {
       Card.restart(0)
-      sector = rng.below(Card.sector_count() - block_count)
+      last = Card.sector_count() - 1
+      drawn = rng.below(Card.sector_count() - block_count)
+      sector = if drawn < last - block_count { drawn } else { last }
       if rng.below(2) == 0 {
         Card.damage(sector * sector_size + rng.below(sector_size))
       } else {

@@ -12,10 +12,12 @@ pub type SectorWatch {
   calls_seen: Size,
 }
 
-// The blocks are at the end of the card.
+// The blocks end at the card's last sector, which has a copy of the label.
+fn end_of_blocks() -> Size { Card.sector_count() - 1 }
+
 pub fn SectorWatch.new(model: Model) -> SectorWatch {
   SectorWatch {
-    first_block_sector: Card.sector_count() - model.block_count * model.block_size / sector_size,
+    first_block_sector: end_of_blocks() - model.block_count * model.block_size / sector_size,
     calls_seen: Card.write.calls.size,
   }
 }
@@ -48,7 +50,7 @@ fn SectorWatch.new_block_writes(edit self) -> List<(Size, List<u8>)> {
   for call in Card.write.calls[@calls_seen..] {
     for offset, bytes in call.args.bytes.chunks(sector_size) {
       sector = call.args.first_sector + offset
-      if sector >= @first_block_sector { written.push((sector, copy bytes)) }
+      if @first_block_sector <= sector < end_of_blocks() { written.push((sector, copy bytes)) }
     }
   }
 

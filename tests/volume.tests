@@ -152,7 +152,7 @@ test "removing a file frees its blocks and its name" {
 
 test "making room writes nothing to the blocks but the new file's own bytes" {
   var volume = Volume.format(block), shed = 0
-  first_block = Card.sector_count() - 20
+  first_block = Card.sector_count() - 21  // A copy of the label follows the 20 blocks.
   for day in 0..12 {
     layers = blocks_of(day, [1, 1 + day % 3, 4])
     earlier = Card.write.calls.size

@@ -83,7 +83,7 @@ test "nor does a card that refuses every write for a while" with Card = card_of(
 
 test "a sound block that fails once isn't retired with its worn neighbor" with Card = card_of(20) {
   var volume = Volume.format(block)
-  Card.make_unwritable(Card.sector_count() - 1)
+  Card.make_unwritable(33)                           // This is the last block.
   for _ in 0..2 { Card.write.answer_next(:failed) }  // The whole layer, and then its first block.
   expect volume.write("a", blocks_of(1, [20]), on_day(0)) fails Problem.card_failed
   expect Volume.mount().usage().bad == 1
