@@ -193,7 +193,6 @@ pub fn Volume.write_what_fits(
 
   stale_area = @check_card()
   @check_new_file(name, layers)
-  prove not @is_unsaved
   count = if tags.is_pinned { layers.size } else { max(@count_that_fit(layers), 1) }
   @store(name, layers[..count], layers.size, tags, stale_area)
 }
@@ -368,7 +367,7 @@ fn Volume.store(
 
   claim if (old self).could_fit(layers) { succeeds or has_card_failed() } else { fails :no_room(_) }
   claim if succeeds {
-    result.layers_stored == layers.size and @holds(name, layers, given, tags)
+    not @is_unsaved and result.layers_stored == layers.size and @holds(name, layers, given, tags)
   }
 
   claim if succeeds { @shed_for(name, layers, old self, result.shed) }
@@ -445,6 +444,11 @@ fn Volume.add_file(edit self, name: Str, layers: [List<u8>], given: Size, tags: 
       times_held(old @catalog.files, block) == 0 or times_covered(extents, block) == 0
     }
 
+    // A retired block is never allocated.
+    prove every block: u32 {
+      times_covered(old @catalog.retired, block) == 0 or times_covered(extents, block) == 0
+    }
+
     layer = contents.write(@layout, bytes, extents) catch problem {
       @retire_worn_blocks(bytes, extents)
       fail problem
@@ -483,8 +487,7 @@ fn Volume.retire_worn_blocks(edit self, bytes: [u8], extents: [Extent]) {
 
   var rest = bytes
   for done, extent in extents {
-    invariant @has_only_retired_since(old self)
-    invariant if (old self).is_in_step() { @is_in_step() }
+    // The blocks that are still to be tried stay reserved, so none is retired twice.
     invariant every other: Int {
       times_covered(extents[done..], other) <= times_covered(@catalog.reserved, other)
     }
@@ -493,17 +496,11 @@ fn Volume.retire_worn_blocks(edit self, bytes: [u8], extents: [Extent]) {
       times_covered(extents, other) > 0 or @layout.has_spared(other)
     }
 
-    prove extents[done..] == [extent] + extents[done + 1..]
     for block in extent.start..extent.start + extent.count {
-      invariant @has_only_retired_since(old self)
       invariant if (old self).is_in_step() { @is_in_step() }
       invariant every other: Int {
         times_covered(extents[done + 1..], other) + Int(other >= block and extent.covers(other))
           <= times_covered(@catalog.reserved, other)
-      }
-
-      invariant every other: u32 {
-        times_covered(extents, other) > 0 or @layout.has_spared(other)
       }
 
       part = rest.first_items(@layout.block_size)

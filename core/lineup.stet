@@ -149,6 +149,7 @@ pub proof fn stays_in_order(places: [Place], key: (Moment, FileId), added: [Plac
   require is_in_order(places), added.size <= 1, every place in added { place.key() == key }
   claim is_in_order(before(places, key) + added + after(places, key))
 
+  // The earlier half is in order, since it only leaves places out.
   filter_keeps_order(places, place => place.key() < key)
 
   // The later half is in order for the same reason.
@@ -287,7 +288,6 @@ proof fn later_survey(places: [Place], at: Int, files: Files, file: File, policy
     found = at + 1 + offset
     if files.get(places[found].id) is some(survey) {
       apart = survey.tags.taken.seconds() - file.tags.taken.seconds()
-      prove value.is_survey_on(:later, place.id, file, places[found].id, survey)
       prove apart >= 0
       prove every other_id, other in files {
         if value.is_survey_on(:later, place.id, file, other_id, other) {
