@@ -450,6 +450,8 @@ fn Volume.add_file(edit self, name: Str, layers: [List<u8>], given: Size, tags: 
     }
 
     layer = contents.write(@layout, bytes, extents) catch problem {
+      // Whatever the retries find, the card has failed in this call.
+      prove problem is :card_failed and has_card_failed()
       @retire_worn_blocks(bytes, extents)
       fail problem
     }
