@@ -7,6 +7,7 @@ None.
 1. I never lose an essential layer, or any layer of a pinned file, unless I remove the file.
 2. What's left of a file is its first layers, with no gap, and with the bytes that I wrote.
 3. The lowest-valued layer that may go is the one that goes, and shedding stops once there's room.
+   Rule 12 says when a layer of a storm's pair may go.
 4. A write that can't fit costs me nothing: no layer is shed, and the card isn't touched.
 5. Bad blocks cost me only their own room. The camera keeps recording until essential layers, pinned
    files and retired blocks fill the card.
@@ -18,6 +19,9 @@ None.
 10. No change through a volume that's out of date ever touches the card.
 11. Losing its first 4 kB never makes a larger card look blank. README.md says which cards from the
     earlier version this leaves out.
+12. A storm's "before" and "after" lose nothing while any file outside the storms' pairs has a layer
+    that could go.
+13. Storms never cost a new picture any room.
 
 ## Other rules
 - A file is a fully detailed survey if it's marked as a survey (the default), was given optional
@@ -48,3 +52,8 @@ None.
 - A layer may be empty. Every layer takes at least one block.
 - A card has fewer than 2^32 blocks, and a block is a multiple of 512 bytes.
 - The policy isn't saved on the card. Each mount gives its own.
+- A storm with no end covers every file from its start on, even one dated far in the future.
+- A storm rated 0 adds nothing to a value, and still has its pair kept.
+- A storm rates every file that was taken in it, whether or not it's a survey.
+- A storm's name may be empty, as a file's may.
+- Retired blocks stay in `total`, so they don't lower the number of storms that a card holds.
