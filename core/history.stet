@@ -1,11 +1,19 @@
-// For proofs: the records that a catalog is saved as, their bytes, and the files that they leave.
+// For proofs: the records that a catalog is saved as, their bytes, and what they leave.
 
 import leb128
 import ./file { File, Layer, Tags }
 import ./layout { Layout }
 import ./space { Extent, blocks_in }
+import ./storm { Storm, Storms }
 
-pub spec type Record = add(File) | shed(Text) | mark(Text, Tags) | remove(Text) | retire(Extent)
+pub spec type Record =
+  | add(File)
+  | shed(Text)
+  | mark(Text, Tags)
+  | remove(Text)
+  | retire(Extent)
+  | storm(Text, Storm)
+  | forget(Text)
 
 pub spec fn Record.bytes(self) -> [u8] {
   match self {
@@ -14,6 +22,8 @@ pub spec fn Record.bytes(self) -> [u8] {
     :mark(name, tags) => [3] + name_bytes(name) + marks_bytes(tags)
     :remove(name) => [4] + name_bytes(name)
     :retire(extent) => [5] + name_bytes("") + extent_bytes(extent)
+    :storm(name, storm) => [6] + name_bytes(name) + storm_bytes(storm)
+    :forget(name) => [7] + name_bytes(name)
   }
 }
 
@@ -24,7 +34,7 @@ pub spec fn file_bytes(file: File) -> [u8] {
 }
 
 pub spec fn file_head_bytes(file: File) -> [u8] {
-  leb128.encoding(leb128.zigzag(file.tags.taken.micros()))
+  moment_bytes(file.tags.taken)
     + marks_bytes(file.tags)
     + leb128.encoding(file.layers_given)
     + leb128.encoding(file.layers.size)
@@ -46,6 +56,16 @@ pub spec fn extent_bytes(extent: Extent) -> [u8] {
   leb128.encoding(extent.start) + leb128.encoding(extent.count)
 }
 
+pub spec fn storm_bytes(storm: Storm) -> [u8] {
+  [storm.rating] + moment_bytes(storm.start) + end_bytes(storm.end)
+}
+
+pub spec fn end_bytes(end: Moment?) -> [u8] {
+  if end is some(moment) { [1] + moment_bytes(moment) } else { [0] }
+}
+
+pub spec fn moment_bytes(moment: Moment) -> [u8] { leb128.encoding(leb128.zigzag(moment.micros())) }
+
 // A record has no count of extents, so a layer has to have just the blocks that its size needs.
 pub spec fn can_save_layer(layer: Layer, layout: Layout) -> Bool {
   blocks_in(layer.extents) == max(layer.size.ceil_div(layout.block_size), 1)
@@ -55,11 +75,12 @@ pub spec fn can_save(file: File, layout: Layout) -> Bool {
   file.name.size <= 64 and every layer in file.layers { can_save_layer(layer, layout) }
 }
 
+// The name of the file that it's about.
 pub spec fn Record.name(self) -> Text {
   match self {
     :add(file) => file.name
     :shed(name) | :mark(name, _) | :remove(name) => name
-    :retire(_) => ""
+    :retire(_) | :storm(_, _) | :forget(_) => ""
   }
 }
 
@@ -69,7 +90,8 @@ pub spec fn Record.can_follow(self, was: File?, layout: Layout) -> Bool {
     :add(file) => was is none and can_save(file, layout)
     :shed(_) => was is some(file) and not file.tags.is_pinned and file.layers.size > 1
     :mark(_, _) | :remove(_) => was is not none
-    :retire(_) => true
+    :retire(_) | :forget(_) => true
+    :storm(name, _) => name.size <= 64
   }
 }
 
@@ -80,7 +102,16 @@ pub spec fn Record.applied_to(self, was: File?) -> File? {
     :shed(_) => (try was).without_finest_layer()
     :mark(_, tags) => (try was).with_marks(tags)
     :remove(_) => none
-    :retire(_) => was
+    :retire(_) | :storm(_, _) | :forget(_) => was
+  }
+}
+
+// What the record makes of the storm with this name.
+pub spec fn Record.applied_to_storm(self, name: Str, was: Storm?) -> Storm? {
+  match self {
+    :storm(own, storm) if own == name => storm
+    :forget(own) if own == name => none
+    else => was
   }
 }
 
@@ -105,6 +136,11 @@ pub spec fn file_after(records: [Record], name: Str) -> File? {
   if last.name() == name { last.applied_to(was) } else { was }
 }
 
+pub spec fn storm_after(records: [Record], name: Str) -> Storm? {
+  last = records.last() else return none
+  last.applied_to_storm(name, storm_after(records[..records.size - 1], name))
+}
+
 // Whether these are the history's bytes, and each of its records makes sense where it stands.
 pub spec fn History.is_saved_as(self, bytes: [u8], layout: Layout) -> Bool {
   bytes == bytes_of(@records) and every i, record in @records {
@@ -117,6 +153,10 @@ pub spec fn History.leaves(self, files: [File]) -> Bool {
   (every file in files { file_after(@records, file.name) == file }) and every name: Text {
     if file_after(@records, name) is some(file) { files.has(file) }
   }
+}
+
+pub spec fn History.leaves_storms(self, storms: Storms) -> Bool {
+  every name: Text { storms.get(name) == storm_after(@records, name) }
 }
 
 pub spec fn History.then(self, record: Record) -> History {

@@ -1,6 +1,6 @@
 // The bytes of the catalog. A change is a series of records, and so is a snapshot, which just adds
-// every file and retires every bad block. A record is a kind, a file's name with its size in front,
-// and then:
+// every file and storm, and retires every bad block. A record is a kind, the name of a file or a
+// storm with its size in front, and then:
 //
 //     add     taken (microseconds, zigzag), marks, layers given, layers kept, and for each layer
 //             its size, its CRC-32C (4 bytes) and as many (start, count) extents as it needs
@@ -8,6 +8,8 @@
 //     mark    marks, which are a byte for the storm and a byte of flags
 //     remove  nothing
 //     retire  an extent. This is about no file, so its name is empty
+//     storm   a byte for the rating, the start (like taken), and a byte 0, or a byte 1 and the end
+//     forget  nothing
 //
 // Numbers with no size here are LEB128.
 
@@ -16,14 +18,17 @@ import leb128
 import ./file { File, Layer, Tags }
 import ./history {
   History, Record, bytes_of, file_after, can_save, can_save_layer, extent_bytes, file_bytes,
-  file_head_bytes, layer_bytes, layer_head_bytes, marks_bytes, name_bytes, retired_by,
+  file_head_bytes, layer_bytes, layer_head_bytes, marks_bytes, name_bytes, retired_by, end_bytes,
+  moment_bytes, storm_after, storm_bytes,
 }
 import ./layout { Layout }
 import ./problem { Problem }
 import ./space { Extent, blocks_in }
+import ./storm { Storm, Storms }
 
 // With a name this long, a file takes at most 102 bytes for its first block and 16 for each other.
-// A retired block takes 12. Each has to stay within layout.catalog_bytes_per_block.
+// A retired block takes 12. A storm takes 86, which is 11 for each of the blocks that allow it. A
+// block's total has to stay within layout.catalog_bytes_per_block.
 pub const max_name_size = 64
 
 const add_kind: u8 = 1
@@ -31,6 +36,8 @@ const shed_kind: u8 = 2
 const mark_kind: u8 = 3
 const remove_kind: u8 = 4
 const retire_kind: u8 = 5
+const storm_kind: u8 = 6
+const forget_kind: u8 = 7
 
 const pinned_flag: u8 = 1
 const survey_flag: u8 = 2
@@ -39,7 +46,7 @@ pub fn put_add(edit out: List<u8>, file: File) {
   claim out == old out + Record.add(file).bytes()
 
   put_start(edit out, add_kind, file.name)
-  leb128.put_zigzag(edit out, file.tags.taken.micros())
+  put_moment(edit out, file.tags.taken)
   put_marks(edit out, file.tags)
   leb128.put(edit out, u64(file.layers_given))
   leb128.put(edit out, u64(file.layers.size))
@@ -77,11 +84,33 @@ pub fn put_retire(edit out: List<u8>, extent: Extent) {
   put_extent(edit out, extent)
 }
 
+pub fn put_storm(edit out: List<u8>, name: Str, storm: Storm) {
+  claim out == old out + Record.storm(name, storm).bytes()
+
+  put_start(edit out, storm_kind, name)
+  out.push(storm.rating)
+  put_moment(edit out, storm.start)
+  out.push(u8(storm.end is not none))
+  if storm.end is some(end) { put_moment(edit out, end) }
+}
+
+pub fn put_forget(edit out: List<u8>, name: Str) {
+  claim out == old out + Record.forget(name).bytes()
+
+  put_start(edit out, forget_kind, name)
+}
+
 fn put_start(edit out: List<u8>, kind: u8, name: Str) {
   claim out == old out + [kind] + name_bytes(name)
 
   out.push(kind)
   cursor.put_length_prefixed(edit out, name)
+}
+
+fn put_moment(edit out: List<u8>, moment: Moment) {
+  claim out == old out + moment_bytes(moment)
+
+  leb128.put_zigzag(edit out, moment.micros())
 }
 
 // The tags other than `taken`.
@@ -120,6 +149,7 @@ type Replay {
   files: List<File?> = [],
   positions: Map<Text, Size> = Map(),
   retired: List<Extent> = [],
+  storms: Storms = Map(),
 }
   claim every name, at in @positions { @files.get(at) is some(some(file)) and file.name == name }
   claim every at, slot in @files {
@@ -128,20 +158,26 @@ type Replay {
 
 spec fn Replay.find(self, name: Str) -> File? { try @files.get(try @positions.get(name)) }
 
-// Whether these are the files and the retired blocks that the first `done` records leave.
+// Whether these are the files, retired blocks and storms that the first `done` records leave.
 spec fn Replay.has_followed(self, saved: History, done: Int) -> Bool {
   0 <= done <= saved.records.size
     and @retired == retired_by(saved.records[..done])
-    and every name: Text { @find(name) == file_after(saved.records[..done], name) }
+    and (every name: Text { @find(name) == file_after(saved.records[..done], name) })
+    and every name: Text {
+      @storms.get(name) == storm_after(saved.records[..done], name)
+    }
 }
 
 // What a series of records leaves. The files are in the order that they were added.
-pub data Replayed { files: List<File>, retired: List<Extent> }
+pub data Replayed { files: List<File>, retired: List<Extent>, storms: Storms = Map() }
 
 pub fn replay(bytes: [u8], layout: Layout) -> Replayed {
   claim every saved: History {
     if saved.is_saved_as(bytes, layout) {
-      succeeds and saved.leaves(result.files) and result.retired == retired_by(saved.records)
+      succeeds
+        and saved.leaves(result.files)
+        and result.retired == retired_by(saved.records)
+        and saved.leaves_storms(result.storms)
     }
   }
 
@@ -168,7 +204,7 @@ pub fn replay(bytes: [u8], layout: Layout) -> Replayed {
     spec done += 1
   }
 
-  Replayed { retired: state.retired, files: state.into_files() }
+  Replayed { retired: state.retired, storms: state.storms, files: state.into_files() }
 }
 
 fn Replay.into_files(take self) -> List<File> {
@@ -199,6 +235,9 @@ fn Replay.apply_next(edit self, edit input: Cursor, layout: Layout) {
       succeeds
         and old input.rest == record.bytes() + input.rest
         and @retired == old @retired + record.retired()
+        and (every name: Text {
+          @storms.get(name) == record.applied_to_storm(name, (old @storms).get(name))
+        })
         and every name: Text {
           @find(name)
             == if name == record.name() { record.applied_to(was) } else { (old self).find(name) }
@@ -210,6 +249,17 @@ fn Replay.apply_next(edit self, edit input: Cursor, layout: Layout) {
   name = input.length_prefixed().utf8() else fail Problem.damaged_catalog
   if kind == retire_kind and name.is_empty() {
     @retired.push(read_extent(edit input))
+    return
+  }
+
+  if kind == storm_kind {
+    if name.size > max_name_size { fail Problem.damaged_catalog }
+    @storms[name] = read_storm(edit input)
+    return
+  }
+
+  if kind == forget_kind {
+    @storms.swap_remove(name)
     return
   }
 
@@ -244,7 +294,7 @@ fn read_file(edit input: Cursor, name: Str, layout: Layout) -> File {
     }
   }
 
-  taken = Moment.checked_from_micros(input.zigzag_varint()) else fail Problem.damaged_catalog
+  taken = read_moment(edit input)
   tags = read_marks(edit input, taken)
   given = input.varint_size()
   kept = input.varint_size()
@@ -265,6 +315,44 @@ fn read_file(edit input: Cursor, name: Str, layout: Layout) -> File {
   }
 
   File.new(name, tags, given, layers)
+}
+
+fn read_storm(edit input: Cursor) -> Storm {
+  claim every storm: Storm {
+    if (old input.rest).starts_with(storm_bytes(storm)) {
+      succeeds and result == storm and old input.rest == storm_bytes(storm) + input.rest
+    }
+  }
+
+  rating = input.u8()
+  start = read_moment(edit input)
+  end = read_end(edit input)
+  if (end else start) < start { fail Problem.damaged_catalog }
+  Storm { start, end, rating }
+}
+
+fn read_end(edit input: Cursor) -> Moment? {
+  claim every end: Moment? {
+    if (old input.rest).starts_with(end_bytes(end)) {
+      succeeds and result == end and old input.rest == end_bytes(end) + input.rest
+    }
+  }
+
+  match input.u8() {
+    0 => none
+    1 => read_moment(edit input)
+    else => fail Problem.damaged_catalog
+  }
+}
+
+fn read_moment(edit input: Cursor) -> Moment {
+  claim every moment: Moment {
+    if (old input.rest).starts_with(moment_bytes(moment)) {
+      succeeds and result == moment and old input.rest == moment_bytes(moment) + input.rest
+    }
+  }
+
+  Moment.checked_from_micros(input.zigzag_varint()) else fail Problem.damaged_catalog
 }
 
 fn read_marks(edit input: Cursor, taken: Moment) -> Tags {

@@ -2,6 +2,7 @@ import ./file { File, Layer, Tags }
 import ./layout { Layout, catalog_bytes_per_block }
 import ./problem { Problem }
 import ./space { Extent }
+import ./storm { Storm }
 
 const small = Layout { block_size: 512, block_count: 40 }
 
@@ -64,7 +65,7 @@ test "marks and removals are replayed, and a name that's used again goes last" {
 test "a record with one bad field is refused" {
   var bytes = added([sample("a")])
   (at, byte) = each(
-    (0, u8(6)),  // An unknown kind.
+    (0, u8(8)),  // An unknown kind.
     (2, 0xff),   // A name that isn't UTF-8.
     (5, 4),      // An unknown flag.
     (6, 1),      // Fewer layers given than kept.
@@ -79,7 +80,7 @@ test "a record with one bad field is refused" {
 
 test "a change to a file is refused if it's unknown, or sheds a pinned layer" {
   var bytes = added([sample("a", Tags { taken: Moment.epoch(), is_pinned: true })])
-  bytes.extend([each(shed_kind, retire_kind, 0, 6), 1, 'a'])
+  bytes.extend([each(shed_kind, retire_kind, storm_kind, 0, 8), 1, 'a'])
   expect replay(bytes, small) fails Problem.damaged_catalog
 }
 
@@ -90,4 +91,34 @@ test "retired blocks are replayed, and leave a file with an empty name alone" {
   put_retire(edit bytes, extent)
   expect bytes[size..] == [5, 0, 0xac, 2, 1]
   expect replay(bytes, small) == Replayed { files: [sample("")], retired: [extent] }
+}
+
+test "a storm is replayed as it was last recorded, apart from a file with its name" (
+  first: Storm,
+  last: Storm,
+) {
+  var bytes = added([sample("a")])
+  for name in ["a", ""] { put_storm(edit bytes, name, first) }
+  put_storm(edit bytes, "", last)
+  expect replay(bytes, small).storms == Map.of_pairs([("a", first), ("", last)])
+  put_forget(edit bytes, "a")
+  expect replay(bytes, small)
+    == Replayed { files: [sample("a")], retired: [], storms: Map.of_pairs([("", last)]) }
+}
+
+test "the bytes of a storm's records stay the same" {
+  var bytes = List<u8>()
+  start = Moment.epoch() + 1us
+  put_storm(edit bytes, "a", Storm { start, end: start + 1us, rating: 9 })
+  put_storm(edit bytes, "a", Storm { start, end: none, rating: 9 })
+  put_forget(edit bytes, "a")
+  expect bytes == [6, 1, 'a', 9, 2, 1, 4, 6, 1, 'a', 9, 2, 0, 7, 1, 'a']
+}
+
+test "a storm that ends before its start, or has an unknown flag or a long name, is refused" {
+  expect replay([6, 1, 'a', 9, 2, 1, 0], small) fails Problem.damaged_catalog
+  expect replay([6, 1, 'a', 9, 2, 2, 4], small) fails Problem.damaged_catalog
+  var bytes = List<u8>()
+  put_storm(edit bytes, "a".repeat(65), Storm { start: Moment.epoch(), end: none, rating: 0 })
+  expect replay(bytes, small) fails Problem.damaged_catalog
 }

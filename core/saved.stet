@@ -115,7 +115,7 @@ pub fn load(bytes: [u8], layout: Layout, policy: Policy) -> Catalog {
   }
 
   prove if bytes.is_empty() { History { records: [] }.is_saved_as(bytes, layout) }
-  records.Replayed { files, retired } = take records.replay(bytes, layout)
+  records.Replayed { files, retired, storms: _ } = take records.replay(bytes, layout)
   spec replayed = files
   prove every earlier: Catalog {
     if is_saved_in(earlier, bytes, layout) {
