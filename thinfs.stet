@@ -20,6 +20,7 @@ import ./core/records
 import ./core/saved { is_saved_in }
 import ./core/sectors { has_card_failed }
 import ./core/space { Extent, blocks_in, times_covered }
+import ./core/storm { Storm }
 
 pub type BlockSize = layout.BlockSize
 pub type Policy = policy.Policy
@@ -42,6 +43,9 @@ pub data FileInfo {
   // How many layers the file was given.
   layers_given: Size,
 }
+
+// It has no end while it's still going on.
+pub data StormInfo { name: Text, start: Moment, end: Moment?, rating: u8 }
 
 // What a write did. `shed` has the layers that other files lost, in the order that they went.
 pub data Receipt { layers_stored: Size, shed: List<Shed> }
@@ -74,12 +78,16 @@ pub unique type Volume {
   claim every pub method {
     @catalog.retired == old @catalog.retired or has_card_failed()
   }
+  // A storm lasts until it's replaced or forgotten.
+  claim every pub method except [record_storm, forget_storm] {
+    identical(@catalog.storms, old @catalog.storms)
+  }
   // A call that succeeds leaves the volume ready for the next, with the policy that it had.
   claim every pub method {
     if succeeds { not @is_unsaved }
   }
   claim every pub method { @catalog.policy() == (old @catalog).policy() }
-  // The journal is given records that describe just the files in memory.
+  // The journal is given records that describe just the files and storms in memory.
   claim every pub method {
     if succeeds and (old self).is_in_step() { @is_in_step() }
   }
@@ -112,19 +120,23 @@ pub fn Volume.mount(policy: Policy = Policy {}) -> Volume fails Problem uses Car
   claim if succeeds { result.catalog.policy() == policy and not result.is_unsaved }
   claim if succeeds { result.layout.has_spared_every_block() } else { Card.write never called }
 
-  // If the journal has the records of an earlier volume, this one has just the same files and
-  // retired blocks.
+  // If the journal has the records of an earlier volume, this one has just the same files,
+  // retired blocks and storms.
   claim every earlier: Catalog {
     if succeeds and is_saved_in(earlier, result.journal.contents, result.layout) {
       result.catalog.has_same_files_as(earlier)
         and result.catalog.retired == earlier.retired
+        and result.catalog.storms == earlier.storms
         and result.is_in_step()
     }
   }
 
-  // If it has none, as after a format, there are neither.
+  // If it has none, as after a format, there are none of those.
   claim if succeeds and result.journal.contents.is_empty() {
-    result.catalog.files.is_empty() and result.catalog.retired.is_empty() and result.is_in_step()
+    result.catalog.files.is_empty()
+      and result.catalog.retired.is_empty()
+      and result.catalog.storms.is_empty()
+      and result.is_in_step()
   }
 
   found = Layout.read_label()
@@ -241,6 +253,67 @@ pub fn Volume.remove(edit self, name: Str) fails Problem uses Card {
   @is_unsaved = false
 }
 
+// Records a storm, or replaces the one with this name. Its end is none while it's still going on.
+// The files that were taken in it get its rating. So do the fully detailed surveys just before and
+// after it, which only shed when nothing else can.
+pub fn Volume.record_storm(edit self, name: Str, start: Moment, end: Moment?, rating: u8)
+    fails Problem uses Card {
+  claim @catalog.differs_only_in_storm(name, old @catalog)
+  claim not knows_the_card()
+    or if name.size > 64 {
+      fails :name_too_long
+    } else if end is some(last) and last < start {
+      fails :ends_before_start
+    } else if (old self).takes_storm(name) {
+      succeeds or has_card_failed()
+    } else {
+      fails :too_many_storms
+    }
+
+  claim if succeeds {
+    @catalog.storms.get(name) is some(found)
+      and (found.start, found.end, found.rating) == (start, end, rating)
+  }
+
+  stale_area = @check_card()
+  if name.size > max_name_size { fail Problem.name_too_long }
+  if (end else start) < start { fail Problem.ends_before_start }
+  if not @catalog.has_room_for_storm(name) { fail Problem.too_many_storms }
+
+  recorded = Storm { start, end, rating }
+  var change = List<u8>()
+  records.put_storm(edit change, name, recorded)
+  @begin_change(stale_area)
+  @catalog.record_storm(name, recorded)
+  spec record = Record.storm(name, recorded)
+  proof saved.stays_saved(old @catalog, @catalog, record, @journal.contents, @layout)
+  @commit(change)
+  @is_unsaved = false
+}
+
+pub fn Volume.forget_storm(edit self, name: Str) fails Problem uses Card {
+  claim @catalog.differs_only_in_storm(name, old @catalog)
+  claim not knows_the_card()
+    or if (old @catalog.storms).has(name) {
+      succeeds or has_card_failed()
+    } else {
+      fails :no_such_storm
+    }
+
+  claim if succeeds { not @catalog.storms.has(name) }
+
+  stale_area = @check_card()
+  if not @catalog.storms.has(name) { fail Problem.no_such_storm }
+
+  var change = List<u8>()
+  records.put_forget(edit change, name)
+  @begin_change(stale_area)
+  @catalog.forget_storm(name)
+  proof saved.stays_saved(old @catalog, @catalog, :forget(name), @journal.contents, @layout)
+  @commit(change)
+  @is_unsaved = false
+}
+
 // Returns every layer that a file has left, starting with the essential one.
 pub fn Volume.read(self, name: Str) -> List<List<u8>> fails Problem uses Card {
   claim Card.write never called
@@ -275,6 +348,17 @@ pub fn Volume.info(self, name: Str) -> FileInfo? fails Problem {
 pub fn Volume.files(self) -> List<FileInfo> fails Problem {
   @check_mounted()
   @catalog.ids_in_order().map(id => info_of(@catalog.files[id]))
+}
+
+// Lists the storms in order of start, and then of name.
+pub fn Volume.storms(self) -> List<StormInfo> fails Problem {
+  @check_mounted()
+  var listed = @catalog.storms.map((name, found) => {
+    StormInfo { name, start: found.start, end: found.end, rating: found.rating }
+  })
+
+  listed.sort_by(info => (info.start, info.name[..]))
+  listed
 }
 
 pub fn Volume.usage(self) -> Usage fails Problem {
@@ -584,7 +668,12 @@ spec fn Volume.takes_new_file(self, name: Str, layers: [List<u8>]) -> Bool {
     and every _, other in @catalog.files { other.name != name }
 }
 
-// Whether the records that the journal was given leave just the files in memory.
+spec fn Volume.takes_storm(self, name: Str) -> Bool {
+  count = @catalog.storms.size + 1
+  @catalog.storms.has(name) or (count <= 256 and 8 * count <= @layout.block_count)
+}
+
+// Whether the records that the journal was given leave just the files and storms in memory.
 spec fn Volume.is_in_step(self) -> Bool { is_saved_in(@catalog, @journal.contents, @layout) }
 
 spec fn Volume.can_change(self, name: Str) -> Bool {

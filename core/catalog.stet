@@ -1,9 +1,11 @@
-// Every file, with the free space and the ranking that follow from them. It never touches the card.
+// Every file and storm, with the free space and the ranking that follow from them. It never touches
+// the card.
 
 import ./file { File, FileId, Tags, extents_of }
 import ./policy { Policy }
 import ./ranking { Ranking }
 import ./space { Extent, FreeSpace, are_apart_within, blocks_in, times_covered, without_block }
+import ./storm { Storm, Storms, max_storms }
 import ./value { goes_first }
 
 // A layer that was dropped to make room. The essential layer would be number 0.
@@ -13,13 +15,14 @@ pub type Catalog {
   pub readonly files: Map<FileId, File> = Map(),
   ids: Map<Text, FileId> = Map(),
   next_id: Int = 0,
+  pub readonly storms: Storms,
   pub readonly space: FreeSpace,
   ranking: Ranking,
   pub readonly sheddable_blocks: Int = 0,
 
   // Blocks that refuse writes, and are never used again.
   pub readonly retired: List<Extent>,
-  pub readonly block_count: ProofOnly<u32>,
+  pub readonly block_count: u32,
 
   // What has been allocated for files that are still to be added.
   pub readonly reserved: ProofOnly<List<Extent>>,
@@ -42,12 +45,14 @@ pub type Catalog {
   claim @space.blocks + total_blocks(@files) + blocks_in(@reserved) + blocks_in(@retired)
     == @block_count
   claim @sheddable_blocks == total_blocks(@files) - protected_blocks(@files)
+  claim @storms.size <= max_storms(@block_count)
   // The ranking is never out of date.
   claim @ranking.ranks(@files)
   claim every method {
     @policy() == (old self).policy() and @block_count == old @block_count
   }
   claim every method except [retire] { @retired == old @retired }
+  claim every method except [record_storm, forget_storm] { identical(@storms, old @storms) }
 
 pub spec fn Catalog.policy(self) -> Policy { @ranking.policy }
 
@@ -76,28 +81,29 @@ pub spec fn protected_blocks(files: Map<FileId, File>) -> Int {
 }
 
 // Takes files with different names, in the order that they were written. Returns none if they share
-// a block, or use one that's retired or isn't there.
+// a block, or use one that's retired or isn't there, or if there are too many storms.
 pub fn Catalog.of(
   take files: List<File>,
   retired: [Extent],
   block_count: u32,
   policy: Policy,
+  storms: Storms = Map(),
 ) -> Catalog? {
   claim if result is some(catalog) {
     catalog.block_count == block_count
       and catalog.reserved.is_empty()
       and catalog.retired == retired
+      and identical(catalog.storms, storms)
       and catalog.policy() == policy
   }
 
   claim if result is some(catalog) { catalog.has_just(files) }
-  claim if are_apart_within(
-    retired + files.flat_map(file => extents_of(file.layers)),
-    block_count,
-  ) {
+  claim if storms.size <= max_storms(block_count)
+      and are_apart_within(retired + files.flat_map(file => extents_of(file.layers)), block_count) {
     result is not none
   }
 
+  if storms.size > max_storms(block_count) { return none }
   var used = copy retired
   for done, file in files {
     invariant used == retired + files[..done].flat_map(each => extents_of(each.layers))
@@ -107,10 +113,11 @@ pub fn Catalog.of(
 
   space = try FreeSpace.around(used, block_count)
   var catalog = Catalog {
+    storms,
     space,
     ranking: Ranking.new(policy),
     retired,
-    block_count: proof_only(block_count),
+    block_count,
     reserved: proof_only(files.flat_map(file => extents_of(file.layers))),
   }
 
@@ -118,6 +125,7 @@ pub fn Catalog.of(
     invariant catalog.block_count == block_count
       and catalog.policy() == policy
       and catalog.retired == retired
+      and identical(catalog.storms, storms)
     invariant catalog.has_just((old files)[..done])
     invariant catalog.reserved == (old files)[done..].flat_map(each => extents_of(each.layers))
 
@@ -290,6 +298,24 @@ pub fn Catalog.remove(edit self, name: Str) {
   }
 }
 
+pub fn Catalog.has_room_for_storm(self, name: Str) -> Bool {
+  @storms.has(name) or @storms.size < max_storms(@block_count)
+}
+
+// Adds a storm, or replaces the one with this name.
+pub fn Catalog.record_storm(edit self, name: Str, storm: Storm) {
+  require @has_room_for_storm(name)
+  claim @storms.get(name) == storm and @differs_only_in_storm(name, old self)
+
+  @storms[name] = storm
+}
+
+pub fn Catalog.forget_storm(edit self, name: Str) {
+  claim not @storms.has(name) and @differs_only_in_storm(name, old self)
+
+  @storms.swap_remove(name)
+}
+
 // Whether this is what `before` becomes by losing the layers in `shed`, in order. Each was the
 // first to go at the time, and went while fewer than `blocks` were free.
 pub spec fn Catalog.made_room(self, blocks: Int, before: Catalog, shed: [Shed]) -> Bool {
@@ -324,6 +350,7 @@ pub spec fn Catalog.shed_one(self, before: Catalog, gone: Shed) -> Bool {
     and @ids == before.ids
     and @reserved == before.reserved
     and @retired == before.retired
+    and identical(@storms, before.storms)
     and @block_count == before.block_count
     and @policy() == before.policy()
 }
@@ -350,6 +377,17 @@ pub spec fn Catalog.keeps_protected_layers_of(self, before: Catalog) -> Bool {
 // Whether every other name has the same file as before, or still has none.
 pub spec fn Catalog.differs_only_in(self, name: Str, before: Catalog) -> Bool {
   every other: Text { other == name or @find(other) == before.find(other) }
+}
+
+// Whether the files, the room for more and every other storm are as they were before.
+pub spec fn Catalog.differs_only_in_storm(self, name: Str, before: Catalog) -> Bool {
+  identical(@files, before.files)
+    and @has_same_files_as(before)
+    and @space.blocks == before.space.blocks
+    and @sheddable_blocks == before.sheddable_blocks
+    and every other: Text {
+      other == name or @storms.get(other) == before.storms.get(other)
+    }
 }
 
 // Whether this block is in a layer of a file that `before` had too.

@@ -12,6 +12,9 @@ pub type Problem =
   | no_such_file
   | no_such_layer
   | damaged_layer
+  | ends_before_start
+  | too_many_storms
+  | no_such_storm
 
   // A change that the card failed in may or may not have been saved. Until the card is mounted
   // again, every later call fails with `needs_mount`. So does a change, having written nothing,
@@ -31,11 +34,14 @@ Problem is Shown {
       :no_room(short) =>
         "the file needs {short.needed} blocks, and at most {short.available} can be made free"
       :no_layers => "a file needs an essential layer"
-      :name_too_long => "a file's name can have at most 64 bytes"
+      :name_too_long => "a name can have at most 64 bytes"
       :name_taken => "a file already has that name"
       :no_such_file => "no file has that name"
       :no_such_layer => "the file doesn't have that layer"
       :damaged_layer => "the layer's bytes aren't the ones that were written"
+      :ends_before_start => "a storm can't end before it starts"
+      :too_many_storms => "a card holds one storm for each 8 blocks, and 256 at most"
+      :no_such_storm => "no storm has that name"
       :card_failed => "the card failed, or didn't answer"
       :needs_mount => "the card failed, or was swapped or changed, and has to be mounted again"
       :card_too_small => "the card has no room for a single block"

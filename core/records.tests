@@ -2,7 +2,7 @@ import ./file { File, Layer, Tags }
 import ./layout { Layout, catalog_bytes_per_block }
 import ./problem { Problem }
 import ./space { Extent }
-import ./storm { Storm }
+import ./storm { Storm, max_storms }
 
 const small = Layout { block_size: 512, block_count: 40 }
 
@@ -51,6 +51,14 @@ test "the largest records fit in their blocks' share of the catalog" {
   blocks = each(1, 2, 200)
   file = File.new("a".repeat(max_name_size), tags, 1 << 56, List.filled(blocks, layer))
   expect added([file]).size <= blocks * catalog_bytes_per_block
+
+  // So they do beside as many of the largest storms as those blocks allow.
+  var bytes = added(List.filled(8, file))
+  for _ in 0..max_storms(u32(8 * blocks)) {
+    put_storm(edit bytes, file.name, Storm { start: tags.taken, end: tags.taken, rating: 255 })
+  }
+
+  expect bytes.size <= 8 * blocks * catalog_bytes_per_block
 }
 
 test "marks and removals are replayed, and a name that's used again goes last" {

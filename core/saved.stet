@@ -2,14 +2,14 @@
 
 import ./catalog { Catalog, Shed, Stages, times_held }
 import ./file { File, extents_of }
-import ./history { History, Record, bytes_of, can_save, file_after, retired_by }
+import ./history { History, Record, bytes_of, can_save, file_after, retired_by, storm_after }
 import ./layout { Layout }
 import ./policy { Policy }
 import ./problem { Problem }
 import ./records
 import ./space { are_apart_within, times_covered }
 
-// Whether these bytes are records that leave just the catalog's files and retired blocks.
+// Whether these bytes are records that leave just the catalog's files, retired blocks and storms.
 pub spec fn is_saved_in(catalog: Catalog, bytes: [u8], layout: Layout) -> Bool {
   opaque
 
@@ -20,11 +20,13 @@ pub spec fn is_saved_in(catalog: Catalog, bytes: [u8], layout: Layout) -> Bool {
 
 spec fn is_left_by(catalog: Catalog, past: History) -> Bool {
   catalog.retired == retired_by(past.records)
+    and past.leaves_storms(catalog.storms)
     and every name: Text { catalog.find(name) == file_after(past.records, name) }
 }
 
 pub spec fn can_save_all(catalog: Catalog, layout: Layout) -> Bool {
-  every _, file in catalog.files { can_save(file, layout) }
+  (every _, file in catalog.files { can_save(file, layout) })
+    and every name, _ in catalog.storms { name.size <= 64 }
 }
 
 pub fn snapshot_of(catalog: Catalog) -> List<u8> {
@@ -33,9 +35,36 @@ pub fn snapshot_of(catalog: Catalog) -> List<u8> {
   }
 
   var out = List<u8>()
-  ids = catalog.ids_in_order()
   spec var past = History { records: [] }
+  names = catalog.storms.keys()
+  for done, name in names {
+    invariant out == bytes_of(past.records) and retired_by(past.records).is_empty()
+    invariant every layout: Layout {
+      if can_save_all(catalog, layout) { past.is_saved_as(out, layout) }
+    }
+
+    invariant every other: Text { file_after(past.records, other) is none }
+    invariant every other: Text {
+      storm_after(past.records, other)
+        == if names[..done].has(other) { catalog.storms.get(other) } else { none }
+    }
+
+    spec record = Record.storm(name, catalog.storms[name])
+    prove every layout: Layout {
+      if can_save_all(catalog, layout) {
+        past.then(record).is_saved_as(out + record.bytes(), layout)
+      }
+    } by {
+      past.grows(record, out, layout)
+    }
+
+    records.put_storm(edit out, name, catalog.storms[name])
+    spec past = past.then(record)
+  }
+
+  ids = catalog.ids_in_order()
   for done, id in ids {
+    invariant past.leaves_storms(catalog.storms)
     invariant out == bytes_of(past.records) and retired_by(past.records).is_empty()
     invariant every layout: Layout {
       if can_save_all(catalog, layout) { past.is_saved_as(out, layout) }
@@ -61,6 +90,7 @@ pub fn snapshot_of(catalog: Catalog) -> List<u8> {
   }
 
   for done, extent in catalog.retired {
+    invariant past.leaves_storms(catalog.storms)
     invariant out == bytes_of(past.records) and retired_by(past.records) == catalog.retired[..done]
     invariant every layout: Layout {
       if can_save_all(catalog, layout) { past.is_saved_as(out, layout) }
@@ -91,6 +121,7 @@ pub fn load(bytes: [u8], layout: Layout, policy: Policy) -> Catalog {
     if succeeds and is_saved_in(earlier, bytes, layout) {
       result.has_same_files_as(earlier)
         and result.retired == earlier.retired
+        and result.storms == earlier.storms
         and is_saved_in(result, bytes, layout)
     }
   }
@@ -105,6 +136,7 @@ pub fn load(bytes: [u8], layout: Layout, policy: Policy) -> Catalog {
     succeeds
       and result.files.is_empty()
       and result.retired.is_empty()
+      and result.storms.is_empty()
       and is_saved_in(result, bytes, layout)
   }
 
@@ -115,7 +147,7 @@ pub fn load(bytes: [u8], layout: Layout, policy: Policy) -> Catalog {
   }
 
   prove if bytes.is_empty() { History { records: [] }.is_saved_as(bytes, layout) }
-  records.Replayed { files, retired, storms: _ } = take records.replay(bytes, layout)
+  records.Replayed { files, retired, storms } = take records.replay(bytes, layout)
   spec replayed = files
   prove every earlier: Catalog {
     if is_saved_in(earlier, bytes, layout) {
@@ -129,7 +161,8 @@ pub fn load(bytes: [u8], layout: Layout, policy: Policy) -> Catalog {
     some_files_are_apart(earlier, files)
   }
 
-  catalog = Catalog.of(files, retired, layout.block_count, policy) else fail Problem.damaged_catalog
+  catalog =
+    Catalog.of(files, retired, layout.block_count, policy, storms) else fail Problem.damaged_catalog
   prove every past: History {
     if past.is_saved_as(bytes, layout) { is_left_by(catalog, past) }
   } by {
@@ -168,6 +201,7 @@ proof fn some_files_hold_less(files: [File], all: [File], block: Int) {
 
 proof fn has_what_is_left(catalog: Catalog, past: History, files: [File]) {
   require past.leaves(files), catalog.has_just(files), catalog.retired == retired_by(past.records)
+  require past.leaves_storms(catalog.storms)
   claim is_left_by(catalog, past)
 }
 
@@ -176,6 +210,10 @@ pub proof fn stays_saved(was: Catalog, now: Catalog, record: Record, bytes: [u8]
   require record.can_follow(was.find(record.name()), layout)
   require now.find(record.name()) == record.applied_to(was.find(record.name()))
   require now.differs_only_in(record.name(), was), now.retired == was.retired + record.retired()
+  require every name: Text {
+    now.storms.get(name) == record.applied_to_storm(name, was.storms.get(name))
+  }
+
   claim if is_saved_in(was, bytes, layout) { is_saved_in(now, bytes + record.bytes(), layout) }
 
   prove every past: History {

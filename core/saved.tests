@@ -4,6 +4,7 @@ import ./policy { Policy }
 import ./problem { Problem }
 import ./records
 import ./space { Extent }
+import ./storm { Storm }
 
 const small = Layout { block_size: 512, block_count: 8 }
 
@@ -63,5 +64,14 @@ test "a retired block that's in a file, past the end or retired already doesn't 
     records.put_retire(edit bytes, Extent { start, count: 1 })
   }
 
+  expect load(bytes, small, Policy {}) fails Problem.damaged_catalog
+}
+
+test "more storms than the blocks allow don't load" {
+  calm = Storm { start: Moment.epoch(), end: none, rating: 0 }
+  var bytes = List<u8>()
+  records.put_storm(edit bytes, "a", calm)
+  expect snapshot_of(load(bytes, small, Policy {})) == bytes
+  records.put_storm(edit bytes, "b", calm)
   expect load(bytes, small, Policy {}) fails Problem.damaged_catalog
 }

@@ -5,3 +5,6 @@ pub data Storm { start: Moment, end: Moment?, rating: u8 } where start <= (end e
 
 // Each storm, under its name.
 pub type Storms = Map<Text, Storm>
+
+// Storms take no blocks. This many fit in the part of the catalog that files can never fill.
+pub fn max_storms(block_count: u32) -> Size { min(block_count / 8, 256) }

@@ -1,7 +1,7 @@
 import thinfs { Problem, Volume }
 import thinfs/card { Card, sector_size }
 import thinfs/simulated { SimulatedCard }
-import ./helpers { block, blocks_of, card_of, on_day }
+import ./helpers { at_day, block, blocks_of, card_of, on_day }
 
 with Card = card_of(20)
 
@@ -15,6 +15,9 @@ test "after the card fails in a change, every call needs a new mount" {
   expect volume.set_pinned("a", true) fails Problem.needs_mount
   expect volume.set_storm("a", 1) fails Problem.needs_mount
   expect volume.remove("a") fails Problem.needs_mount
+  expect volume.record_storm("a", at_day(0), none, 1) fails Problem.needs_mount
+  expect volume.forget_storm("a") fails Problem.needs_mount
+  expect volume.storms() fails Problem.needs_mount
   expect volume.read("a") fails Problem.needs_mount
   expect volume.info("a") fails Problem.needs_mount
   expect volume.usage() fails Problem.needs_mount

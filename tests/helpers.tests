@@ -11,7 +11,9 @@ pub fn card_of(count: Size, block_size: Size = block) -> SimulatedCard {
   SimulatedCard.new(catalog_size.round_up(block_size) + count * block_size + sector_size)
 }
 
-pub fn on_day(day: Int) -> Tags { Tags { taken: Moment.epoch() + day * 24h } }
+pub fn at_day(day: Int) -> Moment { Moment.epoch() + day * 24h }
+
+pub fn on_day(day: Int) -> Tags { Tags { taken: at_day(day) } }
 
 // Layers of random bytes, with these sizes.
 pub fn layers_of(seed: Size, sizes: [Size]) -> List<List<u8>> {

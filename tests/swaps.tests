@@ -4,15 +4,15 @@ import thinfs { Problem, Tags, Volume }
 import thinfs/card { Card, sector_size }
 import thinfs/simulated { SimulatedCard }
 import ./helpers {
-  block, blocks_of, card_of, old_card_a, old_card_b, on_day, picture, station_block, station_card,
-  take_pictures,
+  at_day, block, blocks_of, card_of, old_card_a, old_card_b, on_day, picture, station_block,
+  station_card, take_pictures,
 }
 
 with Card = station_card()
 
-type Change = write | write_what_fits | set_pinned | set_storm | remove
+type Change = write | write_what_fits | set_pinned | set_storm | remove | record_storm
 
-// Adds a small file, or changes the one with this name.
+// Adds a small file or a storm, or changes the file with this name.
 fn make(change: Change, edit volume: Volume, name: Str) {
   match change {
     :write => _ = volume.write("new", blocks_of(1, [1, 1]), on_day(99))
@@ -20,6 +20,7 @@ fn make(change: Change, edit volume: Volume, name: Str) {
     :set_pinned => volume.set_pinned(name, true)
     :set_storm => volume.set_storm(name, 9)
     :remove => volume.remove(name)
+    :record_storm => volume.record_storm(name, at_day(1), none, 9)
   }
 }
 

@@ -1,0 +1,81 @@
+// Recording, forgetting and listing storms.
+
+import crc { crc64 }
+import thinfs { Problem, Volume }
+import thinfs/card { Card }
+import ./helpers {
+  at_day, block, card_of, layers_of, on_day, picture, station_block, station_card, take_pictures,
+}
+
+with Card = station_card()
+
+test "storms are listed by start and then by their names' bytes, as they were last recorded" {
+  var volume = take_pictures("p", 1)
+  for name in ["é", "p0", "a", "Z", "", "gone", "early"] {
+    volume.record_storm(name, at_day(2), at_day(2), 0)
+  }
+
+  volume.record_storm("early", at_day(2) - 1us, none, 255)
+  volume.forget_storm("gone")
+  volume.remove("p0")
+  storms = volume.storms()
+  expect storms.map(storm => storm.name) == ["early", "", "Z", "a", "p0", "é"]
+  expect storms[0].start == at_day(2) - 1us and storms[0].end is none and storms[0].rating == 255
+  expect Volume.mount().storms() == storms
+}
+
+test "a full card from before there were storms takes 57, and a refusal writes nothing" {
+  var volume = Volume.format(station_block)
+  for day in 0..459 {
+    volume.write(day.zero_pad(64), layers_of(day, [station_block]), on_day(day))
+  }
+
+  // The last version without storms left just these bytes after the same calls.
+  expect crc64(0, Card.bytes) == 17_493_542_922_265_500_707
+  files = volume.files()
+  volume = Volume.mount()
+  expect volume.storms().is_empty() and volume.usage().total == 459 and volume.usage().free == 0
+  for day in 0..57 {
+    volume.record_storm(day.zero_pad(64), at_day(day), at_day(day + 1), 1)
+  }
+
+  writes = Card.writes
+  extra = "x".repeat(64)
+  expect volume.record_storm(extra, at_day(1), at_day(2), 1) fails Problem.too_many_storms
+  expect volume.record_storm(extra, at_day(2), at_day(1), 1) fails Problem.ends_before_start
+  expect volume.record_storm(extra + "x", at_day(2), at_day(1), 1) fails Problem.name_too_long
+  expect volume.forget_storm(files[57].name) fails Problem.no_such_storm
+  expect Card.writes == writes
+
+  volume.record_storm(files[0].name, at_day(0), none, 7)
+  storms = volume.storms()
+  expect storms.size == 57 and storms[0].rating == 7
+  volume = Volume.mount()
+  expect volume.files() == files and volume.storms() == storms
+  expect Volume.format(station_block).storms().is_empty() and Volume.mount().storms().is_empty()
+}
+
+test "a card holds a storm for each whole 8 blocks, up to 256" {
+  (blocks, limit) = each((7, 0), (8, 1), (15, 1), (2047, 255), (2056, 256))
+  with Card = card_of(blocks) {
+    var volume = Volume.format(block)
+    for number in 0..limit { volume.record_storm("{number}", at_day(0), none, 1) }
+    expect volume.record_storm("extra", at_day(0), none, 1) fails Problem.too_many_storms
+    if limit > 0 {
+      volume.forget_storm("0")
+      volume.record_storm("extra", at_day(0), none, 1)
+    }
+
+    expect Volume.mount().storms().size == limit
+  }
+}
+
+test "a storm that's recorded through a second mount puts the first out of date" {
+  var first = Volume.format(station_block), second = Volume.mount()
+  second.record_storm("a", at_day(1), at_day(2), 1)
+  writes = Card.writes
+  expect first.write("p0", picture(0), on_day(0)) fails Problem.needs_mount
+  expect first.record_storm("b", at_day(2), at_day(1), 1) fails Problem.needs_mount
+  expect first.forget_storm("a") fails Problem.needs_mount
+  expect Card.writes == writes and first.storms().is_empty()
+}
