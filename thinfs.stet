@@ -44,8 +44,18 @@ pub data FileInfo {
   layers_given: Size,
 }
 
-// It has no end while it's still going on.
-pub data StormInfo { name: Text, start: Moment, end: Moment?, rating: u8 }
+pub data StormInfo {
+  name: Text,
+  start: Moment,
+
+  // It has none while it's still going on.
+  end: Moment?,
+  rating: u8,
+
+  // The names of the last fully detailed survey before its start, and the first after its end.
+  before: Text?,
+  after: Text?,
+}
 
 // What a write did. `shed` has the layers that other files lost, in the order that they went.
 pub data Receipt { layers_stored: Size, shed: List<Shed> }
@@ -353,10 +363,7 @@ pub fn Volume.files(self) -> List<FileInfo> fails Problem {
 // Lists the storms in order of start, and then of name.
 pub fn Volume.storms(self) -> List<StormInfo> fails Problem {
   @check_mounted()
-  var listed = @catalog.storms.map((name, found) => {
-    StormInfo { name, start: found.start, end: found.end, rating: found.rating }
-  })
-
+  var listed = @catalog.storms.map((name, found) => @storm_info(name, found))
   listed.sort_by(info => (info.start, info.name[..]))
   listed
 }
@@ -653,6 +660,18 @@ fn info_of(found: File) -> FileInfo {
     tags: found.tags,
     layer_sizes: found.layers.map(layer => layer.size),
     layers_given: found.layers_given,
+  }
+}
+
+fn Volume.storm_info(self, name: Str, found: Storm) -> StormInfo {
+  pair = @catalog.pair_of(found)
+  StormInfo {
+    name,
+    start: found.start,
+    end: found.end,
+    rating: found.rating,
+    before: pair.before.map(id => copy @catalog.files[id].name),
+    after: pair.after.map(id => copy @catalog.files[id].name),
   }
 }
 

@@ -2,6 +2,7 @@
 // the card.
 
 import ./file { File, FileId, Tags, extents_of }
+import ./pairs { Pair }
 import ./policy { Policy }
 import ./ranking { Ranking }
 import ./space { Extent, FreeSpace, are_apart_within, blocks_in, times_covered, without_block }
@@ -148,6 +149,8 @@ pub fn Catalog.ids_in_order(self) -> List<FileId> {
   ids.sort_by_int(id => Int(id))
   ids
 }
+
+pub fn Catalog.pair_of(self, storm: Storm) -> Pair { pairs.pair_of(@ranking, storm) }
 
 // The blocks that would be free if everything that may be shed were.
 pub fn Catalog.available_blocks(self) -> Int {

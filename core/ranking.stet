@@ -8,7 +8,7 @@ import ./policy { Policy }
 import ./summary { Summary, join, summary_of }
 import ./value { Files, goes_first, is_eligible }
 
-type Key = (Moment, FileId)
+pub type Key = (Moment, FileId)
 type Tree = Box<Node>?
 
 type Node {
@@ -92,6 +92,11 @@ pub fn Ranking.lowest(self) -> FileId? {
   @root?.subtree.lowest_id()
 }
 
+// Returns the last full survey before this key, which needn't be a file's.
+pub fn Ranking.survey_before(self, key: Key) -> Key? { last_survey_before(@root, key) }
+
+pub fn Ranking.survey_after(self, key: Key) -> Key? { first_survey_after(@root, key) }
+
 // Adds a file, or takes note of a change to it. Its `taken` mustn't have changed.
 pub fn Ranking.update(edit self, id: FileId, file: File) {
   claim @policy == old @policy
@@ -149,6 +154,30 @@ pub proof fn Ranking.keeps_up(
   prove every place in @places() { place.id == id or was.places().has(place) }
   prove every place in was.places() { place.id == id or @places().has(place) }
   prove lines_up(@places(), changed, @policy)
+}
+
+// It leaves the path to `key` at most once, since a subtree off that path has a survey or is
+// skipped.
+fn last_survey_before(tree: Tree, key: Key) -> Key? {
+  node = try tree
+  if not node.subtree.has_survey() { return none }
+  if node.key < key {
+    if last_survey_before(node.right, key) is some(found) { return found }
+    if node.own.has_survey() { return node.key }
+  }
+
+  last_survey_before(node.left, key)
+}
+
+fn first_survey_after(tree: Tree, key: Key) -> Key? {
+  node = try tree
+  if not node.subtree.has_survey() { return none }
+  if node.key > key {
+    if first_survey_after(node.left, key) is some(found) { return found }
+    if node.own.has_survey() { return node.key }
+  }
+
+  first_survey_after(node.right, key)
 }
 
 fn put(edit tree: Tree, key: Key, own: Summary) {

@@ -64,6 +64,8 @@ pub fn Summary.lowest_id(self) -> FileId? {
   @lowest?.id
 }
 
+pub fn Summary.has_survey(self) -> Bool { @surveys is not none }
+
 pub fn summary_of(id: FileId, file: File, policy: Policy) -> Summary {
   claim result.places == [place_of(id, file, policy)]
 

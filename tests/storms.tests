@@ -1,8 +1,8 @@
 // Recording, forgetting and listing storms.
 
 import crc { crc64 }
-import thinfs { Problem, Volume }
-import thinfs/card { Card }
+import thinfs { Problem, StormInfo, Tags, Volume }
+import thinfs/card { Card, sector_size }
 import ./helpers {
   at_day, block, card_of, layers_of, on_day, picture, station_block, station_card, take_pictures,
 }
@@ -78,4 +78,58 @@ test "a storm that's recorded through a second mount puts the first out of date"
   expect first.record_storm("b", at_day(2), at_day(1), 1) fails Problem.needs_mount
   expect first.forget_storm("a") fails Problem.needs_mount
   expect Card.writes == writes and first.storms().is_empty()
+}
+
+// Each storm's "before" and "after", with a dash for one that's missing.
+fn pairs_of(volume: Volume) -> List<Text> {
+  volume.storms().map(storm => "{storm.before else "-"} {storm.after else "-"}")
+}
+
+test "a pair follows the storm's times and the files, to the microsecond" {
+  var volume = take_pictures("p", 7)
+  volume.record_storm("a", at_day(3), none, 1)
+  expect pairs_of(volume) == ["p2 -"]
+  volume.record_storm("a", at_day(3), at_day(4), 1)
+  expect pairs_of(volume) == ["p2 p5"]
+  volume.write("q2", picture(2), Tags { ..on_day(2), is_pinned: true })
+  volume.write("q5", picture(5), on_day(5))
+  expect pairs_of(volume) == ["q2 p5"]
+  volume.remove("p5")
+  expect pairs_of(volume) == ["q2 q5"]
+  volume.record_storm("a", at_day(3) + 1us, at_day(4) - 1us, 1)
+  expect pairs_of(volume) == ["p3 p4"]
+}
+
+fn week_with_two_storms() -> Volume {
+  var volume = take_pictures("p", 7)
+  volume.record_storm("a", at_day(1), at_day(1), 5)
+  volume.record_storm("b", at_day(5), at_day(5), 2)
+  volume
+}
+
+test "a power cut leaves a storm as it was, or wholly replaced" {
+  var volume = week_with_two_storms()
+  was = volume.storms()
+
+  // With a copy of the catalog damaged, the change is saved in a snapshot.
+  if each(false, true) { Card.damage(2 * sector_size) }
+  steps = each(0..=20)
+  Card.cut_power_after(steps)
+  var has_returned = true
+  volume.record_storm("b", at_day(0), at_day(3), 9) catch :card_failed { has_returned = false }
+  expect has_returned or steps < 20
+
+  Card.restart(u64(each(0..3)))
+  volume = Volume.mount()
+  for day in 0..7 { expect volume.read("p{day}") == picture(day) }
+  replaced = StormInfo {
+    name: "b",
+    start: at_day(0),
+    end: at_day(3),
+    rating: 9,
+    before: none,
+    after: "p4",
+  }
+
+  expect volume.storms() == [replaced, was[0]] or (not has_returned and volume.storms() == was)
 }
