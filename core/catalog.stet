@@ -209,8 +209,11 @@ fn Catalog.shed_lowest(edit self) -> Shed {
   }
 
   @space.release_all(layer.extents)
-  proof @ranking.keeps_up(old @ranking, old @files, @files, id, file.tags.taken)
-  Shed { name: file.name, layer: file.layers.size }
+  gone = Shed { name: file.name, layer: file.layers.size }
+  taken = file.tags.taken
+  proof @ranking.keeps_up(old @ranking, old @files, @files, id, taken)
+  pairs.rate_around(edit @ranking, (taken, id), @files, @storms)
+  gone
 }
 
 // Takes free blocks for a layer of a file that's about to be added.
@@ -253,9 +256,10 @@ pub fn Catalog.add(edit self, take file: File) {
   @sheddable_blocks += file.sheddable_blocks()
   @ranking.update(id, file)
   @reserved = proof_only(@reserved[extents_of(file.layers).size..])
-  spec taken = file.tags.taken
+  taken = file.tags.taken
   @files[id] = file
   proof @ranking.keeps_up(old @ranking, old @files, @files, id, taken)
+  pairs.rate_around(edit @ranking, (taken, id), @files, @storms)
 }
 
 // Changes the tags of a file that's here, apart from `taken`.
@@ -272,6 +276,7 @@ pub fn Catalog.mark(edit self, name: Str, tags: Tags) {
   @sheddable_blocks += file.sheddable_blocks()
   @ranking.update(id, file)
   proof @ranking.keeps_up(old @ranking, old @files, @files, id, tags.taken)
+  pairs.rate_around(edit @ranking, (tags.taken, id), @files, @storms)
 }
 
 // Removes a file that's here, and frees its blocks.
@@ -284,6 +289,7 @@ pub fn Catalog.remove(edit self, name: Str) {
   @sheddable_blocks -= file.sheddable_blocks()
   @ranking.remove(id, file)
   proof @ranking.keeps_up(old @ranking, old @files, @files, id, file.tags.taken)
+  pairs.rate_around(edit @ranking, (file.tags.taken, id), @files, @storms)
   prove every block: Int {
     @space.times_free(block) + times_covered(extents_of(file.layers), block) <= 1
   }
@@ -310,13 +316,17 @@ pub fn Catalog.record_storm(edit self, name: Str, storm: Storm) {
   require @has_room_for_storm(name)
   claim @storms.get(name) == storm and @differs_only_in_storm(name, old self)
 
+  @forget_storm(name)
   @storms[name] = storm
+  pairs.rate_for_storm(edit @ranking, storm, @files, @storms)
 }
 
+// Drops the storm with this name, if there is one.
 pub fn Catalog.forget_storm(edit self, name: Str) {
   claim not @storms.has(name) and @differs_only_in_storm(name, old self)
 
-  @storms.swap_remove(name)
+  storm = @storms.swap_remove(name) else return
+  pairs.rate_for_storm(edit @ranking, storm, @files, @storms)
 }
 
 // Whether this is what `before` becomes by losing the layers in `shed`, in order. Each was the

@@ -2,6 +2,8 @@
 //
 //     value = storm * storm_credit + distance * distance_weight - layer * layer_penalty - age
 //
+// The storm is the higher of the file's own tag and the rating that recorded storms give it.
+//
 // The distance is the time to the nearest fully detailed survey. For such a survey itself, it's the
 // gap that its loss would leave between the ones on either side. Its nearest neighbor wouldn't do:
 // the oldest of an even series is always close to the next, so they would all go, one by one.

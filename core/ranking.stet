@@ -5,6 +5,7 @@
 import ./file { File, FileId }
 import ./lineup { Place, after, before, is_in_order, lines_up, matters, place_of }
 import ./policy { Policy }
+import ./storm { Standing, Storm }
 import ./summary { Summary, join, summary_of }
 import ./value { Files, goes_first, is_eligible }
 
@@ -75,7 +76,8 @@ pub fn Ranking.new(policy: Policy) -> Ranking {
   Ranking { policy }
 }
 
-// Returns the file whose finest layer has the lowest value, among those that can shed.
+// Returns the file whose finest layer has the lowest value, among those that can shed. A survey in
+// a storm's pair only counts if no other file can.
 pub fn Ranking.lowest(self) -> FileId? {
   claim every files: Files {
     if @ranks(files) {
@@ -97,8 +99,15 @@ pub fn Ranking.survey_before(self, key: Key) -> Key? { last_survey_before(@root,
 
 pub fn Ranking.survey_after(self, key: Key) -> Key? { first_survey_after(@root, key) }
 
+// Returns the files here that were taken in this storm.
+pub fn Ranking.ids_during(self, storm: Storm) -> List<FileId> {
+  var ids = List<FileId>()
+  add_ids_during(@root, storm, edit ids)
+  ids
+}
+
 // Adds a file, or takes note of a change to it. Its `taken` mustn't have changed.
-pub fn Ranking.update(edit self, id: FileId, file: File) {
+pub fn Ranking.update(edit self, id: FileId, file: File, standing: Standing = Standing {}) {
   claim @policy == old @policy
   claim @follows(old self, id, file.tags.taken, file)
 
@@ -106,7 +115,7 @@ pub fn Ranking.update(edit self, id: FileId, file: File) {
     proof lineup.stays_in_order(places_in(@root), (file.tags.taken, id), [
       place_of(id, file, @policy),
     ])
-    put(edit @root, (file.tags.taken, id), summary_of(id, file, @policy))
+    put(edit @root, (file.tags.taken, id), summary_of(id, file, standing, @policy))
   } else {
     @remove(id, file)
   }
@@ -178,6 +187,14 @@ fn first_survey_after(tree: Tree, key: Key) -> Key? {
   }
 
   first_survey_after(node.right, key)
+}
+
+fn add_ids_during(tree: Tree, storm: Storm, edit ids: List<FileId>) {
+  node = tree else return
+  (taken, id) = node.key
+  if taken >= storm.start { add_ids_during(node.left, storm, edit ids) }
+  if storm.covers(taken) { ids.push(id) }
+  if taken <= (storm.end else taken) { add_ids_during(node.right, storm, edit ids) }
 }
 
 fn put(edit tree: Tree, key: Key, own: Summary) {

@@ -10,12 +10,14 @@
 // terms that depend on one file. So a summary remembers the least partial sums among its files that
 // still lack a p or a q. They're finished when it's joined to a summary that has a survey.
 
-import ./file { File, FileId }
+import ./file { File, FileId, Tags }
 import ./lineup { Place, Score, first_survey, last_survey, least, least_score, place_of }
 import ./policy { Policy }
+import ./storm { Standing }
 
-// A file's finest layer. If two have the same value, the file that was written first loses it.
-type Candidate { value: Int, id: FileId }
+// A file's finest layer. Those of the storms' pairs go after all the others. If two have the same
+// value, the file that was written first loses it.
+type Candidate { is_paired: Bool, value: Int, id: FileId }
 
 // What the rest of the tree needs to know about the files in a stretch of time.
 pub type Summary {
@@ -66,20 +68,22 @@ pub fn Summary.lowest_id(self) -> FileId? {
 
 pub fn Summary.has_survey(self) -> Bool { @surveys is not none }
 
-pub fn summary_of(id: FileId, file: File, policy: Policy) -> Summary {
+pub fn summary_of(id: FileId, file: File, standing: Standing, policy: Policy) -> Summary {
   claim result.places == [place_of(id, file, policy)]
 
   time = policy.distance_weight * file.tags.taken.seconds()
   var summary = Summary { places: proof_only([place_of(id, file, policy)]) }
   if file.is_full_survey() { summary.surveys = (time, time) }
   if file.can_shed() {
-    base = policy.base_value(file.tags, file.layers.size - 1)
-    summary.lowest = Candidate { value: base + policy.max_distance_credit(), id }
+    is_paired = standing.is_paired
+    rated = Tags { ..file.tags, storm: max(file.tags.storm, standing.rating) }
+    base = policy.base_value(rated, file.layers.size - 1)
+    summary.lowest = Candidate { is_paired, value: base + policy.max_distance_credit(), id }
     if file.is_full_survey() {
-      summary.needs_both = Candidate { value: base, id }
+      summary.needs_both = Candidate { is_paired, value: base, id }
     } else {
-      summary.needs_earlier = Candidate { value: base + time, id }
-      summary.needs_later = Candidate { value: base - time, id }
+      summary.needs_earlier = Candidate { is_paired, value: base + time, id }
+      summary.needs_later = Candidate { is_paired, value: base - time, id }
     }
   }
 
@@ -134,7 +138,7 @@ pub fn join(early: Summary, late: Summary) -> Summary {
 fn lower(a: Candidate?, b: Candidate?) -> Candidate? {
   x = a else return b
   y = b else return a
-  if (x.value, x.id) < (y.value, y.id) { x } else { y }
+  if (x.is_paired, x.value, x.id) < (y.is_paired, y.value, y.id) { x } else { y }
 }
 
 fn plus(candidate: Candidate?, amount: Int) -> Candidate? {

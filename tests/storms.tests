@@ -1,7 +1,7 @@
-// Recording, forgetting and listing storms.
+// Recording, forgetting and listing storms, and what they keep.
 
 import crc { crc64 }
-import thinfs { Problem, StormInfo, Tags, Volume }
+import thinfs { Problem, Shortfall, StormInfo, Tags, Volume }
 import thinfs/card { Card, sector_size }
 import ./helpers {
   at_day, block, card_of, layers_of, on_day, picture, station_block, station_card, take_pictures,
@@ -132,4 +132,70 @@ test "a power cut leaves a storm as it was, or wholly replaced" {
   }
 
   expect volume.storms() == [replaced, was[0]] or (not has_returned and volume.storms() == was)
+}
+
+test "a storm that's recorded in advance still has its pair after 200 days" {
+  var volume = Volume.format(station_block)
+  volume.record_storm("june", at_day(30), at_day(33), 4)
+  expect pairs_of(volume) == ["- -"]
+  mounts_again = each(false, true)
+  for day in 0..200 {
+    volume.write("p{day}", picture(day), on_day(day))
+    if mounts_again { volume = Volume.mount() }
+  }
+
+  expect pairs_of(volume) == ["p29 p34"]
+  expect volume.files().filter(file => file.layer_sizes.size == 3).map(file => file.name).join(" ")
+    == "p0 p29 p34 p53 p79 p99 p126 p147 p161 p175 p198 p199"
+  expect volume.files().all(file => file.tags.storm == 0)
+}
+
+test "a storm that's recorded late gets the nearest surveys that are left" {
+  var volume = take_pictures("p", 200)
+  volume.record_storm("june", at_day(30), at_day(33), 4)
+  expect pairs_of(volume) == ["p0 p48"]
+}
+
+// Writes a file with one layer of this many blocks, and returns what was shed for it.
+fn log(edit volume: Volume, blocks: Size) -> Text {
+  receipt = volume.write("log{blocks}", [List.filled(blocks * station_block, u8(1))], on_day(7))
+  receipt.shed.map(gone => "{gone.name}:{gone.layer}").join(" ")
+}
+
+test "a pair sheds last, and a survey that loses a layer hands over to the next nearest" {
+  var volume = week_with_two_storms()
+  expect pairs_of(volume) == ["p0 p2", "p4 p6"]
+  expect volume.usage().free == 312 and volume.usage().sheddable == 140
+  expect log(edit volume, 372) == "p3:2 p3:1 p5:2 p5:1 p1:2 p1:1"
+  expect log(edit volume, 1) == "p4:2"
+  expect pairs_of(volume) == ["p0 p2", "p2 p6"]
+  expect log(edit volume, 16) == "p4:1"
+}
+
+test "a pair's layers are room for a write, and pairs move between one layer and the next" {
+  var volume = week_with_two_storms()
+  writes = Card.writes
+  expect log(edit volume, 453) fails Problem.no_room(Shortfall { needed: 453, available: 452 })
+  expect Card.writes == writes
+  expect log(edit volume, 452)
+    == "p3:2 p3:1 p5:2 p5:1 p1:2 p1:1 p4:2 p4:1 p2:2 p2:1 p0:2 p0:1 p6:2 p6:1"
+  expect pairs_of(volume) == ["- -", "- -"]
+}
+
+test "a file's rating is the highest of its tag and the storms that it was taken in" {
+  var volume = Volume.format(station_block)
+  for day in 0..5 {
+    tags = Tags { ..on_day(day), storm: if day == 3 { 4 } else { 0 }, is_survey: false }
+    volume.write("p{day}", picture(day), tags)
+  }
+
+  volume.record_storm("a", at_day(0), at_day(1), 3)
+  volume.record_storm("b", at_day(1), at_day(3), 2)
+  expect pairs_of(volume) == ["- -", "- -"]
+  if each(false, true) {
+    volume.forget_storm("a")
+    expect log(edit volume, 454) == "p0:2 p4:2 p0:1 p4:1 p1:2 p2:2 p1:1 p2:1 p3:2 p3:1"
+  } else {
+    expect log(edit volume, 454) == "p4:2 p4:1 p2:2 p2:1 p0:2 p1:2 p0:1 p1:1 p3:2 p3:1"
+  }
 }
