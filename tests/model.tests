@@ -1,14 +1,17 @@
 // A slow and plain volume, written from SPEC.md and NOTES.md. It calls nothing of the package's.
 
-import thinfs { Policy, Shed, Tags }
+import thinfs { Policy, Shed, StormInfo, Tags }
 
 pub data ModelFile { name: Text, tags: Tags, layers_given: Size, layers: List<List<u8>> }
+
+pub data ModelStorm { name: Text, start: Moment, end: Moment?, rating: u8 }
 
 pub data Model {
   block_size: Size,
   block_count: Size,
   policy: Policy,
   files: List<ModelFile> = [],
+  storms: List<ModelStorm> = [],
   bad_blocks: Int = 0,
 }
 
@@ -33,7 +36,12 @@ pub fn Model.make_room(edit self, layers: [List<u8>], now: Moment) -> List<Shed>
   var shed = List<Shed>()
   while @free_blocks() < @blocks_in(layers) {
     eligible = @files.filter(file => not file.tags.is_pinned and file.layers.size > 1)
-    name = copy (eligible.min_by(file => @value(file, now)) else panic("they could fit")).name
+    storms = @listed_storms()
+    first = eligible.min_by(file => {
+      (storms.any(storm => is_in_pair(file, storm)), @value(file, storms, now))
+    })
+
+    name = copy (first else panic("they could fit")).name
     edit file = @files[@find(name) else panic("it's one of the files")]
     _ = file.layers.pop()
     shed.push(Shed { name, layer: file.layers.size })
@@ -42,11 +50,35 @@ pub fn Model.make_room(edit self, layers: [List<u8>], now: Moment) -> List<Shed>
   shed
 }
 
+pub fn Model.listed_storms(self) -> List<StormInfo> {
+  surveys = @files.filter(is_full_survey).sorted_by(survey => survey.tags.taken)
+  @storms.sorted_by(storm => (storm.start, storm.name.bytes)).map(storm => {
+    ModelStorm { name, start, end, rating } = storm
+    before = surveys.last_where(survey => survey.tags.taken < start)?.name
+    after = surveys.first_where(survey => end is some(last) and survey.tags.taken > last)?.name
+    StormInfo { name, start, end, rating, before, after }
+  })
+}
+
+fn is_in_pair(file: ModelFile, storm: StormInfo) -> Bool {
+  storm.before == file.name or storm.after == file.name
+}
+
+fn rating_of(file: ModelFile, storms: [StormInfo]) -> u8 {
+  var rating = file.tags.storm
+  for storm in storms {
+    is_outside = file.tags.taken < storm.start or (storm.end is some(end) and file.tags.taken > end)
+    if not is_outside or is_in_pair(file, storm) { rating = max(rating, storm.rating) }
+  }
+
+  rating
+}
+
 // The value of a file's finest layer, in whole seconds.
-fn Model.value(self, file: ModelFile, now: Moment) -> Int {
+fn Model.value(self, file: ModelFile, storms: [StormInfo], now: Moment) -> Int {
   distance = min(@distance(file), @policy.max_distance.seconds())
   age = now.seconds() - file.tags.taken.seconds()
-  @policy.storm_credit.seconds() * file.tags.storm
+  @policy.storm_credit.seconds() * rating_of(file, storms)
     + distance * @policy.distance_weight
     - @policy.layer_penalty.seconds() * (file.layers.size - 1)
     - age

@@ -4,7 +4,7 @@ import random { Rng }
 import thinfs { BlockSize, Policy, Problem, Span, Tags, Usage, Volume }
 import thinfs/card { Card, sector_size }
 import ./helpers { block, card_of, layers_of, on_day }
-import ./model { Model, ModelFile }
+import ./model { Model, ModelFile, ModelStorm }
 import ./sector_watch { SectorWatch }
 
 const block_count = 48
@@ -17,11 +17,14 @@ type Step =
   | set_pinned(Text, Bool)
   | set_storm(Text, u8)
   | remove(Text)
+  | record_storm(ModelStorm)
+  | forget_storm(Text)
 
 const century = 36_525 * 24h
 
-// The times of a run are multiples of `tick`, on either side of `middle`.
-type Timeline { middle: Moment, tick: Duration }
+// The times of a run are multiples of `tick`, on either side of `middle`. About `storm_percent` of
+// its steps record or forget a storm.
+type Timeline { middle: Moment, tick: Duration, storm_percent: Int }
 
 // Some ticks put many pictures in one second. Some runs reach the first or last moment there is.
 fn random_timeline(edit rng: Rng) -> Timeline {
@@ -30,6 +33,7 @@ fn random_timeline(edit rng: Rng) -> Timeline {
   Timeline {
     middle: Moment.epoch() + middles[rng.below(middles.size)],
     tick: ticks[rng.below(ticks.size)],
+    storm_percent: [0, 4, 20][rng.below(3)],
   }
 }
 
@@ -48,8 +52,19 @@ fn random_policy(edit rng: Rng, timeline: Timeline) -> Policy {
   }
 }
 
+// There are more names than the card has room for, and files have them too.
+fn random_storm_step(edit rng: Rng, timeline: Timeline) -> Step {
+  name = rng.below(8).zero_pad(if rng.below(20) == 0 { 65 } else { 60 })
+  if rng.below(4) == 0 { return :forget_storm(name) }
+  start = timeline.middle + (rng.below(80) - 40) * timeline.tick
+  end: Moment? = if rng.below(6) == 0 { none } else { start + (rng.below(16) - 1) * timeline.tick }
+  rating: u8 = if rng.below(20) == 0 { 255 } else { u8(rng.below(5)) }
+  :record_storm(ModelStorm { name, start, end, rating })
+}
+
 // Times come in any order and often tie. Names are long, so that many frames span sectors.
 fn random_step(edit rng: Rng, timeline: Timeline, block_size: Size) -> Step {
+  if rng.below(100) < timeline.storm_percent { return random_storm_step(edit rng, timeline) }
   name = rng.below(30).zero_pad(60)
   tags = Tags {
     taken: timeline.middle + (rng.below(80) - 40) * timeline.tick,
@@ -103,7 +118,31 @@ fn predict(edit model: Model, step: Step, now: Moment) -> Outcome {
       if step is :remove(_) { _ = model.files.remove(at) }
       outcome
     }
+    :record_storm(storm) => Outcome {
+      refusal: predict_storm(edit model, storm),
+      midway: model.files,
+    }
+    :forget_storm(name) => {
+      refusal: Text? = if model.storms.any(storm => storm.name == name) {
+        none
+      } else {
+        "no_such_storm"
+      }
+
+      model.storms.retain(storm => storm.name != name)
+      Outcome { refusal, midway: model.files }
+    }
   }
+}
+
+// Returns the refusal, if there is one.
+fn predict_storm(edit model: Model, storm: ModelStorm) -> Text? {
+  if storm.name.size > 64 { return "name_too_long" }
+  if storm.end is some(end) and end < storm.start { return "ends_before_start" }
+  others = model.storms.filter(other => other.name != storm.name)
+  if others.size == block_count / 8 { return "too_many_storms" }
+  model.storms = others + [storm]
+  none
 }
 
 fn predict_write(edit model: Model, file: ModelFile, now: Moment) -> Outcome {
@@ -129,6 +168,8 @@ fn perform(edit volume: Volume, step: Step) -> List<thinfs.Shed> {
     :set_pinned(name, is_pinned) => volume.set_pinned(name, is_pinned)
     :set_storm(name, storm) => volume.set_storm(name, storm)
     :remove(name) => volume.remove(name)
+    :record_storm(storm) => volume.record_storm(storm.name, storm.start, storm.end, storm.rating)
+    :forget_storm(name) => volume.forget_storm(name)
   }
 
   []
@@ -139,6 +180,10 @@ fn refusal_of(problem: Problem) -> Text {
     :no_room(short) => "no_room: {short.needed} > {short.available}"
     :name_taken => "name_taken"
     :no_such_file => "no_such_file"
+    :name_too_long => "name_too_long"
+    :ends_before_start => "ends_before_start"
+    :too_many_storms => "too_many_storms"
+    :no_such_storm => "no_such_storm"
     else => "{problem}"
   }
 }
@@ -187,7 +232,7 @@ fn run_beside_model(edit rng: Rng, block_size: BlockSize) {
     }
 
     watch.look(model, expected.added)
-    expect read_all(volume) == model.files
+    expect read_all(volume) == model.files and volume.storms() == model.listed_storms()
     expect volume.usage() == usage_of(model)
   }
 }
@@ -210,6 +255,7 @@ test "power cuts and bad sectors lose no finished call, and leave no half of a f
   for _ in 0..120 {
     step = random_step(edit rng, timeline, block)
     before = copy model.files
+    storms_before = copy model.storms
     expected = predict(edit model, step, Moment.epoch())
     var was_cut = false
     _ = perform(edit volume, step) catch e {
@@ -231,7 +277,7 @@ test "power cuts and bad sectors lose no finished call, and leave no half of a f
       }
 
       volume = Volume.mount(model.policy)
-      expect read_all(volume) == model.files
+      expect read_all(volume) == model.files and volume.storms() == model.listed_storms()
       Card.cut_power_after(rng.below(30))
     }
 
@@ -250,6 +296,8 @@ test "power cuts and bad sectors lose no finished call, and leave no half of a f
     found = read_all(volume)
     expect found == before or found == expected.midway or found == model.files
     model.files = found
+    if volume.storms() != model.listed_storms() { model.storms = storms_before }
+    expect volume.storms() == model.listed_storms()
     expect volume.usage() == usage_of(model)
     Card.cut_power_after(rng.below(30))
   }
@@ -277,6 +325,7 @@ test "worn blocks cost only their own room, and each fails one call at most" (se
 
       step = random_step(edit rng, timeline, block_size)
       before = copy model.files
+      storms_before = copy model.storms
       expected = predict(edit model, step, Moment.epoch())
       may_be_cut = has_power_cuts and rng.below(2) == 0
       if may_be_cut { Card.cut_power_after(rng.below(50)) }
@@ -294,6 +343,7 @@ test "worn blocks cost only their own room, and each fails one call at most" (se
         expect found == expected.midway
           or (may_be_cut and (found == before or found == model.files))
         model.files = copy found
+        if may_be_cut and volume.storms() != model.listed_storms() { model.storms = storms_before }
         retired = model.free_blocks() - volume.usage().free
         expect retired > 0 or (may_be_cut and retired == 0)
         model.bad_blocks += retired
@@ -302,6 +352,7 @@ test "worn blocks cost only their own room, and each fails one call at most" (se
       }
 
       expect found == model.files and volume.usage() == usage_of(model)
+      expect volume.storms() == model.listed_storms()
       expect model.bad_blocks <= worn.size
     }
 

@@ -1,16 +1,17 @@
 // Several volumes and cards, paired at random. What a card holds is whatever a new mount finds.
 
 import random { Rng }
-import thinfs { FileInfo, Problem, Usage, Volume }
+import thinfs { FileInfo, Problem, StormInfo, Usage, Volume }
 import thinfs/card { Card, sector_size }
 import thinfs/simulated { SimulatedCard }
-import ./helpers { block, blocks_of, card_of, on_day }
+import ./helpers { at_day, block, blocks_of, card_of, on_day }
 
-data Holdings { usage: Usage, files: List<(FileInfo, List<List<u8>>)> }
+data Holdings { usage: Usage, storms: List<StormInfo>, files: List<(FileInfo, List<List<u8>>)> }
 
 fn holdings_of(volume: Volume) -> Holdings {
   Holdings {
     usage: volume.usage(),
+    storms: volume.storms(),
     files: volume.files().map(info => (info, volume.read(info.name))),
   }
 }
@@ -38,11 +39,13 @@ fn station_on(edit slot: Slot) -> Station {
 fn change_at_random(edit rng: Rng, edit volume: Volume) {
   name = rng.below(3).zero_pad(60)
   layers = blocks_of(rng.below(2), [1, 1 + 3 * rng.below(2)])
-  match rng.below(6) {
+  match rng.below(8) {
     0 | 1 => _ = volume.write(name, layers, on_day(0))
     2 => _ = volume.write_what_fits(name, layers, on_day(0))
     3 => volume.set_pinned(name, rng.below(2) == 0)
     4 => volume.set_storm(name, u8(rng.below(2)))
+    5 => volume.record_storm(name, at_day(1), none, u8(rng.below(2)))
+    6 => volume.forget_storm(name)
     else => volume.remove(name)
   }
 }

@@ -2,7 +2,7 @@
 
 import thinfs { FileInfo, Tags, Volume }
 import thinfs/card { Card }
-import ./helpers { block, card_of, on_day }
+import ./helpers { at_day, block, card_of, on_day }
 
 // This holds about a quarter of the season's pictures in full.
 with Card = card_of(4000)
@@ -34,4 +34,17 @@ test "no fortnight is left without a fully detailed survey, and the last two day
 
 test "a great storm is still whole after four months of calm" {
   expect record_season(storm_day: 60).filter(file => file.tags.storm > 0).all(is_whole)
+}
+
+test "the pictures on either side of even a mild storm are whole when the season ends" {
+  var volume = Volume.format(block)
+  layers = [1, 2, 6, 16].map(count => List.filled(count * block, u8(1)))
+  for number in 0..180 * per_day {
+    if number == 61 * per_day { volume.record_storm("june", at_day(60), none, 0) }
+    if number == 65 * per_day { volume.record_storm("june", at_day(60), at_day(64), 0) }
+    volume.write("{number}", layers, Tags { taken: at_day(0) + number * (24h / per_day) })
+  }
+
+  files = volume.files()
+  expect is_whole(files[60 * per_day - 1]) and is_whole(files[64 * per_day + 1])
 }
