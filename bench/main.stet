@@ -1,5 +1,6 @@
 // Times the package on a simulated card: a year of real-sized pictures, and then a million tiny
-// files, where the catalog is all the work. It needs about 4 GB of memory.
+// files, where the catalog is all the work, without storms and with them. It needs about 4 GB of
+// memory.
 
 import random
 import thinfs { BlockSize, Tags, Volume }
@@ -12,6 +13,7 @@ data Run {
   block_size: BlockSize,
   files: Size,
   interval: Duration,
+  storms: Size = 0,
 
   // Each layer is between half and one and a half times its size here.
   layer_sizes: List<Size>,
@@ -25,6 +27,13 @@ fn record(run: Run) -> Int {
   pictures = List.filled_by(61, n => {
     run.layer_sizes.map(size => List.filled(size / 2 + rng.below(size), u8(n)))
   })
+
+  // The storms are evenly spaced, and cover a quarter of the files.
+  for number in 0..run.storms {
+    period = run.files / run.storms * run.interval
+    begins = Moment.epoch() + number * period
+    volume.record_storm("storm-{number}", begins, begins + period / 4, u8(number % 10))
+  }
 
   var bytes = 0, shed = 0, slowest = 0s
   start = Clock.monotonic()
@@ -75,12 +84,15 @@ fn main() {
     layer_sizes: [20_000, 100_000, 380_000, 1_500_000],
   })
 
-  measure(Run {
+  tiny = Run {
     title: "A million files of 4 kB, on a 2 GB card",
     card_size: 2_000_000_000,
     block_size: 512,
     files: 1_000_000,
     interval: 30s,
     layer_sizes: [300, 600, 1000, 2100],
-  })
+  }
+
+  measure(tiny)
+  measure(Run { ..tiny, title: "The same, with 256 storms", storms: 256 })
 }
