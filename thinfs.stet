@@ -10,10 +10,11 @@ pub module
 import ./card { Card }
 import ./core/catalog { Catalog, times_held }
 import ./core/contents
-import ./core/file { File, Layer, extents_of }
+import ./core/file { File, FileId, Layer, extents_of }
 import ./core/history { Record }
 import ./core/journal { Area, Journal }
 import ./core/layout { Layout }
+import ./core/pairs { Pair }
 import ./core/policy
 import ./core/problem
 import ./core/records
@@ -362,6 +363,17 @@ pub fn Volume.files(self) -> List<FileInfo> fails Problem {
 
 // Lists the storms in order of start, and then of name.
 pub fn Volume.storms(self) -> List<StormInfo> fails Problem {
+  claim fails == @is_unsaved
+  claim if succeeds {
+    result.size == @catalog.storms.size and every info in result { @has_storm(info) }
+  }
+
+  claim if succeeds {
+    every name, _ in @catalog.storms {
+      any info in result { info.name == name }
+    }
+  }
+
   @check_mounted()
   var listed = @catalog.storms.map((name, found) => @storm_info(name, found))
   listed.sort_by(info => (info.start, info.name[..]))
@@ -664,6 +676,8 @@ fn info_of(found: File) -> FileInfo {
 }
 
 fn Volume.storm_info(self, name: Str, found: Storm) -> StormInfo {
+  claim result.name == name and if @catalog.storms.get(name) == found { @has_storm(result) }
+
   pair = @catalog.pair_of(found)
   StormInfo {
     name,
@@ -691,6 +705,21 @@ spec fn Volume.takes_storm(self, name: Str) -> Bool {
   count = @catalog.storms.size + 1
   @catalog.storms.has(name) or (count <= 256 and 8 * count <= @layout.block_count)
 }
+
+// Whether it has a storm with this name, times, rating and pair.
+spec fn Volume.has_storm(self, info: StormInfo) -> Bool {
+  opaque
+
+  @catalog.storms.get(info.name) is some(found)
+    and (info.start, info.end, info.rating) == (found.start, found.end, found.rating)
+    and any pair: Pair {
+      pair.is_of(found, @catalog.files)
+        and info.before == @name_of(pair.before)
+        and info.after == @name_of(pair.after)
+    }
+}
+
+spec fn Volume.name_of(self, id: FileId?) -> Text? { @catalog.files.get(try id)?.name }
 
 // Whether the records that the journal was given leave just the files and storms in memory.
 spec fn Volume.is_in_step(self) -> Bool { is_saved_in(@catalog, @journal.contents, @layout) }

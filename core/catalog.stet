@@ -7,7 +7,7 @@ import ./policy { Policy }
 import ./ranking { Ranking }
 import ./space { Extent, FreeSpace, are_apart_within, blocks_in, times_covered, without_block }
 import ./storm { Storm, Storms, max_storms }
-import ./value { goes_first }
+import ./value { goes_first, is_in_pair, is_paired }
 
 // A layer that was dropped to make room. The essential layer would be number 0.
 pub data Shed { name: Text, layer: Size }
@@ -48,7 +48,7 @@ pub type Catalog {
   claim @sheddable_blocks == total_blocks(@files) - protected_blocks(@files)
   claim @storms.size <= max_storms(@block_count)
   // The ranking is never out of date.
-  claim @ranking.ranks(@files)
+  claim @ranking.is_up_to_date(@files, @storms)
   claim every method {
     @policy() == (old self).policy() and @block_count == old @block_count
   }
@@ -150,7 +150,11 @@ pub fn Catalog.ids_in_order(self) -> List<FileId> {
   ids
 }
 
-pub fn Catalog.pair_of(self, storm: Storm) -> Pair { pairs.pair_of(@ranking, storm) }
+pub fn Catalog.pair_of(self, storm: Storm) -> Pair {
+  claim result.is_of(storm, @files)
+
+  pairs.pair_of(@ranking, storm)
+}
 
 // The blocks that would be free if everything that may be shed were.
 pub fn Catalog.available_blocks(self) -> Int {
@@ -212,7 +216,7 @@ fn Catalog.shed_lowest(edit self) -> Shed {
   gone = Shed { name: file.name, layer: file.layers.size }
   taken = file.tags.taken
   proof @ranking.keeps_up(old @ranking, old @files, @files, id, taken)
-  pairs.rate_around(edit @ranking, (taken, id), @files, @storms)
+  pairs.rate_around(edit @ranking, (taken, id), @files, @storms, proof_only(old @files))
   gone
 }
 
@@ -259,7 +263,7 @@ pub fn Catalog.add(edit self, take file: File) {
   taken = file.tags.taken
   @files[id] = file
   proof @ranking.keeps_up(old @ranking, old @files, @files, id, taken)
-  pairs.rate_around(edit @ranking, (taken, id), @files, @storms)
+  pairs.rate_around(edit @ranking, (taken, id), @files, @storms, proof_only(old @files))
 }
 
 // Changes the tags of a file that's here, apart from `taken`.
@@ -276,7 +280,7 @@ pub fn Catalog.mark(edit self, name: Str, tags: Tags) {
   @sheddable_blocks += file.sheddable_blocks()
   @ranking.update(id, file)
   proof @ranking.keeps_up(old @ranking, old @files, @files, id, tags.taken)
-  pairs.rate_around(edit @ranking, (tags.taken, id), @files, @storms)
+  pairs.rate_around(edit @ranking, (tags.taken, id), @files, @storms, proof_only(old @files))
 }
 
 // Removes a file that's here, and frees its blocks.
@@ -289,7 +293,7 @@ pub fn Catalog.remove(edit self, name: Str) {
   @sheddable_blocks -= file.sheddable_blocks()
   @ranking.remove(id, file)
   proof @ranking.keeps_up(old @ranking, old @files, @files, id, file.tags.taken)
-  pairs.rate_around(edit @ranking, (file.tags.taken, id), @files, @storms)
+  pairs.rate_around(edit @ranking, (file.tags.taken, id), @files, @storms, proof_only(old @files))
   prove every block: Int {
     @space.times_free(block) + times_covered(extents_of(file.layers), block) <= 1
   }
@@ -317,8 +321,9 @@ pub fn Catalog.record_storm(edit self, name: Str, storm: Storm) {
   claim @storms.get(name) == storm and @differs_only_in_storm(name, old self)
 
   @forget_storm(name)
+  spec others = @storms
   @storms[name] = storm
-  pairs.rate_for_storm(edit @ranking, storm, @files, @storms)
+  pairs.rate_for_storm(edit @ranking, storm, @files, @storms, proof_only(others))
 }
 
 // Drops the storm with this name, if there is one.
@@ -326,7 +331,7 @@ pub fn Catalog.forget_storm(edit self, name: Str) {
   claim not @storms.has(name) and @differs_only_in_storm(name, old self)
 
   storm = @storms.swap_remove(name) else return
-  pairs.rate_for_storm(edit @ranking, storm, @files, @storms)
+  pairs.rate_for_storm(edit @ranking, storm, @files, @storms, proof_only(old @storms))
 }
 
 // Whether this is what `before` becomes by losing the layers in `shed`, in order. Each was the
@@ -354,7 +359,7 @@ pub spec fn Catalog.shed_one(self, before: Catalog, gone: Shed) -> Bool {
   opaque
 
   before.ids.get(gone.name) is some(id)
-    and goes_first(before.files, id, before.policy())
+    and goes_first(before.files, before.storms, id, before.policy())
     and before.files.get(id) is some(was)
     and @files.get(id) is some(now)
     and now.is_thinned_from(was)
@@ -366,6 +371,24 @@ pub spec fn Catalog.shed_one(self, before: Catalog, gone: Shed) -> Bool {
     and identical(@storms, before.storms)
     and @block_count == before.block_count
     and @policy() == before.policy()
+}
+
+// However the storms are rated, a "before" or an "after" only loses a layer once each file that's
+// in no pair is pinned, or down to its essential layer.
+pub proof fn Catalog.spares_pairs(self, before: Catalog, gone: Shed, id: FileId, storm_name: Text) {
+  require @shed_one(before, gone)
+  claim if before.storms.get(storm_name) is some(storm)
+      and before.files.get(id) is some(survey)
+      and is_in_pair(before.files, storm, id, survey)
+      and @find(survey.name) != survey {
+    every other_id, other in before.files {
+      is_paired(before.files, before.storms, other_id, other)
+        or other.tags.is_pinned
+        or other.layers.size == 1
+    }
+  }
+
+  unfold @shed_one(before, gone)
 }
 
 // Whether every file of `before` is still here, having lost only what File.shed may take.

@@ -169,7 +169,7 @@ pub proof fn History.grows(self, record: Record, bytes: [u8], layout: Layout) {
   claim @then(record).is_saved_as(bytes + record.bytes(), layout)
 }
 
-pub proof fn History.leaves_files_that_can_be_saved(
+pub proof fn History.leaves_what_can_be_saved(
   self,
   done: Int,
   name: Str,
@@ -179,8 +179,7 @@ pub proof fn History.leaves_files_that_can_be_saved(
   require @is_saved_as(bytes, layout), 0 <= done <= @records.size
   decreases done
   claim if file_after(@records[..done], name) is some(file) { can_save(file, layout) }
+  claim storm_after(@records[..done], name) is none or name.size <= 64
 
-  if done > 0 {
-    @leaves_files_that_can_be_saved(done - 1, name, bytes, layout)
-  }
+  if done > 0 { @leaves_what_can_be_saved(done - 1, name, bytes, layout) }
 }

@@ -2,7 +2,8 @@
 
 import ./file { File, FileId }
 import ./policy { Policy }
-import ./value { Files, goes_first, is_eligible, time_to_survey }
+import ./storm { Standing, Storms }
+import ./value { Files, Side, goes_first, is_eligible, is_paired, storms_rating, time_to_survey }
 
 // What the ranking knows of a file. Its times are in seconds, multiplied by the distance weight.
 pub spec data Place {
@@ -10,15 +11,16 @@ pub spec data Place {
   id: FileId,
   time: Int,
   is_full_survey: Bool,
+  is_paired: Bool,
 
   // The value of its finest layer before distance is counted, if that layer may go.
   base: Int?,
   max_credit: Int,
 }
 
-pub spec fn place_of(id: FileId, file: File, policy: Policy) -> Place {
+pub spec fn place_of(id: FileId, file: File, standing: Standing, policy: Policy) -> Place {
   base = file.tags.taken.seconds()
-    + file.tags.storm * policy.storm_credit.seconds()
+    + max(file.tags.storm, standing.rating) * policy.storm_credit.seconds()
     - (file.layers.size - 1) * policy.layer_penalty.seconds()
 
   Place {
@@ -26,14 +28,16 @@ pub spec fn place_of(id: FileId, file: File, policy: Policy) -> Place {
     id,
     time: policy.distance_weight * file.tags.taken.seconds(),
     is_full_survey: file.is_full_survey(),
+    is_paired: standing.is_paired,
     base: if file.can_shed() { base } else { none },
     max_credit: policy.distance_weight * policy.max_distance.seconds(),
   }
 }
 
-pub spec data Score { value: Int, id: FileId }
+pub spec data Score { is_paired: Bool, value: Int, id: FileId }
 
 pub spec fn Score.is_at_most(self, other: Score) -> Bool {
+  if @is_paired != other.is_paired { return other.is_paired }
   @value < other.value or (@value == other.value and @id <= other.id)
 }
 
@@ -41,6 +45,31 @@ pub spec fn least(a: Score?, b: Score?) -> Score? {
   x = a else return b
   y = b else return a
   if x.is_at_most(y) { x } else { y }
+}
+
+pub spec fn Score.is_under(self, other: Score?) -> Bool { @is_at_most(other else self) }
+
+// Bounds spare the prover from comparing each of many scores with all the others.
+pub proof fn is_least_by_its_bounds(found: Score?, a: Score?, b: Score?) {
+  require every bound: Score {
+    bound.is_under(found) == (bound.is_under(a) and bound.is_under(b))
+  }
+
+  claim found == least(a, b)
+
+  has_own_bounds(found, least(a, b))
+  has_own_bounds(least(a, b), found)
+}
+
+// A score is its own highest bound.
+proof fn has_own_bounds(a: Score?, b: Score?) {
+  require every bound: Score { bound.is_under(a) == bound.is_under(b) }
+  claim if a is some(x) { b is some(y) and x.is_at_most(y) }
+
+  if a is some(x) {
+    higher = Score { ..x, value: x.value + 1 }
+    prove x.is_under(b) and not higher.is_under(b)
+  }
 }
 
 // The place's score, given the times of the nearest full surveys before and after it.
@@ -54,7 +83,7 @@ pub spec fn Place.score(self, earlier: Int?, later: Int?) -> Score? {
     if later is some(q) { credit = min(credit, q - @time) }
   }
 
-  Score { value: base + credit, id: @id }
+  Score { is_paired: @is_paired, value: base + credit, id: @id }
 }
 
 pub spec fn Place.survey(self) -> Int? {
@@ -130,11 +159,19 @@ pub proof fn splits(left: [Place], middle: Place, right: [Place], key: (Moment, 
 
   claim if key == middle.key() { before(all, key) == left and after(all, key) == right }
 
+  sides_are_in_order(left, middle, right)
+}
+
+pub proof fn sides_are_in_order(left: [Place], middle: Place, right: [Place]) {
+  require is_in_order(left + [middle] + right)
+  claim is_in_order(left) and is_in_order(right)
+  claim every place in left { place.key() < middle.key() }
+  claim every place in right { place.key() > middle.key() }
+
+  all = left + [middle] + right
   prove all[left.size] == middle
   prove every i in 0..left.size { all[i] == left[i] }
   prove every i in 0..right.size { all[left.size + 1 + i] == right[i] }
-  prove every place in left { place.key() < middle.key() }
-  prove every place in right { place.key() > middle.key() }
 }
 
 pub proof fn filter_keeps_order(places: [Place], keep: fn(Place) -> Bool) {
@@ -158,39 +195,81 @@ pub proof fn stays_in_order(places: [Place], key: (Moment, FileId), added: [Plac
 
 // ## The least score is the lowest value
 
+// The standing that each file was last given.
+pub spec data Standings { given: SpecMap<FileId, Standing> }
+
+pub spec fn Standings.get(self, id: FileId) -> Standing { @given.get(id) else Standing {} }
+
+pub spec fn Standings.differ_only_in(self, id: FileId, was: Standings) -> Bool {
+  every other: FileId { other == id or @get(other) == was.get(other) }
+}
+
+// Whether the storms give the file this standing.
+pub spec fn is_due(
+  standing: Standing,
+  files: Files,
+  storms: Storms,
+  id: FileId,
+  file: File,
+) -> Bool {
+  standing.is_paired == is_paired(files, storms, id, file)
+    and standing.rating == storms_rating(files, storms, id, file)
+}
+
+// Whether each file that matters has its due, apart from those that are `stale`.
+pub spec fn Standings.are_due(self, files: Files, storms: Storms, stale: [FileId]) -> Bool {
+  opaque
+
+  every id, file in files {
+    if matters(file) and not stale.has(id) { is_due(@get(id), files, storms, id, file) }
+  }
+}
+
 // Whether these are the places of just the files that can shed or are full surveys.
-pub spec fn lines_up(places: [Place], files: Files, policy: Policy) -> Bool {
+pub spec fn lines_up(places: [Place], files: Files, standings: Standings, policy: Policy) -> Bool {
   (every place in places {
     files.get(place.id) is some(file)
       and matters(file)
-      and place == place_of(place.id, file, policy)
+      and place == place_of(place.id, file, standings.get(place.id), policy)
   })
     and every id, file in files {
-      if matters(file) { places.has(place_of(id, file, policy)) }
+      if matters(file) { places.has(place_of(id, file, standings.get(id), policy)) }
     }
 }
 
 pub spec fn matters(file: File) -> Bool { file.can_shed() or file.is_full_survey() }
 
-pub proof fn least_score_goes_first(places: [Place], files: Files, policy: Policy) {
-  require is_in_order(places), lines_up(places, files, policy)
+pub proof fn least_score_goes_first(
+  places: [Place],
+  files: Files,
+  storms: Storms,
+  standings: Standings,
+  policy: Policy,
+) {
+  require is_in_order(places), lines_up(places, files, standings, policy)
+  require standings.are_due(files, storms, [])
   claim if least_score(places, none, none) is some(lowest) {
-    goes_first(files, lowest.id, policy)
+    goes_first(files, storms, lowest.id, policy)
   } else {
     every _, file in files { not is_eligible(file) }
   }
 
   least_from(places, 0)
   prove every at in 0..places.size {
-    score_at(places, at) == true_score(files, places[at].id, policy)
+    score_at(places, at) == true_score(files, storms, places[at].id, policy)
   } by {
-    score_is_value(places, at, files, policy)
+    score_is_value(places, at, files, storms, standings, policy)
   }
 }
 
-spec fn true_score(files: Files, id: FileId, policy: Policy) -> Score? {
+spec fn true_score(files: Files, storms: Storms, id: FileId, policy: Policy) -> Score? {
   file = try files.get(id)
-  if is_eligible(file) { Score { value: value.value(files, id, file, policy), id } } else { none }
+  if not is_eligible(file) { return none }
+  Score {
+    is_paired: is_paired(files, storms, id, file),
+    value: value.value(files, storms, id, file, policy),
+    id,
+  }
 }
 
 spec fn score_at(places: [Place], at: Int) -> Score? {
@@ -218,25 +297,41 @@ proof fn least_from(places: [Place], from: Int) {
   }
 }
 
-proof fn score_is_value(places: [Place], at: Int, files: Files, policy: Policy) {
-  require is_in_order(places), lines_up(places, files, policy), 0 <= at < places.size
-  claim score_at(places, at) == true_score(files, places[at].id, policy)
+proof fn score_is_value(
+  places: [Place],
+  at: Int,
+  files: Files,
+  storms: Storms,
+  standings: Standings,
+  policy: Policy,
+) {
+  require is_in_order(places), lines_up(places, files, standings, policy), 0 <= at < places.size
+  require standings.are_due(files, storms, [])
+  claim score_at(places, at) == true_score(files, storms, places[at].id, policy)
 
   place = places[at]
   if files.get(place.id) is some(file) {
+    prove is_due(standings.get(place.id), files, storms, place.id, file)
     weight = Int(policy.distance_weight)
     most = policy.max_distance.seconds()
     back = time_to_survey(files, place.id, file, :earlier, most)
     on = time_to_survey(files, place.id, file, :later, most)
-    earlier_survey(places, at, files, file, policy)
-    later_survey(places, at, files, file, policy)
+    earlier_survey(places, at, files, file, standings, policy)
+    later_survey(places, at, files, file, standings, policy)
     scaling_keeps_order(back + on, most, weight)
     scaling_keeps_order(on, back, weight)
   }
 }
 
-proof fn earlier_survey(places: [Place], at: Int, files: Files, file: File, policy: Policy) {
-  require is_in_order(places), lines_up(places, files, policy), 0 <= at < places.size
+proof fn earlier_survey(
+  places: [Place],
+  at: Int,
+  files: Files,
+  file: File,
+  standings: Standings,
+  policy: Policy,
+) {
+  require is_in_order(places), lines_up(places, files, standings, policy), 0 <= at < places.size
   require files.get(places[at].id) == file
 
   spec place = places[at]
@@ -269,8 +364,15 @@ proof fn earlier_survey(places: [Place], at: Int, files: Files, file: File, poli
   }
 }
 
-proof fn later_survey(places: [Place], at: Int, files: Files, file: File, policy: Policy) {
-  require is_in_order(places), lines_up(places, files, policy), 0 <= at < places.size
+proof fn later_survey(
+  places: [Place],
+  at: Int,
+  files: Files,
+  file: File,
+  standings: Standings,
+  policy: Policy,
+) {
+  require is_in_order(places), lines_up(places, files, standings, policy), 0 <= at < places.size
   require files.get(places[at].id) == file
 
   spec place = places[at]
@@ -303,7 +405,7 @@ proof fn later_survey(places: [Place], at: Int, files: Files, file: File, policy
   }
 }
 
-proof fn first_survey_is_first(places: [Place]) {
+pub proof fn first_survey_is_first(places: [Place]) {
   claim if places.find_where(place => place.is_full_survey) is some(at) {
     first_survey(places) == places[at].time
   } else {
@@ -321,4 +423,48 @@ proof fn last_survey_is_last(places: [Place]) {
   }
 
   if not places.is_empty() { last_survey_is_last(places[1..]) }
+}
+
+// ## The nearest survey
+
+// Whether `found` is the key of the nearest full survey on one side of `key`, if there is one.
+pub spec fn is_nearest_in(
+  places: [Place],
+  side: Side,
+  key: (Moment, FileId),
+  found: (Moment, FileId)?,
+) -> Bool {
+  (if found is some(nearest) {
+    is_beyond(side, key, nearest)
+      and any place in places { place.is_full_survey and place.key() == nearest }
+  })
+    and every place in places {
+      if place.is_full_survey and is_beyond(side, key, place.key()) {
+        found is some(nearest) and not is_beyond(side, place.key(), nearest)
+      }
+    }
+}
+
+// The same, among files.
+pub spec fn is_nearest(
+  files: Files,
+  side: Side,
+  key: (Moment, FileId),
+  found: (Moment, FileId)?,
+) -> Bool {
+  (if found is some(nearest) {
+    is_beyond(side, key, nearest)
+      and files.get(nearest.1) is some(file)
+      and file.is_full_survey()
+      and file.tags.taken == nearest.0
+  })
+    and every id, file in files {
+      if file.is_full_survey() and is_beyond(side, key, (file.tags.taken, id)) {
+        found is some(nearest) and not is_beyond(side, (file.tags.taken, id), nearest)
+      }
+    }
+}
+
+spec fn is_beyond(side: Side, key: (Moment, FileId), other: (Moment, FileId)) -> Bool {
+  if side is :earlier { other < key } else { other > key }
 }

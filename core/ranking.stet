@@ -3,11 +3,14 @@
 // Files are kept in an AVL tree by time, and each node has a summary of the files below it.
 
 import ./file { File, FileId }
-import ./lineup { Place, after, before, is_in_order, lines_up, matters, place_of }
+import ./lineup {
+  Place, Standings, after, before, is_in_order, is_nearest, is_nearest_in, lines_up, matters,
+  place_of,
+}
 import ./policy { Policy }
-import ./storm { Standing, Storm }
+import ./storm { Standing, Storm, Storms }
 import ./summary { Summary, join, summary_of }
-import ./value { Files, goes_first, is_eligible }
+import ./value { Files, goes_first, is_during, is_eligible }
 
 pub type Key = (Moment, FileId)
 type Tree = Box<Node>?
@@ -51,7 +54,11 @@ spec fn Node.is_sound_with(self, places: [Place]) -> Bool {
 }
 
 // It only holds the files that can shed or are full surveys.
-pub type Ranking { pub readonly policy: Policy, root: Tree = none }
+pub type Ranking {
+  pub readonly policy: Policy,
+  root: Tree = none,
+  pub readonly standings: ProofOnly<Standings> = proof_only(Standings { given: SpecMap() }),
+}
   claim is_sound(@root) and is_in_order(places_in(@root))
 
 pub spec fn Ranking.places(self) -> [Place] {
@@ -60,17 +67,23 @@ pub spec fn Ranking.places(self) -> [Place] {
   places_in(@root)
 }
 
-// Whether it's up to date with these files.
+// Whether it's up to date with these files, apart from their standings.
 pub spec fn Ranking.ranks(self, files: Files) -> Bool {
   opaque
 
-  lines_up(@places(), files, @policy)
+  lines_up(@places(), files, @standings, @policy)
+}
+
+pub spec fn Ranking.is_up_to_date(self, files: Files, storms: Storms) -> Bool {
+  @ranks(files) and @standings.are_due(files, storms, [])
 }
 
 pub fn Ranking.new(policy: Policy) -> Ranking {
   claim result.policy == policy
   claim every files: Files {
-    if files.is_empty() { result.ranks(files) }
+    every storms: Storms {
+      if files.is_empty() { result.is_up_to_date(files, storms) }
+    }
   }
 
   Ranking { policy }
@@ -80,27 +93,49 @@ pub fn Ranking.new(policy: Policy) -> Ranking {
 // a storm's pair only counts if no other file can.
 pub fn Ranking.lowest(self) -> FileId? {
   claim every files: Files {
-    if @ranks(files) {
-      if result is some(id) {
-        goes_first(files, id, @policy)
-      } else {
-        every _, file in files { not is_eligible(file) }
+    every storms: Storms {
+      if @is_up_to_date(files, storms) {
+        if result is some(id) {
+          goes_first(files, storms, id, @policy)
+        } else {
+          every _, file in files { not is_eligible(file) }
+        }
       }
     }
   } by {
-    lineup.least_score_goes_first(@places(), files, @policy)
+    lineup.least_score_goes_first(@places(), files, storms, @standings, @policy)
   }
 
   @root?.subtree.lowest_id()
 }
 
 // Returns the last full survey before this key, which needn't be a file's.
-pub fn Ranking.survey_before(self, key: Key) -> Key? { last_survey_before(@root, key) }
+pub fn Ranking.survey_before(self, key: Key) -> Key? {
+  claim every files: Files {
+    if @ranks(files) { is_nearest(files, :earlier, key, result) }
+  }
 
-pub fn Ranking.survey_after(self, key: Key) -> Key? { first_survey_after(@root, key) }
+  last_survey_before(@root, key)
+}
+
+pub fn Ranking.survey_after(self, key: Key) -> Key? {
+  claim every files: Files {
+    if @ranks(files) { is_nearest(files, :later, key, result) }
+  }
+
+  first_survey_after(@root, key)
+}
 
 // Returns the files here that were taken in this storm.
 pub fn Ranking.ids_during(self, storm: Storm) -> List<FileId> {
+  claim every files: Files {
+    if @ranks(files) {
+      every id, file in files {
+        if matters(file) and is_during(storm, file.tags.taken) { result.has(id) }
+      }
+    }
+  }
+
   var ids = List<FileId>()
   add_ids_during(@root, storm, edit ids)
   ids
@@ -110,12 +145,14 @@ pub fn Ranking.ids_during(self, storm: Storm) -> List<FileId> {
 pub fn Ranking.update(edit self, id: FileId, file: File, standing: Standing = Standing {}) {
   claim @policy == old @policy
   claim @follows(old self, id, file.tags.taken, file)
+  claim if matters(file) { @standings.get(id) == standing }
 
   if file.can_shed() or file.is_full_survey() {
     proof lineup.stays_in_order(places_in(@root), (file.tags.taken, id), [
-      place_of(id, file, @policy),
+      place_of(id, file, standing, @policy),
     ])
     put(edit @root, (file.tags.taken, id), summary_of(id, file, standing, @policy))
+    @standings = proof_only(Standings { given: @standings.given.with_entry(id, standing) })
   } else {
     @remove(id, file)
   }
@@ -134,12 +171,13 @@ pub spec fn Ranking.follows(self, was: Ranking, id: FileId, taken: Moment, now: 
   opaque
 
   added: [Place] = if now is some(file) and matters(file) {
-    [place_of(id, file, @policy)]
+    [place_of(id, file, @standings.get(id), @policy)]
   } else {
     []
   }
 
   @policy == was.policy
+    and @standings.differ_only_in(id, was.standings)
     and (if now is some(file) { file.tags.taken == taken })
     and @places() == before(was.places(), (taken, id)) + added + after(was.places(), (taken, id))
 }
@@ -156,19 +194,24 @@ pub proof fn Ranking.keeps_up(
   require was.ranks(files), @follows(was, id, taken, changed.get(id))
   require if files.get(id) is some(file) { file.tags.taken == taken }
   require every other: FileId { other == id or changed.get(other) == files.get(other) }
-  claim @ranks(changed)
+  claim @ranks(changed) and @standings.differ_only_in(id, was.standings)
 
   unfold was.ranks(files)
   unfold @follows(was, id, taken, changed.get(id))
   prove every place in @places() { place.id == id or was.places().has(place) }
   prove every place in was.places() { place.id == id or @places().has(place) }
-  prove lines_up(@places(), changed, @policy)
+  prove lines_up(@places(), changed, @standings, @policy)
 }
 
 // It leaves the path to `key` at most once, since a subtree off that path has a survey or is
 // skipped.
 fn last_survey_before(tree: Tree, key: Key) -> Key? {
+  proved require is_sound(tree) and is_in_order(places_in(tree))
+  claim is_nearest_in(places_in(tree), :earlier, key, result)
+
   node = try tree
+  prove node.own.places == [node.own.places[0]]
+  proof lineup.sides_are_in_order(places_in(node.left), node.own.places[0], places_in(node.right))
   if not node.subtree.has_survey() { return none }
   if node.key < key {
     if last_survey_before(node.right, key) is some(found) { return found }
@@ -179,7 +222,12 @@ fn last_survey_before(tree: Tree, key: Key) -> Key? {
 }
 
 fn first_survey_after(tree: Tree, key: Key) -> Key? {
+  proved require is_sound(tree) and is_in_order(places_in(tree))
+  claim is_nearest_in(places_in(tree), :later, key, result)
+
   node = try tree
+  prove node.own.places == [node.own.places[0]]
+  proof lineup.sides_are_in_order(places_in(node.left), node.own.places[0], places_in(node.right))
   if not node.subtree.has_survey() { return none }
   if node.key > key {
     if first_survey_after(node.left, key) is some(found) { return found }
@@ -190,7 +238,15 @@ fn first_survey_after(tree: Tree, key: Key) -> Key? {
 }
 
 fn add_ids_during(tree: Tree, storm: Storm, edit ids: List<FileId>) {
+  proved require is_sound(tree) and is_in_order(places_in(tree))
+  claim every id in old ids { ids.has(id) }
+  claim every place in places_in(tree) {
+    if is_during(storm, place.taken) { ids.has(place.id) }
+  }
+
   node = tree else return
+  prove node.own.places == [node.own.places[0]]
+  proof lineup.sides_are_in_order(places_in(node.left), node.own.places[0], places_in(node.right))
   (taken, id) = node.key
   if taken >= storm.start { add_ids_during(node.left, storm, edit ids) }
   if storm.covers(taken) { ids.push(id) }

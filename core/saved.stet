@@ -151,6 +151,15 @@ pub fn load(bytes: [u8], layout: Layout, policy: Policy) -> Catalog {
   spec replayed = files
   prove every earlier: Catalog {
     if is_saved_in(earlier, bytes, layout) {
+      storms == earlier.storms and storms.size == earlier.storms.size
+    }
+  } by {
+    prove every name: Text { storms.get(name) == earlier.storms.get(name) }
+    permutation_of_equal_maps(storms, earlier.storms)
+  }
+
+  prove every earlier: Catalog {
+    if is_saved_in(earlier, bytes, layout) {
       are_apart_within(
         retired + files.flat_map(file => extents_of(file.layers)),
         earlier.block_count,
@@ -167,6 +176,10 @@ pub fn load(bytes: [u8], layout: Layout, policy: Policy) -> Catalog {
     if past.is_saved_as(bytes, layout) { is_left_by(catalog, past) }
   } by {
     has_what_is_left(catalog, past, replayed)
+  }
+
+  prove if bytes.is_empty() { catalog.files.is_empty() and catalog.storms.is_empty() } by {
+    nothing_is_left(catalog)
   }
 
   catalog
@@ -203,6 +216,14 @@ proof fn has_what_is_left(catalog: Catalog, past: History, files: [File]) {
   require past.leaves(files), catalog.has_just(files), catalog.retired == retired_by(past.records)
   require past.leaves_storms(catalog.storms)
   claim is_left_by(catalog, past)
+}
+
+proof fn nothing_is_left(catalog: Catalog) {
+  require is_left_by(catalog, History { records: [] })
+  claim catalog.files.is_empty() and catalog.storms.is_empty()
+
+  if catalog.files.values().first() is some(file) { prove catalog.find(file.name) is none }
+  if catalog.storms.keys().first() is some(name) { prove catalog.storms.get(name) is none }
 }
 
 // Adding the record of a change keeps the bytes in step with the catalog.
@@ -276,7 +297,11 @@ pub proof fn saved_files_can_be_saved_again(catalog: Catalog, bytes: [u8], layou
     }
   } by {
     prove every _, file in catalog.files { can_save(file, layout) } by {
-      past.leaves_files_that_can_be_saved(past.records.size, file.name, bytes, layout)
+      past.leaves_what_can_be_saved(past.records.size, file.name, bytes, layout)
+    }
+
+    prove every name, _ in catalog.storms { name.size <= 64 } by {
+      past.leaves_what_can_be_saved(past.records.size, name, bytes, layout)
     }
   }
 }

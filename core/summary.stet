@@ -49,6 +49,14 @@ pub type Summary {
 spec fn Summary.finished(self, earlier: Int?, later: Int?) -> Score? {
   opaque
 
+  claim every bound: Score {
+    bound.is_under(result)
+      == (bound.is_under(score(@lowest, 0, 0))
+        and bound.is_under(score(@needs_earlier, earlier, 0))
+        and bound.is_under(score(@needs_later, 0, later))
+        and bound.is_under(score(@needs_both, earlier, later)))
+  }
+
   least(
     least(score(@lowest, 0, 0), score(@needs_earlier, earlier, 0)),
     least(score(@needs_later, 0, later), score(@needs_both, earlier, later)),
@@ -57,7 +65,11 @@ spec fn Summary.finished(self, earlier: Int?, later: Int?) -> Score? {
 
 spec fn score(candidate: Candidate?, earlier: Int?, later: Int?) -> Score? {
   found = try candidate
-  Score { value: found.value - (try earlier) + (try later), id: found.id }
+  Score {
+    is_paired: found.is_paired,
+    value: found.value - (try earlier) + (try later),
+    id: found.id,
+  }
 }
 
 pub fn Summary.lowest_id(self) -> FileId? {
@@ -66,13 +78,18 @@ pub fn Summary.lowest_id(self) -> FileId? {
   @lowest?.id
 }
 
-pub fn Summary.has_survey(self) -> Bool { @surveys is not none }
+pub fn Summary.has_survey(self) -> Bool {
+  claim result == any place in @places { place.is_full_survey }
+
+  proof lineup.first_survey_is_first(@places)
+  @surveys is not none
+}
 
 pub fn summary_of(id: FileId, file: File, standing: Standing, policy: Policy) -> Summary {
-  claim result.places == [place_of(id, file, policy)]
+  claim result.places == [place_of(id, file, standing, policy)]
 
   time = policy.distance_weight * file.tags.taken.seconds()
-  var summary = Summary { places: proof_only([place_of(id, file, policy)]) }
+  var summary = Summary { places: proof_only([place_of(id, file, standing, policy)]) }
   if file.is_full_survey() { summary.surveys = (time, time) }
   if file.can_shed() {
     is_paired = standing.is_paired
@@ -125,7 +142,8 @@ pub fn join(early: Summary, late: Summary) -> Summary {
       both.finished(earlier, later) == least_score(both.places, earlier, later)
     }
   } by {
-    prove both.finished(earlier, later) == least(
+    lineup.is_least_by_its_bounds(
+      both.finished(earlier, later),
       early.finished(earlier, late.surveys?.0 else later),
       late.finished(early.surveys?.1 else earlier, later),
     )

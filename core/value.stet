@@ -3,15 +3,21 @@
 
 import ./file { File, FileId }
 import ./policy { Policy }
+import ./storm { Storm, Storms }
 
 pub type Files = Map<FileId, File>
 
-// Whether this file's finest layer is the lowest-valued one that may go. A tie goes against the
-// file that was written first.
-pub spec fn goes_first(files: Files, id: FileId, policy: Policy) -> Bool {
+// Whether this file's finest layer is the lowest-valued one that may go. The storms' pairs come
+// after every other file, and a tie goes against the file that was written first.
+pub spec fn goes_first(files: Files, storms: Storms, id: FileId, policy: Policy) -> Bool {
   files.get(id) is some(file) and is_eligible(file) and every other_id, other in files {
     if is_eligible(other) {
-      (value(files, id, file, policy), id) <= (value(files, other_id, other, policy), other_id)
+      if is_paired(files, storms, id, file) == is_paired(files, storms, other_id, other) {
+        (value(files, storms, id, file, policy), id)
+          <= (value(files, storms, other_id, other, policy), other_id)
+      } else {
+        is_paired(files, storms, other_id, other)
+      }
     }
   }
 }
@@ -19,11 +25,12 @@ pub spec fn goes_first(files: Files, id: FileId, policy: Policy) -> Bool {
 pub spec fn is_eligible(file: File) -> Bool { not file.tags.is_pinned and file.layers.size > 1 }
 
 // The value of a file's finest layer. Today's date would take the same from every value.
-pub spec fn value(files: Files, id: FileId, file: File, policy: Policy) -> Int {
+pub spec fn value(files: Files, storms: Storms, id: FileId, file: File, policy: Policy) -> Int {
   opaque
 
   file.tags.taken.seconds()
-    + file.tags.storm * policy.storm_credit.seconds()
+    + max(Int(file.tags.storm), storms_rating(files, storms, id, file))
+      * policy.storm_credit.seconds()
     + policy.distance_weight * distance(files, id, file, policy.max_distance.seconds())
     - (file.layers.size - 1) * policy.layer_penalty.seconds()
 }
@@ -79,4 +86,63 @@ pub spec fn is_survey_on(
 
 pub spec fn seconds_apart(a: File, b: File) -> Int {
   (a.tags.taken.seconds() - b.tags.taken.seconds()).abs()
+}
+
+// The highest rating of the storms that a file was taken in, or whose pair it's in.
+pub spec fn storms_rating(files: Files, storms: Storms, id: FileId, file: File) -> Int {
+  opaque
+
+  claim result >= 0
+  claim every _, storm in storms {
+    if is_rated_by(files, storm, id, file) { result >= storm.rating }
+  }
+
+  claim result == 0 or any _, storm in storms {
+    is_rated_by(files, storm, id, file) and result == storm.rating
+  }
+
+  var highest = 0
+  for _, storm in storms {
+    if is_rated_by(files, storm, id, file) { highest = max(highest, Int(storm.rating)) }
+  }
+
+  highest
+}
+
+pub spec fn is_rated_by(files: Files, storm: Storm, id: FileId, file: File) -> Bool {
+  is_during(storm, file.tags.taken) or is_in_pair(files, storm, id, file)
+}
+
+pub spec fn is_during(storm: Storm, taken: Moment) -> Bool {
+  taken >= storm.start and not has_ended(storm, taken)
+}
+
+pub spec fn has_ended(storm: Storm, taken: Moment) -> Bool {
+  storm.end is some(end) and end < taken
+}
+
+pub spec fn is_paired(files: Files, storms: Storms, id: FileId, file: File) -> Bool {
+  opaque
+
+  any _, storm in storms { is_in_pair(files, storm, id, file) }
+}
+
+pub spec fn is_in_pair(files: Files, storm: Storm, id: FileId, file: File) -> Bool {
+  opaque
+
+  is_before(files, storm, id, file) or is_after(files, storm, id, file)
+}
+
+// Whether this is the latest fully detailed survey that was taken before the storm's start.
+pub spec fn is_before(files: Files, storm: Storm, id: FileId, file: File) -> Bool {
+  is_fully_detailed(file) and file.tags.taken < storm.start and every other_id, other in files {
+    if is_survey_on(:later, id, file, other_id, other) { other.tags.taken >= storm.start }
+  }
+}
+
+// Whether this is the earliest that was taken after its end.
+pub spec fn is_after(files: Files, storm: Storm, id: FileId, file: File) -> Bool {
+  is_fully_detailed(file) and has_ended(storm, file.tags.taken) and every other_id, other in files {
+    if is_survey_on(:earlier, id, file, other_id, other) { not has_ended(storm, other.tags.taken) }
+  }
 }
