@@ -162,16 +162,11 @@ pub proof fn splits(left: [Place], middle: Place, right: [Place], key: (Moment, 
   sides_are_in_order(left, middle, right)
 }
 
-pub proof fn sides_are_in_order(left: [Place], middle: Place, right: [Place]) {
+proof fn sides_are_in_order(left: [Place], middle: Place, right: [Place]) {
   require is_in_order(left + [middle] + right)
   claim is_in_order(left) and is_in_order(right)
   claim every place in left { place.key() < middle.key() }
   claim every place in right { place.key() > middle.key() }
-
-  all = left + [middle] + right
-  prove all[left.size] == middle
-  prove every i in 0..left.size { all[i] == left[i] }
-  prove every i in 0..right.size { all[left.size + 1 + i] == right[i] }
 }
 
 pub proof fn filter_keeps_order(places: [Place], keep: fn(Place) -> Bool) {
@@ -357,7 +352,6 @@ proof fn earlier_survey(
       }
 
       prove back == min(apart, most)
-      scaling_keeps_order(0, apart, policy.distance_weight)
       scaling_keeps_order(apart, most, policy.distance_weight)
       scaling_keeps_order(most, apart, policy.distance_weight)
     }
@@ -405,7 +399,7 @@ proof fn later_survey(
   }
 }
 
-pub proof fn first_survey_is_first(places: [Place]) {
+proof fn first_survey_is_first(places: [Place]) {
   claim if places.find_where(place => place.is_full_survey) is some(at) {
     first_survey(places) == places[at].time
   } else {

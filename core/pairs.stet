@@ -79,10 +79,8 @@ fn rate(edit ranking: Ranking, ids: [FileId], files: Files, storms: Storms) {
   claim ranking.is_up_to_date(files, storms) and ranking.policy == old ranking.policy
 
   for done, id in ids {
-    invariant ranking.ranks(files) and ranking.policy == old ranking.policy
     invariant ranking.standings.are_due(files, storms, ids[done..])
 
-    prove ids[done..] == [id] + ids[done + 1..]
     file = files.get(id) else continue
     around = neighbors_of(ranking, (file.tags.taken, id))
     standing = standing_of(file, around, storms)
@@ -184,11 +182,6 @@ spec fn Neighbors.give(self, standing: Standing, file: File, storms: Storms) -> 
     })
 }
 
-proof fn Neighbors.decide_pair(self, files: Files, storm: Storm, id: FileId, file: File) {
-  require @are_of((file.tags.taken, id), files)
-  claim is_in_pair(files, storm, id, file) == @pair(file, storm)
-}
-
 proof fn Neighbors.give_what_is_due(
   self,
   standing: Standing,
@@ -199,10 +192,6 @@ proof fn Neighbors.give_what_is_due(
 ) {
   require @are_of((file.tags.taken, id), files), @give(standing, file, storms)
   claim is_due(standing, files, storms, id, file)
-
-  prove every _, storm in storms { is_in_pair(files, storm, id, file) == @pair(file, storm) } by {
-    @decide_pair(files, storm, id, file)
-  }
 }
 
 // Whether a change at `key` can move the file with this id into the storm's pair, or out of it.
@@ -223,18 +212,9 @@ proof fn Neighbors.shield_pair(
   require id != key.1, files.get(id) == file, not @may_move(key, storm, id)
   claim is_in_pair(files, storm, id, file) == is_in_pair(was, storm, id, file)
 
-  unfold @are_of(key, files)
+  // Only the next survey decides whether this one is a "before", and only the previous an "after".
   prove is_before(files, storm, id, file) == is_before(was, storm, id, file)
-  prove is_after(files, storm, id, file) == is_after(was, storm, id, file)
-}
-
-proof fn same_pairs_rate_alike(was: Files, files: Files, storms: Storms, id: FileId, file: File) {
-  require every _, storm in storms {
-    is_in_pair(files, storm, id, file) == is_in_pair(was, storm, id, file)
-  }
-
-  claim is_paired(files, storms, id, file) == is_paired(was, storms, id, file)
-  claim storms_rating(files, storms, id, file) == storms_rating(was, storms, id, file)
+    and is_after(files, storm, id, file) == is_after(was, storm, id, file)
 }
 
 proof fn Neighbors.are_all_that_go_stale(
@@ -264,8 +244,6 @@ proof fn Neighbors.are_all_that_go_stale(
     } by {
       @shield_pair(key, was, files, storm, id, file)
     }
-
-    same_pairs_rate_alike(was, files, storms, id, file)
   }
 }
 

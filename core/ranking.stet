@@ -210,8 +210,6 @@ fn last_survey_before(tree: Tree, key: Key) -> Key? {
   claim is_nearest_in(places_in(tree), :earlier, key, result)
 
   node = try tree
-  prove node.own.places == [node.own.places[0]]
-  proof lineup.sides_are_in_order(places_in(node.left), node.own.places[0], places_in(node.right))
   if not node.subtree.has_survey() { return none }
   if node.key < key {
     if last_survey_before(node.right, key) is some(found) { return found }
@@ -226,8 +224,6 @@ fn first_survey_after(tree: Tree, key: Key) -> Key? {
   claim is_nearest_in(places_in(tree), :later, key, result)
 
   node = try tree
-  prove node.own.places == [node.own.places[0]]
-  proof lineup.sides_are_in_order(places_in(node.left), node.own.places[0], places_in(node.right))
   if not node.subtree.has_survey() { return none }
   if node.key > key {
     if first_survey_after(node.left, key) is some(found) { return found }
@@ -245,8 +241,6 @@ fn add_ids_during(tree: Tree, storm: Storm, edit ids: List<FileId>) {
   }
 
   node = tree else return
-  prove node.own.places == [node.own.places[0]]
-  proof lineup.sides_are_in_order(places_in(node.left), node.own.places[0], places_in(node.right))
   (taken, id) = node.key
   if taken >= storm.start { add_ids_during(node.left, storm, edit ids) }
   if storm.covers(taken) { ids.push(id) }

@@ -148,13 +148,11 @@ pub fn load(bytes: [u8], layout: Layout, policy: Policy) -> Catalog {
 
   prove if bytes.is_empty() { History { records: [] }.is_saved_as(bytes, layout) }
   records.Replayed { files, retired, storms } = take records.replay(bytes, layout)
-  spec replayed = files
   prove every earlier: Catalog {
     if is_saved_in(earlier, bytes, layout) {
       storms == earlier.storms and storms.size == earlier.storms.size
     }
   } by {
-    prove every name: Text { storms.get(name) == earlier.storms.get(name) }
     permutation_of_equal_maps(storms, earlier.storms)
   }
 
@@ -166,7 +164,6 @@ pub fn load(bytes: [u8], layout: Layout, policy: Policy) -> Catalog {
       )
     }
   } by {
-    prove every file in files { earlier.find(file.name) == file }
     some_files_are_apart(earlier, files)
   }
 
@@ -174,8 +171,6 @@ pub fn load(bytes: [u8], layout: Layout, policy: Policy) -> Catalog {
     Catalog.of(files, retired, layout.block_count, policy, storms) else fail Problem.damaged_catalog
   prove every past: History {
     if past.is_saved_as(bytes, layout) { is_left_by(catalog, past) }
-  } by {
-    has_what_is_left(catalog, past, replayed)
   }
 
   prove if bytes.is_empty() { catalog.files.is_empty() and catalog.storms.is_empty() } by {
@@ -212,18 +207,11 @@ proof fn some_files_hold_less(files: [File], all: [File], block: Int) {
   }
 }
 
-proof fn has_what_is_left(catalog: Catalog, past: History, files: [File]) {
-  require past.leaves(files), catalog.has_just(files), catalog.retired == retired_by(past.records)
-  require past.leaves_storms(catalog.storms)
-  claim is_left_by(catalog, past)
-}
-
 proof fn nothing_is_left(catalog: Catalog) {
   require is_left_by(catalog, History { records: [] })
   claim catalog.files.is_empty() and catalog.storms.is_empty()
 
   if catalog.files.values().first() is some(file) { prove catalog.find(file.name) is none }
-  if catalog.storms.keys().first() is some(name) { prove catalog.storms.get(name) is none }
 }
 
 // Adding the record of a change keeps the bytes in step with the catalog.

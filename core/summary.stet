@@ -81,7 +81,6 @@ pub fn Summary.lowest_id(self) -> FileId? {
 pub fn Summary.has_survey(self) -> Bool {
   claim result == any place in @places { place.is_full_survey }
 
-  proof lineup.first_survey_is_first(@places)
   @surveys is not none
 }
 
