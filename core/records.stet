@@ -243,9 +243,6 @@ fn Replay.apply_next(edit self, edit input: Cursor, layout: Layout) {
             == if name == record.name() { record.applied_to(was) } else { (old self).find(name) }
         }
     }
-  } by {
-    // One kind at a time is quicker to prove.
-    cases record
   }
 
   kind = input.u8()
