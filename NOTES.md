@@ -1,19 +1,26 @@
 # Notes
 
 ## Open questions
-None.
+The ticket for `add_layer` leaves out two cases in which it would break rule 2. Are these the answers
+that you want?
+- **The file is missing a layer,** which was shed, or left out by `write_what_fits`. The new layer
+  would come after a gap, so the call fails with `missing_layers`, ahead of `no_room`.
+- **Making room would shed one of the file's own layers.** That would leave a gap too, so they can't
+  go during the call, and `no_room` doesn't count them as available. Other files shed instead, even
+  if their layers are worth more, and in the end even a storm's pair.
 
 ## Rules that must always hold
 1. I never lose an essential layer, or any layer of a pinned file, unless I remove the file.
 2. What's left of a file is its first layers, with no gap, and with the bytes that I wrote.
 3. The lowest-valued layer that may go is the one that goes, and shedding stops once there's room.
-   Rule 12 says when a layer of a storm's pair may go.
-4. A write that can't fit costs me nothing: no layer is shed, and the card isn't touched.
+   Rule 12 says when a layer of a storm's pair may go. No layer may go for a new one of its own file.
+4. A write or a new layer that can't fit costs me nothing: no layer is shed, and the card isn't
+   touched.
 5. Bad blocks cost me only their own room. The camera keeps recording until essential layers, pinned
    files and retired blocks fill the card.
 6. Freeing space never moves or rewrites the contents of a file.
 7. No block belongs to two layers, or to a layer and the free space.
-8. A power cut never undoes a call that had returned, and never leaves half a file.
+8. A power cut never undoes a call that had returned, and never leaves half a file or half a layer.
 9. One garbled or unreadable sector costs me at most the layer that it's in, and I'm told when I
    read that layer.
 10. No change through a volume that's out of date ever touches the card.
@@ -22,6 +29,9 @@ None.
 12. A storm's "before" and "after" lose nothing while any file outside the storms' pairs has a layer
     that could go.
 13. Storms never cost a new picture any room.
+14. Adding a layer never moves or rewrites the layers that are already stored.
+15. When `add_layer` returns, the new layer reads back with the bytes that I gave, also after a power
+    cut.
 
 ## Other rules
 - A file is a fully detailed survey if it's marked as a survey (the default), was given optional
@@ -33,22 +43,26 @@ None.
 - `write` is all or nothing. `write_what_fits` leaves out the layers that couldn't fit whatever was
   shed. Neither counts the new file in choosing what to shed.
 - An essential layer has one copy, so a bad sector there loses that layer.
-- A write that the card or the power interrupts may have shed layers.
+- A write or an `add_layer` that the card or the power interrupts may have shed layers.
 - A card that has the very same catalog as the volume's own isn't a swap, as with an exact copy, or
   two empty cards that were formatted alike.
 - A change that can't read enough of the card to check it fails with `card_failed`.
 - A block is retired when it refuses a write, the card then takes one elsewhere, and the block
-  refuses again. Only a write finds a bad block, so `bad` doesn't count one that none has reached.
+  refuses again. Only storing a layer finds a bad block, so `bad` doesn't count one that no layer
+  has reached.
 - A mount only says `not_formatted` if it can read all three places for the label. A blank card with
   one of them unreadable gives `card_failed`.
 - If two layers have the same value, the file that was written first loses its layer first.
 - Values count whole seconds: each file's time and each span of the policy is rounded down first.
 - The caller gives each file's time, in any order. A file dated far in the future counts as new
   until then, and one dated far in the past as old.
-- A file can't be changed or replaced. Writing to a name that's in use fails.
-- Pinning keeps the layers that a file has left. `remove` removes even a pinned file.
+- A file can gain layers, but its stored ones can't be changed or replaced. Writing to a name that's
+  in use fails.
+- Pinning keeps the layers that a file has left, and any that are added. `remove` removes even a
+  pinned file.
 - `write_what_fits` stores a pinned file whole or not at all.
-- A file that `write_what_fits` cut down isn't a fully detailed survey.
+- A file that `write_what_fits` cut down isn't a fully detailed survey. One that's still waiting for
+  a finer layer can be, since only the layers given so far count.
 - A layer may be empty. Every layer takes at least one block.
 - A card has fewer than 2^32 blocks, and a block is a multiple of 512 bytes.
 - The policy isn't saved on the card. Each mount gives its own.
