@@ -1,4 +1,4 @@
-// A file's layers, and the only way that it can lose one.
+// A file's layers, and the only ways that it can gain or lose one.
 
 import crc { crc32c }
 import ./space { Extent, blocks_in }
@@ -55,10 +55,10 @@ pub fn File.new(take name: Text, tags: Tags, layers_given: Size, take layers: Li
 
 pub fn File.can_shed(self) -> Bool { not @tags.is_pinned and @layers.size > 1 }
 
+pub fn File.is_whole(self) -> Bool { @layers.size == @layers_given }
+
 // A file that never had optional layers has no detail to stand in for a neighbor's.
-pub fn File.is_full_survey(self) -> Bool {
-  @tags.is_survey and @layers_given > 1 and @layers.size == @layers_given
-}
+pub fn File.is_full_survey(self) -> Bool { @tags.is_survey and @layers_given > 1 and @is_whole() }
 
 // The blocks that shedding could free.
 pub fn File.sheddable_blocks(self) -> Int {
@@ -91,6 +91,21 @@ pub fn File.shed(edit self) -> Layer? {
 
   if not @can_shed() { return none }
   @layers.pop()
+}
+
+// Only a whole file can take a layer, since in any other it would come after a gap.
+pub fn File.add_layer(edit self, take layer: Layer) {
+  require @is_whole()
+  claim self == (old self).with_layer(layer)
+
+  @layers_given += 1
+  @layers.push(layer)
+}
+
+// The file with one more layer, if it can take one.
+pub spec fn File.with_layer(self, layer: Layer) -> File? {
+  if @layers.size != @layers_given { return none }
+  File { ..self, layers_given: @layers_given + 1, layers: @layers + [layer] }
 }
 
 pub spec fn File.without_finest_layer(self) -> File {

@@ -14,6 +14,7 @@ pub spec type Record =
   | retire(Extent)
   | storm(Text, Storm)
   | forget(Text)
+  | grow(Text, Layer)
 
 pub spec fn Record.bytes(self) -> [u8] {
   match self {
@@ -24,6 +25,7 @@ pub spec fn Record.bytes(self) -> [u8] {
     :retire(extent) => [5] + name_bytes("") + extent_bytes(extent)
     :storm(name, storm) => [6] + name_bytes(name) + storm_bytes(storm)
     :forget(name) => [7] + name_bytes(name)
+    :grow(name, layer) => [8] + name_bytes(name) + layer_bytes(layer)
   }
 }
 
@@ -79,7 +81,7 @@ pub spec fn can_save(file: File, layout: Layout) -> Bool {
 pub spec fn Record.name(self) -> Text {
   match self {
     :add(file) => file.name
-    :shed(name) | :mark(name, _) | :remove(name) => name
+    :shed(name) | :mark(name, _) | :remove(name) | :grow(name, _) => name
     :retire(_) | :storm(_, _) | :forget(_) => ""
   }
 }
@@ -92,6 +94,8 @@ pub spec fn Record.can_follow(self, was: File?, layout: Layout) -> Bool {
     :mark(_, _) | :remove(_) => was is not none
     :retire(_) | :forget(_) => true
     :storm(name, _) => name.size <= 64
+    :grow(_, layer) =>
+      was is some(file) and file.with_layer(layer) is not none and can_save_layer(layer, layout)
   }
 }
 
@@ -101,6 +105,7 @@ pub spec fn Record.applied_to(self, was: File?) -> File? {
     :add(file) => file
     :shed(_) => (try was).without_finest_layer()
     :mark(_, tags) => (try was).with_marks(tags)
+    :grow(_, layer) => (try was).with_layer(layer)
     :remove(_) => none
     :retire(_) | :storm(_, _) | :forget(_) => was
   }

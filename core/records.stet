@@ -10,6 +10,7 @@
 //     retire  an extent. This is about no file, so its name is empty
 //     storm   a byte for the rating, the start (like taken), and a byte 0, or a byte 1 and the end
 //     forget  nothing
+//     grow    one more layer for the file, as in add
 //
 // Numbers with no size here are LEB128.
 
@@ -38,6 +39,7 @@ const remove_kind: u8 = 4
 const retire_kind: u8 = 5
 const storm_kind: u8 = 6
 const forget_kind: u8 = 7
+const grow_kind: u8 = 8
 
 const pinned_flag: u8 = 1
 const survey_flag: u8 = 2
@@ -56,6 +58,13 @@ pub fn put_add(edit out: List<u8>, file: File) {
 
     put_layer(edit out, layer)
   }
+}
+
+pub fn put_grow(edit out: List<u8>, name: Str, layer: Layer) {
+  claim out == old out + Record.grow(name, layer).bytes()
+
+  put_start(edit out, grow_kind, name)
+  put_layer(edit out, layer)
 }
 
 pub fn put_shed(edit out: List<u8>, name: Str) {
@@ -275,6 +284,10 @@ fn Replay.apply_next(edit self, edit input: Cursor, layout: Layout) {
   edit file = @files[at] else panic("a removed file has no position")
   match kind {
     records.shed_kind => if file.shed() is none { fail Problem.damaged_catalog }
+    records.grow_kind => {
+      if not file.is_whole() { fail Problem.damaged_catalog }
+      file.add_layer(read_layer(edit input, layout))
+    }
     records.mark_kind => file.tags = read_marks(edit input, file.tags.taken)
     records.remove_kind => {
       @files[at] = none

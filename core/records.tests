@@ -73,7 +73,7 @@ test "marks and removals are replayed, and a name that's used again goes last" {
 test "a record with one bad field is refused" {
   var bytes = added([sample("a")])
   (at, byte) = each(
-    (0, u8(8)),  // An unknown kind.
+    (0, u8(9)),  // An unknown kind.
     (2, 0xff),   // A name that isn't UTF-8.
     (5, 4),      // An unknown flag.
     (6, 1),      // Fewer layers given than kept.
@@ -88,7 +88,7 @@ test "a record with one bad field is refused" {
 
 test "a change to a file is refused if it's unknown, or sheds a pinned layer" {
   var bytes = added([sample("a", Tags { taken: Moment.epoch(), is_pinned: true })])
-  bytes.extend([each(shed_kind, retire_kind, storm_kind, 0, 8), 1, 'a'])
+  bytes.extend([each(shed_kind, retire_kind, storm_kind, grow_kind, 0, 9), 1, 'a'])
   expect replay(bytes, small) fails Problem.damaged_catalog
 }
 
@@ -128,5 +128,23 @@ test "a storm that ends before its start, or has an unknown flag or a long name,
   expect replay([6, 1, 'a', 9, 2, 2, 4], small) fails Problem.damaged_catalog
   var bytes = List<u8>()
   put_storm(edit bytes, "a".repeat(65), Storm { start: Moment.epoch(), end: none, rating: 0 })
+  expect replay(bytes, small) fails Problem.damaged_catalog
+}
+
+const finer = Layer { size: 3, checksum: 7, extents: [Extent { start: 20, count: 1 }] }
+
+test "a file that grows is replayed as if it had been added whole, and keeps its place" {
+  tags = Tags { taken: Moment.epoch() }
+  layers = sample("a").layers
+  var bytes = added([File.new("a", tags, 2, layers), sample("b")])
+  size = bytes.size
+  put_grow(edit bytes, "a", finer)
+  expect bytes[size..] == [8, 1, 'a', 3, 7, 0, 0, 0, 20, 1]
+  expect replay(bytes, small).files == [File.new("a", tags, 3, layers + [finer]), sample("b")]
+}
+
+test "a file can't grow if it isn't there, or is missing a layer" {
+  var bytes = added([sample("a")])
+  put_grow(edit bytes, each("a", "missing"), finer)
   expect replay(bytes, small) fails Problem.damaged_catalog
 }
