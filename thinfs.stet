@@ -492,7 +492,18 @@ fn Volume.store(
   shed = @catalog.make_room(needed)
   spec thinned = @catalog
   proof saved.shedding_stays_saved(old @catalog, thinned, needed, shed, @journal.contents, @layout)
+  @save_shedding(shed)
+  @add_file(name, layers, given, tags)
+  @is_unsaved = false
+  prove thinned.made_room(@layout.blocks_needed(layers), old @catalog, shed)
+    and @catalog.differs_only_in(name, thinned)
 
+  Receipt { layers_stored: layers.size, shed }
+}
+
+// Saves the loss of these layers, which the catalog in memory has shed. Every free block can then
+// be written.
+fn Volume.save_shedding(edit self, shed: [Shed]) {
   var change = List<u8>()
   for done, each in shed {
     invariant change == saved.shed_bytes(shed[..done])
@@ -502,12 +513,6 @@ fn Volume.store(
 
   // A stale copy of the journal may still give the free blocks to some file.
   if not shed.is_empty() or not @journal.has_both_copies() { @commit(change) }
-  @add_file(name, layers, given, tags)
-  @is_unsaved = false
-  prove thinned.made_room(@layout.blocks_needed(layers), old @catalog, shed)
-    and @catalog.differs_only_in(name, thinned)
-
-  Receipt { layers_stored: layers.size, shed }
 }
 
 // Writes a file to blocks that are free already.
@@ -542,24 +547,7 @@ fn Volume.add_file(edit self, name: Str, layers: [List<u8>], given: Size, tags: 
     invariant stored.size == done
       and every i in 0..done { is_layer_of(@layout, stored[i], layers[i]) }
 
-    extents = @catalog.allocate(@layout.blocks_for(bytes.size))
-    prove every block: u32 {
-      times_held(old @catalog.files, block) == 0 or times_covered(extents, block) == 0
-    }
-
-    // A retired block is never allocated.
-    prove every block: u32 {
-      times_covered(old @catalog.retired, block) == 0 or times_covered(extents, block) == 0
-    }
-
-    layer = contents.write(@layout, bytes, extents) catch problem {
-      // Whatever the retries find, the card has failed in this call.
-      prove problem is :card_failed and has_card_failed()
-      @retire_worn_blocks(bytes, extents)
-      fail problem
-    }
-
-    stored.push(layer)
+    stored.push(@write_layer(bytes))
   }
 
   added = File.new(name, tags, given, stored)
@@ -573,6 +561,40 @@ fn Volume.add_file(edit self, name: Str, layers: [List<u8>], given: Size, tags: 
   }
 
   @commit(change)
+}
+
+// Writes a layer to free blocks, which stay reserved until the catalog gives them to a file.
+fn Volume.write_layer(edit self, bytes: [u8]) -> Layer {
+  proved require @is_unsaved
+  claim @has_only_retired_since(old self) and (old self).spared_retired_blocks()
+  claim every block: u32 {
+    times_held(old @catalog.files, block) == 0 or (old @layout).has_spared(block)
+  }
+
+  claim if fails { fails :card_failed and has_card_failed() }
+  claim if succeeds and (old self).is_in_step() { @is_in_step() }
+  claim if succeeds {
+    is_layer_of(@layout, result, bytes)
+      and @catalog.reserved == old @catalog.reserved + result.extents
+      and @catalog.retired == old @catalog.retired
+  }
+
+  extents = @catalog.allocate(@layout.blocks_for(bytes.size))
+  prove every block: u32 {
+    times_held(old @catalog.files, block) == 0 or times_covered(extents, block) == 0
+  }
+
+  // A retired block is never allocated.
+  prove every block: u32 {
+    times_covered(old @catalog.retired, block) == 0 or times_covered(extents, block) == 0
+  }
+
+  contents.write(@layout, bytes, extents) catch problem {
+    // Whatever the retries find, the card has failed in this call.
+    prove problem is :card_failed and has_card_failed()
+    @retire_worn_blocks(bytes, extents)
+    fail problem
+  }
 }
 
 // After the card has refused a layer, tries its blocks one by one, and retires those at fault.
