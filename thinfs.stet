@@ -41,7 +41,7 @@ pub data FileInfo {
   // The size in bytes of each layer that's left, starting with the essential one.
   layer_sizes: List<Size>,
 
-  // How many layers the file was given.
+  // How many layers the file was given, in its write and since.
   layers_given: Size,
 }
 
@@ -58,7 +58,8 @@ pub data StormInfo {
   after: Text?,
 }
 
-// What a write did. `shed` has the layers that other files lost, in the order that they went.
+// What a write or `add_layer` did. `layers_stored` is how many layers the file now has, and `shed`
+// has those that other files lost, in the order that they went.
 pub data Receipt { layers_stored: Size, shed: List<Shed> }
 
 // Counts of blocks. The bad ones were retired for refusing writes. The rest, if they're neither
@@ -218,6 +219,29 @@ pub fn Volume.write_what_fits(
   @check_new_file(name, layers)
   count = if tags.is_pinned { layers.size } else { max(@count_that_fit(layers), 1) }
   @store(name, layers[..count], layers.size, tags, stale_area)
+}
+
+// Adds a finer layer to a file, which has to have every layer that it was given so far. If the card
+// is full, other files shed layers to make room. If that couldn't make enough, nothing changes.
+// After `card_failed`, mount again: the layer was added if the file's `layers_given` has gone up.
+pub fn Volume.add_layer(edit self, name: Str, bytes: [u8]) -> ignorable Receipt fails Problem
+    uses Card {
+  stale_area = @check_card()
+  found = @file_named(name)
+  if not found.is_whole() { fail Problem.missing_layers }
+  layers_stored = found.layers.size + 1
+
+  // Shedding one of the file's own layers would leave a gap before the new one.
+  needed = @layout.blocks_for(bytes.size)
+  available = @catalog.available_blocks() - found.sheddable_blocks()
+  if needed > available { fail Problem.no_room(Shortfall { needed, available }) }
+
+  @begin_change(stale_area)
+  shed = @catalog.make_room_beside(name, needed)
+  @save_shedding(shed)
+  @grow_file(name, bytes)
+  @is_unsaved = false
+  Receipt { layers_stored, shed }
 }
 
 // Pinning protects the layers that a file still has. It can't bring any back.
@@ -560,6 +584,15 @@ fn Volume.add_file(edit self, name: Str, layers: [List<u8>], given: Size, tags: 
     times_held(old @catalog.files, block) > 0 or not @catalog.still_holds(block, old @catalog)
   }
 
+  @commit(change)
+}
+
+// Writes one more layer of a file to blocks that are free already.
+fn Volume.grow_file(edit self, name: Str, bytes: [u8]) {
+  layer = @write_layer(bytes)
+  var change = List<u8>()
+  records.put_grow(edit change, name, layer)
+  @catalog.add_layer(name, layer)
   @commit(change)
 }
 

@@ -1,7 +1,7 @@
 // Every file and storm, with the free space and the ranking that follow from them. It never touches
 // the card.
 
-import ./file { File, FileId, Tags, extents_of }
+import ./file { File, FileId, Layer, Tags, extents_of }
 import ./pairs { Pair }
 import ./policy { Policy }
 import ./ranking { Ranking }
@@ -25,7 +25,7 @@ pub type Catalog {
   pub readonly retired: List<Extent>,
   pub readonly block_count: u32,
 
-  // What has been allocated for files that are still to be added.
+  // What has been allocated for files or layers that are still to be added.
   pub readonly reserved: ProofOnly<List<Extent>>,
 }
   // So a new file never takes the place of another.
@@ -186,6 +186,16 @@ pub fn Catalog.make_room(edit self, blocks: Int) -> List<Shed> {
   shed
 }
 
+// Like `make_room`, but this file counts as pinned meanwhile. So it sheds nothing, and still has
+// its part in other files' values and in the pairs.
+pub fn Catalog.make_room_beside(edit self, name: Str, blocks: Int) -> List<Shed> {
+  tags = @files[@ids[name]].tags
+  @mark(name, Tags { ..tags, is_pinned: true })
+  shed = @make_room(blocks)
+  @mark(name, tags)
+  shed
+}
+
 fn Catalog.shed_lowest(edit self) -> Shed {
   proved require @sheddable_blocks > 0
   claim @is_thinned_from(old self)
@@ -220,7 +230,7 @@ fn Catalog.shed_lowest(edit self) -> Shed {
   gone
 }
 
-// Takes free blocks for a layer of a file that's about to be added.
+// Takes free blocks for a layer that's about to be added.
 pub fn Catalog.allocate(edit self, blocks: Size) -> List<Extent> {
   require blocks <= @space.blocks
   claim terminates
@@ -262,6 +272,19 @@ pub fn Catalog.add(edit self, take file: File) {
   @reserved = proof_only(@reserved[extents_of(file.layers).size..])
   taken = file.tags.taken
   @files[id] = file
+  proof @ranking.keeps_up(old @ranking, old @files, @files, id, taken)
+  pairs.rate_around(edit @ranking, (taken, id), @files, @storms, proof_only(old @files))
+}
+
+// Gives a layer whose blocks have been allocated to a whole file that's here.
+pub fn Catalog.add_layer(edit self, name: Str, take layer: Layer) {
+  id = @ids[name]
+  edit file = @files[id]
+  if not file.tags.is_pinned { @sheddable_blocks += layer.blocks() }
+  @reserved = proof_only([])
+  file.add_layer(layer)
+  @ranking.update(id, file)
+  taken = file.tags.taken
   proof @ranking.keeps_up(old @ranking, old @files, @files, id, taken)
   pairs.rate_around(edit @ranking, (taken, id), @files, @storms, proof_only(old @files))
 }

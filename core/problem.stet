@@ -15,6 +15,7 @@ pub type Problem =
   | ends_before_start
   | too_many_storms
   | no_such_storm
+  | missing_layers
 
   // A change that the card failed in may or may not have been saved. Until the card is mounted
   // again, every later call fails with `needs_mount`. So does a change, having written nothing,
@@ -42,6 +43,7 @@ Problem is Shown {
       :ends_before_start => "a storm can't end before it starts"
       :too_many_storms => "a card holds one storm for each 8 blocks, and 256 at most"
       :no_such_storm => "no storm has that name"
+      :missing_layers => "the file is missing a layer, so a finer one would leave a gap"
       :card_failed => "the card failed, or didn't answer"
       :needs_mount => "the card failed, or was swapped or changed, and has to be mounted again"
       :card_too_small => "the card has no room for a single block"

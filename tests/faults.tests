@@ -12,6 +12,7 @@ test "after the card fails in a change, every call needs a new mount" {
   expect volume.write("b", blocks_of(2, [1]), on_day(1)) fails Problem.card_failed
   expect volume.write("b", blocks_of(2, [1]), on_day(1)) fails Problem.needs_mount
   expect volume.write_what_fits("b", blocks_of(2, [1]), on_day(1)) fails Problem.needs_mount
+  expect volume.add_layer("a", []) fails Problem.needs_mount
   expect volume.set_pinned("a", true) fails Problem.needs_mount
   expect volume.set_storm("a", 1) fails Problem.needs_mount
   expect volume.remove("a") fails Problem.needs_mount

@@ -10,13 +10,14 @@ import ./helpers {
 
 with Card = station_card()
 
-type Change = write | write_what_fits | set_pinned | set_storm | remove | record_storm
+type Change = write | write_what_fits | add_layer | set_pinned | set_storm | remove | record_storm
 
 // Adds a small file or a storm, or changes the file with this name.
 fn make(change: Change, edit volume: Volume, name: Str) {
   match change {
     :write => _ = volume.write("new", blocks_of(1, [1, 1]), on_day(99))
     :write_what_fits => _ = volume.write_what_fits("new", blocks_of(1, [1, 1]), on_day(99))
+    :add_layer => _ = volume.add_layer(name, "finer")
     :set_pinned => volume.set_pinned(name, true)
     :set_storm => volume.set_storm(name, 9)
     :remove => volume.remove(name)
