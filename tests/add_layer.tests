@@ -4,7 +4,9 @@ import crc { crc64 }
 import thinfs { Problem, Receipt, Shortfall, Tags, Volume }
 import thinfs/card { Card, sector_size }
 import thinfs/simulated { SimulatedCard }
-import ./helpers { at_day, on_day, picture, station_block, station_card, take_pictures }
+import ./helpers {
+  at_day, block, card_of, layers_of, on_day, picture, station_block, station_card, take_pictures,
+}
 
 with Card = station_card()
 
@@ -170,4 +172,14 @@ test "a file never sheds for its own new layer, even if it's worth least or the 
 
   // It's only spared during that call.
   expect shed_in(volume.write("log", [blocks(413)], on_day(3))) == "p0:1 p1:3"
+}
+
+test "one file with the longest name can grow to fill every block" with Card = card_of(300) {
+  var volume = Volume.format(block)
+  name = "x".repeat(64)
+  layers = layers_of(1, List.filled(300, 9))
+  volume.write(name, layers[..1], on_day(0))
+  for layer in layers[1..] { volume.add_layer(name, layer) }
+  expect volume.add_layer(name, []) fails Problem.no_room(Shortfall { needed: 1, available: 0 })
+  expect Volume.mount().read(name) == layers
 }

@@ -21,10 +21,12 @@ pub fn Model.free_blocks(self) -> Int {
   @block_count - @bad_blocks - @files.sum(file => @blocks_in(file.layers))
 }
 
-// The blocks that essential layers, pinned files and retired blocks leave.
-pub fn Model.available_blocks(self) -> Int {
+// The blocks that essential layers, pinned files and retired blocks leave. A file that's `growing`
+// by a layer keeps its others, or it would have a gap.
+pub fn Model.available_blocks(self, growing: Str? = none) -> Int {
   @block_count - @bad_blocks - @files.sum(file => {
-    @blocks_in(if file.tags.is_pinned { file.layers[..] } else { file.layers[..1] })
+    keeps_all = file.tags.is_pinned or growing == file.name
+    @blocks_in(if keeps_all { file.layers[..] } else { file.layers[..1] })
   })
 }
 
@@ -32,10 +34,17 @@ pub fn Model.could_fit(self, layers: [List<u8>]) -> Bool {
   @blocks_in(layers) <= @available_blocks()
 }
 
-pub fn Model.make_room(edit self, layers: [List<u8>], now: Moment) -> List<Shed> {
+pub fn Model.make_room(
+  edit self,
+  layers: [List<u8>],
+  now: Moment,
+  growing: Str? = none,
+) -> List<Shed> {
   var shed = List<Shed>()
   while @free_blocks() < @blocks_in(layers) {
-    eligible = @files.filter(file => not file.tags.is_pinned and file.layers.size > 1)
+    eligible = @files.filter(
+      file => not file.tags.is_pinned and file.layers.size > 1 and growing != file.name
+    )
     storms = @listed_storms()
     first = eligible.min_by(file => {
       (storms.any(storm => is_in_pair(file, storm)), @value(file, storms, now))

@@ -5,7 +5,7 @@ import thinfs { BlockSize, Policy, Problem, Span, Tags, Usage, Volume }
 import thinfs/card { Card, sector_size }
 import ./helpers { block, card_of, layers_of, on_day }
 import ./model { Model, ModelFile, ModelStorm }
-import ./sector_watch { SectorWatch }
+import ./sector_watch { Added, SectorWatch }
 
 const block_count = 48
 
@@ -14,6 +14,7 @@ with Card = card_of(block_count)
 type Step =
   | write(ModelFile)
   | write_what_fits(ModelFile)
+  | add_layer(Text, List<u8>)
   | set_pinned(Text, Bool)
   | set_storm(Text, u8)
   | remove(Text)
@@ -82,21 +83,22 @@ fn random_step(edit rng: Rng, timeline: Timeline, block_size: Size) -> Step {
     layers: layers_of(rng.below(9999), sizes),
   }
 
-  match rng.below(12) {
+  match rng.below(17) {
     0..=3 => :write(file)
     4..=6 => :write_what_fits(file)
     7 => :set_pinned(name, tags.storm == 0)
     8 => :set_storm(name, tags.storm)
+    9..=13 => :add_layer(name, file.layers[0])
     else => :remove(name)
   }
 }
 
-// What a step should do. `midway` is the files once it has shed layers, and before it adds a file.
+// What a step should do. `midway` is the files once it has shed layers, and before it adds any.
 type Outcome {
   refusal: Text? = none,
   shed: List<thinfs.Shed> = [],
   midway: List<ModelFile>,
-  added: ModelFile? = none,
+  added: Added? = none,
 }
 
 fn predict(edit model: Model, step: Step, now: Moment) -> Outcome {
@@ -110,6 +112,7 @@ fn predict(edit model: Model, step: Step, now: Moment) -> Outcome {
 
       predict_write(edit model, cut, now)
     }
+    :add_layer(name, bytes) => predict_layer(edit model, name, bytes, now)
     :set_pinned(name, _) | :set_storm(name, _) | :remove(name) => {
       outcome = Outcome { midway: model.files }
       at = model.find(name) else return Outcome { ..outcome, refusal: "no_such_file" }
@@ -156,8 +159,28 @@ fn predict_write(edit model: Model, file: ModelFile, now: Moment) -> Outcome {
   }
 
   shed = model.make_room(file.layers, now)
-  outcome = Outcome { shed, midway: model.files, added: file }
+  outcome = Outcome { shed, midway: model.files, added: Added { name: file.name } }
   model.files.push(file)
+  outcome
+}
+
+fn predict_layer(edit model: Model, name: Str, bytes: List<u8>, now: Moment) -> Outcome {
+  at = model.find(name) else return Outcome { refusal: "no_such_file", midway: model.files }
+  number = model.files[at].layers_given
+  if model.files[at].layers.size < number {
+    return Outcome { refusal: "missing_layers", midway: model.files }
+  }
+
+  needed = model.blocks_in([bytes])
+  available = model.available_blocks(growing: name)
+  if needed > available {
+    return Outcome { refusal: "no_room: {needed} > {available}", midway: model.files }
+  }
+
+  shed = model.make_room([bytes], now, growing: name)
+  outcome = Outcome { shed, midway: model.files, added: Added { name, first: number } }
+  model.files[at].layers.push(bytes)
+  model.files[at].layers_given += 1
   outcome
 }
 
@@ -165,6 +188,7 @@ fn perform(edit volume: Volume, step: Step) -> List<thinfs.Shed> {
   match step {
     :write(file) => return volume.write(file.name, file.layers, file.tags).shed
     :write_what_fits(file) => return volume.write_what_fits(file.name, file.layers, file.tags).shed
+    :add_layer(name, bytes) => return volume.add_layer(name, bytes).shed
     :set_pinned(name, is_pinned) => volume.set_pinned(name, is_pinned)
     :set_storm(name, storm) => volume.set_storm(name, storm)
     :remove(name) => volume.remove(name)
@@ -184,6 +208,7 @@ fn refusal_of(problem: Problem) -> Text {
     :ends_before_start => "ends_before_start"
     :too_many_storms => "too_many_storms"
     :no_such_storm => "no_such_storm"
+    :missing_layers => "missing_layers"
     else => "{problem}"
   }
 }

@@ -39,13 +39,14 @@ fn station_on(edit slot: Slot) -> Station {
 fn change_at_random(edit rng: Rng, edit volume: Volume) {
   name = rng.below(3).zero_pad(60)
   layers = blocks_of(rng.below(2), [1, 1 + 3 * rng.below(2)])
-  match rng.below(8) {
+  match rng.below(9) {
     0 | 1 => _ = volume.write(name, layers, on_day(0))
     2 => _ = volume.write_what_fits(name, layers, on_day(0))
     3 => volume.set_pinned(name, rng.below(2) == 0)
     4 => volume.set_storm(name, u8(rng.below(2)))
     5 => volume.record_storm(name, at_day(1), none, u8(rng.below(2)))
     6 => volume.forget_storm(name)
+    7 => _ = volume.add_layer(name, layers[1])
     else => volume.remove(name)
   }
 }

@@ -2,9 +2,12 @@
 // write.
 
 import thinfs/card { Card, sector_size }
-import ./model { Model, ModelFile }
+import ./model { Model }
 
 type Owner { name: Text, layer: Size }
+
+// The layers of this file, from number `first` on.
+pub data Added { name: Text, first: Size = 0 }
 
 pub type SectorWatch {
   pub readonly first_block_sector: Size,
@@ -22,19 +25,20 @@ pub fn SectorWatch.new(model: Model) -> SectorWatch {
   }
 }
 
-// Expects that the writes since the last look put just the `added` file in the blocks, once, and on
-// no sector of a layer that `model` still has.
-pub fn SectorWatch.look(edit self, model: Model, added: ModelFile?) {
+// Expects that the writes since the last look put just the `added` layers in the blocks, once, and
+// on no sector of a layer that `model` still has.
+pub fn SectorWatch.look(edit self, model: Model, added: Added?) {
   @owners.retain((_, owner) => {
     model.find(owner.name) is some(at) and owner.layer < model.files[at].layers.size
   })
 
   var due = List<(Owner, List<u8>)>()
-  if added is some(file) {
-    for layer, bytes in file.layers {
-      for part in bytes.chunks(sector_size) {
+  if added is some(Added { name, first }) {
+    layers = model.files[model.find(name) else panic("the model has the file")].layers
+    for layer in first..layers.size {
+      for part in layers[layer].chunks(sector_size) {
         padding = List.filled(sector_size - part.size, u8(0))
-        due.push((Owner { name: file.name, layer }, part + padding))
+        due.push((Owner { name, layer }, part + padding))
       }
     }
   }
