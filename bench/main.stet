@@ -1,6 +1,6 @@
 // Times the package on a simulated card: a year of real-sized pictures, and then a million tiny
-// files, where the catalog is all the work, without storms and with them. It needs about 4 GB of
-// memory.
+// files, where the catalog is all the work, without storms, with them, and in two steps each. It
+// needs about 4 GB of memory.
 
 import random
 import thinfs { BlockSize, Tags, Volume }
@@ -14,6 +14,9 @@ data Run {
   files: Size,
   interval: Duration,
   storms: Size = 0,
+
+  // Whether each file gets its finest layer from `add_layer`, which is timed with its write.
+  has_two_steps: Bool = false,
 
   // Each layer is between half and one and a half times its size here.
   layer_sizes: List<Size>,
@@ -42,7 +45,10 @@ fn record(run: Run) -> Int {
     storm = if number % 5000 < 100 { u8(1 + number / 5000 % 10) } else { 0 }
     tags = Tags { taken: Moment.epoch() + number * run.interval, storm }
     began = Clock.monotonic()
-    shed += volume.write("picture-{number}", layers, tags).shed.size
+    name = "picture-{number}"
+    ready = if run.has_two_steps { layers.size - 1 } else { layers.size }
+    shed += volume.write(name, layers[..ready], tags).shed.size
+    for layer in layers[ready..] { shed += volume.add_layer(name, layer).shed.size }
     slowest = max(slowest, since(began))
     bytes += layers.sum(layer => layer.size)
   }
@@ -95,4 +101,5 @@ fn main() {
 
   measure(tiny)
   measure(Run { ..tiny, title: "The same, with 256 storms", storms: 256 })
+  measure(Run { ..tiny, title: "With no storms, and each file in two steps", has_two_steps: true })
 }
