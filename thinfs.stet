@@ -83,7 +83,7 @@ pub unique type Volume {
   // claims below, this covers each call that changes a volume, including any that's added later.
   claim every pub method except [remove] { @catalog.keeps_protected_layers_of(old @catalog) }
   // No call writes over the layers that a file keeps, even if the card fails partway through it.
-  claim every pub method { @spared_files_of(old self) }
+  claim every pub method { @layout == old @layout and @spared_files_of(old @catalog) }
   // A retired block stays so, and is never written again. Only a failure of the card retires one.
   claim every pub method { (old @catalog.retired).is_prefix_of(@catalog.retired) }
   claim every pub method { (old self).spared_retired_blocks() }
@@ -226,6 +226,39 @@ pub fn Volume.write_what_fits(
 // After `card_failed`, mount again: the layer was added if the file's `layers_given` has gone up.
 pub fn Volume.add_layer(edit self, name: Str, bytes: [u8]) -> ignorable Receipt fails Problem
     uses Card {
+  // A layer that can fit, and would leave no gap, is accepted unless the card fails.
+  claim not knows_the_card()
+    or if (old @catalog).find(name) is some(was) {
+      blocks = max(bytes.size.ceil_div(@layout.block_size), 1)
+      room = (old self).room_beside(was)
+      if was.layers.size < was.layers_given {
+        fails :missing_layers
+      } else if blocks <= room {
+        succeeds or has_card_failed()
+      } else {
+        fails :no_room(short) and short.needed == blocks and short.available == room
+      }
+    } else {
+      fails :no_such_file
+    }
+
+  // The file keeps its tags and every layer that it had, even if the card fails.
+  claim @catalog.is_grown_from(name, old @catalog)
+
+  // The new layer takes the next number, and all those before it are there.
+  claim if succeeds {
+    (old @catalog).find(name) is some(was)
+      and @holds_one_more(name, was, bytes)
+      and result.layers_stored == was.layers_given + 1
+  }
+
+  claim if succeeds { @shed_for_layer(name, bytes, old self, result.shed) }
+
+  // Both copies of the journal have to forget a layer before its blocks are reused.
+  claim before Volume.grow_file(volume, _, _) {
+    volume.journal.has_both_copies() and if (old self).is_in_step() { volume.is_in_step() }
+  }
+
   stale_area = @check_card()
   found = @file_named(name)
   if not found.is_whole() { fail Problem.missing_layers }
@@ -238,9 +271,22 @@ pub fn Volume.add_layer(edit self, name: Str, bytes: [u8]) -> ignorable Receipt 
 
   @begin_change(stale_area)
   shed = @catalog.make_room_beside(name, needed)
+  spec thinned = @catalog
+  proof saved.shedding_beside_stays_saved(
+    old @catalog,
+    thinned,
+    name,
+    needed,
+    shed,
+    @journal.contents,
+    @layout,
+  )
   @save_shedding(shed)
   @grow_file(name, bytes)
   @is_unsaved = false
+  prove thinned.made_room_beside(name, @layout.blocks_for(bytes.size), old @catalog, shed)
+    and @catalog.differs_only_in(name, thinned)
+
   Receipt { layers_stored, shed }
 }
 
@@ -498,7 +544,7 @@ fn Volume.store(
   }
 
   claim if succeeds { @shed_for(name, layers, old self, result.shed) }
-  claim @spared_files_of(old self) and (old self).spared_retired_blocks()
+  claim @spared_files_of(old @catalog) and (old self).spared_retired_blocks()
   claim (old @catalog.retired).is_prefix_of(@catalog.retired)
   claim @catalog.retired == old @catalog.retired or has_card_failed()
   claim if succeeds and (old self).is_in_step() { @is_in_step() }
@@ -528,6 +574,13 @@ fn Volume.store(
 // Saves the loss of these layers, which the catalog in memory has shed. Every free block can then
 // be written.
 fn Volume.save_shedding(edit self, shed: [Shed]) {
+  claim every block: u32 { (old @layout).has_spared(block) }
+  claim if fails { fails :card_failed and has_card_failed() } else { @journal.has_both_copies() }
+  claim if succeeds
+      and is_saved_in(@catalog, old @journal.contents + saved.shed_bytes(shed), @layout) {
+    @is_in_step()
+  }
+
   var change = List<u8>()
   for done, each in shed {
     invariant change == saved.shed_bytes(shed[..done])
@@ -546,7 +599,11 @@ fn Volume.add_file(edit self, name: Str, layers: [List<u8>], given: Size, tags: 
   claim @layout == old @layout and @is_unsaved and @catalog.policy() == (old @catalog).policy()
   claim every id, kept in old @catalog.files { @catalog.files.get(id) == kept }
   claim @catalog.differs_only_in(name, old @catalog)
-  claim @spared_files_of(old self) and (old self).spared_retired_blocks()
+  claim every earlier: Catalog {
+    if (old @catalog).is_thinned_from(earlier) { @spared_files_of(earlier) }
+  }
+
+  claim (old self).spared_retired_blocks()
   claim (old @catalog.retired).is_prefix_of(@catalog.retired)
   claim fails or @catalog.retired == old @catalog.retired
   claim if succeeds {
@@ -562,10 +619,7 @@ fn Volume.add_file(edit self, name: Str, layers: [List<u8>], given: Size, tags: 
   var stored = List<Layer>()
   for done, bytes in layers {
     invariant @catalog.reserved == extents_of(stored)
-    invariant every block: u32 {
-      times_held(old @catalog.files, block) == 0 or @layout.has_spared(block)
-    }
-
+    invariant (old self).spared_held_blocks()
     invariant @catalog.retired == old @catalog.retired and (old self).spared_retired_blocks()
 
     invariant stored.size == done
@@ -589,21 +643,41 @@ fn Volume.add_file(edit self, name: Str, layers: [List<u8>], given: Size, tags: 
 
 // Writes one more layer of a file to blocks that are free already.
 fn Volume.grow_file(edit self, name: Str, bytes: [u8]) {
+  proved require @is_unsaved and @catalog.reserved.is_empty()
+  claim if succeeds and (old self).is_in_step() { @is_in_step() }
+  claim @layout == old @layout and @is_unsaved and @catalog.policy() == (old @catalog).policy()
+  claim @catalog.is_grown_from(name, old @catalog) and @catalog.differs_only_in(name, old @catalog)
+  claim every earlier: Catalog {
+    if (old @catalog).is_thinned_from(earlier) and (old @catalog).find(name) == earlier.find(name) {
+      @spared_files_of(earlier)
+    }
+  }
+
+  claim (old self).spared_retired_blocks()
+  claim (old @catalog.retired).is_prefix_of(@catalog.retired)
+  claim fails or @catalog.retired == old @catalog.retired
+  claim if succeeds {
+    @catalog.reserved.is_empty()
+      and (old @catalog).find(name) is some(was)
+      and @holds_one_more(name, was, bytes)
+  }
+
+  claim if fails { fails :card_failed and has_card_failed() }
+
   layer = @write_layer(bytes)
   var change = List<u8>()
   records.put_grow(edit change, name, layer)
+  spec record = Record.grow(name, layer)
   @catalog.add_layer(name, layer)
+  proof saved.stays_saved(old @catalog, @catalog, record, @journal.contents, @layout)
   @commit(change)
 }
 
 // Writes a layer to free blocks, which stay reserved until the catalog gives them to a file.
 fn Volume.write_layer(edit self, bytes: [u8]) -> Layer {
   proved require @is_unsaved
-  claim @has_only_retired_since(old self) and (old self).spared_retired_blocks()
-  claim every block: u32 {
-    times_held(old @catalog.files, block) == 0 or (old @layout).has_spared(block)
-  }
-
+  claim @has_only_retired_since(old self)
+  claim (old self).spared_held_blocks() and (old self).spared_retired_blocks()
   claim if fails { fails :card_failed and has_card_failed() }
   claim if succeeds and (old self).is_in_step() { @is_in_step() }
   claim if succeeds {
@@ -791,6 +865,21 @@ spec fn Volume.could_fit(self, layers: [List<u8>]) -> Bool {
     <= @layout.block_count
 }
 
+// The blocks that all of this file leaves, beside the essential layers, pinned files and retired
+// blocks.
+spec fn Volume.room_beside(self, kept: File) -> Int {
+  others = catalog.protected_blocks(@catalog.files) - kept.protected_blocks()
+  @layout.block_count - kept.total_blocks() - others - blocks_in(@catalog.retired)
+}
+
+// Whether the file with this name is `was`, with these bytes as its next layer.
+spec fn Volume.holds_one_more(self, name: Str, was: File, bytes: [u8]) -> Bool {
+  @catalog.find(name) is some(found)
+    and found.is_grown_from(was)
+    and found.layers.size == found.layers_given == was.layers_given + 1
+    and is_layer_of(@layout, found.layers[was.layers_given], bytes)
+}
+
 // Whether the file with this name has these layers and tags.
 spec fn Volume.holds(self, name: Str, layers: [List<u8>], given: Int, tags: Tags) -> Bool {
   @catalog.find(name) is some(found)
@@ -809,10 +898,18 @@ spec fn Volume.shed_for(self, name: Str, layers: [List<u8>], before: Volume, she
   }
 }
 
+// The same for a new layer of this file, whose own layers can't go.
+spec fn Volume.shed_for_layer(self, name: Str, bytes: [u8], before: Volume, shed: [Shed]) -> Bool {
+  any thinned: Catalog {
+    thinned.made_room_beside(name, @layout.blocks_for(bytes.size), before.catalog, shed)
+      and @catalog.differs_only_in(name, thinned)
+  }
+}
+
 // Whether no write so far has touched a layer that was there before, and still is.
-spec fn Volume.spared_files_of(self, before: Volume) -> Bool {
+spec fn Volume.spared_files_of(self, before: Catalog) -> Bool {
   every block: u32 {
-    before.layout.has_spared(block) or not @catalog.still_holds(block, before.catalog)
+    @layout.has_spared(block) or not @catalog.still_holds(block, before)
   }
 }
 
@@ -824,6 +921,12 @@ spec fn Volume.has_only_retired_since(self, before: Volume) -> Bool {
     and identical(@catalog.files, before.catalog.files)
     and @catalog.has_same_files_as(before.catalog)
     and before.catalog.retired.is_prefix_of(@catalog.retired)
+}
+
+spec fn Volume.spared_held_blocks(self) -> Bool {
+  every block: u32 {
+    times_held(@catalog.files, block) == 0 or @layout.has_spared(block)
+  }
 }
 
 spec fn Volume.spared_retired_blocks(self) -> Bool {

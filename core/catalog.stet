@@ -189,10 +189,22 @@ pub fn Catalog.make_room(edit self, blocks: Int) -> List<Shed> {
 // Like `make_room`, but this file counts as pinned meanwhile. So it sheds nothing, and still has
 // its part in other files' values and in the pairs.
 pub fn Catalog.make_room_beside(edit self, name: Str, blocks: Int) -> List<Shed> {
+  proved require @find(name) is some(file)
+    and blocks <= @available_blocks() - file.sheddable_blocks()
+  claim @space.blocks >= blocks
+  claim @is_thinned_from(old self) and @find(name) == (old self).find(name)
+  claim @made_room_beside(name, blocks, old self, result)
+
   tags = @files[@ids[name]].tags
   @mark(name, Tags { ..tags, is_pinned: true })
+  spec pinned = self
+  prove blocks <= @available_blocks()
   shed = @make_room(blocks)
+  spec thinned = self
   @mark(name, tags)
+  prove pinned.pins(name, old self)
+    and thinned.made_room(blocks, pinned, shed)
+    and thinned.pins(name, self)
   shed
 }
 
@@ -278,6 +290,13 @@ pub fn Catalog.add(edit self, take file: File) {
 
 // Gives a layer whose blocks have been allocated to a whole file that's here.
 pub fn Catalog.add_layer(edit self, name: Str, take layer: Layer) {
+  proved require @reserved == layer.extents
+  claim @reserved.is_empty() and @differs_only_in(name, old self)
+  claim (old self).find(name) is some(was)
+    and was.is_whole()
+    and @find(name) == was.with_layer(layer)
+  claim @is_grown_from(name, old self)
+
   id = @ids[name]
   edit file = @files[id]
   if not file.tags.is_pinned { @sheddable_blocks += layer.blocks() }
@@ -365,6 +384,37 @@ pub spec fn Catalog.made_room(self, blocks: Int, before: Catalog, shed: [Shed]) 
   any stages: Stages { stages.lead(before, self, shed, blocks) }
 }
 
+// Whether `shed` went just as it would have if this file were pinned, and the file is as it was.
+pub spec fn Catalog.made_room_beside(
+  self,
+  name: Str,
+  blocks: Int,
+  before: Catalog,
+  shed: [Shed],
+) -> Bool {
+  opaque
+
+  @find(name) == before.find(name) and any pinned: Catalog {
+    any thinned: Catalog {
+      pinned.pins(name, before)
+        and thinned.made_room(blocks, pinned, shed)
+        and thinned.pins(name, self)
+    }
+  }
+}
+
+// Whether this is `other` with one file pinned.
+pub spec fn Catalog.pins(self, name: Str, other: Catalog) -> Bool {
+  other.find(name) is some(file)
+    and @find(name) == file.with_marks(Tags { ..file.tags, is_pinned: true })
+    and @differs_only_in(name, other)
+    and @ids == other.ids
+    and @space.blocks == other.space.blocks
+    and @retired == other.retired
+    and identical(@storms, other.storms)
+    and @policy() == other.policy()
+}
+
 // A catalog before it sheds anything, and after each layer.
 pub spec data Stages { all: List<Catalog> }
 
@@ -419,6 +469,14 @@ pub spec fn Catalog.is_thinned_from(self, before: Catalog) -> Bool {
   every id, file in before.files { @files.get(id) is some(now) and now.is_thinned_from(file) }
 }
 
+// Like `is_thinned_from`, except that this file has lost no layer, and may have gained some.
+pub spec fn Catalog.is_grown_from(self, name: Str, before: Catalog) -> Bool {
+  every id, file in before.files {
+    @files.get(id) is some(now)
+      and if file.name == name { now.is_grown_from(file) } else { now.is_thinned_from(file) }
+  }
+}
+
 // Whether every file of `before` is still here, with all the layers that it had.
 pub spec fn Catalog.keeps_layers_of(self, before: Catalog) -> Bool {
   every id, file in before.files { @files.get(id) is some(now) and now.layers == file.layers }
@@ -429,7 +487,7 @@ pub spec fn Catalog.keeps_protected_layers_of(self, before: Catalog) -> Bool {
   every _, file in before.files {
     @find(file.name) is some(now)
       and now.layers[0] == file.layers[0]
-      and (not file.tags.is_pinned or now.layers == file.layers)
+      and (not file.tags.is_pinned or file.layers.is_prefix_of(now.layers))
   }
 }
 
@@ -449,10 +507,12 @@ pub spec fn Catalog.differs_only_in_storm(self, name: Str, before: Catalog) -> B
     }
 }
 
-// Whether this block is in a layer of a file that `before` had too.
+// Whether this block is in a layer of a file that had it in `before` too.
 pub spec fn Catalog.still_holds(self, block: Int, before: Catalog) -> Bool {
   any id, file in @files {
-    before.files.has(id) and times_covered(extents_of(file.layers), block) > 0
+    before.files.get(id) is some(was)
+      and times_covered(extents_of(was.layers), block) > 0
+      and times_covered(extents_of(file.layers), block) > 0
   }
 }
 

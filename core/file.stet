@@ -104,7 +104,7 @@ pub fn File.add_layer(edit self, take layer: Layer) {
 
 // The file with one more layer, if it can take one.
 pub spec fn File.with_layer(self, layer: Layer) -> File? {
-  if @layers.size != @layers_given { return none }
+  if @layers.size != @layers_given or @layers.size >= Size.max_items() { return none }
   File { ..self, layers_given: @layers_given + 1, layers: @layers + [layer] }
 }
 
@@ -125,4 +125,9 @@ pub spec fn File.is_thinned_from(self, before: File) -> Bool {
     and 1 <= @layers.size <= before.layers.size
     and @layers == before.layers[..@layers.size]
     and (not before.tags.is_pinned or @layers.size == before.layers.size)
+}
+
+// Whether this is `before`, with any new layers after all those that it had.
+pub spec fn File.is_grown_from(self, before: File) -> Bool {
+  @name == before.name and @tags == before.tags and before.layers.is_prefix_of(@layers)
 }

@@ -276,6 +276,98 @@ proof fn stage_is_saved(stages: Stages, at: Int, shed: [Shed], bytes: [u8], layo
   }
 }
 
+// The pin that spares a file while room is made for it is never saved, and needn't be, since none
+// of the records is about that file.
+pub proof fn shedding_beside_stays_saved(
+  was: Catalog,
+  now: Catalog,
+  name: Str,
+  blocks: Int,
+  shed: [Shed],
+  bytes: [u8],
+  layout: Layout,
+) {
+  require now.made_room_beside(name, blocks, was, shed)
+  claim if is_saved_in(was, bytes, layout) { is_saved_in(now, bytes + shed_bytes(shed), layout) }
+
+  unfold now.made_room_beside(name, blocks, was, shed)
+  if is_saved_in(was, bytes, layout) and was.find(name) is some(file) {
+    prove every pinned: Catalog {
+      every thinned: Catalog {
+        if pinned.pins(name, was)
+            and thinned.made_room(blocks, pinned, shed)
+            and thinned.pins(name, now) {
+          is_saved_in(now, bytes + shed_bytes(shed), layout)
+        }
+      }
+    } by {
+      prove is_saved_with(pinned, file, bytes, layout)
+      prove every stages: Stages {
+        if stages.lead(pinned, thinned, shed, blocks) {
+          is_saved_with(thinned, file, bytes + shed_bytes(shed), layout)
+        }
+      } by {
+        stage_is_saved_with(stages, shed.size, shed, file, bytes, layout)
+      }
+
+      prove is_saved_with(thinned, file, bytes + shed_bytes(shed), layout)
+    }
+  }
+}
+
+// Like `is_saved_in`, with this file in place of the catalog's own of that name.
+spec fn is_saved_with(catalog: Catalog, file: File, bytes: [u8], layout: Layout) -> Bool {
+  opaque
+
+  any past: History {
+    past.is_saved_as(bytes, layout) and is_left_with(catalog, file, past)
+  }
+}
+
+spec fn is_left_with(catalog: Catalog, file: File, past: History) -> Bool {
+  catalog.retired == retired_by(past.records)
+    and past.leaves_storms(catalog.storms)
+    and file_after(past.records, file.name) == file
+    and every name: Text {
+      name == file.name or catalog.find(name) == file_after(past.records, name)
+    }
+}
+
+proof fn stage_is_saved_with(
+  stages: Stages,
+  at: Int,
+  shed: [Shed],
+  file: File,
+  bytes: [u8],
+  layout: Layout,
+) {
+  require 0 <= at <= shed.size and stages.all.size == shed.size + 1
+  require every i in 0..shed.size { stages.all[i + 1].shed_one(stages.all[i], shed[i]) }
+  require is_saved_with(stages.all[0], file, bytes, layout)
+  require stages.all[0].find(file.name)?.tags.is_pinned == true
+  decreases at
+  claim is_saved_with(stages.all[at], file, bytes + shed_bytes(shed[..at]), layout)
+  claim stages.all[at].find(file.name)?.tags.is_pinned == true
+
+  if at > 0 {
+    record = Record.shed(shed[at - 1].name)
+    earlier = bytes + shed_bytes(shed[..at - 1])
+    stage_is_saved_with(stages, at - 1, shed, file, bytes, layout)
+    unfold stages.all[at].shed_one(stages.all[at - 1], shed[at - 1])
+    prove shed[at - 1].name != file.name
+    prove every past: History {
+      if past.is_saved_as(earlier, layout) and is_left_with(stages.all[at - 1], file, past) {
+        is_saved_with(stages.all[at], file, earlier + record.bytes(), layout)
+      }
+    } by {
+      past.grows(record, earlier, layout)
+      prove is_left_with(stages.all[at], file, past.then(record))
+    }
+
+    prove bytes + shed_bytes(shed[..at]) == earlier + record.bytes()
+  }
+}
+
 pub proof fn saved_files_can_be_saved_again(catalog: Catalog, bytes: [u8], layout: Layout) {
   claim if is_saved_in(catalog, bytes, layout) { can_save_all(catalog, layout) }
 
