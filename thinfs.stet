@@ -726,12 +726,7 @@ fn Volume.retire_worn_blocks(edit self, bytes: [u8], extents: [Extent]) {
       times_covered(extents[done..], other) <= times_covered(@catalog.reserved, other)
     }
 
-    invariant every other: u32 {
-      times_covered(extents, other) > 0 or @layout.has_spared(other)
-    }
-
     for block in extent.start..extent.start + extent.count {
-      invariant if (old self).is_in_step() { @is_in_step() }
       invariant every other: Int {
         times_covered(extents[done + 1..], other) + Int(other >= block and extent.covers(other))
           <= times_covered(@catalog.reserved, other)

@@ -198,6 +198,8 @@ pub fn Catalog.make_room_beside(edit self, name: Str, blocks: Int) -> List<Shed>
   tags = @files[@ids[name]].tags
   @mark(name, Tags { ..tags, is_pinned: true })
   spec pinned = self
+
+  // The pin takes just the file's own layers out of the room, so `make_room` accepts this call.
   prove blocks <= @available_blocks()
   shed = @make_room(blocks)
   spec thinned = self
