@@ -183,3 +183,15 @@ test "one file with the longest name can grow to fill every block" with Card = c
   expect volume.add_layer(name, []) fails Problem.no_room(Shortfall { needed: 1, available: 0 })
   expect Volume.mount().read(name) == layers
 }
+
+test "the README's way of trying again adds the layer just once, whichever flush fails" {
+  var volume = start_picture(0, layer_count: 1)
+  for _ in 0..each(0..4) { Card.flush.answer_next(:done) }
+  Card.flush.answer_next(:failed)
+  _ = volume.add_layer("p0", picture(0)[1]) catch :card_failed {
+    volume = Volume.mount()
+    if volume.info("p0")?.layers_given == 1 { volume.add_layer("p0", picture(0)[1]) }
+  }
+
+  expect volume.read("p0") == picture(0)[..2]
+}
