@@ -1,14 +1,5 @@
 # Notes
 
-## Open questions
-The ticket for `add_layer` leaves out two cases in which it would break rule 2. Are these the answers
-that you want?
-- **The file is missing a layer,** which was shed, or left out by `write_what_fits`. The new layer
-  would come after a gap, so the call fails with `missing_layers`, ahead of `no_room`.
-- **Making room would shed one of the file's own layers.** That would leave a gap too, so they can't
-  go during the call, and `no_room` doesn't count them as available. Other files shed instead, even
-  if their layers are worth more, and in the end even a storm's pair.
-
 ## Rules that must always hold
 1. I never lose an essential layer, or any layer of a pinned file, unless I remove the file.
 2. What's left of a file is its first layers, with no gap, and with the bytes that I wrote.
@@ -58,6 +49,10 @@ that you want?
   until then, and one dated far in the past as old.
 - A file can gain layers, but its stored ones can't be changed or replaced. Writing to a name that's
   in use fails.
+- A file that's missing a layer, which was shed or left out by `write_what_fits`, takes no more.
+  `add_layer` fails with `missing_layers`, ahead of `no_room`.
+- A file's own layers can't go during its `add_layer`, and `no_room` doesn't count them as available.
+  Other files shed instead, even if their layers are worth more, and in the end even a storm's pair.
 - Pinning keeps the layers that a file has left, and any that are added. `remove` removes even a
   pinned file.
 - `write_what_fits` stores a pinned file whole or not at all.
