@@ -1,12 +1,14 @@
-// Cards with sectors that refuse writes.
+// Cards with blocks that refuse writes, or that fail the next flush.
 
 import thinfs { Problem, Shortfall, Usage, Volume }
 import thinfs/card { Card }
 import thinfs/simulated { SimulatedCard }
+import ./camera
 import ./helpers {
   block, blocks_of, card_of, old_card_a, on_day, picture, station_block, station_card,
   take_pictures,
 }
+import ./worn_card { WornCard }
 
 with Card = station_card()
 
@@ -108,4 +110,42 @@ test "a card from the earlier version retires a block too"
   volume = Volume.mount()
   volume.write("a", blocks_of(1, [3]), on_day(8))
   expect volume.usage().bad == 1 and volume.read("a") == blocks_of(1, [3])
+}
+
+test "a worn block that only a flush reports is retired" with Card = WornCard.new(station_card()) {
+  var volume = Volume.format(station_block)
+  Card.wear(1000, :fails_flush)
+  expect camera.record(edit volume, 100) <= 1
+  if each(false, true) { volume = Volume.mount() }
+  camera.expect_pictures(volume, 100)
+  expect volume.usage()
+    == Usage { block_size: station_block, total: 459, free: 14, sheddable: 344, bad: 1 }
+}
+
+test "a flush that fails just once retires nothing" {
+  var volume = Volume.format(station_block)
+  for _ in 0..each(0..4) { Card.flush.answer_next(:done) }
+  Card.flush.answer_next(:failed)
+  expect volume.write("p0", picture(0), on_day(0)) fails Problem.card_failed
+  expect Volume.mount().usage().bad == 0
+}
+
+type NeverFlushes {}
+
+NeverFlushes is Card {
+  forward sector_count, read, write
+
+  fn flush(self) -> Card.flush { :failed }
+}
+
+test "nor does a write in which every flush fails" {
+  count = each(0, 30)
+  var volume = take_pictures("p", count)
+  with Card = NeverFlushes {} {
+    expect volume.write("new", picture(30), on_day(30)) fails Problem.card_failed
+  }
+
+  volume = Volume.mount()
+  expect volume.usage().bad == 0
+  camera.expect_pictures(volume, count)
 }
