@@ -6,6 +6,7 @@ import thinfs/card { Card, sector_size }
 import ./helpers { block, card_of, layers_of, on_day }
 import ./model { Model, ModelFile, ModelStorm }
 import ./sector_watch { Added, SectorWatch }
+import ./worn_card { Fault, WornCard }
 
 const block_count = 48
 
@@ -337,14 +338,14 @@ test "worn blocks cost only their own room, and each fails one call at most" (se
   per_block = 1 + rng.below(3)
   block_size = per_block * block
   timeline = random_timeline(edit rng)
-  with Card = card_of(block_count, block_size) {
+  with Card = WornCard.new(card_of(block_count, block_size)) {
     var model = Model { block_size, block_count, policy: random_policy(edit rng, timeline) }
     var volume = Volume.format(block_size, model.policy), worn = Set<Int>()
     first_block_sector = SectorWatch.new(model).first_block_sector
     for _ in 0..120 {
       if rng.below(8) == 0 {
         offset = rng.below(block_count * per_block)
-        Card.make_unwritable(first_block_sector + offset)
+        Card.wear(first_block_sector + offset, [Fault.refuses_writes, :fails_flush][rng.below(2)])
         worn.add(offset / per_block)
       }
 

@@ -33,8 +33,10 @@ pub fn WornCard.wear(edit self, sector: Size, fault: Fault) {
   }
 }
 
-pub fn WornCard.restart(edit self, seed: Size) {
-  @inner.restart(u64(seed))
+pub fn WornCard.cut_power_after(edit self, steps: Size) { @inner.cut_power_after(steps) }
+
+pub fn WornCard.restart(edit self, seed: u64) {
+  @inner.restart(seed)
   @will_fail_flush = false
 }
 
