@@ -39,8 +39,8 @@
   two empty cards that were formatted alike.
 - A change that can't read enough of the card to check it fails with `card_failed`.
 - A block is retired when it refuses a write, the card then takes one elsewhere, and the block
-  refuses again. Only storing a layer finds a bad block, so `bad` doesn't count one that no layer
-  has reached.
+  refuses again. A write whose `flush` fails counts as refused. Only storing a layer finds a bad
+  block, so `bad` doesn't count one that no layer has reached.
 - A mount only says `not_formatted` if it can read all three places for the label. A blank card with
   one of them unreadable gives `card_failed`.
 - If two layers have the same value, the file that was written first loses its layer first.

@@ -628,6 +628,7 @@ fn Volume.add_file(edit self, name: Str, layers: [List<u8>], given: Size, tags: 
     stored.push(@write_layer(bytes))
   }
 
+  @flush_layers(layers, stored)
   added = File.new(name, tags, given, stored)
   var change = List<u8>()
   records.put_add(edit change, added)
@@ -665,6 +666,11 @@ fn Volume.grow_file(edit self, name: Str, bytes: [u8]) {
   claim if fails { fails :card_failed and has_card_failed() }
 
   layer = @write_layer(bytes)
+  sectors.flush() catch problem {
+    @retire_worn_blocks(bytes, layer.extents)
+    fail problem
+  }
+
   var change = List<u8>()
   records.put_grow(edit change, name, layer)
   spec record = Record.grow(name, layer)
@@ -704,6 +710,27 @@ fn Volume.write_layer(edit self, bytes: [u8]) -> Layer {
   }
 }
 
+// A driver with a write cache only reports a worn block at the next flush. So a new file's layers
+// are flushed before the journal is written, or the failure would pass for the journal's.
+fn Volume.flush_layers(edit self, layers: [List<u8>], stored: [Layer]) {
+  proved require @is_unsaved and @catalog.reserved == extents_of(stored)
+  claim @has_only_retired_since(old self)
+  claim (old self).spared_held_blocks() and (old self).spared_retired_blocks()
+  claim if fails { fails :card_failed and has_card_failed() } else { identical(self, old self) }
+
+  sectors.flush() catch problem {
+    for done, layer in stored {
+      invariant every block: Int {
+        times_covered(extents_of(stored[done..]), block) <= times_covered(@catalog.reserved, block)
+      }
+
+      @retire_worn_blocks(layers[done], layer.extents)
+    }
+
+    fail problem
+  }
+}
+
 // After the card has refused a layer, tries its blocks one by one, and retires those at fault.
 fn Volume.retire_worn_blocks(edit self, bytes: [u8], extents: [Extent]) {
   proved require @is_unsaved
@@ -712,6 +739,11 @@ fn Volume.retire_worn_blocks(edit self, bytes: [u8], extents: [Extent]) {
   }
 
   claim @has_only_retired_since(old self)
+  claim every block: Int {
+    times_covered(extents, block) > 0
+      or times_covered(@catalog.reserved, block) == times_covered(old @catalog.reserved, block)
+  }
+
   claim every block: u32 {
     times_covered(extents, block) > 0 or (old @layout).has_spared(block)
   }

@@ -34,8 +34,11 @@ pub fn retry(layout: Layout, block: u32, bytes: [u8]) -> Bool {
   require bytes.size <= layout.block_size
   claim every other: u32 { other == block or layout.has_spared(other) }
 
-  sectors.write(layout.block_start(block), bytes) catch _ { return false }
-  true
+  // Even a refused write is flushed, so that no earlier failure is left for the next flush.
+  var is_taken = true
+  sectors.write(layout.block_start(block), bytes) catch _ { is_taken = false }
+  sectors.flush() catch _ { is_taken = false }
+  is_taken
 }
 
 pub fn read(layout: Layout, layer: Layer) -> List<u8> {

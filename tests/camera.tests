@@ -20,7 +20,10 @@ pub fn store(edit volume: Volume, name: Str, layers: [List<u8>], tags: Tags) -> 
 // Takes a picture on each of `count` days, and returns how many calls failed.
 pub fn record(edit volume: Volume, count: Size) -> ignorable Int uses Card {
   var failures = 0
-  for day in 0..count { failures += Int(store(edit volume, "p{day}", picture(day), on_day(day))) }
+  for day in 0..count {
+    failures += Int(store(edit volume, "p{day}", picture(day), on_day(day)))
+  }
+
   failures
 }
 
