@@ -395,3 +395,58 @@ test "worn blocks cost only their own room, and each fails one call at most" (se
     expect volume.files().size == block_count - worn.size and volume.usage().free == 0
   }
 }
+
+// Half are where a copy of the label or of the catalog starts.
+fn random_sector_outside_blocks(edit rng: Rng) -> Size {
+  last = Card.sector_count() - 1
+  front = last - block_count
+  if rng.below(2) == 0 { rng.below(front) } else { [0, 1, 2, 1 + front / 2, last][rng.below(5)] }
+}
+
+fn agrees(volume: Volume, model: Model) -> Bool {
+  read_all(volume) == model.files
+    and volume.storms() == model.listed_storms()
+    and volume.usage() == usage_of(model)
+}
+
+// Takes a step in both. After `card_failed`, a mount and one repeat have to be enough.
+fn carry_on(edit volume: Volume, edit model: Model, step: Step) {
+  expected = predict(edit model, step, Moment.epoch())
+  _ = perform(edit volume, step) catch e {
+    if e is :card_failed {
+      volume = Volume.mount(model.policy)
+      if not agrees(volume, model) { _ = perform(edit volume, step) }
+    } else {
+      expect refusal_of(e) == expected.refusal
+    }
+  }
+
+  expect agrees(volume, model)
+}
+
+// Returns how many sectors were written. The steps depend only on the seed.
+fn run_with_bad_sector(seed: u64, is_worn: Bool) -> Int {
+  var rng = random.new(seed)
+  timeline = random_timeline(edit rng)
+  with Card = WornCard.new(card_of(block_count)) {
+    var model = Model { block_size: block, block_count, policy: Policy {} }
+    var volume = Volume.format(block)
+    sector = random_sector_outside_blocks(edit rng)
+    fault = Fault.all[rng.below(Fault.all.size)]
+    wears_at = rng.below(30)
+    mounts_in_ten = [0, 1, 10][rng.below(3)]
+    for number in 0..100 {
+      if is_worn and number == wears_at { Card.wear(sector, fault) }
+      if rng.below(10) < mounts_in_ten { volume = Volume.mount() }
+      carry_on(edit volume, edit model, random_step(edit rng, timeline, block))
+    }
+
+    expect agrees(Volume.mount(), model)
+    Card.sectors_written()
+  }
+}
+
+test "no bad sector outside the blocks stops a change, or wears out the card" (seed: u64) {
+  set_time_limit(120s)
+  expect run_with_bad_sector(seed, is_worn: true) <= 2 * run_with_bad_sector(seed, is_worn: false)
+}
