@@ -8,59 +8,88 @@
 //     28  CRC-32C of the body
 //     32  the body, padded with zeros to a whole sector
 //
-// Numbers are little-endian.
+// A frame has version 2 only if its head lists skipped sectors. A byte for their count, and 4 bytes
+// for each, then come before the body. Numbers are little-endian.
 
 import crc { crc32c }
 import ../card { sector_size }
 import ./problem { Problem }
 import ./sectors
 
-const magic: [u8; 8] = [0xff, 't', 'h', 'i', 'n', 'f', 's', 1]
-const header_size = 32
+const magic: [u8; 7] = [0xff, 't', 'h', 'i', 'n', 'f', 's']
+const fixed_size = 32
 
-pub data Head { stamp: Size, body_size: Size, body_checksum: u32 }
+pub data Head { stamp: Size, body_size: Size, body_checksum: u32, skipped: List<Size> }
 
-pub fn sectors_for(body_size: Size) -> Size { (header_size + body_size).ceil_div(sector_size) }
+fn body_start(skipped_count: Size) -> Size {
+  if skipped_count == 0 { fixed_size } else { fixed_size + 1 + 4 * skipped_count }
+}
+
+pub fn sectors_for(body_size: Size, skipped_count: Size = 0) -> Size {
+  (body_start(skipped_count) + body_size).ceil_div(sector_size)
+}
+
+pub fn Head.sectors(self) -> Size { sectors_for(@body_size, @skipped.size) }
 
 // Returns once the frame, and everything that was written before it, would survive a power cut.
 pub fn write(at: Size, stamp: Size, body: [u8]) {
   claim sectors.wrote_only_between(at, at + sectors_for(body.size))
 
-  in_head = min(body.size, sector_size - header_size)
-  var head = [u8(0); sector_size]
-  head[4..12].copy_from(magic)
-  head.store_le64(12, u64(stamp))
-  head.store_le64(20, u64(body.size))
-  head.store_le32(28, crc32c(0, body))
-  head[header_size..header_size + in_head].copy_from(body[..in_head])
-  head.store_le32(0, head_checksum(at, head))
-
-  sectors.write(at + 1, body[in_head..])
+  bytes = Head.for_body(stamp, body).encode(at, body)
+  sectors.write(at + 1, bytes[sector_size..])
   sectors.flush()
-  sectors.write(at, head)
+  sectors.write(at, bytes[..sector_size])
   sectors.flush()
 }
 
-// Returns the head that `write` gives this body.
-pub fn Head.for_body(stamp: Size, body: [u8]) -> Head {
-  Head { stamp, body_size: body.size, body_checksum: crc32c(0, body) }
+pub fn Head.for_body(stamp: Size, body: [u8], take skipped: List<Size> = []) -> Head {
+  Head { stamp, body_size: body.size, body_checksum: crc32c(0, body), skipped }
+}
+
+// Returns the sectors of a frame whose head goes in sector number `at`.
+fn Head.encode(self, at: Size, body: [u8]) -> List<u8> {
+  require body.size == @body_size and body_start(@skipped.size) <= sector_size
+  claim result.size == @sectors() * sector_size
+
+  var bytes = List.filled(@sectors() * sector_size, u8(0))
+  bytes[4..11].copy_from(magic)
+  bytes[11] = if @skipped.is_empty() { 1 } else { 2 }
+  bytes.store_le64(12, u64(@stamp))
+  bytes.store_le64(20, u64(@body_size))
+  bytes.store_le32(28, @body_checksum)
+  if not @skipped.is_empty() { bytes[fixed_size] = u8(@skipped.size) }
+  for i, sector in @skipped { bytes.store_le32(fixed_size + 1 + 4 * i, u32(sector)) }
+  start = body_start(@skipped.size)
+  bytes[start..start + body.size].copy_from(body)
+  bytes.store_le32(0, head_checksum(at, bytes[..sector_size]))
+  bytes
 }
 
 // Returns the head that `sector` holds, if it's one that was written at sector number `at`.
 pub fn Head.parse(at: Size, sector: [u8]) -> Head? {
   require sector.size == sector_size
 
-  if sector[4..12] != magic or sector.load_le32(0) != head_checksum(at, sector) { return none }
+  if sector[4..11] != magic or sector.load_le32(0) != head_checksum(at, sector) { return none }
+  skipped_count: Size = match sector[11] {
+    1 => 0
+    2 => sector[fixed_size]
+    else => return none
+  }
+
+  var skipped = List<Size>()
+  for i in 0..skipped_count { skipped.push(try sector.le32(fixed_size + 1 + 4 * i)) }
   Head {
     stamp: try Size.of(sector.load_le64(12)),
     body_size: try Size.of(sector.load_le64(20)),
     body_checksum: sector.load_le32(28),
+    skipped,
   }
 }
 
 // Returns the body of this frame, which starts where `bytes` does.
 pub fn Head.body(self, bytes: [u8]) -> [u8] {
-  body = bytes.slice(header_size, header_size + @body_size) else fail Problem.damaged_catalog
+  start = body_start(@skipped.size)
+  body = bytes.slice(start, start + @body_size) else fail Problem.damaged_catalog
   if crc32c(0, body) != @body_checksum { fail Problem.damaged_catalog }
   body
 }

@@ -21,7 +21,7 @@ test "a frame reads back, and takes just the sectors that it should" {
 }
 
 test "a power cut leaves a frame whole or absent" {
-  Card.cut_power_after(each(0..5))
+  Card.cut_power_after(each(0..4))  // A frame takes two writes and two flushes.
   expect write(2, 7, body_of(2000)) fails Problem.card_failed
   Card.restart(u64(each(0..8)))
   found = read_back()
@@ -39,4 +39,15 @@ test "a head that's damaged or in the wrong place isn't one" {
   expect Head.parse(3, sectors.read(2, 1)) is none
   Card.damage(2 * sector_size + each(0, 4, 12, 20, 28, 32, 511))
   expect read_back() is none
+}
+
+test "a head can list skipped sectors, which take room from the body" {
+  (size, count) = each((0, 1), (471, 1), (472, 2))
+  head = Head.for_body(7, body_of(size), skipped: [2, 0xffff_ffff])
+  bytes = head.encode(3, body_of(size))
+  expect bytes.size == count * sector_size
+  expect Head.parse(3, bytes[..sector_size]) == head and head.body(bytes) == body_of(size)
+
+  // These bytes have to stay the same, so that old cards can be read.
+  expect bytes[11] == 2 and bytes[32..41] == [2, 2, 0, 0, 0, 0xff, 0xff, 0xff, 0xff]
 }
