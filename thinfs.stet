@@ -12,7 +12,7 @@ import ./core/catalog { Catalog, times_held }
 import ./core/contents
 import ./core/file { File, FileId, Layer, extents_of }
 import ./core/history { Record }
-import ./core/journal { Area, Journal }
+import ./core/journal { Journal }
 import ./core/layout { Layout }
 import ./core/pairs { Pair }
 import ./core/policy
@@ -180,9 +180,9 @@ pub fn Volume.write(edit self, name: Str, layers: [List<u8>], tags: Tags) -> ign
 
   claim if succeeds { @shed_for(name, layers, old self, result.shed) }
 
-  stale_area = @check_card()
+  on_card = @check_card()
   @check_new_file(name, layers)
-  @store(name, layers, layers.size, tags, stale_area)
+  @store(name, layers, layers.size, tags, on_card)
 }
 
 // Like `write`, but leaves out the optional layers that couldn't fit whatever was shed, so a camera
@@ -215,10 +215,10 @@ pub fn Volume.write_what_fits(
     @shed_for(name, layers[..result.layers_stored], old self, result.shed)
   }
 
-  stale_area = @check_card()
+  on_card = @check_card()
   @check_new_file(name, layers)
   count = if tags.is_pinned { layers.size } else { max(@count_that_fit(layers), 1) }
-  @store(name, layers[..count], layers.size, tags, stale_area)
+  @store(name, layers[..count], layers.size, tags, on_card)
 }
 
 // Adds a finer layer to a file, which has to have every layer that it was given so far. If the card
@@ -259,7 +259,7 @@ pub fn Volume.add_layer(edit self, name: Str, bytes: [u8]) -> ignorable Receipt 
     volume.journal.has_both_copies() and if (old self).is_in_step() { volume.is_in_step() }
   }
 
-  stale_area = @check_card()
+  on_card = @check_card()
   found = @file_named(name)
   if not found.is_whole() { fail Problem.missing_layers }
   layers_stored = found.layers.size + 1
@@ -269,7 +269,7 @@ pub fn Volume.add_layer(edit self, name: Str, bytes: [u8]) -> ignorable Receipt 
   available = @catalog.available_blocks() - found.sheddable_blocks()
   if needed > available { fail Problem.no_room(Shortfall { needed, available }) }
 
-  @begin_change(stale_area)
+  @begin_change(on_card)
   shed = @catalog.make_room_beside(name, needed)
   spec thinned = @catalog
   proof saved.shedding_beside_stays_saved(
@@ -300,8 +300,8 @@ pub fn Volume.set_pinned(edit self, name: Str, is_pinned: Bool) fails Problem us
       and @catalog.find(name)?.tags == Tags { ..was.tags, is_pinned }
   }
 
-  stale_area = @check_card()
-  @mark(name, Tags { ..@file_named(name).tags, is_pinned }, stale_area)
+  on_card = @check_card()
+  @mark(name, Tags { ..@file_named(name).tags, is_pinned }, on_card)
 }
 
 // A storm's importance is often only known once it has passed.
@@ -314,8 +314,8 @@ pub fn Volume.set_storm(edit self, name: Str, storm: u8) fails Problem uses Card
       and @catalog.find(name)?.tags == Tags { ..was.tags, storm }
   }
 
-  stale_area = @check_card()
-  @mark(name, Tags { ..@file_named(name).tags, storm }, stale_area)
+  on_card = @check_card()
+  @mark(name, Tags { ..@file_named(name).tags, storm }, on_card)
 }
 
 // Removes a whole file, even a pinned one, as after a visit has copied it.
@@ -324,10 +324,10 @@ pub fn Volume.remove(edit self, name: Str) fails Problem uses Card {
   claim if (old self).can_change(name) { succeeds or has_card_failed() or not knows_the_card() }
   claim if succeeds { @catalog.find(name) is none }
 
-  stale_area = @check_card()
+  on_card = @check_card()
   var change = List<u8>()
   records.put_remove(edit change, @file_named(name).name)
-  @begin_change(stale_area)
+  @begin_change(on_card)
   @catalog.remove(name)
   proof saved.stays_saved(old @catalog, @catalog, :remove(name), @journal.contents, @layout)
   @commit(change)
@@ -356,7 +356,7 @@ pub fn Volume.record_storm(edit self, name: Str, start: Moment, end: Moment?, ra
       and (found.start, found.end, found.rating) == (start, end, rating)
   }
 
-  stale_area = @check_card()
+  on_card = @check_card()
   if name.size > max_name_size { fail Problem.name_too_long }
   if (end else start) < start { fail Problem.ends_before_start }
   if not @catalog.has_room_for_storm(name) { fail Problem.too_many_storms }
@@ -364,7 +364,7 @@ pub fn Volume.record_storm(edit self, name: Str, start: Moment, end: Moment?, ra
   recorded = Storm { start, end, rating }
   var change = List<u8>()
   records.put_storm(edit change, name, recorded)
-  @begin_change(stale_area)
+  @begin_change(on_card)
   @catalog.record_storm(name, recorded)
   spec record = Record.storm(name, recorded)
   proof saved.stays_saved(old @catalog, @catalog, record, @journal.contents, @layout)
@@ -383,12 +383,12 @@ pub fn Volume.forget_storm(edit self, name: Str) fails Problem uses Card {
 
   claim if succeeds { not @catalog.storms.has(name) }
 
-  stale_area = @check_card()
+  on_card = @check_card()
   if not @catalog.storms.has(name) { fail Problem.no_such_storm }
 
   var change = List<u8>()
   records.put_forget(edit change, name)
-  @begin_change(stale_area)
+  @begin_change(on_card)
   @catalog.forget_storm(name)
   proof saved.stays_saved(old @catalog, @catalog, :forget(name), @journal.contents, @layout)
   @commit(change)
@@ -465,10 +465,10 @@ fn Volume.check_mounted(self) {
   if @is_unsaved { fail Problem.needs_mount }
 }
 
-// Fails unless a mount would find what this volume knows. Returns the copy of the journal that
-// needs replacing, if one does, which is left for `begin_change` since the call may still be
-// refused.
-fn Volume.check_card(edit self) -> Area? {
+// Fails unless a mount would find what this volume knows. If a copy of the journal may have been
+// damaged or replaced, it returns the journal as the card has it. That's left for `begin_change`,
+// since the call may still be refused.
+fn Volume.check_card(edit self) -> Journal? {
   claim Card.write never called
   claim if fails :card_failed {
     identical(self, Volume { ..old self, is_unsaved: true })
@@ -489,10 +489,10 @@ fn Volume.check_card(edit self) -> Area? {
   }
 }
 
-fn Volume.begin_change(edit self, stale_area: Area?) {
+fn Volume.begin_change(edit self, on_card: Journal?) {
   @layout.repair_label()
   @is_unsaved = true
-  @journal.stale_area = stale_area
+  if on_card is some(found) { @journal.adopt(found) }
 }
 
 fn Volume.file_named(self, name: Str) -> read File {
@@ -530,7 +530,7 @@ fn Volume.store(
   layers: [List<u8>],
   given: Size,
   tags: Tags,
-  stale_area: Area?,
+  on_card: Journal?,
 ) -> Receipt {
   proved require not @is_unsaved and name.size <= max_name_size
   claim @catalog.is_thinned_from(old @catalog)
@@ -558,7 +558,7 @@ fn Volume.store(
   available = @catalog.available_blocks()
   if needed > available { fail Problem.no_room(Shortfall { needed, available }) }
 
-  @begin_change(stale_area)
+  @begin_change(on_card)
   shed = @catalog.make_room(needed)
   spec thinned = @catalog
   proof saved.shedding_stays_saved(old @catalog, thinned, needed, shed, @journal.contents, @layout)
@@ -797,13 +797,13 @@ fn Volume.retire_if_worn(edit self, block: u32, bytes: [u8]) {
   @commit(change)
 }
 
-fn Volume.mark(edit self, name: Str, tags: Tags, stale_area: Area?) {
+fn Volume.mark(edit self, name: Str, tags: Tags, on_card: Journal?) {
   proved require not @is_unsaved
   claim if succeeds and (old self).is_in_step() { @is_in_step() }
 
   var change = List<u8>()
   records.put_mark(edit change, name, tags)
-  @begin_change(stale_area)
+  @begin_change(on_card)
   @catalog.mark(name, tags)
   proof saved.stays_saved(old @catalog, @catalog, :mark(name, tags), @journal.contents, @layout)
   @commit(change)

@@ -13,6 +13,7 @@
 
 import crc { crc32c }
 import ../card { sector_size }
+import ./area { Area }
 import ./problem { Problem }
 import ./sectors
 
@@ -32,14 +33,16 @@ pub fn sectors_for(body_size: Size, skipped_count: Size = 0) -> Size {
 pub fn Head.sectors(self) -> Size { sectors_for(@body_size, @skipped.size) }
 
 // Returns once the frame, and everything that was written before it, would survive a power cut.
-pub fn write(at: Size, stamp: Size, body: [u8]) {
-  claim sectors.wrote_only_between(at, at + sectors_for(body.size))
+// It's padded with erased sectors to `count`, and all of those have read back before it gets its
+// head.
+pub fn write(area: Area, index: Size, count: Size, head: Head, body: [u8]) {
+  proved require head.sectors() <= count and index + count <= area.size()
+  claim sectors.wrote_only_between(area.start, area.end)
 
-  bytes = Head.for_body(stamp, body).encode(at, body)
-  sectors.write(at + 1, bytes[sector_size..])
-  sectors.flush()
-  sectors.write(at, bytes[..sector_size])
-  sectors.flush()
+  var bytes = head.encode(area.sector(index), body)
+  bytes.grow_to(count * sector_size, 0)
+  area.save(index + 1, bytes[sector_size..])
+  area.save(index, bytes[..sector_size])
 }
 
 pub fn Head.for_body(stamp: Size, body: [u8], take skipped: List<Size> = []) -> Head {

@@ -1,8 +1,10 @@
 import ../card { Card, sector_size }
 import ../simulated { SimulatedCard }
+import ./area { Area }
 import ./frame { Head }
 import ./layout { Layout }
 import ./problem { Problem }
+import ./replica { Edition, Replica }
 import ./sectors
 
 // Each area has 11 sectors.
@@ -18,9 +20,7 @@ fn Journal.append(edit self, edit contents: List<u8>, size: Size) {
 }
 
 // All of a journal but its proof-only field, which a test can't compare.
-fn Journal.state(self) -> (Layout, (Head, Head, Size, u64), Size, Area?) {
-  (@layout, @identity(), @end, @stale_area)
-}
+fn Journal.state(self) -> (Layout, Edition, [Replica?; 2]) { (@layout, @edition, @replicas) }
 
 fn journal_with(changes: Size) -> Journal {
   var journal = Journal.create(small), contents = List<u8>()
@@ -36,7 +36,7 @@ test "changes read back in order, across many snapshots" {
     expect opened.state() == journal.state() and found == contents
   }
 
-  expect journal.generation() > 4
+  expect journal.edition.generation > 4
 }
 
 test "a new journal has nothing of the one before" {
@@ -73,7 +73,7 @@ test "a copy with any run of bad sectors is passed over, and the next change rep
   from = each(0..4)
   for at in from..each(from + 1..=11) { Card.damage((small.area_start(area) + at) * sector_size) }
   (opened, found) = Journal.open(small)
-  expect found == contents and opened.stale_area == area
+  expect found == contents and opened.stale_side() == area
 
   var journal = copy opened
   journal.append(edit contents, 3)
@@ -83,7 +83,7 @@ test "a copy with any run of bad sectors is passed over, and the next change rep
 
 test "damage to the snapshot or an earlier change in both copies is reported, and not skipped" {
   journal = journal_with(14)
-  expect journal.position() == (1, 4)
+  expect journal.edition.generation == 1 and journal.replicas[0]?.next == 4
   Card.damage((small.area_start(0) + each(0..3)) * sector_size + 33)
   Card.damage((small.area_start(1) + each(0..3)) * sector_size + 33)
   expect Journal.open(small) fails Problem.damaged_catalog
@@ -101,7 +101,7 @@ test "the newer snapshot is used, if a power cut left two, and the older one is 
   _ = journal_with(3)
   area = each(0, 1)
   sectors.erase(small.area_start(area), 11)
-  frame.write(small.area_start(area), 1, "newer")
+  frame.write(small.area(area), 0, 1, Head.for_body(1, "newer"), "newer")
   (opened, found) = Journal.open(small)
   expect found == "newer".bytes
 
@@ -126,6 +126,7 @@ test "a snapshot that's cut short never passes for a copy with fewer changes" {
 }
 
 test "a snapshot that says it's larger than its area is refused" {
-  frame.write(small.area_start(0), 0, List.filled(11 * sector_size, u8(1)))
+  body = List.filled(11 * sector_size, u8(1))
+  frame.write(Area { start: small.area_start(0), end: 64 }, 0, 12, Head.for_body(0, body), body)
   expect Journal.open(small) fails Problem.damaged_catalog
 }

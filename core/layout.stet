@@ -4,10 +4,11 @@
 //
 // The label's last copy is in the card's last sector, where it can be found without the others.
 //
-// Each journal area can hold the largest catalog that the blocks allow. So blocks are the only
+// A sound journal area can hold the largest catalog that the blocks allow. So blocks are the only
 // thing that can run out, and whether a write fits is known before anything is shed.
 
 import ../card { Card, sector_size }
+import ./area { Area }
 import ./frame
 import ./problem { Problem }
 import ./sectors
@@ -22,6 +23,9 @@ const front_labels = 2
 
 // The first 4 kB, which a card may lose all at once.
 const first_page_sectors = 8
+
+// Which of the two journal areas.
+pub type Side = Int where 0 <= it <= 1
 
 pub data Layout { block_size: BlockSize, block_count: u32 }
 
@@ -42,7 +46,11 @@ pub fn Layout.area_sectors(self) -> Size {
   frame.sectors_for(Int(@block_count) * catalog_bytes_per_block)
 }
 
-pub fn Layout.area_start(self, area: Size) -> Size { front_labels + area * @area_sectors() }
+pub fn Layout.area_start(self, side: Size) -> Size { front_labels + side * @area_sectors() }
+
+pub fn Layout.area(self, side: Side) -> Area {
+  Area { start: @area_start(side), end: @area_start(side + 1) }
+}
 
 // Blocks are aligned to their size, which flash memory prefers.
 pub fn Layout.block_start(self, block: u32) -> Size {
@@ -84,7 +92,7 @@ fn Layout.write_label_copy(self, at: Size) {
   var body = List<u8>()
   body.put_le32(u32(@block_size))
   body.put_le32(@block_count)
-  frame.write(at, 0, body)
+  frame.write(Area { start: at, end: at + 1 }, 0, 1, frame.Head.for_body(0, body), body)
 }
 
 // Erases whatever label the card has, to make way for this one.

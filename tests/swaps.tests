@@ -133,11 +133,16 @@ test "a copy of the catalog that the check finds damaged is replaced" with Card 
   expect Volume.mount().files() == volume.files()
 }
 
-// Counts the sectors that are read. One of them may be unreadable, however often it's written.
-type MeteredCard { sectors_read: Int = 0, dead_sector: Size? }
+// Counts the sectors that are read and written. One may be unreadable, however often it's written.
+type MeteredCard { sectors_read: Int = 0, sectors_written: Int = 0, dead_sector: Size? }
 
 MeteredCard is Card {
-  forward sector_count, write, flush
+  forward sector_count, flush
+
+  fn write(edit self, first_sector: Size, bytes: [u8]) -> Card.write {
+    @sectors_written += bytes.size / sector_size
+    if Card.write(first_sector, bytes) is :done { :done } else { :failed }
+  }
 
   fn read(edit self, first_sector: Size, edit into: [u8]) -> Card.read {
     count = into.size / sector_size
@@ -154,11 +159,19 @@ test "in steady use, a change or a refusal reads just a few sectors" {
     with Card = MeteredCard { dead_sector: each(none, 0, 2) } {
       var volume = Volume.mount()
       volume.write("first", blocks_of(0, [1]), on_day(0))
+      var whole_saves = 0
       for day in 0..400 {
-        before = Card.sectors_read
+        (read_before, written_before) = (Card.sectors_read, Card.sectors_written)
         _ = volume.write(day.zero_pad(64), blocks_of(day, [1]), on_day(day)) catch :no_room(_) {}
-        expect Card.sectors_read - before <= 20
+
+        // Any other change writes its block, two frames in each copy, and perhaps a label.
+        written = Card.sectors_written - written_before
+        is_whole_save = written > 6
+        whole_saves += Int(is_whole_save)
+        expect Card.sectors_read - read_before <= 20 + if is_whole_save { 3 * written } else { 0 }
       }
+
+      expect whole_saves <= 6
     }
   }
 }

@@ -4,7 +4,10 @@ import thinfs { Problem, Tags, Usage, Volume }
 import thinfs/card { Card }
 import thinfs/simulated { SimulatedCard }
 import ./camera
-import ./helpers { block, layers_of, on_day, picture, station_block, station_card, take_pictures }
+import ./helpers {
+  at_day, block, blocks_of, card_of, layers_of, on_day, picture, station_block, station_card,
+  take_pictures,
+}
 import ./worn_card { Fault, WornCard }
 
 with Card = WornCard.new(station_card())
@@ -57,4 +60,83 @@ fn record_with_mounts(fault: Fault?) -> Int {
 
 test "nor does it if the card is mounted for each picture" {
   expect record_with_mounts(each(Fault.reads_wrong, :never_reads)) <= 2 * record_with_mounts(none)
+}
+
+const lasting = [Fault.reads_wrong, :never_reads, :refuses_writes, :ignores_writes, :fails_flush]
+
+test "the camera carries on if its first 4 kB stay bad, and gets its second copy back" {
+  var volume = Volume.format(station_block)
+  fault = each(lasting)
+  for sector in 0..8 { Card.wear(sector, fault) }
+  camera.record(edit volume, 70)
+  Card.wear(117, :garbled)
+  camera.expect_pictures(Volume.mount(), 70)
+}
+
+// Gives each block a file with the longest name, and returns how many were stored.
+fn fill_catalog(edit volume: Volume) -> Size {
+  total = volume.usage().total
+  for number in 0..total {
+    _ = volume.write(
+      number.zero_pad(64),
+      blocks_of(number, [1]),
+      on_day(-1 << 40),
+    ) catch :card_failed {
+      return number
+    }
+  }
+
+  total
+}
+
+test "a card of 35 blocks holds its largest catalog beside any bad sector"
+    with Card = WornCard.new(card_of(35)) {
+  var volume = Volume.format(block)
+  Card.wear(each(2..20), each(lasting))  // Each copy has nine sectors.
+  for number in 0..4 {
+    volume.record_storm(number.zero_pad(64), at_day(-1 << 40), at_day(1 << 40), 1)
+  }
+
+  expect fill_catalog(edit volume) == 35 and Volume.mount().files().size == 35
+}
+
+test "a catalog that's too large to do without a bad sector fails the change, and loses no file"
+    with Card = WornCard.new(card_of(7)) {
+  var volume = Volume.format(block)
+  Card.wear(each(2..6), each(lasting))  // Each copy has two sectors.
+  expect fill_catalog(edit volume) == 5
+  volume = Volume.mount()
+  for number in 0..5 {
+    expect volume.read(number.zero_pad(64)) == blocks_of(number, [1])
+  }
+
+  // A change that leaves it small enough still works.
+  volume.remove(0.zero_pad(64))
+  expect Volume.mount().files() == volume.files() and volume.usage().bad == 0
+}
+
+test "a new snapshot behind a stuck head puts another volume out of date" {
+  with Card = WornCard.new(card_of(20)) {
+    // The last of these saves the whole catalog.
+    var first = Volume.format(block)
+    for day in 0..6 {
+      first.write(day.zero_pad(64), blocks_of(day, [1]), on_day(day))
+    }
+
+    Card.wear(2, :ignores_writes)
+
+    // A read that fails makes the second volume save it again, starting with that copy.
+    var second = Volume.mount()
+    Card.wear(4, :unreadable)
+    Card.cut_power_after(each(0..50))
+    second.remove(0.zero_pad(64)) catch :card_failed {}
+    Card.restart(0)
+    files = with Card = SimulatedCard.of_image(copy Card.inner.bytes) { Volume.mount().files() }
+    if files == first.files() {
+      first.remove(1.zero_pad(64))
+      expect Volume.mount().files() == first.files()
+    } else {
+      expect first.remove(1.zero_pad(64)) fails Problem.needs_mount
+    }
+  }
 }

@@ -1,0 +1,216 @@
+// One of the journal's two copies. It's a snapshot of the catalog, and then a window of erased
+// sectors, which changes fill a frame at a time. The snapshot's head is in the first good sector of
+// the area, and lists the bad ones, which the whole copy skips.
+//
+// A snapshot's stamp is its generation. A change's stamp is a digest of the snapshot and every
+// change up to it, so a few heads tell this journal from any other. The earlier version stamped a
+// change with the generation too.
+
+import crc { crc64 }
+import ../card { sector_size }
+import ./area { Area, max_skipped }
+import ./frame { Head }
+import ./problem { Problem }
+import ./sectors
+
+// A window is as large as its snapshot, so the average change costs a constant number of sectors,
+// and a copy is no more than twice its snapshot. This keeps a tiny catalog's snapshots apart.
+const min_window_sectors = 256
+
+// Stands for the records in a copy, wherever its frames begin and end. The generation goes up
+// whenever a new snapshot takes the place of the records. The digest is their CRC-64, seeded with
+// the generation.
+pub data Edition { generation: Size, size: Size, digest: u64 }
+
+pub fn Edition.of(generation: Size, records: [u8]) -> Edition {
+  Edition { generation, size: records.size, digest: crc64(u64(generation), records) }
+}
+
+pub fn Edition.after(self, change: [u8]) -> Edition {
+  Edition { ..self, size: @size + change.size, digest: crc64(@digest, change) }
+}
+
+pub fn Edition.is_newer_than(self, other: Edition) -> Bool {
+  (@generation, @size) > (other.generation, other.size)
+}
+
+fn Edition.stamp(self) -> Size { Size(@digest >> 8) }
+
+pub type Replica {
+  pub readonly area: Area,
+  pub readonly edition: Edition,
+
+  // The heads of the snapshot and of the last frame, which may be the snapshot too.
+  first: Head,
+  newest: Head,
+
+  // The part of the window that's still free, as indexes in the area.
+  pub readonly next: Size,
+  end: Size,
+}
+  claim @end <= @area.size()
+
+// A copy as it was read, with its snapshot joined to each change since.
+pub data Found { replica: Replica, records: List<u8> }
+
+// Reads every sector of the copy in this area.
+pub fn Replica.read(whole: Area) -> Found {
+  claim if succeeds { result.replica.is_in(whole) }
+
+  var best: Found? = none, verdict = Problem.damaged_catalog
+  for head in snapshot_heads(whole) {
+    invariant if best is some(found) { found.replica.is_in(whole) }
+
+    found = read_from(whole.skipping(head.skipped), head) catch problem {
+      if problem is :card_failed { verdict = problem }
+      continue
+    }
+
+    if best is some(other) and other.replica.edition.is_newer_than(found.replica.edition) {
+      continue
+    }
+
+    best = found
+  }
+
+  best else fail verdict
+}
+
+// Replaces the copy in this area with a snapshot. It skips the `bad` sectors, those that the old
+// copy skipped, and any that it finds. Returns none if the good ones are too few.
+pub fn Replica.write(whole: Area, edition: Edition, snapshot: [u8], bad: [Size] = []) -> Replica? {
+  claim sectors.wrote_only_between(whole.start, whole.end)
+  claim if succeeds and result is some(written) { written.is_in(whole) }
+
+  known = (snapshot_heads(whole) catch _ { [] }).flat_map(head => copy head.skipped) + bad
+  written = write_in(whole.skipping(known), edition, snapshot) catch _ { none }
+  if written is not none { return written }
+
+  // The known sectors are tested too, so that one that only failed for a while is won back.
+  longest = window_end(whole, frame.sectors_for(snapshot.size, max_skipped)) + max_skipped
+  found = whole.find_bad(0, min(longest, whole.size()))
+  if found.is_empty() and frame.sectors_for(snapshot.size) > whole.size() {
+    panic("a sound area holds the largest catalog")
+  }
+
+  write_in(whole.skipping(found), edition, snapshot)
+}
+
+pub fn Replica.has_room_for(self, change: [u8]) -> Bool {
+  frame.sectors_for(change.size) <= @end - @next
+}
+
+// Adds a change, or else returns the bad sectors that were in its way.
+pub fn Replica.append(edit self, change: [u8]) -> List<Size> {
+  proved require @has_room_for(change)
+  claim @area == old @area and sectors.wrote_only_between(old @area.start, old @area.end)
+
+  edition = @edition.after(change)
+  head = Head.for_body(edition.stamp(), change)
+  frame.write(@area, @next, head.sectors(), head, change) catch problem {
+    // A frame that reached the card has no bad sector, and is left for a mount to find.
+    if (@head_at(@next) == head) catch _ { false } { fail problem }
+    bad = @area.find_bad(@next, head.sectors())
+    if bad.is_empty() { fail problem }
+    return bad
+  }
+
+  @edition = edition
+  @next += head.sectors()
+  @newest = head
+  []
+}
+
+// Whether a few sectors show that the card still has this copy. They can't if the last change has
+// the earlier version's stamp, which says nothing of the rest.
+//
+// Any other change would have put a frame after the newest, or replaced the snapshot. If the
+// snapshot's sector is stuck, the new one's head is in the next.
+pub fn Replica.is_known_by_its_heads(self) -> Bool {
+  (@newest == @first or @newest.stamp == @edition.stamp())
+    and @head_at(0) == @first
+    and @head_at(@next - @newest.sectors()) == @newest
+    and (@next == @end or @head_at(@next) is none)
+    and not (@end > 1 and @head_at(1) is some(head) and not head.skipped.is_empty())
+}
+
+pub spec fn Replica.is_in(self, whole: Area) -> Bool {
+  @area.start == whole.start and @area.end == whole.end
+}
+
+fn Replica.head_at(self, index: Size) -> Head? { read_head(@area.sector(index)) }
+
+fn read_head(at: Size) -> Head? {
+  var sector = [u8(0); sector_size]
+  sectors.read_into(at, edit sector)
+  Head.parse(at, sector)
+}
+
+// The heads in this area that a copy could start with. A sector that's stuck may keep an old one.
+fn snapshot_heads(whole: Area) -> List<Head> {
+  count = min(max_skipped + 1, whole.size())
+  together: List<u8>? = sectors.read(whole.start, count) catch _ { none }
+  var heads = List<Head>()
+  for index in 0..count {
+    at = whole.start + index
+    parsed = if together is some(bytes) {
+      Head.parse(at, bytes[index * sector_size..][..sector_size])
+    } else {
+      read_head(at) catch _ { none }
+    }
+
+    if parsed is some(head) and whole.skipping(head.skipped).sector(0) == at { heads.push(head) }
+  }
+
+  if heads.is_empty() and together is none { fail Problem.card_failed }
+  heads
+}
+
+fn read_from(take area: Area, head: Head) -> Found {
+  claim if succeeds { result.replica.area == area }
+
+  if head.sectors() > area.size() { fail Problem.damaged_catalog }
+  bytes = area.read(0, window_end(area, head.sectors()))
+  var records = copy head.body(bytes)
+  var replica = after_snapshot(area, Edition.of(head.stamp, records), head)
+  for index in replica.next..replica.end {
+    rest = bytes[index * sector_size..]
+    change = Head.parse(area.sector(index), rest[..sector_size]) else continue
+
+    // Only the last change can be cut short. Carrying on after a gap would lose files silently.
+    if index != replica.next { fail Problem.damaged_catalog }
+    body = change.body(rest)
+    replica.edition = replica.edition.after(body)
+    is_stamped = change.stamp == replica.edition.stamp() or change.stamp == head.stamp
+    if not is_stamped or not change.skipped.is_empty() { fail Problem.damaged_catalog }
+
+    records.extend(body)
+    replica.next += change.sectors()
+    replica.newest = change
+  }
+
+  Found { replica, records }
+}
+
+fn write_in(take area: Area, edition: Edition, snapshot: [u8]) -> Replica? {
+  claim sectors.wrote_only_between(area.start, area.end)
+  claim if succeeds and result is some(written) { written.area == area }
+
+  head = Head.for_body(edition.generation, snapshot, area.skipped)
+  if area.skipped.size > max_skipped or head.sectors() > area.size() { return none }
+
+  // The old head goes first. With its window erased, it would pass for a copy with no changes.
+  area.save(0, [u8(0); sector_size])
+  frame.write(area, 0, window_end(area, head.sectors()), head, snapshot)
+  after_snapshot(area, edition, head)
+}
+
+// Where the window ends, after a snapshot of `used` sectors.
+fn window_end(area: Area, used: Size) -> Size {
+  min(used + max(used, min_window_sectors), area.size())
+}
+
+fn after_snapshot(take area: Area, edition: Edition, take head: Head) -> Replica {
+  next = head.sectors()
+  Replica { next, end: window_end(area, next), area, edition, first: head, newest: head }
+}
