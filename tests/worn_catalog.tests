@@ -140,3 +140,26 @@ test "a new snapshot behind a stuck head puts another volume out of date" {
     }
   }
 }
+
+test "a card with a sector that refuses writes can be formatted again" {
+  var volume = Volume.format(station_block)
+  Card.wear(each(10, 0, 1, 2, 117, 130), :refuses_writes)
+  camera.record(edit volume, 100)
+  _ = Volume.format(station_block)
+  volume = Volume.mount()
+  expect volume.files().is_empty() and volume.usage().free == 459
+}
+
+test "a sector that's stuck with a whole catalog doesn't bring its files through a format"
+    with Card = WornCard.new(card_of(20)) {
+  // The last of these saves a snapshot, which fits in one sector.
+  var volume = Volume.format(block)
+  for day in 0..6 { volume.write("{day}", blocks_of(day, [1]), on_day(day)) }
+  Card.wear(2, :ignores_writes)
+  volume = Volume.format(block)
+  for day in 0..4 { volume.write("new {day}", blocks_of(day, [1]), on_day(day)) }
+  Card.cut_power_after(each(0..16))
+  _ = volume.write("new 4", blocks_of(4, [1]), on_day(4)) catch :card_failed {}
+  Card.restart(0)
+  expect Volume.mount().files()[0].name == "new 0"
+}
