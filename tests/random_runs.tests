@@ -450,3 +450,49 @@ test "no bad sector outside the blocks stops a change, or wears out the card" (s
   set_time_limit(120s)
   expect run_with_bad_sector(seed, is_worn: true) <= 2 * run_with_bad_sector(seed, is_worn: false)
 }
+
+test "no bad sector stops a format, unless it's stuck with another layout's label" (seed: u64) {
+  set_time_limit(120s)
+  var rng = random.new(seed)
+  timeline = random_timeline(edit rng)
+  with Card = WornCard.new(card_of(block_count)) {
+    old_block_size = (1 + rng.below(2)) * block
+    var volume = Volume.format(old_block_size)
+    for _ in 0..rng.below(40) {
+      _ = perform(edit volume, random_step(edit rng, timeline, block)) catch _ {}
+    }
+
+    sector = random_sector_outside_blocks(edit rng)
+    fault = Fault.all[rng.below(Fault.all.size)]
+    Card.wear(sector, fault)
+    is_label = sector < 2 or sector == Card.sector_count() - 1
+
+    // One that's cut short leaves the old volume, no volume or an empty one.
+    with Card = WornCard { inner: Card.inner, worn: Card.worn } {
+      Card.cut_power_after(rng.below(30))
+      _ = Volume.format(block) catch :card_failed {}
+      Card.restart(u64(rng.below(1 << 32)))
+      found = Volume.mount().files() catch problem {
+        expect problem is :not_formatted
+          or (problem is :card_failed and is_label and fault is :unreadable | :never_reads)
+        []
+      }
+
+      expect found.is_empty() or found == volume.files()
+    }
+
+    is_stuck = fault is :refuses_writes | :ignores_writes | :fails_flush
+    if is_label and is_stuck and old_block_size != block {
+      expect Volume.format(block) fails Problem.card_failed
+      expect Volume.mount().files() == volume.files()
+      return
+    }
+
+    volume = Volume.format(block)
+    var model = Model { block_size: block, block_count, policy: Policy {} }
+    for _ in 0..30 {
+      expect agrees(Volume.mount(), model)
+      carry_on(edit volume, edit model, random_step(edit rng, timeline, block))
+    }
+  }
+}
