@@ -66,6 +66,12 @@ pub fn Area.save(self, index: Size, bytes: [u8]) {
   if not @holds(index, bytes) { fail Problem.card_failed }
 }
 
+pub fn Area.erase(self, index: Size) {
+  proved require index < @size()
+
+  @save(index, [u8(0); sector_size])
+}
+
 fn Area.holds(self, index: Size, bytes: [u8]) -> Bool {
   (@read(index, bytes.size / sector_size) == bytes) catch _ { false }
 }

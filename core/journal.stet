@@ -32,7 +32,25 @@ spec fn spared_blocks(layout: Layout) -> Bool {
 
 // Starts an empty journal, whatever the card held before.
 pub fn Journal.create(layout: Layout) -> Journal {
-  write_snapshot(layout, 0, [], first_side: 0, bad: [])
+  // If a label is stuck, a mount can find the old journal even after a power cut here.
+  first_side = (read_best_copy(layout).0.stale_side() catch _ { none }) else 0
+  var generation: Size = 0
+  for side in [first_side, 1 - first_side] {
+    written = Replica.write(layout.area(side), Edition.of(0, []), [])
+    for stuck in replica.generations_beside(layout.area(side), written) {
+      generation = max(generation, stuck + 1)
+    }
+  }
+
+  // An old snapshot that couldn't be erased must never pass for the newer one.
+  edition = Edition.of(generation, [])
+  if generation > 0 {
+    for side in 0..2 { _ = Replica.write(layout.area(side), edition, []) }
+  }
+
+  (created, _) = read_best_copy(layout) catch _ { fail Problem.card_failed }
+  if created.edition != edition { fail Problem.card_failed }
+  created
 }
 
 // Returns the journal, and its snapshot joined with each change since. It repairs nothing, so that

@@ -100,7 +100,7 @@ test "if the only good copy can't be read, that's a failure of the card" {
 test "the newer snapshot is used, if a power cut left two, and the older one is then replaced" {
   _ = journal_with(3)
   area = each(0, 1)
-  sectors.erase(small.area_start(area), 11)
+  sectors.write(small.area_start(area), [u8(0); 11 * sector_size])
   frame.write(small.area(area), 0, 1, Head.for_body(1, "newer"), "newer")
   (opened, found) = Journal.open(small)
   expect found == "newer".bytes

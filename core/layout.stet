@@ -82,9 +82,8 @@ pub spec fn Layout.blocks_needed(self, layers: [List<u8>]) -> Int {
 // The label makes a card a volume. A card without one invites formatting, so it has copies at both
 // ends, and neither a bad sector nor a lost first page can make a full card look blank.
 pub fn Layout.write_label(self) {
-  for at in 0..front_labels { @write_label_copy(at) }
-
-  // This adds the last copy, so that a worn last sector doesn't cost the whole card.
+  // Only one copy has to be taken, so that a worn sector doesn't cost the whole card.
+  @write_label_copy(0) catch _ { @write_label_copy(1) }
   @repair_label()
 }
 
@@ -97,18 +96,19 @@ fn Layout.write_label_copy(self, at: Size) {
 
 // Erases whatever label the card has, to make way for this one.
 pub fn Layout.erase_old_label(self) {
-  // The front goes first, since the earlier version may have put a file in the last sector.
-  sectors.erase(0, front_labels)
-  sectors.flush()
+  for at in [0, 1, Card.sector_count() - 1] {
+    // A sector with no label is left alone, since the earlier version may have a file in the last.
+    _ = read_label_copy(at) catch problem {
+      if problem is :not_formatted { continue }
+    }
 
-  // A worn last sector does no harm, unless it's stuck with the label of another layout.
-  last = Card.sector_count() - 1
-  sectors.erase(last, 1) catch problem {
-    is_misleading = (read_label_copy(last) != self) catch _ { false }
-    if is_misleading { fail problem }
+    // A worn sector does no harm, unless it's stuck with the label of another layout.
+    Area { start: at, end: at + 1 }.erase(0) catch problem {
+      sectors.flush()
+      is_misleading = (read_label_copy(at) != self) catch _ { false }
+      if is_misleading { fail problem }
+    }
   }
-
-  sectors.flush()
 }
 
 // Writes each copy of the label that's missing. That may fail, since a card that has stopped taking

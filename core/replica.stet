@@ -134,6 +134,12 @@ pub fn Replica.is_known_by_its_heads(self) -> Bool {
     and not (@end > 1 and @head_at(1) is some(head) and not head.skipped.is_empty())
 }
 
+// The generation of each snapshot's head in this area, apart from that of the copy just written.
+pub fn generations_beside(whole: Area, written: Replica?) -> List<Size> {
+  heads = snapshot_heads(whole) catch _ { [] }
+  heads.filter(head => head != written?.first).map(head => head.stamp)
+}
+
 pub spec fn Replica.is_in(self, whole: Area) -> Bool {
   @area.start == whole.start and @area.end == whole.end
 }
@@ -200,7 +206,7 @@ fn write_in(take area: Area, edition: Edition, snapshot: [u8]) -> Replica? {
   if area.skipped.size > max_skipped or head.sectors() > area.size() { return none }
 
   // The old head goes first. With its window erased, it would pass for a copy with no changes.
-  area.save(0, [u8(0); sector_size])
+  area.erase(0)
   frame.write(area, 0, window_end(area, head.sectors()), head, snapshot)
   after_snapshot(area, edition, head)
 }

@@ -40,12 +40,6 @@ pub fn write(first: Size, bytes: [u8]) {
   }
 }
 
-pub fn erase(first: Size, count: Size) {
-  claim wrote_only_between(first, first + count)
-
-  write(first, List.filled(count * sector_size, u8(0)))
-}
-
 pub fn flush() {
   if Card.flush() is not :done { fail Problem.card_failed }
 }

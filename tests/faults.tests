@@ -47,7 +47,7 @@ test "what a mount finds after a failed flush survives a later power cut" {
 test "a format that's cut short leaves the old volume, no volume or an empty one" {
   var volume = Volume.format(block)
   for day in 0..9 { volume.write("{day}", blocks_of(day, [1, 1]), on_day(day)) }
-  Card.cut_power_after(each(0..26))  // Formatting takes 26 writes and flushes.
+  Card.cut_power_after(each(0..28))  // Formatting takes 28 writes and flushes.
   expect Volume.format(2 * block) fails Problem.card_failed
   Card.restart(u64(each(0..4)))
   found = Volume.mount() catch e {
@@ -152,7 +152,7 @@ test "a card mounts if the first copy of its label can't be read" {
 }
 
 test "one bad sector doesn't make a card look blank, even if its format was cut short" {
-  Card.cut_power_after(19)  // This is between the first two copies of the label.
+  Card.cut_power_after(15)  // This is between the first two copies of the label.
   expect Volume.format(block) fails Problem.card_failed
   Card.restart(0)
   var volume = Volume.mount()

@@ -33,6 +33,8 @@ pub fn WornCard.wear(edit self, sector: Size, fault: Fault) {
   }
 }
 
+pub fn WornCard.refuse_every_write(edit self) { @is_read_only = true }
+
 pub fn WornCard.sectors_written(self) -> Int { @inner.sectors_written }
 
 pub fn WornCard.cut_power_after(edit self, steps: Size) { @inner.cut_power_after(steps) }

@@ -163,3 +163,18 @@ test "a sector that's stuck with a whole catalog doesn't bring its files through
   Card.restart(0)
   expect Volume.mount().files()[0].name == "new 0"
 }
+
+test "even the smallest card can be formatted around a bad sector" {
+  with Card = WornCard.new(card_of(each(1, 3, 4))) {
+    var volume = Volume.format(block)
+    volume.write("a", blocks_of(1, [1]), on_day(0))
+    Card.wear(each(0..4), each(lasting))
+    expect Volume.format(block).files().is_empty() and Volume.mount().files().is_empty()
+  }
+}
+
+test "a format fails on a card that takes no writes" {
+  if each(false, true) { _ = take_pictures("p", each(0, 1)) }
+  Card.refuse_every_write()
+  expect Volume.format(station_block) fails Problem.card_failed
+}
