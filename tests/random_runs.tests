@@ -468,7 +468,7 @@ test "no bad sector stops a format, unless it's stuck with another layout's labe
     is_label = sector < 2 or sector == Card.sector_count() - 1
 
     // One that's cut short leaves the old volume, no volume or an empty one.
-    with Card = WornCard { inner: Card.inner, worn: Card.worn } {
+    with Card = Card.twin() {
       Card.cut_power_after(rng.below(30))
       _ = Volume.format(block) catch :card_failed {}
       Card.restart(u64(rng.below(1 << 32)))

@@ -33,6 +33,8 @@ pub fn WornCard.wear(edit self, sector: Size, fault: Fault) {
   }
 }
 
+pub fn WornCard.twin(self) -> WornCard { self }
+
 pub fn WornCard.refuse_every_write(edit self) { @is_read_only = true }
 
 pub fn WornCard.sectors_written(self) -> Int { @inner.sectors_written }

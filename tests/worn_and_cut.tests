@@ -1,0 +1,74 @@
+// Cards that have both a bad sector outside the blocks and a power cut.
+
+import crc { crc64 }
+import thinfs { Volume }
+import thinfs/card { Card }
+import thinfs/simulated { SimulatedCard }
+import ./camera
+import ./helpers { on_day, picture, station_block, station_card, take_pictures }
+import ./worn_card { Fault, WornCard }
+
+with Card = WornCard.new(station_card())
+
+// Cuts the power at each step of writing this day's picture, each time on a copy of the card. The
+// sector is garbled after the mount, so that no mount has seen it.
+fn cut_at_each_step(card: WornCard, day: Size, garbled: Size? = none) {
+  var has_returned = false, steps = 0
+  while not has_returned {
+    with Card = copy card {
+      var volume = Volume.mount()
+      if garbled is some(sector) { Card.wear(sector, :garbled) }
+      Card.cut_power_after(steps)
+      has_returned = true
+      _ = volume.write("p{day}", picture(day), on_day(day)) catch :card_failed {
+        has_returned = false
+      }
+
+      Card.restart(u64(steps))
+      volume = Volume.mount()
+      camera.expect_pictures(volume, day)
+      if has_returned or volume.files().size > day { expect volume.read("p{day}") == picture(day) }
+    }
+
+    steps += 1
+    expect steps < 200
+  }
+}
+
+test "a garbled sector and a power cut cost no picture, even if an earlier version wrote them" {
+  set_time_limit(120s)
+  _ = take_pictures("p", 67)
+
+  // The last version that skipped no sectors left just these bytes after the same calls.
+  expect crc64(0, Card.inner.bytes) == 10_923_027_814_322_172_324
+  sector = each(130, 0, 2, 4, 116, 117, 118, 231, 3905)
+  cut_at_each_step(Card.twin(), 67, garbled: sector)
+}
+
+test "nor do a sector that ignores writes and a power cut" {
+  var volume = Volume.format(station_block)
+  Card.wear(2, :ignores_writes)
+  count = each(67, 100)
+  camera.record(edit volume, count)
+  cut_at_each_step(Card.twin(), count)
+}
+
+test "nor do a sector that never reads, and a power cut in a mount or after it" {
+  _ = take_pictures("p", 10)
+  Card.wear(100, :never_reads)
+  cut_at_each_step(Card.twin(), 10)
+  var has_returned = false, steps = 0
+  while not has_returned {
+    with Card = Card.twin() {
+      Card.cut_power_after(steps)
+      has_returned = true
+      _ = Volume.mount() catch :card_failed { has_returned = false }
+      Card.restart(u64(steps))
+      volume = Volume.mount()
+      for day in 0..10 { expect volume.read("p{day}") == picture(day) }
+    }
+
+    steps += 1
+    expect steps < 200
+  }
+}
