@@ -496,3 +496,59 @@ test "no bad sector stops a format, unless it's stuck with another layout's labe
     }
   }
 }
+
+// Cuts the power somewhere in a step, and perhaps in the next mount. Expects no more to be lost
+// than on a sound card, and returns the model of what a mount then shows.
+fn cut_short(
+  edit rng: Rng,
+  edit card: WornCard,
+  edit volume: Volume,
+  before: Model,
+  step: Step,
+) -> ignorable Model {
+  var after = copy before
+  expected = predict(edit after, step, Moment.epoch())
+  with Card = edit card {
+    Card.cut_power_after(rng.below([10, 30, 90][rng.below(3)]))
+    var was_cut = false
+    _ = perform(edit volume, step) catch e { was_cut = e is :card_failed }
+    Card.restart(u64(rng.below(1 << 32)))
+    Card.cut_power_after(rng.below([8, 60][rng.below(2)]))
+    volume = Volume.mount() catch :card_failed {
+      Card.restart(u64(rng.below(1 << 32)))
+      Volume.mount()
+    }
+
+    Card.restart(u64(rng.below(1 << 32)))
+    if agrees(volume, after) { return after }
+    expect was_cut
+    if agrees(volume, before) { return before }
+    midway = Model { ..before, files: expected.midway }
+    expect agrees(volume, midway)
+    midway
+  }
+}
+
+test "a power cut costs no more if a sector outside the blocks was already bad" (seed: u64) {
+  set_time_limit(120s)
+  var rng = random.new(seed)
+  timeline = random_timeline(edit rng)
+
+  // Either one sector goes bad early in the run, or one does just before each call that's cut.
+  wears_at: Int? = if rng.below(2) == 0 { rng.below(20) } else { none }
+  with Card = WornCard.new(card_of(block_count)) {
+    var model = Model { block_size: block, block_count, policy: Policy {} }
+    var volume = Volume.format(block)
+    for number in 0..50 {
+      step = random_step(edit rng, timeline, block)
+      sector = random_sector_outside_blocks(edit rng)
+      fault = Fault.all[rng.below(Fault.all.size)]
+      if number == wears_at { Card.wear(sector, fault) }
+      var twin = Card.twin()
+      var mounted = with Card = edit twin { Volume.mount() }
+      if wears_at is none { twin.wear(sector, fault) }
+      cut_short(edit rng, edit twin, edit mounted, model, step)
+      carry_on(edit volume, edit model, step)
+    }
+  }
+}
