@@ -3,7 +3,8 @@
 //
 // Each of the two areas has a copy of the journal (replica.stet), and each change is added to both.
 // When one doesn't fit, or meets a bad sector, a new snapshot replaces it all. One area is finished
-// before the other is touched, so a power cut always leaves a good copy.
+// before the other is touched, and one that's damaged goes first. So a power cut always leaves a
+// good copy, even if a sector was already bad.
 
 import ../card { Card }
 import ./layout { Layout, Side }
@@ -105,7 +106,21 @@ pub fn Journal.commit(edit self, change: [u8], snapshot: fn() -> List<u8>) {
     }
   }
 
-  self = write_snapshot(@layout, @edition.generation + 1, snapshot(), @stale_side() else 0, bad)
+  first_side = @side_to_replace_first()
+  self = write_snapshot(@layout, @edition.generation + 1, snapshot(), first_side, bad)
+}
+
+// The other side is all there is while this one is written, and may have a bad sector that nothing
+// has read yet.
+fn Journal.side_to_replace_first(self) -> Side {
+  // If one is stale, `check` has just read all of the other.
+  first = @replicas[0] else return 0
+  second = @replicas[1] else return 1
+  if (Replica.read(@layout.area(1)).replica == second) catch _ { false } { return 0 }
+
+  // A card that has stopped reading altogether says nothing about which side is bad.
+  if not first.can_be_read() { fail Problem.card_failed }
+  1
 }
 
 fn Journal.append_to(edit self, side: Side, change: [u8]) -> List<Size> {
@@ -143,7 +158,6 @@ fn read_copy(layout: Layout, side: Side) -> (Journal, List<u8>) {
   (Journal { layout, edition, replicas, contents: proof_only(records) }, records)
 }
 
-// Only `first_side` may be stale, since the other is all there is while that one is written.
 fn write_snapshot(
   layout: Layout,
   generation: Size,

@@ -53,8 +53,13 @@ pub type Replica {
 // A copy as it was read, with its snapshot joined to each change since.
 pub data Found { replica: Replica, records: List<u8> }
 
-// Reads every sector of the copy in this area.
+// Reads every sector of the copy in this area. A failure gets a second try, since a copy that's
+// taken to be bad will be overwritten.
 pub fn Replica.read(whole: Area) -> Found {
+  read_newest(whole) catch :card_failed { read_newest(whole) }
+}
+
+fn read_newest(whole: Area) -> Found {
   claim if succeeds { result.replica.is_in(whole) }
 
   var best: Found? = none, verdict = Problem.damaged_catalog
@@ -132,6 +137,12 @@ pub fn Replica.is_known_by_its_heads(self) -> Bool {
     and @head_at(@next - @newest.sectors()) == @newest
     and (@next == @end or @head_at(@next) is none)
     and not (@end > 1 and @head_at(1) is some(head) and not head.skipped.is_empty())
+}
+
+// Whether the card answers a read of the snapshot's head.
+pub fn Replica.can_be_read(self) -> Bool {
+  _ = @head_at(0) catch _ { return false }
+  true
 }
 
 // The generation of each snapshot's head in this area, apart from that of the copy just written.
