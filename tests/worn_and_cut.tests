@@ -1,7 +1,7 @@
 // Cards that have both a bad sector outside the blocks and a power cut.
 
 import crc { crc64 }
-import thinfs { Volume }
+import thinfs { Problem, Volume }
 import thinfs/card { Card }
 import thinfs/simulated { SimulatedCard }
 import ./camera
@@ -71,4 +71,53 @@ test "nor do a sector that never reads, and a power cut in a mount or after it" 
     steps += 1
     expect steps < 200
   }
+}
+
+const catalog_sectors = [0, 2, 3, 4, 5, 100, 117, 118, 119, 120, 231, 3905]
+
+test "a layer that a mount has shown, or not shown, stays so when a sector goes bad" {
+  var volume = Volume.format(station_block)
+  volume.write("p0", picture(0)[..1], on_day(0))
+  Card.cut_power_after(each(0..9))  // Adding the layer takes nine writes and flushes.
+  expect volume.add_layer("p0", picture(0)[1]) fails Problem.card_failed
+  Card.restart(0)
+  shown = Volume.mount().files()
+  Card.wear(each(catalog_sectors), each(Fault.garbled, :unreadable))
+  volume = Volume.mount()
+  expect volume.files() == shown
+  for layer in picture(0)[shown[0].layers_given..] { volume.add_layer("p0", layer) }
+  expect volume.read("p0") == picture(0)
+}
+
+// Returns a card whose power was cut in writing p1, at each step in turn.
+fn cut_in_second_picture() -> WornCard {
+  with Card = WornCard.new(station_card()) {
+    var volume = take_pictures("p", 1)
+    Card.cut_power_after(each(0..12))
+    expect volume.write("p1", picture(1), on_day(1)) fails Problem.card_failed
+    Card.restart(0)
+    Card.twin()
+  }
+}
+
+test "so does a picture, even if the first 4 kB go bad" with Card = cut_in_second_picture() {
+  shown = Volume.mount().files()
+  for sector in each<List<Size>>([2], [3], [4], [119], [0, 1, 2, 3, 4, 5, 6, 7]) {
+    Card.wear(sector, :garbled)
+  }
+
+  expect Volume.mount().files() == shown
+}
+
+test "a card that refuses every write still mounts" with Card = cut_in_second_picture() {
+  Card.refuse_every_write()
+  expect Volume.mount().read("p0") == picture(0)
+}
+
+test "a card that another mount has repaired still carries on" {
+  var first = take_pictures("p", 10)
+  Card.wear(each(4, 2, 12, 119), each(Fault.all))
+  camera.expect_pictures(Volume.mount(), 10)
+  first.write("p10", picture(10), on_day(10))
+  camera.expect_pictures(Volume.mount(), 11)
 }
