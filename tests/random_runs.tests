@@ -552,3 +552,19 @@ test "a power cut costs no more if a sector outside the blocks was already bad" 
     }
   }
 }
+
+test "whatever a mount has shown survives a sector going bad" (seed: u64) {
+  set_time_limit(120s)
+  var rng = random.new(seed), card = WornCard.new(card_of(block_count))
+  timeline = random_timeline(edit rng)
+  var model = Model { block_size: block, block_count, policy: Policy {} }
+  var volume = with Card = edit card { Volume.format(block) }
+  for _ in 0..50 {
+    step = random_step(edit rng, timeline, block)
+    model = cut_short(edit rng, edit card, edit volume, model, step)
+    with Card = card.twin() {
+      Card.wear(random_sector_outside_blocks(edit rng), Fault.all[rng.below(Fault.all.size)])
+      expect agrees(Volume.mount(), model)
+    }
+  }
+}
