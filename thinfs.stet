@@ -130,7 +130,12 @@ pub fn Volume.format(block_size: BlockSize = 32 * 1024, policy: Policy = Policy 
 // Opens the volume on the card. The policy isn't saved, and can differ from one mount to the next.
 pub fn Volume.mount(policy: Policy = Policy {}) -> Volume fails Problem uses Card {
   claim if succeeds { result.catalog.policy() == policy and not result.is_unsaved }
-  claim if succeeds { result.layout.has_spared_every_block() } else { Card.write never called }
+
+  // It writes nothing until it has loaded a catalog, and nothing in that catalog's blocks.
+  claim if succeeds { result.layout.has_spared_every_block() }
+  claim before Card.write { saved.load returned _ }
+  claim every Layout.read_label returned label { label.has_spared_every_block() }
+  claim if fails and not fails :card_failed { Card.write never called }
 
   // If the journal has the records of an earlier volume, this one has just the same files,
   // retired blocks and storms.
@@ -152,11 +157,12 @@ pub fn Volume.mount(policy: Policy = Policy {}) -> Volume fails Problem uses Car
   }
 
   found = Layout.read_label()
-  (opened, bytes) = Journal.open(found)
+  var (opened, bytes) = Journal.open(found)
   loaded = saved.load(bytes, found, policy)
 
-  // This comes last, since a card that now has another file system may still end with our label.
+  // These come last, since a card that now has another file system may still end with our label.
   found.repair_label()
+  opened.repair(bytes)
   Volume { layout: found, catalog: loaded, journal: opened }
 }
 

@@ -16,7 +16,7 @@ pub type Journal {
   pub readonly layout: Layout,
   edition: Edition,
 
-  // A side has none if it's stale, which is to say damaged or behind. The next commit replaces it.
+  // A side has none if it's stale, which is to say damaged or behind.
   replicas: [Replica?; 2],
 
   // The snapshot and each change since. That `open` finds these bytes again is only tested.
@@ -54,8 +54,7 @@ pub fn Journal.create(layout: Layout) -> Journal {
   created
 }
 
-// Returns the journal, and its snapshot joined with each change since. It repairs nothing, so that
-// a card that has stopped taking writes can still be read.
+// Returns the journal, and its snapshot joined with each change since.
 pub fn Journal.open(layout: Layout) -> (Journal, List<u8>) {
   claim Card.write never called
   claim if succeeds { result.0.layout == layout and result.0.contents == result.1 }
@@ -63,6 +62,17 @@ pub fn Journal.open(layout: Layout) -> (Journal, List<u8>) {
   // If a call failed without a power cut, its writes mustn't be read now and then lost.
   sectors.flush()
   read_best_copy(layout)
+}
+
+// Replaces a stale copy with the records that `open` returned. The edition stays the same, so a
+// volume that has this card mounted elsewhere carries on. If too few sectors take a write, the copy
+// stays stale, and the card can still be read.
+pub fn Journal.repair(edit self, records: [u8]) {
+  proved require records == @contents
+  claim @layout == old @layout and @contents == old @contents and spared_blocks(old @layout)
+
+  side = @stale_side() else return
+  @replicas[side] = Replica.write(@layout.area(side), @edition, records)
 }
 
 // Fails unless `open` would find the records that this journal has. If that takes more than a look

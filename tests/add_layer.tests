@@ -107,12 +107,13 @@ test "a power cut leaves the whole new layer, or none of it" {
   _ = start_picture(21, layer_count: 2)
 
   // With a copy of the catalog damaged, the shedding is saved in a snapshot.
-  if each(false, true) { Card.damage(2 * sector_size) }
+  is_damaged = each(false, true)
   seed = u64(each(0..3))
   var has_returned = false, steps = 0
   while not has_returned {
     with Card = SimulatedCard.of_image(copy Card.bytes) {
       var volume = Volume.mount()
+      if is_damaged { Card.damage(2 * sector_size) }
       Card.cut_power_after(steps)
       has_returned = true
       _ = volume.add_layer("p21", picture(21)[2]) catch :card_failed { has_returned = false }

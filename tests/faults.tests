@@ -111,13 +111,25 @@ test "a bad sector anywhere costs at most the layer that it's in, and that's rep
   }
 }
 
+type WriteProtected {}
+
+WriteProtected is Card {
+  forward sector_count, read, flush
+
+  fn write(self, _first_sector: Size, _bytes: [u8]) -> Card.write { :failed }
+}
+
+fn mount_without_repair() -> Volume {
+  with Card = WriteProtected {} { Volume.mount() }
+}
+
 test "blocks aren't reused while one copy of the catalog still gives them to a file" {
   var volume = Volume.format(block)
   volume.write("a", blocks_of(1, [20]), on_day(0))
   Card.cut_power_after(3)  // The removal reaches only the first copy.
   expect volume.remove("a") fails Problem.card_failed
   Card.restart(0)
-  volume = Volume.mount()
+  volume = mount_without_repair()
   expect volume.files().is_empty()
 
   // The power fails once the blocks have been written, and then the first copy goes bad.
@@ -137,11 +149,23 @@ test "a card with one copy of its catalog mounts without a write, and then gains
   (lost, kept) = each((2, 8), (8, 2))  // The first sectors of the two copies.
   expect Card.write(lost, [u8(0); sector_size]) is :done
   writes = Card.writes
-  volume = Volume.mount()
+  volume = mount_without_repair()
   expect Card.writes == writes
   volume.set_storm("a", 1)
   Card.damage(kept * sector_size)
   expect Volume.mount().files() == volume.files()
+}
+
+test "a mount replaces a lost copy, and the next has nothing to write" {
+  var volume = Volume.format(block)
+  volume.write("a", blocks_of(1, [1]), on_day(0))
+  for lost in each([2, 8, 2], [8, 2, 8]) {
+    Card.damage(lost * sector_size)
+    expect Volume.mount().files() == volume.files()
+    writes = Card.writes
+    _ = Volume.mount()
+    expect Card.writes == writes
+  }
 }
 
 test "a card mounts if the first copy of its label can't be read" {
