@@ -8,6 +8,9 @@ import ./sectors
 // This is two pages of 4 kB. A mount has to look this far into an area for its first good sector.
 pub const max_skipped = 16
 
+// A snapshot is read back in pieces of this many bytes, so that memory needn't hold it twice.
+const piece_size = 512 * sector_size
+
 // The skipped sectors are in `start..end`, in order.
 pub data Area { start: Size, end: Size, skipped: List<Size> = [] }
 
@@ -73,7 +76,13 @@ pub fn Area.erase(self, index: Size) {
 }
 
 fn Area.holds(self, index: Size, bytes: [u8]) -> Bool {
-  (@read(index, bytes.size / sector_size) == bytes) catch _ { false }
+  for at in 0..bytes.size by piece_size {
+    piece = bytes[at..].first_items(piece_size)
+    found = @read(index + at / sector_size, piece.size / sector_size) catch _ { return false }
+    if found != piece { return false }
+  }
+
+  true
 }
 
 // Tests `count` sectors, which leaves rubbish in them, and returns the bad ones. It gives up once
