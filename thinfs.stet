@@ -12,14 +12,14 @@ import ./core/catalog { Catalog, times_held }
 import ./core/contents
 import ./core/file { File, FileId, Layer, extents_of }
 import ./core/history { Record }
-import ./core/journal { Journal }
+import ./core/journal { Journal, has_card_failed }
 import ./core/layout { Layout }
 import ./core/pairs { Pair }
 import ./core/policy
 import ./core/problem
 import ./core/records
 import ./core/saved { is_saved_in }
-import ./core/sectors { has_card_failed }
+import ./core/sectors { has_card_refused }
 import ./core/space { Extent, blocks_in, times_covered }
 import ./core/storm { Storm }
 
@@ -88,7 +88,7 @@ pub unique type Volume {
   claim every pub method { (old @catalog.retired).is_prefix_of(@catalog.retired) }
   claim every pub method { (old self).spared_retired_blocks() }
   claim every pub method {
-    @catalog.retired == old @catalog.retired or has_card_failed()
+    @catalog.retired == old @catalog.retired or has_card_refused()
   }
   // A storm lasts until it's replaced or forgotten.
   claim every pub method except [record_storm, forget_storm] {
@@ -552,7 +552,7 @@ fn Volume.store(
   claim if succeeds { @shed_for(name, layers, old self, result.shed) }
   claim @spared_files_of(old @catalog) and (old self).spared_retired_blocks()
   claim (old @catalog.retired).is_prefix_of(@catalog.retired)
-  claim @catalog.retired == old @catalog.retired or has_card_failed()
+  claim @catalog.retired == old @catalog.retired or has_card_refused()
   claim if succeeds and (old self).is_in_step() { @is_in_step() }
 
   // Both copies of the journal have to forget a layer before its blocks are reused.
@@ -611,7 +611,7 @@ fn Volume.add_file(edit self, name: Str, layers: [List<u8>], given: Size, tags: 
 
   claim (old self).spared_retired_blocks()
   claim (old @catalog.retired).is_prefix_of(@catalog.retired)
-  claim fails or @catalog.retired == old @catalog.retired
+  claim (fails and has_card_refused()) or @catalog.retired == old @catalog.retired
   claim if succeeds {
     @catalog.reserved.is_empty() and @holds(name, layers, given, tags)
   }
@@ -622,19 +622,7 @@ fn Volume.add_file(edit self, name: Str, layers: [List<u8>], given: Size, tags: 
     times_held(@catalog.files, block) > 0 or not @catalog.still_holds(block, @catalog)
   }
 
-  var stored = List<Layer>()
-  for done, bytes in layers {
-    invariant @catalog.reserved == extents_of(stored)
-    invariant (old self).spared_held_blocks()
-    invariant @catalog.retired == old @catalog.retired and (old self).spared_retired_blocks()
-
-    invariant stored.size == done
-      and every i in 0..done { is_layer_of(@layout, stored[i], layers[i]) }
-
-    stored.push(@write_layer(bytes))
-  }
-
-  @flush_layers(layers, stored)
+  stored = @write_layers(layers)
   added = File.new(name, tags, given, stored)
   var change = List<u8>()
   records.put_add(edit change, added)
@@ -662,7 +650,7 @@ fn Volume.grow_file(edit self, name: Str, bytes: [u8]) {
 
   claim (old self).spared_retired_blocks()
   claim (old @catalog.retired).is_prefix_of(@catalog.retired)
-  claim fails or @catalog.retired == old @catalog.retired
+  claim (fails and has_card_refused()) or @catalog.retired == old @catalog.retired
   claim if succeeds {
     @catalog.reserved.is_empty()
       and (old @catalog).find(name) is some(was)
@@ -673,7 +661,7 @@ fn Volume.grow_file(edit self, name: Str, bytes: [u8]) {
 
   layer = @write_layer(bytes)
   sectors.flush() catch problem {
-    @retire_worn_blocks(bytes, layer.extents)
+    @retire_worn_blocks_of([copy bytes], [layer])
     fail problem
   }
 
@@ -685,12 +673,49 @@ fn Volume.grow_file(edit self, name: Str, bytes: [u8]) {
   @commit(change)
 }
 
+fn Volume.write_layers(edit self, layers: [List<u8>]) -> List<Layer> {
+  proved require @is_unsaved and @catalog.reserved.is_empty()
+  claim @has_only_retired_since(old self)
+  claim (old self).spared_held_blocks() and (old self).spared_retired_blocks()
+  claim if fails { fails :card_failed and has_card_refused() }
+  claim if succeeds and (old self).is_in_step() { @is_in_step() }
+  claim if succeeds {
+    @catalog.reserved == extents_of(result) and @catalog.retired == old @catalog.retired
+  }
+
+  claim if succeeds {
+    result.size == layers.size
+      and every i in 0..layers.size { is_layer_of(@layout, result[i], layers[i]) }
+  }
+
+  var stored = List<Layer>()
+  for done, bytes in layers {
+    invariant @has_only_retired_since(old self)
+    invariant @catalog.reserved == extents_of(stored)
+    invariant (old self).spared_held_blocks()
+    invariant @catalog.retired == old @catalog.retired and (old self).spared_retired_blocks()
+
+    invariant stored.size == done
+      and every i in 0..done { is_layer_of(@layout, stored[i], layers[i]) }
+
+    stored.push(@write_layer(bytes))
+  }
+
+  // A driver with a write cache only reports a worn block now.
+  sectors.flush() catch problem {
+    @retire_worn_blocks_of(layers, stored)
+    fail problem
+  }
+
+  stored
+}
+
 // Writes a layer to free blocks, which stay reserved until the catalog gives them to a file.
 fn Volume.write_layer(edit self, bytes: [u8]) -> Layer {
   proved require @is_unsaved
   claim @has_only_retired_since(old self)
   claim (old self).spared_held_blocks() and (old self).spared_retired_blocks()
-  claim if fails { fails :card_failed and has_card_failed() }
+  claim if fails { fails :card_failed and has_card_refused() }
   claim if succeeds and (old self).is_in_step() { @is_in_step() }
   claim if succeeds {
     is_layer_of(@layout, result, bytes)
@@ -710,30 +735,45 @@ fn Volume.write_layer(edit self, bytes: [u8]) -> Layer {
 
   contents.write(@layout, bytes, extents) catch problem {
     // Whatever the retries find, the card has failed in this call.
-    prove problem is :card_failed and has_card_failed()
+    prove problem is :card_failed and has_card_refused()
     @retire_worn_blocks(bytes, extents)
     fail problem
   }
 }
 
-// A driver with a write cache only reports a worn block at the next flush. So a new file's layers
-// are flushed before the journal is written, or the failure would pass for the journal's.
-fn Volume.flush_layers(edit self, layers: [List<u8>], stored: [Layer]) {
+// A failed flush names no block, so this tries those of every layer that was written before it.
+fn Volume.retire_worn_blocks_of(edit self, layers: [List<u8>], stored: [Layer]) {
   proved require @is_unsaved and @catalog.reserved == extents_of(stored)
   claim @has_only_retired_since(old self)
   claim (old self).spared_held_blocks() and (old self).spared_retired_blocks()
-  claim if fails { fails :card_failed and has_card_failed() } else { identical(self, old self) }
+  claim if fails { fails :card_failed }
 
-  sectors.flush() catch problem {
-    for done, layer in stored {
-      invariant every block: Int {
-        times_covered(extents_of(stored[done..]), block) <= times_covered(@catalog.reserved, block)
-      }
+  prove every block: u32 {
+    times_covered(extents_of(stored), block) == 0
+      or (times_held(@catalog.files, block) == 0 and times_covered(@catalog.retired, block) == 0)
+  }
 
-      @retire_worn_blocks(layers[done], layer.extents)
+  for done, layer in stored {
+    invariant @has_only_retired_since(old self)
+    invariant (old self).spared_held_blocks() and (old self).spared_retired_blocks()
+    invariant every block: Int {
+      times_covered(extents_of(stored[done..]), block) <= times_covered(@catalog.reserved, block)
     }
 
-    fail problem
+    prove extents_of(stored[done..]) == layer.extents + extents_of(stored[done + 1..])
+    prove extents_of(stored) == extents_of(stored[..done]) + extents_of(stored[done..])
+    prove every block: Int { times_covered(@catalog.reserved, block) <= 1 }
+    prove every block: Int {
+      times_covered(extents_of(stored[done..]), block)
+        == times_covered(layer.extents, block)
+          + times_covered(extents_of(stored[done + 1..]), block)
+    }
+
+    prove every block: u32 {
+      times_covered(layer.extents, block) <= times_covered(extents_of(stored), block)
+    }
+
+    @retire_worn_blocks(layers[done], layer.extents)
   }
 }
 
@@ -819,7 +859,8 @@ fn Volume.mark(edit self, name: Str, tags: Tags, on_card: Journal?) {
 // Saves a change that the catalog in memory already has.
 fn Volume.commit(edit self, change: [u8]) {
   claim every block: u32 { (old @layout).has_spared(block) }
-  claim if fails { fails :card_failed and has_card_failed() } else { @journal.has_both_copies() }
+  claim if fails { fails :card_failed } else { @journal.has_both_copies() }
+  claim succeeds or has_card_failed()
   claim if succeeds and is_saved_in(@catalog, old @journal.contents + change, @layout) {
     @is_in_step()
   }

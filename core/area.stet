@@ -14,6 +14,9 @@ const piece_size = 512 * sector_size
 // The skipped sectors are in `start..end`, in order.
 pub data Area { start: Size, end: Size, skipped: List<Size> = [] }
 
+// Whether the card has failed a write or a flush, or hasn't given back what it was to hold.
+pub spec fn has_lost_a_write() -> Bool { sectors.has_card_refused() or Area.holds returned false }
+
 pub fn Area.size(self) -> Int { @end - @start - @skipped.size }
 
 // Leaves out those of these sectors that are in the area, and no others.
@@ -53,6 +56,7 @@ pub fn Area.save(self, index: Size, bytes: [u8]) {
   require bytes.size % sector_size == 0
   proved require index + bytes.size / sector_size <= @size()
   claim sectors.wrote_only_between(@start, @end)
+  claim if fails { fails :card_failed and has_lost_a_write() }
 
   var at = @start + index, done = 0
   for passed, bad in @skipped {
@@ -90,6 +94,8 @@ fn Area.holds(self, index: Size, bytes: [u8]) -> Bool {
 pub fn Area.find_bad(self, index: Size, count: Size) -> List<Size> {
   proved require count > 0 and index + count <= @size()
   claim sectors.wrote_only_between(@start, @end)
+  claim if fails { fails :card_failed }
+  claim (succeeds and result.is_empty()) or has_lost_a_write()
 
   var bad = List<Size>(), at = @sector(index)
   end = @sector(index + count - 1) + 1
@@ -118,6 +124,7 @@ pub fn Area.find_bad(self, index: Size, count: Size) -> List<Size> {
 
 fn Area.takes(self, patterns: [List<u8>]) -> Bool {
   claim sectors.wrote_only_between(@start, @end)
+  claim (succeeds and result) or has_lost_a_write()
 
   for pattern in patterns {
     @save(0, pattern[..@size() * sector_size]) catch _ {

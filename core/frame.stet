@@ -13,7 +13,7 @@
 
 import crc { crc32c }
 import ../card { sector_size }
-import ./area { Area }
+import ./area { Area, has_lost_a_write }
 import ./problem { Problem }
 import ./sectors
 
@@ -38,6 +38,7 @@ pub fn Head.sectors(self) -> Size { sectors_for(@body_size, @skipped.size) }
 pub fn write(area: Area, index: Size, count: Size, head: Head, body: [u8]) {
   proved require head.sectors() <= count and index + count <= area.size()
   claim sectors.wrote_only_between(area.start, area.end)
+  claim if fails { fails :card_failed and has_lost_a_write() }
 
   var bytes = head.encode(area.sector(index), body)
   bytes.grow_to(count * sector_size, 0)

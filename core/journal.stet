@@ -7,6 +7,7 @@
 // good copy, even if a sector was already bad.
 
 import ../card { Card }
+import ./area { has_lost_a_write }
 import ./layout { Layout, Side }
 import ./problem { Problem }
 import ./replica { Edition, Found, Replica }
@@ -30,6 +31,8 @@ pub type Journal {
 spec fn spared_blocks(layout: Layout) -> Bool {
   sectors.wrote_only_between(0, layout.area_start(2))
 }
+
+pub spec fn has_card_failed() -> Bool { has_lost_a_write() or Replica.can_be_read returned false }
 
 // Starts an empty journal, whatever the card held before.
 pub fn Journal.create(layout: Layout) -> Journal {
@@ -101,6 +104,7 @@ pub fn Journal.has_both_copies(self) -> Bool { @stale_side() is none }
 // the change.
 pub fn Journal.commit(edit self, change: [u8], snapshot: fn() -> List<u8>) {
   claim @layout == old @layout and spared_blocks(old @layout)
+  claim if fails { fails :card_failed and has_card_failed() }
   claim if succeeds {
     @has_both_copies() and (@contents == old @contents + change or @contents == snapshot())
   }
@@ -123,6 +127,9 @@ pub fn Journal.commit(edit self, change: [u8], snapshot: fn() -> List<u8>) {
 // The other side is all there is while this one is written, and may have a bad sector that nothing
 // has read yet.
 fn Journal.side_to_replace_first(self) -> Side {
+  claim Card.write never called
+  claim if fails { fails :card_failed and has_card_failed() }
+
   // If one is stale, `check` has just read all of the other.
   first = @replicas[0] else return 0
   second = @replicas[1] else return 1
@@ -134,6 +141,8 @@ fn Journal.side_to_replace_first(self) -> Side {
 }
 
 fn Journal.append_to(edit self, side: Side, change: [u8]) -> List<Size> {
+  proved require @replicas[side] is some(sound) and sound.has_room_for(change)
+
   edit kept = @replicas[side] else panic("a stale copy takes no changes")
   kept.append(change)
 }
@@ -176,6 +185,7 @@ fn write_snapshot(
   bad: [Size],
 ) -> Journal {
   claim spared_blocks(layout)
+  claim if fails { fails :card_failed and has_card_failed() }
   claim if succeeds {
     result.layout == layout and result.contents == snapshot and result.has_both_copies()
   }

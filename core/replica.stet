@@ -8,7 +8,7 @@
 
 import crc { crc64 }
 import ../card { sector_size }
-import ./area { Area, max_skipped }
+import ./area { Area, has_lost_a_write, max_skipped }
 import ./frame { Head }
 import ./problem { Problem }
 import ./sectors
@@ -84,8 +84,11 @@ fn read_newest(whole: Area) -> Found {
 // Replaces the copy in this area with a snapshot. It skips the `bad` sectors, those that the old
 // copy skipped, and any that it finds. Returns none if the good ones are too few.
 pub fn Replica.write(whole: Area, edition: Edition, snapshot: [u8], bad: [Size] = []) -> Replica? {
+  proved require whole.start < whole.end and whole.skipped.is_empty()
   claim sectors.wrote_only_between(whole.start, whole.end)
   claim if succeeds and result is some(written) { written.is_in(whole) }
+  claim if fails { fails :card_failed }
+  claim (succeeds and result is not none) or has_lost_a_write()
 
   known = (snapshot_heads(whole) catch _ { [] }).flat_map(head => copy head.skipped) + bad
   written = write_in(whole.skipping(known), edition, snapshot) catch _ { none }
@@ -109,6 +112,7 @@ pub fn Replica.has_room_for(self, change: [u8]) -> Bool {
 pub fn Replica.append(edit self, change: [u8]) -> List<Size> {
   proved require @has_room_for(change)
   claim @area == old @area and sectors.wrote_only_between(old @area.start, old @area.end)
+  claim if fails { fails :card_failed and has_lost_a_write() }
 
   edition = @edition.after(change)
   head = Head.for_body(edition.stamp(), change)
