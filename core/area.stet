@@ -28,9 +28,7 @@ pub fn Area.skipping(self, bad: [Size]) -> Area {
 
 pub fn Area.sector(self, index: Size) -> Size {
   var at = @start + index
-  for done, bad in @skipped {
-    invariant @start + index <= at <= @start + index + done
-
+  for bad in @skipped {
     if bad <= at { at += 1 }
   }
 

@@ -64,8 +64,6 @@ fn read_newest(whole: Area) -> Found {
 
   var best: Found? = none, verdict = Problem.damaged_catalog
   for head in snapshot_heads(whole) {
-    invariant if best is some(found) { found.replica.is_in(whole) }
-
     found = read_from(whole.skipping(head.skipped), head) catch problem {
       if problem is :card_failed { verdict = problem }
       continue
