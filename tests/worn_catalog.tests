@@ -178,3 +178,30 @@ test "a format fails on a card that takes no writes" {
   Card.refuse_every_write()
   expect Volume.format(station_block) fails Problem.card_failed
 }
+
+// An earlier version didn't read back what it wrote, so it may have left a head that it meant to
+// replace, even in a format.
+test "a card that an earlier version left with a stuck head is repaired by one mount" {
+  stuck = with Card = card_of(20) {
+    var volume = Volume.format(block)
+    for day in 0..each(0, 6) {
+      volume.write(day.zero_pad(64), blocks_of(day, [1]), on_day(day))
+    }
+
+    copy Card.bytes[2 * block..3 * block]
+  }
+
+  with Card = WornCard.new(card_of(20)) {
+    var volume = Volume.format(block)
+    for day in 0..each(3, 12) { volume.write("{day}", blocks_of(day, [1]), on_day(day)) }
+    expect Card.write(2, stuck) is :done
+    Card.wear(2, :ignores_writes)
+    expect Volume.mount().files() == volume.files()
+
+    written = Card.sectors_written()
+    _ = Volume.mount()
+    expect Card.sectors_written() == written
+    Card.wear(8, :garbled)  // The first sector of the other copy.
+    expect Volume.mount().files() == volume.files()
+  }
+}
