@@ -1,5 +1,10 @@
 # Notes
 
+## Open questions
+- **Should the camera go on with one copy of the catalog, if the other is beyond repair?** A copy
+  can skip 16 sectors that stay bad. With more, the card still mounts, but changes fail with
+  `card_failed`, since a power cut could then cost every file (rule 8).
+
 ## Rules that must always hold
 1. I never lose an essential layer, or any layer of a pinned file, unless I remove the file.
 2. What's left of a file is its first layers, with no gap, and with the bytes that I wrote.
@@ -11,7 +16,8 @@
    files and retired blocks fill the card.
 6. Freeing space never moves or rewrites the contents of a file.
 7. No block belongs to two layers, or to a layer and the free space.
-8. A power cut never undoes a call that had returned, and never leaves half a file or half a layer.
+8. A power cut never undoes a call that had returned, and never leaves half a file or half a layer,
+   even if one sector outside the blocks was already bad.
 9. One garbled or unreadable sector costs me at most the layer that it's in, and I'm told when I
    read that layer.
 10. No change through a volume that's out of date ever touches the card.
@@ -23,6 +29,10 @@
 14. Adding a layer never moves or rewrites the layers that are already stored.
 15. When `add_layer` returns, the new layer reads back with the bytes that I gave, also after a power
     cut.
+16. One bad sector never takes back a change that a mount has shown me, unless the card refused
+    that mount's writes.
+17. No single bad sector stops the camera, or makes every change or mount save the whole catalog.
+    README.md gives the limit for a very small card.
 
 ## Other rules
 - A file is a fully detailed survey if it's marked as a survey (the default), was given optional
@@ -36,11 +46,14 @@
 - An essential layer has one copy, so a bad sector there loses that layer.
 - A write or an `add_layer` that the card or the power interrupts may have shed layers.
 - A card that has the very same catalog as the volume's own isn't a swap, as with an exact copy, or
-  two empty cards that were formatted alike.
+  two sound, empty cards that were formatted alike.
 - A change that can't read enough of the card to check it fails with `card_failed`.
 - A block is retired when it refuses a write, the card then takes one elsewhere, and the block
   refuses again. A write whose `flush` fails counts as refused. Only storing a layer finds a bad
   block, so `bad` doesn't count one that no layer has reached.
+- A write or a flush that fails just once may not fail the call, if the whole catalog was being
+  saved.
+- A skipped sector of the catalog isn't reported, and `bad` doesn't count it.
 - A mount only says `not_formatted` if it can read all three places for the label. A blank card with
   one of them unreadable gives `card_failed`.
 - If two layers have the same value, the file that was written first loses its layer first.
@@ -51,8 +64,9 @@
   in use fails.
 - A file that's missing a layer, which was shed or left out by `write_what_fits`, takes no more.
   `add_layer` fails with `missing_layers`, ahead of `no_room`.
-- A file's own layers can't go during its `add_layer`, and `no_room` doesn't count them as available.
-  Other files shed instead, even if their layers are worth more, and in the end even a storm's pair.
+- A file's own layers can't go during its `add_layer`, and `no_room` doesn't count them as
+  available. Other files shed instead, even if their layers are worth more, and in the end even a
+  storm's pair.
 - Pinning keeps the layers that a file has left, and any that are added. `remove` removes even a
   pinned file.
 - `write_what_fits` stores a pinned file whole or not at all.
