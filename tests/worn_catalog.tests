@@ -205,3 +205,16 @@ test "a card that an earlier version left with a stuck head is repaired by one m
     expect Volume.mount().files() == volume.files()
   }
 }
+
+test "a copy skips up to 16 sectors, and with more the card can still be read" {
+  var volume = take_pictures("p", 3)
+  (start, count, fault) = (each(2, 117), each(16, 17), each(Fault.never_reads, :refuses_writes))
+  for sector in start..start + count { Card.wear(sector, fault) }
+  if count == 16 {
+    volume.write("p3", picture(3), on_day(3))
+  } else {
+    expect volume.write("p3", picture(3), on_day(3)) fails Problem.card_failed
+  }
+
+  camera.expect_pictures(Volume.mount(), if count == 16 { 4 } else { 3 })
+}
