@@ -761,6 +761,14 @@ fn Volume.retire_worn_blocks_of(edit self, layers: [List<u8>], stored: [Layer]) 
     }
 
     prove extents_of(stored[done..]) == layer.extents + extents_of(stored[done + 1..])
+    prove extents_of(stored) == extents_of(stored[..done]) + extents_of(stored[done..])
+    prove every block: Int { times_covered(@catalog.reserved, block) <= 1 }
+    prove every block: Int {
+      times_covered(extents_of(stored[done..]), block)
+        == times_covered(layer.extents, block)
+          + times_covered(extents_of(stored[done + 1..]), block)
+    }
+
     prove every block: u32 {
       times_covered(layer.extents, block) <= times_covered(extents_of(stored), block)
     }
