@@ -32,18 +32,21 @@ pub fn sectors_for(body_size: Size, skipped_count: Size = 0) -> Size {
 
 pub fn Head.sectors(self) -> Size { sectors_for(@body_size, @skipped.size) }
 
-// Returns once the frame, and everything that was written before it, would survive a power cut.
-// It's padded with erased sectors to `count`, and all of those have read back before it gets its
-// head.
-pub fn write(area: Area, index: Size, count: Size, head: Head, body: [u8]) {
-  proved require head.sectors() <= count and index + count <= area.size()
+// Returns its head once the frame, and everything that was written before it, would survive a power
+// cut. It's padded with erased sectors to `count`, which all read back before it gets its head. An
+// area's first frame lists the sectors that the area skips.
+pub fn write(area: Area, index: Size, count: Size, stamp: Size, body: [u8]) -> ignorable Head {
+  require sectors_for(body.size, if index == 0 { area.skipped.size } else { 0 }) <= count
+  proved require index + count <= area.size()
   claim sectors.wrote_only_between(area.start, area.end)
   claim if fails { fails :card_failed and has_lost_a_write() }
 
+  head = Head.for_body(stamp, body, if index == 0 { area.skipped } else { [] })
   var bytes = head.encode(area.sector(index), body)
   bytes.grow_to(count * sector_size, 0)
   area.save(index + 1, bytes[sector_size..])
   area.save(index, bytes[..sector_size])
+  head
 }
 
 pub fn Head.for_body(stamp: Size, body: [u8], take skipped: List<Size> = []) -> Head {

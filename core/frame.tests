@@ -9,7 +9,7 @@ with Card = SimulatedCard.new(8 * sector_size)
 fn body_of(size: Size) -> List<u8> { List.filled_by(size, i => u8(1 + i % 251)) }
 
 fn write_frame(body: [u8]) {
-  write(Area { start: 2, end: 8 }, 0, sectors_for(body.size), Head.for_body(7, body), body)
+  write(Area { start: 2, end: 8 }, 0, sectors_for(body.size), 7, body)
 }
 
 fn read_back() -> List<u8>? {

@@ -101,7 +101,7 @@ test "the newer snapshot is used, if a power cut left two, and the older one is 
   _ = journal_with(3)
   area = each(0, 1)
   sectors.write(small.area_start(area), [u8(0); 11 * sector_size])
-  frame.write(small.area(area), 0, 1, Head.for_body(1, "newer"), "newer")
+  frame.write(small.area(area), 0, count: 1, stamp: 1, body: "newer")
   (opened, found) = Journal.open(small)
   expect found == "newer".bytes
 
@@ -127,7 +127,7 @@ test "a snapshot that's cut short never passes for a copy with fewer changes" {
 
 test "a snapshot that says it's larger than its area is refused" {
   body = List.filled(11 * sector_size, u8(1))
-  frame.write(Area { start: small.area_start(0), end: 64 }, 0, 12, Head.for_body(0, body), body)
+  frame.write(Area { start: small.area_start(0), end: 64 }, 0, count: 12, stamp: 0, body)
   expect Journal.open(small) fails Problem.damaged_catalog
 }
 

@@ -91,7 +91,7 @@ fn Layout.write_label_copy(self, at: Size) {
   var body = List<u8>()
   body.put_le32(u32(@block_size))
   body.put_le32(@block_count)
-  frame.write(Area { start: at, end: at + 1 }, 0, 1, frame.Head.for_body(0, body), body)
+  frame.write(Area { start: at, end: at + 1 }, 0, count: 1, stamp: 0, body)
 }
 
 // Erases whatever label the card has, to make way for this one.

@@ -113,17 +113,17 @@ pub fn Replica.append(edit self, change: [u8]) -> List<Size> {
   claim if fails { fails :card_failed and has_lost_a_write() }
 
   edition = @edition.after(change)
-  head = Head.for_body(edition.stamp(), change)
-  frame.write(@area, @next, head.sectors(), head, change) catch problem {
+  count = frame.sectors_for(change.size)
+  head = frame.write(@area, @next, count, edition.stamp(), change) catch problem {
     // A frame that reached the card has no bad sector, and is left for a mount to find.
-    if (@head_at(@next) == head) catch _ { false } { fail problem }
-    bad = @area.find_bad(@next, head.sectors())
+    if (@head_at(@next)?.stamp == edition.stamp()) catch _ { false } { fail problem }
+    bad = @area.find_bad(@next, count)
     if bad.is_empty() { fail problem }
     return bad
   }
 
   @edition = edition
-  @next += head.sectors()
+  @next += count
   @newest = head
   []
 }
@@ -215,12 +215,12 @@ fn write_in(take area: Area, edition: Edition, snapshot: [u8]) -> Replica? {
   claim sectors.wrote_only_between(area.start, area.end)
   claim if succeeds and result is some(written) { written.area == area }
 
-  head = Head.for_body(edition.generation, snapshot, area.skipped)
-  if area.skipped.size > max_skipped or head.sectors() > area.size() { return none }
+  used = frame.sectors_for(snapshot.size, area.skipped.size)
+  if area.skipped.size > max_skipped or used > area.size() { return none }
 
   // The old head goes first. With its window erased, it would pass for a copy with no changes.
   area.erase(0)
-  frame.write(area, 0, window_end(area, head.sectors()), head, snapshot)
+  head = frame.write(area, 0, window_end(area, used), edition.generation, snapshot)
   after_snapshot(area, edition, head)
 }
 
