@@ -1,38 +1,29 @@
 # Notes
 
-## Open questions
-- **Should the camera go on with one copy of the catalog, if the other is beyond repair?** A copy
-  can skip 16 sectors that stay bad. With more, the card still mounts, but changes fail with
-  `card_failed`, since a power cut could then cost every file (rule 8).
-
 ## Rules that must always hold
 1. I never lose an essential layer, or any layer of a pinned file, unless I remove the file.
-2. What's left of a file is its first layers, with no gap, and with the bytes that I wrote.
+2. What's left of a file is its first layers, with no gap, and with the bytes that I gave. A power
+   cut never undoes a call that had returned, and never leaves half a file or half a layer, even if
+   one sector outside the blocks was already bad.
 3. The lowest-valued layer that may go is the one that goes, and shedding stops once there's room.
-   Rule 12 says when a layer of a storm's pair may go. No layer may go for a new one of its own file.
+   A storm's "before" and "after" lose nothing while any file outside the storms' pairs has a layer
+   that could go. No layer may go for a new one of its own file.
 4. A write or a new layer that can't fit costs me nothing: no layer is shed, and the card isn't
    touched.
-5. Bad blocks cost me only their own room. The camera keeps recording until essential layers, pinned
-   files and retired blocks fill the card.
-6. Freeing space never moves or rewrites the contents of a file.
+5. The camera keeps recording until essential layers, pinned files and retired blocks fill the card.
+   So a bad block costs me only its own room, and a storm costs none.
+6. Neither freeing space nor adding a layer ever moves or rewrites a layer that's stored.
 7. No block belongs to two layers, or to a layer and the free space.
-8. A power cut never undoes a call that had returned, and never leaves half a file or half a layer,
-   even if one sector outside the blocks was already bad.
-9. One garbled or unreadable sector costs me at most the layer that it's in, and I'm told when I
-   read that layer.
-10. No change through a volume that's out of date ever touches the card.
-11. Losing its first 4 kB never makes a larger card look blank. README.md says which cards from the
-    earlier version this leaves out.
-12. A storm's "before" and "after" lose nothing while any file outside the storms' pairs has a layer
-    that could go.
-13. Storms never cost a new picture any room.
-14. Adding a layer never moves or rewrites the layers that are already stored.
-15. When `add_layer` returns, the new layer reads back with the bytes that I gave, also after a power
-    cut.
-16. One bad sector never takes back a change that a mount has shown me, unless the card refused
-    that mount's writes.
-17. No single bad sector stops the camera, or makes every change or mount save the whole catalog.
-    README.md gives the limit for a very small card.
+8. One garbled or unreadable sector costs me at most the layer that it's in, and I'm told when I
+   read that layer. One bad sector never takes back a change that a mount has shown me, unless the
+   card refused that mount's writes.
+9. No single bad sector stops the camera, or makes every change or mount save the whole catalog.
+   README.md gives the limit for a very small card.
+10. A change fails if it can't be saved in both copies of the catalog, since I won't risk every
+    stored picture on one.
+11. No change through a volume that's out of date ever touches the card.
+12. Losing its first 4 kB never makes a larger card look blank. README.md says which old cards this
+    leaves out.
 
 ## Other rules
 - A file is a fully detailed survey if it's marked as a survey (the default), was given optional
