@@ -5,16 +5,11 @@ import thinfs { Problem, Receipt, Shortfall, Tags, Volume }
 import thinfs/card { Card, sector_size }
 import thinfs/simulated { SimulatedCard }
 import ./helpers {
-  at_day, block, card_of, layers_of, on_day, picture, station_block, station_card, take_pictures,
+  at_day, block, blocks, card_of, layers_of, on_day, picture, shed_in, station_block, station_card,
+  take_pictures,
 }
 
 with Card = station_card()
-
-fn blocks(count: Size) -> List<u8> { List.filled(count * station_block, u8(1)) }
-
-fn shed_in(receipt: Receipt) -> Text {
-  receipt.shed.map(gone => "{gone.name}:{gone.layer}").join(" ")
-}
 
 fn free_and_sheddable(volume: Volume) -> (Int, Int) {
   usage = volume.usage()

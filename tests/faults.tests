@@ -1,7 +1,9 @@
-import thinfs { Problem, Volume }
+import thinfs { Problem, Usage, Volume }
 import thinfs/card { Card, sector_size }
 import thinfs/simulated { SimulatedCard }
-import ./helpers { at_day, block, blocks_of, card_of, on_day }
+import ./helpers {
+  at_day, block, blocks_of, card_of, on_day, picture, station_block, station_card, take_pictures,
+}
 
 with Card = card_of(20)
 
@@ -191,5 +193,24 @@ test "an image of a card mounts as the card does" {
   image = copy Card.bytes
   with Card = SimulatedCard.of_image(image) {
     expect Volume.mount().read("a") == blocks_of(1, [1, 2])
+  }
+}
+
+test "an image that has lost some of its blocks doesn't mount" with Card = station_card() {
+  _ = take_pictures("p", 10)
+  with Card = SimulatedCard.of_image(copy Card.bytes[..Card.bytes.size - 8192]) {
+    expect Volume.mount() fails Problem.damaged_catalog
+  }
+}
+
+test "an image on a larger card mounts, with the blocks that it had" with Card = station_card() {
+  _ = take_pictures("p", 10)
+  with Card = SimulatedCard.of_image(Card.bytes + List.filled(1_000_000, u8(0))) {
+    var volume = Volume.mount()
+    expect volume.usage()
+      == Usage { block_size: station_block, total: 459, free: 249, sheddable: 200 }
+    expect volume.read("p9") == picture(9)
+    volume.write("p10", picture(10), on_day(10))
+    expect Volume.mount().read("p10") == picture(10)
   }
 }

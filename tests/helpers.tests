@@ -1,5 +1,5 @@
 import random
-import thinfs { Tags, Volume }
+import thinfs { Receipt, Tags, Volume }
 import thinfs/card { Card, sector_size }
 import thinfs/simulated { SimulatedCard }
 
@@ -39,6 +39,9 @@ pub fn picture(number: Size) -> List<List<u8>> {
   })
 }
 
+// A layer that fills this many of a station's blocks.
+pub fn blocks(count: Size) -> List<u8> { List.filled(count * station_block, u8(1)) }
+
 // Formats a station's card, and takes a picture on each of `count` days.
 pub fn take_pictures(prefix: Str, count: Size) -> Volume uses Card {
   var volume = Volume.format(station_block)
@@ -53,3 +56,8 @@ pub const old_card_b: [u8] = embed "old_cards/b.img"
 
 // Another with 20 blocks and eight files, which has one sector after its blocks.
 pub const old_card_c: [u8] = embed "old_cards/c.img"
+
+// The layers that a call shed, as in "p1:2 p1:1".
+pub fn shed_in(receipt: Receipt) -> Text {
+  receipt.shed.map(gone => "{gone.name}:{gone.layer}").join(" ")
+}

@@ -199,3 +199,19 @@ test "a file's rating is the highest of its tag and the storms that it was taken
     expect log(edit volume, 454) == "p4:2 p4:1 p2:2 p2:1 p0:2 p1:2 p0:1 p1:1 p3:2 p3:1"
   }
 }
+
+test "a damaged picture can be in a storm's pair" {
+  var volume = Volume.format(station_block)
+  volume.record_storm("s", at_day(5), at_day(6), 5)
+  for day in 0..100 {
+    volume.write("p{day}", picture(day), on_day(day))
+    if day == 4 { Card.damage(944 * sector_size) }  // This is in p4's finest layer.
+  }
+
+  volume = Volume.mount()
+  expect pairs_of(volume) == ["p4 p7"]
+  expect volume.info("p4")?.layer_sizes.size == 3 and volume.info("p3")?.layer_sizes.size == 1
+  expect volume.read("p4") fails Problem.damaged_layer
+  expect volume.read_layer("p4", 2) fails Problem.damaged_layer
+  for number in 0..2 { expect volume.read_layer("p4", number) == picture(4)[number] }
+}

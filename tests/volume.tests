@@ -1,7 +1,10 @@
 import thinfs { FileInfo, Policy, Problem, Shed, Shortfall, Tags, Usage, Volume }
 import thinfs/card { Card }
 import thinfs/simulated { SimulatedCard }
-import ./helpers { block, blocks_of, card_of, layers_of, on_day }
+import ./helpers {
+  at_day, block, blocks_of, card_of, layers_of, on_day, picture, shed_in, station_block,
+  station_card,
+}
 
 with Card = card_of(20)
 
@@ -184,4 +187,26 @@ test "a policy's fraction of a second counts for nothing" {
   stormy = Tags { ..at(0s), storm: 255 }
   expect first_to_shed(stormy, at(0s), Policy { storm_credit: 999_999us }) == "a"
   expect first_to_shed(stormy, at(0s), Policy { storm_credit: 1s }) == "b"
+}
+
+test "a card that's formatted without a block size gets blocks of 32 KiB"
+    with Card = station_card() {
+  var volume = Volume.format()
+  for day in 0..15 { volume.write("p{day}", picture(day), on_day(day)) }
+  expect volume.usage() == Usage { block_size: 32_768, total: 60, free: 0, sheddable: 45 }
+  expect shed_in(volume.write("p15", picture(15), on_day(15))) == "p1:2 p1:1 p3:2"
+  expect volume.usage() == Usage { block_size: 32_768, total: 60, free: 1, sheddable: 43 }
+  for number in 0..7 { volume.record_storm("{number}", at_day(0), none, 1) }
+  expect volume.record_storm("7", at_day(0), none, 1) fails Problem.too_many_storms
+}
+
+test "a name is measured in bytes, and a write's refusals have an order"
+    with Card = station_card() {
+  var volume = Volume.format(station_block)
+  (longest, too_long) = ("é".repeat(32), "é".repeat(33))
+  volume.write(longest, layers_of(1, [1]), on_day(0))
+  expect volume.read(longest) == layers_of(1, [1])
+  expect volume.write(too_long, layers_of(1, [1]), on_day(0)) fails Problem.name_too_long
+  expect volume.write(each(longest, too_long), [], on_day(0)) fails Problem.no_layers
+  expect volume.write(longest, [List.filled(2_000_000, u8(1))], on_day(0)) fails Problem.name_taken
 }

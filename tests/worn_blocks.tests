@@ -5,7 +5,7 @@ import thinfs/card { Card }
 import thinfs/simulated { SimulatedCard }
 import ./camera
 import ./helpers {
-  block, blocks_of, card_of, old_card_a, on_day, picture, station_block, station_card,
+  block, blocks, blocks_of, card_of, old_card_a, on_day, picture, station_block, station_card,
   take_pictures,
 }
 import ./worn_card { WornCard }
@@ -148,4 +148,35 @@ test "nor does a write in which every flush fails" {
   volume = Volume.mount()
   expect volume.usage().bad == 0
   camera.expect_pictures(volume, count)
+}
+
+test "a run of worn blocks fails a write again and again, while the count of bad ones grows" {
+  var volume = Volume.format(station_block)
+  for sector in 240..=751 { Card.make_unwritable(sector) }
+  for tries in 1..=16 {
+    expect volume.write("p0", picture(0), on_day(0)) fails Problem.card_failed
+    volume = Volume.mount()
+    expect volume.usage().bad == 4 * tries
+  }
+
+  for day in 0..100 { volume.write("p{day}", picture(day), on_day(day)) }
+  expect volume.usage()
+    == Usage { block_size: station_block, total: 459, free: 11, sheddable: 284, bad: 64 }
+}
+
+test "a layer that meets a worn block has already shed others, and may then not fit" {
+  var volume = take_pictures("p", 3)
+  volume.write("p3", picture(3)[..1], on_day(3))
+  Card.make_unwritable(3800)
+  expect volume.add_layer("p3", blocks(455)) fails Problem.card_failed
+  volume = Volume.mount()
+  for day in 0..4 { expect volume.read("p{day}") == picture(day)[..1] }
+  expect volume.info("p3")?.layers_given == 1 and volume.usage().bad == 1
+  short = Shortfall { needed: 455, available: 454 }
+  expect volume.add_layer("p3", blocks(455)) fails Problem.no_room(short)
+}
+
+test "a card whose every flush fails doesn't mount" {
+  _ = take_pictures("p", 10)
+  with Card = NeverFlushes {} { expect Volume.mount() fails Problem.card_failed }
 }
