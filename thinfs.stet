@@ -7,6 +7,8 @@
 
 pub module
 
+part volume/changing, volume/retiring, volume/storing, volume/terms
+
 import ./card { Card }
 import ./core/catalog { Catalog, times_held }
 import ./core/contents
@@ -467,406 +469,9 @@ pub fn Volume.usage(self) -> Usage fails Problem {
   }
 }
 
-fn Volume.check_mounted(self) {
-  if @is_unsaved { fail Problem.needs_mount }
-}
-
-// Fails unless a mount would find what this volume knows. If a copy of the journal may have been
-// damaged or replaced, it returns the journal as the card has it. That's left for `begin_change`,
-// since the call may still be refused.
-fn Volume.check_card(edit self) -> Journal? {
-  claim Card.write never called
-  claim if fails :card_failed {
-    identical(self, Volume { ..old self, is_unsaved: true })
-  } else {
-    identical(self, old self)
-  }
-
-  claim if fails { fails :needs_mount or fails :card_failed } else { not @is_unsaved }
-
-  @check_mounted()
-  {
-    if Layout.read_label() != @layout { fail Problem.needs_mount }
-    @journal.check()
-  } catch problem {
-    if problem is not :card_failed { fail Problem.needs_mount }
-    @is_unsaved = true
-    fail problem
-  }
-}
-
-fn Volume.begin_change(edit self, on_card: Journal?) {
-  @layout.repair_label()
-  @is_unsaved = true
-  if on_card is some(found) { @journal.adopt(found) }
-}
-
 fn Volume.file_named(self, name: Str) -> read File {
   @check_mounted()
   @catalog.find(name) else fail Problem.no_such_file
-}
-
-fn Volume.check_new_file(self, name: Str, layers: [List<u8>]) {
-  if layers.is_empty() { fail Problem.no_layers }
-  if name.size > max_name_size { fail Problem.name_too_long }
-  if @catalog.find(name) is not none { fail Problem.name_taken }
-}
-
-// How many of the first layers would fit, if everything that may be shed were.
-fn Volume.count_that_fit(self, layers: [List<u8>]) -> Size {
-  proved require not @is_unsaved
-  claim result <= layers.size and @could_fit(layers[..result])
-  claim result == layers.size or not @could_fit(layers[..result + 1])
-
-  var room = @catalog.available_blocks()
-  for number, layer in layers {
-    invariant room >= 0
-      and room == @catalog.available_blocks() - @layout.blocks_needed(layers[..number])
-
-    room -= @layout.blocks_for(layer.size)
-    if room < 0 { return number }
-  }
-
-  layers.size
-}
-
-fn Volume.store(
-  edit self,
-  name: Str,
-  layers: [List<u8>],
-  given: Size,
-  tags: Tags,
-  on_card: Journal?,
-) -> Receipt {
-  proved require not @is_unsaved and name.size <= max_name_size
-  claim @catalog.is_thinned_from(old @catalog)
-  claim if fails and not fails :card_failed {
-    Card.write never called and identical(self, old self)
-  }
-
-  claim if (old self).could_fit(layers) { succeeds or has_card_failed() } else { fails :no_room(_) }
-  claim if succeeds {
-    not @is_unsaved and result.layers_stored == layers.size and @holds(name, layers, given, tags)
-  }
-
-  claim if succeeds { @shed_for(name, layers, old self, result.shed) }
-  claim @spared_files_of(old @catalog) and (old self).spared_retired_blocks()
-  claim (old @catalog.retired).is_prefix_of(@catalog.retired)
-  claim @catalog.retired == old @catalog.retired or has_card_refused()
-  claim if succeeds and (old self).is_in_step() { @is_in_step() }
-
-  // Both copies of the journal have to forget a layer before its blocks are reused.
-  claim before Volume.add_file(volume, _, _, _, _) {
-    volume.journal.has_both_copies() and if (old self).is_in_step() { volume.is_in_step() }
-  }
-
-  needed = layers.sum(layer => @layout.blocks_for(layer.size))
-  available = @catalog.available_blocks()
-  if needed > available { fail Problem.no_room(Shortfall { needed, available }) }
-
-  @begin_change(on_card)
-  shed = @catalog.make_room(needed)
-  spec thinned = @catalog
-  proof saved.shedding_stays_saved(old @catalog, thinned, needed, shed, @journal.contents, @layout)
-  @save_shedding(shed)
-  @add_file(name, layers, given, tags)
-  @is_unsaved = false
-  prove thinned.made_room(@layout.blocks_needed(layers), old @catalog, shed)
-    and @catalog.differs_only_in(name, thinned)
-
-  Receipt { layers_stored: layers.size, shed }
-}
-
-// Saves the loss of these layers, which the catalog in memory has shed. Every free block can then
-// be written.
-fn Volume.save_shedding(edit self, shed: [Shed]) {
-  claim every block: u32 { (old @layout).has_spared(block) }
-  claim if fails { fails :card_failed and has_card_failed() } else { @journal.has_both_copies() }
-  claim if succeeds
-      and is_saved_in(@catalog, old @journal.contents + saved.shed_bytes(shed), @layout) {
-    @is_in_step()
-  }
-
-  var change = List<u8>()
-  for done, each in shed {
-    invariant change == saved.shed_bytes(shed[..done])
-
-    records.put_shed(edit change, each.name)
-  }
-
-  // A stale copy of the journal may still give the free blocks to some file.
-  if not shed.is_empty() or not @journal.has_both_copies() { @commit(change) }
-}
-
-// Writes a file to blocks that are free already.
-fn Volume.add_file(edit self, name: Str, layers: [List<u8>], given: Size, tags: Tags) {
-  proved require @is_unsaved and @catalog.reserved.is_empty() and name.size <= max_name_size
-  claim if succeeds and (old self).is_in_step() { @is_in_step() }
-  claim @layout == old @layout and @is_unsaved and @catalog.policy() == (old @catalog).policy()
-  claim every id, kept in old @catalog.files { @catalog.files.get(id) == kept }
-  claim @catalog.differs_only_in(name, old @catalog)
-  claim every earlier: Catalog {
-    if (old @catalog).is_thinned_from(earlier) { @spared_files_of(earlier) }
-  }
-
-  claim (old self).spared_retired_blocks()
-  claim (old @catalog.retired).is_prefix_of(@catalog.retired)
-  claim (fails and has_card_refused()) or @catalog.retired == old @catalog.retired
-  claim if succeeds {
-    @catalog.reserved.is_empty() and @holds(name, layers, given, tags)
-  }
-
-  claim if fails { fails :card_failed and has_card_failed() }
-
-  prove every block: u32 {
-    times_held(@catalog.files, block) > 0 or not @catalog.still_holds(block, @catalog)
-  }
-
-  stored = @write_layers(layers)
-  added = File.new(name, tags, given, stored)
-  var change = List<u8>()
-  records.put_add(edit change, added)
-  spec record = Record.add(added)
-  @catalog.add(added)
-  proof saved.stays_saved(old @catalog, @catalog, record, @journal.contents, @layout)
-  prove every block: u32 {
-    times_held(old @catalog.files, block) > 0 or not @catalog.still_holds(block, old @catalog)
-  }
-
-  @commit(change)
-}
-
-// Writes one more layer of a file to blocks that are free already.
-fn Volume.grow_file(edit self, name: Str, bytes: [u8]) {
-  proved require @is_unsaved and @catalog.reserved.is_empty()
-  claim if succeeds and (old self).is_in_step() { @is_in_step() }
-  claim @layout == old @layout and @is_unsaved and @catalog.policy() == (old @catalog).policy()
-  claim @catalog.is_grown_from(name, old @catalog) and @catalog.differs_only_in(name, old @catalog)
-  claim every earlier: Catalog {
-    if (old @catalog).is_thinned_from(earlier) and (old @catalog).find(name) == earlier.find(name) {
-      @spared_files_of(earlier)
-    }
-  }
-
-  claim (old self).spared_retired_blocks()
-  claim (old @catalog.retired).is_prefix_of(@catalog.retired)
-  claim (fails and has_card_refused()) or @catalog.retired == old @catalog.retired
-  claim if succeeds {
-    @catalog.reserved.is_empty()
-      and (old @catalog).find(name) is some(was)
-      and @holds_one_more(name, was, bytes)
-  }
-
-  claim if fails { fails :card_failed and has_card_failed() }
-
-  layer = @write_layer(bytes)
-  sectors.flush() catch problem {
-    @retire_worn_blocks_of([copy bytes], [layer])
-    fail problem
-  }
-
-  var change = List<u8>()
-  records.put_grow(edit change, name, layer)
-  spec record = Record.grow(name, layer)
-  @catalog.add_layer(name, layer)
-  proof saved.stays_saved(old @catalog, @catalog, record, @journal.contents, @layout)
-  @commit(change)
-}
-
-fn Volume.write_layers(edit self, layers: [List<u8>]) -> List<Layer> {
-  proved require @is_unsaved and @catalog.reserved.is_empty()
-  claim @has_only_retired_since(old self)
-  claim (old self).spared_held_blocks() and (old self).spared_retired_blocks()
-  claim if fails { fails :card_failed and has_card_refused() }
-  claim if succeeds and (old self).is_in_step() { @is_in_step() }
-  claim if succeeds {
-    @catalog.reserved == extents_of(result) and @catalog.retired == old @catalog.retired
-  }
-
-  claim if succeeds {
-    result.size == layers.size
-      and every i in 0..layers.size { is_layer_of(@layout, result[i], layers[i]) }
-  }
-
-  var stored = List<Layer>()
-  for done, bytes in layers {
-    invariant @has_only_retired_since(old self)
-    invariant @catalog.reserved == extents_of(stored)
-    invariant (old self).spared_held_blocks()
-    invariant @catalog.retired == old @catalog.retired and (old self).spared_retired_blocks()
-
-    invariant stored.size == done
-      and every i in 0..done { is_layer_of(@layout, stored[i], layers[i]) }
-
-    stored.push(@write_layer(bytes))
-  }
-
-  // A driver with a write cache only reports a worn block now.
-  sectors.flush() catch problem {
-    @retire_worn_blocks_of(layers, stored)
-    fail problem
-  }
-
-  stored
-}
-
-// Writes a layer to free blocks, which stay reserved until the catalog gives them to a file.
-fn Volume.write_layer(edit self, bytes: [u8]) -> Layer {
-  proved require @is_unsaved
-  claim @has_only_retired_since(old self)
-  claim (old self).spared_held_blocks() and (old self).spared_retired_blocks()
-  claim if fails { fails :card_failed and has_card_refused() }
-  claim if succeeds and (old self).is_in_step() { @is_in_step() }
-  claim if succeeds {
-    is_layer_of(@layout, result, bytes)
-      and @catalog.reserved == old @catalog.reserved + result.extents
-      and @catalog.retired == old @catalog.retired
-  }
-
-  extents = @catalog.allocate(@layout.blocks_for(bytes.size))
-  prove every block: u32 {
-    times_held(old @catalog.files, block) == 0 or times_covered(extents, block) == 0
-  }
-
-  // A retired block is never allocated.
-  prove every block: u32 {
-    times_covered(old @catalog.retired, block) == 0 or times_covered(extents, block) == 0
-  }
-
-  contents.write(@layout, bytes, extents) catch problem {
-    // Whatever the retries find, the card has failed in this call.
-    prove problem is :card_failed and has_card_refused()
-    @retire_worn_blocks(bytes, extents)
-    fail problem
-  }
-}
-
-// A failed flush names no block, so this tries those of every layer that was written before it.
-fn Volume.retire_worn_blocks_of(edit self, layers: [List<u8>], stored: [Layer]) {
-  proved require @is_unsaved and @catalog.reserved == extents_of(stored)
-  claim @has_only_retired_since(old self)
-  claim (old self).spared_held_blocks() and (old self).spared_retired_blocks()
-  claim if fails { fails :card_failed }
-
-  prove every block: u32 {
-    times_covered(extents_of(stored), block) == 0
-      or (times_held(@catalog.files, block) == 0 and times_covered(@catalog.retired, block) == 0)
-  }
-
-  for done, layer in stored {
-    invariant @has_only_retired_since(old self)
-    invariant (old self).spared_held_blocks() and (old self).spared_retired_blocks()
-    invariant every block: Int {
-      times_covered(extents_of(stored[done..]), block) <= times_covered(@catalog.reserved, block)
-    }
-
-    prove extents_of(stored[done..]) == layer.extents + extents_of(stored[done + 1..])
-    prove extents_of(stored) == extents_of(stored[..done]) + extents_of(stored[done..])
-    prove every block: Int { times_covered(@catalog.reserved, block) <= 1 }
-    prove every block: Int {
-      times_covered(extents_of(stored[done..]), block)
-        == times_covered(layer.extents, block)
-          + times_covered(extents_of(stored[done + 1..]), block)
-    }
-
-    prove every block: u32 {
-      times_covered(layer.extents, block) <= times_covered(extents_of(stored), block)
-    }
-
-    @retire_worn_blocks(layers[done], layer.extents)
-  }
-}
-
-// After the card has refused a layer, tries its blocks one by one, and retires those at fault.
-fn Volume.retire_worn_blocks(edit self, bytes: [u8], extents: [Extent]) {
-  proved require @is_unsaved
-  proved require every block: Int {
-    times_covered(extents, block) <= times_covered(@catalog.reserved, block)
-  }
-
-  claim @has_only_retired_since(old self)
-  claim every block: Int {
-    times_covered(extents, block) > 0
-      or times_covered(@catalog.reserved, block) == times_covered(old @catalog.reserved, block)
-  }
-
-  claim every block: u32 {
-    times_covered(extents, block) > 0 or (old @layout).has_spared(block)
-  }
-
-  claim if fails { fails :card_failed }
-  claim if succeeds and (old self).is_in_step() { @is_in_step() }
-
-  var rest = bytes
-  for done, extent in extents {
-    // The blocks that are still to be tried stay reserved, so none is retired twice.
-    invariant every other: Int {
-      times_covered(extents[done..], other) <= times_covered(@catalog.reserved, other)
-    }
-
-    for block in extent.start..extent.start + extent.count {
-      invariant every other: Int {
-        times_covered(extents[done + 1..], other) + Int(other >= block and extent.covers(other))
-          <= times_covered(@catalog.reserved, other)
-      }
-
-      part = rest.first_items(@layout.block_size)
-      rest = rest[part.size..]
-      prove times_covered(extents, block) > 0 and times_covered(@catalog.reserved, block) == 1
-      @retire_if_worn(block, part)
-    }
-  }
-}
-
-// A block is only at fault if the card takes another write between two that the block refuses. That
-// one is an empty change, which fails the call if it's the power or the whole card that has gone.
-fn Volume.retire_if_worn(edit self, block: u32, bytes: [u8]) {
-  proved require @is_unsaved and times_covered(@catalog.reserved, block) > 0
-  claim @has_only_retired_since(old self)
-  claim every other: Int {
-    other == block
-      or times_covered(@catalog.reserved, other) == times_covered(old @catalog.reserved, other)
-  }
-
-  claim every other: u32 { other == block or (old @layout).has_spared(other) }
-  claim if fails { fails :card_failed }
-  claim if succeeds and (old self).is_in_step() { @is_in_step() }
-
-  if contents.retry(@layout, block, bytes) { return }
-  @commit([])
-  if contents.retry(@layout, block, bytes) { return }
-
-  extent = @catalog.retire(block)
-  var change = List<u8>()
-  records.put_retire(edit change, extent)
-  proof saved.stays_saved(old @catalog, @catalog, :retire(extent), @journal.contents, @layout)
-  @commit(change)
-}
-
-fn Volume.mark(edit self, name: Str, tags: Tags, on_card: Journal?) {
-  proved require not @is_unsaved
-  claim if succeeds and (old self).is_in_step() { @is_in_step() }
-
-  var change = List<u8>()
-  records.put_mark(edit change, name, tags)
-  @begin_change(on_card)
-  @catalog.mark(name, tags)
-  proof saved.stays_saved(old @catalog, @catalog, :mark(name, tags), @journal.contents, @layout)
-  @commit(change)
-  @is_unsaved = false
-}
-
-// Saves a change that the catalog in memory already has.
-fn Volume.commit(edit self, change: [u8]) {
-  claim every block: u32 { (old @layout).has_spared(block) }
-  claim if fails { fails :card_failed } else { @journal.has_both_copies() }
-  claim succeeds or has_card_failed()
-  claim if succeeds and is_saved_in(@catalog, old @journal.contents + change, @layout) {
-    @is_in_step()
-  }
-
-  proof saved.saved_files_can_be_saved_again(@catalog, @journal.contents + change, @layout)
-  @journal.commit(change, () => saved.snapshot_of(@catalog))
 }
 
 fn info_of(found: File) -> FileInfo {
@@ -890,125 +495,4 @@ fn Volume.storm_info(self, name: Str, found: Storm) -> StormInfo {
     before: pair.before.map(id => copy @catalog.files[id].name),
     after: pair.after.map(id => copy @catalog.files[id].name),
   }
-}
-
-// ## The terms that the claims use
-
-// Whether the call's check of the card has passed.
-spec fn knows_the_card() -> Bool { Volume.check_card returned _ }
-
-spec fn Volume.takes_new_file(self, name: Str, layers: [List<u8>]) -> Bool {
-  not @is_unsaved
-    and layers.size > 0
-    and name.size <= 64
-    and every _, other in @catalog.files { other.name != name }
-}
-
-spec fn Volume.takes_storm(self, name: Str) -> Bool {
-  count = @catalog.storms.size + 1
-  @catalog.storms.has(name) or (count <= 256 and 8 * count <= @layout.block_count)
-}
-
-// Whether it has a storm with this name, times, rating and pair.
-spec fn Volume.has_storm(self, info: StormInfo) -> Bool {
-  opaque
-
-  @catalog.storms.get(info.name) is some(found)
-    and (info.start, info.end, info.rating) == (found.start, found.end, found.rating)
-    and any pair: Pair {
-      pair.is_of(found, @catalog.files)
-        and info.before == @name_of(pair.before)
-        and info.after == @name_of(pair.after)
-    }
-}
-
-spec fn Volume.name_of(self, id: FileId?) -> Text? { @catalog.files.get(try id)?.name }
-
-// Whether the records that the journal was given leave just the files and storms in memory.
-spec fn Volume.is_in_step(self) -> Bool { is_saved_in(@catalog, @journal.contents, @layout) }
-
-spec fn Volume.can_change(self, name: Str) -> Bool {
-  not @is_unsaved and any _, found in @catalog.files { found.name == name }
-}
-
-// Whether these layers have room beside the essential layers, pinned files and retired blocks.
-spec fn Volume.could_fit(self, layers: [List<u8>]) -> Bool {
-  catalog.protected_blocks(@catalog.files)
-      + blocks_in(@catalog.retired)
-      + @layout.blocks_needed(layers)
-    <= @layout.block_count
-}
-
-// The blocks that all of this file leaves, beside the essential layers, pinned files and retired
-// blocks.
-spec fn Volume.room_beside(self, kept: File) -> Int {
-  others = catalog.protected_blocks(@catalog.files) - kept.protected_blocks()
-  @layout.block_count - kept.total_blocks() - others - blocks_in(@catalog.retired)
-}
-
-// Whether the file with this name is `was`, with these bytes as its next layer.
-spec fn Volume.holds_one_more(self, name: Str, was: File, bytes: [u8]) -> Bool {
-  @catalog.find(name) is some(found)
-    and found.is_grown_from(was)
-    and found.layers.size == found.layers_given == was.layers_given + 1
-    and is_layer_of(@layout, found.layers[was.layers_given], bytes)
-}
-
-// Whether the file with this name has these layers and tags.
-spec fn Volume.holds(self, name: Str, layers: [List<u8>], given: Int, tags: Tags) -> Bool {
-  @catalog.find(name) is some(found)
-    and found.tags == tags
-    and found.layers_given == given
-    and found.layers.size == layers.size
-    and every i in 0..layers.size { is_layer_of(@layout, found.layers[i], layers[i]) }
-}
-
-// Whether all that happened to other files is that `shed` went, lowest value first, and only until
-// these layers had room.
-spec fn Volume.shed_for(self, name: Str, layers: [List<u8>], before: Volume, shed: [Shed]) -> Bool {
-  any thinned: Catalog {
-    thinned.made_room(@layout.blocks_needed(layers), before.catalog, shed)
-      and @catalog.differs_only_in(name, thinned)
-  }
-}
-
-// The same for a new layer of this file, whose own layers can't go.
-spec fn Volume.shed_for_layer(self, name: Str, bytes: [u8], before: Volume, shed: [Shed]) -> Bool {
-  any thinned: Catalog {
-    thinned.made_room_beside(name, @layout.blocks_for(bytes.size), before.catalog, shed)
-      and @catalog.differs_only_in(name, thinned)
-  }
-}
-
-// Whether no write so far has touched a layer that was there before, and still is.
-spec fn Volume.spared_files_of(self, before: Catalog) -> Bool {
-  every block: u32 {
-    @layout.has_spared(block) or not @catalog.still_holds(block, before)
-  }
-}
-
-// Whether a change is still under way, and has done nothing since `before` but retire blocks.
-spec fn Volume.has_only_retired_since(self, before: Volume) -> Bool {
-  @is_unsaved
-    and @layout == before.layout
-    and @catalog.policy() == before.catalog.policy()
-    and identical(@catalog.files, before.catalog.files)
-    and @catalog.has_same_files_as(before.catalog)
-    and before.catalog.retired.is_prefix_of(@catalog.retired)
-}
-
-spec fn Volume.spared_held_blocks(self) -> Bool {
-  every block: u32 {
-    times_held(@catalog.files, block) == 0 or @layout.has_spared(block)
-  }
-}
-
-spec fn Volume.spared_retired_blocks(self) -> Bool {
-  every block: u32 {
-    times_covered(@catalog.retired, block) == 0 or @layout.has_spared(block)
-  }
-}
-
-spec fn is_layer_of(plan: Layout, layer: Layer, bytes: [u8]) -> Bool {
-  layer.matches(bytes) and blocks_in(layer.extents) == plan.blocks_for(bytes.size)
 }

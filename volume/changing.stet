@@ -1,0 +1,63 @@
+// How a change begins and ends.
+
+part of thinfs
+
+fn Volume.check_mounted(self) {
+  if @is_unsaved { fail Problem.needs_mount }
+}
+
+// Fails unless a mount would find what this volume knows. If a copy of the journal may have been
+// damaged or replaced, it returns the journal as the card has it. That's left for `begin_change`,
+// since the call may still be refused.
+fn Volume.check_card(edit self) -> Journal? {
+  claim Card.write never called
+  claim if fails :card_failed {
+    identical(self, Volume { ..old self, is_unsaved: true })
+  } else {
+    identical(self, old self)
+  }
+
+  claim if fails { fails :needs_mount or fails :card_failed } else { not @is_unsaved }
+
+  @check_mounted()
+  {
+    if Layout.read_label() != @layout { fail Problem.needs_mount }
+    @journal.check()
+  } catch problem {
+    if problem is not :card_failed { fail Problem.needs_mount }
+    @is_unsaved = true
+    fail problem
+  }
+}
+
+fn Volume.begin_change(edit self, on_card: Journal?) {
+  @layout.repair_label()
+  @is_unsaved = true
+  if on_card is some(found) { @journal.adopt(found) }
+}
+
+fn Volume.mark(edit self, name: Str, tags: Tags, on_card: Journal?) {
+  proved require not @is_unsaved
+  claim if succeeds and (old self).is_in_step() { @is_in_step() }
+
+  var change = List<u8>()
+  records.put_mark(edit change, name, tags)
+  @begin_change(on_card)
+  @catalog.mark(name, tags)
+  proof saved.stays_saved(old @catalog, @catalog, :mark(name, tags), @journal.contents, @layout)
+  @commit(change)
+  @is_unsaved = false
+}
+
+// Saves a change that the catalog in memory already has.
+fn Volume.commit(edit self, change: [u8]) {
+  claim every block: u32 { (old @layout).has_spared(block) }
+  claim if fails { fails :card_failed } else { @journal.has_both_copies() }
+  claim succeeds or has_card_failed()
+  claim if succeeds and is_saved_in(@catalog, old @journal.contents + change, @layout) {
+    @is_in_step()
+  }
+
+  proof saved.saved_files_can_be_saved_again(@catalog, @journal.contents + change, @layout)
+  @journal.commit(change, () => saved.snapshot_of(@catalog))
+}
