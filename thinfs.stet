@@ -11,6 +11,7 @@ part volume/changing, volume/retiring, volume/storing, volume/terms
 
 import ./card { Card }
 import ./core/catalog { Catalog, times_held }
+import ./core/change { Change }
 import ./core/contents
 import ./core/file { File, FileId, Layer, extents_of }
 import ./core/history { Record }
@@ -309,7 +310,7 @@ pub fn Volume.set_pinned(edit self, name: Str, is_pinned: Bool) fails Problem us
   }
 
   on_card = @check_card()
-  @mark(name, Tags { ..@file_named(name).tags, is_pinned }, on_card)
+  @make_change(:mark(name, Tags { ..@file_named(name).tags, is_pinned }), on_card)
 }
 
 // A storm's importance is often only known once it has passed.
@@ -323,7 +324,7 @@ pub fn Volume.set_storm(edit self, name: Str, storm: u8) fails Problem uses Card
   }
 
   on_card = @check_card()
-  @mark(name, Tags { ..@file_named(name).tags, storm }, on_card)
+  @make_change(:mark(name, Tags { ..@file_named(name).tags, storm }), on_card)
 }
 
 // Removes a whole file, even a pinned one, as after a visit has copied it.
@@ -333,13 +334,8 @@ pub fn Volume.remove(edit self, name: Str) fails Problem uses Card {
   claim if succeeds { @catalog.find(name) is none }
 
   on_card = @check_card()
-  var change = List<u8>()
-  records.put_remove(edit change, @file_named(name).name)
-  @begin_change(on_card)
-  @catalog.remove(name)
-  proof saved.stays_saved(old @catalog, @catalog, :remove(name), @journal.contents, @layout)
-  @commit(change)
-  @is_unsaved = false
+  if @catalog.find(name) is none { fail Problem.no_such_file }
+  @make_change(:remove(name), on_card)
 }
 
 // Records a storm, or replaces the one with this name. Its end is none while it's still going on.
@@ -368,16 +364,7 @@ pub fn Volume.record_storm(edit self, name: Str, start: Moment, end: Moment?, ra
   if name.size > max_name_size { fail Problem.name_too_long }
   if (end else start) < start { fail Problem.ends_before_start }
   if not @catalog.has_room_for_storm(name) { fail Problem.too_many_storms }
-
-  recorded = Storm { start, end, rating }
-  var change = List<u8>()
-  records.put_storm(edit change, name, recorded)
-  @begin_change(on_card)
-  @catalog.record_storm(name, recorded)
-  spec record = Record.storm(name, recorded)
-  proof saved.stays_saved(old @catalog, @catalog, record, @journal.contents, @layout)
-  @commit(change)
-  @is_unsaved = false
+  @make_change(:record_storm(name, Storm { start, end, rating }), on_card)
 }
 
 pub fn Volume.forget_storm(edit self, name: Str) fails Problem uses Card {
@@ -393,14 +380,7 @@ pub fn Volume.forget_storm(edit self, name: Str) fails Problem uses Card {
 
   on_card = @check_card()
   if not @catalog.storms.has(name) { fail Problem.no_such_storm }
-
-  var change = List<u8>()
-  records.put_forget(edit change, name)
-  @begin_change(on_card)
-  @catalog.forget_storm(name)
-  proof saved.stays_saved(old @catalog, @catalog, :forget(name), @journal.contents, @layout)
-  @commit(change)
-  @is_unsaved = false
+  @make_change(:forget_storm(name), on_card)
 }
 
 // Returns every layer that a file has left, starting with the essential one.

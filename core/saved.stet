@@ -214,15 +214,19 @@ proof fn nothing_is_left(catalog: Catalog) {
   if catalog.files.values().first() is some(file) { prove catalog.find(file.name) is none }
 }
 
+// Whether the record says all that differs between these catalogs.
+pub spec fn describes(record: Record, was: Catalog, now: Catalog) -> Bool {
+  now.find(record.name()) == record.applied_to(was.find(record.name()))
+    and now.differs_only_in(record.name(), was)
+    and now.retired == was.retired + record.retired()
+    and every name: Text {
+      now.storms.get(name) == record.applied_to_storm(name, was.storms.get(name))
+    }
+}
+
 // Adding the record of a change keeps the bytes in step with the catalog.
 pub proof fn stays_saved(was: Catalog, now: Catalog, record: Record, bytes: [u8], layout: Layout) {
-  require record.can_follow(was.find(record.name()), layout)
-  require now.find(record.name()) == record.applied_to(was.find(record.name()))
-  require now.differs_only_in(record.name(), was), now.retired == was.retired + record.retired()
-  require every name: Text {
-    now.storms.get(name) == record.applied_to_storm(name, was.storms.get(name))
-  }
-
+  require record.can_follow(was.find(record.name()), layout), describes(record, was, now)
   claim if is_saved_in(was, bytes, layout) { is_saved_in(now, bytes + record.bytes(), layout) }
 
   prove every past: History {

@@ -1,4 +1,9 @@
-// How a change begins and ends.
+// How a change begins and ends. Each call that changes a volume takes the same steps:
+//
+// 1. `check_card`, and then any refusals of its own. Nothing has been written so far.
+// 2. `begin_change`. From here on, a failure leaves the volume in need of a mount.
+// 3. If it has new layers, it makes room and writes them (storing.stet).
+// 4. `finish_change`, which changes the catalog and saves the record of that.
 
 part of thinfs
 
@@ -36,17 +41,28 @@ fn Volume.begin_change(edit self, on_card: Journal?) {
   if on_card is some(found) { @journal.adopt(found) }
 }
 
-fn Volume.mark(edit self, name: Str, tags: Tags, on_card: Journal?) {
-  proved require not @is_unsaved
+fn Volume.finish_change(edit self, take change: Change) {
+  proved require @is_unsaved and @catalog.reserved.is_empty() and change.suits(@catalog, @layout)
+  claim (old change).leads(old @catalog, @catalog)
+  claim @layout == old @layout and @catalog.policy() == (old @catalog).policy()
+  claim @catalog.retired == old @catalog.retired
+  claim every block: u32 { (old @layout).has_spared(block) }
+  claim if fails { fails :card_failed and has_card_failed() } else { not @is_unsaved }
   claim if succeeds and (old self).is_in_step() { @is_in_step() }
 
-  var change = List<u8>()
-  records.put_mark(edit change, name, tags)
-  @begin_change(on_card)
-  @catalog.mark(name, tags)
-  proof saved.stays_saved(old @catalog, @catalog, :mark(name, tags), @journal.contents, @layout)
-  @commit(change)
+  spec record = change.record()
+  bytes = change.apply_to(edit @catalog)
+  proof saved.stays_saved(old @catalog, @catalog, record, @journal.contents, @layout)
+  @commit(bytes)
   @is_unsaved = false
+}
+
+// Makes a change that has no layers to write.
+fn Volume.make_change(edit self, take change: Change, on_card: Journal?) {
+  proved require not @is_unsaved and change.suits(@catalog, @layout)
+
+  @begin_change(on_card)
+  @finish_change(change)
 }
 
 // Saves a change that the catalog in memory already has.
