@@ -263,39 +263,17 @@ pub fn Volume.add_layer(edit self, name: Str, bytes: [u8]) -> ignorable Receipt 
 
   claim if succeeds { @shed_for_layer(name, bytes, old self, result.shed) }
 
-  // Both copies of the journal have to forget a layer before its blocks are reused.
-  claim before Volume.grow_file(volume, _, _) {
-    volume.journal.has_both_copies() and if (old self).is_in_step() { volume.is_in_step() }
-  }
-
   on_card = @check_card()
   found = @file_named(name)
   if not found.is_whole() { fail Problem.missing_layers }
   layers_stored = found.layers.size + 1
-
-  // Shedding one of the file's own layers would leave a gap before the new one.
   needed = @layout.blocks_for(bytes.size)
-  available = @catalog.available_blocks() - found.sheddable_blocks()
-  if needed > available { fail Problem.no_room(Shortfall { needed, available }) }
-
-  @begin_change(on_card)
-  shed = @catalog.make_room_beside(name, needed)
-  spec thinned = @catalog
-  proof saved.shedding_beside_stays_saved(
-    old @catalog,
-    thinned,
-    name,
-    needed,
-    shed,
-    @journal.contents,
-    @layout,
-  )
-  @save_shedding(shed)
-  @grow_file(name, bytes)
-  @is_unsaved = false
-  prove thinned.made_room_beside(name, @layout.blocks_for(bytes.size), old @catalog, shed)
-    and @catalog.differs_only_in(name, thinned)
-
+  check_room(needed, @catalog.available_blocks() - found.sheddable_blocks())
+  (stored, shed) = @place_layers([bytes], needed, growing: name, on_card)
+  prove @catalog.is_grown_from(name, old @catalog)
+  prove stored.size == 1 and is_layer_of(@layout, stored[0], bytes)
+  prove @catalog.reserved == stored[0].extents
+  @finish_change(:add_layer(name, stored[0]))
   Receipt { layers_stored, shed }
 }
 

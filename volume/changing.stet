@@ -1,9 +1,9 @@
 // How a change begins and ends. Each call that changes a volume takes the same steps:
 //
 // 1. `check_card`, and then any refusals of its own. Nothing has been written so far.
-// 2. `begin_change`. From here on, a failure leaves the volume in need of a mount.
-// 3. If it has new layers, it makes room and writes them (storing.stet).
-// 4. `finish_change`, which changes the catalog and saves the record of that.
+// 2. `begin_change`. From here on, a failure leaves the volume in need of a mount. A call with new
+//    layers takes this step through `place_layers`, which also makes room and writes them.
+// 3. `finish_change`, which changes the catalog and saves the record of that.
 
 part of thinfs
 
@@ -42,7 +42,8 @@ fn Volume.begin_change(edit self, on_card: Journal?) {
 }
 
 fn Volume.finish_change(edit self, take change: Change) {
-  proved require @is_unsaved and @catalog.reserved.is_empty() and change.suits(@catalog, @layout)
+  proved require @is_unsaved and @catalog.reserved == change.new_extents()
+  proved require change.can_be_saved(@layout)
   claim (old change).leads(old @catalog, @catalog)
   claim @layout == old @layout and @catalog.policy() == (old @catalog).policy()
   claim @catalog.retired == old @catalog.retired
@@ -50,7 +51,18 @@ fn Volume.finish_change(edit self, take change: Change) {
   claim if fails { fails :card_failed and has_card_failed() } else { not @is_unsaved }
   claim if succeeds and (old self).is_in_step() { @is_in_step() }
 
-  spec record = change.record()
+  // No file gets back a block that it shed for this change.
+  spec record = (old change).record()
+  claim every earlier: Catalog {
+    if (old change).comes_after_shedding(earlier, old @catalog) {
+      every block: u32 {
+        times_held(old @catalog.files, block) > 0 or not @catalog.still_holds(block, earlier)
+      }
+    }
+  } by {
+    (old change).returns_no_shed_block(earlier, old @catalog, @catalog)
+  }
+
   bytes = change.apply_to(edit @catalog)
   proof saved.stays_saved(old @catalog, @catalog, record, @journal.contents, @layout)
   @commit(bytes)
@@ -59,7 +71,8 @@ fn Volume.finish_change(edit self, take change: Change) {
 
 // Makes a change that has no layers to write.
 fn Volume.make_change(edit self, take change: Change, on_card: Journal?) {
-  proved require not @is_unsaved and change.suits(@catalog, @layout)
+  proved require not @is_unsaved and change.new_extents().is_empty()
+  proved require change.can_be_saved(@layout)
 
   @begin_change(on_card)
   @finish_change(change)

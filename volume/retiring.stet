@@ -3,7 +3,7 @@
 part of thinfs
 
 // A failed flush names no block, so this tries those of every layer that was written before it.
-fn Volume.retire_worn_in_all_layers(edit self, layers: [List<u8>], stored: [Layer]) {
+fn Volume.retire_worn_in_all_layers(edit self, layers: [[u8]], stored: [Layer]) {
   proved require @is_unsaved and @catalog.reserved == extents_of(stored)
   claim @has_only_retired_since(old self)
   claim (old self).spared_held_blocks() and (old self).spared_retired_blocks()

@@ -8,6 +8,10 @@ fn Volume.check_new_file(self, name: Str, layers: [List<u8>]) {
   if @catalog.find(name) is not none { fail Problem.name_taken }
 }
 
+fn check_room(needed: Int, available: Int) {
+  if needed > available { fail Problem.no_room(Shortfall { needed, available }) }
+}
+
 // How many of the first layers would fit, if everything that may be shed were.
 fn Volume.count_that_fit(self, layers: [List<u8>]) -> Size {
   proved require not @is_unsaved
@@ -26,6 +30,7 @@ fn Volume.count_that_fit(self, layers: [List<u8>]) -> Size {
   layers.size
 }
 
+// Stores a new file, which was `given` these layers and perhaps finer ones that were left out.
 fn Volume.store(
   edit self,
   name: Str,
@@ -51,26 +56,99 @@ fn Volume.store(
   claim @catalog.retired == old @catalog.retired or has_card_refused()
   claim if succeeds and (old self).is_in_step() { @is_in_step() }
 
+  needed = layers.sum(layer => @layout.blocks_for(layer.size))
+  check_room(needed, @catalog.available_blocks())
+  prove @could_fit(layers) and needed == @layout.blocks_needed(layers)
+  (stored, shed) = @place_layers(borrow_each(layers), needed, growing: none, on_card)
+  @finish_change(:add(File.new(name, tags, given, stored)))
+  Receipt { layers_stored: layers.size, shed }
+}
+
+// Layers are written from borrows, so that `add_layer` needn't copy its bytes into a list.
+fn borrow_each(layers: [List<u8>]) -> List<[u8]> {
+  claim result.size == layers.size and every i in 0..layers.size { result[i] == layers[i] }
+
+  layers.map(layer => layer[..])
+}
+
+// Begins a change, makes room for layers that take `needed` blocks, and writes them. Returns them,
+// for `finish_change` to give to their file, and what was shed.
+fn Volume.place_layers(
+  edit self,
+  layers: [[u8]],
+  needed: Int,
+  growing: Str?,
+  on_card: Journal?,
+) -> (List<Layer>, List<Shed>) {
+  proved require not @is_unsaved and @can_spare(growing, needed)
+  claim @layout == old @layout and @catalog.policy() == (old @catalog).policy()
+  claim @catalog.is_thinned_from(old @catalog) and identical(@catalog.storms, old @catalog.storms)
+  claim if growing is some(name) { @catalog.find(name) == (old @catalog).find(name) }
+  claim @spared_held_blocks() and (old self).spared_retired_blocks()
+  claim (old @catalog.retired).is_prefix_of(@catalog.retired)
+  claim (fails and has_card_refused()) or @catalog.retired == old @catalog.retired
+  claim if fails { fails :card_failed }
+  claim succeeds or has_card_failed()
+  claim if succeeds and (old self).is_in_step() { @is_in_step() }
+  claim if succeeds { @is_unsaved and @has_reserved(result.0, layers) }
+  claim if succeeds {
+    any thinned: Catalog {
+      made_room(thinned, needed, growing, old @catalog, result.1)
+        and @catalog.has_same_files_as(thinned)
+    }
+  }
+
   // Both copies of the journal have to forget a layer before its blocks are reused.
-  claim before Volume.add_file(volume, _, _, _, _) {
+  claim before Volume.write_layers(volume, _) {
     volume.journal.has_both_copies() and if (old self).is_in_step() { volume.is_in_step() }
   }
 
-  needed = layers.sum(layer => @layout.blocks_for(layer.size))
-  available = @catalog.available_blocks()
-  if needed > available { fail Problem.no_room(Shortfall { needed, available }) }
-
   @begin_change(on_card)
-  shed = @catalog.make_room(needed)
+  shed = @make_room(needed, growing)
   spec thinned = @catalog
-  proof saved.shedding_stays_saved(old @catalog, thinned, needed, shed, @journal.contents, @layout)
-  @save_shedding(shed)
-  @add_file(name, layers, given, tags)
-  @is_unsaved = false
-  prove thinned.made_room(@layout.blocks_needed(layers), old @catalog, shed)
-    and @catalog.differs_only_in(name, thinned)
+  stored = @write_layers(layers)
+  prove made_room(thinned, needed, growing, old @catalog, shed)
+    and @catalog.has_same_files_as(thinned)
+  (stored, shed)
+}
 
-  Receipt { layers_stored: layers.size, shed }
+// Sheds layers until this many blocks are free, and saves that. A file that's `growing` by a layer
+// keeps its own, or it would have a gap.
+fn Volume.make_room(edit self, needed: Int, growing: Str?) -> List<Shed> {
+  proved require @is_unsaved and @catalog.reserved.is_empty() and @can_spare(growing, needed)
+  claim @layout == old @layout and @catalog.policy() == (old @catalog).policy()
+  claim @catalog.is_thinned_from(old @catalog) and @catalog.retired == old @catalog.retired
+  claim identical(@catalog.storms, old @catalog.storms)
+  claim if growing is some(name) { @catalog.find(name) == (old @catalog).find(name) }
+  claim every block: u32 { (old @layout).has_spared(block) }
+  claim if fails { fails :card_failed }
+  claim succeeds or has_card_failed()
+  claim if succeeds { made_room(@catalog, needed, growing, old @catalog, result) }
+  claim if succeeds {
+    @is_unsaved and @catalog.reserved.is_empty() and @journal.has_both_copies()
+  }
+
+  claim if succeeds and (old self).is_in_step() { @is_in_step() }
+
+  shed = if growing is some(name) {
+    @catalog.make_room_beside(name, needed)
+  } else {
+    @catalog.make_room(needed)
+  }
+
+  spec bytes = @journal.contents
+  prove if (old self).is_in_step() {
+    is_saved_in(@catalog, bytes + saved.shed_bytes(shed), @layout)
+  } by {
+    if growing is some(name) {
+      saved.shedding_beside_stays_saved(old @catalog, @catalog, name, needed, shed, bytes, @layout)
+    } else {
+      saved.shedding_stays_saved(old @catalog, @catalog, needed, shed, bytes, @layout)
+    }
+  }
+
+  @save_shedding(shed)
+  shed
 }
 
 // Saves the loss of these layers, which the catalog in memory has shed. Every free block can then
@@ -94,94 +172,15 @@ fn Volume.save_shedding(edit self, shed: [Shed]) {
   if not shed.is_empty() or not @journal.has_both_copies() { @commit(change) }
 }
 
-// Writes a file to blocks that are free already.
-fn Volume.add_file(edit self, name: Str, layers: [List<u8>], given: Size, tags: Tags) {
-  proved require @is_unsaved and @catalog.reserved.is_empty() and name.size <= max_name_size
-  claim if succeeds and (old self).is_in_step() { @is_in_step() }
-  claim @layout == old @layout and @is_unsaved and @catalog.policy() == (old @catalog).policy()
-  claim every id, kept in old @catalog.files { @catalog.files.get(id) == kept }
-  claim @catalog.differs_only_in(name, old @catalog)
-  claim every earlier: Catalog {
-    if (old @catalog).is_thinned_from(earlier) { @spared_files_of(earlier) }
-  }
-
-  claim (old self).spared_retired_blocks()
-  claim (old @catalog.retired).is_prefix_of(@catalog.retired)
-  claim (fails and has_card_refused()) or @catalog.retired == old @catalog.retired
-  claim if succeeds {
-    @catalog.reserved.is_empty() and @holds(name, layers, given, tags)
-  }
-
-  claim if fails { fails :card_failed and has_card_failed() }
-
-  prove every block: u32 {
-    times_held(@catalog.files, block) > 0 or not @catalog.still_holds(block, @catalog)
-  }
-
-  stored = @write_layers(layers)
-  added = File.new(name, tags, given, stored)
-  var change = List<u8>()
-  records.put_add(edit change, added)
-  spec record = Record.add(added)
-  @catalog.add(added)
-  proof saved.stays_saved(old @catalog, @catalog, record, @journal.contents, @layout)
-  prove every block: u32 {
-    times_held(old @catalog.files, block) > 0 or not @catalog.still_holds(block, old @catalog)
-  }
-
-  @commit(change)
-}
-
-// Writes one more layer of a file to blocks that are free already.
-fn Volume.grow_file(edit self, name: Str, bytes: [u8]) {
-  proved require @is_unsaved and @catalog.reserved.is_empty()
-  claim if succeeds and (old self).is_in_step() { @is_in_step() }
-  claim @layout == old @layout and @is_unsaved and @catalog.policy() == (old @catalog).policy()
-  claim @catalog.is_grown_from(name, old @catalog) and @catalog.differs_only_in(name, old @catalog)
-  claim every earlier: Catalog {
-    if (old @catalog).is_thinned_from(earlier) and (old @catalog).find(name) == earlier.find(name) {
-      @spared_files_of(earlier)
-    }
-  }
-
-  claim (old self).spared_retired_blocks()
-  claim (old @catalog.retired).is_prefix_of(@catalog.retired)
-  claim (fails and has_card_refused()) or @catalog.retired == old @catalog.retired
-  claim if succeeds {
-    @catalog.reserved.is_empty()
-      and (old @catalog).find(name) is some(was)
-      and @holds_one_more(name, was, bytes)
-  }
-
-  claim if fails { fails :card_failed and has_card_failed() }
-
-  layer = @write_layer(bytes)
-  sectors.flush() catch problem {
-    @retire_worn_in_all_layers([copy bytes], [layer])
-    fail problem
-  }
-
-  var change = List<u8>()
-  records.put_grow(edit change, name, layer)
-  spec record = Record.grow(name, layer)
-  @catalog.add_layer(name, layer)
-  proof saved.stays_saved(old @catalog, @catalog, record, @journal.contents, @layout)
-  @commit(change)
-}
-
-fn Volume.write_layers(edit self, layers: [List<u8>]) -> List<Layer> {
+// Writes layers to blocks that are free already, and returns once they'd survive a power cut.
+fn Volume.write_layers(edit self, layers: [[u8]]) -> List<Layer> {
   proved require @is_unsaved and @catalog.reserved.is_empty()
   claim @has_only_retired_since(old self)
   claim (old self).spared_held_blocks() and (old self).spared_retired_blocks()
   claim if fails { fails :card_failed and has_card_refused() }
   claim if succeeds and (old self).is_in_step() { @is_in_step() }
   claim if succeeds {
-    @catalog.reserved == extents_of(result) and @catalog.retired == old @catalog.retired
-  }
-
-  claim if succeeds {
-    result.size == layers.size
-      and every i in 0..layers.size { is_layer_of(@layout, result[i], layers[i]) }
+    @has_reserved(result, layers) and @catalog.retired == old @catalog.retired
   }
 
   var stored = List<Layer>()

@@ -88,6 +88,26 @@ spec fn Volume.shed_for_layer(self, name: Str, bytes: [u8], before: Volume, shed
   }
 }
 
+// Whether there can be room for `needed` blocks without shedding from the file that's growing.
+spec fn Volume.can_spare(self, growing: Str?, needed: Int) -> Bool {
+  name = growing else return true
+  @catalog.find(name) is some(kept)
+    and needed <= @catalog.available_blocks() - kept.sheddable_blocks()
+}
+
+spec fn made_room(now: Catalog, needed: Int, growing: Str?, before: Catalog, shed: [Shed]) -> Bool {
+  name = growing else return now.made_room(needed, before, shed)
+  now.made_room_beside(name, needed, before, shed)
+}
+
+// Whether `stored` describes these layers, and has just the blocks that are reserved.
+spec fn Volume.has_reserved(self, stored: [Layer], layers: [[u8]]) -> Bool {
+  @catalog.reserved == extents_of(stored)
+    and stored.size == layers.size
+    and (every i in 0..layers.size { is_layer_of(@layout, stored[i], layers[i]) })
+    and every layer in stored { history.can_save_layer(layer, @layout) }
+}
+
 // Whether no write so far has touched a layer that was there before, and still is.
 spec fn Volume.spared_files_of(self, before: Catalog) -> Bool {
   every block: u32 {
