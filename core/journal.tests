@@ -4,7 +4,7 @@ import ./area { Area }
 import ./frame { Head }
 import ./layout { Layout }
 import ./problem { Problem }
-import ./replica { Edition, Replica }
+import ./journal_copy { Edition, JournalCopy }
 import ./sectors
 
 // Each area has 11 sectors.
@@ -20,7 +20,7 @@ fn Journal.append(edit self, edit contents: List<u8>, size: Size) {
 }
 
 // All of a journal but its proof-only field, which a test can't compare.
-fn Journal.state(self) -> (Layout, Edition, [Replica?; 2]) { (@layout, @edition, @replicas) }
+fn Journal.state(self) -> (Layout, Edition, [JournalCopy?; 2]) { (@layout, @edition, @copies) }
 
 fn journal_with(changes: Size) -> Journal {
   var journal = Journal.create(small), contents = List<u8>()
@@ -69,21 +69,21 @@ test "a power cut keeps every finished change, and all or none of the last" {
 test "a copy with any run of bad sectors is passed over, and the next change replaces it" {
   _ = journal_with(14)
   var contents = Journal.open(small).1
-  area = each(0, 1)
+  number = each(0, 1)
   from = each(0..4)
-  for at in from..each(from + 1..=11) { Card.damage((small.area_start(area) + at) * sector_size) }
+  for at in from..each(from + 1..=11) { Card.damage((small.area_start(number) + at) * sector_size) }
   (opened, found) = Journal.open(small)
-  expect found == contents and opened.stale_side() == area
+  expect found == contents and opened.stale_copy() == number
 
   var journal = copy opened
   journal.append(edit contents, 3)
-  Card.damage(small.area_start(1 - area) * sector_size)
+  Card.damage(small.area_start(1 - number) * sector_size)
   expect Journal.open(small).1 == contents
 }
 
 test "damage to the snapshot or an earlier change in both copies is reported, and not skipped" {
   journal = journal_with(14)
-  expect journal.edition.generation == 1 and journal.replicas[0]?.next == 4
+  expect journal.edition.generation == 1 and journal.copies[0]?.next == 4
   Card.damage((small.area_start(0) + each(0..3)) * sector_size + 33)
   Card.damage((small.area_start(1) + each(0..3)) * sector_size + 33)
   expect Journal.open(small) fails Problem.damaged_catalog
@@ -91,23 +91,23 @@ test "damage to the snapshot or an earlier change in both copies is reported, an
 
 test "if the only good copy can't be read, that's a failure of the card" {
   _ = journal_with(3)
-  area = each(0, 1)
-  Card.damage(small.area_start(area) * sector_size)
-  Card.make_unreadable(small.area_start(1 - area))
+  number = each(0, 1)
+  Card.damage(small.area_start(number) * sector_size)
+  Card.make_unreadable(small.area_start(1 - number))
   expect Journal.open(small) fails Problem.card_failed
 }
 
 test "the newer snapshot is used, if a power cut left two, and the older one is then replaced" {
   _ = journal_with(3)
-  area = each(0, 1)
-  sectors.write(small.area_start(area), [u8(0); 11 * sector_size])
-  frame.write(small.area(area), 0, count: 1, stamp: 1, body: "newer")
+  number = each(0, 1)
+  sectors.write(small.area_start(number), [u8(0); 11 * sector_size])
+  frame.write(small.area(number), 0, count: 1, stamp: 1, body: "newer")
   (opened, found) = Journal.open(small)
   expect found == "newer".bytes
 
   var journal = copy opened, contents = found
   journal.append(edit contents, 3)
-  Card.damage(small.area_start(area) * sector_size)
+  Card.damage(small.area_start(number) * sector_size)
   expect Journal.open(small).1 == contents
 }
 

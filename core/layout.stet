@@ -24,8 +24,8 @@ const front_labels = 2
 // The first 4 kB, which a card may lose all at once.
 const first_page_sectors = 8
 
-// Which of the two journal areas.
-pub type Side = Int where 0 <= it <= 1
+// Which of the journal's two copies.
+pub type CopyNumber = Int where 0 <= it <= 1
 
 pub data Layout { block_size: BlockSize, block_count: u32 }
 
@@ -46,10 +46,11 @@ pub fn Layout.area_sectors(self) -> Size {
   frame.sectors_for(Int(@block_count) * catalog_bytes_per_block)
 }
 
-pub fn Layout.area_start(self, side: Size) -> Size { front_labels + side * @area_sectors() }
+pub fn Layout.area_start(self, number: Size) -> Size { front_labels + number * @area_sectors() }
 
-pub fn Layout.area(self, side: Side) -> Area {
-  Area { start: @area_start(side), end: @area_start(side + 1) }
+// The sectors that a copy of the journal is kept in.
+pub fn Layout.area(self, number: CopyNumber) -> Area {
+  Area { start: @area_start(number), end: @area_start(number + 1) }
 }
 
 // Blocks are aligned to their size, which flash memory prefers.

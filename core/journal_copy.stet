@@ -36,7 +36,7 @@ pub fn Edition.is_newer_than(self, other: Edition) -> Bool {
 
 fn Edition.stamp(self) -> Size { Size(@digest >> 8) }
 
-pub type Replica {
+pub type JournalCopy {
   pub readonly area: Area,
   pub readonly edition: Edition,
 
@@ -51,16 +51,16 @@ pub type Replica {
   claim @end <= @area.size()
 
 // A copy as it was read, with its snapshot joined to each change since.
-pub data Found { replica: Replica, records: List<u8> }
+pub data Found { state: JournalCopy, records: List<u8> }
 
 // Reads every sector of the copy in this area. A failure gets a second try, since a copy that's
 // taken to be bad will be overwritten.
-pub fn Replica.read(whole: Area) -> Found {
+pub fn JournalCopy.read(whole: Area) -> Found {
   read_newest(whole) catch :card_failed { read_newest(whole) }
 }
 
 fn read_newest(whole: Area) -> Found {
-  claim if succeeds { result.replica.is_in(whole) }
+  claim if succeeds { result.state.is_in(whole) }
 
   var best: Found? = none, verdict = Problem.damaged_catalog
   for head in snapshot_heads(whole) {
@@ -69,9 +69,7 @@ fn read_newest(whole: Area) -> Found {
       continue
     }
 
-    if best is some(other) and other.replica.edition.is_newer_than(found.replica.edition) {
-      continue
-    }
+    if best is some(other) and other.state.edition.is_newer_than(found.state.edition) { continue }
 
     best = found
   }
@@ -81,7 +79,12 @@ fn read_newest(whole: Area) -> Found {
 
 // Replaces the copy in this area with a snapshot. It skips the `bad` sectors, those that the old
 // copy skipped, and any that it finds. Returns none if the good ones are too few.
-pub fn Replica.write(whole: Area, edition: Edition, snapshot: [u8], bad: [Size] = []) -> Replica? {
+pub fn JournalCopy.write(
+  whole: Area,
+  edition: Edition,
+  snapshot: [u8],
+  bad: [Size] = [],
+) -> JournalCopy? {
   proved require whole.start < whole.end and whole.skipped.is_empty()
   claim sectors.wrote_only_between(whole.start, whole.end)
   claim if succeeds and result is some(written) { written.is_in(whole) }
@@ -102,12 +105,12 @@ pub fn Replica.write(whole: Area, edition: Edition, snapshot: [u8], bad: [Size] 
   write_in(whole.skipping(found), edition, snapshot)
 }
 
-pub fn Replica.has_room_for(self, change: [u8]) -> Bool {
+pub fn JournalCopy.has_room_for(self, change: [u8]) -> Bool {
   frame.sectors_for(change.size) <= @end - @next
 }
 
 // Adds a change, or else returns the bad sectors that were in its way.
-pub fn Replica.append(edit self, change: [u8]) -> List<Size> {
+pub fn JournalCopy.append(edit self, change: [u8]) -> List<Size> {
   proved require @has_room_for(change)
   claim @area == old @area and sectors.wrote_only_between(old @area.start, old @area.end)
   claim if fails { fails :card_failed and has_lost_a_write() }
@@ -133,7 +136,7 @@ pub fn Replica.append(edit self, change: [u8]) -> List<Size> {
 //
 // Any other change would have put a frame after the newest, or replaced the snapshot. If the
 // snapshot's sector is stuck, the new one's head is in the next.
-pub fn Replica.is_known_by_its_heads(self) -> Bool {
+pub fn JournalCopy.is_known_by_its_heads(self) -> Bool {
   (@newest == @first or @newest.stamp == @edition.stamp())
     and @head_at(0) == @first
     and @head_at(@next - @newest.sectors()) == @newest
@@ -142,22 +145,22 @@ pub fn Replica.is_known_by_its_heads(self) -> Bool {
 }
 
 // Whether the card answers a read of the snapshot's head.
-pub fn Replica.can_be_read(self) -> Bool {
+pub fn JournalCopy.can_be_read(self) -> Bool {
   _ = @head_at(0) catch _ { return false }
   true
 }
 
 // The generation of each snapshot's head in this area, apart from that of the copy just written.
-pub fn generations_beside(whole: Area, written: Replica?) -> List<Size> {
+pub fn generations_beside(whole: Area, written: JournalCopy?) -> List<Size> {
   heads = snapshot_heads(whole) catch _ { [] }
   heads.filter(head => head != written?.first).map(head => head.stamp)
 }
 
-pub spec fn Replica.is_in(self, whole: Area) -> Bool {
+pub spec fn JournalCopy.is_in(self, whole: Area) -> Bool {
   @area.start == whole.start and @area.end == whole.end
 }
 
-fn Replica.head_at(self, index: Size) -> Head? { read_head(@area.sector(index)) }
+fn JournalCopy.head_at(self, index: Size) -> Head? { read_head(@area.sector(index)) }
 
 fn read_head(at: Size) -> Head? {
   var sector = [u8(0); sector_size]
@@ -186,32 +189,32 @@ fn snapshot_heads(whole: Area) -> List<Head> {
 }
 
 fn read_from(take area: Area, head: Head) -> Found {
-  claim if succeeds { result.replica.area == area }
+  claim if succeeds { result.state.area == area }
 
   if head.sectors() > area.size() { fail Problem.damaged_catalog }
   bytes = area.read(0, window_end(area, head.sectors()))
   var records = copy head.body(bytes)
-  var replica = after_snapshot(area, Edition.of(head.stamp, records), head)
-  for index in replica.next..replica.end {
+  var state = after_snapshot(area, Edition.of(head.stamp, records), head)
+  for index in state.next..state.end {
     rest = bytes[index * sector_size..]
     change = Head.parse(area.sector(index), rest[..sector_size]) else continue
 
     // Only the last change can be cut short. Carrying on after a gap would lose files silently.
-    if index != replica.next { fail Problem.damaged_catalog }
+    if index != state.next { fail Problem.damaged_catalog }
     body = change.body(rest)
-    replica.edition = replica.edition.after(body)
-    is_stamped = change.stamp == replica.edition.stamp() or change.stamp == head.stamp
+    state.edition = state.edition.after(body)
+    is_stamped = change.stamp == state.edition.stamp() or change.stamp == head.stamp
     if not is_stamped or not change.skipped.is_empty() { fail Problem.damaged_catalog }
 
     records.extend(body)
-    replica.next += change.sectors()
-    replica.newest = change
+    state.next += change.sectors()
+    state.newest = change
   }
 
-  Found { replica, records }
+  Found { state, records }
 }
 
-fn write_in(take area: Area, edition: Edition, snapshot: [u8]) -> Replica? {
+fn write_in(take area: Area, edition: Edition, snapshot: [u8]) -> JournalCopy? {
   claim sectors.wrote_only_between(area.start, area.end)
   claim if succeeds and result is some(written) { written.area == area }
 
@@ -229,7 +232,7 @@ fn window_end(area: Area, used: Size) -> Size {
   min(used + max(used, min_window_sectors), area.size())
 }
 
-fn after_snapshot(take area: Area, edition: Edition, take head: Head) -> Replica {
+fn after_snapshot(take area: Area, edition: Edition, take head: Head) -> JournalCopy {
   next = head.sectors()
-  Replica { next, end: window_end(area, next), area, edition, first: head, newest: head }
+  JournalCopy { next, end: window_end(area, next), area, edition, first: head, newest: head }
 }
