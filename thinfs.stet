@@ -10,19 +10,20 @@ pub module
 part volume/changing, volume/retiring, volume/storing, volume/terms
 
 import ./card { Card }
+import ./core/blame { card_is_to_blame, write_was_refused }
 import ./core/catalog { Catalog, times_held }
 import ./core/change { Change }
 import ./core/contents
 import ./core/file { File, FileId, Layer, extents_of }
 import ./core/history { Record }
-import ./core/journal { Journal, has_card_failed }
+import ./core/journal { Journal }
 import ./core/layout { Layout }
 import ./core/pairs { Pair }
 import ./core/policy
 import ./core/problem
 import ./core/records
 import ./core/saved { is_saved_in }
-import ./core/sectors { has_card_refused }
+import ./core/sectors
 import ./core/space { Extent, blocks_in, times_covered }
 import ./core/storm { Storm }
 
@@ -91,7 +92,7 @@ pub unique type Volume {
   claim every pub method { (old @catalog.retired).is_prefix_of(@catalog.retired) }
   claim every pub method { (old self).spared_retired_blocks() }
   claim every pub method {
-    @catalog.retired == old @catalog.retired or has_card_refused()
+    @catalog.retired == old @catalog.retired or write_was_refused()
   }
   // A storm lasts until it's replaced or forgotten.
   claim every pub method except [record_storm, forget_storm] {
@@ -178,7 +179,7 @@ pub fn Volume.write(edit self, name: Str, layers: [List<u8>], tags: Tags) -> ign
   // A write that can fit is accepted, unless the card fails. One that can't is refused.
   claim not knows_the_card()
     or if (old self).takes_new_file(name, layers) {
-      if (old self).could_fit(layers) { succeeds or has_card_failed() } else { fails :no_room(_) }
+      if (old self).could_fit(layers) { succeeds or card_is_to_blame() } else { fails :no_room(_) }
     } else {
       fails
     }
@@ -206,7 +207,7 @@ pub fn Volume.write_what_fits(
   claim not knows_the_card()
     or if (old self).takes_new_file(name, layers) {
       least = if tags.is_pinned { layers } else { layers[..1] }
-      if (old self).could_fit(least) { succeeds or has_card_failed() } else { fails :no_room(_) }
+      if (old self).could_fit(least) { succeeds or card_is_to_blame() } else { fails :no_room(_) }
     } else {
       fails
     }
@@ -243,7 +244,7 @@ pub fn Volume.add_layer(edit self, name: Str, bytes: [u8]) -> ignorable Receipt 
       if was.layers.size < was.layers_given {
         fails :missing_layers
       } else if blocks <= room {
-        succeeds or has_card_failed()
+        succeeds or card_is_to_blame()
       } else {
         fails :no_room(short) and short.needed == blocks and short.available == room
       }
@@ -281,7 +282,7 @@ pub fn Volume.add_layer(edit self, name: Str, bytes: [u8]) -> ignorable Receipt 
 pub fn Volume.set_pinned(edit self, name: Str, is_pinned: Bool) fails Problem uses Card {
   claim @catalog.keeps_layers_of(old @catalog)
   claim @catalog.differs_only_in(name, old @catalog)
-  claim if (old self).can_change(name) { succeeds or has_card_failed() or not knows_the_card() }
+  claim if (old self).can_change(name) { succeeds or card_is_to_blame() or not knows_the_card() }
   claim if succeeds {
     (old @catalog).find(name) is some(was)
       and @catalog.find(name)?.tags == Tags { ..was.tags, is_pinned }
@@ -295,7 +296,7 @@ pub fn Volume.set_pinned(edit self, name: Str, is_pinned: Bool) fails Problem us
 pub fn Volume.set_storm(edit self, name: Str, storm: u8) fails Problem uses Card {
   claim @catalog.keeps_layers_of(old @catalog)
   claim @catalog.differs_only_in(name, old @catalog)
-  claim if (old self).can_change(name) { succeeds or has_card_failed() or not knows_the_card() }
+  claim if (old self).can_change(name) { succeeds or card_is_to_blame() or not knows_the_card() }
   claim if succeeds {
     (old @catalog).find(name) is some(was)
       and @catalog.find(name)?.tags == Tags { ..was.tags, storm }
@@ -308,7 +309,7 @@ pub fn Volume.set_storm(edit self, name: Str, storm: u8) fails Problem uses Card
 // Removes a whole file, even a pinned one, as after a visit has copied it.
 pub fn Volume.remove(edit self, name: Str) fails Problem uses Card {
   claim @catalog.differs_only_in(name, old @catalog)
-  claim if (old self).can_change(name) { succeeds or has_card_failed() or not knows_the_card() }
+  claim if (old self).can_change(name) { succeeds or card_is_to_blame() or not knows_the_card() }
   claim if succeeds { @catalog.find(name) is none }
 
   on_card = @check_card()
@@ -328,7 +329,7 @@ pub fn Volume.record_storm(edit self, name: Str, start: Moment, end: Moment?, ra
     } else if end is some(last) and last < start {
       fails :ends_before_start
     } else if (old self).takes_storm(name) {
-      succeeds or has_card_failed()
+      succeeds or card_is_to_blame()
     } else {
       fails :too_many_storms
     }
@@ -349,7 +350,7 @@ pub fn Volume.forget_storm(edit self, name: Str) fails Problem uses Card {
   claim @catalog.differs_only_in_storm(name, old @catalog)
   claim not knows_the_card()
     or if (old @catalog.storms).has(name) {
-      succeeds or has_card_failed()
+      succeeds or card_is_to_blame()
     } else {
       fails :no_such_storm
     }

@@ -2,6 +2,7 @@
 // from the start of the area.
 
 import ../card { sector_size }
+import ./blame { write_was_refused_or_lost }
 import ./problem { Problem }
 import ./sectors
 
@@ -13,9 +14,6 @@ const piece_size = 512 * sector_size
 
 // The skipped sectors are in `start..end`, in order.
 pub data Area { start: Size, end: Size, skipped: List<Size> = [] }
-
-// Whether the card has failed a write or a flush, or hasn't given back what it was to hold.
-pub spec fn has_lost_a_write() -> Bool { sectors.has_card_refused() or Area.holds returned false }
 
 pub fn Area.size(self) -> Int { @end - @start - @skipped.size }
 
@@ -54,7 +52,7 @@ pub fn Area.save(self, index: Size, bytes: [u8]) {
   require bytes.size % sector_size == 0
   proved require index + bytes.size / sector_size <= @size()
   claim sectors.wrote_only_between(@start, @end)
-  claim if fails { fails :card_failed and has_lost_a_write() }
+  claim if fails { fails :card_failed and write_was_refused_or_lost() }
 
   var at = @start + index, done = 0
   for passed, bad in @skipped {
@@ -77,7 +75,8 @@ pub fn Area.erase(self, index: Size) {
   @save(index, [u8(0); sector_size])
 }
 
-fn Area.holds(self, index: Size, bytes: [u8]) -> Bool {
+// Whether these bytes read back.
+pub fn Area.holds(self, index: Size, bytes: [u8]) -> Bool {
   for at in 0..bytes.size by piece_size {
     piece = bytes[at..].first_items(piece_size)
     found = @read(index + at / sector_size, piece.size / sector_size) catch _ { return false }
@@ -93,7 +92,7 @@ pub fn Area.find_bad(self, index: Size, count: Size) -> List<Size> {
   proved require count > 0 and index + count <= @size()
   claim sectors.wrote_only_between(@start, @end)
   claim if fails { fails :card_failed }
-  claim (succeeds and result.is_empty()) or has_lost_a_write()
+  claim (succeeds and result.is_empty()) or write_was_refused_or_lost()
 
   var bad = List<Size>(), at = @sector(index)
   end = @sector(index + count - 1) + 1
@@ -122,7 +121,7 @@ pub fn Area.find_bad(self, index: Size, count: Size) -> List<Size> {
 
 fn Area.takes(self, patterns: [List<u8>]) -> Bool {
   claim sectors.wrote_only_between(@start, @end)
-  claim (succeeds and result) or has_lost_a_write()
+  claim (succeeds and result) or write_was_refused_or_lost()
 
   for pattern in patterns {
     @save(0, pattern[..@size() * sector_size]) catch _ {

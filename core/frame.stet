@@ -13,7 +13,8 @@
 
 import crc { crc32c }
 import ../card { sector_size }
-import ./area { Area, has_lost_a_write }
+import ./area { Area }
+import ./blame { write_was_refused_or_lost }
 import ./problem { Problem }
 import ./sectors
 
@@ -39,7 +40,7 @@ pub fn write(area: Area, index: Size, count: Size, stamp: Size, body: [u8]) -> i
   require sectors_for(body.size, if index == 0 { area.skipped.size } else { 0 }) <= count
   proved require index + count <= area.size()
   claim sectors.wrote_only_between(area.start, area.end)
-  claim if fails { fails :card_failed and has_lost_a_write() }
+  claim if fails { fails :card_failed and write_was_refused_or_lost() }
 
   head = Head.for_body(stamp, body, if index == 0 { area.skipped } else { [] })
   var bytes = head.encode(area.sector(index), body)

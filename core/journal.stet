@@ -8,7 +8,7 @@
 // sector was already bad.
 
 import ../card { Card }
-import ./area { has_lost_a_write }
+import ./blame { card_is_to_blame }
 import ./layout { Layout, CopyNumber }
 import ./problem { Problem }
 import ./journal_copy { Edition, Found, JournalCopy }
@@ -31,10 +31,6 @@ pub type Journal {
 // Whether every write to the card so far has stayed in front of the blocks.
 spec fn spared_blocks(layout: Layout) -> Bool {
   sectors.wrote_only_between(0, layout.area_start(2))
-}
-
-pub spec fn has_card_failed() -> Bool {
-  has_lost_a_write() or JournalCopy.can_be_read returned false
 }
 
 // Starts an empty journal, whatever the card held before.
@@ -107,7 +103,7 @@ pub fn Journal.has_both_copies(self) -> Bool { @stale_copy() is none }
 // the change.
 pub fn Journal.commit(edit self, change: [u8], snapshot: fn() -> List<u8>) {
   claim @layout == old @layout and spared_blocks(old @layout)
-  claim if fails { fails :card_failed and has_card_failed() }
+  claim if fails { fails :card_failed and card_is_to_blame() }
   claim if succeeds {
     @has_both_copies() and (@contents == old @contents + change or @contents == snapshot())
   }
@@ -131,7 +127,7 @@ pub fn Journal.commit(edit self, change: [u8], snapshot: fn() -> List<u8>) {
 // has read yet.
 fn Journal.copy_to_replace_first(self) -> CopyNumber {
   claim Card.write never called
-  claim if fails { fails :card_failed and has_card_failed() }
+  claim if fails { fails :card_failed and card_is_to_blame() }
 
   // If one is stale, `check` has just read all of the other.
   first = @copies[0] else return 0
@@ -188,7 +184,7 @@ fn write_snapshot(
   bad: [Size],
 ) -> Journal {
   claim spared_blocks(layout)
-  claim if fails { fails :card_failed and has_card_failed() }
+  claim if fails { fails :card_failed and card_is_to_blame() }
   claim if succeeds {
     result.layout == layout and result.contents == snapshot and result.has_both_copies()
   }

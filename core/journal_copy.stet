@@ -8,7 +8,8 @@
 
 import crc { crc64 }
 import ../card { sector_size }
-import ./area { Area, has_lost_a_write, max_skipped }
+import ./area { Area, max_skipped }
+import ./blame { write_was_refused_or_lost }
 import ./frame { Head }
 import ./problem { Problem }
 import ./sectors
@@ -89,7 +90,7 @@ pub fn JournalCopy.write(
   claim sectors.wrote_only_between(whole.start, whole.end)
   claim if succeeds and result is some(written) { written.is_in(whole) }
   claim if fails { fails :card_failed }
-  claim (succeeds and result is not none) or has_lost_a_write()
+  claim (succeeds and result is not none) or write_was_refused_or_lost()
 
   known = (snapshot_heads(whole) catch _ { [] }).flat_map(head => copy head.skipped) + bad
   written = write_in(whole.skipping(known), edition, snapshot) catch _ { none }
@@ -113,7 +114,7 @@ pub fn JournalCopy.has_room_for(self, change: [u8]) -> Bool {
 pub fn JournalCopy.append(edit self, change: [u8]) -> List<Size> {
   proved require @has_room_for(change)
   claim @area == old @area and sectors.wrote_only_between(old @area.start, old @area.end)
-  claim if fails { fails :card_failed and has_lost_a_write() }
+  claim if fails { fails :card_failed and write_was_refused_or_lost() }
 
   edition = @edition.after(change)
   count = frame.sectors_for(change.size)

@@ -43,8 +43,3 @@ pub fn write(first: Size, bytes: [u8]) {
 pub fn flush() {
   if Card.flush() is not :done { fail Problem.card_failed }
 }
-
-pub spec fn has_card_refused() -> Bool {
-  (any Card.write returned answer { answer is not :done })
-    or (any Card.flush returned answer { answer is not :done })
-}

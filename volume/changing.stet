@@ -48,7 +48,7 @@ fn Volume.finish_change(edit self, take change: Change) {
   claim @layout == old @layout and @catalog.policy() == (old @catalog).policy()
   claim @catalog.retired == old @catalog.retired
   claim every block: u32 { (old @layout).has_spared(block) }
-  claim if fails { fails :card_failed and has_card_failed() } else { not @is_unsaved }
+  claim if fails { fails :card_failed and card_is_to_blame() } else { not @is_unsaved }
   claim if succeeds and (old self).is_in_step() { @is_in_step() }
 
   // No file gets back a block that it shed for this change.
@@ -82,7 +82,7 @@ fn Volume.make_change(edit self, take change: Change, on_card: Journal?) {
 fn Volume.commit(edit self, change: [u8]) {
   claim every block: u32 { (old @layout).has_spared(block) }
   claim if fails { fails :card_failed } else { @journal.has_both_copies() }
-  claim succeeds or has_card_failed()
+  claim succeeds or card_is_to_blame()
   claim if succeeds and is_saved_in(@catalog, old @journal.contents + change, @layout) {
     @is_in_step()
   }

@@ -45,7 +45,12 @@ fn Volume.store(
     Card.write never called and identical(self, old self)
   }
 
-  claim if (old self).could_fit(layers) { succeeds or has_card_failed() } else { fails :no_room(_) }
+  claim if (old self).could_fit(layers) {
+    succeeds or card_is_to_blame()
+  } else {
+    fails :no_room(_)
+  }
+
   claim if succeeds {
     not @is_unsaved and result.layers_stored == layers.size and @holds(name, layers, given, tags)
   }
@@ -53,7 +58,7 @@ fn Volume.store(
   claim if succeeds { @shed_for(name, layers, old self, result.shed) }
   claim @spared_files_of(old @catalog) and (old self).spared_retired_blocks()
   claim (old @catalog.retired).is_prefix_of(@catalog.retired)
-  claim @catalog.retired == old @catalog.retired or has_card_refused()
+  claim @catalog.retired == old @catalog.retired or write_was_refused()
   claim if succeeds and (old self).is_in_step() { @is_in_step() }
 
   needed = layers.sum(layer => @layout.blocks_for(layer.size))
@@ -86,9 +91,9 @@ fn Volume.place_layers(
   claim if growing is some(name) { @catalog.find(name) == (old @catalog).find(name) }
   claim @spared_held_blocks() and (old self).spared_retired_blocks()
   claim (old @catalog.retired).is_prefix_of(@catalog.retired)
-  claim (fails and has_card_refused()) or @catalog.retired == old @catalog.retired
+  claim (fails and write_was_refused()) or @catalog.retired == old @catalog.retired
   claim if fails { fails :card_failed }
-  claim succeeds or has_card_failed()
+  claim succeeds or card_is_to_blame()
   claim if succeeds and (old self).is_in_step() { @is_in_step() }
   claim if succeeds { @is_unsaved and @has_reserved(result.0, layers) }
   claim if succeeds {
@@ -122,7 +127,7 @@ fn Volume.make_room(edit self, needed: Int, growing: Str?) -> List<Shed> {
   claim if growing is some(name) { @catalog.find(name) == (old @catalog).find(name) }
   claim every block: u32 { (old @layout).has_spared(block) }
   claim if fails { fails :card_failed }
-  claim succeeds or has_card_failed()
+  claim succeeds or card_is_to_blame()
   claim if succeeds { made_room(@catalog, needed, growing, old @catalog, result) }
   claim if succeeds {
     @is_unsaved and @catalog.reserved.is_empty() and @journal.has_both_copies()
@@ -155,7 +160,7 @@ fn Volume.make_room(edit self, needed: Int, growing: Str?) -> List<Shed> {
 // be written.
 fn Volume.save_shedding(edit self, shed: [Shed]) {
   claim every block: u32 { (old @layout).has_spared(block) }
-  claim if fails { fails :card_failed and has_card_failed() } else { @journal.has_both_copies() }
+  claim if fails { fails :card_failed and card_is_to_blame() } else { @journal.has_both_copies() }
   claim if succeeds
       and is_saved_in(@catalog, old @journal.contents + saved.shed_bytes(shed), @layout) {
     @is_in_step()
@@ -177,7 +182,7 @@ fn Volume.write_layers(edit self, layers: [[u8]]) -> List<Layer> {
   proved require @is_unsaved and @catalog.reserved.is_empty()
   claim @has_only_retired_since(old self)
   claim (old self).spared_held_blocks() and (old self).spared_retired_blocks()
-  claim if fails { fails :card_failed and has_card_refused() }
+  claim if fails { fails :card_failed and write_was_refused() }
   claim if succeeds and (old self).is_in_step() { @is_in_step() }
   claim if succeeds {
     @has_reserved(result, layers) and @catalog.retired == old @catalog.retired
@@ -210,7 +215,7 @@ fn Volume.write_layer(edit self, bytes: [u8]) -> Layer {
   proved require @is_unsaved
   claim @has_only_retired_since(old self)
   claim (old self).spared_held_blocks() and (old self).spared_retired_blocks()
-  claim if fails { fails :card_failed and has_card_refused() }
+  claim if fails { fails :card_failed and write_was_refused() }
   claim if succeeds and (old self).is_in_step() { @is_in_step() }
   claim if succeeds {
     is_layer_of(@layout, result, bytes)
@@ -230,7 +235,7 @@ fn Volume.write_layer(edit self, bytes: [u8]) -> Layer {
 
   contents.write(@layout, bytes, extents) catch problem {
     // Whatever the retries find, the card has failed in this call.
-    prove problem is :card_failed and has_card_refused()
+    prove problem is :card_failed and write_was_refused()
     @retire_worn_in_layer(bytes, extents)
     fail problem
   }
