@@ -11,7 +11,7 @@ import ../card { Card }
 import ./blame { card_is_to_blame }
 import ./layout { Layout, CopyNumber }
 import ./problem { Problem }
-import ./journal_copy { Edition, Found, JournalCopy }
+import ./journal_copy { Appended, Edition, Found, JournalCopy }
 import ./sectors
 
 pub type Journal {
@@ -36,7 +36,7 @@ spec fn spared_blocks(layout: Layout) -> Bool {
 // Starts an empty journal, whatever the card held before.
 pub fn Journal.create(layout: Layout) -> Journal {
   // If a label is stuck, a mount can find the old journal even after a power cut here.
-  first = (read_best_copy(layout).0.stale_copy() catch _ { none }) else 0
+  first = (read_copies(layout).0.stale_copy() catch _ { none }) else 0
   var generation: Size = 0
   for number in [first, 1 - first] {
     written = JournalCopy.write(layout.area(number), Edition.of(0, []), [])
@@ -51,7 +51,7 @@ pub fn Journal.create(layout: Layout) -> Journal {
     for number in 0..2 { _ = JournalCopy.write(layout.area(number), edition, []) }
   }
 
-  (created, _) = read_best_copy(layout) catch _ { fail Problem.card_failed }
+  (created, _) = read_copies(layout) catch _ { fail Problem.card_failed }
   if created.edition != edition { fail Problem.card_failed }
   created
 }
@@ -63,7 +63,7 @@ pub fn Journal.open(layout: Layout) -> (Journal, List<u8>) {
 
   // If a call failed without a power cut, its writes mustn't be read now and then lost.
   sectors.flush()
-  read_best_copy(layout)
+  read_copies(layout)
 }
 
 // Replaces a stale copy with the records that `open` returned. The edition stays the same, so a
@@ -74,7 +74,9 @@ pub fn Journal.repair(edit self, records: [u8]) {
   claim @layout == old @layout and @contents == old @contents and spared_blocks(old @layout)
 
   number = @stale_copy() else return
-  @copies[number] = JournalCopy.write(@layout.area(number), @edition, records)
+  if JournalCopy.write(@layout.area(number), @edition, records) is :saved(written) {
+    @copies[number] = written
+  }
 }
 
 // Fails unless `open` would find the records that this journal has. If that takes more than a look
@@ -85,7 +87,7 @@ pub fn Journal.check(self) -> Journal? {
   is_known =
     @copies.all(slot => slot is some(kept) and (kept.is_known_by_its_heads() catch _ { false }))
   if is_known { return none }
-  (found, _) = read_best_copy(@layout)
+  (found, _) = read_copies(@layout)
   if found.edition != @edition { fail Problem.needs_mount }
   found
 }
@@ -109,13 +111,10 @@ pub fn Journal.commit(edit self, change: [u8], snapshot: fn() -> List<u8>) {
   }
 
   var bad = List<Size>()
-  if @copies.all(slot => slot is some(kept) and kept.has_room_for(change)) {
-    bad = @append_to(0, change)
-    if bad.is_empty() { bad = @append_to(1, change) }
-    if bad.is_empty() {
-      @edition = @edition.after(change)
-      @contents = proof_only(@contents + change)
-      return
+  if @has_room_for(change) {
+    match @append_to_both(change) {
+      :saved => return
+      :met_bad_sectors(found) => bad = found
     }
   }
 
@@ -139,41 +138,60 @@ fn Journal.copy_to_replace_first(self) -> CopyNumber {
   1
 }
 
-fn Journal.append_to(edit self, number: CopyNumber, change: [u8]) -> List<Size> {
+fn Journal.append_to_both(edit self, change: [u8]) -> Appended {
+  proved require @has_room_for(change)
+
+  if @append_to(0, change) is :met_bad_sectors(bad) { return :met_bad_sectors(bad) }
+  if @append_to(1, change) is :met_bad_sectors(bad) { return :met_bad_sectors(bad) }
+  @edition = @edition.after(change)
+  @contents = proof_only(@contents + change)
+  :saved
+}
+
+fn Journal.append_to(edit self, number: CopyNumber, change: [u8]) -> Appended {
   proved require @copies[number] is some(sound) and sound.has_room_for(change)
 
   edit kept = @copies[number] else panic("a stale copy takes no changes")
   kept.append(change)
 }
 
+fn Journal.has_room_for(self, change: [u8]) -> Bool {
+  @copies.all(slot => slot is some(kept) and kept.has_room_for(change))
+}
+
 fn Journal.stale_copy(self) -> CopyNumber? {
   if @copies[0] is none { 0 } else if @copies[1] is none { 1 } else { none }
 }
 
-fn read_best_copy(layout: Layout) -> (Journal, List<u8>) {
+// Returns the journal that the newer copy holds, and its records. The other is stale unless it has
+// the very same ones.
+fn read_copies(layout: Layout) -> (Journal, List<u8>) {
   claim if succeeds { result.0.layout == layout and result.0.contents == result.1 }
 
-  var first = read_copy(layout, 0) catch problem {
-    // A read that failed may work next time, so that isn't reported as damage.
-    return read_copy(layout, 1) catch :damaged_catalog { fail problem }
+  var copies: [JournalCopy?; 2] = [none, none], best: Found? = none
+  var verdict = Problem.damaged_catalog
+  for number in 0..2 {
+    found = JournalCopy.read(layout.area(number)) catch problem {
+      // A read that failed may work next time, so that isn't reported as damage.
+      if problem is :card_failed { verdict = problem }
+      continue
+    }
+
+    // A copy that has lost its newest changes still looks whole, so the longer one is right.
+    copies[number] = found.state
+    if best is some(other) and not found.state.edition.is_newer_than(other.state.edition) {
+      continue
+    }
+
+    best = found
   }
 
-  // A copy that has lost its newest changes still looks whole, so the longer one is right.
-  second = read_copy(layout, 1) catch _ { return first }
-  if second.0.edition.is_newer_than(first.0.edition) { return second }
-  if second.0.edition == first.0.edition { first.0.copies[1] = second.0.copies[1] }
-  first
-}
+  Found { state, records } = take best else fail verdict
+  for edit slot in copies {
+    if slot?.edition != state.edition { slot = none }
+  }
 
-// Returns the journal that one copy holds, taking the other to be stale.
-fn read_copy(layout: Layout, number: CopyNumber) -> (Journal, List<u8>) {
-  claim if succeeds { result.0.layout == layout and result.0.contents == result.1 }
-
-  Found { state: found, records } = take JournalCopy.read(layout.area(number))
-  var copies: [JournalCopy?; 2] = [none, none]
-  edition = found.edition
-  copies[number] = found
-  (Journal { layout, edition, copies, contents: proof_only(records) }, records)
+  (Journal { layout, edition: state.edition, copies, contents: proof_only(records) }, records)
 }
 
 fn write_snapshot(
@@ -192,8 +210,9 @@ fn write_snapshot(
   edition = Edition.of(generation, snapshot)
   var copies: [JournalCopy?; 2] = [none, none]
   for number in [first, 1 - first] {
-    copies[number] = JournalCopy.write(layout.area(number), edition, snapshot, bad)
-    if copies[number] is none { fail Problem.card_failed }
+    :saved(written) =
+      JournalCopy.write(layout.area(number), edition, snapshot, bad) else fail Problem.card_failed
+    copies[number] = written
   }
 
   Journal { layout, edition, copies, contents: proof_only(snapshot) }

@@ -117,12 +117,12 @@ test "a snapshot that's cut short never passes for a copy with fewer changes" {
   Card.cut_power_after(each(0..12))
   expect journal.append(edit contents, 10) fails Problem.card_failed
   Card.restart(u64(each(0..8)))
-  found = read_copy(small, each(0, 1)) catch e {
+  found = JournalCopy.read(small.area(each(0, 1))) catch e {
     expect e is :damaged_catalog
     return
   }
 
-  expect found.1 == contents or found.1 == contents[..finished]
+  expect found.records == contents or found.records == contents[..finished]
 }
 
 test "a snapshot that says it's larger than its area is refused" {

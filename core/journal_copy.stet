@@ -54,6 +54,11 @@ pub type JournalCopy {
 // A copy as it was read, with its snapshot joined to each change since.
 pub data Found { state: JournalCopy, records: List<u8> }
 
+// How writing a snapshot, or adding a change, turned out. Neither has a case for the loss of the
+// power or the whole card, which fails the call.
+pub type Written = saved(JournalCopy) | too_many_bad_sectors
+pub type Appended = saved | met_bad_sectors(List<Size>)
+
 // Reads every sector of the copy in this area. A failure gets a second try, since a copy that's
 // taken to be bad will be overwritten.
 pub fn JournalCopy.read(whole: Area) -> Found {
@@ -79,24 +84,28 @@ fn read_newest(whole: Area) -> Found {
 }
 
 // Replaces the copy in this area with a snapshot. It skips the `bad` sectors, those that the old
-// copy skipped, and any that it finds. Returns none if the good ones are too few.
+// copy skipped, and any that it finds.
 pub fn JournalCopy.write(
   whole: Area,
   edition: Edition,
   snapshot: [u8],
   bad: [Size] = [],
-) -> JournalCopy? {
+) -> Written {
   proved require whole.start < whole.end and whole.skipped.is_empty()
   claim sectors.wrote_only_between(whole.start, whole.end)
-  claim if succeeds and result is some(written) { written.is_in(whole) }
+  claim if succeeds and result is :saved(written) { written.is_in(whole) }
   claim if fails { fails :card_failed }
-  claim (succeeds and result is not none) or write_was_refused_or_lost()
+  claim (succeeds and result is :saved(_)) or write_was_refused_or_lost()
 
   known = (snapshot_heads(whole) catch _ { [] }).flat_map(head => copy head.skipped) + bad
-  written = write_in(whole.skipping(known), edition, snapshot) catch _ { none }
-  if written is not none { return written }
+  {
+    if write_in(whole.skipping(known), edition, snapshot) is :saved(written) {
+      return :saved(written)
+    }
+  } catch :card_failed {}
 
-  // The known sectors are tested too, so that one that only failed for a while is won back.
+  // That didn't work, so look for the bad sectors. The known ones are tested too, so that one that
+  // only failed for a while is won back.
   longest = window_end(whole, frame.sectors_for(snapshot.size, max_skipped)) + max_skipped
   found = whole.find_bad(0, min(longest, whole.size()))
   if found.is_empty() and frame.sectors_for(snapshot.size) > whole.size() {
@@ -110,8 +119,8 @@ pub fn JournalCopy.has_room_for(self, change: [u8]) -> Bool {
   frame.sectors_for(change.size) <= @end - @next
 }
 
-// Adds a change, or else returns the bad sectors that were in its way.
-pub fn JournalCopy.append(edit self, change: [u8]) -> List<Size> {
+// Adds a change. If bad sectors are in its way, the copy has to be replaced.
+pub fn JournalCopy.append(edit self, change: [u8]) -> Appended {
   proved require @has_room_for(change)
   claim @area == old @area and sectors.wrote_only_between(old @area.start, old @area.end)
   claim if fails { fails :card_failed and write_was_refused_or_lost() }
@@ -123,13 +132,13 @@ pub fn JournalCopy.append(edit self, change: [u8]) -> List<Size> {
     if (@head_at(@next)?.stamp == edition.stamp()) catch _ { false } { fail problem }
     bad = @area.find_bad(@next, count)
     if bad.is_empty() { fail problem }
-    return bad
+    return :met_bad_sectors(bad)
   }
 
   @edition = edition
   @next += count
   @newest = head
-  []
+  :saved
 }
 
 // Whether a few sectors show that the card still has this copy. They can't if the last change has
@@ -152,9 +161,9 @@ pub fn JournalCopy.can_be_read(self) -> Bool {
 }
 
 // The generation of each snapshot's head in this area, apart from that of the copy just written.
-pub fn generations_beside(whole: Area, written: JournalCopy?) -> List<Size> {
+pub fn generations_beside(whole: Area, written: Written) -> List<Size> {
   heads = snapshot_heads(whole) catch _ { [] }
-  heads.filter(head => head != written?.first).map(head => head.stamp)
+  heads.filter(head => not (written is :saved(own) and head == own.first)).map(head => head.stamp)
 }
 
 pub spec fn JournalCopy.is_in(self, whole: Area) -> Bool {
@@ -215,17 +224,17 @@ fn read_from(take area: Area, head: Head) -> Found {
   Found { state, records }
 }
 
-fn write_in(take area: Area, edition: Edition, snapshot: [u8]) -> JournalCopy? {
+fn write_in(take area: Area, edition: Edition, snapshot: [u8]) -> Written {
   claim sectors.wrote_only_between(area.start, area.end)
-  claim if succeeds and result is some(written) { written.area == area }
+  claim if succeeds and result is :saved(written) { written.area == area }
 
   used = frame.sectors_for(snapshot.size, area.skipped.size)
-  if area.skipped.size > max_skipped or used > area.size() { return none }
+  if area.skipped.size > max_skipped or used > area.size() { return :too_many_bad_sectors }
 
   // The old head goes first. With its window erased, it would pass for a copy with no changes.
   area.erase(0)
   head = frame.write(area, 0, window_end(area, used), edition.generation, snapshot)
-  after_snapshot(area, edition, head)
+  :saved(after_snapshot(area, edition, head))
 }
 
 // Where the window ends, after a snapshot of `used` sectors.
