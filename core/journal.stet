@@ -35,22 +35,10 @@ spec fn spared_blocks(layout: Layout) -> Bool {
 
 // Starts an empty journal, whatever the card held before.
 pub fn Journal.create(layout: Layout) -> Journal {
-  // If a label is stuck, a mount can find the old journal even after a power cut here.
+  // A stale copy goes first here too. If a label couldn't be erased, a mount after a power cut will
+  // still look for the old journal.
   first = (read_copies(layout).0.stale_copy() catch _ { none }) else 0
-  var generation: Size = 0
-  for number in [first, 1 - first] {
-    written = JournalCopy.write(layout.area(number), Edition.of(0, []), [])
-    for stuck in journal_copy.generations_beside(layout.area(number), written) {
-      generation = max(generation, stuck + 1)
-    }
-  }
-
-  // An old snapshot that couldn't be erased must never pass for the newer one.
-  edition = Edition.of(generation, [])
-  if generation > 0 {
-    for number in 0..2 { _ = JournalCopy.write(layout.area(number), edition, []) }
-  }
-
+  edition = journal_copy.write_empty_copies(layout, first)
   (created, _) = read_copies(layout) catch _ { fail Problem.card_failed }
   if created.edition != edition { fail Problem.card_failed }
   created

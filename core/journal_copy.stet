@@ -6,11 +6,14 @@
 // change up to it, so a few heads tell this journal from any other. The earlier version stamped a
 // change with the generation too.
 
+part stuck_heads
+
 import crc { crc64 }
 import ../card { sector_size }
 import ./area { Area, max_skipped }
 import ./blame { write_was_refused_or_lost }
 import ./frame { Head }
+import ./layout { CopyNumber, Layout }
 import ./problem { Problem }
 import ./sectors
 
@@ -144,26 +147,19 @@ pub fn JournalCopy.append(edit self, change: [u8]) -> Appended {
 // Whether a few sectors show that the card still has this copy. They can't if the last change has
 // the earlier version's stamp, which says nothing of the rest.
 //
-// Any other change would have put a frame after the newest, or replaced the snapshot. If the
-// snapshot's sector is stuck, the new one's head is in the next.
+// Any other change would have put a frame after the newest, or replaced the snapshot.
 pub fn JournalCopy.is_known_by_its_heads(self) -> Bool {
   (@newest == @first or @newest.stamp == @edition.stamp())
     and @head_at(0) == @first
     and @head_at(@next - @newest.sectors()) == @newest
     and (@next == @end or @head_at(@next) is none)
-    and not (@end > 1 and @head_at(1) is some(head) and not head.skipped.is_empty())
+    and not @has_head_behind_first()
 }
 
 // Whether the card answers a read of the snapshot's head.
 pub fn JournalCopy.can_be_read(self) -> Bool {
   _ = @head_at(0) catch _ { return false }
   true
-}
-
-// The generation of each snapshot's head in this area, apart from that of the copy just written.
-pub fn generations_beside(whole: Area, written: Written) -> List<Size> {
-  heads = snapshot_heads(whole) catch _ { [] }
-  heads.filter(head => not (written is :saved(own) and head == own.first)).map(head => head.stamp)
 }
 
 pub spec fn JournalCopy.is_in(self, whole: Area) -> Bool {
@@ -176,26 +172,6 @@ fn read_head(at: Size) -> Head? {
   var sector = [u8(0); sector_size]
   sectors.read_into(at, edit sector)
   Head.parse(at, sector)
-}
-
-// The heads in this area that a copy could start with. A sector that's stuck may keep an old one.
-fn snapshot_heads(whole: Area) -> List<Head> {
-  count = min(max_skipped + 1, whole.size())
-  together: List<u8>? = sectors.read(whole.start, count) catch _ { none }
-  var heads = List<Head>()
-  for index in 0..count {
-    at = whole.start + index
-    parsed = if together is some(bytes) {
-      Head.parse(at, bytes[index * sector_size..][..sector_size])
-    } else {
-      read_head(at) catch _ { none }
-    }
-
-    if parsed is some(head) and whole.skipping(head.skipped).sector(0) == at { heads.push(head) }
-  }
-
-  if heads.is_empty() and together is none { fail Problem.card_failed }
-  heads
 }
 
 fn read_from(take area: Area, head: Head) -> Found {
