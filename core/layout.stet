@@ -82,9 +82,12 @@ pub spec fn Layout.blocks_needed(self, layers: [List<u8>]) -> Int {
 
 // The label makes a card a volume. A card without one invites formatting, so it has copies at both
 // ends, and neither a bad sector nor a lost first page can make a full card look blank.
+fn label_sectors() -> [Size; front_labels + 1] { [0, 1, Card.sector_count() - 1] }
+
 pub fn Layout.write_label(self) {
   // Only one copy has to be taken, so that a worn sector doesn't cost the whole card.
-  @write_label_copy(0) catch _ { @write_label_copy(1) }
+  [first, second, _] = label_sectors()
+  @write_label_copy(first) catch _ { @write_label_copy(second) }
   @repair_label()
 }
 
@@ -97,7 +100,7 @@ fn Layout.write_label_copy(self, at: Size) {
 
 // Erases whatever label the card has, to make way for this one.
 pub fn Layout.erase_old_label(self) {
-  for at in [0, 1, Card.sector_count() - 1] {
+  for at in label_sectors() {
     // A sector with no label is left alone, since the earlier version may have a file in the last.
     _ = read_label_copy(at) catch problem {
       if problem is :not_formatted { continue }
@@ -117,11 +120,10 @@ pub fn Layout.erase_old_label(self) {
 pub fn Layout.repair_label(self) {
   claim @has_spared_every_block()
 
-  for at in 0..front_labels { @repair_label_copy(at) }
-
-  // The earlier version's blocks may reach the end of the card.
-  sector_count = Card.sector_count()
-  if @end() < sector_count { @repair_label_copy(sector_count - 1) }
+  for at in label_sectors() {
+    // The earlier version's blocks may reach the end of the card.
+    if at < front_labels or at >= @end() { @repair_label_copy(at) }
+  }
 }
 
 fn Layout.repair_label_copy(self, at: Size) {
@@ -136,12 +138,11 @@ fn Layout.repair_label_copy(self, at: Size) {
 pub fn Layout.read_label() -> Layout {
   claim Card.write never called
 
-  sector_count = Card.sector_count()
-  if sector_count == 0 { fail Problem.not_formatted }
+  if Card.sector_count() == 0 { fail Problem.not_formatted }
 
   // A card is only blank if every copy says so.
   var verdict = Problem.not_formatted
-  for at in [0, 1, sector_count - 1] {
+  for at in label_sectors() {
     return read_label_copy(at) catch problem {
       if problem is not :not_formatted { verdict = problem }
       continue
