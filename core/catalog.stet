@@ -229,7 +229,6 @@ fn Catalog.shed_lowest(edit self) -> Shed {
   id = @ranking.lowest() else panic("a sheddable block is in some ranked layer")
   edit file = @files[id]
   layer = file.shed() else panic("the ranking only offers a file that can shed")
-  @ranking.update(id, file)
   @sheddable_blocks -= layer.blocks()
   prove extents_of((old @files)[id].layers) == extents_of(file.layers) + layer.extents
   prove every block: Int {
@@ -239,8 +238,7 @@ fn Catalog.shed_lowest(edit self) -> Shed {
   @space.release_all(layer.extents)
   gone = Shed { name: file.name, layer: file.layers.size }
   taken = file.tags.taken
-  proof @ranking.keeps_up(old @ranking, old @files, @files, id, taken)
-  pairs.rate_around(edit @ranking, (taken, id), @files, @storms, proof_only(old @files))
+  pairs.rank_again(edit @ranking, (taken, id), @files, @storms, proof_only(old @files))
   gone
 }
 
@@ -282,12 +280,10 @@ pub fn Catalog.add(edit self, take file: File) {
   @next_id += 1
   @ids[file.name] = id
   @sheddable_blocks += file.sheddable_blocks()
-  @ranking.update(id, file)
   @reserved = proof_only(@reserved[extents_of(file.layers).size..])
   taken = file.tags.taken
   @files[id] = file
-  proof @ranking.keeps_up(old @ranking, old @files, @files, id, taken)
-  pairs.rate_around(edit @ranking, (taken, id), @files, @storms, proof_only(old @files))
+  pairs.rank_again(edit @ranking, (taken, id), @files, @storms, proof_only(old @files))
 }
 
 // Gives a layer whose blocks have been allocated to a whole file that's here.
@@ -304,10 +300,8 @@ pub fn Catalog.add_layer(edit self, name: Str, take layer: Layer) {
   if not file.tags.is_pinned { @sheddable_blocks += layer.blocks() }
   @reserved = proof_only([])
   file.add_layer(layer)
-  @ranking.update(id, file)
   taken = file.tags.taken
-  proof @ranking.keeps_up(old @ranking, old @files, @files, id, taken)
-  pairs.rate_around(edit @ranking, (taken, id), @files, @storms, proof_only(old @files))
+  pairs.rank_again(edit @ranking, (taken, id), @files, @storms, proof_only(old @files))
 }
 
 // Changes the tags of a file that's here, apart from `taken`.
@@ -322,9 +316,7 @@ pub fn Catalog.mark(edit self, name: Str, tags: Tags) {
   @sheddable_blocks -= file.sheddable_blocks()
   file.tags = tags
   @sheddable_blocks += file.sheddable_blocks()
-  @ranking.update(id, file)
-  proof @ranking.keeps_up(old @ranking, old @files, @files, id, tags.taken)
-  pairs.rate_around(edit @ranking, (tags.taken, id), @files, @storms, proof_only(old @files))
+  pairs.rank_again(edit @ranking, (tags.taken, id), @files, @storms, proof_only(old @files))
 }
 
 // Removes a file that's here, and frees its blocks.
@@ -335,9 +327,7 @@ pub fn Catalog.remove(edit self, name: Str) {
   id = @ids.swap_remove(name) else panic("the caller found the file")
   file = @files.swap_remove(id) else panic("every name's id has a file")
   @sheddable_blocks -= file.sheddable_blocks()
-  @ranking.remove(id, file)
-  proof @ranking.keeps_up(old @ranking, old @files, @files, id, file.tags.taken)
-  pairs.rate_around(edit @ranking, (file.tags.taken, id), @files, @storms, proof_only(old @files))
+  pairs.rank_again(edit @ranking, (file.tags.taken, id), @files, @storms, proof_only(old @files))
   prove every block: Int {
     @space.times_free(block) + times_covered(extents_of(file.layers), block) <= 1
   }

@@ -91,8 +91,25 @@ fn rate(edit ranking: Ranking, ids: [FileId], files: Files, storms: Storms) {
   }
 }
 
-// Catches up with the file at `key`, once the ranking has dropped it or taken it with no standing.
-pub fn rate_around(
+// Catches up with the file at `key`, which has just been added to `files`, changed or removed.
+pub fn rank_again(
+  edit ranking: Ranking,
+  key: Key,
+  files: Files,
+  storms: Storms,
+  was: ProofOnly<Files>,
+) {
+  proved require ranking.is_up_to_date(was, storms) and differ_only_at(key, was, files)
+  claim ranking.is_up_to_date(files, storms) and ranking.policy == old ranking.policy
+
+  (taken, id) = key
+  if files.get(id) is some(file) { ranking.update(id, file) } else { ranking.remove(id, taken) }
+  proof ranking.keeps_up(old ranking, was, files, id, taken)
+  rate_around(edit ranking, key, files, storms, was)
+}
+
+// Mends the standings near `key`, once the ranking has dropped its file or taken it with none.
+fn rate_around(
   edit ranking: Ranking,
   key: Key,
   files: Files,

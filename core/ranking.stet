@@ -154,16 +154,16 @@ pub fn Ranking.update(edit self, id: FileId, file: File, standing: Standing = St
     put(edit @root, (file.tags.taken, id), summary_of(id, file, standing, @policy))
     @standings = proof_only(Standings { given: @standings.given.with_entry(id, standing) })
   } else {
-    @remove(id, file)
+    @remove(id, file.tags.taken)
   }
 }
 
-pub fn Ranking.remove(edit self, id: FileId, file: File) {
+pub fn Ranking.remove(edit self, id: FileId, taken: Moment) {
   claim @policy == old @policy
-  claim @follows(old self, id, file.tags.taken, none)
+  claim @follows(old self, id, taken, none)
 
-  proof lineup.stays_in_order(places_in(@root), (file.tags.taken, id), [])
-  remove_key(edit @root, (file.tags.taken, id))
+  proof lineup.stays_in_order(places_in(@root), (taken, id), [])
+  remove_key(edit @root, (taken, id))
 }
 
 // Whether this is `was`, with the file that has this id and time now being `now`.

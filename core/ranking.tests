@@ -116,7 +116,7 @@ test "the tree agrees with a scan of every file, and stays balanced" (seed: u64)
     id = if rng.below(4) == 0 { ranking.lowest() else FileId(0) } else { FileId(rng.below(60)) }
     if edit files.get(Int(id)) is some(file) {
       if rng.below(4) == 0 {
-        ranking.remove(id, file)
+        ranking.remove(id, file.tags.taken)
         _ = files.swap_remove(Int(id))
       } else {
         if rng.below(4) == 0 {
