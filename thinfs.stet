@@ -270,11 +270,11 @@ pub fn Volume.add_layer(edit self, name: Str, bytes: [u8]) -> ignorable Receipt 
   layers_stored = found.layers.size + 1
   needed = @layout.blocks_for(bytes.size)
   check_room(needed, @catalog.available_blocks() - found.sheddable_blocks())
-  (stored, shed) = @place_layers([bytes], needed, growing: name, on_card)
+  var (stored, shed) = @place_layers([bytes], needed, growing: name, on_card)
   prove @catalog.is_grown_from(name, old @catalog)
   prove stored.size == 1 and is_layer_of(@layout, stored[0], bytes)
   prove @catalog.reserved == stored[0].extents
-  @finish_change(:add_layer(name, stored[0]))
+  @finish_change(:add_layer(name, stored.remove(0)))
   Receipt { layers_stored, shed }
 }
 

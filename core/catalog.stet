@@ -122,6 +122,8 @@ pub fn Catalog.of(
     reserved: proof_only(files.flat_map(file => extents_of(file.layers))),
   }
 
+  catalog.files.reserve(files.size)
+  catalog.ids.reserve(files.size)
   for done, file in take files {
     invariant catalog.block_count == block_count
       and catalog.policy() == policy

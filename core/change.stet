@@ -9,6 +9,9 @@ import ./saved
 import ./space { Extent }
 import ./storm { Storm }
 
+// Most records fit in this many bytes.
+const usual_record_size = 128
+
 pub type Change =
   | add(File)
   | add_layer(Str, Layer)
@@ -33,6 +36,7 @@ pub fn Change.apply_to(take self, edit catalog: Catalog) -> List<u8> {
   }
 
   var bytes = List<u8>()
+  bytes.reserve(usual_record_size)
   match take self {
     :add(file) => {
       records.put_add(edit bytes, file)
