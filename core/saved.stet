@@ -11,17 +11,26 @@ import ./space { are_apart_within, times_covered }
 
 // Whether these bytes are records that leave just the catalog's files, retired blocks and storms.
 pub spec fn is_saved_in(catalog: Catalog, bytes: [u8], layout: Layout) -> Bool {
+  is_saved_sparing(catalog, bytes, layout, spared: none)
+}
+
+// The pin that spares a file while room is made for it is never saved. So meanwhile the records
+// have that file as it was, which is `spared`, in place of the catalog's own.
+pub spec fn is_saved_sparing(catalog: Catalog, bytes: [u8], layout: Layout, spared: File?) -> Bool {
   opaque
 
   any past: History {
-    past.is_saved_as(bytes, layout) and is_left_by(catalog, past)
+    past.is_saved_as(bytes, layout) and is_left_by(catalog, past, spared)
   }
 }
 
-spec fn is_left_by(catalog: Catalog, past: History) -> Bool {
+spec fn is_left_by(catalog: Catalog, past: History, spared: File?) -> Bool {
   catalog.retired == retired_by(past.records)
     and past.leaves_storms(catalog.storms)
-    and every name: Text { catalog.find(name) == file_after(past.records, name) }
+    and every name: Text {
+      file_after(past.records, name)
+        == if spared?.name == name { spared } else { catalog.find(name) }
+    }
 }
 
 pub spec fn can_save_all(catalog: Catalog, layout: Layout) -> Bool {
@@ -111,7 +120,7 @@ pub fn snapshot_of(catalog: Catalog) -> List<u8> {
     spec past = past.then(record)
   }
 
-  prove is_left_by(catalog, past)
+  prove is_left_by(catalog, past, none)
   out
 }
 
@@ -170,7 +179,7 @@ pub fn load(bytes: [u8], layout: Layout, policy: Policy) -> Catalog {
   catalog =
     Catalog.of(files, retired, layout.block_count, policy, storms) else fail Problem.damaged_catalog
   prove every past: History {
-    if past.is_saved_as(bytes, layout) { is_left_by(catalog, past) }
+    if past.is_saved_as(bytes, layout) { is_left_by(catalog, past, none) }
   }
 
   prove if bytes.is_empty() { catalog.files.is_empty() and catalog.storms.is_empty() } by {
@@ -208,7 +217,7 @@ proof fn some_files_hold_less(files: [File], all: [File], block: Int) {
 }
 
 proof fn nothing_is_left(catalog: Catalog) {
-  require is_left_by(catalog, History { records: [] })
+  require is_left_by(catalog, History { records: [] }, none)
   claim catalog.files.is_empty() and catalog.storms.is_empty()
 
   if catalog.files.values().first() is some(file) { prove catalog.find(file.name) is none }
@@ -225,17 +234,27 @@ pub spec fn describes(record: Record, was: Catalog, now: Catalog) -> Bool {
 }
 
 // Adding the record of a change keeps the bytes in step with the catalog.
-pub proof fn stays_saved(was: Catalog, now: Catalog, record: Record, bytes: [u8], layout: Layout) {
+pub proof fn stays_saved(
+  was: Catalog,
+  now: Catalog,
+  record: Record,
+  bytes: [u8],
+  layout: Layout,
+  spared: File?,
+) {
   require record.can_follow(was.find(record.name()), layout), describes(record, was, now)
-  claim if is_saved_in(was, bytes, layout) { is_saved_in(now, bytes + record.bytes(), layout) }
+  require spared?.name != record.name()
+  claim if is_saved_sparing(was, bytes, layout, spared) {
+    is_saved_sparing(now, bytes + record.bytes(), layout, spared)
+  }
 
   prove every past: History {
-    if past.is_saved_as(bytes, layout) and is_left_by(was, past) {
-      is_saved_in(now, bytes + record.bytes(), layout)
+    if past.is_saved_as(bytes, layout) and is_left_by(was, past, spared) {
+      is_saved_sparing(now, bytes + record.bytes(), layout, spared)
     }
   } by {
     past.grows(record, bytes, layout)
-    prove is_left_by(now, past.then(record))
+    prove is_left_by(now, past.then(record), spared)
   }
 }
 
@@ -250,38 +269,56 @@ pub proof fn shedding_stays_saved(
   shed: [Shed],
   bytes: [u8],
   layout: Layout,
+  spared: File?,
 ) {
-  require now.made_room(blocks, was, shed)
-  claim if is_saved_in(was, bytes, layout) { is_saved_in(now, bytes + shed_bytes(shed), layout) }
+  require now.made_room(blocks, was, shed), is_pinned_in(was, spared)
+  claim if is_saved_sparing(was, bytes, layout, spared) {
+    is_saved_sparing(now, bytes + shed_bytes(shed), layout, spared)
+  }
 
-  if is_saved_in(was, bytes, layout) {
+  if is_saved_sparing(was, bytes, layout, spared) {
     prove every stages: Stages {
-      if stages.lead(was, now, shed, blocks) { is_saved_in(now, bytes + shed_bytes(shed), layout) }
+      if stages.lead(was, now, shed, blocks) {
+        is_saved_sparing(now, bytes + shed_bytes(shed), layout, spared)
+      }
     } by {
-      stage_is_saved(stages, shed.size, shed, bytes, layout)
+      stage_is_saved(stages, shed.size, shed, bytes, layout, spared)
     }
   }
 }
 
-proof fn stage_is_saved(stages: Stages, at: Int, shed: [Shed], bytes: [u8], layout: Layout) {
+pub spec fn is_pinned_in(catalog: Catalog, spared: File?) -> Bool {
+  if spared is some(file) { catalog.find(file.name)?.tags.is_pinned == true }
+}
+
+proof fn stage_is_saved(
+  stages: Stages,
+  at: Int,
+  shed: [Shed],
+  bytes: [u8],
+  layout: Layout,
+  spared: File?,
+) {
   require 0 <= at <= shed.size and stages.all.size == shed.size + 1
   require every i in 0..shed.size { stages.all[i + 1].shed_one(stages.all[i], shed[i]) }
-  require is_saved_in(stages.all[0], bytes, layout)
+  require is_saved_sparing(stages.all[0], bytes, layout, spared),
+    is_pinned_in(stages.all[0], spared)
   decreases at
-  claim is_saved_in(stages.all[at], bytes + shed_bytes(shed[..at]), layout)
+  claim is_saved_sparing(stages.all[at], bytes + shed_bytes(shed[..at]), layout, spared)
+  claim is_pinned_in(stages.all[at], spared)
 
   if at > 0 {
     record = Record.shed(shed[at - 1].name)
     earlier = bytes + shed_bytes(shed[..at - 1])
-    stage_is_saved(stages, at - 1, shed, bytes, layout)
+    stage_is_saved(stages, at - 1, shed, bytes, layout, spared)
     unfold stages.all[at].shed_one(stages.all[at - 1], shed[at - 1])
-    stays_saved(stages.all[at - 1], stages.all[at], record, earlier, layout)
+    prove spared?.name != shed[at - 1].name
+    stays_saved(stages.all[at - 1], stages.all[at], record, earlier, layout, spared)
     prove bytes + shed_bytes(shed[..at]) == earlier + record.bytes()
   }
 }
 
-// The pin that spares a file while room is made for it is never saved, and needn't be, since none
-// of the records is about that file.
+// The pin that spares a file needn't be saved, since none of the records is about that file.
 pub proof fn shedding_beside_stays_saved(
   was: Catalog,
   now: Catalog,
@@ -305,70 +342,10 @@ pub proof fn shedding_beside_stays_saved(
         }
       }
     } by {
-      prove is_saved_with(pinned, file, bytes, layout)
-      prove every stages: Stages {
-        if stages.lead(pinned, thinned, shed, blocks) {
-          is_saved_with(thinned, file, bytes + shed_bytes(shed), layout)
-        }
-      } by {
-        stage_is_saved_with(stages, shed.size, shed, file, bytes, layout)
-      }
-
-      prove is_saved_with(thinned, file, bytes + shed_bytes(shed), layout)
+      prove is_saved_sparing(pinned, bytes, layout, spared: file)
+      shedding_stays_saved(pinned, thinned, blocks, shed, bytes, layout, spared: file)
+      prove is_saved_sparing(thinned, bytes + shed_bytes(shed), layout, spared: file)
     }
-  }
-}
-
-// Like `is_saved_in`, with this file in place of the catalog's own of that name.
-spec fn is_saved_with(catalog: Catalog, file: File, bytes: [u8], layout: Layout) -> Bool {
-  opaque
-
-  any past: History {
-    past.is_saved_as(bytes, layout) and is_left_with(catalog, file, past)
-  }
-}
-
-spec fn is_left_with(catalog: Catalog, file: File, past: History) -> Bool {
-  catalog.retired == retired_by(past.records)
-    and past.leaves_storms(catalog.storms)
-    and file_after(past.records, file.name) == file
-    and every name: Text {
-      name == file.name or catalog.find(name) == file_after(past.records, name)
-    }
-}
-
-proof fn stage_is_saved_with(
-  stages: Stages,
-  at: Int,
-  shed: [Shed],
-  file: File,
-  bytes: [u8],
-  layout: Layout,
-) {
-  require 0 <= at <= shed.size and stages.all.size == shed.size + 1
-  require every i in 0..shed.size { stages.all[i + 1].shed_one(stages.all[i], shed[i]) }
-  require is_saved_with(stages.all[0], file, bytes, layout)
-  require stages.all[0].find(file.name)?.tags.is_pinned == true
-  decreases at
-  claim is_saved_with(stages.all[at], file, bytes + shed_bytes(shed[..at]), layout)
-  claim stages.all[at].find(file.name)?.tags.is_pinned == true
-
-  if at > 0 {
-    record = Record.shed(shed[at - 1].name)
-    earlier = bytes + shed_bytes(shed[..at - 1])
-    stage_is_saved_with(stages, at - 1, shed, file, bytes, layout)
-    unfold stages.all[at].shed_one(stages.all[at - 1], shed[at - 1])
-    prove shed[at - 1].name != file.name
-    prove every past: History {
-      if past.is_saved_as(earlier, layout) and is_left_with(stages.all[at - 1], file, past) {
-        is_saved_with(stages.all[at], file, earlier + record.bytes(), layout)
-      }
-    } by {
-      past.grows(record, earlier, layout)
-      prove is_left_with(stages.all[at], file, past.then(record))
-    }
-
-    prove bytes + shed_bytes(shed[..at]) == earlier + record.bytes()
   }
 }
 
@@ -376,7 +353,7 @@ pub proof fn saved_files_can_be_saved_again(catalog: Catalog, bytes: [u8], layou
   claim if is_saved_in(catalog, bytes, layout) { can_save_all(catalog, layout) }
 
   prove every past: History {
-    if past.is_saved_as(bytes, layout) and is_left_by(catalog, past) {
+    if past.is_saved_as(bytes, layout) and is_left_by(catalog, past, none) {
       can_save_all(catalog, layout)
     }
   } by {

@@ -64,7 +64,7 @@ fn Volume.finish_change(edit self, take change: Change) {
   }
 
   bytes = change.apply_to(edit @catalog)
-  proof saved.stays_saved(old @catalog, @catalog, record, @journal.contents, @layout)
+  proof saved.stays_saved(old @catalog, @catalog, record, @journal.contents, @layout, spared: none)
   @commit(bytes)
   @is_unsaved = false
 }

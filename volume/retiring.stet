@@ -100,6 +100,7 @@ fn Volume.retire_block_if_worn(edit self, block: u32, bytes: [u8]) {
   extent = @catalog.retire(block)
   var change = List<u8>()
   records.put_retire(edit change, extent)
-  proof saved.stays_saved(old @catalog, @catalog, :retire(extent), @journal.contents, @layout)
+  spec record = Record.retire(extent)
+  proof saved.stays_saved(old @catalog, @catalog, record, @journal.contents, @layout, spared: none)
   @commit(change)
 }

@@ -148,7 +148,7 @@ fn Volume.make_room(edit self, needed: Int, growing: Str?) -> List<Shed> {
     if growing is some(name) {
       saved.shedding_beside_stays_saved(old @catalog, @catalog, name, needed, shed, bytes, @layout)
     } else {
-      saved.shedding_stays_saved(old @catalog, @catalog, needed, shed, bytes, @layout)
+      saved.shedding_stays_saved(old @catalog, @catalog, needed, shed, bytes, @layout, spared: none)
     }
   }
 
