@@ -256,46 +256,37 @@ fn Replay.apply_next(edit self, edit input: Cursor, layout: Layout) {
 
   kind = input.u8()
   name = input.length_prefixed().utf8() else fail Problem.damaged_catalog
-  if kind == retire_kind and name.is_empty() {
-    @retired.push(read_extent(edit input))
-    return
-  }
-
-  if kind == storm_kind {
-    if name.size > max_name_size { fail Problem.damaged_catalog }
-    @storms[name] = read_storm(edit input)
-    return
-  }
-
-  if kind == forget_kind {
-    @storms.swap_remove(name)
-    return
-  }
-
-  if kind == add_kind {
-    added = read_file(edit input, name, layout)
-    if @positions.has(name) { fail Problem.damaged_catalog }
-    @positions[name] = @files.size
-    @files.push(added)
-    return
-  }
-
-  at = @positions.get(name) else fail Problem.damaged_catalog
-  edit file = @files[at] else panic("a removed file has no position")
   match kind {
-    records.shed_kind => if file.shed() is none { fail Problem.damaged_catalog }
+    records.add_kind if not @positions.has(name) => {
+      added = read_file(edit input, name, layout)
+      @positions[name] = @files.size
+      @files.push(added)
+    }
+    records.shed_kind => {
+      edit file = @file_named(name) else fail Problem.damaged_catalog
+      if file.shed() is none { fail Problem.damaged_catalog }
+    }
+    records.mark_kind => {
+      edit file = @file_named(name) else fail Problem.damaged_catalog
+      file.tags = read_marks(edit input, file.tags.taken)
+    }
+    records.remove_kind => {
+      at = @positions.swap_remove(name) else fail Problem.damaged_catalog
+      @files[at] = none
+    }
+    records.retire_kind if name.is_empty() => @retired.push(read_extent(edit input))
+    records.storm_kind if name.size <= max_name_size => @storms[name] = read_storm(edit input)
+    records.forget_kind => _ = @storms.swap_remove(name)
     records.grow_kind => {
+      edit file = @file_named(name) else fail Problem.damaged_catalog
       if not file.is_whole() { fail Problem.damaged_catalog }
       file.add_layer(read_layer(edit input, layout))
-    }
-    records.mark_kind => file.tags = read_marks(edit input, file.tags.taken)
-    records.remove_kind => {
-      @files[at] = none
-      _ = @positions.swap_remove(name)
     }
     else => fail Problem.damaged_catalog
   }
 }
+
+fn Replay.file_named(self, name: Str) -> edit File? { @files[try @positions.get(name)] }
 
 fn read_file(edit input: Cursor, name: Str, layout: Layout) -> File {
   claim if succeeds { result.name == name }
