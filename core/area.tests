@@ -1,6 +1,6 @@
 import ../card { Card, sector_size }
 import ../simulated { SimulatedCard }
-import ../tests/worn_card { Fault, WornCard }
+import ../tests/worn_card { Fault, WornCard, lasting_faults }
 import ./problem { Problem }
 import ./sectors
 
@@ -29,7 +29,7 @@ test "each index has a sector of its own, which is never a skipped one" (
 }
 
 test "a sector that stays bad fails a save, and is found" {
-  fault = each(Fault.reads_wrong, :never_reads, :refuses_writes, :ignores_writes, :fails_flush)
+  fault = each(lasting_faults)
   bad = each<List<Size>>([2], [29], [11], [3, 4, 20])
   for sector in bad { Card.wear(sector, fault) }
   bytes = List.filled(28 * sector_size, u8(2))

@@ -1,5 +1,6 @@
 import ../card { Card, sector_size }
 import ../simulated { SimulatedCard }
+import ../tests/worn_card { WornCard }
 import ./area { Area }
 import ./frame { Head }
 import ./layout { Layout }
@@ -131,31 +132,15 @@ test "a snapshot that says it's larger than its area is refused" {
   expect Journal.open(small) fails Problem.damaged_catalog
 }
 
-// Answers one read, and then fails the next few.
-type FailingReads { left: Int, has_answered: Bool = false }
-
-FailingReads is Card {
-  forward sector_count, write, flush
-
-  fn read(edit self, first_sector: Size, edit into: [u8]) -> Card.read {
-    if replace(edit @has_answered, true) and @left > 0 {
-      @left -= 1
-      return :failed
-    }
-
-    if Card.read(first_sector, edit into) is :done { :done } else { :failed }
-  }
-}
-
-test "reads that fail for a while don't make a snapshot start with the only good copy" {
+test "reads that fail for a while don't make a snapshot start with the only good copy"
+    with Card = WornCard.new(SimulatedCard.new(64 * sector_size)) {
   var journal = journal_with(10), contents = Journal.open(small).1
   finished = contents.size
-  Card.damage((small.area_start(0) + 5) * sector_size)
+  Card.wear(small.area_start(0) + 5, :garbled)
   Card.cut_power_after(each(0..12))
-  with Card = FailingReads { left: each(1, 2, 1000) } {
-    expect journal.append(edit contents, 10) fails Problem.card_failed
-  }
-
+  Card.fail_reads(after: 1, count: each(1, 2, 1000))
+  expect journal.append(edit contents, 10) fails Problem.card_failed
+  Card.fail_reads(after: 0, count: 0)
   Card.restart(0)
   found = Journal.open(small).1
   expect found == contents or found == contents[..finished]

@@ -4,6 +4,7 @@ import thinfs/simulated { SimulatedCard }
 import ./helpers {
   at_day, block, blocks_of, card_of, on_day, picture, station_block, station_card, take_pictures,
 }
+import ./worn_card { WornCard }
 
 with Card = card_of(20)
 
@@ -113,25 +114,14 @@ test "a bad sector anywhere costs at most the layer that it's in, and that's rep
   }
 }
 
-type WriteProtected {}
-
-WriteProtected is Card {
-  forward sector_count, read, flush
-
-  fn write(self, _first_sector: Size, _bytes: [u8]) -> Card.write { :failed }
-}
-
-fn mount_without_repair() -> Volume {
-  with Card = WriteProtected {} { Volume.mount() }
-}
-
-test "blocks aren't reused while one copy of the catalog still gives them to a file" {
+test "blocks aren't reused while one copy of the catalog still gives them to a file"
+    with Card = WornCard.new(card_of(20)) {
   var volume = Volume.format(block)
   volume.write("a", blocks_of(1, [20]), on_day(0))
   Card.cut_power_after(3)  // The removal reaches only the first copy.
   expect volume.remove("a") fails Problem.card_failed
   Card.restart(0)
-  volume = mount_without_repair()
+  volume = Card.mount_without_repair()
   expect volume.files().is_empty()
 
   // The power fails once the blocks have been written, and then the first copy goes bad.
@@ -140,21 +130,22 @@ test "blocks aren't reused while one copy of the catalog still gives them to a f
   _ = volume.write("b", layers, on_day(1)) catch _ {}
   if Card.write.calls.any(call => call.args.bytes == layers[0]) {
     Card.restart(0)
-    Card.damage(2 * sector_size)
+    Card.wear(2, :garbled)
     expect Volume.mount().info("a") is none
   }
 }
 
-test "a card with one copy of its catalog mounts without a write, and then gains the other" {
+test "a card with one copy of its catalog mounts without a write, and then gains the other"
+    with Card = WornCard.new(card_of(20)) {
   var volume = Volume.format(block)
   volume.write("a", blocks_of(1, [1]), on_day(0))
   (lost, kept) = each((2, 8), (8, 2))  // The first sectors of the two copies.
-  expect Card.write(lost, [u8(0); sector_size]) is :done
-  writes = Card.writes
-  volume = mount_without_repair()
-  expect Card.writes == writes
+  Card.wear(lost, :zeroed)
+  written = Card.sectors_written()
+  volume = Card.mount_without_repair()
+  expect Card.sectors_written() == written
   volume.set_storm("a", 1)
-  Card.damage(kept * sector_size)
+  Card.wear(kept, :garbled)
   expect Volume.mount().files() == volume.files()
 }
 

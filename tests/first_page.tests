@@ -8,31 +8,20 @@ import ./helpers {
   block, blocks_of, card_of, layers_of, old_card_a, old_card_c, on_day, picture, station_card,
   take_pictures,
 }
+import ./worn_card { Fault, WornCard }
 
 const page_size = 4096
 
-type Loss = inverted | zeroed | unreadable
+const losses = [Fault.inverted, :zeroed, :unreadable]
 
-fn lose(edit card: SimulatedCard, loss: Loss, sector: Size) {
-  match loss {
-    :inverted => for at in 0..sector_size { card.damage(sector * sector_size + at) }
-    :zeroed => with Card = edit card { expect Card.write(sector, [u8(0); sector_size]) is :done }
-    :unreadable => card.make_unreadable(sector)
-  }
-}
-
-fn lose_first_page(edit card: SimulatedCard, loss: Loss) {
-  for sector in 0..page_size / sector_size { lose(edit card, loss, sector) }
-}
-
-fn mount(edit card: SimulatedCard) -> Volume {
-  with Card = edit card { Volume.mount() }
+fn lose_first_page(edit card: WornCard, loss: Fault) {
+  for sector in 0..page_size / sector_size { card.wear(sector, loss) }
 }
 
 test "a card that has lost its first page mounts with every picture" {
-  var card = station_card()
+  var card = WornCard.new(station_card())
   files = with Card = edit card { take_pictures("", 60).files() }
-  lose_first_page(edit card, each(Loss.all))
+  lose_first_page(edit card, each(losses))
   with Card = edit card {
     volume = Volume.mount()
     expect volume.files() == files
@@ -43,17 +32,17 @@ test "a card that has lost its first page mounts with every picture" {
 }
 
 test "after one more write, any sector outside the blocks can go bad" {
-  var card = station_card()
+  var card = WornCard.new(station_card())
   _ = with Card = edit card { take_pictures("", 60) }
-  loss = each(Loss.all)
+  loss = each(losses)
   lose_first_page(edit card, loss)
-  var volume = mount(edit card)
+  var volume = card.mount()
   with Card = edit card { volume.write("60", picture(60), on_day(60)) }
-  for sector in 0..card.bytes.size / sector_size {
+  for sector in 0..card.inner.bytes.size / sector_size {
     if 232 <= sector < 3904 { continue }  // These are the blocks.
     var damaged = copy card
-    lose(edit damaged, loss, sector)
-    expect mount(edit damaged).files() == volume.files()
+    damaged.wear(sector, loss)
+    expect damaged.mount().files() == volume.files()
   }
 }
 
@@ -67,19 +56,16 @@ test "a large card survives each loss, and the next change repairs it" (seed: u6
   set_time_limit(120s)
   var rng = random.new(seed)
   block_size = [512, 32 * 1024, (1 + rng.below(64)) * sector_size][rng.below(3)]
-  var card = SimulatedCard.new([1_000_000, 1 << 20, 1_000_000 + rng.below(200_000)][rng.below(3)])
-  last_sector = card.bytes.size / sector_size - 1
+  size = [1_000_000, 1 << 20, 1_000_000 + rng.below(200_000)][rng.below(3)]
+  var card = WornCard.new(SimulatedCard.new(size))
+  last_sector = size / sector_size - 1
   var volume = with Card = edit card { Volume.format(block_size) }
   for day in 0..20 {
     files = volume.files()
-    loss = Loss.all[rng.below(3)]
-    if rng.below(3) > 0 {
-      lose_first_page(edit card, loss)
-    } else {
-      lose(edit card, loss, last_sector)
-    }
+    loss = losses[rng.below(3)]
+    if rng.below(3) > 0 { lose_first_page(edit card, loss) } else { card.wear(last_sector, loss) }
 
-    if rng.below(2) == 0 { volume = mount(edit card) }
+    if rng.below(2) == 0 { volume = card.mount() }
     expect volume.files() == files
 
     with Card = edit card {
@@ -95,7 +81,7 @@ test "a large card survives each loss, and the next change repairs it" (seed: u6
     // Only a full repair lets the card go without a sector that the last mount relied on.
     var damaged = copy card
     second_area = 2 + (32 + 128 * volume.usage().total).ceil_div(sector_size)
-    for sector in [rng.below(2), second_area, last_sector] { lose(edit damaged, loss, sector) }
+    for sector in [rng.below(2), second_area, last_sector] { damaged.wear(sector, loss) }
     with Card = edit damaged {
       found = Volume.mount()
       expect found.files() == volume.files()
@@ -111,7 +97,7 @@ test "no card that's larger than a page looks blank, or loses files unnoticed" (
   var rng = random.new(seed)
   per_block = 1 + rng.below([2, 8, 256][rng.below(3)])
   sector_count = max(9, 2 * per_block + 5) + rng.below([2, 40, 3000][rng.below(3)])
-  var card = SimulatedCard.new(sector_count * sector_size)
+  var card = WornCard.new(SimulatedCard.new(sector_count * sector_size))
   files = with Card = edit card {
     var volume = Volume.format(per_block * sector_size)
     layer = List.filled(volume.usage().total * per_block * sector_size, u8(1))
@@ -119,8 +105,8 @@ test "no card that's larger than a page looks blank, or loses files unnoticed" (
     volume.files()
   }
 
-  lose_first_page(edit card, Loss.all[rng.below(3)])
-  found = mount(edit card) catch problem {
+  lose_first_page(edit card, losses[rng.below(3)])
+  found = card.mount() catch problem {
     expect problem is :damaged_catalog | :card_failed
     return
   }
@@ -167,8 +153,8 @@ test "a card from the earlier version keeps a file that's in its last sector"
 }
 
 test "a mount protects a card from the earlier version, if it has a sector to spare" {
-  var card = SimulatedCard.of_image(copy old_card_c)
-  files = mount(edit card).files()
-  lose_first_page(edit card, each(Loss.all))
-  expect files.size == 8 and mount(edit card).files() == files
+  var card = WornCard.new(SimulatedCard.of_image(copy old_card_c))
+  files = card.mount().files()
+  lose_first_page(edit card, each(losses))
+  expect files.size == 8 and card.mount().files() == files
 }

@@ -6,7 +6,7 @@ import thinfs/card { Card, sector_size }
 import ./helpers { block, card_of, layers_of, on_day }
 import ./model { Model, ModelFile, ModelStorm }
 import ./sector_watch { Added, SectorWatch }
-import ./worn_card { Fault, WornCard }
+import ./worn_card { Fault, WornCard, distinct_faults }
 
 const block_count = 48
 
@@ -432,7 +432,7 @@ fn run_with_bad_sector(seed: u64, is_worn: Bool) -> Int {
     var model = Model { block_size: block, block_count, policy: Policy {} }
     var volume = Volume.format(block)
     sector = random_sector_outside_blocks(edit rng)
-    fault = Fault.all[rng.below(Fault.all.size)]
+    fault = distinct_faults[rng.below(distinct_faults.size)]
     wears_at = rng.below(30)
     mounts_in_ten = [0, 1, 10][rng.below(3)]
     for number in 0..100 {
@@ -463,7 +463,7 @@ test "no bad sector stops a format, unless it's stuck with another layout's labe
     }
 
     sector = random_sector_outside_blocks(edit rng)
-    fault = Fault.all[rng.below(Fault.all.size)]
+    fault = distinct_faults[rng.below(distinct_faults.size)]
     Card.wear(sector, fault)
     is_label = sector < 2 or sector == Card.sector_count() - 1
 
@@ -542,7 +542,7 @@ test "a power cut costs no more if a sector outside the blocks was already bad" 
     for number in 0..50 {
       step = random_step(edit rng, timeline, block)
       sector = random_sector_outside_blocks(edit rng)
-      fault = Fault.all[rng.below(Fault.all.size)]
+      fault = distinct_faults[rng.below(distinct_faults.size)]
       if number == wears_at { Card.wear(sector, fault) }
       var twin = Card.twin()
       var mounted = with Card = edit twin { Volume.mount() }
@@ -563,7 +563,10 @@ test "whatever a mount has shown survives a sector going bad" (seed: u64) {
     step = random_step(edit rng, timeline, block)
     model = cut_short(edit rng, edit card, edit volume, model, step)
     with Card = card.twin() {
-      Card.wear(random_sector_outside_blocks(edit rng), Fault.all[rng.below(Fault.all.size)])
+      Card.wear(
+        random_sector_outside_blocks(edit rng),
+        distinct_faults[rng.below(distinct_faults.size)],
+      )
       expect agrees(Volume.mount(), model)
     }
   }

@@ -7,6 +7,7 @@ import ./helpers {
   at_day, block, blocks_of, card_of, old_card_a, old_card_b, on_day, picture, station_block,
   station_card, take_pictures,
 }
+import ./worn_card { WornCard }
 
 with Card = station_card()
 
@@ -133,45 +134,26 @@ test "a copy of the catalog that the check finds damaged is replaced" with Card 
   expect Volume.mount().files() == volume.files()
 }
 
-// Counts the sectors that are read and written. One may be unreadable, however often it's written.
-type MeteredCard { sectors_read: Int = 0, sectors_written: Int = 0, dead_sector: Size? }
-
-MeteredCard is Card {
-  forward sector_count, flush
-
-  fn write(edit self, first_sector: Size, bytes: [u8]) -> Card.write {
-    @sectors_written += bytes.size / sector_size
-    if Card.write(first_sector, bytes) is :done { :done } else { :failed }
-  }
-
-  fn read(edit self, first_sector: Size, edit into: [u8]) -> Card.read {
-    count = into.size / sector_size
-    @sectors_read += count
-    if @dead_sector is some(dead) and 0 <= dead - first_sector < count { return :failed }
-    if Card.read(first_sector, edit into) is :done { :done } else { :failed }
-  }
-}
-
 test "in steady use, a change or a refusal reads just a few sectors" {
   is_old = each(false, true)
-  with Card = if is_old { SimulatedCard.of_image(copy old_card_a) } else { card_of(300) } {
+  with Card =
+      WornCard.new(if is_old { SimulatedCard.of_image(copy old_card_a) } else { card_of(300) }) {
     if not is_old { _ = Volume.format(block) }
-    with Card = MeteredCard { dead_sector: each(none, 0, 2) } {
-      var volume = Volume.mount()
-      volume.write("first", blocks_of(0, [1]), on_day(0))
-      var whole_saves = 0
-      for day in 0..400 {
-        (read_before, written_before) = (Card.sectors_read, Card.sectors_written)
-        _ = volume.write(day.zero_pad(64), blocks_of(day, [1]), on_day(day)) catch :no_room(_) {}
+    if each<Size?>(none, 0, 2) is some(sector) { Card.wear(sector, :never_reads) }
+    var volume = Volume.mount()
+    volume.write("first", blocks_of(0, [1]), on_day(0))
+    var whole_saves = 0
+    for day in 0..400 {
+      (read_before, written_before) = (Card.sectors_read, Card.sectors_written())
+      _ = volume.write(day.zero_pad(64), blocks_of(day, [1]), on_day(day)) catch :no_room(_) {}
 
-        // Any other change writes its block, two frames in each copy, and perhaps a label.
-        written = Card.sectors_written - written_before
-        is_whole_save = written > 6
-        whole_saves += Int(is_whole_save)
-        expect Card.sectors_read - read_before <= 20 + if is_whole_save { 3 * written } else { 0 }
-      }
-
-      expect whole_saves <= 6
+      // Any other change writes its block, two frames in each copy, and perhaps a label.
+      written = Card.sectors_written() - written_before
+      is_whole_save = written > 6
+      whole_saves += Int(is_whole_save)
+      expect Card.sectors_read - read_before <= 20 + if is_whole_save { 3 * written } else { 0 }
     }
+
+    expect whole_saves <= 6
   }
 }

@@ -3,10 +3,9 @@
 import crc { crc64 }
 import thinfs { Problem, Volume }
 import thinfs/card { Card }
-import thinfs/simulated { SimulatedCard }
 import ./camera
 import ./helpers { on_day, picture, station_block, station_card, take_pictures }
-import ./worn_card { Fault, WornCard }
+import ./worn_card { Fault, WornCard, distinct_faults }
 
 with Card = WornCard.new(station_card())
 
@@ -110,13 +109,13 @@ test "so does a picture, even if the first 4 kB go bad" with Card = cut_in_secon
 }
 
 test "a card that refuses every write still mounts" with Card = cut_in_second_picture() {
-  Card.refuse_every_write()
+  Card.refuses_every_write = true
   expect Volume.mount().read("p0") == picture(0)
 }
 
 test "a card that another mount has repaired still carries on" {
   var first = take_pictures("p", 10)
-  Card.wear(each(4, 2, 12, 119), each(Fault.all))
+  Card.wear(each(4, 2, 12, 119), each(distinct_faults))
   camera.expect_pictures(Volume.mount(), 10)
   first.write("p10", picture(10), on_day(10))
   camera.expect_pictures(Volume.mount(), 11)

@@ -130,21 +130,12 @@ test "a flush that fails just once retires nothing" {
   expect Volume.mount().usage().bad == 0
 }
 
-type NeverFlushes {}
-
-NeverFlushes is Card {
-  forward sector_count, read, write
-
-  fn flush(self) -> Card.flush { :failed }
-}
-
-test "nor does a write in which every flush fails" {
+test "nor does a write in which every flush fails" with Card = WornCard.new(station_card()) {
   count = each(0, 30)
   var volume = take_pictures("p", count)
-  with Card = NeverFlushes {} {
-    expect volume.write("new", picture(30), on_day(30)) fails Problem.card_failed
-  }
-
+  Card.fails_every_flush = true
+  expect volume.write("new", picture(30), on_day(30)) fails Problem.card_failed
+  Card.fails_every_flush = false
   volume = Volume.mount()
   expect volume.usage().bad == 0
   camera.expect_pictures(volume, count)
@@ -176,7 +167,8 @@ test "a layer that meets a worn block has already shed others, and may then not 
   expect volume.add_layer("p3", blocks(455)) fails Problem.no_room(short)
 }
 
-test "a card whose every flush fails doesn't mount" {
+test "a card whose every flush fails doesn't mount" with Card = WornCard.new(station_card()) {
   _ = take_pictures("p", 10)
-  with Card = NeverFlushes {} { expect Volume.mount() fails Problem.card_failed }
+  Card.fails_every_flush = true
+  expect Volume.mount() fails Problem.card_failed
 }

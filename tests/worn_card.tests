@@ -1,11 +1,15 @@
-// A simulated card with sectors that go bad, in each of the ways that they can.
+// A simulated card that goes bad in each of the ways that the tests need, by the sector or as a
+// whole.
 
+import thinfs { Volume }
 import thinfs/card { Card, sector_size }
 import thinfs/simulated { SimulatedCard }
 
 pub type Fault =
-  // These last until the sector is written again.
+  // These last until the sector is written again. A garbled one has just one wrong byte.
   | garbled
+  | inverted
+  | zeroed
   | unreadable
 
   // These last for good.
@@ -15,11 +19,28 @@ pub type Fault =
   | ignores_writes
   | fails_flush
 
+pub const lasting_faults = [
+  Fault.reads_wrong,
+  :never_reads,
+  :refuses_writes,
+  :ignores_writes,
+  :fails_flush,
+]
+
+// This leaves out `inverted` and `zeroed`, which only garble more of a sector.
+pub const distinct_faults: List<Fault> = [Fault.garbled, :unreadable] + lasting_faults
+
 pub data WornCard {
   inner: SimulatedCard,
   worn: List<(Size, Fault)> = [],
-  is_read_only: Bool = false,
   will_fail_flush: Bool = false,
+  refuses_every_write: Bool = false,
+  fails_every_flush: Bool = false,
+
+  // The reads that fail, counting from the card's first.
+  failing_reads: (Int, Int) = (0, 0),
+  reads: Int = 0,
+  sectors_read: Int = 0,
 }
 
 pub fn WornCard.new(take inner: SimulatedCard) -> WornCard { WornCard { inner } }
@@ -27,6 +48,8 @@ pub fn WornCard.new(take inner: SimulatedCard) -> WornCard { WornCard { inner } 
 pub fn WornCard.wear(edit self, sector: Size, fault: Fault) {
   match fault {
     :garbled => @inner.damage(sector * sector_size)
+    :inverted => for at in 0..sector_size { @inner.damage(sector * sector_size + at) }
+    :zeroed => with Card = edit @inner { expect Card.write(sector, [u8(0); sector_size]) is :done }
     :unreadable => @inner.make_unreadable(sector)
     :refuses_writes => @inner.make_unwritable(sector)
     :reads_wrong | :never_reads | :ignores_writes | :fails_flush => @worn.push((sector, fault))
@@ -35,7 +58,10 @@ pub fn WornCard.wear(edit self, sector: Size, fault: Fault) {
 
 pub fn WornCard.twin(self) -> WornCard { self }
 
-pub fn WornCard.refuse_every_write(edit self) { @is_read_only = true }
+// Lets `after` more reads through, and then fails `count` of them.
+pub fn WornCard.fail_reads(edit self, after: Size, count: Size) {
+  @failing_reads = (@reads + after, @reads + after + count)
+}
 
 pub fn WornCard.sectors_written(self) -> Int { @inner.sectors_written }
 
@@ -44,6 +70,18 @@ pub fn WornCard.cut_power_after(edit self, steps: Size) { @inner.cut_power_after
 pub fn WornCard.restart(edit self, seed: u64) {
   @inner.restart(seed)
   @will_fail_flush = false
+}
+
+pub fn WornCard.mount(edit self) -> Volume {
+  with Card = edit self { Volume.mount() }
+}
+
+// Refuses the mount's writes, so that whatever is damaged stays so.
+pub fn WornCard.mount_without_repair(edit self) -> Volume {
+  @refuses_every_write = true
+  volume = @mount()
+  @refuses_every_write = false
+  volume
 }
 
 // The faults in a transfer, each with the place of its sector in the bytes.
@@ -57,6 +95,11 @@ pub WornCard is Card {
   fn sector_count(self) -> Size { @inner.bytes.size / sector_size }
 
   fn read(edit self, first_sector: Size, edit into: [u8]) -> Card.read {
+    is_failing = @failing_reads.0 <= @reads < @failing_reads.1
+    @reads += 1
+    @sectors_read += into.size / sector_size
+    if is_failing { return :failed }
+
     answer = with Card = edit @inner { Card.read(first_sector, edit into) }
     for (at, fault) in @faults_in(first_sector, into.size) {
       if fault is :never_reads { return :failed }
@@ -67,7 +110,7 @@ pub WornCard is Card {
   }
 
   fn write(edit self, first_sector: Size, bytes: [u8]) -> Card.write {
-    if @is_read_only { return :failed }
+    if @refuses_every_write { return :failed }
     var stored = copy bytes
     for (at, fault) in @faults_in(first_sector, bytes.size) {
       if fault is :fails_flush { @will_fail_flush = true }
@@ -82,6 +125,7 @@ pub WornCard is Card {
   }
 
   fn flush(edit self) -> Card.flush {
+    if @fails_every_flush { return :failed }
     answer = with Card = edit @inner { Card.flush() }
     if not replace(edit @will_fail_flush, false) and answer is :done { :done } else { :failed }
   }
@@ -91,6 +135,8 @@ test "each fault shows in its own way"
     with Card = WornCard.new(SimulatedCard.new(2 * sector_size)) {
   (fault, is_written, is_flushed, found) = each<(Fault, Bool, Bool, u8?)>(
     (:garbled, true, true, 6),
+    (:inverted, true, true, 6),
+    (:zeroed, true, true, 6),
     (:unreadable, true, true, 6),
     (:reads_wrong, true, true, 7),
     (:never_reads, true, true, none),

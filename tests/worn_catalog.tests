@@ -8,7 +8,7 @@ import ./helpers {
   at_day, block, blocks_of, card_of, layers_of, on_day, picture, station_block, station_card,
   take_pictures,
 }
-import ./worn_card { Fault, WornCard }
+import ./worn_card { Fault, WornCard, lasting_faults }
 
 with Card = WornCard.new(station_card())
 
@@ -62,11 +62,9 @@ test "nor does it if the card is mounted for each picture" {
   expect record_with_mounts(each(Fault.reads_wrong, :never_reads)) <= 2 * record_with_mounts(none)
 }
 
-const lasting = [Fault.reads_wrong, :never_reads, :refuses_writes, :ignores_writes, :fails_flush]
-
 test "the camera carries on if its first 4 kB stay bad, and gets its second copy back" {
   var volume = Volume.format(station_block)
-  fault = each(lasting)
+  fault = each(lasting_faults)
   for sector in 0..8 { Card.wear(sector, fault) }
   camera.record(edit volume, 70)
   Card.wear(117, :garbled)
@@ -92,7 +90,7 @@ fn fill_catalog(edit volume: Volume) -> Size {
 test "a card of 35 blocks holds its largest catalog beside any bad sector"
     with Card = WornCard.new(card_of(35)) {
   var volume = Volume.format(block)
-  Card.wear(each(2..20), each(lasting))  // Each copy has nine sectors.
+  Card.wear(each(2..20), each(lasting_faults))  // Each copy has nine sectors.
   for number in 0..4 {
     volume.record_storm(number.zero_pad(64), at_day(-1 << 40), at_day(1 << 40), 1)
   }
@@ -103,7 +101,7 @@ test "a card of 35 blocks holds its largest catalog beside any bad sector"
 test "a catalog that's too large to do without a bad sector fails the change, and loses no file"
     with Card = WornCard.new(card_of(7)) {
   var volume = Volume.format(block)
-  Card.wear(each(2..6), each(lasting))  // Each copy has two sectors.
+  Card.wear(each(2..6), each(lasting_faults))  // Each copy has two sectors.
   expect fill_catalog(edit volume) == 5
   volume = Volume.mount()
   for number in 0..5 {
@@ -168,14 +166,14 @@ test "even the smallest card can be formatted around a bad sector" {
   with Card = WornCard.new(card_of(each(1, 3, 4))) {
     var volume = Volume.format(block)
     volume.write("a", blocks_of(1, [1]), on_day(0))
-    Card.wear(each(0..4), each(lasting))
+    Card.wear(each(0..4), each(lasting_faults))
     expect Volume.format(block).files().is_empty() and Volume.mount().files().is_empty()
   }
 }
 
 test "a format fails on a card that takes no writes" {
   if each(false, true) { _ = take_pictures("p", each(0, 1)) }
-  Card.refuse_every_write()
+  Card.refuses_every_write = true
   expect Volume.format(station_block) fails Problem.card_failed
 }
 
