@@ -8,6 +8,8 @@ import ./helpers {
   at_day, block, blocks, card_of, layers_of, on_day, picture, shed_in, station_block, station_card,
   take_pictures,
 }
+import ./power_cuts { cut_change_at_each_step }
+import ./worn_card { WornCard }
 
 with Card = station_card()
 
@@ -102,17 +104,11 @@ test "a power cut leaves the whole new layer, or none of it" {
   _ = start_picture(21, layer_count: 2)
 
   // With a copy of the catalog damaged, the shedding is saved in a snapshot.
-  is_damaged = each(false, true)
+  garbled = each<Size?>(none, 2)
   seed = u64(each(0..3))
-  var has_returned = false, steps = 0
-  while not has_returned {
-    with Card = SimulatedCard.of_image(copy Card.bytes) {
-      var volume = Volume.mount()
-      if is_damaged { Card.damage(2 * sector_size) }
-      Card.cut_power_after(steps)
-      has_returned = true
-      _ = volume.add_layer("p21", picture(21)[2]) catch :card_failed { has_returned = false }
-      Card.restart(seed)
+  card = WornCard.new(SimulatedCard.of_image(copy Card.bytes))
+  steps = cut_change_at_each_step(card, :add_layer(21), garbled, seed, (twin, has_returned) => {
+    with Card = edit twin {
       volume = Volume.mount()
       info = volume.files()[21]
       expect info.layers_given == 3 or (info.layers_given == 2 and not has_returned)
@@ -124,9 +120,7 @@ test "a power cut leaves the whole new layer, or none of it" {
 
       expect volume.usage().bad == 0
     }
-
-    steps += 1
-  }
+  })
 
   expect steps > 12
 }

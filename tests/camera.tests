@@ -4,13 +4,27 @@ import thinfs { Tags, Volume }
 import thinfs/card { Card }
 import ./helpers { on_day, picture }
 
+pub type Call = write | write_what_fits
+
+fn Call.make(self, edit volume: Volume, name: Str, layers: [List<u8>], tags: Tags) {
+  match self {
+    :write => _ = volume.write(name, layers, tags)
+    :write_what_fits => _ = volume.write_what_fits(name, layers, tags)
+  }
+}
+
 // After `card_failed`, it mounts, and writes the file once more if it isn't there. Returns whether
 // it had to mount.
-pub fn store(edit volume: Volume, name: Str, layers: [List<u8>], tags: Tags) -> ignorable Bool
-    uses Card {
-  _ = volume.write(name, layers, tags) catch :card_failed {
+pub fn store(
+  edit volume: Volume,
+  name: Str,
+  layers: [List<u8>],
+  tags: Tags,
+  call: Call = :write,
+) -> ignorable Bool uses Card {
+  call.make(edit volume, name, layers, tags) catch :card_failed {
     volume = Volume.mount()
-    if volume.info(name) is none { volume.write(name, layers, tags) }
+    if volume.info(name) is none { call.make(edit volume, name, layers, tags) }
     return true
   }
 
@@ -18,10 +32,10 @@ pub fn store(edit volume: Volume, name: Str, layers: [List<u8>], tags: Tags) -> 
 }
 
 // Takes a picture on each of `count` days, and returns how many calls failed.
-pub fn record(edit volume: Volume, count: Size) -> ignorable Int uses Card {
+pub fn record(edit volume: Volume, count: Size, call: Call = :write) -> ignorable Int uses Card {
   var failures = 0
   for day in 0..count {
-    failures += Int(store(edit volume, "p{day}", picture(day), on_day(day)))
+    failures += Int(store(edit volume, "p{day}", picture(day), on_day(day), call))
   }
 
   failures

@@ -4,7 +4,8 @@ import crc { crc64 }
 import thinfs { Problem, Shortfall, StormInfo, Tags, Volume }
 import thinfs/card { Card, sector_size }
 import ./helpers {
-  at_day, block, card_of, layers_of, on_day, picture, station_block, station_card, take_pictures,
+  at_day, block, blocks, card_of, layers_of, on_day, picture, shed_in, station_block, station_card,
+  take_pictures,
 }
 
 with Card = station_card()
@@ -56,8 +57,8 @@ test "a full card from before there were storms takes 57, and a refusal writes n
 }
 
 test "a card holds a storm for each whole 8 blocks, up to 256" {
-  (blocks, limit) = each((7, 0), (8, 1), (15, 1), (2047, 255), (2056, 256))
-  with Card = card_of(blocks) {
+  (count, limit) = each((7, 0), (8, 1), (15, 1), (2047, 255), (2056, 256))
+  with Card = card_of(count) {
     var volume = Volume.format(block)
     for number in 0..limit { volume.record_storm("{number}", at_day(0), none, 1) }
     expect volume.record_storm("extra", at_day(0), none, 1) fails Problem.too_many_storms
@@ -157,9 +158,8 @@ test "a storm that's recorded late gets the nearest surveys that are left" {
 }
 
 // Writes a file with one layer of this many blocks, and returns what was shed for it.
-fn log(edit volume: Volume, blocks: Size) -> Text {
-  receipt = volume.write("log{blocks}", [List.filled(blocks * station_block, u8(1))], on_day(7))
-  receipt.shed.map(gone => "{gone.name}:{gone.layer}").join(" ")
+fn log(edit volume: Volume, count: Size) -> Text {
+  shed_in(volume.write("log{count}", [blocks(count)], on_day(7)))
 }
 
 test "a pair sheds last, and a survey that loses a layer hands over to the next nearest" {

@@ -5,33 +5,20 @@ import thinfs { Problem, Volume }
 import thinfs/card { Card }
 import ./camera
 import ./helpers { on_day, picture, station_block, station_card, take_pictures }
+import ./power_cuts { cut_at_each_step, cut_change_at_each_step }
 import ./worn_card { Fault, WornCard, distinct_faults }
 
 with Card = WornCard.new(station_card())
 
-// Cuts the power at each step of writing this day's picture, each time on a copy of the card. The
-// sector is garbled after the mount, so that no mount has seen it.
-fn cut_at_each_step(card: WornCard, day: Size, garbled: Size? = none) {
-  var has_returned = false, steps = 0
-  while not has_returned {
-    with Card = copy card {
-      var volume = Volume.mount()
-      if garbled is some(sector) { Card.wear(sector, :garbled) }
-      Card.cut_power_after(steps)
-      has_returned = true
-      _ = volume.write("p{day}", picture(day), on_day(day)) catch :card_failed {
-        has_returned = false
-      }
-
-      Card.restart(u64(steps))
+// Expects that no cut in writing this day's picture costs an earlier one, or leaves half of it.
+fn expect_cuts_to_cost_nothing(card: WornCard, day: Size, garbled: Size? = none) {
+  cut_change_at_each_step(card, :write(day), garbled, check: (twin, has_returned) => {
+    with Card = edit twin {
       volume = Volume.mount()
       camera.expect_pictures(volume, day)
       if has_returned or volume.files().size > day { expect volume.read("p{day}") == picture(day) }
     }
-
-    steps += 1
-    expect steps < 200
-  }
+  })
 }
 
 test "a garbled sector and a power cut cost no picture, even if an earlier version wrote them" {
@@ -41,7 +28,7 @@ test "a garbled sector and a power cut cost no picture, even if an earlier versi
   // The last version that skipped no sectors left just these bytes after the same calls.
   expect crc64(0, Card.inner.bytes) == 10_923_027_814_322_172_324
   sector = each(130, 0, 2, 4, 116, 117, 118, 231, 3905)
-  cut_at_each_step(Card.twin(), 67, garbled: sector)
+  expect_cuts_to_cost_nothing(Card.twin(), 67, garbled: sector)
 }
 
 test "nor do a sector that ignores writes and a power cut" {
@@ -49,27 +36,25 @@ test "nor do a sector that ignores writes and a power cut" {
   Card.wear(2, :ignores_writes)
   count = each(67, 100)
   camera.record(edit volume, count)
-  cut_at_each_step(Card.twin(), count)
+  expect_cuts_to_cost_nothing(Card.twin(), count)
 }
 
 test "nor do a sector that never reads, and a power cut in a mount or after it" {
   _ = take_pictures("p", 10)
   Card.wear(100, :never_reads)
-  cut_at_each_step(Card.twin(), 10)
-  var has_returned = false, steps = 0
-  while not has_returned {
-    with Card = Card.twin() {
-      Card.cut_power_after(steps)
-      has_returned = true
-      _ = Volume.mount() catch :card_failed { has_returned = false }
-      Card.restart(u64(steps))
+  expect_cuts_to_cost_nothing(Card.twin(), 10)
+  cut_at_each_step(Card.twin(), (twin, steps) => {
+    var has_returned = true
+    twin.cut_power_after(steps)
+    _ = twin.mount() catch :card_failed { has_returned = false }
+    twin.restart(u64(steps))
+    with Card = edit twin {
       volume = Volume.mount()
       for day in 0..10 { expect volume.read("p{day}") == picture(day) }
     }
 
-    steps += 1
-    expect steps < 200
-  }
+    has_returned
+  })
 }
 
 const catalog_sectors = [0, 2, 3, 4, 5, 100, 117, 118, 119, 120, 231, 3905]

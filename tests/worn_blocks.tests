@@ -8,41 +8,25 @@ import ./helpers {
   block, blocks, blocks_of, card_of, old_card_a, on_day, picture, station_block, station_card,
   take_pictures,
 }
+import ./power_cuts { cut_change_at_each_step }
 import ./worn_card { WornCard }
 
 with Card = station_card()
 
-// Takes 100 pictures. If the card fails, as it may once, it's mounted and the call is repeated.
-fn record_season(edit volume: Volume) {
-  var failures = 0
-  for day in 0..100 {
-    _ = volume.write_what_fits("{day}", picture(day), on_day(day)) catch :card_failed {
-      failures += 1
-      volume = Volume.mount()
-      volume.write_what_fits("{day}", picture(day), on_day(day))
-    }
-  }
-
-  expect failures <= 1
-}
-
 test "the camera records around a sector that can't be written" {
   var volume = Volume.format(station_block)
   Card.make_unwritable(1000)
-  record_season(edit volume)
+  expect camera.record(edit volume, 100, :write_what_fits) <= 1
   if each(false, true) { volume = Volume.mount() }
   expect volume.files().size == 100 and volume.usage().bad == 1
-  for day in 0..100 {
-    layers = volume.read("{day}")
-    expect layers == picture(day)[..layers.size]
-  }
+  camera.expect_pictures(volume, 100)
 }
 
 test "a worn block costs just its own room" {
   var volume = Volume.format(station_block)
   Card.make_unwritable(1000)
-  record_season(edit volume)
-  for day in 0..100 { volume.remove("{day}") }
+  expect camera.record(edit volume, 100, :write_what_fits) <= 1
+  for day in 0..100 { volume.remove("p{day}") }
   total = volume.usage().total
   expect volume.usage().free == total - 1
 
@@ -55,21 +39,11 @@ test "a worn block costs just its own room" {
   expect Volume.mount().read("all") == [copy layer[station_block..]]
 }
 
-test "a power cut retires nothing" {
-  _ = take_pictures("", 30)
-  var has_finished = false, steps = 0
-  while not has_finished {
-    with Card = SimulatedCard.of_image(copy Card.bytes) {
-      var volume = Volume.mount()
-      Card.cut_power_after(steps)
-      has_finished = true
-      _ = volume.write("new", picture(30), on_day(30)) catch :card_failed { has_finished = false }
-      Card.restart(u64(steps))
-      expect Volume.mount().usage().bad == 0
-    }
-
-    steps += 1
-  }
+test "a power cut retires nothing" with Card = WornCard.new(station_card()) {
+  _ = take_pictures("p", 30)
+  steps = cut_change_at_each_step(Card.twin(), :write(30), check: (twin, _) => {
+    expect twin.mount().usage().bad == 0
+  })
 
   expect steps > 15
 }
