@@ -8,6 +8,7 @@ import ./helpers {
   at_day, block, blocks, card_of, layers_of, on_day, picture, shed_in, station_block, station_card,
   take_pictures,
 }
+import ./places { station }
 import ./power_cuts { cut_change_at_each_step }
 import ./worn_card { WornCard }
 
@@ -104,7 +105,7 @@ test "a power cut leaves the whole new layer, or none of it" {
   _ = start_picture(21, layer_count: 2)
 
   // With a copy of the catalog damaged, the shedding is saved in a snapshot.
-  garbled = each<Size?>(none, 2)
+  garbled = each<Size?>(none, station.first_copy)
   seed = u64(each(0..3))
   card = WornCard.new(SimulatedCard.of_image(copy Card.bytes))
   steps = cut_change_at_each_step(card, :add_layer(21), garbled, seed, (twin, has_returned) => {

@@ -4,6 +4,7 @@ import crc { crc32c }
 import thinfs { Volume }
 import thinfs/card { Card }
 import ./helpers { at_day, on_day, station_block, station_card }
+import ./places { station }
 
 fn patterned_picture(day: Size) -> List<List<u8>> {
   List.filled_by(3, number => {
@@ -14,7 +15,7 @@ fn patterned_picture(day: Size) -> List<List<u8>> {
 test "every kind of change, beside a bad sector, leaves just the bytes that it always has"
     with Card = station_card() {
   var volume = Volume.format(station_block)
-  Card.make_unwritable(10)
+  Card.make_unwritable(station.first_copy + 8)
   volume.record_storm("s", at_day(5), at_day(6), 5)
   for day in 0..100 { volume.write("p{day}", patterned_picture(day), on_day(day)) }
   volume.set_pinned("p99", true)

@@ -4,6 +4,7 @@ import thinfs/simulated { SimulatedCard }
 import ./helpers {
   at_day, block, blocks_of, card_of, on_day, picture, station_block, station_card, take_pictures,
 }
+import ./places { small }
 import ./worn_card { WornCard }
 
 with Card = card_of(20)
@@ -61,7 +62,7 @@ test "a format that's cut short leaves the old volume, no volume or an empty one
   expect (found.files().size, found.usage().block_size) is (9, 512) | (0, 1024)
 
   // Whichever it is, it's as safe as any other volume.
-  Card.damage(each(0, 1) * sector_size)
+  Card.damage(each(small.first_label, small.second_label) * sector_size)
   expect Volume.mount().files() == found.files()
 }
 
@@ -130,7 +131,7 @@ test "blocks aren't reused while one copy of the catalog still gives them to a f
   _ = volume.write("b", layers, on_day(1)) catch _ {}
   if Card.write.calls.any(call => call.args.bytes == layers[0]) {
     Card.restart(0)
-    Card.wear(2, :garbled)
+    Card.wear(small.first_copy, :garbled)
     expect Volume.mount().info("a") is none
   }
 }
@@ -139,7 +140,7 @@ test "a card with one copy of its catalog mounts without a write, and then gains
     with Card = WornCard.new(card_of(20)) {
   var volume = Volume.format(block)
   volume.write("a", blocks_of(1, [1]), on_day(0))
-  (lost, kept) = each((2, 8), (8, 2))  // The first sectors of the two copies.
+  (lost, kept) = each((small.first_copy, small.second_copy), (small.second_copy, small.first_copy))
   Card.wear(lost, :zeroed)
   written = Card.sectors_written()
   volume = Card.mount_without_repair()
@@ -152,7 +153,8 @@ test "a card with one copy of its catalog mounts without a write, and then gains
 test "a mount replaces a lost copy, and the next has nothing to write" {
   var volume = Volume.format(block)
   volume.write("a", blocks_of(1, [1]), on_day(0))
-  for lost in each([2, 8, 2], [8, 2, 8]) {
+  (one, other) = each((small.first_copy, small.second_copy), (small.second_copy, small.first_copy))
+  for lost in [one, other, one] {
     Card.damage(lost * sector_size)
     expect Volume.mount().files() == volume.files()
     writes = Card.writes
@@ -164,7 +166,7 @@ test "a mount replaces a lost copy, and the next has nothing to write" {
 test "a card mounts if the first copy of its label can't be read" {
   var volume = Volume.format(block)
   volume.write("a", blocks_of(1, [1]), on_day(0))
-  Card.make_unreadable(0)
+  Card.make_unreadable(small.first_label)
   expect Volume.mount().files() == volume.files()
 }
 
@@ -174,7 +176,7 @@ test "one bad sector doesn't make a card look blank, even if its format was cut 
   Card.restart(0)
   var volume = Volume.mount()
   volume.write("a", blocks_of(1, [1]), on_day(0))
-  Card.damage(0)
+  Card.damage(small.first_label * sector_size)
   expect Volume.mount().files() == volume.files()
 }
 

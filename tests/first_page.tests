@@ -8,6 +8,7 @@ import ./helpers {
   block, blocks_of, card_of, layers_of, old_card_a, old_card_c, on_day, picture, station_card,
   take_pictures,
 }
+import ./places { Places, small, station }
 import ./worn_card { Fault, WornCard }
 
 const page_size = 4096
@@ -39,7 +40,7 @@ test "after one more write, any sector outside the blocks can go bad" {
   var volume = card.mount()
   with Card = edit card { volume.write("60", picture(60), on_day(60)) }
   for sector in 0..card.inner.bytes.size / sector_size {
-    if 232 <= sector < 3904 { continue }  // These are the blocks.
+    if station.first_block <= sector < station.end_of_blocks { continue }
     var damaged = copy card
     damaged.wear(sector, loss)
     expect damaged.mount().files() == volume.files()
@@ -80,8 +81,8 @@ test "a large card survives each loss, and the next change repairs it" (seed: u6
 
     // Only a full repair lets the card go without a sector that the last mount relied on.
     var damaged = copy card
-    second_area = 2 + (32 + 128 * volume.usage().total).ceil_div(sector_size)
-    for sector in [rng.below(2), second_area, last_sector] { damaged.wear(sector, loss) }
+    second_copy = Places.of(volume.usage().total, block_size).second_copy
+    for sector in [rng.below(2), second_copy, last_sector] { damaged.wear(sector, loss) }
     with Card = edit damaged {
       found = Volume.mount()
       expect found.files() == volume.files()
@@ -116,7 +117,7 @@ test "no card that's larger than a page looks blank, or loses files unnoticed" (
 
 test "a worn copy of the label stops no change" with Card = card_of(20) {
   var volume = Volume.format(block)
-  sector = each(0, 1, Card.sector_count() - 1)
+  sector = each(small.labels())
   Card.damage(sector * sector_size)
   Card.make_unwritable(sector)
   volume.write("a", blocks_of(1, [20]), on_day(0))

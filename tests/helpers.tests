@@ -2,13 +2,13 @@ import random
 import thinfs { Receipt, Tags, Volume }
 import thinfs/card { Card, sector_size }
 import thinfs/simulated { SimulatedCard }
+import ./places { Places }
 
 pub const block = 512
 
-// A card that has exactly `count` blocks, beside its labels and two journal areas.
+// A card that has exactly `count` blocks, beside its labels and two copies of the catalog.
 pub fn card_of(count: Size, block_size: Size = block) -> SimulatedCard {
-  catalog_size = (2 + 2 * (32 + 128 * count).ceil_div(sector_size)) * sector_size
-  SimulatedCard.new(catalog_size.round_up(block_size) + count * block_size + sector_size)
+  SimulatedCard.new((Places.of(count, block_size).last_label + 1) * sector_size)
 }
 
 pub fn at_day(day: Int) -> Moment { Moment.epoch() + day * 24h }

@@ -7,6 +7,7 @@ import ./helpers {
   at_day, block, blocks, card_of, layers_of, on_day, picture, shed_in, station_block, station_card,
   take_pictures,
 }
+import ./places { station }
 
 with Card = station_card()
 
@@ -113,7 +114,7 @@ test "a power cut leaves a storm as it was, or wholly replaced" {
   was = volume.storms()
 
   // With a copy of the catalog damaged, the change is saved in a snapshot.
-  if each(false, true) { Card.damage(2 * sector_size) }
+  if each(false, true) { Card.damage(station.first_copy * sector_size) }
   steps = each(0..=20)
   Card.cut_power_after(steps)
   var has_returned = true
@@ -205,7 +206,7 @@ test "a damaged picture can be in a storm's pair" {
   volume.record_storm("s", at_day(5), at_day(6), 5)
   for day in 0..100 {
     volume.write("p{day}", picture(day), on_day(day))
-    if day == 4 { Card.damage(944 * sector_size) }  // This is in p4's finest layer.
+    if day == 4 { Card.damage(station.block(89) * sector_size) }  // This is in p4's finest layer.
   }
 
   volume = Volume.mount()

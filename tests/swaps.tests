@@ -7,6 +7,7 @@ import ./helpers {
   at_day, block, blocks_of, card_of, old_card_a, old_card_b, on_day, picture, station_block,
   station_card, take_pictures,
 }
+import ./places { small, station }
 import ./worn_card { WornCard }
 
 with Card = station_card()
@@ -118,7 +119,8 @@ test "a card that's put back carries on, even after a refusal while it was out" 
 test "a card that can't be read fails the change, and isn't written to" {
   var volume = take_pictures("a", 5)
   writes = Card.writes
-  for sector in each([0, 1, 3905], [2, 117, 3905]) { Card.make_unreadable(sector) }
+  heads: List<Size> = [station.first_copy, station.second_copy, station.last_label]
+  for sector in each(station.labels(), heads) { Card.make_unreadable(sector) }
   expect make(each(Change.all), edit volume, "a0") fails Problem.card_failed
   expect Card.writes == writes
   expect volume.files() fails Problem.needs_mount
@@ -127,7 +129,7 @@ test "a card that can't be read fails the change, and isn't written to" {
 test "a copy of the catalog that the check finds damaged is replaced" with Card = card_of(20) {
   var volume = Volume.format(block)
   volume.write("a", blocks_of(1, [1]), on_day(0))
-  (lost, kept) = each((2, 8), (8, 2))  // The first sectors of the two copies.
+  (lost, kept) = each((small.first_copy, small.second_copy), (small.second_copy, small.first_copy))
   if each(false, true) { Card.damage(lost * sector_size) } else { Card.make_unreadable(lost) }
   make(each(Change.all), edit volume, "a")
   Card.damage(kept * sector_size)
@@ -139,7 +141,10 @@ test "in steady use, a change or a refusal reads just a few sectors" {
   with Card =
       WornCard.new(if is_old { SimulatedCard.of_image(copy old_card_a) } else { card_of(300) }) {
     if not is_old { _ = Volume.format(block) }
-    if each<Size?>(none, 0, 2) is some(sector) { Card.wear(sector, :never_reads) }
+    if each<Size?>(none, small.first_label, small.first_copy) is some(sector) {
+      Card.wear(sector, :never_reads)
+    }
+
     var volume = Volume.mount()
     volume.write("first", blocks_of(0, [1]), on_day(0))
     var whole_saves = 0

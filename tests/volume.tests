@@ -5,6 +5,7 @@ import ./helpers {
   at_day, block, blocks_of, card_of, layers_of, on_day, picture, shed_in, station_block,
   station_card,
 }
+import ./places { small }
 
 with Card = card_of(20)
 
@@ -155,12 +156,12 @@ test "removing a file frees its blocks and its name" {
 
 test "making room writes nothing to the blocks but the new file's own bytes" {
   var volume = Volume.format(block), shed = 0
-  first_block = Card.sector_count() - 21  // A copy of the label follows the 20 blocks.
   for day in 0..12 {
     layers = blocks_of(day, [1, 1 + day % 3, 4])
     earlier = Card.write.calls.size
     shed += volume.write("{day}", layers, on_day(day)).shed.size
-    in_blocks = Card.write.calls[earlier..].filter(call => call.args.first_sector >= first_block)
+    in_blocks =
+      Card.write.calls[earlier..].filter(call => call.args.first_sector >= small.first_block)
     expect in_blocks.flat_map(call => copy call.args.bytes) == layers.flat_map(layer => copy layer)
   }
 

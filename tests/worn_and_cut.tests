@@ -2,9 +2,10 @@
 
 import crc { crc64 }
 import thinfs { Problem, Volume }
-import thinfs/card { Card }
+import thinfs/card { Card, sector_size }
 import ./camera
 import ./helpers { on_day, picture, station_block, station_card, take_pictures }
+import ./places { station }
 import ./power_cuts { cut_at_each_step, cut_change_at_each_step }
 import ./worn_card { Fault, WornCard, distinct_faults }
 
@@ -27,13 +28,23 @@ test "a garbled sector and a power cut cost no picture, even if an earlier versi
 
   // The last version that skipped no sectors left just these bytes after the same calls.
   expect crc64(0, Card.inner.bytes) == 10_923_027_814_322_172_324
-  sector = each(130, 0, 2, 4, 116, 117, 118, 231, 3905)
+  sector = each(
+    station.second_copy + 13,
+    station.first_label,
+    station.first_copy,
+    station.first_copy + 2,
+    station.second_copy - 1,
+    station.second_copy,
+    station.second_copy + 1,
+    station.end_of_copies - 1,
+    station.last_label,
+  )
   expect_cuts_to_cost_nothing(Card.twin(), 67, garbled: sector)
 }
 
 test "nor do a sector that ignores writes and a power cut" {
   var volume = Volume.format(station_block)
-  Card.wear(2, :ignores_writes)
+  Card.wear(station.first_copy, :ignores_writes)
   count = each(67, 100)
   camera.record(edit volume, count)
   expect_cuts_to_cost_nothing(Card.twin(), count)
@@ -41,7 +52,7 @@ test "nor do a sector that ignores writes and a power cut" {
 
 test "nor do a sector that never reads, and a power cut in a mount or after it" {
   _ = take_pictures("p", 10)
-  Card.wear(100, :never_reads)
+  Card.wear(station.first_copy + 98, :never_reads)
   expect_cuts_to_cost_nothing(Card.twin(), 10)
   cut_at_each_step(Card.twin(), (twin, steps) => {
     var has_returned = true
@@ -57,7 +68,20 @@ test "nor do a sector that never reads, and a power cut in a mount or after it" 
   })
 }
 
-const catalog_sectors = [0, 2, 3, 4, 5, 100, 117, 118, 119, 120, 231, 3905]
+const catalog_sectors = [
+  station.first_label,
+  station.first_copy,
+  station.first_copy + 1,
+  station.first_copy + 2,
+  station.first_copy + 3,
+  station.first_copy + 98,
+  station.second_copy,
+  station.second_copy + 1,
+  station.second_copy + 2,
+  station.second_copy + 3,
+  station.end_of_copies - 1,
+  station.last_label,
+]
 
 test "a layer that a mount has shown, or not shown, stays so when a sector goes bad" {
   var volume = Volume.format(station_block)
@@ -86,9 +110,15 @@ fn cut_in_second_picture() -> WornCard {
 
 test "so does a picture, even if the first 4 kB go bad" with Card = cut_in_second_picture() {
   shown = Volume.mount().files()
-  for sector in each<List<Size>>([2], [3], [4], [119], [0, 1, 2, 3, 4, 5, 6, 7]) {
-    Card.wear(sector, :garbled)
-  }
+  first_page = List.filled_by(4096 / sector_size, sector => Size(sector))
+  lost = each<List<Size>>(
+    [station.first_copy],
+    [station.first_copy + 1],
+    [station.first_copy + 2],
+    [station.second_copy + 2],
+    first_page,
+  )
+  for sector in lost { Card.wear(sector, :garbled) }
 
   expect Volume.mount().files() == shown
 }
@@ -100,7 +130,15 @@ test "a card that refuses every write still mounts" with Card = cut_in_second_pi
 
 test "a card that another mount has repaired still carries on" {
   var first = take_pictures("p", 10)
-  Card.wear(each(4, 2, 12, 119), each(distinct_faults))
+  Card.wear(
+    each(
+      station.first_copy + 2,
+      station.first_copy,
+      station.first_copy + 10,
+      station.second_copy + 2,
+    ),
+    each(distinct_faults),
+  )
   camera.expect_pictures(Volume.mount(), 10)
   first.write("p10", picture(10), on_day(10))
   camera.expect_pictures(Volume.mount(), 11)

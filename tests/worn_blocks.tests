@@ -8,6 +8,7 @@ import ./helpers {
   block, blocks, blocks_of, card_of, old_card_a, on_day, picture, station_block, station_card,
   take_pictures,
 }
+import ./places { small, station }
 import ./power_cuts { cut_change_at_each_step }
 import ./worn_card { WornCard }
 
@@ -15,7 +16,7 @@ with Card = station_card()
 
 test "the camera records around a sector that can't be written" {
   var volume = Volume.format(station_block)
-  Card.make_unwritable(1000)
+  Card.make_unwritable(station.block(96))
   expect camera.record(edit volume, 100, :write_what_fits) <= 1
   if each(false, true) { volume = Volume.mount() }
   expect volume.files().size == 100 and volume.usage().bad == 1
@@ -24,7 +25,7 @@ test "the camera records around a sector that can't be written" {
 
 test "a worn block costs just its own room" {
   var volume = Volume.format(station_block)
-  Card.make_unwritable(1000)
+  Card.make_unwritable(station.block(96))
   expect camera.record(edit volume, 100, :write_what_fits) <= 1
   for day in 0..100 { volume.remove("p{day}") }
   total = volume.usage().total
@@ -59,7 +60,7 @@ test "nor does a card that refuses every write for a while" with Card = card_of(
 
 test "a sound block that fails once isn't retired with its worn neighbor" with Card = card_of(20) {
   var volume = Volume.format(block)
-  Card.make_unwritable(33)                           // This is the last block.
+  Card.make_unwritable(small.block(19))              // This is the last block.
   for _ in 0..2 { Card.write.answer_next(:failed) }  // The whole layer, and then its first block.
   expect volume.write("a", blocks_of(1, [20]), on_day(0)) fails Problem.card_failed
   expect Volume.mount().usage().bad == 1
@@ -67,7 +68,7 @@ test "a sound block that fails once isn't retired with its worn neighbor" with C
 
 test "every block can be retired, and a format gives them back" with Card = card_of(20) {
   var volume = Volume.format(block)
-  for sector in 14..34 { Card.make_unwritable(sector) }
+  for sector in small.first_block..small.end_of_blocks { Card.make_unwritable(sector) }
   expect volume.write("a", blocks_of(1, [20]), on_day(0)) fails Problem.card_failed
   volume = Volume.mount()
   expect volume.usage() == Usage { block_size: block, total: 20, free: 0, sheddable: 0, bad: 20 }
@@ -79,7 +80,7 @@ test "a card from the earlier version retires a block too"
     with Card = SimulatedCard.of_image(copy old_card_a) {
   var volume = Volume.mount()
   volume.remove("0")
-  Card.make_unwritable(14)  // This was the first block of that file.
+  Card.make_unwritable(small.first_block)  // This was the first block of that file.
   expect volume.write("a", blocks_of(1, [3]), on_day(8)) fails Problem.card_failed
   volume = Volume.mount()
   volume.write("a", blocks_of(1, [3]), on_day(8))
@@ -88,7 +89,7 @@ test "a card from the earlier version retires a block too"
 
 test "a worn block that only a flush reports is retired" with Card = WornCard.new(station_card()) {
   var volume = Volume.format(station_block)
-  Card.wear(1000, :fails_flush)
+  Card.wear(station.block(96), :fails_flush)
   expect camera.record(edit volume, 100) <= 1
   if each(false, true) { volume = Volume.mount() }
   camera.expect_pictures(volume, 100)
@@ -117,7 +118,7 @@ test "nor does a write in which every flush fails" with Card = WornCard.new(stat
 
 test "a run of worn blocks fails a write again and again, while the count of bad ones grows" {
   var volume = Volume.format(station_block)
-  for sector in 240..=751 { Card.make_unwritable(sector) }
+  for sector in station.block(1)..station.block(65) { Card.make_unwritable(sector) }
   for tries in 1..=16 {
     expect volume.write("p0", picture(0), on_day(0)) fails Problem.card_failed
     volume = Volume.mount()
@@ -132,7 +133,7 @@ test "a run of worn blocks fails a write again and again, while the count of bad
 test "a layer that meets a worn block has already shed others, and may then not fit" {
   var volume = take_pictures("p", 3)
   volume.write("p3", picture(3)[..1], on_day(3))
-  Card.make_unwritable(3800)
+  Card.make_unwritable(station.block(446))
   expect volume.add_layer("p3", blocks(455)) fails Problem.card_failed
   volume = Volume.mount()
   for day in 0..4 { expect volume.read("p{day}") == picture(day)[..1] }

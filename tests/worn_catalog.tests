@@ -8,14 +8,24 @@ import ./helpers {
   at_day, block, blocks_of, card_of, layers_of, on_day, picture, station_block, station_card,
   take_pictures,
 }
+import ./places { Places, small, station }
 import ./worn_card { Fault, WornCard, lasting_faults }
 
 with Card = WornCard.new(station_card())
 
+const some_sectors = [
+  station.first_copy + 8,
+  station.first_label,
+  station.second_label,
+  station.first_copy,
+  station.second_copy,
+  station.second_copy + 13,
+]
+
 test "the camera records around a sector of the catalog that refuses writes" {
   expected = with Card = station_card() { take_pictures("p", 100).files() }
   var volume = Volume.format(station_block)
-  Card.wear(each(10, 0, 1, 2, 117, 130), :refuses_writes)
+  Card.wear(each(some_sectors), :refuses_writes)
   camera.record(edit volume, 100)
   camera.expect_pictures(volume, 100)
   expect volume.files() == expected and Volume.mount().files() == expected
@@ -27,7 +37,7 @@ test "the camera records around a sector of the catalog that refuses writes" {
 fn record_small_files(fault: Fault?) -> Int {
   with Card = WornCard.new(SimulatedCard.new(100_000_000)) {
     var volume = Volume.format(block)
-    if fault is some(kind) { Card.wear(2, kind) }
+    if fault is some(kind) { Card.wear(station.first_copy, kind) }
     layers = layers_of(1, [300, 600, 1000, 2100])
     for number in 0..10_000 {
       camera.store(edit volume, "{number}", layers, Tags { taken: Moment.epoch() + number * 30s })
@@ -47,7 +57,7 @@ test "a sector that always reads wrong doesn't make each write save the whole ca
 fn record_with_mounts(fault: Fault?) -> Int {
   with Card = WornCard.new(station_card()) {
     _ = Volume.format(station_block)
-    if fault is some(kind) { Card.wear(2, kind) }
+    if fault is some(kind) { Card.wear(station.first_copy, kind) }
     for day in 0..100 {
       var volume = Volume.mount()
       camera.store(edit volume, "p{day}", picture(day), on_day(day))
@@ -67,7 +77,7 @@ test "the camera carries on if its first 4 kB stay bad, and gets its second copy
   fault = each(lasting_faults)
   for sector in 0..8 { Card.wear(sector, fault) }
   camera.record(edit volume, 70)
-  Card.wear(117, :garbled)
+  Card.wear(station.second_copy, :garbled)
   camera.expect_pictures(Volume.mount(), 70)
 }
 
@@ -90,7 +100,8 @@ fn fill_catalog(edit volume: Volume) -> Size {
 test "a card of 35 blocks holds its largest catalog beside any bad sector"
     with Card = WornCard.new(card_of(35)) {
   var volume = Volume.format(block)
-  Card.wear(each(2..20), each(lasting_faults))  // Each copy has nine sectors.
+  places = Places.of(35, block)
+  Card.wear(each(places.first_copy..places.end_of_copies), each(lasting_faults))
   for number in 0..4 {
     volume.record_storm(number.zero_pad(64), at_day(-1 << 40), at_day(1 << 40), 1)
   }
@@ -101,7 +112,8 @@ test "a card of 35 blocks holds its largest catalog beside any bad sector"
 test "a catalog that's too large to do without a bad sector fails the change, and loses no file"
     with Card = WornCard.new(card_of(7)) {
   var volume = Volume.format(block)
-  Card.wear(each(2..6), each(lasting_faults))  // Each copy has two sectors.
+  places = Places.of(7, block)
+  Card.wear(each(places.first_copy..places.end_of_copies), each(lasting_faults))
   expect fill_catalog(edit volume) == 5
   volume = Volume.mount()
   for number in 0..5 {
@@ -121,11 +133,11 @@ test "a new snapshot behind a stuck head puts another volume out of date" {
       first.write(day.zero_pad(64), blocks_of(day, [1]), on_day(day))
     }
 
-    Card.wear(2, :ignores_writes)
+    Card.wear(small.first_copy, :ignores_writes)
 
     // A read that fails makes the second volume save it again, starting with that copy.
     var second = Volume.mount()
-    Card.wear(4, :unreadable)
+    Card.wear(small.first_copy + 2, :unreadable)
     Card.cut_power_after(each(0..50))
     second.remove(0.zero_pad(64)) catch :card_failed {}
     Card.restart(0)
@@ -141,7 +153,7 @@ test "a new snapshot behind a stuck head puts another volume out of date" {
 
 test "a card with a sector that refuses writes can be formatted again" {
   var volume = Volume.format(station_block)
-  Card.wear(each(10, 0, 1, 2, 117, 130), :refuses_writes)
+  Card.wear(each(some_sectors), :refuses_writes)
   camera.record(edit volume, 100)
   _ = Volume.format(station_block)
   volume = Volume.mount()
@@ -153,7 +165,7 @@ test "a sector that's stuck with a whole catalog doesn't bring its files through
   // The last of these saves a snapshot, which fits in one sector.
   var volume = Volume.format(block)
   for day in 0..6 { volume.write("{day}", blocks_of(day, [1]), on_day(day)) }
-  Card.wear(2, :ignores_writes)
+  Card.wear(small.first_copy, :ignores_writes)
   volume = Volume.format(block)
   for day in 0..4 { volume.write("new {day}", blocks_of(day, [1]), on_day(day)) }
   Card.cut_power_after(each(0..16))
@@ -193,20 +205,21 @@ test "a card that an earlier version left with a stuck head is repaired by one m
     var volume = Volume.format(block)
     for day in 0..each(3, 12) { volume.write("{day}", blocks_of(day, [1]), on_day(day)) }
     expect Card.write(2, stuck) is :done
-    Card.wear(2, :ignores_writes)
+    Card.wear(small.first_copy, :ignores_writes)
     expect Volume.mount().files() == volume.files()
 
     written = Card.sectors_written()
     _ = Volume.mount()
     expect Card.sectors_written() == written
-    Card.wear(8, :garbled)  // The first sector of the other copy.
+    Card.wear(small.second_copy, :garbled)
     expect Volume.mount().files() == volume.files()
   }
 }
 
 test "a copy skips up to 16 sectors, and with more the card can still be read" {
   var volume = take_pictures("p", 3)
-  (start, count, fault) = (each(2, 117), each(16, 17), each(Fault.never_reads, :refuses_writes))
+  start = each(station.first_copy, station.second_copy)
+  (count, fault) = (each(16, 17), each(Fault.never_reads, :refuses_writes))
   for sector in start..start + count { Card.wear(sector, fault) }
   if count == 16 {
     volume.write("p3", picture(3), on_day(3))
