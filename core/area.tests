@@ -38,7 +38,7 @@ test "a sector that stays bad fails a save, and is found" {
   whole.skipping(bad).save(0, bytes[bad.size * sector_size..])
 }
 
-test "one that a write heals isn't bad" {
+test "a sector that a write heals isn't bad" {
   Card.wear(9, each(Fault.garbled, :unreadable))
   expect whole.find_bad(0, 28).is_empty()
 }

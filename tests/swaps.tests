@@ -58,7 +58,7 @@ test "a write through a second mount puts the first out of date" {
   expect found.read("x") == picture(5) and found.info("y") is none
 }
 
-test "a second mount that only reads doesn't" {
+test "a second mount that only reads doesn't put the first out of date" {
   var first = take_pictures("a", 5)
   expect Volume.mount().read("a0") == picture(0)
   first.write("y", picture(6), on_day(6))

@@ -3,7 +3,7 @@ import thinfs/card { Card }
 import thinfs/simulated { SimulatedCard }
 import ./helpers {
   at_day, block, blocks_of, card_of, layers_of, on_day, picture, shed_in, station_block,
-  station_card,
+  station_card, take_pictures,
 }
 import ./places { small }
 
@@ -210,4 +210,32 @@ test "a name is measured in bytes, and a write's refusals have an order"
   expect volume.write(too_long, layers_of(1, [1]), on_day(0)) fails Problem.name_too_long
   expect volume.write(each(longest, too_long), [], on_day(0)) fails Problem.no_layers
   expect volume.write(longest, [List.filled(2_000_000, u8(1))], on_day(0)) fails Problem.name_taken
+}
+
+test "an image of a card mounts as the card does" {
+  var volume = Volume.format(block)
+  volume.write("a", blocks_of(1, [1, 2]), on_day(0))
+  image = copy Card.bytes
+  with Card = SimulatedCard.of_image(image) {
+    expect Volume.mount().read("a") == blocks_of(1, [1, 2])
+  }
+}
+
+test "an image that has lost some of its blocks doesn't mount" with Card = station_card() {
+  _ = take_pictures("p", 10)
+  with Card = SimulatedCard.of_image(copy Card.bytes[..Card.bytes.size - 8192]) {
+    expect Volume.mount() fails Problem.damaged_catalog
+  }
+}
+
+test "an image on a larger card mounts, with the blocks that it had" with Card = station_card() {
+  _ = take_pictures("p", 10)
+  with Card = SimulatedCard.of_image(Card.bytes + List.filled(1_000_000, u8(0))) {
+    var volume = Volume.mount()
+    expect volume.usage()
+      == Usage { block_size: station_block, total: 459, free: 249, sheddable: 200 }
+    expect volume.read("p9") == picture(9)
+    volume.write("p10", picture(10), on_day(10))
+    expect Volume.mount().read("p10") == picture(10)
+  }
 }

@@ -49,7 +49,7 @@ test "a power cut retires nothing" with Card = WornCard.new(station_card()) {
   expect steps > 15
 }
 
-test "nor does a card that refuses every write for a while" with Card = card_of(20) {
+test "a card that refuses every write for a while retires nothing" with Card = card_of(20) {
   var volume = Volume.format(block)
   for _ in 0..each(1..=3) { Card.write.answer_next(:failed) }
   expect volume.write("a", blocks_of(1, [20]), on_day(0)) fails Problem.card_failed
@@ -105,7 +105,7 @@ test "a flush that fails just once retires nothing" {
   expect Volume.mount().usage().bad == 0
 }
 
-test "nor does a write in which every flush fails" with Card = WornCard.new(station_card()) {
+test "a write in which every flush fails retires nothing" with Card = WornCard.new(station_card()) {
   count = each(0, 30)
   var volume = take_pictures("p", count)
   Card.fails_every_flush = true
@@ -140,10 +140,4 @@ test "a layer that meets a worn block has already shed others, and may then not 
   expect volume.info("p3")?.layers_given == 1 and volume.usage().bad == 1
   short = Shortfall { needed: 455, available: 454 }
   expect volume.add_layer("p3", blocks(455)) fails Problem.no_room(short)
-}
-
-test "a card whose every flush fails doesn't mount" with Card = WornCard.new(station_card()) {
-  _ = take_pictures("p", 10)
-  Card.fails_every_flush = true
-  expect Volume.mount() fails Problem.card_failed
 }

@@ -1,4 +1,4 @@
-// Cards that lose their first 4 kB, which is one page of flash.
+// Cards that lose a copy of their label, or their whole first 4 kB, which is one page of flash.
 
 import random
 import thinfs { Problem, Volume }
@@ -158,4 +158,22 @@ test "a mount protects a card from the earlier version, if it has a sector to sp
   files = card.mount().files()
   lose_first_page(edit card, each(losses))
   expect files.size == 8 and card.mount().files() == files
+}
+
+test "a card mounts if the first copy of its label can't be read" with Card = card_of(20) {
+  var volume = Volume.format(block)
+  volume.write("a", blocks_of(1, [1]), on_day(0))
+  Card.make_unreadable(small.first_label)
+  expect Volume.mount().files() == volume.files()
+}
+
+test "one bad sector doesn't make a card look blank, even if its format was cut short"
+    with Card = card_of(20) {
+  Card.cut_power_after(15)  // This is between the first two copies of the label.
+  expect Volume.format(block) fails Problem.card_failed
+  Card.restart(0)
+  var volume = Volume.mount()
+  volume.write("a", blocks_of(1, [1]), on_day(0))
+  Card.damage(small.first_label * sector_size)
+  expect Volume.mount().files() == volume.files()
 }
