@@ -1,6 +1,7 @@
 // A slow and plain volume, written from SPEC.md and NOTES.md. It calls nothing of the package's.
 
-import thinfs { Policy, Shed, StormInfo, Tags }
+import thinfs { Policy, Shed, StormInfo, Tags, Usage }
+import ./sector_watch { Added }
 
 pub data ModelFile { name: Text, tags: Tags, layers_given: Size, layers: List<List<u8>> }
 
@@ -15,6 +16,110 @@ pub data Model {
   bad_blocks: Int = 0,
 }
 
+pub type Step =
+  | write(ModelFile)
+  | write_what_fits(ModelFile)
+  | add_layer(Text, List<u8>)
+  | set_pinned(Text, Bool)
+  | set_storm(Text, u8)
+  | remove(Text)
+  | record_storm(ModelStorm)
+  | forget_storm(Text)
+
+// What a step should do. `midway` is the files once it has shed layers, and before it adds any.
+pub data Outcome {
+  refusal: Text? = none,
+  shed: List<Shed> = [],
+  midway: List<ModelFile>,
+  added: Added? = none,
+}
+
+// Takes the step, and returns what a volume should answer.
+pub fn Model.predict(edit self, step: Step, now: Moment) -> Outcome {
+  match step {
+    :write(file) => @predict_write(file, now)
+    :write_what_fits(file) => {
+      var cut = copy file
+      while not file.tags.is_pinned and cut.layers.size > 1 and not @could_fit(cut.layers) {
+        _ = cut.layers.pop()
+      }
+
+      @predict_write(cut, now)
+    }
+    :add_layer(name, bytes) => @predict_layer(name, bytes, now)
+    :set_pinned(name, _) | :set_storm(name, _) | :remove(name) => {
+      outcome = Outcome { midway: @files }
+      at = @find(name) else return Outcome { ..outcome, refusal: "no_such_file" }
+      if step is :set_pinned(_, is_pinned) { @files[at].tags.is_pinned = is_pinned }
+      if step is :set_storm(_, storm) { @files[at].tags.storm = storm }
+      if step is :remove(_) { _ = @files.remove(at) }
+      outcome
+    }
+    :record_storm(storm) => Outcome { refusal: @predict_storm(storm), midway: @files }
+    :forget_storm(name) => {
+      refusal: Text? = if @storms.any(storm => storm.name == name) { none } else { "no_such_storm" }
+
+      @storms.retain(storm => storm.name != name)
+      Outcome { refusal, midway: @files }
+    }
+  }
+}
+
+// Returns the refusal, if there is one.
+fn Model.predict_storm(edit self, storm: ModelStorm) -> Text? {
+  if storm.name.size > 64 { return "name_too_long" }
+  if storm.end is some(end) and end < storm.start { return "ends_before_start" }
+  others = @storms.filter(other => other.name != storm.name)
+  if others.size == @block_count / 8 { return "too_many_storms" }
+  @storms = others + [storm]
+  none
+}
+
+fn Model.predict_write(edit self, file: ModelFile, now: Moment) -> Outcome {
+  if @find(file.name) is not none { return Outcome { refusal: "name_taken", midway: @files } }
+
+  if not @could_fit(file.layers) {
+    refusal = "no_room: {@blocks_in(file.layers)} > {@available_blocks()}"
+    return Outcome { refusal, midway: @files }
+  }
+
+  shed = @make_room(file.layers, now)
+  outcome = Outcome { shed, midway: @files, added: Added { name: file.name } }
+  @files.push(file)
+  outcome
+}
+
+fn Model.predict_layer(edit self, name: Str, bytes: List<u8>, now: Moment) -> Outcome {
+  at = @find(name) else return Outcome { refusal: "no_such_file", midway: @files }
+  number = @files[at].layers_given
+  if @files[at].layers.size < number {
+    return Outcome { refusal: "missing_layers", midway: @files }
+  }
+
+  needed = @blocks_in([bytes])
+  available = @available_blocks(growing: name)
+  if needed > available {
+    return Outcome { refusal: "no_room: {needed} > {available}", midway: @files }
+  }
+
+  shed = @make_room([bytes], now, growing: name)
+  outcome = Outcome { shed, midway: @files, added: Added { name, first: number } }
+  @files[at].layers.push(bytes)
+  @files[at].layers_given += 1
+  outcome
+}
+
+pub fn Model.usage(self) -> Usage {
+  free = @free_blocks()
+  Usage {
+    block_size: @block_size,
+    total: @block_count,
+    free,
+    sheddable: @available_blocks() - free,
+    bad: @bad_blocks,
+  }
+}
+
 pub fn Model.find(self, name: Str) -> Int? { @files.find_where(file => file.name == name) }
 
 pub fn Model.free_blocks(self) -> Int {
@@ -23,23 +128,16 @@ pub fn Model.free_blocks(self) -> Int {
 
 // The blocks that essential layers, pinned files and retired blocks leave. A file that's `growing`
 // by a layer keeps its others, or it would have a gap.
-pub fn Model.available_blocks(self, growing: Str? = none) -> Int {
+fn Model.available_blocks(self, growing: Str? = none) -> Int {
   @block_count - @bad_blocks - @files.sum(file => {
     keeps_all = file.tags.is_pinned or growing == file.name
     @blocks_in(if keeps_all { file.layers[..] } else { file.layers[..1] })
   })
 }
 
-pub fn Model.could_fit(self, layers: [List<u8>]) -> Bool {
-  @blocks_in(layers) <= @available_blocks()
-}
+fn Model.could_fit(self, layers: [List<u8>]) -> Bool { @blocks_in(layers) <= @available_blocks() }
 
-pub fn Model.make_room(
-  edit self,
-  layers: [List<u8>],
-  now: Moment,
-  growing: Str? = none,
-) -> List<Shed> {
+fn Model.make_room(edit self, layers: [List<u8>], now: Moment, growing: Str? = none) -> List<Shed> {
   var shed = List<Shed>()
   while @free_blocks() < @blocks_in(layers) {
     eligible = @files.filter(
@@ -108,6 +206,6 @@ fn Model.distance(self, file: ModelFile) -> Int {
   if 0 < at < times.size - 1 { times[at + 1] - times[at - 1] } else { furthest }
 }
 
-pub fn Model.blocks_in(self, layers: [List<u8>]) -> Int {
+fn Model.blocks_in(self, layers: [List<u8>]) -> Int {
   layers.sum(layer => if layer.is_empty() { 1 } else { layer.size.ceil_div(@block_size) })
 }

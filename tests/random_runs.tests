@@ -1,189 +1,17 @@
 // Long runs of random calls on a small card, which has to agree with the model after each one.
 
 import random { Rng }
-import thinfs { BlockSize, Policy, Problem, Span, Tags, Usage, Volume }
+import thinfs { BlockSize, Policy, Problem, Volume }
 import thinfs/card { Card, sector_size }
 import ./helpers { block, card_of, layers_of, on_day }
-import ./model { Model, ModelFile, ModelStorm }
-import ./sector_watch { Added, SectorWatch }
+import ./model { Model, ModelFile, Step }
+import ./random_steps { random_policy, random_step, random_timeline }
+import ./sector_watch { SectorWatch }
 import ./worn_card { Fault, WornCard, distinct_faults }
 
 const block_count = 48
 
 with Card = card_of(block_count)
-
-type Step =
-  | write(ModelFile)
-  | write_what_fits(ModelFile)
-  | add_layer(Text, List<u8>)
-  | set_pinned(Text, Bool)
-  | set_storm(Text, u8)
-  | remove(Text)
-  | record_storm(ModelStorm)
-  | forget_storm(Text)
-
-const century = 36_525 * 24h
-
-// The times of a run are multiples of `tick`, on either side of `middle`. About `storm_percent` of
-// its steps record or forget a storm.
-type Timeline { middle: Moment, tick: Duration, storm_percent: Int }
-
-// Some ticks put many pictures in one second. Some runs reach the first or last moment there is.
-fn random_timeline(edit rng: Rng) -> Timeline {
-  ticks = [1us, 70ms, 999_999us, 1s, 1500ms, 1h, 9 * 24h + 1us, century]
-  middles = [0s, -20s, 500_000 * 1h, 200 * century, -200 * century]
-  Timeline {
-    middle: Moment.epoch() + middles[rng.below(middles.size)],
-    tick: ticks[rng.below(ticks.size)],
-    storm_percent: [0, 4, 20][rng.below(3)],
-  }
-}
-
-// Mostly a few ticks, so that no term of a value drowns the others.
-fn random_span(edit rng: Rng, tick: Duration, most_ticks: Size) -> Span {
-  if rng.below(10) == 0 { century } else { Span(min(rng.below(most_ticks) * tick, century)) }
-}
-
-fn random_policy(edit rng: Rng, timeline: Timeline) -> Policy {
-  if rng.below(10) == 0 { return Policy {} }
-  Policy {
-    storm_credit: random_span(edit rng, timeline.tick, 30),
-    distance_weight: if rng.below(10) == 0 { 0xffff } else { u16(rng.below(5)) },
-    max_distance: random_span(edit rng, timeline.tick, 60),
-    layer_penalty: random_span(edit rng, timeline.tick, 20),
-  }
-}
-
-// There are more names than the card has room for, and files have them too.
-fn random_storm_step(edit rng: Rng, timeline: Timeline) -> Step {
-  name = rng.below(8).zero_pad(if rng.below(20) == 0 { 65 } else { 60 })
-  if rng.below(4) == 0 { return :forget_storm(name) }
-  start = timeline.middle + (rng.below(80) - 40) * timeline.tick
-  end: Moment? = if rng.below(6) == 0 { none } else { start + (rng.below(16) - 1) * timeline.tick }
-  rating: u8 = if rng.below(20) == 0 { 255 } else { u8(rng.below(5)) }
-  :record_storm(ModelStorm { name, start, end, rating })
-}
-
-// Times come in any order and often tie. Names are long, so that many frames span sectors.
-fn random_step(edit rng: Rng, timeline: Timeline, block_size: Size) -> Step {
-  if rng.below(100) < timeline.storm_percent { return random_storm_step(edit rng, timeline) }
-  name = rng.below(30).zero_pad(60)
-  tags = Tags {
-    taken: timeline.middle + (rng.below(80) - 40) * timeline.tick,
-    storm: if rng.below(20) == 0 { 255 } else { u8(rng.below(3)) },
-    is_pinned: rng.below(10) == 0,
-    is_survey: rng.below(5) > 0,
-  }
-
-  largest = if rng.below(6) == 0 { 14 * block_size } else { 2 * block_size }
-  sizes: List<Size> = List.filled_by(1 + rng.below(5), _ => max(rng.below(largest) - 50, 0))
-  file = ModelFile {
-    name,
-    tags,
-    layers_given: sizes.size,
-    layers: layers_of(rng.below(9999), sizes),
-  }
-
-  match rng.below(17) {
-    0..=3 => :write(file)
-    4..=6 => :write_what_fits(file)
-    7 => :set_pinned(name, tags.storm == 0)
-    8 => :set_storm(name, tags.storm)
-    9..=13 => :add_layer(name, file.layers[0])
-    else => :remove(name)
-  }
-}
-
-// What a step should do. `midway` is the files once it has shed layers, and before it adds any.
-type Outcome {
-  refusal: Text? = none,
-  shed: List<thinfs.Shed> = [],
-  midway: List<ModelFile>,
-  added: Added? = none,
-}
-
-fn predict(edit model: Model, step: Step, now: Moment) -> Outcome {
-  match step {
-    :write(file) => predict_write(edit model, file, now)
-    :write_what_fits(file) => {
-      var cut = copy file
-      while not file.tags.is_pinned and cut.layers.size > 1 and not model.could_fit(cut.layers) {
-        _ = cut.layers.pop()
-      }
-
-      predict_write(edit model, cut, now)
-    }
-    :add_layer(name, bytes) => predict_layer(edit model, name, bytes, now)
-    :set_pinned(name, _) | :set_storm(name, _) | :remove(name) => {
-      outcome = Outcome { midway: model.files }
-      at = model.find(name) else return Outcome { ..outcome, refusal: "no_such_file" }
-      if step is :set_pinned(_, is_pinned) { model.files[at].tags.is_pinned = is_pinned }
-      if step is :set_storm(_, storm) { model.files[at].tags.storm = storm }
-      if step is :remove(_) { _ = model.files.remove(at) }
-      outcome
-    }
-    :record_storm(storm) => Outcome {
-      refusal: predict_storm(edit model, storm),
-      midway: model.files,
-    }
-    :forget_storm(name) => {
-      refusal: Text? = if model.storms.any(storm => storm.name == name) {
-        none
-      } else {
-        "no_such_storm"
-      }
-
-      model.storms.retain(storm => storm.name != name)
-      Outcome { refusal, midway: model.files }
-    }
-  }
-}
-
-// Returns the refusal, if there is one.
-fn predict_storm(edit model: Model, storm: ModelStorm) -> Text? {
-  if storm.name.size > 64 { return "name_too_long" }
-  if storm.end is some(end) and end < storm.start { return "ends_before_start" }
-  others = model.storms.filter(other => other.name != storm.name)
-  if others.size == block_count / 8 { return "too_many_storms" }
-  model.storms = others + [storm]
-  none
-}
-
-fn predict_write(edit model: Model, file: ModelFile, now: Moment) -> Outcome {
-  if model.find(file.name) is not none {
-    return Outcome { refusal: "name_taken", midway: model.files }
-  }
-
-  if not model.could_fit(file.layers) {
-    refusal = "no_room: {model.blocks_in(file.layers)} > {model.available_blocks()}"
-    return Outcome { refusal, midway: model.files }
-  }
-
-  shed = model.make_room(file.layers, now)
-  outcome = Outcome { shed, midway: model.files, added: Added { name: file.name } }
-  model.files.push(file)
-  outcome
-}
-
-fn predict_layer(edit model: Model, name: Str, bytes: List<u8>, now: Moment) -> Outcome {
-  at = model.find(name) else return Outcome { refusal: "no_such_file", midway: model.files }
-  number = model.files[at].layers_given
-  if model.files[at].layers.size < number {
-    return Outcome { refusal: "missing_layers", midway: model.files }
-  }
-
-  needed = model.blocks_in([bytes])
-  available = model.available_blocks(growing: name)
-  if needed > available {
-    return Outcome { refusal: "no_room: {needed} > {available}", midway: model.files }
-  }
-
-  shed = model.make_room([bytes], now, growing: name)
-  outcome = Outcome { shed, midway: model.files, added: Added { name, first: number } }
-  model.files[at].layers.push(bytes)
-  model.files[at].layers_given += 1
-  outcome
-}
 
 fn perform(edit volume: Volume, step: Step) -> List<thinfs.Shed> {
   match step {
@@ -225,24 +53,13 @@ fn read_all(volume: Volume) -> List<ModelFile> {
   })
 }
 
-fn usage_of(model: Model) -> Usage {
-  free = model.free_blocks()
-  Usage {
-    block_size: model.block_size,
-    total: model.block_count,
-    free,
-    sheddable: model.available_blocks() - free,
-    bad: model.bad_blocks,
-  }
-}
-
 fn run_beside_model(edit rng: Rng, block_size: BlockSize) {
   timeline = random_timeline(edit rng)
   var model = Model { block_size, block_count, policy: random_policy(edit rng, timeline) }
   var volume = Volume.format(block_size, model.policy), watch = SectorWatch.new(model)
   for hour in 0..120 {
     step = random_step(edit rng, timeline, block_size)
-    expected = predict(edit model, step, Moment.epoch() + hour * 1h)
+    expected = model.predict(step, Moment.epoch() + hour * 1h)
     written = Card.sectors_written
     var refusal: Text? = none
     shed = perform(edit volume, step) catch e {
@@ -259,7 +76,7 @@ fn run_beside_model(edit rng: Rng, block_size: BlockSize) {
 
     watch.look(model, expected.added)
     expect read_all(volume) == model.files and volume.storms() == model.listed_storms()
-    expect volume.usage() == usage_of(model)
+    expect volume.usage() == model.usage()
   }
 }
 
@@ -282,7 +99,7 @@ test "power cuts and bad sectors lose no finished call, and leave no half of a f
     step = random_step(edit rng, timeline, block)
     before = copy model.files
     storms_before = copy model.storms
-    expected = predict(edit model, step, Moment.epoch())
+    expected = model.predict(step, Moment.epoch())
     var was_cut = false
     _ = perform(edit volume, step) catch e {
       was_cut = e is :card_failed
@@ -324,7 +141,7 @@ test "power cuts and bad sectors lose no finished call, and leave no half of a f
     model.files = found
     if volume.storms() != model.listed_storms() { model.storms = storms_before }
     expect volume.storms() == model.listed_storms()
-    expect volume.usage() == usage_of(model)
+    expect volume.usage() == model.usage()
     Card.cut_power_after(rng.below(30))
   }
 
@@ -352,7 +169,7 @@ test "worn blocks cost only their own room, and each fails one call at most" (se
       step = random_step(edit rng, timeline, block_size)
       before = copy model.files
       storms_before = copy model.storms
-      expected = predict(edit model, step, Moment.epoch())
+      expected = model.predict(step, Moment.epoch())
       may_be_cut = has_power_cuts and rng.below(2) == 0
       if may_be_cut { Card.cut_power_after(rng.below(50)) }
       var refusal: Text? = none, has_failed = false
@@ -377,7 +194,7 @@ test "worn blocks cost only their own room, and each fails one call at most" (se
         expect refusal == expected.refusal and shed == expected.shed
       }
 
-      expect found == model.files and volume.usage() == usage_of(model)
+      expect found == model.files and volume.usage() == model.usage()
       expect volume.storms() == model.listed_storms()
       expect model.bad_blocks <= worn.size
     }
@@ -406,12 +223,12 @@ fn random_sector_outside_blocks(edit rng: Rng) -> Size {
 fn agrees(volume: Volume, model: Model) -> Bool {
   read_all(volume) == model.files
     and volume.storms() == model.listed_storms()
-    and volume.usage() == usage_of(model)
+    and volume.usage() == model.usage()
 }
 
 // Takes a step in both. After `card_failed`, a mount and one repeat have to be enough.
 fn carry_on(edit volume: Volume, edit model: Model, step: Step) {
-  expected = predict(edit model, step, Moment.epoch())
+  expected = model.predict(step, Moment.epoch())
   _ = perform(edit volume, step) catch e {
     if e is :card_failed {
       volume = Volume.mount(model.policy)
@@ -507,7 +324,7 @@ fn cut_short(
   step: Step,
 ) -> ignorable Model {
   var after = copy before
-  expected = predict(edit after, step, Moment.epoch())
+  expected = after.predict(step, Moment.epoch())
   with Card = edit card {
     Card.cut_power_after(rng.below([10, 30, 90][rng.below(3)]))
     var was_cut = false
