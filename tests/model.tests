@@ -1,7 +1,7 @@
-// A slow and plain volume, written from SPEC.md and NOTES.md. It calls nothing of the package's.
+// A slow and plain volume, written from SPEC.md, README.md and NOTES.md. It calls nothing of the
+// package's.
 
 import thinfs { Policy, Shed, StormInfo, Tags, Usage }
-import ./sector_watch { Added }
 
 pub data ModelFile { name: Text, tags: Tags, layers_given: Size, layers: List<List<u8>> }
 
@@ -25,6 +25,9 @@ pub type Step =
   | remove(Text)
   | record_storm(ModelStorm)
   | forget_storm(Text)
+
+// The layers of this file, from number `first` on.
+pub data Added { name: Text, first: Size = 0 }
 
 // What a step should do. `midway` is the files once it has shed layers, and before it adds any.
 pub data Outcome {
@@ -122,7 +125,7 @@ pub fn Model.usage(self) -> Usage {
 
 pub fn Model.find(self, name: Str) -> Int? { @files.find_where(file => file.name == name) }
 
-pub fn Model.free_blocks(self) -> Int {
+fn Model.free_blocks(self) -> Int {
   @block_count - @bad_blocks - @files.sum(file => @blocks_in(file.layers))
 }
 

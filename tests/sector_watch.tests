@@ -2,15 +2,12 @@
 // write.
 
 import thinfs/card { Card, sector_size }
-import ./model { Model }
+import ./model { Added, Model }
 
 type Owner { name: Text, layer: Size }
 
-// The layers of this file, from number `first` on.
-pub data Added { name: Text, first: Size = 0 }
-
 pub type SectorWatch {
-  pub readonly first_block_sector: Size,
+  first_block_sector: Size,
   owners: Map<Size, Owner> = Map(),
   calls_seen: Size,
 }

@@ -1,7 +1,7 @@
 // A simulated card that goes bad in each of the ways that the tests need, by the sector or as a
 // whole.
 
-import thinfs { Volume }
+import thinfs { Policy, Volume }
 import thinfs/card { Card, sector_size }
 import thinfs/simulated { SimulatedCard }
 
@@ -72,8 +72,8 @@ pub fn WornCard.restart(edit self, seed: u64) {
   @will_fail_flush = false
 }
 
-pub fn WornCard.mount(edit self) -> Volume {
-  with Card = edit self { Volume.mount() }
+pub fn WornCard.mount(edit self, policy: Policy = Policy {}) -> Volume {
+  with Card = edit self { Volume.mount(policy) }
 }
 
 // Refuses the mount's writes, so that whatever is damaged stays so.
