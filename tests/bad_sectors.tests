@@ -10,7 +10,7 @@ import ./helpers {
   at_day, block, blocks_of, card_of, layers_of, on_day, picture, station_block, station_card,
   take_pictures,
 }
-import ./places { Places, small, station }
+import ./places { Places, first_page, small, station }
 import ./power_cuts { cut_at_each_step, cut_change_at_each_step }
 import ./worn_card { Fault, WornCard, distinct_faults, lasting_faults }
 
@@ -176,8 +176,7 @@ test "a sector that stays bad doesn't make each mount save the whole catalog" {
 
 test "the camera carries on if its first 4 kB stay bad, and gets its second copy back" {
   var volume = Volume.format(station_block)
-  fault = each(lasting_faults)
-  for sector in 0..8 { Card.wear(sector, fault) }
+  Card.lose_first_page(each(lasting_faults))
   camera.record(edit volume, 70)
   Card.wear(station.second_copy, :garbled)
   camera.expect_pictures(Volume.mount(), 70)
@@ -262,13 +261,13 @@ test "a card that an earlier version left with a stuck head is repaired by one m
       volume.write(day.zero_pad(64), blocks_of(day, [1]), on_day(day))
     }
 
-    copy Card.bytes[2 * block..3 * block]
+    copy Card.bytes[small.first_copy * sector_size..][..sector_size]
   }
 
   with Card = WornCard.new(card_of(20)) {
     var volume = Volume.format(block)
     for day in 0..each(3, 12) { volume.write("{day}", blocks_of(day, [1]), on_day(day)) }
-    expect Card.write(2, stuck) is :done
+    expect Card.write(small.first_copy, stuck) is :done
     Card.wear(small.first_copy, :ignores_writes)
     expect Volume.mount().files() == volume.files()
 
@@ -323,7 +322,7 @@ test "even the smallest card can be formatted around a bad sector" {
   with Card = WornCard.new(card_of(each(1, 3, 4))) {
     var volume = Volume.format(block)
     volume.write("a", blocks_of(1, [1]), on_day(0))
-    Card.wear(each(0..4), each(lasting_faults))
+    Card.wear(each(0..Places.of(1, block).end_of_copies), each(lasting_faults))
     expect Volume.format(block).files().is_empty() and Volume.mount().files().is_empty()
   }
 }
@@ -451,7 +450,6 @@ fn cut_in_second_picture() -> WornCard {
 test "a picture that a mount has shown, or not shown, stays so even if the first 4 kB go bad"
     with Card = cut_in_second_picture() {
   shown = Volume.mount().files()
-  first_page = List.filled_by(4096 / sector_size, sector => Size(sector))
   lost = each<List<Size>>(
     [station.first_copy],
     [station.first_copy + 1],

@@ -9,20 +9,12 @@ import ./helpers {
   take_pictures,
 }
 import ./places { Places, small, station }
-import ./worn_card { Fault, WornCard }
-
-const page_size = 4096
-
-const losses = [Fault.inverted, :zeroed, :unreadable]
-
-fn lose_first_page(edit card: WornCard, loss: Fault) {
-  for sector in 0..page_size / sector_size { card.wear(sector, loss) }
-}
+import ./worn_card { WornCard, losses }
 
 test "a card that has lost its first page mounts with every picture" {
   var card = WornCard.new(station_card())
   files = with Card = edit card { take_pictures("", 60).files() }
-  lose_first_page(edit card, each(losses))
+  card.lose_first_page(each(losses))
   with Card = edit card {
     volume = Volume.mount()
     expect volume.files() == files
@@ -36,7 +28,7 @@ test "after one more write, any sector outside the blocks can go bad" {
   var card = WornCard.new(station_card())
   _ = with Card = edit card { take_pictures("", 60) }
   loss = each(losses)
-  lose_first_page(edit card, loss)
+  card.lose_first_page(loss)
   var volume = card.mount()
   with Card = edit card { volume.write("60", picture(60), on_day(60)) }
   for sector in 0..card.inner.bytes.size / sector_size {
@@ -64,7 +56,7 @@ test "a large card survives each loss, and the next change repairs it" (seed: u6
   for day in 0..20 {
     files = volume.files()
     loss = losses[rng.below(3)]
-    if rng.below(3) > 0 { lose_first_page(edit card, loss) } else { card.wear(last_sector, loss) }
+    if rng.below(3) > 0 { card.lose_first_page(loss) } else { card.wear(last_sector, loss) }
 
     if rng.below(2) == 0 { volume = card.mount() }
     expect volume.files() == files
@@ -106,7 +98,7 @@ test "no card that's larger than a page looks blank, or loses files unnoticed" (
     volume.files()
   }
 
-  lose_first_page(edit card, losses[rng.below(3)])
+  card.lose_first_page(losses[rng.below(3)])
   found = card.mount() catch problem {
     expect problem is :damaged_catalog | :card_failed
     return
@@ -156,7 +148,7 @@ test "a card from the earlier version keeps a file that's in its last sector"
 test "a mount protects a card from the earlier version, if it has a sector to spare" {
   var card = WornCard.new(SimulatedCard.of_image(copy old_card_c))
   files = card.mount().files()
-  lose_first_page(edit card, each(losses))
+  card.lose_first_page(each(losses))
   expect files.size == 8 and card.mount().files() == files
 }
 

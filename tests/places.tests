@@ -2,6 +2,9 @@
 
 import thinfs/card { sector_size }
 
+// The sectors of the first 4 kB, which is one page of flash.
+pub const first_page: List<Size> = List.filled_by(4096 / sector_size, sector => Size(sector))
+
 // A copy of the catalog is given by its first sector, which has its snapshot's head. An end is the
 // first sector that comes after.
 pub data Places {

@@ -4,6 +4,7 @@
 import thinfs { Policy, Volume }
 import thinfs/card { Card, sector_size }
 import thinfs/simulated { SimulatedCard }
+import ./places { first_page }
 
 pub type Fault =
   // These last until the sector is written again. A garbled one has just one wrong byte.
@@ -30,6 +31,9 @@ pub const lasting_faults = [
 // This leaves out `inverted` and `zeroed`, which only garble more of a sector.
 pub const distinct_faults: List<Fault> = [Fault.garbled, :unreadable] + lasting_faults
 
+// The ways in which a card can lose a whole page.
+pub const losses = [Fault.inverted, :zeroed, :unreadable]
+
 pub data WornCard {
   inner: SimulatedCard,
   worn: List<(Size, Fault)> = [],
@@ -54,6 +58,10 @@ pub fn WornCard.wear(edit self, sector: Size, fault: Fault) {
     :refuses_writes => @inner.make_unwritable(sector)
     :reads_wrong | :never_reads | :ignores_writes | :fails_flush => @worn.push((sector, fault))
   }
+}
+
+pub fn WornCard.lose_first_page(edit self, loss: Fault) {
+  for sector in first_page { @wear(sector, loss) }
 }
 
 pub fn WornCard.twin(self) -> WornCard { self }
