@@ -3,8 +3,8 @@
 // the area, and lists the bad ones, which the whole copy skips.
 //
 // A snapshot's stamp is its generation. A change's stamp is a digest of the snapshot and every
-// change up to it, so a few heads tell this journal from any other. The earlier version stamped a
-// change with the generation too.
+// change up to it, so a few heads tell this journal from any other. On a two-label card ("Old
+// cards" in README.md), a change is stamped with the generation too.
 
 part stuck_heads
 
@@ -57,8 +57,7 @@ pub type JournalCopy {
 // A copy as it was read, with its snapshot joined to each change since.
 pub data Found { state: JournalCopy, records: List<u8> }
 
-// How writing a snapshot, or adding a change, turned out. Neither has a case for the loss of the
-// power or the whole card, which fails the call.
+// How writing a snapshot, or adding a change, turned out. A power cut fails the call instead.
 pub type Written = saved(JournalCopy) | too_many_bad_sectors
 pub type Appended = saved | met_bad_sectors(List<Size>)
 
@@ -145,7 +144,7 @@ pub fn JournalCopy.append(edit self, change: [u8]) -> Appended {
 }
 
 // Whether a few sectors show that the card still has this copy. They can't if the last change has
-// the earlier version's stamp, which says nothing of the rest.
+// a two-label card's stamp, which says nothing of the rest.
 //
 // Any other change would have put a frame after the newest, or replaced the snapshot.
 pub fn JournalCopy.is_known_by_its_heads(self) -> Bool {

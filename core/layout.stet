@@ -1,10 +1,10 @@
 // Where things are on the card:
 //
-//     two copies of the label | journal area 0 | journal area 1 | blocks of file contents | label
+//     two copies of the label | journal copy 0 | journal copy 1 | blocks of file contents | label
 //
 // The label's last copy is in the card's last sector, where it can be found without the others.
 //
-// A sound journal area can hold the largest catalog that the blocks allow. So blocks are the only
+// A copy's sound area can hold the largest catalog that the blocks allow. So blocks are the only
 // thing that can run out, and whether a write fits is known before anything is shed.
 
 import ../card { Card, sector_size }
@@ -101,7 +101,7 @@ fn Layout.write_label_copy(self, at: Size) {
 // Erases whatever label the card has, to make way for this one.
 pub fn Layout.erase_old_label(self) {
   for at in label_sectors() {
-    // A sector with no label is left alone, since the earlier version may have a file in the last.
+    // A sector with no label is left alone, since a two-label card may have a file in the last.
     _ = read_label_copy(at) catch problem {
       if problem is :not_formatted { continue }
     }
@@ -121,7 +121,7 @@ pub fn Layout.repair_label(self) {
   claim @has_spared_every_block()
 
   for at in label_sectors() {
-    // The earlier version's blocks may reach the end of the card.
+    // The blocks of a two-label card ("Old cards" in README.md) may reach its last sector.
     if at < front_labels or at >= @end() { @repair_label_copy(at) }
   }
 }

@@ -29,7 +29,7 @@ fn start_picture(day: Size, layer_count: Size) -> Volume {
 test "a picture is stored a layer at a time, even on a card from before that was possible" {
   var volume = start_picture(0, layer_count: 1)
 
-  // The last version without `add_layer` left just these bytes after the same calls.
+  // A card from before `add_layer` has just these bytes after the same calls.
   expect crc64(0, Card.bytes) == 12_935_053_348_949_592_218
   mounts_again = each(false, true)
   if mounts_again { volume = Volume.mount() }

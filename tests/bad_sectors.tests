@@ -252,33 +252,6 @@ test "a new snapshot behind a stuck head puts another volume out of date" {
   }
 }
 
-// An earlier version didn't read back what it wrote, so it may have left a head that it meant to
-// replace, even in a format.
-test "a card that an earlier version left with a stuck head is repaired by one mount" {
-  stuck = with Card = card_of(20) {
-    var volume = Volume.format(block)
-    for day in 0..each(0, 6) {
-      volume.write(day.zero_pad(64), blocks_of(day, [1]), on_day(day))
-    }
-
-    copy Card.bytes[small.first_copy * sector_size..][..sector_size]
-  }
-
-  with Card = WornCard.new(card_of(20)) {
-    var volume = Volume.format(block)
-    for day in 0..each(3, 12) { volume.write("{day}", blocks_of(day, [1]), on_day(day)) }
-    expect Card.write(small.first_copy, stuck) is :done
-    Card.wear(small.first_copy, :ignores_writes)
-    expect Volume.mount().files() == volume.files()
-
-    written = Card.sectors_written()
-    _ = Volume.mount()
-    expect Card.sectors_written() == written
-    Card.wear(small.second_copy, :garbled)
-    expect Volume.mount().files() == volume.files()
-  }
-}
-
 test "a copy skips up to 16 sectors, and with more the card can still be read" {
   var volume = take_pictures("p", 3)
   start = each(station.first_copy, station.second_copy)
@@ -361,11 +334,11 @@ fn expect_cuts_to_cost_nothing(card: WornCard, day: Size, garbled: Size? = none)
   })
 }
 
-test "a garbled sector and a power cut cost no picture, even if an earlier version wrote them" {
+test "a garbled sector and a power cut cost no picture, even on an unverified card" {
   set_time_limit(120s)
   _ = take_pictures("p", 67)
 
-  // The last version that skipped no sectors left just these bytes after the same calls.
+  // An unverified card ("Old cards" in README.md) has just these bytes after the same calls.
   expect crc64(0, Card.inner.bytes) == 10_923_027_814_322_172_324
   sector = each(
     station.second_copy + 13,

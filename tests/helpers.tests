@@ -49,7 +49,7 @@ pub fn take_pictures(prefix: Str, count: Size) -> Volume uses Card {
   volume
 }
 
-// Two cards that were written by the earlier version. Each has 20 blocks, which reach its last
+// These are two-label cards ("Old cards" in README.md). Each has 20 blocks, which reach its last
 // sector, and the files "0" to "7". They differ only in the bytes of the first file.
 pub const old_card_a: [u8] = embed "old_cards/a.img"
 pub const old_card_b: [u8] = embed "old_cards/b.img"

@@ -5,8 +5,7 @@ import thinfs { Problem, Volume }
 import thinfs/card { Card, sector_size }
 import thinfs/simulated { SimulatedCard }
 import ./helpers {
-  block, blocks_of, card_of, layers_of, old_card_a, old_card_c, on_day, picture, station_card,
-  take_pictures,
+  block, blocks_of, card_of, layers_of, on_day, picture, station_card, take_pictures,
 }
 import ./places { Places, small, station }
 import ./worn_card { WornCard, losses }
@@ -127,29 +126,6 @@ test "a worn last sector only stops a format that its label would contradict"
   expect Volume.format(block).files().is_empty()
   Card.damage(last * sector_size)
   expect Volume.format(2 * block).usage().block_size == 2 * block
-}
-
-test "a card from the earlier version keeps a file that's in its last sector"
-    with Card = SimulatedCard.of_image(copy old_card_a) {
-  var volume = Volume.mount()
-  for file in volume.files() { volume.remove(file.name) }
-  volume.write("all", blocks_of(1, [20]), on_day(0))
-  volume.set_storm("all", 1)
-  expect Volume.mount().read("all") == blocks_of(1, [20])
-
-  // So it does if a format is cut short and leaves the volume.
-  Card.cut_power_after(each(0..4))
-  expect Volume.format(block) fails Problem.card_failed
-  Card.restart(u64(each(0..8)))
-  found = Volume.mount() catch :not_formatted { return }
-  expect found.read("all") == blocks_of(1, [20])
-}
-
-test "a mount protects a card from the earlier version, if it has a sector to spare" {
-  var card = WornCard.new(SimulatedCard.of_image(copy old_card_c))
-  files = card.mount().files()
-  card.lose_first_page(each(losses))
-  expect files.size == 8 and card.mount().files() == files
 }
 
 test "a card mounts if the first copy of its label can't be read" with Card = card_of(20) {

@@ -32,7 +32,7 @@ test "a full card from before there were storms takes 57, and a refusal writes n
     volume.write(day.zero_pad(64), layers_of(day, [station_block]), on_day(day))
   }
 
-  // The last version without storms left just these bytes after the same calls.
+  // A card from before storms has just these bytes after the same calls.
   expect crc64(0, Card.bytes) == 17_493_542_922_265_500_707
   files = volume.files()
   volume = Volume.mount()

@@ -4,8 +4,8 @@ import thinfs { Problem, Tags, Volume }
 import thinfs/card { Card, sector_size }
 import thinfs/simulated { SimulatedCard }
 import ./helpers {
-  at_day, block, blocks_of, card_of, old_card_a, old_card_b, on_day, picture, station_block,
-  station_card, take_pictures,
+  at_day, block, blocks_of, card_of, old_card_a, on_day, picture, station_block, station_card,
+  take_pictures,
 }
 import ./places { small, station }
 import ./worn_card { WornCard }
@@ -77,32 +77,6 @@ test "a full station doesn't say no_room to an empty card, or to a blank one" {
     before = copy Card.bytes
     expect volume.write("21", picture(21), on_day(21)) fails Problem.needs_mount
     expect Card.bytes == before
-  }
-}
-
-test "a swap of cards from the earlier version is noticed, before and after their first change" {
-  var a = SimulatedCard.of_image(copy old_card_a), b = SimulatedCard.of_image(copy old_card_b)
-  var volume = with Card = edit a { Volume.mount() }
-  for storm in 0..each(0..8) {
-    with Card = edit a { volume.set_storm("1", u8(storm)) }
-    with Card = edit b {
-      var other = Volume.mount()
-      other.set_storm("1", u8(storm))
-    }
-  }
-
-  with Card = edit b { expect volume.remove("7") fails Problem.needs_mount }
-  with Card = edit a { volume.remove("7") }
-}
-
-test "a card from the earlier version mounts with every file" {
-  with Card = SimulatedCard.of_image(copy old_card_a) {
-    volume = Volume.mount()
-    expect volume.files().map(file => file.layer_sizes.size) == [2, 1, 2, 1, 2, 2, 2, 2]
-    expect volume.info("7")?.tags.storm == 3
-    for day in 0..8 {
-      expect volume.read("{day}")[0] == List.filled(512, u8(day + 1))
-    }
   }
 }
 

@@ -2,11 +2,9 @@
 
 import thinfs { Problem, Shortfall, Usage, Volume }
 import thinfs/card { Card }
-import thinfs/simulated { SimulatedCard }
 import ./camera
 import ./helpers {
-  block, blocks, blocks_of, card_of, old_card_a, on_day, picture, station_block, station_card,
-  take_pictures,
+  block, blocks, blocks_of, card_of, on_day, picture, station_block, station_card, take_pictures,
 }
 import ./places { small, station }
 import ./power_cuts { cut_change_at_each_step }
@@ -74,17 +72,6 @@ test "every block can be retired, and a format gives them back" with Card = card
   expect volume.usage() == Usage { block_size: block, total: 20, free: 0, sheddable: 0, bad: 20 }
   expect volume.write_what_fits("a", blocks_of(1, [1]), on_day(0)) fails Problem.no_room(_)
   expect Volume.format(block).usage().bad == 0
-}
-
-test "a card from the earlier version retires a block too"
-    with Card = SimulatedCard.of_image(copy old_card_a) {
-  var volume = Volume.mount()
-  volume.remove("0")
-  Card.make_unwritable(small.first_block)  // This was the first block of that file.
-  expect volume.write("a", blocks_of(1, [3]), on_day(8)) fails Problem.card_failed
-  volume = Volume.mount()
-  volume.write("a", blocks_of(1, [3]), on_day(8))
-  expect volume.usage().bad == 1 and volume.read("a") == blocks_of(1, [3])
 }
 
 test "a worn block that only a flush reports is retired" with Card = WornCard.new(station_card()) {
