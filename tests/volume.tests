@@ -209,7 +209,9 @@ test "a name is measured in bytes, and a write's refusals have an order"
   expect volume.read(longest) == layers_of(1, [1])
   expect volume.write(too_long, layers_of(1, [1]), on_day(0)) fails Problem.name_too_long
   expect volume.write(each(longest, too_long), [], on_day(0)) fails Problem.no_layers
-  expect volume.write(longest, [List.filled(2_000_000, u8(1))], on_day(0)) fails Problem.name_taken
+  too_large = List.filled(2_000_000, u8(1))
+  expect volume.write(longest, [too_large], on_day(0)) fails Problem.name_taken
+  expect volume.write(too_long, [too_large], on_day(0)) fails Problem.name_too_long
 }
 
 test "an image of a card mounts as the card does" {
