@@ -26,48 +26,30 @@
     leaves out.
 
 ## Other rules
-- A file is a fully detailed survey if it's marked as a survey (the default), was given optional
-  layers, and still has them all. Distance is time: the further a file is from the nearest such
-  survey, the more its detail is worth.
-- A fully detailed survey is valued by the gap that its loss would leave between those on either
-  side. The first and last get the most that distance can give.
-- Age, storms and distance add up, as amounts of time, and the caller sets the weights.
-- `write` is all or nothing. `write_what_fits` leaves out the layers that couldn't fit whatever was
-  shed. Neither counts the new file in choosing what to shed.
-- An essential layer has one copy, so a bad sector there loses that layer.
-- A write or an `add_layer` that the card or the power interrupts may have shed layers.
-- A card that has the very same catalog as the volume's own isn't a swap, as with an exact copy, or
-  two sound, empty cards that were formatted alike.
-- A change that can't read enough of the card to check it fails with `card_failed`.
-- A block is retired when it refuses a write, the card then takes one elsewhere, and the block
-  refuses again. A write whose `flush` fails counts as refused. Only storing a layer finds a bad
-  block, so `bad` doesn't count one that no layer has reached.
-- A write or a flush that fails just once may not fail the call, if the whole catalog was being
-  saved.
-- A skipped sector of the catalog isn't reported, and `bad` doesn't count it.
-- A mount only says `not_formatted` if it can read all three places for the label. A blank card with
-  one of them unreadable gives `card_failed`.
+- The first and last fully detailed surveys get the most that distance can give.
+- A file that `write_what_fits` cut down isn't a fully detailed survey.
+- A write doesn't count its new file in choosing what to shed.
 - If two layers have the same value, the file that was written first loses its layer first.
 - Values count whole seconds: each file's time and each span of the policy is rounded down first.
 - The caller gives each file's time, in any order. A file dated far in the future counts as new
-  until then, and one dated far in the past as old.
-- A file can gain layers, but its stored ones can't be changed or replaced. Writing to a name that's
-  in use fails.
-- A file that's missing a layer, which was shed or left out by `write_what_fits`, takes no more.
-  `add_layer` fails with `missing_layers`, ahead of `no_room`.
-- A file's own layers can't go during its `add_layer`, and `no_room` doesn't count them as
-  available. Other files shed instead, even if their layers are worth more, and in the end even a
-  storm's pair.
+  until then.
+- The policy isn't saved on the card. Each mount gives its own.
 - Pinning keeps the layers that a file has left, and any that are added. `remove` removes even a
   pinned file.
-- `write_what_fits` stores a pinned file whole or not at all.
-- A file that `write_what_fits` cut down isn't a fully detailed survey. One that's still waiting for
-  a finer layer can be, since only the layers given so far count.
 - A layer may be empty. Every layer takes at least one block.
-- A card has fewer than 2^32 blocks, and a block is a multiple of 512 bytes.
-- The policy isn't saved on the card. Each mount gives its own.
+- A file's name or a storm's may be empty.
 - A storm with no end covers every file from its start on, even one dated far in the future.
 - A storm rated 0 adds nothing to a value, and still has its pair kept.
-- A storm rates every file that was taken in it, whether or not it's a survey.
-- A storm's name may be empty, as a file's may.
-- Retired blocks stay in `total`, so they don't lower the number of storms that a card holds.
+- Retired blocks don't lower the number of storms that a card holds.
+- A card has fewer than 2^32 blocks, and a block is a multiple of 512 bytes.
+- A card that has the very same catalog as the volume's own isn't a swap, as with an exact copy, or
+  two sound, empty cards that were formatted alike.
+- A change that can't read enough of the card to check it fails with `card_failed`.
+- A block is only retired if it refuses a write, the card then takes one elsewhere, and the block
+  refuses again. Only storing a layer finds a bad block, so `bad` doesn't count one that no layer
+  has reached.
+- A write or a flush that fails just once may not fail the call, if the whole catalog was being
+  saved.
+- A skipped sector of the catalog isn't reported.
+- A mount only says `not_formatted` if it can read all three places for the label. A blank card with
+  one of them unreadable gives `card_failed`.
