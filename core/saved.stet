@@ -331,7 +331,6 @@ pub proof fn shedding_beside_stays_saved(
   require now.made_room_beside(name, blocks, was, shed)
   claim if is_saved_in(was, bytes, layout) { is_saved_in(now, bytes + shed_bytes(shed), layout) }
 
-  unfold now.made_room_beside(name, blocks, was, shed)
   if is_saved_in(was, bytes, layout) and was.find(name) is some(file) {
     prove every pinned: Catalog {
       every thinned: Catalog {
@@ -344,7 +343,6 @@ pub proof fn shedding_beside_stays_saved(
     } by {
       prove is_saved_sparing(pinned, bytes, layout, spared: file)
       shedding_stays_saved(pinned, thinned, blocks, shed, bytes, layout, spared: file)
-      prove is_saved_sparing(thinned, bytes + shed_bytes(shed), layout, spared: file)
     }
   }
 }
