@@ -271,7 +271,10 @@ pub fn Volume.add_layer(edit self, name: Str, bytes: [u8]) -> ignorable Receipt 
   needed = @layout.blocks_for(bytes.size)
   check_room(needed, @catalog.available_blocks() - found.sheddable_blocks())
   var (stored, shed) = @place_layers([bytes], needed, growing: name, on_card)
+
+  // Placing the layer and giving it to the file each keep the protected layers, so the call does.
   prove @catalog.is_grown_from(name, old @catalog)
+    and @catalog.keeps_protected_layers_of(old @catalog)
   prove stored.size == 1 and is_layer_of(@layout, stored[0], bytes)
   prove @catalog.reserved == stored[0].extents
   @finish_change(:add_layer(name, stored.remove(0)))

@@ -107,6 +107,7 @@ pub spec fn Change.leads(self, was: Catalog, now: Catalog) -> Bool {
     :add_layer(name, layer) => keeps_storms
       and now.differs_only_in(name, was)
       and now.is_grown_from(name, was)
+      and now.keeps_protected_layers_of(was)
       and was.find(name) is some(file)
       and now.find(name) == file.with_layer(layer)
     :mark(name, tags) => keeps_storms
